@@ -1,0 +1,98 @@
+// A plant's readings, laid out at even intervals so that a missing row shows as a gap.
+import ./reading { Reading }
+
+// Every combination of chillers is tried, and six of them already have 63.
+pub const most_chillers = 6
+pub const longest_interval = 60
+
+// This is enough for a leap year of readings a minute apart.
+pub const most_readings = 530_000
+
+// Times are minutes since 1970, on the plant's own clock.
+pub data Row { minute: Int, readings: List<Reading>, condenser: F64? = none }
+
+pub data Chiller { name: Text, readings: List<Reading> }
+
+pub data Log {
+  first_minute: Int,
+  interval: Int,
+  chillers: List<Chiller>,
+  // The temperature of the water from the cooling towers, in degrees Celsius.
+  condenser: List<F64?>,
+  // How many times had rows that disagree, as when the clocks go back. They're left as gaps.
+  conflicts: Int = 0,
+} where 1 <= interval <= longest_interval
+
+pub type LogError = too_few_rows | too_sparse(minutes: Int) | too_long(first: Int, last: Int)
+
+pub fn Log.size(self) -> Int { @condenser.size }
+
+pub fn Log.minute_at(self, position: Int) -> Int { @first_minute + position * @interval }
+
+// The position whose interval holds this minute, which may be outside the log.
+pub fn Log.position_of(self, minute: Int) -> Int { (minute - @first_minute).floor_div(@interval) }
+
+// How many readings it takes to cover this long.
+pub fn Log.readings_in(self, minutes: Int) -> Int { minutes.ceil_div(@interval) }
+
+// The energy in a sum of powers, each of which lasts for one interval.
+pub fn Log.kilowatt_hours(self, watts: Int) -> F64 { F64(watts) * F64(@interval) / 60_000.0 }
+
+// The rows may be in any order, and each goes to the nearest even interval.
+pub fn Log.from_rows(names: [Text], rows: [Row]) -> Log {
+  minutes = rows.map(row => row.minute).sorted()
+  interval = usual_interval(minutes) else fail LogError.too_few_rows
+  if interval > longest_interval { fail LogError.too_sparse(interval) }
+
+  phase = usual_phase(minutes, interval)
+  (earliest, latest) = (minutes[0], minutes[minutes.size - 1])
+  first_minute = phase + nearest_step(earliest - phase, interval) * interval
+  size = nearest_step(latest - first_minute, interval) + 1
+  if size > most_readings { fail LogError.too_long(earliest, latest) }
+
+  var slots = List.filled(size, Slot.empty)
+  for index, row in rows {
+    position = nearest_step(row.minute - first_minute, interval)
+    slots[position] = match slots[position] {
+      :empty => :row(index)
+      :row(other) if rows[other].readings == row.readings => :row(other)
+      else => :conflict
+    }
+  }
+
+  Log {
+    first_minute,
+    interval,
+    chillers: List.filled_by(names.size, chiller => Chiller {
+      name: names[chiller],
+      readings: slots.map(slot => {
+        if slot is :row(index) { rows[index].readings[chiller] } else { Reading {} }
+      }),
+    }),
+    condenser: slots.map(slot => if slot is :row(index) { rows[index].condenser } else { none }),
+    conflicts: slots.count(slot => slot is :conflict),
+  }
+}
+
+type Slot = empty | row(Int) | conflict
+
+// The median, which neither gaps nor a logger that's sometimes late will move.
+fn usual_interval(sorted_minutes: [Int]) -> Int? {
+  var steps = List<Int>()
+  for at in 1..sorted_minutes.size {
+    step = sorted_minutes[at] - sorted_minutes[at - 1]
+    if step > 0 { steps.push(step) }
+  }
+
+  steps.sort()
+  steps.get((steps.size - 1) / 2)
+}
+
+// A logger may write at five past and twenty past, and not on the quarter hour.
+fn usual_phase(minutes: [Int], interval: Int) -> Int {
+  var counts = List.filled(interval, 0)
+  for minute in minutes { counts[minute.floor_mod(interval)] += 1 }
+  counts.find_max_by(count => count) else panic("an interval is at least a minute")
+}
+
+fn nearest_step(minutes: Int, interval: Int) -> Int { (minutes + interval / 2).floor_div(interval) }

@@ -1,0 +1,65 @@
+import ./starts { find_starts, state_of }
+
+// Each pair is a minute and one chiller's power in kilowatts.
+fn log_of(pairs: [(Int, Int)]) -> Log {
+  rows = pairs.map(((minute, kilowatts)) => Row {
+    minute,
+    readings: [Reading { power: kilowatts * 1000 }],
+  })
+
+  Log.from_rows(["A"], rows)
+}
+
+fn kilowatts_in(log: Log) -> List<Int?> {
+  log.chillers[0].readings.map(reading => reading.power.map(watts => watts / 1000))
+}
+
+test "rows are put in order, and a missing one leaves a gap" {
+  log = log_of([(125, 5), (100, 1), (105, 2), (110, 3), (120, 4)])
+  expect (log.first_minute, log.interval) == (100, 5)
+  expect kilowatts_in(log) == [1, 2, 3, none, 4, 5]
+}
+
+test "a row that's a little early or late goes to the nearest interval" {
+  log = log_of([(3, 1), (20, 2), (35, 3), (51, 4), (65, 5), (80, 6), (95, 7)])
+  expect (log.first_minute, log.interval) == (5, 15)
+  expect kilowatts_in(log) == [1, 2, 3, 4, 5, 6, 7]
+}
+
+test "a repeated row counts once, and rows that disagree leave a gap" {
+  log = log_of([(0, 1), (0, 1), (5, 2), (5, 90), (5, 2), (10, 3)])
+  expect kilowatts_in(log) == [1, none, 3]
+  expect log.conflicts == 1
+}
+
+test "a log needs two times, no more than an hour apart, and no more than it can hold" {
+  expect log_of([]) fails LogError.too_few_rows
+  expect log_of([(5, 1), (5, 1)]) fails LogError.too_few_rows
+  expect log_of([(0, 1), (1440, 1)]) fails LogError.too_sparse(1440)
+  expect log_of([(0, 1), (1, 1), (2, 1), (530_000, 1)]) fails LogError.too_long(0, 530_000)
+}
+
+test "energy and durations follow the interval" {
+  log = log_of([(0, 1), (15, 1)])
+  expect log.kilowatt_hours(400_000) == 100.0
+  expect (log.readings_in(30), log.readings_in(31)) == (2, 3)
+  expect (log.position_of(-1), log.position_of(29), log.minute_at(2)) == (-1, 1, 30)
+}
+
+type Entry = running | stopped | missing
+
+test "the starts in a log are those between neighboring rows" (entries: List<Entry>) {
+  // The stopped rows at the front settle the interval, however many of the rest are missing.
+  all = List.filled(entries.size + 2, Entry.stopped) + entries
+  var pairs = List<(Int, Int)>(), expected = List<Int>()
+  for at, entry in all {
+    if entry != :missing {
+      pairs.push((at * 10, if entry == :running { 100 } else { 0 }))
+    }
+
+    if entry == :running and all[at - 1] == :stopped { expected.push(at) }
+  }
+
+  readings = log_of(pairs.reversed()).chillers[0].readings
+  expect find_starts(readings.map(reading => state_of(reading, 10_000))) == expected
+}
