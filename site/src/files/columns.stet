@@ -1,0 +1,153 @@
+// Works out what each column of a file holds, from headings such as "CH-1 flow (L/s)".
+import ../rules/log { most_chillers }
+import ../rules/reading { from_fahrenheit }
+
+pub table Quantity | label: Str {
+  flow             | "flow"
+  entering         | "entering temperature"
+  leaving          | "leaving temperature"
+  power            | "power"
+}
+
+pub type Unit =
+  | liters_a_second
+  | cubic_meters_an_hour
+  | gallons_a_minute
+  | celsius
+  | fahrenheit
+  | kilowatts
+  | watts
+
+pub data Column { position: Int, unit: Unit }
+
+pub data ChillerColumns {
+  name: Text,
+  flow: Column,
+  entering: Column,
+  leaving: Column,
+  power: Column,
+}
+
+// The time is always in the first column.
+pub data Layout { chillers: List<ChillerColumns>, condenser: Column?, ignored: List<Text> }
+
+pub type HeadingError =
+  | no_chillers
+  | too_many_chillers(Int)
+  | missing(chiller: Text, quantity: Quantity)
+  | repeated(heading: Text)
+  | unknown_unit(heading: Text)
+
+// Gives liters a second, degrees Celsius or kilowatts.
+pub fn Unit.to_metric(self, figure: F64) -> F64 {
+  match self {
+    :liters_a_second | :celsius | :kilowatts => figure
+    :cubic_meters_an_hour => figure / 3.6
+    :gallons_a_minute => figure * 3.785411784 / 60.0
+    :fahrenheit => from_fahrenheit(figure)
+    :watts => figure / 1000.0
+  }
+}
+
+data Found { heading: Text, position: Int, quantity: Quantity, unit_word: Text }
+
+pub fn read_layout(headings: [Text]) -> Layout {
+  var by_chiller = Map<Text, List<Found>>(), condenser: Column? = none, ignored = List<Text>()
+  for position in 1..headings.size {
+    heading = headings[position].trim()
+    (words, unit_word) = split_heading(heading)
+    match meaning_of(words) {
+      :chiller(name, quantity) => {
+        by_chiller.get_or_insert(name, []).push(Found { heading, position, quantity, unit_word })
+      }
+      :condenser if condenser is none => {
+        condenser = Found { heading, position, quantity: :entering, unit_word }.column()
+      }
+      else => if not heading.is_empty() { ignored.push(heading) }
+    }
+  }
+
+  var chillers = List<ChillerColumns>()
+  for name, found in by_chiller {
+    // A lone column, such as "Tower power", belongs to something other than a chiller.
+    if found.size == 1 {
+      ignored.push(found[0].heading)
+    } else {
+      chillers.push(gather(name, found))
+    }
+  }
+
+  if chillers.is_empty() { fail HeadingError.no_chillers }
+  if chillers.size > most_chillers { fail HeadingError.too_many_chillers(chillers.size) }
+  Layout { chillers, condenser, ignored }
+}
+
+fn gather(name: Str, found: [Found]) -> ChillerColumns {
+  ChillerColumns {
+    name,
+    flow: only_column(name, found, :flow),
+    entering: only_column(name, found, :entering),
+    leaving: only_column(name, found, :leaving),
+    power: only_column(name, found, :power),
+  }
+}
+
+fn only_column(name: Str, found: [Found], quantity: Quantity) -> Column {
+  match found.filter(each => each.quantity == quantity) {
+    [] => fail HeadingError.missing(name, quantity)
+    [only] => only.column()
+    [_, second, ..] => fail HeadingError.repeated(second.heading)
+  }
+}
+
+fn Found.column(self) -> Column {
+  unit = unit_for(@quantity, @unit_word) else fail HeadingError.unknown_unit(@heading)
+  Column { position: @position, unit }
+}
+
+// The unit keeps only its letters and digits, since files spell ° and ³ in several encodings.
+fn split_heading(heading: Str) -> (List<Text>, Text) {
+  (title, bracketed) = heading.replace("[", "(").cut('(')
+  unit = (bracketed else "").lower_ascii().bytes.filter(mark => mark is 'a'..='z' | '0'..='9')
+  words = title.replace("_", " ").split(' ').list().filter(word => not word.is_empty())
+  (words.map(word => Text(word)), unit.utf8_lossy())
+}
+
+type Meaning = chiller(Text, Quantity) | condenser | other
+
+fn meaning_of(words: [Text]) -> Meaning {
+  lower = words.map(word => word.lower_ascii())
+  quantity = lower.filter_map(word => quantity_for(word)).first()
+  if lower.any(word => word.starts_with("cond") or word == "cw") {
+    is_temperature = not lower.any(word => word is "flow" | "power" | "kw" | "pressure" | "pump")
+    return if is_temperature and not lower.has("leaving") { :condenser } else { :other }
+  }
+
+  name_size = lower.find_where(word => quantity_for(word) is not none or is_filler(word)) else 0
+  if name_size > 0 and quantity is some(known) {
+    :chiller(words[..name_size].join(" "), known)
+  } else {
+    :other
+  }
+}
+
+fn is_filler(word: Str) -> Bool { word is "chw" | "chilled" | "evap" | "evaporator" | "water" }
+
+table quantity_for(word: Str) -> Quantity? {
+  "flow"                 => :flow
+  "entering" or "return" => :entering
+  "leaving" or "supply"  => :leaving
+  "power" or "kw"        => :power
+  else                   => none
+}
+
+table unit_for(quantity: Quantity, word: Str) -> Unit? {
+  :flow                 | "" or "ls" or "lps" => :liters_a_second
+  :flow                 | "m3h" or "mh"       => :cubic_meters_an_hour
+  :flow                 | "gpm"               => :gallons_a_minute
+  :entering or :leaving | "" or "c" or "degc" => :celsius
+  :entering or :leaving | "f" or "degf"       => :fahrenheit
+  :power                | "" or "kw"          => :kilowatts
+  :power                | "w"                 => :watts
+  _                     | _                   => none
+}

@@ -1,0 +1,44 @@
+fn layout_of(line: Str) -> Layout { read_layout(line.split(',').list().map(cell => Text(cell))) }
+
+test "columns are found in any order, under their usual names and units" {
+  layout = layout_of(
+    "Time,Big one kW,Big one CHW supply temp [°F],Big one flow (gpm),Big_one_return (deg C)"
+  )
+
+  expect layout.chillers == [
+    ChillerColumns {
+      name: "Big one",
+      flow: Column { position: 3, unit: :gallons_a_minute },
+      entering: Column { position: 4, unit: :celsius },
+      leaving: Column { position: 2, unit: :fahrenheit },
+      power: Column { position: 1, unit: :kilowatts },
+    },
+  ]
+}
+
+test "the condenser's temperature is kept apart, and other columns are listed as ignored" {
+  layout = layout_of(
+    "t,A condenser flow,Condenser (F),A flow (m³/h),A entering,A leaving,A power,Tower power,Notes"
+  )
+
+  expect layout.condenser == Column { position: 2, unit: :fahrenheit }
+  expect layout.chillers[0].flow == Column { position: 3, unit: :cubic_meters_an_hour }
+  expect layout.ignored == ["A condenser flow", "Notes", "Tower power"]
+}
+
+test "headings that can't be trusted are refused" {
+  expect layout_of("date,amount") fails HeadingError.no_chillers
+  expect layout_of("t,A flow,A entering,A power") fails HeadingError.missing("A", :leaving)
+  expect layout_of("t,A flow,A entering,A return") fails HeadingError.repeated("A return")
+  expect layout_of("t,A flow (kg/h),A power") fails HeadingError.unknown_unit("A flow (kg/h)")
+
+  seven = List.filled_by(7, n => ",C{n} flow,C{n} entering,C{n} leaving,C{n} power").join("")
+  expect layout_of("t{seven}") fails HeadingError.too_many_chillers(7)
+}
+
+test "every unit converts to the metric one" {
+  expect Unit.cubic_meters_an_hour.to_metric(180.0).is_near(50.0, 0.001)
+  expect Unit.gallons_a_minute.to_metric(1000.0).is_near(63.09, 0.001)
+  expect Unit.fahrenheit.to_metric(50.0).is_near(10.0, 0.001)
+  expect Unit.watts.to_metric(2500.0) == 2.5
+}
