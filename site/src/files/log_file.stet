@@ -1,0 +1,125 @@
+// Reads a CSV file of readings, and says what it had to leave out.
+import csv
+import ../rules/log { Log, LogError, Row, longest_interval, most_chillers, most_readings }
+import ../rules/reading { Instruments }
+import ./columns { Column, HeadingError, Layout, read_layout }
+import ./timestamp
+
+pub data Loaded { log: Log, notes: List<Text> = [] }
+
+pub data Refusal { message: Text }
+
+pub fn read_log(text: Str) -> Loaded fails Refusal {
+  read_table(text) catch error {
+    message = match error {
+      csv.ParseError(broken) => "It isn't a CSV file that can be read: {broken}."
+      HeadingError(heading) => explain_heading(heading)
+      LogError(times) => explain_times(times)
+    }
+
+    fail Refusal { message }
+  }
+}
+
+fn read_table(text: Str) -> Loaded {
+  separator = csv.guess_separator(text)
+  repaired = csv.repair(text, separator)
+  var reader = csv.reader(repaired, separator)
+  if not reader.next() { fail HeadingError.no_chillers }
+
+  var table = Table { layout: read_layout(reader.row), has_decimal_commas: separator != ',' }
+  width = reader.row.size
+  while reader.next() {
+    // A row that's cut short may end in the middle of a number, so none of it is trusted.
+    is_read = reader.row.size >= width and table.add_row(reader.row)
+    if not is_read { table.skipped_lines.push(reader.line) }
+  }
+
+  log = Log.from_rows(table.layout.chillers.map(chiller => chiller.name), table.rows)
+  Loaded { notes: table.notes(log), log }
+}
+
+type Table {
+  layout: Layout,
+  has_decimal_commas: Bool,
+  rows: List<Row> = [],
+  skipped_lines: List<Int> = [],
+  // Times that give an offset are moved to the first row's, so a clock change leaves no gap.
+  first_offset: Int? = none,
+}
+
+fn Table.add_row(edit self, cells: [Text]) -> Bool {
+  stamp = timestamp.parse(cells[0]) else return false
+  var minute = stamp.minute
+  if stamp.offset is some(offset) {
+    shown_offset = @first_offset else offset
+    @first_offset = shown_offset
+    minute += shown_offset - offset
+  }
+
+  readings = @layout.chillers.map(chiller => {
+    instruments = Instruments {
+      flow: @figure(cells, chiller.flow),
+      entering: @figure(cells, chiller.entering),
+      leaving: @figure(cells, chiller.leaving),
+      kilowatts: @figure(cells, chiller.power),
+    }
+
+    instruments.reading()
+  })
+
+  condenser = if @layout.condenser is some(column) { @figure(cells, column) } else { none }
+  @rows.push(Row { minute, readings, condenser })
+  true
+}
+
+fn Table.figure(self, cells: [Text], column: Column) -> F64? {
+  cell = cells[column.position].trim()
+  number = if @has_decimal_commas { cell.replace(",", ".").to_float() } else { cell.to_float() }
+  column.unit.to_metric(try number)
+}
+
+fn Table.notes(self, log: Log) -> List<Text> {
+  var notes = List<Text>()
+  if @skipped_lines.first() is some(line) {
+    rows = @skipped_lines.size.with_noun("row")
+    notes.push("Skipped {rows} with an unreadable time or too few cells, first at line {line}.")
+  }
+
+  if log.conflicts > 0 {
+    notes.push("Left a gap at {log.conflicts.with_noun("time")} with rows that disagree.")
+  }
+
+  if @layout.condenser is none {
+    notes.push("With no condenser temperature, efficiency is compared across all weathers.")
+  }
+
+  if not @layout.ignored.is_empty() {
+    notes.push("Ignored these columns: {@layout.ignored.join(", ")}.")
+  }
+
+  notes
+}
+
+fn explain_heading(error: HeadingError) -> Text {
+  match error {
+    :no_chillers => "Its first row names no chillers. Headings should read like “CH-1 flow (L/s)”."
+    :too_many_chillers(count) => "It has {count} chillers, and the most is {most_chillers}."
+    :missing(chiller, quantity) => "It has no column for the {quantity.label} of {chiller}."
+    :repeated(heading) => "The column “{heading}” repeats an earlier one."
+    :unknown_unit(heading) => "The unit of “{heading}” isn't L/s, m³/h, gpm, °C, °F, kW or W."
+  }
+}
+
+fn explain_times(error: LogError) -> Text {
+  match error {
+    :too_few_rows => "It needs two or more rows that begin with a time such as 2026-07-14 09:35."
+    :too_sparse(minutes) => {
+      "Its rows are {minutes} minutes apart, and the most is {longest_interval}."
+    }
+    :too_long(first, last) => {
+      span = "{timestamp.date_of(first)} to {timestamp.date_of(last)}"
+      "It runs from {span}, which is more than {most_readings.with_commas()} intervals."
+    }
+  }
+}

@@ -1,0 +1,81 @@
+import ../rules/reading { Reading }
+
+const headings = "Time,Condenser,A flow,A entering,A leaving,A power"
+
+fn powers_in(loaded: Loaded) -> List<Int?> {
+  loaded.log.chillers[0].readings.map(reading => reading.power.map(watts => watts / 1000))
+}
+
+fn refusal_of(text: Str) -> Text {
+  _ = read_log(text) catch refusal { return refusal.message }
+  "accepted"
+}
+
+test "a file's figures become cooling and power" {
+  loaded = read_log("""
+    {headings}
+    1970-01-01 10:00,24.5,50,12,7,180
+    1970-01-01 10:15,,0,12,12,n/a
+    """)
+
+  expect (loaded.log.first_minute, loaded.log.interval) == (600, 15)
+  expect loaded.log.condenser == [24.5, none]
+  expect loaded.log.chillers[0].readings
+    == [Reading { power: 180_000, cooling: 1_047_500 }, Reading { cooling: 0 }]
+  expect loaded.notes.is_empty()
+}
+
+test "semicolons, decimal commas and other units are read" {
+  loaded = read_log("""
+    Zeit;A flow (m3/h);A return (F);A supply (F);A power (W);Remark
+    2026-01-01 10:00;180,0;53,6;44,6;180500,0;
+    2026-01-01 10:05;180,0;53,6;44,6;180500,0;checked
+    """)
+
+  expect loaded.log.chillers[0].readings[1] == Reading { power: 180_500, cooling: 1_047_500 }
+  expect loaded.notes == [
+    "With no condenser temperature, efficiency is compared across all weathers.",
+    "Ignored these columns: Remark.",
+  ]
+}
+
+test "rows that are broken or that disagree become gaps, with a note" {
+  loaded = read_log("""
+    {headings}
+    2026-01-01 10:00,20,50,12,7,100
+    2026-01-01 10:05,20,50,12,7,110
+    2026-01-01 10:10,20,50,12,7,120
+    2026-01-01 10:10,20,50,12,7,0
+    2026-01-01 10:15,20,50,1
+    soon,20,50,12,7,140
+    2026-01-01 10:25,20,50,12,7,150
+    """)
+
+  expect powers_in(loaded) == [100, 110, none, none, none, 150]
+  expect loaded.notes == [
+    "Skipped 2 rows with an unreadable time or too few cells, first at line 6.",
+    "Left a gap at 1 time with rows that disagree.",
+  ]
+}
+
+test "times with offsets run straight through a change of the clocks" {
+  loaded = read_log("""
+    {headings}
+    2026-10-25T02:00+02:00,20,50,12,7,100
+    2026-10-25T02:30+02:00,20,50,12,7,110
+    2026-10-25T02:00+01:00,20,50,12,7,120
+    """)
+
+  expect powers_in(loaded) == [100, 110, 120]
+  expect timestamp.write(loaded.log.minute_at(2)) == "2026-10-25 03:00"
+}
+
+test "a file that can't be used is refused with the reason" {
+  expect refusal_of("").starts_with("Its first row names no chillers.")
+  expect refusal_of("{headings}\n14/07/2026 09:35,1,1,1,1,1").starts_with("It needs two or more")
+  expect refusal_of("{headings}\n\"2026").starts_with("It isn't a CSV file")
+  expect refusal_of("t,A flow,A entering,A power")
+    == "It has no column for the leaving temperature of A."
+  expect refusal_of("{headings}\n2026-01-01 00:00,,,,,\n2026-01-02 00:00,,,,,")
+    == "Its rows are 1440 minutes apart, and the most is 60."
+}
