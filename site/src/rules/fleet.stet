@@ -1,0 +1,77 @@
+// Whether a combination of chillers could have done the job, and what it would have drawn.
+import ./curve { Band, Curve }
+import ./lineup { Lineup }
+import ./reading { Watts }
+
+pub data Fleet { curves: List<Curve> }
+
+// What's asked of the plant during one reading.
+pub data Demand { load: Watts, band: Band, out: Lineup }
+
+pub type Verdict = possible(power: Int) | too_small | out(chiller: Int) | unobserved(chiller: Int)
+
+pub fn Fleet.size(self) -> Int { @curves.size }
+
+fn Fleet.capacity_of(self, lineup: Lineup, chiller: Int) -> Int {
+  if lineup.has(chiller) { @curves[chiller].capacity } else { 0 }
+}
+
+pub fn Fleet.capacity(self, lineup: Lineup) -> Int {
+  claim result == range_list(0, @curves.size).sum(chiller => @capacity_of(lineup, chiller))
+
+  var total = 0
+  for chiller in 0..@curves.size { total += @capacity_of(lineup, chiller) }
+  total
+}
+
+// Chillers piped side by side share a load in proportion to their sizes.
+pub fn Fleet.shares(self, lineup: Lineup, load: Watts) -> List<Watts> {
+  require load <= @capacity(lineup)
+  claim result.size == @curves.size and result.sum() == load
+  claim every chiller, share in result { share <= @capacity_of(lineup, chiller) }
+
+  var shares = List<Watts>(), load_left: Watts = load, capacity_left = @capacity(lineup)
+  for chiller in 0..@curves.size {
+    invariant shares.size == chiller and shares.sum() + load_left == load
+    invariant load_left <= capacity_left
+    invariant capacity_left
+      == @capacity(lineup) - range_list(0, chiller).sum(done => @capacity_of(lineup, done))
+    invariant every done, share in shares { share <= @capacity_of(lineup, done) }
+
+    capacity = @capacity_of(lineup, chiller)
+    share = if load_left == 0 { 0 } else { (load_left * capacity).ceil_div(capacity_left) }
+    shares.push(share)
+    load_left -= share
+    capacity_left -= capacity
+  }
+
+  shares
+}
+
+// The lineup is big enough, and each of its chillers is in service and was seen at its share.
+pub spec fn Fleet.can_serve(self, lineup: Lineup, demand: Demand) -> Bool {
+  demand.load <= @capacity(lineup) and every chiller, curve in @curves {
+    if lineup.has(chiller) {
+      not demand.out.has(chiller)
+        and curve.power_at(@shares(lineup, demand.load)[chiller], demand.band) is not none
+    }
+  }
+}
+
+pub fn Fleet.assess(self, lineup: Lineup, demand: Demand) -> Verdict {
+  claim (result is :possible(_)) == @can_serve(lineup, demand)
+
+  for chiller in 0..@curves.size {
+    if lineup.has(chiller) and demand.out.has(chiller) { return :out(chiller) }
+  }
+
+  if demand.load > @capacity(lineup) { return :too_small }
+
+  var power = 0
+  for chiller, share in @shares(lineup, demand.load) {
+    if not lineup.has(chiller) { continue }
+    power += @curves[chiller].power_at(share, demand.band) else return :unobserved(chiller)
+  }
+
+  :possible(power)
+}

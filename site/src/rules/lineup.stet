@@ -1,0 +1,34 @@
+// A combination of chillers, which are numbered from 0 in the order of the file's columns.
+
+// There's one bit for each chiller.
+pub type Lineup = distinct u8
+
+pub const nobody = Lineup(0)
+
+pub fn Lineup.has(self, chiller: Int) -> Bool {
+  0 <= chiller < 8 and (u8(self) >> chiller) & 1 == 1
+}
+
+pub fn Lineup.plus(self, chiller: Int) -> Lineup {
+  require 0 <= chiller < 8
+  claim every other in 0..8 { result.has(other) == (other == chiller or @has(other)) }
+
+  Lineup(u8(self) | (u8(1) << chiller))
+}
+
+pub fn Lineup.without(self, others: Lineup) -> Lineup { Lineup(u8(self) & ~u8(others)) }
+
+pub fn Lineup.size(self) -> Int { u8(self).count_ones() }
+
+pub fn Lineup.members(self) -> List<Int> { List.filled_by(8, n => n).filter(n => @has(n)) }
+
+pub fn lineup_of(chillers: [Int]) -> Lineup {
+  var lineup = nobody
+  for chiller in chillers { lineup = lineup.plus(chiller) }
+  lineup
+}
+
+// Every combination of one or more.
+pub fn all_lineups(chiller_count: Int) -> List<Lineup> {
+  List.filled_by((1 << chiller_count) - 1, index => Lineup(u8(index + 1)))
+}

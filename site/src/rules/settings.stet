@@ -1,0 +1,33 @@
+// What the engineer knows about the plant, which no log says.
+import ./curve { Capacity }
+import ./lineup { Lineup, nobody }
+
+pub type RunMinutes = Int where 1 <= it <= 480, "must be from 1 to 480 minutes"
+pub type StandbyKilowatts = Int where 0 <= it <= 500, "must be from 0 to 500 kW"
+
+// The chiller can't be used from the minute `from` until just before the minute `to`.
+pub data Outage { chiller: Int, from: Int, to: Int } where 0 <= chiller < 8 and from < to
+
+pub data Settings {
+  capacities: List<Capacity>,
+  outages: List<Outage> = [],
+  min_run_minutes: RunMinutes = 30,
+  standby_kilowatts: StandbyKilowatts = 10,
+}
+
+// The chillers that are out for any part of the time from `from` until just before `to`.
+pub fn out_of_service(outages: [Outage], from: Int, to: Int) -> Lineup {
+  require from < to
+  claim every chiller in 0..8 {
+    result.has(chiller) == (any outage in outages {
+      outage.chiller == chiller and outage.from < to and from < outage.to
+    })
+  }
+
+  var out = nobody
+  for outage in outages {
+    if max(outage.from, from) < min(outage.to, to) { out = out.plus(outage.chiller) }
+  }
+
+  out
+}
