@@ -1,0 +1,66 @@
+import ./lineup { lineup_of }
+import ./log { Row }
+import ./settings { Outage }
+
+fn on(load: Int, power: Int) -> Reading { Reading { power: power * 1000, cooling: load * 1000 } }
+
+const off = Reading { power: 2000, cooling: 30_000 }
+
+// The readings are for two chillers, ten minutes apart.
+fn history_of(pairs: [(Reading, Reading)], outages: List<Outage> = []) -> History {
+  rows = List.filled_by(pairs.size, at => {
+    Row { minute: at * 10, readings: [pairs[at].0, pairs[at].1], condenser: 22.0 }
+  })
+
+  settings = Settings { capacities: [1_000_000, 1_000_000], outages }
+  History.of(Log.from_rows(["A", "B"], rows), settings)
+}
+
+test "the plant's load is what its running chillers deliver, and its power is every meter" {
+  outage = Outage { chiller: 1, from: 0, to: 10 }
+  history = history_of([(on(500, 100), off), (on(300, 80), on(200, 70))], outages: [outage])
+  expect history.snapshots == [
+    Snapshot {
+      running: lineup_of([0]),
+      demand: Demand { load: 500_000, band: 7, out: lineup_of([1]) },
+      metered: 102_000,
+      baseline: 100_000,
+    },
+    Snapshot {
+      running: lineup_of([0, 1]),
+      demand: Demand { load: 500_000, band: 7, out: nobody },
+      metered: 150_000,
+      baseline: 150_000,
+    },
+  ]
+}
+
+test "the plant has a gap if any power, or a running chiller's cooling, is unknown" {
+  history = history_of([
+    (on(500, 100), Reading {}),
+    (Reading { power: 100_000 }, off),
+    (on(500, 100), Reading { power: 2000 }),
+  ])
+
+  expect history.snapshots.map(snapshot => snapshot is none) == [true, true, false]
+}
+
+test "the baseline is the lower of the meter and the curve, and is none for a faulty reading" {
+  odd = [(on(500, 400), off), (on(500, 90), off), (on(0, 100), off), (on(500, 15), off)]
+  history = history_of(List.filled(6, (on(500, 100), off)) + odd)
+  expect history.snapshots[6..].map(snapshot => snapshot?.baseline) == [100_000, 90_000, none, none]
+}
+
+test "nothing is learned from the first reading of a run" {
+  bursts = history_of([(off, off), (on(500, 100), off)].repeat(10))
+  expect bursts.fleet.curves[0].power_at(500_000, 7) is none
+
+  steady = history_of(List.filled(6, (on(500, 100), off)))
+  expect steady.fleet.curves[0].power_at(500_000, 7) == 100_000
+  expect steady.fleet.curves[1].power_at(500_000, 7) is none
+}
+
+test "a rating is guessed from the highest loads, leaving out a rare spike" {
+  expect guess_capacity(List.filled(400, on(893, 150)) + [on(2000, 300)]) == 900_000
+  expect guess_capacity([]) == 10_000
+}
