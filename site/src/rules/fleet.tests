@@ -1,15 +1,6 @@
-import ./curve { Observation }
 import ./lineup { all_lineups, lineup_of, nobody }
+import ./pictures { curve_seen_at }
 import ./settings { Outage, out_of_service }
-
-// The chiller was seen five times at each of these loads and powers, in kilowatts.
-pub fn curve_seen_at(capacity: Int, pairs: [(Int, Int)]) -> Curve {
-  observations = pairs.flat_map(((load, power)) => {
-    List.filled(5, Observation { load: load * 1000, power: power * 1000, band: 0 })
-  })
-
-  Curve.learn(capacity * 1000, observations)
-}
 
 fn big_and_small() -> Fleet {
   big = curve_seen_at(1000, [(400, 90), (600, 110)])

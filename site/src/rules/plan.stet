@@ -1,0 +1,76 @@
+// Another way to have run the plant. A Plan can only be made here, and only if it keeps every rule.
+import ./fleet { Fleet }
+import ./history { Snapshot }
+import ./lineup { Lineup, nobody }
+import ./min_run { check_min_run, keeps_min_run }
+
+// The savings are in watts, and one may be negative where it buys a larger one nearby.
+pub type Plan { pub readonly lineups: List<Lineup>, pub readonly savings: List<Int> }
+  claim @lineups.size == @savings.size
+
+pub fn logged_lineups(snapshots: [Snapshot?]) -> List<Lineup> {
+  snapshots.map(snapshot => snapshot?.running else nobody)
+}
+
+// A plan may always do what was logged. It may do something else only at a reading that's
+// complete and believable, and with a lineup that can serve it.
+spec fn may_choose(fleet: Fleet, snapshot: Snapshot?, lineup: Lineup) -> Bool {
+  known = snapshot else return lineup == nobody
+  lineup == known.running or (known.baseline is not none and fleet.can_serve(lineup, known.demand))
+}
+
+// The watts saved by running this lineup in place of the logged one, or none if that's not allowed.
+pub fn saving(fleet: Fleet, snapshot: Snapshot?, lineup: Lineup) -> Int? {
+  claim (result is not none) == may_choose(fleet, snapshot, lineup)
+  claim if lineup == (snapshot?.running else nobody) { result == 0 }
+
+  known = snapshot else return if lineup == nobody { 0 } else { none }
+  if lineup == known.running { return 0 }
+  baseline = try known.baseline
+  :possible(power) = fleet.assess(lineup, known.demand) else return none
+  baseline - power
+}
+
+pub fn Plan.approve(
+  fleet: Fleet,
+  snapshots: [Snapshot?],
+  lineups: [Lineup],
+  min_run: Int,
+) -> Plan? {
+  require lineups.size == snapshots.size
+  spec logged = logged_lineups(snapshots)
+  spec is_served = every at, lineup in lineups { may_choose(fleet, snapshots[at], lineup) }
+  spec is_steady = every chiller in 0..fleet.size() {
+    keeps_min_run(lineups, logged, chiller, min_run)
+  }
+
+  claim (result is not none) == (is_served and is_steady)
+  claim if result is some(plan) {
+    plan.lineups == lineups
+      and every at, saved in plan.savings { saving(fleet, snapshots[at], lineups[at]) == saved }
+  }
+
+  as_logged = logged_lineups(snapshots)
+  for chiller in 0..fleet.size() {
+    if not check_min_run(lineups, as_logged, chiller, min_run) { return none }
+  }
+
+  var savings = List<Int>()
+  for at, lineup in lineups { savings.push(try saving(fleet, snapshots[at], lineup)) }
+  Plan { lineups: lineups.list(), savings }
+}
+
+// Whatever else goes wrong, a plan never leaves the tenants warm or runs a chiller that's in
+// pieces.
+pub proof fn plans_do_no_harm(fleet: Fleet, snapshots: [Snapshot?], lineups: [Lineup], least: Int) {
+  require lineups.size == snapshots.size
+  claim if Plan.approve(fleet, snapshots, lineups, least) is some(plan) {
+    every at, lineup in plan.lineups {
+      if snapshots[at] is some(known) and lineup != known.running {
+        fleet.capacity(lineup) >= known.demand.load and every chiller in 0..fleet.size() {
+          not (lineup.has(chiller) and known.demand.out.has(chiller))
+        }
+      }
+    }
+  }
+}
