@@ -1,8 +1,9 @@
 // Another way to have run the plant. A Plan can only be made here, and only if it keeps every rule.
 import ./fleet { Fleet }
 import ./history { Snapshot }
-import ./lineup { Lineup, nobody }
+import ./lineup { Lineup, all_lineups, nobody }
 import ./min_run { check_min_run, keeps_min_run }
+import ./search { Terms, best_lineups }
 
 // The savings are in watts, and one may be negative where it buys a larger one nearby.
 pub type Plan { pub readonly lineups: List<Lineup>, pub readonly savings: List<Int> }
@@ -73,4 +74,21 @@ pub proof fn plans_do_no_harm(fleet: Fleet, snapshots: [Snapshot?], lineups: [Li
       }
     }
   }
+}
+
+// The best plan that the search can find for these gains, once it has been approved.
+pub fn Plan.find(
+  fleet: Fleet,
+  snapshots: [Snapshot?],
+  terms: Terms,
+  gain: fn(Int, Lineup) -> Int?,
+) -> Plan {
+  Plan.approve(fleet, snapshots, best_lineups(terms, gain), terms.min_run)
+    else panic("the search proposed a plan that breaks a rule")
+}
+
+pub fn Plan.cheapest(fleet: Fleet, snapshots: [Snapshot?], min_run: Int, change_cost: Int) -> Plan {
+  candidates = all_lineups(fleet.size())
+  terms = Terms { logged: logged_lineups(snapshots), candidates, min_run, change_cost }
+  Plan.find(fleet, snapshots, terms, (at, lineup) => saving(fleet, snapshots[at], lineup))
 }
