@@ -1,0 +1,42 @@
+// A morning at a plant of two chillers, small enough to work out by hand.
+//
+// Rows are 15 minutes apart, from 06:00 on Monday 2 March 2026. The load is 628.5 kW throughout,
+// which A alone carries on 120 kW and both together on 80 + 90 kW. B was never seen alone.
+import ./files/log_file { read_log }
+import ./files/timestamp
+import ./rules/settings { Outage, Settings }
+import ./rules/study { Study }
+
+// An a is A alone, a 2 is both, a dot is neither, and ? is a missing row. A starts at 06:15, and B
+// at 08:15, 10:45 and 11:15. The second and third of B's runs last 15 minutes. Both chillers are
+// running after the gap, which is no start.
+pub const morning = ".aaaaaaaa22222222aa2a2aa??2222.."
+
+pub fn csv_of(picture: Str) -> Text {
+  var text = "Time,Condenser (C)"
+  for name in ["A", "B"] {
+    text.add(",{name} flow,{name} entering,{name} leaving,{name} power")
+  }
+
+  for at, mark in picture.bytes {
+    cells = match mark {
+      'a' => "30,12,7,120,0,15,15,0"
+      '2' => "15,12,7,80,15,12,7,90"
+      '.' => "0,15,15,0,0,15,15,0"
+      else => continue
+    }
+
+    text.add("\n{timestamp.write(minute_at(at))},22,{cells}")
+  }
+
+  text
+}
+
+pub fn minute_at(position: Int) -> Int {
+  (timestamp.parse("2026-03-02 06:00") else panic("that's a time")).minute + position * 15
+}
+
+pub fn study_of(picture: Str, outages: List<Outage> = []) -> Study {
+  loaded = read_log(csv_of(picture)) catch refusal { panic("{refusal.message}") }
+  Study.of(loaded.log, Settings { capacities: [800_000, 800_000], outages })
+}

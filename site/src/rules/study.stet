@@ -1,0 +1,100 @@
+// Everything that's worked out from one log and one set of settings.
+import ./history { History }
+import ./lineup { Lineup }
+import ./log { Log }
+import ./plan { Plan }
+import ./settings { Settings }
+import ./starts { Run, State, find_runs, find_starts }
+import ./totals { Totals }
+
+// An alternative has to save this much for each change that it makes, since starts wear machines.
+pub const kilowatt_hours_a_change = 10
+
+// The totals count the readings at which the chiller ran, would have run, or said nothing.
+pub data Duty { runs: List<Run>, running: Totals, planned: Totals, unknown: Totals }
+
+pub data Study {
+  log: Log,
+  settings: Settings,
+  history: History,
+  plan: Plan,
+  duties: List<Duty>,
+  // These leave out the plant's gaps, and `known` counts the readings that are left.
+  known: Totals,
+  load: Totals,
+  metered: Totals,
+  saved: Totals,
+}
+
+// The energies are in kilowatt-hours.
+pub data Tally {
+  cooling: F64,
+  electricity: F64,
+  avoidable: F64,
+  starts: Int,
+  short_runs: Int,
+  missing_minutes: Int,
+}
+
+pub fn Study.of(take log: Log, take settings: Settings) -> Study {
+  history = History.of(log, settings)
+  min_run = log.readings_in(settings.min_run_minutes)
+  change_cost = kilowatt_hours_a_change * 60_000 / log.interval
+  plan = Plan.cheapest(history.fleet, history.snapshots, min_run, change_cost)
+  duties = List.filled_by(log.chillers.size, chiller => {
+    duty_of(chiller, history.states[chiller], plan.lineups)
+  })
+
+  Study {
+    known: Totals.of(history.snapshots.map(snapshot => Int(snapshot is not none))),
+    load: Totals.of(history.snapshots.map(snapshot => Int(snapshot?.demand.load else 0))),
+    metered: Totals.of(history.snapshots.map(snapshot => snapshot?.metered else 0)),
+    saved: Totals.of(plan.savings),
+    log,
+    settings,
+    history,
+    plan,
+    duties,
+  }
+}
+
+fn duty_of(chiller: Int, states: [State], planned: [Lineup]) -> Duty {
+  Duty {
+    runs: find_runs(states),
+    running: Totals.of(states.map(state => Int(state == :on))),
+    planned: Totals.of(planned.map(lineup => Int(lineup.has(chiller)))),
+    unknown: Totals.of(states.map(state => Int(state == :unknown))),
+  }
+}
+
+pub fn Study.size(self) -> Int { @log.size() }
+
+// The minimum running time, in readings.
+pub fn Study.min_run(self) -> Int { @log.readings_in(@settings.min_run_minutes) }
+
+pub fn Study.tally(self, from: Int, to: Int) -> Tally {
+  runs = @duties.flat_map(duty => duty.runs.filter(run => from <= run.from < to))
+  Tally {
+    cooling: @log.kilowatt_hours(@load.between(from, to)),
+    electricity: @log.kilowatt_hours(@metered.between(from, to)),
+    avoidable: @log.kilowatt_hours(@saved.between(from, to)),
+    starts: runs.size,
+    short_runs: runs.count(run => run.is_short(@min_run())),
+    missing_minutes: (to - from - @known.between(from, to)) * @log.interval,
+  }
+}
+
+// How often a plan starts a chiller. As in the log, a gap never counts.
+pub fn Study.starts_in(self, lineups: [Lineup]) -> Int {
+  var starts = 0
+  for chiller in 0..@duties.size {
+    states = List.filled_by(lineups.size, at => {
+      if @history.snapshots[at] is none { return State.unknown }
+      if lineups[at].has(chiller) { State.on } else { State.off }
+    })
+
+    starts += find_starts(states).size
+  }
+
+  starts
+}

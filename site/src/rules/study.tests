@@ -1,0 +1,43 @@
+import ../fixture { minute_at, morning, study_of }
+import ./pictures { lineups_in }
+import ./settings { Outage }
+
+test "the morning's totals are those worked out by hand" {
+  // A ran alone for 13 readings and both for 14, and each of those could have saved 50 kW.
+  study = study_of(morning)
+  expect study.tally(0, 32) == Tally {
+    cooling: 27.0 * 628.5 / 4.0,
+    electricity: (13.0 * 120.0 + 14.0 * 170.0) / 4.0,
+    avoidable: 14.0 * 50.0 / 4.0,
+    starts: 4,
+    short_runs: 2,
+    missing_minutes: 30,
+  }
+
+  expect study.plan.lineups == lineups_in(".aaaaaaaaaaaaaaaaaaaaaaa..aaaa..")
+  expect study.starts_in(study.plan.lineups) == 1
+}
+
+test "a part of the log has only its own energy and starts" {
+  tally = study_of(morning).tally(9, 19)
+  expect (tally.avoidable, tally.starts, tally.short_runs, tally.missing_minutes)
+    == (100.0, 1, 0, 0)
+}
+
+test "nothing is saved by a chiller that's out" {
+  outage = Outage { chiller: 0, from: minute_at(26), to: minute_at(32) }
+  expect study_of(morning, outages: [outage]).tally(0, 32).avoidable == 125.0
+}
+
+test "a plant that never ran has nothing to save" {
+  expect study_of("....").tally(0, 4).avoidable == 0.0
+}
+
+type Mark = alone | both | stopped | missing
+
+test "the plan never costs more, nor saves more than was used" (marks: List<Mark>) {
+  picture = marks.map(mark => "a2.?".bytes[Int(mark)]).utf8_lossy()
+  study = study_of("{morning}{picture}{".".repeat(marks.size)}")
+  tally = study.tally(0, study.size())
+  expect 0.0 <= tally.avoidable < tally.electricity
+}
