@@ -3,6 +3,7 @@ import ./curve { Capacity }
 import ./lineup { Lineup, nobody }
 
 pub type RunMinutes = Int where 1 <= it <= 480, "must be from 1 to 480 minutes"
+pub type ChangeKilowattHours = Int where 0 <= it <= 1000, "must be from 0 to 1,000 kWh"
 pub type StandbyKilowatts = Int where 0 <= it <= 500, "must be from 0 to 500 kW"
 
 // The chiller can't be used from the minute `from` until just before the minute `to`.
@@ -12,6 +13,8 @@ pub data Settings {
   capacities: List<Capacity>,
   outages: List<Outage> = [],
   min_run_minutes: RunMinutes = 30,
+  // An alternative has to save this much for each change that it makes, since starts wear machines.
+  change_kilowatt_hours: ChangeKilowattHours = 10,
   standby_kilowatts: StandbyKilowatts = 10,
 }
 

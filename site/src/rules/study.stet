@@ -7,9 +7,6 @@ import ./settings { Settings }
 import ./starts { Run, State, find_runs, find_starts }
 import ./totals { Totals }
 
-// An alternative has to save this much for each change that it makes, since starts wear machines.
-pub const kilowatt_hours_a_change = 10
-
 // The totals count the readings at which the chiller ran, would have run, or said nothing.
 pub data Duty { runs: List<Run>, running: Totals, planned: Totals, unknown: Totals }
 
@@ -39,7 +36,7 @@ pub data Tally {
 pub fn Study.of(take log: Log, take settings: Settings) -> Study {
   history = History.of(log, settings)
   min_run = log.readings_in(settings.min_run_minutes)
-  change_cost = kilowatt_hours_a_change * 60_000 / log.interval
+  change_cost = settings.change_kilowatt_hours * 60_000 / log.interval
   plan = Plan.cheapest(history.fleet, history.snapshots, min_run, change_cost)
   duties = List.filled_by(log.chillers.size, chiller => {
     duty_of(chiller, history.states[chiller], plan.lineups)
