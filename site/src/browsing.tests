@@ -1,0 +1,19 @@
+// Ways to get a page test started.
+import test_tabs { BrowserTab, css, open_tab, wait }
+import ./fixture { csv_of }
+
+// Opens the page as if this picture's log had been left open, which skips the sample year.
+pub fn open_with(picture: Str) -> BrowserTab {
+  tab = open_tab("/")
+  tab.store_file("log", csv_of(picture).bytes)
+  settle()
+  tab
+}
+
+pub fn drop_file(tab: BrowserTab, name: Str, text: Str) {
+  tab.add_file(name, "text/csv", text.bytes)
+  tab.drop_files(css("main"), [name])
+  settle()
+}
+
+pub fn settle() { wait(200ms) }

@@ -1,0 +1,50 @@
+// Figures, times and lineups as the page writes them.
+import time
+import ./files/timestamp { clock_text, date_of }
+import ./rules/lineup { Lineup }
+import ./rules/log { Log }
+
+const weekdays = ["Mon", "Tue", "Wed", "Thu", "Fri", "Sat", "Sun"]
+
+pub fn whole(number: F64) -> Text { number.round().to_int_clamped().with_commas() }
+
+pub fn kilowatts(watts: Int) -> Text { "{whole(F64(watts) / 1000.0)} kW" }
+
+pub fn energy(kilowatt_hours: F64) -> Text {
+  if kilowatt_hours.abs() < 10_000.0 { return "{whole(kilowatt_hours)} kWh" }
+  if kilowatt_hours.abs() < 100_000.0 { return "{(kilowatt_hours / 1000.0).to_fixed(1)} MWh" }
+  "{whole(kilowatt_hours / 1000.0)} MWh"
+}
+
+pub fn percent(part: F64, all: F64) -> Text {
+  "{(if all > 0.0 { 100.0 * part / all } else { 0.0 }).to_fixed(1)}%"
+}
+
+pub fn duration(minutes: Int) -> Text {
+  if minutes < 60 { return "{minutes} min" }
+  if minutes >= 600 or minutes % 60 == 0 { return "{whole(F64(minutes) / 60.0)} h" }
+  "{minutes / 60} h {minutes % 60} min"
+}
+
+pub fn month(date: time.Date) -> Str { time.month_names[date.month - 1][..3] }
+
+pub fn day(minute: Int) -> Text {
+  date = date_of(minute)
+  "{date.day} {month(date)} {date.year}"
+}
+
+pub fn weekday(minute: Int) -> Str { weekdays[date_of(minute).weekday() - 1] }
+
+pub fn moment(minute: Int) -> Text { "{weekday(minute)} {day(minute)}, {clock_text(minute)}" }
+
+// The time from `from` until just before `to`.
+pub fn period(from: Int, to: Int) -> Text {
+  if to - from > 3 * 1440 { return "{day(from)} to {day(to - 1)}" }
+  if date_of(from) != date_of(to - 1) { return "{moment(from)} to {weekday(to)} {clock_text(to)}" }
+  "{moment(from)} to {if to % 1440 == 0 { Text("24:00") } else { clock_text(to) }}"
+}
+
+pub fn lineup(log: Log, chillers: Lineup) -> Text {
+  names = chillers.members().map(chiller => log.chillers[chiller].name)
+  if names.is_empty() { "None" } else { names.join(" + ") }
+}
