@@ -1,0 +1,37 @@
+import ../fixture { study_of }
+
+test "zooming keeps the reading under the pointer where it is" {
+  span = Span { from: 100.0, to: 500.0 }
+  expect span.moved(1000, 0.25, 0.0, 2.0) == Span { from: 150.0, to: 350.0 }
+  expect span.moved(1000, 0.5, 0.125, 1.0) == Span { from: 50.0, to: 450.0 }
+  expect span.moved(1000, 0.25, 0.0, 1000.0) == Span { from: 197.0, to: 209.0 }
+}
+
+test "a day, a week and a month follow the calendar" {
+  // The log begins at 06:00 on Monday 2 March, with 96 readings a day.
+  log = study_of(".".repeat(96 * 70)).log
+  spans = Zoom.all.map(zoom => Span.around(log, 96 * 31, zoom))
+  expect spans.map(span => (span.first() + 24, span.end() + 24)) == [
+    (24, 96 * 70 + 24),
+    (96 * 30, 96 * 60),
+    (96 * 28, 96 * 35),
+    (96 * 31, 96 * 32),
+    (96 * 31 + 18, 96 * 31 + 30),
+  ]
+}
+
+data Gesture { anchor: i8, shift: i8, scale: u8 }
+
+test "no gesture takes the view outside the log" (extra: u16, gestures: List<Gesture>) {
+  size = 2 + Int(extra)
+  var span = Span.within(size, 0.0, F64(size))
+  for gesture in gestures {
+    (anchor, shift) = (F64(gesture.anchor) / 100.0, F64(gesture.shift) / 30.0)
+    next = span.moved(size, anchor, shift, (F64(gesture.scale) + 1.0) / 16.0)
+    for each in [next, span.toward(size, next, 0.3)] {
+      expect 0 <= each.first() <= each.reading_at(anchor) < each.end() <= size
+    }
+
+    span = next
+  }
+}
