@@ -2,7 +2,7 @@
 import ./history { History }
 import ./lineup { Lineup }
 import ./log { Log }
-import ./plan { Plan }
+import ./plan { Plan, logged_lineups }
 import ./settings { Settings }
 import ./starts { Run, State, find_runs, find_starts }
 import ./totals { Totals }
@@ -19,6 +19,7 @@ pub data Study {
   // These leave out the plant's gaps, and `known` counts the readings that are left.
   known: Totals,
   load: Totals,
+  capacity: Totals,
   metered: Totals,
   saved: Totals,
 }
@@ -45,6 +46,7 @@ pub fn Study.of(take log: Log, take settings: Settings) -> Study {
   Study {
     known: Totals.of(history.snapshots.map(snapshot => Int(snapshot is not none))),
     load: Totals.of(history.snapshots.map(snapshot => Int(snapshot?.demand.load else 0))),
+    capacity: Totals.of(logged_lineups(history.snapshots).map(on => history.fleet.capacity(on))),
     metered: Totals.of(history.snapshots.map(snapshot => snapshot?.metered else 0)),
     saved: Totals.of(plan.savings),
     log,
