@@ -11,6 +11,9 @@
   --avoidable-text: light-dark(#a85405, #fbbf4d);
   --rapid: light-dark(#d61f45, #ff6b88);
   --better: light-dark(#0c7f5b, #3ddba5);
+  --needed: light-dark(#93a4b7, #4d5d6f);
+  --extra: light-dark(#c9b6f2, #7c62b8);
+  --outage: light-dark(#e9d5b4, #57462b);
   --grid: light-dark(#e4e9ef, #27323c);
   --gap: light-dark(#b9c1cb, #58636e);
   --page: light-dark(#f3f6f8, #0b1116);

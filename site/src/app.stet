@@ -3,6 +3,7 @@ import uploads
 import ./desk { Opened }
 import ./views/guide { Guide }
 import ./views/summary { Summary }
+import ./views/timeline { Timeline }
 
 view Page() {
   var is_guide_open = false
@@ -43,4 +44,5 @@ fn open_first(files: [File]) {
 
 view Workbench(opened: Opened) {
   <Summary opened={opened}/>
+  <Timeline study={opened.study}/>
 }

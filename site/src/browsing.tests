@@ -16,4 +16,5 @@ pub fn drop_file(tab: BrowserTab, name: Str, text: Str) {
   settle()
 }
 
-pub fn settle() { wait(200ms) }
+// This is long enough for a file to open, or for the timeline to glide to a stop.
+pub fn settle() { wait(600ms) }

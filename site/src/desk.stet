@@ -6,6 +6,7 @@ import ./rules/log { Log }
 import ./rules/settings { Settings }
 import ./rules/study { Study }
 import ./sample/year { sample_csv, sample_log, sample_settings }
+import ./viewer
 
 const file_key = "log"
 
@@ -70,5 +71,7 @@ fn remember(file: File) {
 }
 
 fn show(source: Source, log: Log, settings: Settings, notes: List<Text>) {
-  @opened = Opened { source, notes, study: Frozen.of(Study.of(log, settings)) }
+  study = Frozen.of(Study.of(log, settings))
+  viewer.reset(study.value)
+  @opened = Opened { source, notes, study }
 }

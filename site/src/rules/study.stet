@@ -97,3 +97,12 @@ pub fn Study.starts_in(self, lineups: [Lineup]) -> Int {
 
   starts
 }
+
+// The nearest start of any chiller after this reading, and the nearest before it.
+pub fn Study.next_start(self, position: Int) -> Int? {
+  @duties.filter_map(duty => duty.runs.first_where(run => run.from > position)?.from).min()
+}
+
+pub fn Study.previous_start(self, position: Int) -> Int? {
+  @duties.filter_map(duty => duty.runs.last_where(run => run.from < position)?.from).max()
+}

@@ -1,0 +1,62 @@
+// Where the engineer is looking: the span in view, and the reading that's picked out.
+import ./charts/bars { Bar }
+import ./charts/span { Span, Zoom }
+import ./rules/log { Log }
+import ./rules/study { Study }
+
+const glide_milliseconds = 400.0
+
+pub var span = Span { from: 0.0, to: 1.0 }
+pub var chosen = 0
+pub var hovered: Int? = none
+
+pub live inspected = @hovered else @chosen
+
+// A new log opens whole, with its most wasteful reading picked out.
+pub fn reset(study: Study) {
+  glide.stop()
+  @span = Span.around(study.log, 0, :everything)
+  @chosen = Bar { from: 0, to: study.size() }.highlight(study)
+  @hovered = none
+}
+
+pub fn hover(position: Int?) { @hovered = position }
+
+// The view follows if the reading is outside it.
+pub fn choose(log: Log, position: Int) {
+  (@chosen, @hovered) = (position.clamp(0, log.size() - 1), none)
+  if @span.first() <= @chosen < @span.end() { return }
+  half = @span.width() / 2.0
+  glide(log.size(), Span.within(log.size(), F64(@chosen) - half, F64(@chosen) + half))
+}
+
+pub fn zoom_to(log: Log, position: Int, zoom: Zoom) {
+  (@chosen, @hovered) = (position, none)
+  glide(log.size(), Span.around(log, position, zoom))
+}
+
+// The chosen reading, unless the view has been dragged away from it.
+pub fn point_of_interest() -> Int {
+  if @span.first() <= @chosen < @span.end() { @chosen } else { @span.reading_at(0.5) }
+}
+
+pub fn drag(size: Int, anchor: F64, shift: F64, scale: F64) {
+  glide.stop()
+  @span = @span.moved(size, anchor, shift, scale)
+  @hovered = none
+}
+
+action glide(size: Int, goal: Span) {
+  restart if running
+
+  if not Window.matches_media("(prefers-reduced-motion: reduce)") {
+    (origin, began) = (@span, await Window.next_frame())
+    loop {
+      progress = (await Window.next_frame() - began) / glide_milliseconds
+      if progress >= 1.0 { break }
+      @span = origin.toward(size, goal, progress * progress * (3.0 - 2.0 * progress))
+    }
+  }
+
+  @span = goal
+}

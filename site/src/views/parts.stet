@@ -1,0 +1,43 @@
+// Small pieces that several charts share.
+import ../charts/axes { Tick }
+
+// Its contents are drawn in the box of charts/paths. Labels are HTML, so that they aren't
+// stretched.
+pub view Canvas(label: Str, children: view()) {
+  <svg
+    class="canvas"
+    viewBox="0 0 1000 100"
+    preserveAspectRatio="none"
+    role="img"
+    aria-label={label}
+  >
+    children()
+  </svg>
+}
+
+// Grid lines across the nearest positioned box, with their labels to its left.
+pub view Levels(ticks: List<Tick>) {
+  for index, tick in ticks key index {
+    <div class="level" style.bottom="{tick.fraction * 100.0}%" aria-hidden="true">
+      <span>{tick.label}</span>
+    </div>
+  }
+}
+
+// Labels under a chart.
+pub view Ruler(ticks: List<Tick>, is_centered: Bool = false) {
+  <div
+    class="ruler"
+    class.is-centered={is_centered}
+    class.is-crowded={ticks.size > 5}
+    aria-hidden="true"
+  >
+    for index, tick in ticks key index {
+      <span style.left="{tick.fraction * 100.0}%">{tick.label}</span>
+    }
+  </div>
+}
+
+pub view Key(swatch: HtmlName, children: view()) {
+  <span class="key"><i class={swatch}></i>children()</span>
+}
