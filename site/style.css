@@ -45,9 +45,15 @@ body { background: var(--page) }
 .panel hgroup p, .note { color: var(--muted-foreground); font-size: 0.85rem }
 .panel > header { display: flex; flex-wrap: wrap; align-items: start; justify-content: space-between; gap: 0.5rem 1.5rem }
 
+.with-aside { display: grid; grid-template-columns: minmax(0, 1fr) 21rem; gap: 1rem }
+
 .is-avoidable { color: var(--avoidable-text) }
 .is-rapid { color: var(--rapid) }
 .is-better { color: var(--better) }
+
+@media (width < 62rem) {
+  .with-aside { grid-template-columns: minmax(0, 1fr) }
+}
 
 @media (width < 40rem) {
   .panel { padding: 0.75rem }

@@ -2,6 +2,7 @@ import icons { Icon }
 import uploads
 import ./desk { Opened }
 import ./views/guide { Guide }
+import ./views/inspector { Inspector }
 import ./views/summary { Summary }
 import ./views/timeline { Timeline }
 
@@ -44,5 +45,8 @@ fn open_first(files: [File]) {
 
 view Workbench(opened: Opened) {
   <Summary opened={opened}/>
-  <Timeline study={opened.study}/>
+  <div class="with-aside">
+    <Timeline study={opened.study}/>
+    <Inspector study={opened.study}/>
+  </div>
 }

@@ -29,6 +29,10 @@ i.planned { height: 4px; background: var(--electricity) }
 i.start { width: 2px; background: var(--foreground) }
 i.rapid { width: 2px; background: var(--rapid) }
 
+.pips { display: inline-flex; flex: none; gap: 2px }
+.pips i { width: 0.6rem; height: 0.6rem; border: 1px solid var(--gap); border-radius: 2px }
+.pips i.is-on { border-color: var(--chiller); background: var(--chiller) }
+
 @media (width < 40rem) {
   .ruler.is-crowded span:nth-child(even) { display: none }
 }

@@ -1,5 +1,6 @@
 // Small pieces that several charts share.
 import ../charts/axes { Tick }
+import ../rules/lineup { Lineup }
 
 // Its contents are drawn in the box of charts/paths. Labels are HTML, so that they aren't
 // stretched.
@@ -40,4 +41,13 @@ pub view Ruler(ticks: List<Tick>, is_centered: Bool = false) {
 
 pub view Key(swatch: HtmlName, children: view()) {
   <span class="key"><i class={swatch}></i>children()</span>
+}
+
+// A square for each chiller, which is filled if it's in the lineup.
+pub view Pips(lineup: Lineup, count: Int) {
+  <span class="pips" aria-hidden="true">
+    for chiller in 0..count {
+      <i class="chiller-{chiller}" class.is-on={lineup.has(chiller)}></i>
+    }
+  </span>
 }
