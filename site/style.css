@@ -15,7 +15,7 @@
   --extra: light-dark(#c9b6f2, #7c62b8);
   --outage: light-dark(#e9d5b4, #57462b);
   --grid: light-dark(#e4e9ef, #27323c);
-  --gap: light-dark(#b9c1cb, #58636e);
+  --no-data: light-dark(#b9c1cb, #58636e);
   --page: light-dark(#f3f6f8, #0b1116);
 }
 

@@ -1,6 +1,7 @@
 import icons { Icon }
 import uploads
 import ./desk { Opened }
+import ./views/carpet { Carpet }
 import ./views/guide { Guide }
 import ./views/inspector { Inspector }
 import ./views/summary { Summary }
@@ -45,6 +46,7 @@ fn open_first(files: [File]) {
 
 view Workbench(opened: Opened) {
   <Summary opened={opened}/>
+  <Carpet study={opened.study}/>
   <div class="with-aside">
     <Timeline study={opened.study}/>
     <Inspector study={opened.study}/>

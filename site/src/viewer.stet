@@ -1,6 +1,7 @@
 // Where the engineer is looking: the span in view, and the reading that's picked out.
 import ./charts/bars { Bar }
 import ./charts/span { Span, Zoom }
+import ./files/timestamp { minutes_a_day }
 import ./rules/log { Log }
 import ./rules/study { Study }
 
@@ -12,12 +13,21 @@ pub var hovered: Int? = none
 
 pub live inspected = @hovered else @chosen
 
-// A new log opens whole, with its most wasteful reading picked out.
+// A new log opens at its most wasteful day.
 pub fn reset(study: Study) {
   glide.stop()
-  @span = Span.around(study.log, 0, :everything)
-  @chosen = Bar { from: 0, to: study.size() }.highlight(study)
+  @chosen = most_wasteful_day(study).highlight(study)
+  @span = Span.around(study.log, @chosen, :day)
   @hovered = none
+}
+
+fn most_wasteful_day(study: Study) -> Bar {
+  readings = study.log.readings_in(minutes_a_day)
+  days = List.filled_by(study.size().ceil_div(readings), day => {
+    Bar { from: day * readings, to: min((day + 1) * readings, study.size()) }
+  })
+
+  days.max_by(day => study.saved.between(day.from, day.to)) else panic("a log has readings")
 }
 
 pub fn hover(position: Int?) { @hovered = position }

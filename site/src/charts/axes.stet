@@ -42,8 +42,26 @@ pub fn time_ticks(log: Log, span: Span) -> List<Tick> {
     Tick { fraction: span.fraction(F64(minute - log.first_minute) / F64(log.interval)), label }
   })
 
-  ticks.filter(tick => 0.0 <= tick.fraction < 0.97)
+  ticks.filter(tick => tick.has_room())
 }
+
+// Marks for a chart whose columns are whole days.
+pub fn day_ticks(first_minute: Int, days: Int) -> List<Tick> {
+  length = days * minutes_a_day
+  times = match [1, 2, 7].first_where(step => days / step < most_ticks) {
+    some(step) => even_times(first_minute, first_minute + length, step * minutes_a_day)
+    none => month_times(first_minute, first_minute + length)
+  }
+
+  ticks = times.map(((minute, label)) => Tick {
+    fraction: F64(minute - first_minute) / F64(length),
+    label,
+  })
+
+  ticks.filter(tick => tick.has_room())
+}
+
+fn Tick.has_room(self) -> Bool { 0.0 <= @fraction < 0.96 }
 
 fn even_times(from: Int, to: Int, step: Int) -> List<(Int, Text)> {
   var times = List<(Int, Text)>()

@@ -13,21 +13,21 @@ pub const machines: List<Machine> = [
     name: "CH-1",
     capacity: 1400.0,
     efficiency: 6.0,
-    terms: [0.24, 0.42, 0.34],
+    terms: [0.3, 0.36, 0.34],
     per_degree: 0.022,
   },
   Machine {
     name: "CH-2",
     capacity: 1400.0,
-    efficiency: 5.3,
-    terms: [0.26, 0.42, 0.32],
+    efficiency: 5.0,
+    terms: [0.32, 0.36, 0.32],
     per_degree: 0.022,
   },
   Machine {
     name: "CH-3",
     capacity: 1400.0,
-    efficiency: 6.0,
-    terms: [0.2, 0.42, 0.38],
+    efficiency: 6.3,
+    terms: [0.22, 0.42, 0.36],
     per_degree: 0.024,
   },
   Machine {
@@ -53,7 +53,7 @@ const automatic: List<Stage> = [
   Stage { big_count: 0, has_small: true, up: 1.0, down: 1.0 },
   Stage { big_count: 1, has_small: false, up: 640.0, down: 480.0 },
   Stage { big_count: 2, has_small: false, up: 1040.0, down: 1025.0 },
-  Stage { big_count: 3, has_small: false, up: 2150.0, down: 1800.0 },
+  Stage { big_count: 3, has_small: false, up: 1950.0, down: 1650.0 },
   Stage { big_count: 3, has_small: true, up: 3600.0, down: 3100.0 },
 ]
 

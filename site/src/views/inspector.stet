@@ -88,7 +88,7 @@ view ChoiceRow(study: Frozen<Study>, at: Int, choice: Choice, most: Int) {
 
 view Exclusions(log: Log, ruled_out: List<RuledOut>) {
   if ruled_out.is_empty() { return }
-  <h3>"Ruled out"</h3>
+  <h3>"Ruled out, at this load and weather"</h3>
   <ul id="ruled-out">
     for each in ruled_out key u8(each.lineup) {
       <li>
@@ -96,7 +96,7 @@ view Exclusions(log: Log, ruled_out: List<RuledOut>) {
         <span class="sr-only">"{words.lineup(log, each.lineup)}: "</span>
         match each.verdict {
           :out(chiller) => "{log.chillers[chiller].name} is out of service"
-          :unobserved(chiller) => "{log.chillers[chiller].name} not seen at this load and weather"
+          :unobserved(chiller) => "{log.chillers[chiller].name} not learned at its share"
           else => "Too small for the load"
         }
       </li>

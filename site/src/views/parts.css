@@ -12,7 +12,7 @@
 }
 
 .ruler { position: relative; height: 1.3rem }
-.ruler span { position: absolute; top: 0; padding: 0.15rem 0 0 0.25rem; border-left: 1px solid var(--gap) }
+.ruler span { position: absolute; top: 0; padding: 0.15rem 0 0 0.25rem; border-left: 1px solid var(--no-data) }
 .ruler.is-centered span { padding-left: 0; border: 0; translate: -50% }
 
 .key { display: inline-flex; align-items: center; gap: 0.35rem; color: var(--muted-foreground); font-size: 0.75rem; font-weight: 400 }
@@ -22,7 +22,7 @@ i.cooling { background: var(--cooling) }
 i.needed { background: var(--needed) }
 i.avoidable { background: var(--avoidable) }
 i.extra { background: var(--extra) }
-i.gap { background: var(--gap) }
+i.gap { background: var(--no-data) }
 i.outage { background: var(--outage) }
 i.capacity { height: 2px; background: var(--electricity) }
 i.planned { height: 4px; background: var(--electricity) }
@@ -30,7 +30,7 @@ i.start { width: 2px; background: var(--foreground) }
 i.rapid { width: 2px; background: var(--rapid) }
 
 .pips { display: inline-flex; flex: none; gap: 2px }
-.pips i { width: 0.6rem; height: 0.6rem; border: 1px solid var(--gap); border-radius: 2px }
+.pips i { width: 0.6rem; height: 0.6rem; border: 1px solid var(--no-data); border-radius: 2px }
 .pips i.is-on { border-color: var(--chiller); background: var(--chiller) }
 
 @media (width < 40rem) {

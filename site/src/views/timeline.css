@@ -23,7 +23,7 @@ h3:first-child { margin-top: 0 }
   white-space: nowrap;
 }
 
-path.gap { fill: var(--gap); opacity: 0.5 }
+path.gap { fill: var(--no-data); opacity: 0.5 }
 path.cooling { fill: var(--cooling); opacity: 0.85 }
 path.capacity { fill: none; stroke: var(--electricity); stroke-width: 1px; opacity: 0.7 }
 path.needed { fill: var(--needed) }
