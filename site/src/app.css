@@ -29,7 +29,9 @@
   translate: -50%;
 }
 
-main { display: grid; grid-template-columns: minmax(0, 1fr); gap: 1rem; padding-bottom: 3rem }
+main, .tab-panel { display: grid; grid-template-columns: minmax(0, 1fr); gap: 1rem }
+main { padding-bottom: 3rem }
+.tab-panel { margin: 0; padding: 0 }
 
 .problem { display: flex; flex-wrap: wrap; align-items: center; gap: 0.5rem }
 .problem p { flex: 1 20rem; margin: 0; overflow-wrap: anywhere }

@@ -1,6 +1,10 @@
 import icons { Icon }
 import uploads
+import widgets/tabs
 import ./desk { Opened }
+import ./viewer { Tab }
+import ./views/habits { Habits }
+import ./views/start_list { StartList }
 import ./views/carpet { Carpet }
 import ./views/guide { Guide }
 import ./views/inspector { Inspector }
@@ -45,10 +49,29 @@ fn open_first(files: [File]) {
 }
 
 view Workbench(opened: Opened) {
+  study = opened.study
+
   <Summary opened={opened}/>
-  <Carpet study={opened.study}/>
-  <div class="with-aside">
-    <Timeline study={opened.study}/>
-    <Inspector study={opened.study}/>
-  </div>
+  <tabs.Tabs
+    id="views"
+    aria-label="Views"
+    items={Tab.all}
+    selected={viewer.tab}
+    on.select={viewer.select_tab(value)}
+  >
+    view label(tab) { "{tab.label}" }
+  </tabs.Tabs>
+  <tabs.Panel id="views" class="tab-panel">
+    match viewer.tab {
+      :timeline => {
+        <Carpet study={study}/>
+        <div class="with-aside">
+          <Timeline study={study}/>
+          <Inspector study={study}/>
+        </div>
+        <Habits study={study}/>
+      }
+      :starts => <StartList study={study}/>
+    }
+  </tabs.Panel>
 }

@@ -1,4 +1,4 @@
-// Where the engineer is looking: the span in view, and the reading that's picked out.
+// Where the engineer is looking: the tab, the span in view, and the reading that's picked out.
 import ./charts/bars { Bar }
 import ./charts/span { Span, Zoom }
 import ./files/timestamp { minutes_a_day }
@@ -7,6 +7,12 @@ import ./rules/study { Study }
 
 const glide_milliseconds = 400.0
 
+pub table Tab | label: Str {
+  timeline    | "Timeline"
+  starts      | "Starts"
+}
+
+pub var tab = Tab.timeline
 pub var span = Span { from: 0.0, to: 1.0 }
 pub var chosen = 0
 pub var hovered: Int? = none
@@ -28,6 +34,16 @@ fn most_wasteful_day(study: Study) -> Bar {
   })
 
   days.max_by(day => study.saved.between(day.from, day.to)) else panic("a log has readings")
+}
+
+pub fn select_tab(next: Tab) { (@tab, @hovered) = (next, none) }
+
+// Brings the timeline into sight from anywhere on the page.
+pub fn visit(log: Log, position: Int, zoom: Zoom) {
+  @tab = :timeline
+  zoom_to(log, position, zoom)
+  Window.scroll_into_view("timeline")
+  Window.focus("touchpad")
 }
 
 pub fn hover(position: Int?) { @hovered = position }

@@ -78,8 +78,9 @@ view ChoiceRow(study: Frozen<Study>, at: Int, choice: Choice, most: Int) {
 
   <li class.ran={is_running} class.planned={is_planned}>
     <span class="fill" style.width="{100.0 * F64(choice.power) / F64(max(most, 1))}%"></span>
-    <Pips lineup={choice.lineup} count={study.duties.size}/>
-    <span class="names">{words.lineup(study.log, choice.lineup)}</span>
+    <Pips lineup={choice.lineup} count={study.duties.size}>
+      {words.lineup(study.log, choice.lineup)}
+    </Pips>
     if is_running { <b>"ran"</b> }
     if is_planned { <b>"instead"</b> }
     <span class="power">{words.kilowatts(choice.power)}</span>
@@ -92,13 +93,14 @@ view Exclusions(log: Log, ruled_out: List<RuledOut>) {
   <ul id="ruled-out">
     for each in ruled_out key u8(each.lineup) {
       <li>
-        <Pips lineup={each.lineup} count={log.chillers.size}/>
-        <span class="sr-only">"{words.lineup(log, each.lineup)}: "</span>
-        match each.verdict {
-          :out(chiller) => "{log.chillers[chiller].name} is out of service"
-          :unobserved(chiller) => "{log.chillers[chiller].name} not learned at its share"
-          else => "Too small for the load"
-        }
+        <Pips lineup={each.lineup} count={log.chillers.size}>
+          <span class="sr-only">"{words.lineup(log, each.lineup)}: "</span>
+          match each.verdict {
+            :out(chiller) => "{log.chillers[chiller].name} is out of service"
+            :unobserved(chiller) => "{log.chillers[chiller].name} not learned at its share"
+            else => "Too small for the load"
+          }
+        </Pips>
       </li>
     }
   </ul>

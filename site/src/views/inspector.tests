@@ -14,7 +14,7 @@ test "the most wasteful reading is compared with every other combination" {
   tab = open_with(morning)
   expect shown(tab) == ["Mon 2 Mar 2026, 08:15", "A would have drawn 50 kW less."]
   expect tab.texts(css("#facts dd")) == ["629 kW", "170 kW", "22.0 °C"]
-  expect tab.texts(css("#choices :is(.names, b, .power)"))
+  expect tab.texts(css("#choices :is(.caption, b, .power)"))
     == ["A", "instead", "120 kW", "A + B", "ran", "170 kW"]
   expect tab.texts(css("#ruled-out li")) == ["B: Too small for the load"]
 }

@@ -29,6 +29,8 @@ i.planned { height: 4px; background: var(--electricity) }
 i.start { width: 2px; background: var(--foreground) }
 i.rapid { width: 2px; background: var(--rapid) }
 
+.captioned { display: inline-flex; align-items: center; gap: 0.5rem; min-width: 0 }
+.caption { overflow: hidden; text-overflow: ellipsis }
 .pips { display: inline-flex; flex: none; gap: 2px }
 .pips i { width: 0.6rem; height: 0.6rem; border: 1px solid var(--no-data); border-radius: 2px }
 .pips i.is-on { border-color: var(--chiller); background: var(--chiller) }

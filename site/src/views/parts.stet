@@ -43,11 +43,14 @@ pub view Key(swatch: HtmlName, children: view()) {
   <span class="key"><i class={swatch}></i>children()</span>
 }
 
-// A square for each chiller, which is filled if it's in the lineup.
-pub view Pips(lineup: Lineup, count: Int) {
-  <span class="pips" aria-hidden="true">
-    for chiller in 0..count {
-      <i class="chiller-{chiller}" class.is-on={lineup.has(chiller)}></i>
-    }
+// A square for each chiller, which is filled if it's in the lineup, and then a caption.
+pub view Pips(lineup: Lineup, count: Int, children: view()) {
+  <span class="captioned">
+    <span class="pips" aria-hidden="true">
+      for chiller in 0..count {
+        <i class="chiller-{chiller}" class.is-on={lineup.has(chiller)}></i>
+      }
+    </span>
+    <span class="caption">children()</span>
   </span>
 }

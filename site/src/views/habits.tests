@@ -1,0 +1,36 @@
+import csv
+import test_tabs { css }
+import ../browsing { open_with, settle }
+import ../fixture { morning }
+
+with test_tabs
+
+test "the morning's one habit has all of its waste, and leads to its worst instance" {
+  tab = open_with(morning)
+  expect tab.texts(css("#habits tbody td"))
+    == ["One too many", "A + B", "A", "629 kW", "3 h 30 min", "175 kWh", "2 Mar 2026"]
+  expect tab.has_text(css("#habits"), "the alternative makes 1 start,")
+
+  tab.click("Next start")
+  tab.click("2 Mar 2026")
+  settle()
+  expect tab.texts(css("#inspector h2")) == ["Mon 2 Mar 2026, 08:15"]
+}
+
+test "the download has every instance" {
+  tab = open_with(morning)
+  tab.click("Download every instance")
+  rows = csv.rows(tab.downloads()[0].text(), ',')
+  expect rows[1..].map(cells => cells.join(",")) == [
+    "2026-03-02 08:15,2026-03-02 10:15,A + B,A,100.00",
+    "2026-03-02 10:45,2026-03-02 11:00,A + B,A,12.50",
+    "2026-03-02 11:15,2026-03-02 11:30,A + B,A,12.50",
+    "2026-03-02 12:30,2026-03-02 13:30,A + B,A,50.00",
+  ]
+}
+
+test "a plant with no habits says so" {
+  tab = open_with("aaaa")
+  expect tab.is_visible("The alternative is the same as the log.")
+  expect tab.is_disabled("Download every instance")
+}

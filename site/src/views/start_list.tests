@@ -1,0 +1,32 @@
+import test_tabs { css, role }
+import ../browsing { open_with, settle }
+import ../fixture { morning }
+
+with test_tabs
+
+test "every start is listed in order, with how its run ended" {
+  tab = open_with(morning)
+  tab.click(role(:tab, "Starts"))
+  expect tab.texts(css("#starts h2")) == ["4 starts"]
+  expect tab.texts(css("#starts tbody td")) == [
+    "Mon 2 Mar 2026, 06:15", "A", "Stop not seen", "at least 5 h 45 min", "629 kW",
+    "Mon 2 Mar 2026, 08:15", "B", "Long enough", "2 h", "629 kW",
+    "Mon 2 Mar 2026, 10:45", "B", "Too short", "15 min", "629 kW",
+    "Mon 2 Mar 2026, 11:15", "B", "Too short", "15 min", "629 kW",
+  ]
+}
+
+test "a start leads to its place on the timeline" {
+  tab = open_with(morning)
+  tab.click(role(:tab, "Starts"))
+  tab.click("Mon 2 Mar 2026, 10:45")
+  settle()
+  expect tab.texts(css("#period")) == ["Mon 2 Mar 2026, 09:15 to 12:15"]
+  expect tab.is_focused(css("#touchpad"))
+}
+
+test "a chiller that's only ever found running has no starts" {
+  tab = open_with("aaa??...??aaa")
+  tab.click(role(:tab, "Starts"))
+  expect tab.is_visible("No chiller was seen to start.")
+}
