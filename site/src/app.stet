@@ -6,6 +6,7 @@ import ./viewer { Tab }
 import ./views/habits { Habits }
 import ./views/start_list { StartList }
 import ./views/carpet { Carpet }
+import ./views/chillers { Chillers }
 import ./views/guide { Guide }
 import ./views/inspector { Inspector }
 import ./views/summary { Summary }
@@ -71,6 +72,7 @@ view Workbench(opened: Opened) {
         </div>
         <Habits study={study}/>
       }
+      :chillers => <Chillers study={study}/>
       :starts => <StartList study={study}/>
     }
   </tabs.Panel>

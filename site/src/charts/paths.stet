@@ -3,6 +3,8 @@
 // One column of a chart. All four sides are fractions of the box, measured from its bottom left.
 pub data Block { left: F64, right: F64, low: F64 = 0.0, high: F64 }
 
+pub data Point { x: F64, y: F64 }
+
 fn x(fraction: F64) -> F64 { (fraction * 1000.0).round_to(2) }
 
 fn y(fraction: F64) -> F64 { (100.0 - fraction * 100.0).round_to(2) }
@@ -25,6 +27,15 @@ pub fn outline(blocks: [Block]) -> Text { touching(blocks).map(group => top_edge
 // Upright lines, each the full height of the box.
 pub fn uprights(fractions: [F64]) -> Text {
   fractions.map(fraction => "M{x(fraction)} 0V100").join("")
+}
+
+// Each is a line of no length, which a round cap turns into a dot that stretching can't squash.
+pub fn dots(points: [Point]) -> Text {
+  points.map(point => "M{x(point.x)} {y(point.y)}h0").join("")
+}
+
+pub fn line(points: [Point]) -> Text {
+  "M" + points.map(point => "{x(point.x)} {y(point.y)}").join("L")
 }
 
 fn top_edge(group: [Block]) -> Text {

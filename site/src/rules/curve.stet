@@ -100,6 +100,11 @@ pub fn Curve.cells_in(self, band: Band) -> List<Cell> {
   @cells[band * step_count..(band + 1) * step_count].filter_map(cell => cell)
 }
 
+// How many cells' widths along the loads this one is.
+pub fn Curve.step_of(self, cell: Cell) -> Int {
+  cell.typical.load / (@capacity / steps_to_capacity)
+}
+
 spec fn is_near(seen: Observation, load: Int, band: Band, capacity: Capacity) -> Bool {
   seen.band == band and (seen.load - load).abs() * steps_to_capacity < capacity
 }

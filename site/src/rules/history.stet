@@ -41,7 +41,7 @@ pub fn History.of(log: Log, settings: Settings) -> History {
 }
 
 // The first reading of a run is left out, since the chiller may have run for only part of it.
-fn observations(log: Log, chiller: Int, states: [State]) -> List<Observation> {
+pub fn observations(log: Log, chiller: Int, states: [State]) -> List<Observation> {
   var seen = List<Observation>()
   for at in 1..states.size {
     if states[at - 1] != :on or states[at] != :on { continue }

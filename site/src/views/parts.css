@@ -19,6 +19,7 @@
 .key i { flex: none; width: 0.75rem; height: 0.75rem; border-radius: 2px }
 
 i.cooling { background: var(--cooling) }
+i.own { background: var(--chiller) }
 i.needed { background: var(--needed) }
 i.avoidable { background: var(--avoidable) }
 i.extra { background: var(--extra) }
