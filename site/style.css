@@ -29,6 +29,7 @@ body { background: var(--page) }
 .chiller-5 { --chiller: light-dark(#5f8417, #a3cc52) }
 
 .panel {
+  --background: var(--card);
   display: grid;
   align-content: start;
   gap: 0.75rem;
@@ -39,7 +40,8 @@ body { background: var(--page) }
   background: var(--card);
 }
 
-.panel > *, .panel hgroup > * { margin: 0; min-width: 0 }
+.panel > * { min-width: 0 }
+.panel > :is(h2, h3, p, dl, header), .panel hgroup > * { margin: 0 }
 .panel h2 { font-size: 1.05rem }
 .panel h3 { font-size: 0.95rem }
 .panel hgroup p, .note { color: var(--muted-foreground); font-size: 0.85rem }

@@ -74,7 +74,7 @@ view Cell(study: Frozen<Study>, habit: Habit, line: Line, field: Text) {
     "instead" => <Pips lineup={habit.instead} count={study.duties.size}>{line.instead}</Pips>
     "load" => "{words.kilowatts(line.load)}"
     "minutes" => "{words.duration(line.minutes)}"
-    "saved" => <strong class="is-avoidable">{words.energy(line.saved)}</strong>
+    "saved" => <strong class="is-avoidable">"{words.whole(line.saved)} kWh"</strong>
     else => {
       <button class="link" on.click={viewer.visit(study.log, worst.highlight(study.value), :day)}>
         {words.day(study.log.minute_at(worst.from))}

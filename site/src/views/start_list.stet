@@ -1,6 +1,7 @@
 // Every start in the log, each of which leads to its place on the timeline.
 import fields
 import extra/data_table
+import ../files/timestamp
 import ../rules/starts { Run }
 import ../rules/study { Study }
 import ../viewer
@@ -9,6 +10,7 @@ import ../words
 // A run that's lost in a gap has no length, so it sorts last.
 data Line {
   position: Int,
+  started: Text,
   chiller: Text,
   minutes: Int?,
   outcome: Text,
@@ -21,7 +23,7 @@ Line is fields.Fields
 pub view StartList(study: Frozen<Study>) {
   live lines = lines_of(study.value)
   live columns = [
-    data_table.column("position", "Started", numeric: false),
+    data_table.column("started", "Started"),
     data_table.column("chiller", "Chiller", filter: true),
     data_table.column("outcome", "Run", filter: true),
     data_table.column("minutes", "Ran for"),
@@ -31,7 +33,7 @@ pub view StartList(study: Frozen<Study>) {
     @lines,
     line => "{line.position} {line.chiller}",
     @columns,
-    default_sort: "position",
+    default_sort: "started",
   )
 
   <section class="panel" id="starts" aria-label="Starts">
@@ -56,7 +58,7 @@ pub view StartList(study: Frozen<Study>) {
 
 view Cell(study: Frozen<Study>, line: Line, field: Text) {
   match field {
-    "position" => {
+    "started" => {
       <button class="link" on.click={viewer.visit(study.log, line.position, :hours)}>
         {words.moment(study.log.minute_at(line.position))}
       </button>
@@ -91,6 +93,7 @@ fn line_for(study: Study, chiller: Int, run: Run) -> Line {
 
   Line {
     position: run.from,
+    started: timestamp.write(study.log.minute_at(run.from)),
     chiller: study.log.chillers[chiller].name,
     minutes: if run.is_stop_seen { seen_minutes } else { none },
     outcome,
