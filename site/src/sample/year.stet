@@ -63,12 +63,13 @@ pub fn sample_csv(days: Int = 365) -> Text {
 }
 
 fn simulate_days(days: Int, write: fn(Int, F64, [Instruments])) {
-  var tower = Tower(), sequence = Sequence(), rng = random.new(4)
+  var tower = Tower(), sequence = Sequence(), rng = random.new(4), last_load = 0.0
   for elapsed in 0..days * minutes_a_day by interval {
     minute = first_minute + elapsed
     conditions = tower.advance(elapsed)
     out = out_of_service(outages, minute, minute + interval)
-    running = sequence.choose(conditions.load, elapsed / minutes_a_day, out)
+    running = sequence.choose(last_load, elapsed / minutes_a_day, out)
+    last_load = conditions.load
     if blackouts.any(((from, hours)) => from <= minute < from + hours * 60) { continue }
     write(minute, rounded(conditions.condenser, 10.0), measure(running, conditions, edit rng))
   }

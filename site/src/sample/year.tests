@@ -1,5 +1,6 @@
 import ../files/log_file { read_log }
 import ../rules/study { Study }
+import ../rules/thresholds { find_thresholds, median_load }
 
 test "the sample's file reads back as the very same log" {
   loaded = read_log(sample_csv(days: 6))
@@ -29,4 +30,12 @@ fn true_power(lineup: Lineup, load: F64, condenser: F64) -> F64 {
   running = lineup.members().map(index => machines[index])
   capacity = running.sum(machine => machine.capacity)
   running.sum(machine => machine.power(load * machine.capacity / capacity, condenser))
+}
+
+test "the threshold that was planted in the sample is the one that's found to hunt" {
+  // CH-2 is called above 1,040 kW and dropped below 1,025, and a reading overshoots a little.
+  worst = find_thresholds(Study.of(sample_log(days: 40), sample_settings()))[0]
+  expect (worst.smaller.members(), worst.larger.members()) == ([0], [0, 1]) and worst.is_hunting()
+  expect 1_040_000 < median_load(worst.ups) < 1_090_000
+  expect 975_000 < median_load(worst.downs) < 1_025_000
 }

@@ -1,0 +1,52 @@
+import ../fixture { minute_at, morning, study_of }
+import ./lineup { lineup_of }
+import ./pictures { lineups_in, snapshots_in }
+import ./settings { Outage }
+
+// Each switch's position, and whether it's undone within three readings.
+fn switches_in(picture: Str) -> List<(Int, Bool)> {
+  find_switches(snapshots_in(picture), lineups_in(picture), 3).map(each => (each.at, each.is_rapid))
+}
+
+test switches_in {
+  ".aa."    => []
+  "aa?22"   => []
+  "a22aaa2" => [(1, true), (3, false), (6, false)]
+  "a2a2"    => [(1, true), (2, true), (3, false)]
+  "a2?a"    => [(1, false)]
+  "a2ba"    => [(1, false), (2, false), (3, false)]
+}
+
+test "the morning hunts between A and both" {
+  study = study_of(morning)
+  [threshold] = find_thresholds(study) else panic("the morning has one threshold")
+  expect (threshold.smaller, threshold.larger) == (lineup_of([0]), lineup_of([0, 1]))
+  expect (threshold.switch_count(), threshold.rapid_count()) == (6, 3)
+  expect threshold.is_hunting() and threshold.worst_moment(study) == 19
+}
+
+test "a threshold needs a switch each way, and one rapid switch isn't hunting" {
+  expect find_thresholds(study_of("aaa222")).is_empty()
+  expect not find_thresholds(study_of("aaa2aaa"))[0].is_hunting()
+}
+
+fn replay_of(study: Study, down: Int, up: Int) -> (Int, Int, F64) {
+  replay = find_thresholds(study)[0].replay(study, Setpoints { down: down * 1000, up: up * 1000 })
+  (replay.switch_count, replay.rapid_count, replay.kilowatt_hours_saved)
+}
+
+test "setpoints above the load keep to A, and those below it keep to both" {
+  study = study_of(morning)
+  expect replay_of(study, 700, 750) == (0, 0, 175.0)
+  expect replay_of(study, 400, 500) == (0, 0, -162.5)
+}
+
+test "between the setpoints, the sequence stays as it was" {
+  // It begins the morning on A, and comes out of the gap on both.
+  expect replay_of(study_of(morning), 500, 700) == (0, 0, 125.0)
+}
+
+test "a replay doesn't start a chiller that's out" {
+  outage = Outage { chiller: 1, from: minute_at(0), to: minute_at(9) }
+  expect replay_of(study_of(morning, outages: [outage]), 400, 500) == (1, 0, -62.5)
+}
