@@ -14,6 +14,7 @@
   --needed: light-dark(#93a4b7, #4d5d6f);
   --extra: light-dark(#c9b6f2, #7c62b8);
   --outage: light-dark(#e9d5b4, #57462b);
+  --trial: color-mix(in srgb, var(--cooling) 14%, transparent);
   --grid: light-dark(#e4e9ef, #27323c);
   --no-data: light-dark(#b9c1cb, #58636e);
   --page: light-dark(#f3f6f8, #0b1116);

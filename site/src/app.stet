@@ -10,6 +10,7 @@ import ./views/chillers { Chillers }
 import ./views/guide { Guide }
 import ./views/inspector { Inspector }
 import ./views/summary { Summary }
+import ./views/thresholds { Thresholds }
 import ./views/timeline { Timeline }
 
 view Page() {
@@ -39,7 +40,7 @@ view Page() {
           <button class="small ghost" on.click={desk.dismiss_problem()}>"Dismiss"</button>
         </div>
       }
-      if desk.opened is some(opened) { <Workbench opened={opened}/> }
+      if desk.opened is some(opened) { <Workbench key={opened.number} opened={opened}/> }
     </main>
     if @is_guide_open { <Guide on.close={@is_guide_open = false}/> }
   </uploads.DropZone>
@@ -73,6 +74,7 @@ view Workbench(opened: Opened) {
         <Habits study={study}/>
       }
       :chillers => <Chillers study={study}/>
+      :thresholds => <Thresholds study={study}/>
       :starts => <StartList study={study}/>
     }
   </tabs.Panel>

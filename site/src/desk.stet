@@ -12,7 +12,8 @@ const file_key = "log"
 
 pub type Source = sample | file(name: Text)
 
-pub data Opened { source: Source, notes: List<Text>, study: Frozen<Study> }
+// Each study has a new number, so that views with vars of their own can start over.
+pub data Opened { number: Int, source: Source, notes: List<Text>, study: Frozen<Study> }
 
 pub type Request = restore | sample | file(File)
 
@@ -73,5 +74,5 @@ fn remember(file: File) {
 fn show(source: Source, log: Log, settings: Settings, notes: List<Text>) {
   study = Frozen.of(Study.of(log, settings))
   viewer.reset(study.value)
-  @opened = Opened { source, notes, study }
+  @opened = Opened { number: (@opened?.number else 0) + 1, source, notes, study }
 }

@@ -10,6 +10,7 @@ const glide_milliseconds = 400.0
 pub table Tab | label: Str {
   timeline    | "Timeline"
   chillers    | "Chillers"
+  thresholds  | "Thresholds"
   starts      | "Starts"
 }
 

@@ -20,6 +20,8 @@
 
 i.cooling { background: var(--cooling) }
 i.own { background: var(--chiller) }
+i.undone { background: var(--rapid) }
+i.trial { border: 1px dashed var(--primary); background: var(--trial) }
 i.needed { background: var(--needed) }
 i.avoidable { background: var(--avoidable) }
 i.extra { background: var(--extra) }

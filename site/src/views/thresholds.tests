@@ -1,0 +1,60 @@
+import test_tabs { BrowserTab, css, role }
+import ../browsing { drop_file, open_with, settle }
+import ../charts/tracing { heights_at }
+import ../fixture { csv_of, morning }
+
+with test_tabs
+
+fn open_thresholds(picture: Str) -> BrowserTab {
+  tab = open_with(picture)
+  tab.click(role(:tab, "Thresholds"))
+  settle()
+  tab
+}
+
+test "the morning's threshold is found to hunt, and its switches are drawn at their load" {
+  tab = open_thresholds(morning)
+  expect tab.texts(css("#thresholds .counts span")) == ["6 switches", "3 rapid"]
+  expect tab.is_visible("Hunts")
+    and tab.texts(css("#diagnosis")) == [
+      "It typically steps up at 629 kW and back down at 629 kW. Of 6 switches, 3 were undone in under 30 minutes.",
+    ]
+
+  // The chart goes to 700 kW, and the tallest bar is 3.
+  drawn = ["#ups .all", "#ups .undone", "#downs .all", "#downs .undone"].map(selector => {
+    heights_at(tab.attribute(css(selector), "d") else "", 628.5 / 700.0, 3.0)
+  })
+
+  expect drawn == [[0, 3], [0, 2], [0, 3], [0, 1]]
+}
+
+test "moving the setpoints replays the morning" {
+  tab = open_thresholds(morning)
+  expect tab.is_visible("What if it stepped up above 565 kW, and down below 470 kW?")
+
+  // Those call for both chillers, but by the guessed ratings neither was seen at its share.
+  expect tab.texts(css("#replay dd")) == ["6 → 6", "3 → 3", "no change"]
+
+  tab.type("Step up above", "700")
+  tab.type("Step down below", "650")
+  settle()
+  expect tab.is_visible("What if it stepped up above 700 kW, and down below 650 kW?")
+  expect tab.texts(css("#replay dd")) == ["6 → 0", "3 → 0", "175 kWh less"]
+}
+
+test "its worst day is shown from its first rapid switch" {
+  tab = open_thresholds(morning)
+  tab.click("See its worst day")
+  settle()
+  expect tab.texts(css("#inspector h2")) == ["Mon 2 Mar 2026, 10:45"]
+}
+
+test "another log brings its own thresholds and replay, or says that it has none" {
+  tab = open_thresholds(morning)
+  drop_file(tab, "calm.csv", csv_of("aaaaaa222222aaaaaa"))
+  expect tab.is_visible("Steady") and not tab.is_visible("See its worst day")
+  expect tab.texts(css("#replay dd")) == ["2 → 2", "0 → 0", "no change"]
+
+  drop_file(tab, "flat.csv", csv_of("aaaa"))
+  expect tab.has_text(css("main"), "never stepped both up and down")
+}
