@@ -35,3 +35,5 @@ main { padding-bottom: 3rem }
 
 .problem { display: flex; flex-wrap: wrap; align-items: center; gap: 0.5rem }
 .problem p { flex: 1 20rem; margin: 0; overflow-wrap: anywhere }
+
+.halves { display: grid; grid-template-columns: repeat(auto-fit, minmax(min(26rem, 100%), 1fr)); align-items: start; gap: 1rem }

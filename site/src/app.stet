@@ -7,6 +7,8 @@ import ./views/habits { Habits }
 import ./views/start_list { StartList }
 import ./views/carpet { Carpet }
 import ./views/chillers { Chillers }
+import ./views/figures { Figures }
+import ./views/outages { Outages }
 import ./views/guide { Guide }
 import ./views/inspector { Inspector }
 import ./views/summary { Summary }
@@ -20,12 +22,12 @@ view Page() {
     <header class="masthead">
       <h1><img src="/icon.svg" alt="" width="20" height="20"/>"One Chiller Too Many"</h1>
       <p role="status" class="working">
-        if desk.open.running { <span class="spinner"></span>"Working through the readings…" }
+        if desk.handle.running { <span class="spinner"></span>"Working through the readings…" }
       </p>
       <div class="row">
         <button class="ghost" on.click={@is_guide_open = true}>"How it works"</button>
         if desk.opened?.source is some(:file(_)) {
-          <button class="ghost" on.click={desk.open(:sample)}>"Close this log"</button>
+          <button class="ghost" on.click={desk.handle(:sample)}>"Close this log"</button>
         }
         <uploads.FileButton class="primary" multiple={false} on.files={open_first(value)}>
           <Icon name={icons.folder_open}/>"Open your log"
@@ -47,7 +49,7 @@ view Page() {
 }
 
 fn open_first(files: [File]) {
-  if files.first() is some(file) { desk.open(:file(file)) }
+  if files.first() is some(file) { desk.handle(:file(file)) }
 }
 
 view Workbench(opened: Opened) {
@@ -76,6 +78,15 @@ view Workbench(opened: Opened) {
       :chillers => <Chillers study={study}/>
       :thresholds => <Thresholds study={study}/>
       :starts => <StartList study={study}/>
+      :plant => {
+        <div class="halves">
+          <Figures
+            settings={study.settings}
+            names={study.log.chillers.map(chiller => chiller.name)}
+          />
+          <Outages study={study}/>
+        </div>
+      }
     }
   </tabs.Panel>
 }

@@ -1,6 +1,6 @@
 // Ways to get a page test started.
-import test_tabs { BrowserTab, css, open_tab, wait }
-import ./fixture { csv_of }
+import test_tabs { BrowserTab, css, open_tab, role, wait }
+import ./fixture { csv_of, morning }
 
 // Opens the page as if this picture's log had been left open, which skips the sample year.
 pub fn open_with(picture: Str) -> BrowserTab {
@@ -15,6 +15,15 @@ pub fn drop_file(tab: BrowserTab, name: Str, text: Str) {
   tab.drop_files(css("main"), [name])
   settle()
 }
+
+// Opens the morning at the tab that has the plant's settings.
+pub fn open_plant() -> BrowserTab {
+  tab = open_with(morning)
+  tab.click(role(:tab, "Plant"))
+  tab
+}
+
+pub fn avoidable(tab: BrowserTab) -> List<Text> { tab.texts(css("#verdict mark")) }
 
 // This is long enough for a file to open, or for the timeline to glide to a stop.
 pub fn settle() { wait(600ms) }

@@ -1,9 +1,10 @@
 // The log that's open, and how it got there.
 import browser
+import storage
 import ./files/log_file { read_log }
 import ./rules/history { guess_capacity }
 import ./rules/log { Log }
-import ./rules/settings { Settings }
+import ./rules/settings { Change, Settings }
 import ./rules/study { Study }
 import ./sample/year { sample_csv, sample_log, sample_settings }
 import ./viewer
@@ -12,17 +13,21 @@ const file_key = "log"
 
 pub type Source = sample | file(name: Text)
 
-// Each study has a new number, so that views with vars of their own can start over.
+// Each log that's opened has a new number, so that views with vars of their own can start over.
 pub data Opened { number: Int, source: Source, notes: List<Text>, study: Frozen<Study> }
 
-pub type Request = restore | sample | file(File)
+// A change names the log that it was meant for, since another may open before its turn comes.
+pub type Request = restore | sample | file(File) | change(number: Int, Change)
 
 pub var opened: Opened? = none
 pub var problem: Text? = none
 
-task start { open(:restore) }
+// Settings are kept for each file's name and list of chillers.
+live saved = storage.slot("settings", Map<Text, Settings>())
 
-pub action open(request: Request) {
+task start { handle(:restore) }
+
+pub action handle(request: Request) {
   queue if running
 
   // The sums hold up the page for a second or so, and this lets it say so first.
@@ -38,7 +43,12 @@ pub action open(request: Request) {
       _ = await Storage.set_file(file_key, none)
     }
     :file(file) => if await open_file(file) { await remember(file) }
+    :change(number, change) => if @opened?.number == number { apply(change) }
   }
+}
+
+pub fn change_settings(change: Change) {
+  if @opened is some(opened) { handle(:change(opened.number, change)) }
 }
 
 pub fn dismiss_problem() { @problem = none }
@@ -61,7 +71,7 @@ fn open_file(file: File) -> Bool {
   }
 
   capacities = loaded.log.chillers.map(chiller => guess_capacity(chiller.readings))
-  show(:file(name), loaded.log, Settings { capacities }, loaded.notes)
+  show(:file(name), loaded.log, Settings { capacities, are_capacities_guessed: true }, loaded.notes)
   true
 }
 
@@ -71,8 +81,32 @@ fn remember(file: File) {
   @problem = "This browser couldn't keep {Files.name(file)}, so open it again after a reload."
 }
 
-fn show(source: Source, log: Log, settings: Settings, notes: List<Text>) {
+fn show(source: Source, log: Log, defaults: Settings, notes: List<Text>) {
+  settings = settings_in(@saved.value, key_for(source, log), defaults)
   study = Frozen.of(Study.of(log, settings))
   viewer.reset(study.value)
   @opened = Opened { number: (@opened?.number else 0) + 1, source, notes, study }
+}
+
+// The change is made to the newest saved settings, so that it doesn't undo another tab's.
+fn apply(change: Change) {
+  before = @opened else return
+  (key, current) = (key_for(before.source, before.study.log), before.study.settings)
+  settings = @saved.change(all => {
+    var changed = settings_in(all, key, current)
+    changed.apply(change)
+    all[key] = changed
+    changed
+  })
+
+  @opened = Opened { ..before, study: Frozen.of(Study.of(before.study.log, settings)) }
+}
+
+fn settings_in(all: Map<Text, Settings>, key: Str, defaults: Settings) -> Settings {
+  if all.get(key) is some(found) and found.fit(defaults.capacities.size) { found } else { defaults }
+}
+
+fn key_for(source: Source, log: Log) -> Text {
+  :file(name) = source else return "sample"
+  "{name}: {log.chillers.map(chiller => chiller.name).join(", ")}"
 }

@@ -103,8 +103,8 @@ fn shares(span: Span, bars: [Bar], counts: Totals) -> Text {
 fn outages(study: Study, span: Span, chiller: Int) -> Text {
   var blocks = List<Block>()
   for outage in study.settings.outages {
-    from = max(study.log.position_of(outage.from), span.first())
-    to = min(study.log.position_of(outage.to - 1) + 1, span.end())
+    (first, end) = study.log.positions_touching(outage.from, outage.to)
+    (from, to) = (max(first, span.first()), min(end, span.end()))
     if outage.chiller == chiller and from < to {
       blocks.push(block(span, Bar { from, to }, 0.0, 1.0))
     }

@@ -32,6 +32,11 @@ pub fn Log.minute_at(self, position: Int) -> Int { @first_minute + position * @i
 // The position whose interval holds this minute, which may be outside the log.
 pub fn Log.position_of(self, minute: Int) -> Int { (minute - @first_minute).floor_div(@interval) }
 
+// The first position and the end of the readings that overlap these minutes, kept inside the log.
+pub fn Log.positions_touching(self, from: Int, to: Int) -> (Int, Int) {
+  (@position_of(from).clamp(0, @size()), (@position_of(to - 1) + 1).clamp(0, @size()))
+}
+
 // How many readings it takes to cover this long.
 pub fn Log.readings_in(self, minutes: Int) -> Int { minutes.ceil_div(@interval) }
 

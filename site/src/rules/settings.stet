@@ -1,4 +1,5 @@
 // What the engineer knows about the plant, which no log says.
+import json { Json }
 import ./curve { Capacity }
 import ./lineup { Lineup, nobody }
 
@@ -8,14 +9,37 @@ pub type StandbyKilowatts = Int where 0 <= it <= 500, "must be from 0 to 500 kW"
 
 // The chiller can't be used from the minute `from` until just before the minute `to`.
 pub data Outage { chiller: Int, from: Int, to: Int } where 0 <= chiller < 8 and from < to
+Outage is Json
 
 pub data Settings {
   capacities: List<Capacity>,
+  are_capacities_guessed: Bool = false,
   outages: List<Outage> = [],
   min_run_minutes: RunMinutes = 30,
   // An alternative has to save this much for each change that it makes, since starts wear machines.
   change_kilowatt_hours: ChangeKilowattHours = 10,
   standby_kilowatts: StandbyKilowatts = 10,
+}
+
+Settings is Json
+
+// The figures replace all of the settings but the outages.
+pub type Change = figures(Settings) | add(Outage) | remove(Outage)
+
+pub fn Settings.apply(edit self, change: Change) {
+  match change {
+    :figures(figures) => self = Settings { ..figures, outages: @outages }
+    :add(outage) => {
+      @outages.push_unique(outage)
+      @outages.sort_by(each => each.from)
+    }
+    :remove(outage) => @outages.retain(each => each != outage)
+  }
+}
+
+// Saved settings may have been written by hand, or by another version of the page.
+pub fn Settings.fit(self, chiller_count: Int) -> Bool {
+  @capacities.size == chiller_count and @outages.all(outage => outage.chiller < chiller_count)
 }
 
 // The chillers that are out for any part of the time from `from` until just before `to`.

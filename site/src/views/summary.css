@@ -17,3 +17,4 @@ dt, dd { margin: 0; color: var(--muted-foreground); font-size: 0.8rem; font-weig
 .figure { color: var(--foreground); font-size: clamp(1.1rem, 2vw, 1.5rem); font-weight: 650; line-height: 1.25 }
 
 .notes { margin: 0; padding-inline-start: 1.1rem }
+#guessed { margin: 0; font-size: 0.85rem }

@@ -1,5 +1,6 @@
 // The verdict on the whole log, at the top of the page.
 import ../desk { Opened }
+import ../viewer
 import ../words
 
 pub view Summary(opened: Opened) {
@@ -44,6 +45,16 @@ pub view Summary(opened: Opened) {
       </Figure>
     </dl>
   </section>
+  if study.settings.are_capacities_guessed {
+    <p class="alert warning" id="guessed">
+      <span>
+        "The chillers' ratings are only guessed from their readings, and they decide how a load is shared. "
+        <button class="link" on.click={viewer.select_tab(:plant)}>
+          "Check the ratings and add outages"
+        </button>
+      </span>
+    </p>
+  }
   if not opened.notes.is_empty() {
     <ul class="notes note" aria-label="Notes on this file">
       for note in opened.notes { <li>{note}</li> }

@@ -1,0 +1,88 @@
+// A form for the chillers' ratings and the rules that an alternative has to keep.
+import ../desk
+import ../rules/curve { Capacity }
+import ../rules/settings { ChangeKilowattHours, RunMinutes, Settings, StandbyKilowatts }
+
+type Rating = Int where 1 <= it <= 100_000, "must be from 1 to 100,000 kW"
+
+pub view Figures(settings: Settings, names: List<Text>) {
+  var ratings: List<Rating?> = settings.capacities.map(capacity => Rating.of(capacity / 1000))
+  var min_run: RunMinutes? = settings.min_run_minutes
+  var change_cost: ChangeKilowattHours? = settings.change_kilowatt_hours
+  var standby: StandbyKilowatts? = settings.standby_kilowatts
+
+  live entered = settings_from(@ratings, @min_run, @change_cost, @standby)
+  live is_applied = @entered == Settings { ..settings, outages: [] }
+
+  <form
+    class="panel"
+    aria-label="Ratings and rules"
+    on.submit={if @entered is some(figures) { desk.change_settings(:figures(figures)) }}
+  >
+    <hgroup>
+      <h2>"Ratings and rules"</h2>
+      <p>
+        "A combination shares its load by these ratings, and is never asked for more than their sum."
+      </p>
+    </hgroup>
+    <div class="ratings">
+      for index, name in names key index {
+        <label>
+          "{name}, kW" <input inputmode="numeric" required value={edit @ratings[index]}/>
+        </label>
+      }
+    </div>
+    <div class="rule">
+      <label>
+        "Minimum running time, minutes"
+        <input inputmode="numeric" required aria-describedby="min-run-hint" value={edit @min_run}/>
+      </label>
+      <small id="min-run-hint">
+        "An alternative keeps to this, and a logged run that's shorter is marked in red."
+      </small>
+    </div>
+    <div class="rule">
+      <label>
+        "Least saving for a change, kWh"
+        <input
+          inputmode="numeric"
+          required
+          aria-describedby="change-hint"
+          value={edit @change_cost}
+        />
+      </label>
+      <small id="change-hint">
+        "Raise this for an alternative that switches less often, and saves less."
+      </small>
+    </div>
+    <div class="rule">
+      <label>
+        "Standby power, kW"
+        <input inputmode="numeric" required aria-describedby="standby-hint" value={edit @standby}/>
+      </label>
+      <small id="standby-hint">"A chiller that draws more than this is running."</small>
+    </div>
+    <footer>
+      <button class="primary">"Apply"</button>
+      <span class="note" id="applied" role="status">
+        if @is_applied { "These are in use." } else { "These aren't applied yet." }
+      </span>
+    </footer>
+  </form>
+}
+
+fn settings_from(
+  ratings: [Rating?],
+  min_run: RunMinutes?,
+  change_cost: ChangeKilowattHours?,
+  standby: StandbyKilowatts?,
+) -> Settings? {
+  var capacities = List<Capacity>()
+  for rating in ratings { capacities.push((try rating) * 1000) }
+  Settings {
+    capacities,
+    min_run_minutes: try min_run,
+    change_kilowatt_hours: try change_cost,
+    standby_kilowatts: try standby,
+  }
+}

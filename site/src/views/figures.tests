@@ -1,0 +1,69 @@
+import test_tabs { BrowserTab, css, role }
+import ../browsing { avoidable, drop_file, open_plant, settle }
+import ../fixture { csv_of, morning }
+
+with test_tabs
+
+fn apply(tab: BrowserTab, entries: [(Str, Str)]) {
+  for (label, text) in entries { tab.type(label, text) }
+  tab.click("Apply")
+  settle()
+}
+
+test "a rating that's below the load rules the chiller out, and is remembered" {
+  tab = open_plant()
+  expect tab.is_visible(css("#guessed"))
+  apply(tab, [("A, kW", "600")])
+  expect avoidable(tab) == [] and tab.is_visible("These are in use.")
+
+  tab.reload()
+  settle()
+  expect avoidable(tab) == [] and not tab.is_visible(css("#guessed"))
+
+  drop_file(tab, "another-plant.csv", csv_of(morning))
+  expect avoidable(tab) == ["175 kWh less"] and tab.is_visible(css("#guessed"))
+}
+
+test "true ratings let a replay use both chillers" {
+  tab = open_plant()
+  apply(tab, [("A, kW", "650"), ("B, kW", "650")])
+  tab.click(role(:tab, "Thresholds"))
+  settle()
+  expect tab.texts(css("#replay dd")) == ["6 → 0", "3 → 0", "163 kWh more"]
+}
+
+test "a longer minimum run gives up the last hour's saving, and makes more runs short" {
+  tab = open_plant()
+  apply(tab, [("Minimum running time, minutes", "135")])
+  expect avoidable(tab) == ["125 kWh less"]
+  expect tab.texts(css("#totals dd")).last() == "3 ran under 135 min"
+}
+
+test "a dearer change is only made for the larger saving" {
+  tab = open_plant()
+  apply(tab, [("Least saving for a change, kWh", "60")])
+  expect avoidable(tab) == ["125 kWh less"]
+}
+
+test "the standby power decides what counts as running" {
+  // Only A alone draws more than 100 kW, and it does that four separate times.
+  tab = open_plant()
+  apply(tab, [("Standby power, kW", "100")])
+  expect tab.texts(css("#totals dd"))[4] == "4"
+  tab.click(role(:tab, "Chillers"))
+  expect tab.texts(css(".chiller-card.chiller-1 dd"))[1] == "0"
+}
+
+test "a form that's half filled or out of range changes nothing" {
+  tab = open_plant()
+  apply(tab, [("A, kW", "600"), ("Minimum running time, minutes", each("", "0", "many"))])
+  expect avoidable(tab) == ["175 kWh less"] and tab.is_visible("These aren't applied yet.")
+}
+
+test "saved settings that don't fit the log are set aside" {
+  tab = open_plant()
+  tab.store(:local, "settings", `{"log: A, B":{"capacities":[1000]}}`)
+  tab.reload()
+  settle()
+  expect avoidable(tab) == ["175 kWh less"]
+}

@@ -1,0 +1,98 @@
+import test_tabs { BrowserTab, css, open_tab, role }
+import ../browsing { avoidable, open_plant, settle }
+import ../fixture { csv_of, morning }
+
+with test_tabs
+
+fn add_outage(tab: BrowserTab, chiller: Str, from: Str, to: Str) {
+  tab.type("Chiller", chiller)
+  tab.type("Out from", from)
+  tab.type("Back at", to)
+  tab.click("Add outage")
+}
+
+test "an outage takes away the savings that needed its chiller, until it's removed" {
+  tab = open_plant()
+  add_outage(tab, "A", "2026-03-02T12:00", "2026-03-03T09:00")
+  settle()
+  expect avoidable(tab) == ["125 kWh less"]
+  expect tab.texts(css("#outages small")) == [
+    "Mon 2 Mar 2026, 12:00 to Tue 3 Mar 2026, 09:00",
+    "The log shows it running for 1 h of this.",
+  ]
+
+  tab.click("Remove the outage of A from Mon 2 Mar 2026, 12:00")
+  settle()
+  expect avoidable(tab) == ["175 kWh less"]
+}
+
+test "an outage is drawn in its own lane, and is given as the reason for ruling a chiller out" {
+  tab = open_plant()
+  add_outage(tab, "B", "2026-03-02T06:00", "2026-03-02T10:00")
+  settle()
+  tab.click(role(:tab, "Timeline"))
+  expect tab.attribute(css(".chiller-1 path.outage"), "d") == "M0 0V0H500V100H0Z"
+  expect tab.texts(css("#ruled-out li")) == ["B: B is out of service"]
+}
+
+test "an outage that's incomplete, backward or outside the log is explained" {
+  tab = open_plant()
+  var mistakes = List<Text>()
+  for to in ["", "2025-03-02T11:00", "2025-03-02T13:00"] {
+    add_outage(tab, "A", "2025-03-02T12:00", to)
+    mistakes.extend(tab.texts(css("#mistake")))
+  }
+
+  settle()
+  expect tab.count(css("#outages li")) == 0
+    and mistakes == [
+      "Give a date and a time for both ends.",
+      "It has to come back after it goes out.",
+      "That's outside this log, which covers Mon 2 Mar 2026, 06:00 to 14:00.",
+    ]
+}
+
+test "changes that are made in a hurry all count, and the same outage counts once" {
+  tab = open_plant()
+  add_outage(tab, "A", "2026-03-02T12:00", "2026-03-02T14:00")
+  add_outage(tab, "A", "2026-03-02T12:00", "2026-03-02T14:00")
+  add_outage(tab, "B", "2026-03-02T06:00", "2026-03-02T07:00")
+  tab.click("Apply")
+  settle()
+  expect tab.texts(css("#outages strong")) == ["B", "A"]
+}
+
+test "an outage isn't given to a log that was opened while it waited" {
+  tab = open_plant()
+  tab.add_file("other.csv", "text/csv", csv_of(morning).bytes)
+  tab.drop_files(css("h1"), ["other.csv"])
+  add_outage(tab, "A", "2026-03-02T12:00", "2026-03-02T14:00")
+  settle()
+  expect tab.has_text(css("#source"), "other.csv") and tab.count(css("#outages li")) == 0
+}
+
+test "two tabs don't lose each other's outages" {
+  first = open_plant()
+  second = open_tab("/")
+  settle()
+  second.click(role(:tab, "Plant"))
+  add_outage(first, "A", "2026-03-02T12:00", "2026-03-02T14:00")
+  add_outage(second, "B", "2026-03-02T06:00", "2026-03-02T07:00")
+  settle()
+  first.reload()
+  settle()
+  first.click(role(:tab, "Plant"))
+  expect first.texts(css("#outages strong")) == ["B", "A"]
+}
+
+test "outages still add up when the browser can't save them" {
+  tab = open_plant()
+  add_outage(tab, "A", "2026-03-02T06:00", "2026-03-02T06:30")
+  settle()
+  tab.set_storage_full(true)
+  add_outage(tab, "B", "2026-03-02T07:00", "2026-03-02T08:00")
+  settle()
+  add_outage(tab, "A", "2026-03-02T12:00", "2026-03-02T14:00")
+  settle()
+  expect tab.texts(css("#outages strong")) == ["A", "B", "A"]
+}
