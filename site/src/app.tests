@@ -24,12 +24,12 @@ test "a file's totals are those worked out by hand, and it's still open after a 
   settle()
 
   expect tab.texts(css("#source")) == ["morning.csv · Mon 2 Mar 2026, 06:00 to 14:00"]
-  expect tab.texts(css("#verdict mark")) == ["175 kWh less"]
+  expect tab.texts(css("#verdict mark")) == ["150 kWh less"]
   expect tab.texts(css("#totals dd")) == [
     "4,242 kWh",
     "30 min of gaps left out",
     "985 kWh",
-    "17.8% avoidable",
+    "15.2% avoidable",
     "4",
     "2 ran under 30 min",
   ]
@@ -46,7 +46,7 @@ test "a file that can't be used is explained, and the open log stays" {
   expect tab.is_visible(
     "bills.csv wasn't opened. It has no column for the leaving temperature of A."
   )
-  expect tab.texts(css("#verdict mark")) == ["175 kWh less"]
+  expect tab.texts(css("#verdict mark")) == ["150 kWh less"]
 
   tab.click("See the format")
   tab.click("Done")
@@ -55,7 +55,7 @@ test "a file that can't be used is explained, and the open log stays" {
 
   tab.reload()
   settle()
-  expect tab.texts(css("#verdict mark")) == ["175 kWh less"]
+  expect tab.texts(css("#verdict mark")) == ["150 kWh less"]
 }
 
 test "what was left out of a file is listed" {
@@ -70,7 +70,7 @@ test "of two files dropped in a hurry, the second is the one that stays" {
   tab.add_file("first.csv", "text/csv", csv_of("aaaa").bytes)
   tab.drop_files(css("main"), ["first.csv"])
   drop_file(tab, "second.csv", csv_of(morning))
-  expect tab.texts(css("#verdict mark")) == ["175 kWh less"]
+  expect tab.texts(css("#verdict mark")) == ["150 kWh less"]
 }
 
 test "a full browser still shows the file, and doesn't bring back the one before" {
@@ -78,7 +78,7 @@ test "a full browser still shows the file, and doesn't bring back the one before
   tab.set_storage_full(true)
   drop_file(tab, "morning.csv", csv_of(morning))
   expect tab.is_visible("This browser couldn't keep morning.csv, so open it again after a reload.")
-  expect tab.texts(css("#verdict mark")) == ["175 kWh less"]
+  expect tab.texts(css("#verdict mark")) == ["150 kWh less"]
   expect tab.stored_file("log") is none
 }
 

@@ -45,7 +45,12 @@ test "a long span is drawn in means, which a gap doesn't drag down" {
   // Each hour has two readings of both chillers, one of A alone, and one that's missing.
   study = study_of("{"a".repeat(12)}{"22a?".repeat(400)}aaaa")
   picture = Picture.of(study, Span { from: 0.0, to: 1616.0 })
-  expect heights_at(picture.power.needed, 0.5001, picture.power.scale.top) == [0, 120]
-  expect heights_at(picture.power.avoidable, 0.5001, picture.power.scale.top) == [120, 153]
+  expect heights_at(picture.power.needed, 0.5001, picture.power.scale.top) == [0, 153]
   expect heights_at(picture.lanes[1].running, 0.5001, 100.0) == [0, 50]
+}
+
+test "a long span shades the mean of what was avoidable" {
+  power = Picture.of(study_of("22aa".repeat(404)), Span { from: 0.0, to: 1616.0 }).power
+  expect heights_at(power.needed, 0.5001, power.scale.top) == [0, 120]
+  expect heights_at(power.avoidable, 0.5001, power.scale.top) == [120, 145]
 }

@@ -13,20 +13,32 @@ pub fn logged_lineups(snapshots: [Snapshot?]) -> List<Lineup> {
   snapshots.map(snapshot => snapshot?.running else nobody)
 }
 
-// A plan may always do what was logged. It may do something else only at a reading that's
-// complete and believable, and with a lineup that can serve it.
-spec fn may_choose(fleet: Fleet, snapshot: Snapshot?, lineup: Lineup) -> Bool {
-  known = snapshot else return lineup == nobody
-  lineup == known.running or (known.baseline is not none and fleet.can_serve(lineup, known.demand))
+spec fn is_gap(snapshots: [Snapshot?], at: Int) -> Bool {
+  0 <= at < snapshots.size and snapshots[at] is none
+}
+
+// A plan may always do what was logged. It may do something else only at a believable reading, and
+// with a lineup that can serve it. It also has to meet the log on both sides of a gap, or it could
+// cut short a run that went on unseen.
+spec fn may_choose(fleet: Fleet, snapshots: [Snapshot?], at: Int, lineup: Lineup) -> Bool {
+  known = snapshots[at] else return lineup == nobody
+  lineup == known.running
+    or (known.baseline is not none
+      and fleet.can_serve(lineup, known.demand)
+      and not is_gap(snapshots, at - 1)
+      and not is_gap(snapshots, at + 1))
 }
 
 // The watts saved by running this lineup in place of the logged one, or none if that's not allowed.
-pub fn saving(fleet: Fleet, snapshot: Snapshot?, lineup: Lineup) -> Int? {
-  claim (result is not none) == may_choose(fleet, snapshot, lineup)
-  claim if lineup == (snapshot?.running else nobody) { result == 0 }
+pub fn saving(fleet: Fleet, snapshots: [Snapshot?], at: Int, lineup: Lineup) -> Int? {
+  require 0 <= at < snapshots.size
+  claim (result is not none) == may_choose(fleet, snapshots, at, lineup)
+  claim if lineup == (snapshots[at]?.running else nobody) { result == 0 }
 
-  known = snapshot else return if lineup == nobody { 0 } else { none }
+  known = snapshots[at] else return if lineup == nobody { 0 } else { none }
   if lineup == known.running { return 0 }
+  if at > 0 and snapshots[at - 1] is none { return none }
+  if at + 1 < snapshots.size and snapshots[at + 1] is none { return none }
   baseline = try known.baseline
   :possible(power) = fleet.assess(lineup, known.demand) else return none
   baseline - power
@@ -40,7 +52,7 @@ pub fn Plan.approve(
 ) -> Plan? {
   require lineups.size == snapshots.size
   spec logged = logged_lineups(snapshots)
-  spec is_served = every at, lineup in lineups { may_choose(fleet, snapshots[at], lineup) }
+  spec is_served = every at, lineup in lineups { may_choose(fleet, snapshots, at, lineup) }
   spec is_steady = every chiller in 0..fleet.size() {
     keeps_min_run(lineups, logged, chiller, min_run)
   }
@@ -48,7 +60,7 @@ pub fn Plan.approve(
   claim (result is not none) == (is_served and is_steady)
   claim if result is some(plan) {
     plan.lineups == lineups
-      and every at, saved in plan.savings { saving(fleet, snapshots[at], lineups[at]) == saved }
+      and every at, saved in plan.savings { saving(fleet, snapshots, at, lineups[at]) == saved }
   }
 
   as_logged = logged_lineups(snapshots)
@@ -57,7 +69,7 @@ pub fn Plan.approve(
   }
 
   var savings = List<Int>()
-  for at, lineup in lineups { savings.push(try saving(fleet, snapshots[at], lineup)) }
+  for at, lineup in lineups { savings.push(try saving(fleet, snapshots, at, lineup)) }
   Plan { lineups: lineups.list(), savings }
 }
 
@@ -90,5 +102,5 @@ pub fn Plan.find(
 pub fn Plan.cheapest(fleet: Fleet, snapshots: [Snapshot?], min_run: Int, change_cost: Int) -> Plan {
   candidates = all_lineups(fleet.size())
   terms = Terms { logged: logged_lineups(snapshots), candidates, min_run, change_cost }
-  Plan.find(fleet, snapshots, terms, (at, lineup) => saving(fleet, snapshots[at], lineup))
+  Plan.find(fleet, snapshots, terms, (at, lineup) => saving(fleet, snapshots, at, lineup))
 }

@@ -32,5 +32,10 @@ test "a short run that really happened may stay, but only where nothing is chang
 test "a plan does nothing in a gap, and time in one doesn't count toward a run" {
   expect savings_of("aa?aa", "bbbbb") is none
   expect savings_of("aa?aa", "bb.bb") is none
-  expect savings_of("aaa?aa", "bbb.aa") == [20, 20, 20, 0, 0, 0]
+  expect savings_of("aaaaaa?aa", "bbbaaa.aa") == [20, 20, 20, 0, 0, 0, 0, 0, 0]
+}
+
+test "a plan has to meet the log on both sides of a gap" {
+  expect savings_of("aaa?aa", "bbb.aa") is none
+  expect savings_of("aa?aaa", "aa.bbb") is none
 }

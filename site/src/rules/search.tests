@@ -83,3 +83,32 @@ test "whatever the gains, the search keeps the minimum run" (spells: List<Spell>
 
   for chiller in 0..2 { expect check_min_run(found, logged, chiller, least + 1) }
 }
+
+test "a short run can't hide in a gap" {
+  // A has only just started when the gap comes, and has nearly finished when the second one ends.
+  expect cheapest("...a?aaaaaaa") == lineups_in("...a.aaabbbb")
+  expect cheapest("aaaaaaa?a...") == lineups_in("bbbbaaa.a...")
+}
+
+data Lost { spell: Spell, is_first_lost: Bool }
+
+test "the minimum run is kept, whatever really happened in the gaps" (
+  all: List<Lost>,
+  least: MinRun,
+) {
+  var truth = "", logged = ""
+  for each in all {
+    marks = pictures_of(List.filled(each.spell.length, each.spell.step)).0.replace("?", "a")
+    truth.add(marks)
+    logged.add(if each.is_first_lost { "?{marks[1..]}" } else { marks })
+  }
+
+  var plan = cheapest(logged, min_run: least + 1)
+  for at, really in lineups_in(truth) {
+    if logged[at] == '?' { plan[at] = really }
+  }
+
+  for chiller in 0..2 {
+    expect check_min_run(plan, lineups_in(truth), chiller, least + 1)
+  }
+}

@@ -3,18 +3,19 @@ import ./pictures { lineups_in }
 import ./settings { Outage }
 
 test "the morning's totals are those worked out by hand" {
-  // A ran alone for 13 readings and both for 14, and each of those could have saved 50 kW.
+  // A ran alone for 13 readings and both for 14, and each of those could have saved 50 kW, but
+  // for the two after the gap, where B may have only just started.
   study = study_of(morning)
   expect study.tally(0, 32) == Tally {
     cooling: 27.0 * 628.5 / 4.0,
     electricity: (13.0 * 120.0 + 14.0 * 170.0) / 4.0,
-    avoidable: 14.0 * 50.0 / 4.0,
+    avoidable: 12.0 * 50.0 / 4.0,
     starts: 4,
     short_runs: 2,
     missing_minutes: 30,
   }
 
-  expect study.plan.lineups == lineups_in(".aaaaaaaaaaaaaaaaaaaaaaa..aaaa..")
+  expect study.plan.lineups == lineups_in(".aaaaaaaaaaaaaaaaaaaaaaa..22aa..")
   expect study.starts_in(study.plan.lineups) == 1
 }
 

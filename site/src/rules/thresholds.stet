@@ -85,7 +85,7 @@ pub fn Threshold.replay(self, study: Study, setpoints: Setpoints) -> Replay {
 
   plan = Plan.find(fleet, snapshots, terms, (at, lineup) => {
     wish = try wanted[at]
-    _ = try saving(fleet, snapshots[at], lineup)
+    _ = try saving(fleet, snapshots, at, lineup)
 
     // A reading that goes as wished has to outweigh the cost of a change there and back.
     3 * (Int(lineup == wish) - Int(logged[at] == wish))

@@ -36,9 +36,10 @@ fn replay_of(study: Study, down: Int, up: Int) -> (Int, Int, F64) {
 }
 
 test "setpoints above the load keep to A, and those below it keep to both" {
+  // Either way there's one switch, to meet the log beside the gap.
   study = study_of(morning)
-  expect replay_of(study, 700, 750) == (0, 0, 175.0)
-  expect replay_of(study, 400, 500) == (0, 0, -162.5)
+  expect replay_of(study, 700, 750) == (1, 0, 150.0)
+  expect replay_of(study, 400, 500) == (1, 0, -150.0)
 }
 
 test "between the setpoints, the sequence stays as it was" {
@@ -48,5 +49,5 @@ test "between the setpoints, the sequence stays as it was" {
 
 test "a replay doesn't start a chiller that's out" {
   outage = Outage { chiller: 1, from: minute_at(0), to: minute_at(9) }
-  expect replay_of(study_of(morning, outages: [outage]), 400, 500) == (1, 0, -62.5)
+  expect replay_of(study_of(morning, outages: [outage]), 400, 500) == (2, 0, -50.0)
 }

@@ -5,14 +5,13 @@ import ../fixture { morning }
 with test_tabs
 
 test "each hour of the morning is shaded by what it could have saved" {
-  // The mean savings from 08:00 are 37.5, 50, 25, 12.5, 50 and 25 kW.
+  // The mean savings from 08:00 are 37.5, 50, 25, 12.5, 0 and 25 kW.
   tab = open_with(morning)
   expect tab.is_visible("avoidable, up to 50 kW")
   shades = [1, 2, 3, 4].map(n => tab.attribute(css("#carpet .avoidable.strength-{n}"), "d"))
-  expect shades
-    == ["M0 11h1v1h-1z", "M0 10h1v1h-1zM0 13h1v1h-1z", "M0 8h1v1h-1z", "M0 9h1v1h-1zM0 12h1v1h-1z"]
+  expect shades == ["M0 11h1v1h-1z", "M0 10h1v1h-1zM0 13h1v1h-1z", "M0 8h1v1h-1z", "M0 9h1v1h-1z"]
   expect tab.attribute(css("#carpet .load.strength-3"), "d") == "M0 6h1v1h-1z"
-  expect tab.attribute(css("#carpet .load.strength-4"), "d") == "M0 7h1v1h-1z"
+  expect tab.attribute(css("#carpet .load.strength-4"), "d") == "M0 7h1v1h-1zM0 12h1v1h-1z"
   expect tab.attribute(css("#carpet .gap"), "d") == "M0 0h1v6h-1zM0 14h1v10h-1z"
 }
 

@@ -21,7 +21,7 @@ test "a rating that's below the load rules the chiller out, and is remembered" {
   expect avoidable(tab) == [] and not tab.is_visible(css("#guessed"))
 
   drop_file(tab, "another-plant.csv", csv_of(morning))
-  expect avoidable(tab) == ["175 kWh less"] and tab.is_visible(css("#guessed"))
+  expect avoidable(tab) == ["150 kWh less"] and tab.is_visible(css("#guessed"))
 }
 
 test "true ratings let a replay use both chillers" {
@@ -29,7 +29,7 @@ test "true ratings let a replay use both chillers" {
   apply(tab, [("A, kW", "650"), ("B, kW", "650")])
   tab.click(role(:tab, "Thresholds"))
   settle()
-  expect tab.texts(css("#replay dd")) == ["6 → 0", "3 → 0", "163 kWh more"]
+  expect tab.texts(css("#replay dd")) == ["6 → 1", "3 → 0", "150 kWh more"]
 }
 
 test "a longer minimum run gives up the last hour's saving, and makes more runs short" {
@@ -57,7 +57,7 @@ test "the standby power decides what counts as running" {
 test "a form that's half filled or out of range changes nothing" {
   tab = open_plant()
   apply(tab, [("A, kW", "600"), ("Minimum running time, minutes", each("", "0", "many"))])
-  expect avoidable(tab) == ["175 kWh less"] and tab.is_visible("These aren't applied yet.")
+  expect avoidable(tab) == ["150 kWh less"] and tab.is_visible("These aren't applied yet.")
 }
 
 test "saved settings that don't fit the log are set aside" {
@@ -65,5 +65,5 @@ test "saved settings that don't fit the log are set aside" {
   tab.store(:local, "settings", `{"log: A, B":{"capacities":[1000]}}`)
   tab.reload()
   settle()
-  expect avoidable(tab) == ["175 kWh less"]
+  expect avoidable(tab) == ["150 kWh less"]
 }

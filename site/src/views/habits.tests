@@ -8,7 +8,7 @@ with test_tabs
 test "the morning's one habit has all of its waste, and leads to its worst instance" {
   tab = open_with(morning)
   expect tab.texts(css("#habits tbody td"))
-    == ["One too many", "A + B", "A", "629 kW", "3 h 30 min", "175 kWh", "2 Mar 2026"]
+    == ["One too many", "A + B", "A", "629 kW", "3 h", "150 kWh", "2 Mar 2026"]
   expect tab.has_text(css("#habits"), "the alternative makes 1 start,")
 
   tab.click("Next start")
@@ -25,7 +25,7 @@ test "the download has every instance" {
     "2026-03-02 08:15,2026-03-02 10:15,A + B,A,100.00",
     "2026-03-02 10:45,2026-03-02 11:00,A + B,A,12.50",
     "2026-03-02 11:15,2026-03-02 11:30,A + B,A,12.50",
-    "2026-03-02 12:30,2026-03-02 13:30,A + B,A,50.00",
+    "2026-03-02 13:00,2026-03-02 13:30,A + B,A,25.00",
   ]
 }
 

@@ -123,7 +123,7 @@ fn explain(log: Log, finding: Finding) -> Text {
     :faulty => "A running chiller's readings can't be right, so nothing is compared."
     :best => "Nothing that's allowed would have drawn less."
     :fleeting(lineup) => {
-      "{words.lineup(log, lineup)} would draw less, but a change wouldn't pay or would cut a run short."
+      "{words.lineup(log, lineup)} would draw less, but a change wouldn't pay or could cut a run short."
     }
     :avoidable(lineup, watts) => {
       "{words.lineup(log, lineup)} would have drawn {words.kilowatts(watts)} less."

@@ -33,7 +33,7 @@ test "a reading with nothing to save, a gap and a stopped plant each say so" {
 test "a saving that wouldn't last the minimum run isn't counted" {
   tab = open_with(".aaaaaaa.2.")
   step(tab, 8)
-  expect shown(tab)[1] == "A would draw less, but a change wouldn't pay or would cut a run short."
+  expect shown(tab)[1] == "A would draw less, but a change wouldn't pay or could cut a run short."
 }
 
 test "a flow meter that reads zero isn't taken for waste" {

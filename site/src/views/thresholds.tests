@@ -39,7 +39,7 @@ test "moving the setpoints replays the morning" {
   tab.type("Step down below", "650")
   settle()
   expect tab.is_visible("What if it stepped up above 700 kW, and down below 650 kW?")
-  expect tab.texts(css("#replay dd")) == ["6 → 0", "3 → 0", "175 kWh less"]
+  expect tab.texts(css("#replay dd")) == ["6 → 1", "3 → 0", "150 kWh less"]
 }
 
 test "its worst day is shown from its first rapid switch" {

@@ -18,7 +18,7 @@ fn point_across(tab: BrowserTab, fraction: F64) {
 test "the timeline shades the morning's waste, and marks B's starts" {
   tab = open_with(morning)
   expect heading(tab)
-    == ["Mon 2 Mar 2026, 06:00 to 14:00", "175 kWh avoidable of 985 kWh · 4 starts, 2 short"]
+    == ["Mon 2 Mar 2026, 06:00 to 14:00", "150 kWh avoidable of 985 kWh · 4 starts, 2 short"]
   expect tab.texts(css("#power .level")) == ["0", "50", "100", "150", "200"]
   expect heights_at(path(tab, "#power path.avoidable"), 0.33, 200.0) == [120, 170]
   expect heights_at(path(tab, "#power path.needed"), 0.33, 200.0) == [0, 120]
@@ -29,7 +29,7 @@ test "the timeline shades the morning's waste, and marks B's starts" {
   expect heights_at(path(tab, "#load path.capacity"), 0.33, 1000.0) == [950]
 
   expect heights_at(path(tab, ".chiller-1 path.running"), 0.33, 1.0) == [0, 1]
-  expect path(tab, ".chiller-1 path.planned") == ""
+  expect path(tab, ".chiller-1 path.planned") == "M812.5 0V0H875V100H812.5Z"
   expect path(tab, ".chiller-1 path.starts") == "M281.25 0V100M593.75 0V100M656.25 0V100"
   expect path(tab, ".chiller-1 path.short-starts") == "M593.75 0V100M656.25 0V100"
 }
