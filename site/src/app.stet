@@ -1,6 +1,8 @@
 import icons { Icon }
 import uploads
 import widgets/tabs
+import widgets/toasts
+import widgets/tooltips
 import ./desk { Opened }
 import ./viewer { Tab }
 import ./views/habits { Habits }
@@ -45,6 +47,8 @@ view Page() {
       if desk.opened is some(opened) { <Workbench key={opened.number} opened={opened}/> }
     </main>
     if @is_guide_open { <Guide on.close={@is_guide_open = false}/> }
+    <toasts.ToastList/>
+    <tooltips.Tooltips/>
   </uploads.DropZone>
 }
 

@@ -93,3 +93,19 @@ test "closing a log forgets it and brings back the sample" {
 test "the guide's example is a file that the page reads" {
   expect read_log(example_file).notes.is_empty()
 }
+
+test "no tab is wider than a phone" {
+  tab = open_with(morning)
+  tab.resize(360, 740)
+  for view_name in ["Timeline", "Chillers", "Thresholds", "Starts", "Plant"] {
+    tab.click(role(:tab, view_name))
+    expect not tab.overflows_horizontally(css("html"))
+  }
+}
+
+test "clicking about at random breaks nothing" {
+  set_time_limit(180s)
+  tab = open_with(morning)
+  tab.run_random_steps(60)
+  expect tab.is_visible("One Chiller Too Many")
+}

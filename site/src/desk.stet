@@ -1,10 +1,11 @@
 // The log that's open, and how it got there.
 import browser
 import storage
+import widgets/toasts
 import ./files/log_file { read_log }
 import ./rules/history { guess_capacity }
 import ./rules/log { Log }
-import ./rules/settings { Change, Settings }
+import ./rules/settings { Change, Outage, Settings }
 import ./rules/study { Study }
 import ./sample/year { sample_csv, sample_log, sample_settings }
 import ./viewer
@@ -49,6 +50,16 @@ pub action handle(request: Request) {
 
 pub fn change_settings(change: Change) {
   if @opened is some(opened) { handle(:change(opened.number, change)) }
+}
+
+pub action remove_outage(outage: Outage) {
+  overlap if running
+
+  number = @opened?.number else return
+  handle(:change(number, :remove(outage)))
+  if await toasts.show_with_button("Outage removed", "Undo") {
+    handle(:change(number, :add(outage)))
+  }
 }
 
 pub fn dismiss_problem() { @problem = none }

@@ -22,6 +22,11 @@ pub view Carpet(study: Frozen<Study>) {
     @calendar.reading_at(study.value, event.x / event.width, event.y / event.height)
   }
 
+  fn step_days(days: Int) {
+    position = study.log.position_of(study.log.minute_at(viewer.chosen) + days * minutes_a_day)
+    viewer.zoom_to(study.log, position.clamp(0, study.size() - 1), :day)
+  }
+
   <section class="panel" aria-label="Calendar">
     <header>
       <h2>"Every hour" <span class="note">"Click one to see its day"</span></h2>
@@ -38,7 +43,19 @@ pub view Carpet(study: Frozen<Study>) {
       </div>
     </header>
     <div class="frame">
-      <div id="carpet" on.click={viewer.zoom_to(study.log, reading_under(event), :day)}>
+      <div
+        id="carpet"
+        role="slider"
+        tabindex="0"
+        aria-label="Day"
+        aria-valuemin={0}
+        aria-valuemax={study.size() - 1}
+        aria-valuenow={viewer.chosen}
+        aria-valuetext={words.day(study.log.minute_at(viewer.chosen))}
+        on.click={viewer.zoom_to(study.log, reading_under(event), :day)}
+        on.keydown.left.prevent={step_days(-1)}
+        on.keydown.right.prevent={step_days(1)}
+      >
         <Levels ticks={hour_ticks}/>
         <Patches calendar={@calendar}/>
         if @right - @left < 1.0 {

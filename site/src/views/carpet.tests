@@ -29,3 +29,16 @@ test "a click goes to that hour of that day, or to the nearest that the log has"
     expect tab.texts(css("#period, #inspector h2")) == expected.map(text => Text(text))
   }
 }
+
+test "the arrow keys go a day at a time, and the frame follows" {
+  // The log touches five days.
+  tab = open_with(morning.repeat(12))
+  for _ in 0..5 { tab.press_in(css("#carpet"), "left") }
+  tab.press_in(css("#carpet"), "right")
+  settle()
+  expect tab.texts(css("#period")) == ["Tue 3 Mar 2026, 00:00 to 24:00"]
+
+  (carpet, frame) = (tab.bounding_box(css("#carpet")), tab.bounding_box(css(".brush")))
+  expect frame.x.is_near(carpet.x + carpet.width / 5.0, 1.0)
+  expect frame.width.is_near(carpet.width / 5.0, 1.0)
+}

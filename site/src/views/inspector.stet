@@ -43,6 +43,7 @@ view Heading(study: Frozen<Study>) {
       <button
         class="icon ghost small"
         aria-label="Previous reading"
+        data-tip="Previous reading"
         disabled={viewer.chosen == 0}
         on.click={viewer.choose(study.log, viewer.chosen - 1)}
       >
@@ -51,6 +52,7 @@ view Heading(study: Frozen<Study>) {
       <button
         class="icon ghost small"
         aria-label="Next reading"
+        data-tip="Next reading"
         disabled={viewer.chosen == study.size() - 1}
         on.click={viewer.choose(study.log, viewer.chosen + 1)}
       >

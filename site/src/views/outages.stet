@@ -44,7 +44,7 @@ view OutageRow(study: Frozen<Study>, outage: Outage) {
     <button
       class="icon ghost"
       aria-label="Remove the outage of {name} from {words.moment(outage.from)}"
-      on.click={desk.change_settings(:remove(outage))}
+      on.click={desk.remove_outage(outage)}
     >
       <Icon name={icons.x}/>
     </button>

@@ -24,6 +24,10 @@ test "an outage takes away the savings that needed its chiller, until it's remov
   tab.click("Remove the outage of A from Mon 2 Mar 2026, 12:00")
   settle()
   expect avoidable(tab) == ["150 kWh less"]
+
+  tab.click("Undo")
+  settle()
+  expect avoidable(tab) == ["125 kWh less"]
 }
 
 test "an outage is drawn in its own lane, and is given as the reason for ruling a chiller out" {

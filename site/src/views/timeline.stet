@@ -109,7 +109,7 @@ const most_start_marks = 120
 
 view LanePlot(chiller: Int, name: Text, lane: Lane) {
   <div class="lane chiller-{chiller}">
-    <span class="name" title={name}>{name}</span>
+    <span class="name" data-tip={name}>{name}</span>
     <div class="logged">
       <Canvas label="When {name} ran, with {lane.start_count.with_noun("start")}">
         <path class="outage" d={lane.outages}/>
