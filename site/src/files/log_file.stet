@@ -23,8 +23,10 @@ pub fn read_log(text: Str) -> Loaded fails Refusal {
 
 fn read_table(text: Str) -> Loaded {
   separator = csv.guess_separator(text)
-  repaired = csv.repair(text, separator)
-  var reader = csv.reader(repaired, separator)
+
+  // Only an old Mac's file has no line feeds, and repairing any other would double the wait.
+  lines = if text.has('\n') { Text(text) } else { csv.repair(text, separator) }
+  var reader = csv.reader(lines, separator)
   if not reader.next() { fail HeadingError.no_chillers }
 
   var table = Table { layout: read_layout(reader.row), has_decimal_commas: separator != ',' }

@@ -70,6 +70,15 @@ test "times with offsets run straight through a change of the clocks" {
   expect timestamp.write(loaded.log.minute_at(2)) == "2026-10-25 03:00"
 }
 
+test "any kind of line ending is read" {
+  rows = [
+    "\u{feff}{headings}",
+    "2026-01-01 10:00,20,50,12,7,100",
+    "2026-01-01 10:05,20,50,12,7,110",
+  ]
+  expect powers_in(read_log(rows.join(each("\n", "\r\n", "\r")))) == [100, 110]
+}
+
 test "a file that can't be used is refused with the reason" {
   expect refusal_of("").starts_with("Its first row names no chillers.")
   expect refusal_of("{headings}\n14/07/2026 09:35,1,1,1,1,1").starts_with("It needs two or more")

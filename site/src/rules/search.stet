@@ -17,25 +17,33 @@ pub fn best_lineups(terms: Terms, gain: fn(Int, Lineup) -> Int?) -> List<Lineup>
   just_started = near_start(terms.logged, terms.min_run)
   about_to_stop = near_start(terms.logged.reversed(), terms.min_run).reversed()
 
-  var following = Track.from_the_beginning()
-  var holds = terms.candidates.map(lineup => Track { lineup })
+  first = Frozen.of(Stretch { from: 0, held: none, previous: none })
+  var following = Track { held: none, ripe: Entry { stretch: first, lead: 0 } }
+  var holds = terms.candidates.map(lineup => Track { held: lineup })
   for at in 0..terms.logged.size {
-    from_log = following.exit(:log) else panic("the log can always be followed")
+    from_log = following.exit() else panic("the log can always be followed")
     from_hold = best_exit(holds, nobody)
 
     // Rejoining the log mustn't start a chiller for only the last few minutes of its run.
     if best_exit(holds, about_to_stop[at]) is some(exit) { following.enter(at, exit, terms) }
-    following.advance(at, 0)
+    following.advance(at, 0, terms)
 
-    for edit track in holds {
+    for index, lineup in terms.candidates {
+      edit track = holds[index]
+      gained = gain(at, lineup) else {
+        track.break_off()
+        continue
+      }
+
       // Nor may leaving the log stop a chiller that has only just started.
-      if just_started[at].without(track.lineup) == nobody { track.enter(at, from_log, terms) }
+      if just_started[at].without(lineup) == nobody { track.enter(at, from_log, terms) }
       if from_hold is some(exit) { track.enter(at, exit, terms) }
-      track.advance(at, gain(at, track.lineup))
+      track.advance(at, gained, terms)
     }
   }
 
-  trace_back(terms.logged, following, holds)
+  best = best_exit([following] + holds, nobody) else panic("the log can always be followed")
+  trace_back(terms.logged, best.stretch)
 }
 
 // For the boundary before each reading, and the one after the last, gives the chillers that run on
@@ -58,62 +66,57 @@ fn near_start(logged: [Lineup], min_run: Int) -> List<Lineup> {
   found
 }
 
-type Source = log | hold(Int)
+// It follows the log unless it holds a lineup. Chains share their earlier stretches, and one that's
+// beaten is freed, so a long log needs little memory.
+data Stretch { from: Int, held: Lineup?, previous: Frozen<Stretch>? }
 
-// A way to end a stretch now, with all that has been gained up to here.
-data Exit { source: Source, score: Int }
+// A chain that may end now, with all that it has gained.
+data Exit { stretch: Frozen<Stretch>, score: Int }
 
-// A stretch that began at `at`, and may end from `ready_at` on. Its lead is its score less its
-// track's total, which stays the same as the track goes on.
-data Entry { at: Int, ready_at: Int, lead: Int, source: Source }
+// The lead is the chain's score less its track's total, which stays the same as the track goes on.
+data Entry { stretch: Frozen<Stretch>, lead: Int }
 
-// The best ways to be holding one lineup, or to be following the log.
+// The best chains whose last stretch holds one lineup, or follows the log.
 type Track {
-  lineup: Lineup,
+  held: Lineup?,
   total: Int = 0,
-  // Each has a greater lead than the one before it, unless the track was broken between them.
-  entries: List<Entry> = [],
-  // The entries before `first_live` were cut off by a reading at which the lineup isn't allowed,
-  // and those from `first_waiting` on haven't lasted long enough to end.
-  first_live: Int = 0,
-  first_waiting: Int = 0,
-}
-
-fn Track.from_the_beginning() -> Track {
-  first = Entry { at: 0, ready_at: 0, lead: 0, source: :log }
-  Track { lineup: nobody, entries: [first], first_waiting: 1 }
+  // This is the best of those that have lasted long enough to end.
+  ripe: Entry? = none,
+  // Each of these began later than the one before it, and has a greater lead.
+  waiting: Deque<Entry> = Deque(),
 }
 
 fn Track.enter(edit self, at: Int, from: Exit, terms: Terms) {
   lead = from.score - terms.change_cost - @total
-  if @entries.size > @first_live and @entries[@entries.size - 1].lead >= lead { return }
-  @entries.push(Entry { at, ready_at: at + terms.min_run, lead, source: from.source })
+  best_lead = @waiting.last()?.lead else @ripe?.lead else Int.min_value()
+  if lead <= best_lead { return }
+  stretch = Frozen.of(Stretch { from: at, held: @held, previous: from.stretch })
+  @waiting.push_back(Entry { stretch, lead })
 }
 
-fn Track.advance(edit self, at: Int, gain: Int?) {
-  gained = gain else {
-    @entries.truncate(@first_waiting)
-    @first_live = @first_waiting
-    return
-  }
-
-  @total += gained
-  while @first_waiting < @entries.size and @entries[@first_waiting].ready_at <= at + 1 {
-    @first_waiting += 1
+fn Track.advance(edit self, at: Int, gain: Int, terms: Terms) {
+  @total += gain
+  while @waiting.first() is some(entry) and at + 1 - entry.stretch.from >= terms.min_run {
+    @ripe = @waiting.pop_front()
   }
 }
 
-fn Track.exit(self, source: Source) -> Exit? {
-  if @first_waiting == @first_live { return none }
-  Exit { source, score: @entries[@first_waiting - 1].lead + @total }
+fn Track.break_off(edit self) {
+  @ripe = none
+  if not @waiting.is_empty() { @waiting.clear() }
 }
 
-// The best of the holds that may end now and that include all of these chillers.
-fn best_exit(holds: [Track], needed: Lineup) -> Exit? {
+fn Track.exit(self) -> Exit? {
+  entry = try @ripe
+  Exit { stretch: entry.stretch, score: entry.lead + @total }
+}
+
+// The first of the best chains that may end now, and whose lineup has all of these chillers.
+fn best_exit(tracks: [Track], needed: Lineup) -> Exit? {
   var best: Exit? = none
-  for index, track in holds {
-    if needed.without(track.lineup) != nobody { continue }
-    exit = track.exit(:hold(index)) else continue
+  for track in tracks {
+    if needed.without(track.held else nobody) != nobody { continue }
+    exit = track.exit() else continue
     if best is some(other) and other.score >= exit.score { continue }
     best = exit
   }
@@ -121,26 +124,11 @@ fn best_exit(holds: [Track], needed: Lineup) -> Exit? {
   best
 }
 
-fn trace_back(logged: [Lineup], following: Track, holds: [Track]) -> List<Lineup> {
-  var source = Source.log
-  if (best_exit(holds, nobody), following.exit(:log)) is (some(held), some(followed)) {
-    if held.score > followed.score { source = held.source }
+fn trace_back(logged: [Lineup], last: Frozen<Stretch>) -> List<Lineup> {
+  var lineups = logged.list(), stretch = last, end = logged.size
+  loop {
+    if stretch.held is some(lineup) { lineups[stretch.from..end].fill(lineup) }
+    end = stretch.from
+    stretch = stretch.previous else return lineups
   }
-
-  var lineups = logged.list(), end = logged.size
-  while end > 0 {
-    entry = match source {
-      :log => following.entry_ending_at(end)
-      :hold(index) => holds[index].entry_ending_at(end)
-    }
-
-    if source is :hold(index) { lineups[entry.at..end].fill(holds[index].lineup) }
-    (source, end) = (entry.source, entry.at)
-  }
-
-  lineups
-}
-
-fn Track.entry_ending_at(self, end: Int) -> Entry {
-  @entries[@entries.partition_point(entry => entry.ready_at <= end) - 1]
 }
