@@ -58,8 +58,17 @@ pub spec fn Fleet.can_serve(self, lineup: Lineup, demand: Demand) -> Bool {
   }
 }
 
+// What one chiller draws for its share, by its own curve.
+spec fn Fleet.draw(self, lineup: Lineup, demand: Demand, chiller: Int) -> Int {
+  if not lineup.has(chiller) { return 0 }
+  @curves[chiller].power_at(@shares(lineup, demand.load)[chiller], demand.band) else 0
+}
+
 pub fn Fleet.assess(self, lineup: Lineup, demand: Demand) -> Verdict {
   claim (result is :possible(_)) == @can_serve(lineup, demand)
+  claim if result is :possible(power) {
+    power == range_list(0, @curves.size).sum(chiller => @draw(lineup, demand, chiller))
+  }
 
   for chiller in 0..@curves.size {
     if lineup.has(chiller) and demand.out.has(chiller) { return :out(chiller) }
@@ -69,6 +78,8 @@ pub fn Fleet.assess(self, lineup: Lineup, demand: Demand) -> Verdict {
 
   var power = 0
   for chiller, share in @shares(lineup, demand.load) {
+    invariant power == range_list(0, chiller).sum(done => @draw(lineup, demand, done))
+
     if not lineup.has(chiller) { continue }
     power += @curves[chiller].power_at(share, demand.band) else return :unobserved(chiller)
   }

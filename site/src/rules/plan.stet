@@ -34,6 +34,11 @@ pub fn saving(fleet: Fleet, snapshots: [Snapshot?], at: Int, lineup: Lineup) -> 
   require 0 <= at < snapshots.size
   claim (result is not none) == may_choose(fleet, snapshots, at, lineup)
   claim if lineup == (snapshots[at]?.running else nobody) { result == 0 }
+  claim if result is some(saved) and snapshots[at] is some(known) and lineup != known.running {
+    fleet.assess(lineup, known.demand) is :possible(power)
+      and known.baseline is some(baseline)
+      and saved == baseline - power
+  }
 
   known = snapshots[at] else return if lineup == nobody { 0 } else { none }
   if lineup == known.running { return 0 }
