@@ -30,6 +30,22 @@ test "an outage takes away the savings that needed its chiller, until it's remov
   expect avoidable(tab) == ["125 kWh less"]
 }
 
+test "a replay that's on show takes in an outage that Undo brings back" {
+  tab = open_plant()
+  add_outage(tab, "A", "2026-03-02T12:00", "2026-03-02T14:00")
+  settle()
+  tab.click("Remove the outage of A from Mon 2 Mar 2026, 12:00")
+  tab.click(role(:tab, "Thresholds"))
+  tab.type("Step up above", "700")
+  tab.type("Step down below", "650")
+  settle()
+  expect tab.texts(css("#replay dd")).last() == "150 kWh less"
+
+  tab.click("Undo")
+  settle()
+  expect tab.texts(css("#replay dd")).last() == "125 kWh less"
+}
+
 test "an outage is drawn in its own lane, and is given as the reason for ruling a chiller out" {
   tab = open_plant()
   add_outage(tab, "B", "2026-03-02T06:00", "2026-03-02T10:00")

@@ -26,7 +26,7 @@ pub view Tuner(study: Frozen<Study>, threshold: Threshold) {
   live top = @histogram.loads.top
 
   task replay_trial {
-    restart on @trial
+    restart on @trial, study.settings
 
     // Replaying a year takes long enough to make the slider stick, so this waits for it to rest.
     @is_stale = true
