@@ -13,7 +13,8 @@
   --better: light-dark(#0c7f5b, #3ddba5);
   --needed: light-dark(#93a4b7, #4d5d6f);
   --extra: light-dark(#c9b6f2, #7c62b8);
-  --outage: light-dark(#e9d5b4, #57462b);
+  --outage: light-dark(#7b8794, #8592a0);
+  --hatching: repeating-linear-gradient(135deg, #000 0 1.5px, transparent 0 4px);
   --trial: color-mix(in srgb, var(--cooling) 14%, transparent);
   --grid: light-dark(#e4e9ef, #27323c);
   --no-data: light-dark(#b9c1cb, #58636e);

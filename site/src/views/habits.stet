@@ -42,8 +42,9 @@ pub view Habits(study: Frozen<Study>) {
       <hgroup>
         <h2>"Where the avoidable energy goes"</h2>
         <p>
-          "Over the whole log, the alternative makes {@planned_starts.with_noun("start")}, and "
-          "keeps any chiller that it switches on for at least {study.settings.min_run_minutes} minutes."
+          "Over the whole log, the alternative makes {@planned_starts.with_noun("start")} to the "
+          "log's {study.tally(0, study.size()).starts.with_commas()}. "
+          "No run that it changes lasts under {study.settings.min_run_minutes} minutes."
         </p>
       </hgroup>
       <button

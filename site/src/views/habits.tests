@@ -9,7 +9,7 @@ test "the morning's one habit has all of its waste, and leads to its worst insta
   tab = open_with(morning)
   expect tab.texts(css("#habits tbody td"))
     == ["One too many", "A + B", "A", "629 kW", "3 h", "150 kWh", "2 Mar 2026"]
-  expect tab.has_text(css("#habits"), "the alternative makes 1 start,")
+  expect tab.has_text(css("#habits"), "the alternative makes 1 start to the log's 4.")
 
   tab.click("Next start")
   tab.click("2 Mar 2026")

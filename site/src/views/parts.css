@@ -26,7 +26,7 @@ i.needed { background: var(--needed) }
 i.avoidable { background: var(--avoidable) }
 i.extra { background: var(--extra) }
 i.gap { background: var(--no-data) }
-i.outage { background: var(--outage) }
+i.outage { background: var(--outage); mask: var(--hatching) }
 i.capacity { height: 2px; background: var(--electricity) }
 i.planned { height: 4px; background: var(--electricity) }
 i.start { width: 2px; background: var(--foreground) }

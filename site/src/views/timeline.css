@@ -9,9 +9,12 @@ h3:first-child { margin-top: 0 }
 
 .lane { position: relative; margin-bottom: 7px }
 .logged { position: relative; height: 17px; background: color-mix(in srgb, var(--grid) 55%, transparent) }
+.hatched { position: absolute; inset: 0; mask: var(--hatching) }
 .alternative { position: relative; height: 4px; margin-top: 1px }
 
+/* A long name loses its beginning, since it's usually the end that tells chillers apart. */
 .name {
+  direction: rtl;
   position: absolute;
   right: calc(100% + 0.4rem);
   max-width: 3.3rem;

@@ -43,6 +43,8 @@ pub view Timeline(study: Frozen<Study>) {
 view Heading(study: Frozen<Study>) {
   live span = viewer.span
   live tally = study.tally(@span.first(), @span.end())
+  live current_zoom =
+    Zoom.all.first_where(zoom => Span.around(study.log, viewer.point_of_interest(), zoom) == @span)
 
   <header>
     <hgroup>
@@ -59,7 +61,7 @@ view Heading(study: Frozen<Study>) {
       for zoom in Zoom.all {
         <button
           class="small"
-          aria-pressed={Span.around(study.log, viewer.point_of_interest(), zoom) == @span}
+          aria-pressed={@current_zoom == zoom}
           on.click={viewer.zoom_to(study.log, viewer.point_of_interest(), zoom)}
         >
           {zoom.label}
@@ -109,10 +111,14 @@ const most_start_marks = 120
 
 view LanePlot(chiller: Int, name: Text, lane: Lane) {
   <div class="lane chiller-{chiller}">
-    <span class="name" data-tip={name}>{name}</span>
+    <span class="name" data-tip={name}><bdi>{name}</bdi></span>
     <div class="logged">
+      <div class="hatched">
+        <Canvas label="When {name} was out of service">
+          <path class="outage" d={lane.outages}/>
+        </Canvas>
+      </div>
       <Canvas label="When {name} ran, with {lane.start_count.with_noun("start")}">
-        <path class="outage" d={lane.outages}/>
         <path class="gap" d={lane.unknown}/>
         <path class="running" d={lane.running}/>
         if lane.start_count <= most_start_marks { <path class="starts" d={lane.starts}/> }

@@ -38,7 +38,7 @@ pub view Tuner(study: Frozen<Study>, threshold: Threshold) {
 
   <div class="row">
     <Key swatch="needed">"switches, by the load just before"</Key>
-    <Key swatch="undone">"quickly undone"</Key>
+    <Key swatch="undone">"rapid, undone in under {study.settings.min_run_minutes} min"</Key>
     <Key swatch="trial">"between your setpoints"</Key>
     <span class="note end">"The tallest bar is {@histogram.tallest}."</span>
   </div>
@@ -87,7 +87,7 @@ view Outcome(threshold: Threshold, replay: Replay) {
   saved = replay.kilowatt_hours_saved
 
   <Change label="Switches" before={threshold.switch_count()} after={replay.switch_count}/>
-  <Change label="Quickly undone" before={threshold.rapid_count()} after={replay.rapid_count}/>
+  <Change label="Rapid switches" before={threshold.rapid_count()} after={replay.rapid_count}/>
   <div>
     <dt>"Electricity"</dt>
     <dd class.is-better={saved >= 0.5} class.is-avoidable={saved <= -0.5}>
