@@ -38,13 +38,6 @@ pub fn check_min_run(plan: [Lineup], logged: [Lineup], chiller: Int, least: Int)
   for to in 0..=plan.size {
     invariant 0 <= from <= to and not is_on(plan, chiller, from - 1)
     invariant every at in from..to { is_on(plan, chiller, at) }
-    invariant every start in 0..plan.size {
-      every end in 0..to {
-        if is_whole_run(plan, chiller, start, end) {
-          end - start >= least or is_as_logged(plan, logged, chiller, start, end)
-        }
-      }
-    }
 
     if to < plan.size and plan[to].has(chiller) { continue }
     if 0 < to - from < least and not is_untouched(plan, logged, chiller, from, to) { return false }

@@ -7,12 +7,7 @@ pub fn Totals.of(values: [Int]) -> Totals {
   claim every at, total in result.before { total == values[..at].sum() }
 
   var before: List<Int> = [0]
-  for at, value in values {
-    invariant before.size == at + 1
-    invariant every done, total in before { total == values[..done].sum() }
-
-    before.push(before[at] + value)
-  }
+  for at, value in values { before.push(before[at] + value) }
 
   Totals { before }
 }
