@@ -28,7 +28,7 @@ Rows are evenly spaced, 1 to 60 minutes apart, over at most 530,000 intervals. T
 
 **An alternative meets the load, and respects outages and the minimum running time.** Wherever it differs from the log, its chillers are in service and their ratings cover the load. Any run that it makes, changes or touches lasts the minimum time, and it agrees with the log on both sides of a gap.
 
-- Proved: the check that every alternative goes through accepts exactly those that keep this rule. The shares of a load add up to it, and none is above its chiller's rating. A chiller counts as out for every reading that an outage touches. A saving is the baseline less what the chillers' curves give for their shares.
+- Proved: the check that every alternative goes through accepts exactly those that keep this rule and the next, and that leave faulty readings alone. The shares of a load add up to it, and none is above its chiller's rating. A chiller counts as out for every reading that an outage touches. A saving is the baseline less what the chillers' curves give for their shares.
 - Checked on every call: the search itself isn't proved. Its answer goes through that check, as does each replay of a threshold, and one that failed would be an error and never shown.
 - Only tested: adding up each reading's load and baseline, handing it the right outages, turning minutes into readings, and that the minimum run holds whatever happened inside a gap.
 

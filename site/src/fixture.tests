@@ -12,6 +12,7 @@ import ./rules/study { Study }
 // running after the gap, which is no start.
 pub const morning = ".aaaaaaaa22222222aa2a2aa??2222.."
 
+// Other pictures may have a b, which is B alone on 100 kW.
 pub fn csv_of(picture: Str) -> Text {
   var text = "Time,Condenser (C)"
   for name in ["A", "B"] {
@@ -21,6 +22,7 @@ pub fn csv_of(picture: Str) -> Text {
   for at, mark in picture.bytes {
     cells = match mark {
       'a' => "30,12,7,120,0,15,15,0"
+      'b' => "0,15,15,0,30,12,7,100"
       '2' => "15,12,7,80,15,12,7,90"
       '.' => "0,15,15,0,0,15,15,0"
       else => continue

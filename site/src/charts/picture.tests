@@ -37,6 +37,7 @@ test "a lane has its own chiller's runs, starts and outages" {
   [a, b] = Picture.of(study_of(morning, outages: [outage]), whole_morning).lanes else return
   expect (a.starts, a.short_starts, a.outages) == ("M31.25 0V100", "", "")
   expect (b.start_count, b.short_starts) == (3, "M593.75 0V100M656.25 0V100")
+  expect (levels(b.unknown, 24, 1.0), levels(b.unknown, 23, 1.0)) == ([0, 1], [])
   expect b.outages == "M0 0V0H125V100H0Z"
   expect (levels(b.running, 10, 1.0), levels(b.planned, 10, 1.0)) == ([0, 1], [])
 }
@@ -53,4 +54,11 @@ test "a long span shades the mean of what was avoidable" {
   power = Picture.of(study_of("22aa".repeat(404)), Span { from: 0.0, to: 1616.0 }).power
   expect heights_at(power.needed, 0.5001, power.scale.top) == [0, 120]
   expect heights_at(power.avoidable, 0.5001, power.scale.top) == [120, 145]
+}
+
+test "a reading at which the alternative draws more is drawn above the meter" {
+  power = Picture.of(study_of("aaaaaaa222b222".pad_end(32, fill: '.')), whole_morning).power
+  expect levels(power.needed, 10, power.scale.top) == [0, 100]
+  expect levels(power.extra, 10, power.scale.top) == [100, 120]
+  expect levels(power.avoidable, 10, power.scale.top) == []
 }

@@ -42,3 +42,26 @@ test "the plan never costs more, nor saves more than was used" (marks: List<Mark
   tally = study.tally(0, study.size())
   expect 0.0 <= tally.avoidable < tally.electricity
 }
+
+test "a minimum run that isn't a whole number of readings is rounded up" {
+  // Sixteen minutes takes two readings, so the lone one of both chillers can't be replaced.
+  log = study_of(".aaaaaaa.2.").log
+  saved = [15, 16].map(minutes => {
+    settings = Settings {
+      capacities: [800_000, 800_000],
+      min_run_minutes: minutes,
+      change_kilowatt_hours: 1,
+    }
+
+    Study.of(log, settings).tally(0, log.size()).avoidable
+  })
+
+  expect saved == [12.5, 0.0]
+}
+
+test "a chiller that was only seen alone in cool weather earns nothing in warm" {
+  var log = study_of("aaaaaaaa22222222").log
+  log.condenser[12..].fill(28.0)
+  study = Study.of(log, Settings { capacities: [800_000, 800_000] })
+  expect (study.tally(8, 12).avoidable, study.tally(12, 16).avoidable) == (50.0, 0.0)
+}

@@ -66,3 +66,9 @@ test "the pointer shows a reading only while it's over the timeline" {
   tab.hover(css("h1"))
   expect shown(tab)[0] == "Mon 2 Mar 2026, 08:15"
 }
+
+test "a reading that the alternative holds through at a loss says so" {
+  tab = open_with("aaaaaaa222b222")
+  step(tab, 3)
+  expect shown(tab)[1] == "The alternative holds A here, at 20 kW more."
+}
