@@ -47,7 +47,14 @@ body { background: var(--page) }
 .panel h2 { font-size: 1.05rem }
 .panel h3 { font-size: 0.95rem }
 .panel hgroup p, .note { color: var(--muted-foreground); font-size: 0.85rem }
-.panel > header { display: flex; flex-wrap: wrap; align-items: start; justify-content: space-between; gap: 0.5rem 1.5rem }
+
+.panel > header {
+  display: flex;
+  flex-wrap: wrap;
+  align-items: start;
+  justify-content: space-between;
+  gap: 0.5rem 1.5rem;
+}
 
 .with-aside { display: grid; grid-template-columns: minmax(0, 1fr) 21rem; gap: 1rem }
 

@@ -8,10 +8,28 @@
 
 .page:global(.dropping) { outline: 3px dashed var(--primary); outline-offset: -6px }
 
-.masthead, main { max-width: 88rem; margin-inline: auto; padding-inline: clamp(0.5rem, 2vw, 1.5rem) }
+.masthead, main {
+  max-width: 88rem;
+  margin-inline: auto;
+  padding-inline: clamp(0.5rem, 2vw, 1.5rem);
+}
 
-.masthead { display: flex; flex-wrap: wrap; align-items: center; gap: 0.5rem 1rem; padding-block: 0.75rem }
-.masthead h1 { display: flex; flex: auto; align-items: center; gap: 0.6rem; margin: 0; font-size: 1.1rem }
+.masthead {
+  display: flex;
+  flex-wrap: wrap;
+  align-items: center;
+  gap: 0.5rem 1rem;
+  padding-block: 0.75rem;
+}
+
+.masthead h1 {
+  display: flex;
+  flex: auto;
+  align-items: center;
+  gap: 0.6rem;
+  margin: 0;
+  font-size: 1.1rem;
+}
 
 .working:not(:empty) {
   position: fixed;
@@ -36,4 +54,9 @@ main { padding-bottom: 3rem }
 .problem { display: flex; flex-wrap: wrap; align-items: center; gap: 0.5rem }
 .problem p { flex: 1 20rem; margin: 0; overflow-wrap: anywhere }
 
-.halves { display: grid; grid-template-columns: repeat(auto-fit, minmax(min(26rem, 100%), 1fr)); align-items: start; gap: 1rem }
+.halves {
+  display: grid;
+  grid-template-columns: repeat(auto-fit, minmax(min(26rem, 100%), 1fr));
+  align-items: start;
+  gap: 1rem;
+}

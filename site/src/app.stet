@@ -5,14 +5,14 @@ import widgets/toasts
 import widgets/tooltips
 import ./desk { Opened }
 import ./viewer { Tab }
-import ./views/habits { Habits }
-import ./views/start_list { StartList }
 import ./views/carpet { Carpet }
 import ./views/chillers { Chillers }
 import ./views/figures { Figures }
-import ./views/outages { Outages }
 import ./views/guide { Guide }
+import ./views/habits { Habits }
 import ./views/inspector { Inspector }
+import ./views/outages { Outages }
+import ./views/start_list { StartList }
 import ./views/summary { Summary }
 import ./views/thresholds { Thresholds }
 import ./views/timeline { Timeline }

@@ -10,7 +10,13 @@ svg { position: absolute; inset: 0; width: 100%; height: 100%; shape-rendering: 
 
 path { fill: var(--shade) }
 
-.ramp { display: inline-flex; align-items: center; color: var(--muted-foreground); font-size: 0.75rem }
+.ramp {
+  display: inline-flex;
+  align-items: center;
+  color: var(--muted-foreground);
+  font-size: 0.75rem;
+}
+
 .ramp i { width: 0.6rem; height: 0.75rem; background: var(--shade) }
 .ramp i:last-of-type { margin-right: 0.35rem }
 
@@ -26,4 +32,10 @@ path { fill: var(--shade) }
 .avoidable.strength-3 { --shade: light-dark(#ef8d08, #f2a626) }
 .avoidable.strength-4 { --shade: light-dark(#b95504, #ffdd8a) }
 
-.brush { position: absolute; inset-block: 0; border-radius: 2px; outline: 2px solid var(--foreground); pointer-events: none }
+.brush {
+  position: absolute;
+  inset-block: 0;
+  border-radius: 2px;
+  outline: 2px solid var(--foreground);
+  pointer-events: none;
+}

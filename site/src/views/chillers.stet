@@ -22,7 +22,8 @@ pub view Chillers(study: Frozen<Study>) {
         <hgroup>
           <h2>"Cooling delivered for each unit of electricity"</h2>
           <p>
-            "Higher is better. Faint dots are readings, and bold ones are what a chiller is credited with."
+            "Higher is better. Faint dots are readings, "
+            "and bold ones are what a chiller is credited with."
           </p>
         </hgroup>
         <div class="bands">
@@ -40,7 +41,8 @@ pub view Chillers(study: Frozen<Study>) {
     </section>
   } else {
     <p class="empty">
-      "Nothing has been learned yet. A chiller has to run steadily for {fewest_readings} readings at a similar load."
+      "Nothing has been learned yet. "
+      "A chiller has to run steadily for {fewest_readings} readings at a similar load."
     </p>
   }
   <div class="cards">

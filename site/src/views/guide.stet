@@ -20,7 +20,8 @@ pub view Guide(on.close) {
       </li>
       <li>
         <strong>"Appetite. "</strong>
-        "Its readings are sorted by load, and by condenser temperature in bands of {degrees_a_band} °C. "
+        "Its readings are sorted by load, "
+        "and by condenser temperature in bands of {degrees_a_band} °C. "
         "Where there are {fewest_readings} or more, it's credited with their median efficiency. "
         "Anywhere else it's credited with nothing."
       </li>

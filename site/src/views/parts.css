@@ -12,10 +12,25 @@
 }
 
 .ruler { position: relative; height: 1.3rem }
-.ruler span { position: absolute; top: 0; padding: 0.15rem 0 0 0.25rem; border-left: 1px solid var(--no-data) }
+
+.ruler span {
+  position: absolute;
+  top: 0;
+  padding: 0.15rem 0 0 0.25rem;
+  border-left: 1px solid var(--no-data);
+}
+
 .ruler.is-centered span { padding-left: 0; border: 0; translate: -50% }
 
-.key { display: inline-flex; align-items: center; gap: 0.35rem; color: var(--muted-foreground); font-size: 0.75rem; font-weight: 400 }
+.key {
+  display: inline-flex;
+  align-items: center;
+  gap: 0.35rem;
+  color: var(--muted-foreground);
+  font-size: 0.75rem;
+  font-weight: 400;
+}
+
 .key i { flex: none; width: 0.75rem; height: 0.75rem; border-radius: 2px }
 
 i.cooling { background: var(--cooling) }

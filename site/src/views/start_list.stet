@@ -65,7 +65,10 @@ view Cell(study: Frozen<Study>, line: Line, field: Text) {
     }
     "chiller" => "{line.chiller}"
     "outcome" => <span class.is-rapid={line.outcome == short}>{line.outcome}</span>
-    "minutes" => "{if line.minutes is none { "at least " } else { "" }}{words.duration(line.seen_minutes)}"
+    "minutes" => {
+      if line.minutes is none { "at least " }
+      "{words.duration(line.seen_minutes)}"
+    }
     else => if line.load is some(load) { "{words.kilowatts(load)}" } else { "unknown" }
   }
 }

@@ -48,7 +48,8 @@ pub view Summary(opened: Opened) {
   if study.settings.are_capacities_guessed {
     <p class="alert warning" id="guessed">
       <span>
-        "The chillers' ratings are only guessed from their readings, and they decide how a load is shared. "
+        "The chillers' ratings are only guessed from their readings, "
+        "and they decide how a load is shared. "
         <button class="link" on.click={viewer.select_tab(:plant)}>
           "Check the ratings and add outages"
         </button>

@@ -1,5 +1,17 @@
-.layout { display: grid; grid-template-columns: 23rem minmax(0, 1fr); align-items: start; gap: 1rem }
-.choices { display: grid; grid-template-columns: minmax(0, 1fr); gap: 0.4rem; max-height: 34rem; overflow-y: auto }
+.layout {
+  display: grid;
+  grid-template-columns: 23rem minmax(0, 1fr);
+  align-items: start;
+  gap: 1rem;
+}
+
+.choices {
+  display: grid;
+  grid-template-columns: minmax(0, 1fr);
+  gap: 0.4rem;
+  max-height: 34rem;
+  overflow-y: auto;
+}
 
 .choices button {
   display: flex;
@@ -15,7 +27,11 @@
 }
 
 .choices button:hover { border-color: var(--primary) }
-.choices button[aria-pressed="true"] { border-color: var(--primary); box-shadow: inset 4px 0 var(--primary) }
+
+.choices button[aria-pressed="true"] {
+  border-color: var(--primary);
+  box-shadow: inset 4px 0 var(--primary);
+}
 
 .pair, .counts { display: grid; min-width: 0 }
 .counts { flex: none; color: var(--muted-foreground); text-align: right }

@@ -1,6 +1,13 @@
 .panel > .plots { position: relative; margin-left: 3rem }
 
-h3 { display: flex; flex-wrap: wrap; align-items: center; gap: 0.1rem 1rem; margin: 0.8rem 0 0.6rem -3rem }
+h3 {
+  display: flex;
+  flex-wrap: wrap;
+  align-items: center;
+  gap: 0.1rem 1rem;
+  margin: 0.8rem 0 0.6rem -3rem;
+}
+
 .panel h3 { font-size: 0.8rem }
 h3:first-child { margin-top: 0 }
 
@@ -8,7 +15,13 @@ h3:first-child { margin-top: 0 }
 .plot.tall { height: 9.5rem }
 
 .lane { position: relative; margin-bottom: 7px }
-.logged { position: relative; height: 17px; background: color-mix(in srgb, var(--grid) 55%, transparent) }
+
+.logged {
+  position: relative;
+  height: 17px;
+  background: color-mix(in srgb, var(--grid) 55%, transparent);
+}
+
 .hatched { position: absolute; inset: 0; mask: var(--hatching) }
 .alternative { position: relative; height: 4px; margin-top: 1px }
 

@@ -15,9 +15,21 @@
 path.all { fill: var(--needed) }
 path.undone { fill: var(--rapid) }
 
-.trial { position: absolute; inset-block: 0; border-inline: 1px dashed var(--primary); background: var(--trial) }
+.trial {
+  position: absolute;
+  inset-block: 0;
+  border-inline: 1px dashed var(--primary);
+  background: var(--trial);
+}
 
-dl { display: flex; flex-wrap: wrap; gap: 0.5rem 3rem; min-height: 3.2rem; transition: opacity 150ms }
+dl {
+  display: flex;
+  flex-wrap: wrap;
+  gap: 0.5rem 3rem;
+  min-height: 3.2rem;
+  transition: opacity 150ms;
+}
+
 dl.is-stale { opacity: 0.4 }
 dt { color: var(--muted-foreground); font-size: 0.8rem; font-weight: 400 }
 dd { margin: 0; font-size: 1.35rem; font-weight: 650; font-variant-numeric: tabular-nums }

@@ -63,7 +63,8 @@ pub view Tuner(study: Frozen<Study>, threshold: Threshold) {
     value={edit @trial}
   />
   <h3 id="trial">
-    "What if it stepped up above {@trial.high.with_commas()} kW, and down below {@trial.low.with_commas()} kW?"
+    "What if it stepped up above {@trial.high.with_commas()} kW, "
+    "and down below {@trial.low.with_commas()} kW?"
   </h3>
   <dl id="replay" class.is-stale={@is_stale} aria-live="polite">
     if @replay is some(replay) { <Outcome threshold={threshold} replay={replay}/> }
