@@ -109,3 +109,11 @@ test "clicking about at random breaks nothing" {
   tab.run_random_steps(60)
   expect tab.is_visible("One Chiller Too Many")
 }
+
+test "the button opens a file too" {
+  tab = open_with("....")
+  tab.add_file("morning.csv", "text/csv", csv_of(morning).bytes)
+  tab.type(css("input[type=file]"), "morning.csv")
+  settle()
+  expect tab.texts(css("#verdict mark")) == ["150 kWh less"]
+}

@@ -82,3 +82,15 @@ test "a short log that's opened in the middle of a zoom is shown whole" {
   drop_file(tab, "brief.csv", csv_of("aa"))
   expect heading(tab)[0] == "Mon 2 Mar 2026, 06:00 to 06:30"
 }
+
+test "a pinch zooms in between the fingers" {
+  tab = open_with(morning)
+  (pad, width) = (css("#touchpad"), tab.bounding_box(css("#touchpad")).width)
+  tab.finger_down(pad, width * 0.4, 50.0, finger: 1)
+  tab.finger_down(pad, width * 0.6, 50.0, finger: 2)
+  tab.finger_move(pad, width * 0.29, 50.0, finger: 1)
+  tab.finger_move(pad, width * 0.71, 50.0, finger: 2)
+  tab.finger_up(finger: 1)
+  tab.finger_up(finger: 2)
+  expect heading(tab)[0] == "Mon 2 Mar 2026, 08:00 to 12:00"
+}
