@@ -12,7 +12,8 @@ import ./rules/study { Study }
 // running after the gap, which is no start.
 pub const morning = ".aaaaaaaa22222222aa2a2aa??2222.."
 
-// Other pictures may have a b, which is B alone on 100 kW.
+// Other pictures may have a b, which is B alone on 100 kW, or rows with blank cells. B's are all
+// blank in an x, where A runs, and in a y, where it's stopped. An f is A alone with a blank flow.
 pub fn csv_of(picture: Str) -> Text {
   var text = "Time,Condenser (C)"
   for name in ["A", "B"] {
@@ -25,6 +26,9 @@ pub fn csv_of(picture: Str) -> Text {
       'b' => "0,15,15,0,30,12,7,100"
       '2' => "15,12,7,80,15,12,7,90"
       '.' => "0,15,15,0,0,15,15,0"
+      'x' => "30,12,7,120,,,,"
+      'y' => "0,15,15,0,,,,"
+      'f' => ",12,7,120,0,15,15,0"
       else => continue
     }
 

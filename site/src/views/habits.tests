@@ -1,6 +1,6 @@
 import csv
 import test_tabs { css }
-import ../browsing { open_with, settle }
+import ../browsing { avoidable, open_with, settle }
 import ../fixture { morning }
 
 with test_tabs
@@ -33,4 +33,24 @@ test "a plant with no habits says so" {
   tab = open_with("aaaa")
   expect tab.is_visible("The alternative is the same as the log.")
   expect tab.is_disabled("Download every instance")
+}
+
+test "an alternative that's the same as the log has its starts, whichever cells are blank" {
+  (picture, counts) = each(
+    ("yxxyyxxyyxxy", "3 starts to the log's 3"),
+    ("..faaa..", "1 start to the log's 1"),
+    ("..yy2222", "1 start to the log's 1"),
+    (".aaxxaa.", "1 start to the log's 1"),
+    ("..??aaaa", "0 starts to the log's 0"),
+  )
+
+  tab = open_with(picture)
+  expect tab.is_visible("The alternative is the same as the log.")
+  expect tab.has_text(css("#habits"), "the alternative makes {counts}.")
+}
+
+test "an alternative that saves a start still makes the one that was logged in a gap" {
+  tab = open_with(".aaaaaaaa22222222aa.yxxy")
+  expect avoidable(tab) == ["100 kWh less"]
+  expect tab.has_text(css("#habits"), "the alternative makes 2 starts to the log's 3.")
 }

@@ -34,6 +34,12 @@ test "the timeline shades the morning's waste, and marks B's starts" {
   expect path(tab, ".chiller-1 path.short-starts") == "M593.75 0V100M656.25 0V100"
 }
 
+test "a chiller that's seen to run in a gap is underlined, since the alternative runs it too" {
+  tab = open_with(".yxx.ff.")
+  expect path(tab, ".chiller-0 path.planned") == "M250 0V0H500V100H250ZM625 0V0H875V100H625Z"
+  expect path(tab, ".chiller-1 path.planned") == ""
+}
+
 test "a click picks a time to zoom in on, and the totals follow the view" {
   tab = open_with(morning)
   point_across(tab, 20.5 / 32.0)
