@@ -24,9 +24,21 @@ pub data Snapshot {
 
 // There's a list of states for each chiller, and a snapshot is none where the plant's data has a
 // gap.
-pub data History { states: List<List<State>>, fleet: Fleet, snapshots: List<Snapshot?> }
+pub type History {
+  pub readonly states: List<List<State>>,
+  pub readonly fleet: Fleet,
+  pub readonly snapshots: List<Snapshot?>,
+}
+  // Outside a gap, every chiller's state is known, and the snapshot has those that are running.
+  claim every chiller, states in @states {
+    states.size == @snapshots.size and every at, snapshot in @snapshots {
+      if snapshot is some(known) { states[at] == state_in(known.running, chiller) }
+    }
+  }
 
 pub fn History.of(log: Log, settings: Settings) -> History {
+  require every chiller in log.chillers { chiller.readings.size == log.size() }
+
   states = log.chillers.map(chiller => {
     chiller.readings.map(reading => state_of(reading, settings.standby_kilowatts * 1000))
   })
@@ -38,6 +50,19 @@ pub fn History.of(log: Log, settings: Settings) -> History {
   fleet = Fleet { curves }
   snapshots = List.filled_by(log.size(), at => snapshot_at(log, settings, states, fleet, at))
   History { states, fleet, snapshots }
+}
+
+// What a chiller does if the plant runs these lineups.
+pub fn History.states_under(self, lineups: [Lineup], chiller: Int) -> List<State> {
+  require lineups.size == @snapshots.size and 0 <= chiller < @states.size
+
+  List.filled_by(lineups.size, at => {
+    if @snapshots[at] is none { State.unknown } else { state_in(lineups[at], chiller) }
+  })
+}
+
+fn state_in(lineup: Lineup, chiller: Int) -> State {
+  if lineup.has(chiller) { :on } else { :off }
 }
 
 // The first reading of a run is left out, since the chiller may have run for only part of it.
@@ -66,6 +91,13 @@ fn snapshot_at(
   fleet: Fleet,
   at: Int,
 ) -> Snapshot? {
+  claim if result is some(known) {
+    every index, chiller in log.chillers {
+      chiller.readings[at].power is not none
+        and known.running.has(index) == (states[index][at] == :on)
+    }
+  }
+
   band = band_of(log.condenser[at])
   var running = nobody, load = 0, metered = 0, running_metered = 0, by_curves = 0, is_odd = false
   for index, chiller in log.chillers {

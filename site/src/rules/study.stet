@@ -35,12 +35,14 @@ pub data Tally {
 }
 
 pub fn Study.of(take log: Log, take settings: Settings) -> Study {
+  claim result.history.snapshots.size == result.size()
+
   history = History.of(log, settings)
   min_run = log.readings_in(settings.min_run_minutes)
   change_cost = settings.change_kilowatt_hours * 60_000 / log.interval
   plan = Plan.cheapest(history.fleet, history.snapshots, min_run, change_cost)
   duties = List.filled_by(log.chillers.size, chiller => {
-    duty_of(chiller, history.states[chiller], plan.lineups)
+    duty_of(history.states[chiller], history.states_under(plan.lineups, chiller))
   })
 
   Study {
@@ -57,11 +59,11 @@ pub fn Study.of(take log: Log, take settings: Settings) -> Study {
   }
 }
 
-fn duty_of(chiller: Int, states: [State], planned: [Lineup]) -> Duty {
+fn duty_of(states: [State], planned: [State]) -> Duty {
   Duty {
     runs: find_runs(states),
     running: Totals.of(states.map(state => Int(state == :on))),
-    planned: Totals.of(planned.map(lineup => Int(lineup.has(chiller)))),
+    planned: Totals.of(planned.map(state => Int(state == :on))),
     unknown: Totals.of(states.map(state => Int(state == :unknown))),
   }
 }
@@ -72,6 +74,12 @@ pub fn Study.size(self) -> Int { @log.size() }
 pub fn Study.min_run(self) -> Int { @log.readings_in(@settings.min_run_minutes) }
 
 pub fn Study.tally(self, from: Int, to: Int) -> Tally {
+  spec has_every_start = every duty in @duties {
+    every run in duty.runs { from <= run.from < to }
+  }
+
+  claim if has_every_start { result.starts == @duties.sum(duty => duty.runs.size) }
+
   runs = @duties.flat_map(duty => duty.runs.filter(run => from <= run.from < to))
   Tally {
     cooling: @log.kilowatt_hours(@load.between(from, to)),
@@ -85,17 +93,53 @@ pub fn Study.tally(self, from: Int, to: Int) -> Tally {
 
 // How often a plan starts a chiller. As in the log, a gap never counts.
 pub fn Study.starts_in(self, lineups: [Lineup]) -> Int {
-  var starts = 0
-  for chiller in 0..@duties.size {
-    states = List.filled_by(lineups.size, at => {
-      if @history.snapshots[at] is none { return State.unknown }
-      if lineups[at].has(chiller) { State.on } else { State.off }
-    })
+  claim if lineups == logged_lineups(@history.snapshots) {
+    result == @history.states.sum(states => find_starts(states).size)
+  }
 
-    starts += find_starts(states).size
+  var starts = 0
+  for chiller in 0..@history.states.size {
+    starts += find_starts(@history.states_under(lineups, chiller)).size
   }
 
   starts
+}
+
+// An alternative that's the same as the log makes as many starts as the page gives for the log.
+pub proof fn same_plans_start_alike(log: Log, settings: Settings) {
+  claim if Study.of(log, settings) returns study
+      and study.plan.lineups == logged_lineups(study.history.snapshots)
+      and study.starts_in(study.plan.lineups) returns starts
+      and study.tally(0, study.size()) returns tally {
+    starts == tally.starts
+  }
+}
+
+// On the way into a gap, inside it and on the way out, a plan has just the starts that were logged.
+// Anywhere else, it starts a chiller by adding it to the lineup.
+pub proof fn plans_start_exactly(history: History, lineups: [Lineup], chiller: Int, least: Int) {
+  require lineups.size == history.snapshots.size and 0 <= chiller < history.states.size
+  require Plan.approve(history.fleet, history.snapshots, lineups, least) is not none
+
+  spec planned = find_starts(history.states_under(lineups, chiller))
+  claim every at in 1..lineups.size {
+    planned.has(at)
+      == if history.snapshots[at - 1] is none or history.snapshots[at] is none {
+        find_starts(history.states[chiller]).has(at)
+      } else {
+        lineups[at].has(chiller) and not lineups[at - 1].has(chiller)
+      }
+  }
+}
+
+// Whatever the lineups, a chiller never starts at a reading where it's unknown, or just after one.
+pub proof fn unknowns_never_start(history: History, lineups: [Lineup], chiller: Int) {
+  require lineups.size == history.snapshots.size and 0 <= chiller < history.states.size
+
+  spec logged = history.states[chiller]
+  claim every at in find_starts(history.states_under(lineups, chiller)) {
+    logged[at - 1] != :unknown and logged[at] != :unknown
+  }
 }
 
 // The nearest start of any chiller after this reading, and the nearest before it.

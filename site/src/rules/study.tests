@@ -43,6 +43,47 @@ test "the plan never costs more, nor saves more than was used" (marks: List<Mark
   expect 0.0 <= tally.avoidable < tally.electricity
 }
 
+type Instrument = meter | flow
+data Blank { at: u8, is_b: Bool, instrument: Instrument }
+
+// Whether the alternative runs a chiller at a reading, or none if nobody can say.
+fn runs_in_alternative(study: Study, chiller: Int, at: Int) -> Bool? {
+  readings = study.log.chillers.map(each => each.readings[at])
+  is_gap = readings.any(reading => {
+    watts = reading.power else return true
+    watts > 10_000 and reading.cooling is none
+  })
+
+  if is_gap { (try readings[chiller].power) > 10_000 } else { study.plan.lineups[at].has(chiller) }
+}
+
+test "blank cells leave each chiller as it was logged" (marks: List<Mark>, blanks: List<Blank>) {
+  picture = marks.map(mark => "a2.?".bytes[Int(mark)]).utf8_lossy()
+  var log = study_of("{morning}{picture}{".".repeat(marks.size)}").log
+  for blank in blanks {
+    at = Int(blank.at) % log.size()
+    edit reading = log.chillers[Int(blank.is_b)].readings[at]
+    match blank.instrument {
+      :meter => reading.power = none
+      :flow => reading.cooling = none
+    }
+  }
+
+  study = Study.of(log, Settings { capacities: [800_000, 800_000] })
+  var starts = 0
+  for chiller, duty in study.duties {
+    var before: Bool? = none
+    for at in 0..study.size() {
+      now = runs_in_alternative(study, chiller, at)
+      expect duty.planned.between(at, at + 1) == Int(now == true)
+      if before == false and now == true { starts += 1 }
+      before = now
+    }
+  }
+
+  expect study.starts_in(study.plan.lineups) == starts
+}
+
 test "a minimum run that isn't a whole number of readings is rounded up" {
   // Sixteen minutes takes two readings, so the lone one of both chillers can't be replaced.
   log = study_of(".aaaaaaa.2.").log
