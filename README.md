@@ -42,6 +42,11 @@ Rows are evenly spaced, 1 to 60 minutes apart, over at most 530,000 intervals. T
 - Proved: exactly those starts are found, each once, and losing readings can never add one.
 - Only tested: what becomes a gap. That's a missing or torn row, a blank or absurd figure, a chiller whose temperatures are both zero, or rows that disagree about one time.
 
+**The alternative's starts are counted as the log's are, one chiller at a time.** The plant's data has a gap wherever any chiller's power, or a running chiller's cooling, is unknown. The alternative changes nothing there, so each chiller does what the log shows for it: running, stopped or unknown. The timeline underlines it accordingly.
+
+- Proved: an alternative that's the same as the log makes the same number of starts. On the way into a gap, inside it and on the way out, any alternative starts a chiller just when the log does, and elsewhere just when it adds that chiller to the running set. A chiller that's unknown in one reading never starts in that reading or the next.
+- Only tested: adding up the chillers' starts when the alternative differs from the log, and the underline.
+
 Everything else is only tested, apart from the running totals behind the figures, which are proved to be sums. That includes reading files, the cooling formula, the thresholds and all that's drawn. Page tests read the figures and the drawings back against a morning that was worked out by hand. The search is compared with brute force on small logs, and the saving on the sample with what its simulated machines would really have saved.
 
 ## What the figures assume

@@ -52,12 +52,13 @@ pub fn History.of(log: Log, settings: Settings) -> History {
   History { states, fleet, snapshots }
 }
 
-// What a chiller does if the plant runs these lineups.
+// What a chiller does if the plant runs these lineups. In a gap a lineup is nobody, which says
+// nothing of any one chiller, so there it does what the log shows for it.
 pub fn History.states_under(self, lineups: [Lineup], chiller: Int) -> List<State> {
   require lineups.size == @snapshots.size and 0 <= chiller < @states.size
 
   List.filled_by(lineups.size, at => {
-    if @snapshots[at] is none { State.unknown } else { state_in(lineups[at], chiller) }
+    if @snapshots[at] is none { @states[chiller][at] } else { state_in(lineups[at], chiller) }
   })
 }
 

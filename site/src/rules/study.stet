@@ -36,6 +36,7 @@ pub data Tally {
 
 pub fn Study.of(take log: Log, take settings: Settings) -> Study {
   claim result.history.snapshots.size == result.size()
+  claim result.duties.map(duty => duty.runs) == result.history.states.map(each => find_runs(each))
 
   history = History.of(log, settings)
   min_run = log.readings_in(settings.min_run_minutes)
@@ -91,7 +92,7 @@ pub fn Study.tally(self, from: Int, to: Int) -> Tally {
   }
 }
 
-// How often a plan starts a chiller. As in the log, a gap never counts.
+// How often a plan starts a chiller. As in the log, each is counted by itself.
 pub fn Study.starts_in(self, lineups: [Lineup]) -> Int {
   claim if lineups == logged_lineups(@history.snapshots) {
     result == @history.states.sum(states => find_starts(states).size)
