@@ -5,6 +5,9 @@ import ../rules/reading { Instruments }
 import ./columns { Column, HeadingError, Layout, read_layout }
 import ./timestamp
 
+// This many rows are enough to show how many cells a file's rows usually have.
+const sampled_rows = 100
+
 pub data Loaded { log: Log, notes: List<Text> = [] }
 
 pub data Refusal { message: Text }
@@ -30,8 +33,14 @@ fn read_table(text: Str) -> Loaded {
   if not reader.next() { fail HeadingError.no_chillers }
 
   var table = Table { layout: read_layout(reader.row), has_decimal_commas: separator != ',' }
-  width = reader.row.size
+  (width, usual) = (reader.row.size, usual_width(lines, separator))
   while reader.next() {
+    // A torn row may have run into the next, which puts its figures under the wrong headings.
+    if reader.row.size > width and reader.row.size != usual {
+      table.overfull_lines.push(reader.line)
+      continue
+    }
+
     // A row that's cut short may end in the middle of a number, so none of it is trusted.
     is_read = reader.row.size >= width and table.add_row(reader.row)
     if not is_read { table.skipped_lines.push(reader.line) }
@@ -41,11 +50,20 @@ fn read_table(text: Str) -> Loaded {
   Loaded { notes: table.notes(log), log }
 }
 
+// Some loggers end every row with a separator, or with a cell that has no heading.
+fn usual_width(lines: Str, separator: csv.Separator) -> Int? {
+  var reader = csv.reader(lines, separator), widths = List<Int>()
+  _ = reader.next()
+  while widths.size < sampled_rows and reader.next() { widths.push(reader.row.size) }
+  widths.sorted().get((widths.size - 1) / 2)
+}
+
 type Table {
   layout: Layout,
   has_decimal_commas: Bool,
   rows: List<Row> = [],
   skipped_lines: List<Int> = [],
+  overfull_lines: List<Int> = [],
   // Times that give an offset are moved to the first row's, so a clock change leaves no gap.
   first_offset: Int? = none,
 }
@@ -86,6 +104,11 @@ fn Table.notes(self, log: Log) -> List<Text> {
   if @skipped_lines.first() is some(line) {
     rows = @skipped_lines.size.with_noun("row")
     notes.push("Skipped {rows} with an unreadable time or too few cells, first at line {line}.")
+  }
+
+  if @overfull_lines.first() is some(line) {
+    rows = @overfull_lines.size.with_noun("row")
+    notes.push("Skipped {rows} with too many cells, first at line {line}.")
   }
 
   if log.conflicts > 0 {

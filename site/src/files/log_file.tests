@@ -58,6 +58,36 @@ test "rows that are broken or that disagree become gaps, with a note" {
   ]
 }
 
+test "a torn row that runs into the next is a gap, and not a stop" {
+  // The cells are out of step, so the power's column holds a temperature of 7.
+  last_power = each("140", "")
+  loaded = read_log("""
+    {headings}
+    2026-01-01 10:00,20,50,12,7,100
+    2026-01-01 10:05,20,50,12,7,110
+    2026-01-01 10:10,20,50,12,7,120
+    2026-01-01 10:15,22026-01-01 10:20,20,50,12,7,{last_power}
+    2026-01-01 10:25,20,50,12,7,150
+    """)
+
+  expect powers_in(loaded) == [100, 110, 120, none, none, 150]
+  expect loaded.notes == ["Skipped 1 row with too many cells, first at line 5."]
+}
+
+test "rows may have more cells than the headings, if most of them do" {
+  extra = each(",", ",ok")
+  loaded = read_log("""
+    {headings}
+    2026-01-01 10:00,20,50,5,12,7,100{extra}
+    2026-01-01 10:05,20,50,12,7,110{extra}
+    2026-01-01 10:10,20,50,12,7,120
+    2026-01-01 10:15,20,50,12,7,130{extra}
+    """)
+
+  expect powers_in(loaded) == [110, 120, 130]
+  expect loaded.notes == ["Skipped 1 row with too many cells, first at line 2."]
+}
+
 test "times with offsets run straight through a change of the clocks" {
   loaded = read_log("""
     {headings}
