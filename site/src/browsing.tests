@@ -3,9 +3,11 @@ import test_tabs { BrowserTab, css, open_tab, role, wait }
 import ./fixture { csv_of, morning }
 
 // Opens the page as if this picture's log had been left open, which skips the sample year.
-pub fn open_with(picture: Str) -> BrowserTab {
+pub fn open_with(picture: Str) -> BrowserTab { open_text(csv_of(picture)) }
+
+pub fn open_text(text: Str) -> BrowserTab {
   tab = open_tab("/")
-  tab.store_file("log", csv_of(picture).bytes)
+  tab.store_file("log", text.bytes)
   settle()
   tab
 }

@@ -31,6 +31,13 @@ pub data ChillerColumns {
 // The time is always in the first column.
 pub data Layout { chillers: List<ChillerColumns>, condenser: Column?, ignored: List<Text> }
 
+// Whether any column that the page reads figures from passes this test.
+pub fn Layout.has_column(self, is_wanted: fn(Column) -> Bool) -> Bool {
+  (@condenser is some(column) and is_wanted(column)) or @chillers.any(each => {
+    [each.flow, each.entering, each.leaving, each.power].any(is_wanted)
+  })
+}
+
 pub type HeadingError =
   | no_chillers
   | too_many_chillers(Int)

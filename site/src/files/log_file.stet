@@ -25,7 +25,8 @@ pub fn read_log(text: Str) -> Loaded fails Refusal {
 }
 
 fn read_table(text: Str) -> Loaded {
-  separator = csv.guess_separator(text)
+  // Only the headings are asked, since a torn row can make decimal commas look like separators.
+  separator = csv.guess_separator(heading_row(text.trim()))
 
   // Only an old Mac's file has no line feeds, and repairing any other would double the wait.
   lines = if text.has('\n') { Text(text) } else { csv.repair(text, separator) }
@@ -50,6 +51,16 @@ fn read_table(text: Str) -> Loaded {
   Loaded { notes: table.notes(log), log }
 }
 
+fn heading_row(text: Str) -> Str {
+  var is_quoted = false
+  for at, byte in text.bytes {
+    if byte == '"' { is_quoted = not is_quoted }
+    if byte is '\r' | '\n' and not is_quoted { return text[..at] }
+  }
+
+  text
+}
+
 // Some loggers end every row with a separator, or with a cell that has no heading.
 fn usual_width(lines: Str, separator: csv.Separator) -> Int? {
   var reader = csv.reader(lines, separator), widths = List<Int>()
@@ -70,6 +81,10 @@ type Table {
 
 fn Table.add_row(edit self, cells: [Text]) -> Bool {
   stamp = timestamp.parse(cells[0]) else return false
+  if @layout.has_column(column => ends_with_time(cells[column.position], cells[0].size)) {
+    return false
+  }
+
   var minute = stamp.minute
   if stamp.offset is some(offset) {
     shown_offset = @first_offset else offset
@@ -91,6 +106,12 @@ fn Table.add_row(edit self, cells: [Text]) -> Bool {
   condenser = if @layout.condenser is some(column) { @figure(cells, column) } else { none }
   @rows.push(Row { minute, readings, condenser })
   true
+}
+
+// A time among the figures is where one torn row has run into another.
+fn ends_with_time(cell: Str, time_size: Int) -> Bool {
+  cell.size >= time_size
+    and timestamp.parse(cell.bytes[cell.size - time_size..].utf8_lossy()) is not none
 }
 
 fn Table.figure(self, cells: [Text], column: Column) -> F64? {

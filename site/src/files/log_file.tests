@@ -74,6 +74,19 @@ test "a torn row that runs into the next is a gap, and not a stop" {
   expect loaded.notes == ["Skipped 1 row with too many cells, first at line 5."]
 }
 
+test "two torn rows aren't read as one, even if their cells add up" {
+  loaded = read_log("""
+    {headings}
+    2026-01-01 10:00,20,50,12,7,100
+    2026-01-01 10:05,20,50,12,7,110
+    2026-01-01 10:10,20,Error: no reply from it,12,7,120
+    2026-01-01 10:15,22026-01-01 10:20,20,50,12,7
+    2026-01-01 10:25,20,50,12,7,150
+    """)
+
+  expect powers_in(loaded) == [100, 110, 120, none, none, 150]
+}
+
 test "rows may have more cells than the headings, if most of them do" {
   extra = each(",", ",ok")
   loaded = read_log("""
@@ -86,6 +99,28 @@ test "rows may have more cells than the headings, if most of them do" {
 
   expect powers_in(loaded) == [110, 120, 130]
   expect loaded.notes == ["Skipped 1 row with too many cells, first at line 2."]
+}
+
+test "torn rows don't make decimal commas look like separators" {
+  loaded = read_log("""
+    {headings.replace(",", ";")}
+    2
+    2026-01-01 10:05;20;50;12;7;110,5
+    2026-01-01 10:10;2026-01-01 10:15;20;50;12;7;130,5
+    2026-01-01 10:20;20;50;12;7;140,5
+    """)
+
+  expect powers_in(loaded) == [110, 140]
+}
+
+test "a heading may be on two lines" {
+  loaded = read_log("""
+    Time;"A flow \n(L/s)";A entering;A leaving;A power
+    2026-01-01 10:00;50;12;7;100,5
+    2026-01-01 10:05;50;12;7;110,5
+    """)
+
+  expect powers_in(loaded) == [100, 110]
 }
 
 test "times with offsets run straight through a change of the clocks" {
