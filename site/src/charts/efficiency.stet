@@ -59,8 +59,7 @@ pub fn Curves.of(study: Study, band: Band) -> Curves {
 fn trace(study: Study, chiller: Int, band: Band, scale: Scale) -> Trace {
   curve = study.history.fleet.curves[chiller]
   cells = curve.cells_in(band)
-  seen = observations(study.log, chiller, study.history.states[chiller])
-    .filter(each => each.band == band)
+  seen = observations(study.log, study.settings, chiller).filter(each => each.band == band)
   stride = max(seen.size.ceil_div(most_dots), 1)
   Trace {
     readings: dots(List.filled_by(seen.size / stride, n => point(curve, seen[n * stride], scale))),
@@ -104,7 +103,7 @@ pub fn coverage(study: Study, chiller: Int) -> List<Patch> {
 
 // All the cooling that it delivered in steady running, for all the electricity that took.
 pub fn overall_efficiency(study: Study, chiller: Int) -> F64? {
-  seen = observations(study.log, chiller, study.history.states[chiller])
+  seen = observations(study.log, study.settings, chiller)
   if seen.is_empty() { return none }
   F64(seen.sum(each => Int(each.load))) / F64(seen.sum(each => Int(each.power)))
 }

@@ -29,6 +29,11 @@ pub type Curve { pub readonly capacity: Capacity, cells: List<Cell?> }
   claim @cells.size == band_count * step_count
 
 pub fn band_of(condenser: F64?) -> Band {
+  claim (result != unknown_band) == (condenser is some(known) and 0.0 < known < 48.0)
+  claim if result != unknown_band and condenser is some(known) {
+    F64(result * 3) <= known < F64(result * 3 + 3)
+  }
+
   degrees = condenser else return unknown_band
   if not (0.0 < degrees < 48.0) { return unknown_band }
   degrees.to_int_clamped(0, 47) / degrees_a_band
@@ -42,26 +47,41 @@ fn cell_index(capacity: Capacity, load: Watts, band: Band) -> Int? {
   if step < step_count { band * step_count + step } else { none }
 }
 
-spec fn belongs(seen: Observation, index: Int, capacity: Capacity, all: [Observation]) -> Bool {
-  all.has(seen) and cell_index(capacity, seen.load, seen.band) == index
+// The electricity for each unit of cooling, in millionths.
+spec fn appetite(seen: Observation) -> Int { seen.power * 1_000_000 / seen.load }
+
+// Of two in the middle, it's the less efficient.
+spec fn is_median(middle: Observation, group: [Observation]) -> Bool {
+  group.has(middle)
+    and 2 * group.count(seen => appetite(seen) <= appetite(middle)) > group.size
+    and 2 * group.count(seen => appetite(seen) >= appetite(middle)) >= group.size
+}
+
+spec fn sums_up(found: Cell?, group: [Observation]) -> Bool {
+  cell = found else return group.size < 5
+  cell.count == group.size >= 5
+    and is_median(cell.typical, group)
+    and group.has(cell.lightest)
+    and group.has(cell.heaviest)
+    and every seen in group { cell.lightest.load <= seen.load <= cell.heaviest.load }
+}
+
+spec fn in_cell(all: [Observation], capacity: Capacity, index: Int) -> [Observation] {
+  all.filter(seen => cell_index(capacity, seen.load, seen.band) == index)
+}
+
+// Each cell sums up just those of the observations that fall in it.
+pub spec fn Curve.is_learned_from(self, all: [Observation]) -> Bool {
+  every index, found in @cells { sums_up(found, in_cell(all, @capacity, index)) }
 }
 
 pub fn Curve.learn(capacity: Capacity, observations: [Observation]) -> Curve {
-  claim result.capacity == capacity
-  claim every index, found in result.cells {
-    if found is some(cell) {
-      belongs(cell.lightest, index, capacity, observations)
-        and belongs(cell.heaviest, index, capacity, observations)
-        and belongs(cell.typical, index, capacity, observations)
-    }
-  }
+  claim result.capacity == capacity and result.is_learned_from(observations)
 
   var groups = List.filled(band_count * step_count, List<Observation>())
-  for seen in observations {
+  for at, seen in observations {
+    invariant every index, group in groups { group == in_cell(observations[..at], capacity, index) }
     invariant groups.size == band_count * step_count
-    invariant every index, group in groups {
-      every member in group { belongs(member, index, capacity, observations) }
-    }
 
     if cell_index(capacity, seen.load, seen.band) is some(index) { groups[index].push(seen) }
   }
@@ -70,14 +90,7 @@ pub fn Curve.learn(capacity: Capacity, observations: [Observation]) -> Curve {
 }
 
 fn summarize(group: [Observation]) -> Cell? {
-  claim (result is none) == (group.size < fewest_readings)
-  claim if result is some(cell) {
-    group.has(cell.lightest) and group.has(cell.heaviest) and group.has(cell.typical)
-  }
-
-  claim if result is some(cell) {
-    every seen in group { cell.lightest.load <= seen.load <= cell.heaviest.load }
-  }
+  claim sums_up(result, group)
 
   if group.size < fewest_readings { return none }
   Cell {
@@ -105,18 +118,25 @@ pub fn Curve.step_of(self, cell: Cell) -> Int {
   cell.typical.load / (@capacity / steps_to_capacity)
 }
 
-spec fn is_near(seen: Observation, load: Int, band: Band, capacity: Capacity) -> Bool {
+pub spec fn is_near(seen: Observation, load: Int, band: Band, capacity: Capacity) -> Bool {
   seen.band == band and (seen.load - load).abs() * steps_to_capacity < capacity
 }
 
 // A chiller is only credited at a load that lies between two that it really carried, both close
 // to it and in the same weather, and with no better efficiency than it really reached there.
-pub proof fn credit_is_earned(capacity: Capacity, all: [Observation], load: Watts, band: Band) {
-  claim if Curve.learn(capacity, all).power_at(load, band) is some(power) {
+pub proof fn credit_is_earned(curve: Curve, all: [Observation], load: Watts, band: Band) {
+  require curve.is_learned_from(all)
+
+  spec capacity = curve.capacity
+  claim if curve.power_at(load, band) is some(power) {
     (any seen in all { is_near(seen, load, band, capacity) and seen.load <= load })
       and (any seen in all { is_near(seen, load, band, capacity) and seen.load >= load })
       and (any seen in all {
         is_near(seen, load, band, capacity) and power * seen.load >= seen.power * load
       })
+  }
+
+  claim if curve.power_at(load, band) is not none {
+    all.count(seen => is_near(seen, load, band, capacity)) >= 5
   }
 }

@@ -1,6 +1,7 @@
 // What the plant as a whole was doing at each reading, and what its chillers have shown they can
 // do.
-import ./curve { Capacity, Curve, Observation, band_of }
+import ./curve { Band, Capacity, Curve, Observation, band_of, credit_is_earned }
+import ./facts
 import ./fleet { Demand, Fleet }
 import ./lineup { Lineup, nobody }
 import ./log { Log }
@@ -9,8 +10,8 @@ import ./settings { Settings, out_of_service }
 import ./starts { State, state_of }
 
 // No chiller is this bad or this good, so such a reading comes from a faulty instrument.
-const worst_efficiency = 0.5
-const best_efficiency = 25.0
+const worst_efficiency_percent = 50
+const best_efficiency_percent = 2500
 
 pub data Snapshot {
   running: Lineup,
@@ -36,15 +37,25 @@ pub type History {
     }
   }
 
+// Each chiller has its own rating, and a curve that's learned from just its own observations.
+pub spec fn History.follows_from(self, log: Log, settings: Settings) -> Bool {
+  @fleet.curves.size == log.chillers.size <= settings.capacities.size
+    and every chiller, curve in @fleet.curves {
+      curve.capacity == settings.capacities[chiller]
+        and curve.is_learned_from(facts.observations(log, settings, chiller))
+    }
+}
+
 pub fn History.of(log: Log, settings: Settings) -> History {
   require every chiller in log.chillers { chiller.readings.size == log.size() }
+  claim result.follows_from(log, settings)
 
   states = log.chillers.map(chiller => {
     chiller.readings.map(reading => state_of(reading, settings.standby_kilowatts * 1000))
   })
 
   curves = List.filled_by(log.chillers.size, chiller => {
-    Curve.learn(settings.capacities[chiller], observations(log, chiller, states[chiller]))
+    Curve.learn(settings.capacities[chiller], observations(log, settings, chiller))
   })
 
   fleet = Fleet { curves }
@@ -67,22 +78,59 @@ fn state_in(lineup: Lineup, chiller: Int) -> State {
 }
 
 // The first reading of a run is left out, since the chiller may have run for only part of it.
-pub fn observations(log: Log, chiller: Int, states: [State]) -> List<Observation> {
-  var seen = List<Observation>()
-  for at in 1..states.size {
-    if states[at - 1] != :on or states[at] != :on { continue }
-    (load, power) = believable(log.chillers[chiller].readings[at]) else continue
-    seen.push(Observation { load, power, band: band_of(log.condenser[at]) })
+pub fn observations(log: Log, settings: Settings, chiller: Int) -> List<Observation> {
+  require log.chillers[chiller].readings.size == log.size()
+  claim result == facts.observations(log, settings, chiller)
+
+  var seen = List<Observation>(), before = State.unknown
+  for at, reading in log.chillers[chiller].readings {
+    state = state_of(reading, settings.standby_kilowatts * 1000)
+    if before == :on and state == :on and believable(reading) is some((load, power)) {
+      seen.push(Observation { load, power, band: band_of(log.condenser[at]) })
+    }
+
+    before = state
   }
 
   seen
 }
 
+// However observations are chosen, a chiller is never credited on the strength of another
+// machine's readings, or of a time when it wasn't running.
+pub proof fn credit_is_its_own(
+  log: Log,
+  settings: Settings,
+  history: History,
+  chiller: Int,
+  load: Watts,
+  band: Band,
+) {
+  require history.follows_from(log, settings) and 0 <= chiller < log.chillers.size
+
+  spec curve = history.fleet.curves[chiller]
+  claim if curve.power_at(load, band) is some(credited) {
+    any at in 0..log.size() {
+      facts.is_running(log, settings, chiller, at)
+        and facts.band(log, at) == band
+        and facts.reading(log, chiller, at).cooling is some(carried)
+        and facts.reading(log, chiller, at).power is some(drawn)
+        and (carried - load).abs() * 40 < settings.capacities[chiller]
+        and credited * carried >= drawn * load
+    }
+  }
+
+  credit_is_earned(curve, facts.observations(log, settings, chiller), load, band)
+}
+
 // Gives the load and the power.
 fn believable(reading: Reading) -> (Watts, Watts)? {
+  claim (result is not none) == facts.is_believable(reading)
+
   (load, power) = (try reading.cooling, try reading.power)
   if load == 0 or power == 0 { return none }
-  if worst_efficiency <= F64(load) / F64(power) <= best_efficiency { (load, power) } else { none }
+  if load * 100 < power * worst_efficiency_percent { return none }
+  if load * 100 > power * best_efficiency_percent { return none }
+  (load, power)
 }
 
 fn snapshot_at(

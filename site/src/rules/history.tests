@@ -60,6 +60,11 @@ test "nothing is learned from the first reading of a run" {
   expect steady.fleet.curves[1].power_at(500_000, 7) is none
 }
 
+test "an efficiency of 0.5 or 25 is believed, and one just beyond isn't" {
+  readings = [on(50, 100), on(500, 20), on(50, 101), on(501, 20)]
+  expect readings.map(reading => believable(reading) is not none) == [true, true, false, false]
+}
+
 test "a rating is guessed from the highest loads, leaving out a rare spike" {
   expect guess_capacity(List.filled(400, on(893, 150)) + [on(2000, 300)]) == 900_000
   expect guess_capacity([]) == 10_000
