@@ -2,7 +2,7 @@
 // the code works each fact out for itself, so a slip in one doesn't carry over to the other.
 import ./curve { Band, Observation, band_of }
 import ./log { Log }
-import ./reading { Reading }
+import ./reading { Reading, Watts }
 import ./settings { Settings }
 
 // Outside the log, nothing is known.
@@ -20,10 +20,10 @@ pub spec fn is_stopped(log: Log, settings: Settings, chiller: Int, at: Int) -> B
 
 // Both figures are known, and give an efficiency from 0.5 to 25.
 pub spec fn is_believable(figures: Reading) -> Bool {
-  figures.cooling is some(load)
-    and figures.power is some(power)
-    and 0 < power <= 2 * load
-    and load <= 25 * power
+  figures.cooling is some(carried)
+    and figures.power is some(drawn)
+    and 0 < drawn <= 2 * carried
+    and carried <= 25 * drawn
 }
 
 // What a reading shows a chiller can do. It has to be believable, and the chiller has to have been
@@ -41,4 +41,51 @@ pub spec fn observations(log: Log, settings: Settings, chiller: Int) -> [Observa
 
 pub spec fn band(log: Log, at: Int) -> Band {
   band_of(if 0 <= at < log.size() { log.condenser[at] } else { none })
+}
+
+pub spec fn power(log: Log, chiller: Int, at: Int) -> Watts {
+  reading(log, chiller, at).power else 0
+}
+
+pub spec fn cooling(log: Log, chiller: Int, at: Int) -> Watts {
+  reading(log, chiller, at).cooling else 0
+}
+
+// Adds up a figure over those of the first `count` chillers that are running.
+pub spec fn sum_running(
+  log: Log,
+  settings: Settings,
+  at: Int,
+  count: Int,
+  of: fn(Int) -> Int,
+) -> Int {
+  range_list(0, count)
+    .sum(chiller => if is_running(log, settings, chiller, at) { of(chiller) } else { 0 })
+}
+
+pub spec fn load(log: Log, settings: Settings, at: Int) -> Int {
+  sum_running(log, settings, at, log.chillers.size, chiller => cooling(log, chiller, at))
+}
+
+// Some chiller's power is unknown, or a running one's cooling is, or they add up to over a
+// gigawatt.
+pub spec fn is_gap(log: Log, settings: Settings, at: Int) -> Bool {
+  load(log, settings, at) > 1_000_000_000 or any chiller in 0..log.chillers.size {
+    reading(log, chiller, at).power is none
+      or (is_running(log, settings, chiller, at) and reading(log, chiller, at).cooling is none)
+  }
+}
+
+pub spec fn is_faulty(log: Log, settings: Settings, at: Int) -> Bool {
+  any chiller in 0..log.chillers.size {
+    is_running(log, settings, chiller, at) and not is_believable(reading(log, chiller, at))
+  }
+}
+
+// One of the chiller's outages overlaps the interval that begins with this reading.
+pub spec fn is_out(log: Log, settings: Settings, chiller: Int, at: Int) -> Bool {
+  begins = log.first_minute + at * log.interval
+  any outage in settings.outages {
+    outage.chiller == chiller and outage.from < begins + log.interval and begins < outage.to
+  }
 }

@@ -37,13 +37,64 @@ pub type History {
     }
   }
 
-// Each chiller has its own rating, and a curve that's learned from just its own observations.
+// Every part of the history is what the log and the settings say that it is.
 pub spec fn History.follows_from(self, log: Log, settings: Settings) -> Bool {
-  @fleet.curves.size == log.chillers.size <= settings.capacities.size
-    and every chiller, curve in @fleet.curves {
+  are_states_of(@states, log, settings)
+    and is_fleet_of(@fleet, log, settings)
+    and @snapshots.size == log.size()
+    and every at, snapshot in @snapshots { is_snapshot_of(snapshot, log, settings, @fleet, at) }
+}
+
+spec fn are_states_of(all: [List<State>], log: Log, settings: Settings) -> Bool {
+  all.size == log.chillers.size and every chiller, states in all {
+    states.size == log.size() and every at, state in states {
+      (state == :on) == facts.is_running(log, settings, chiller, at)
+        and (state == :off) == facts.is_stopped(log, settings, chiller, at)
+    }
+  }
+}
+
+// Each chiller has its own rating, and a curve that's learned from just its own observations.
+spec fn is_fleet_of(fleet: Fleet, log: Log, settings: Settings) -> Bool {
+  fleet.curves.size == log.chillers.size <= settings.capacities.size
+    and every chiller, curve in fleet.curves {
       curve.capacity == settings.capacities[chiller]
         and curve.is_learned_from(facts.observations(log, settings, chiller))
     }
+}
+
+spec fn is_snapshot_of(
+  found: Snapshot?,
+  log: Log,
+  settings: Settings,
+  fleet: Fleet,
+  at: Int,
+) -> Bool {
+  snapshot = found else return facts.is_gap(log, settings, at)
+  not facts.is_gap(log, settings, at)
+    and snapshot.demand.load == facts.load(log, settings, at)
+    and snapshot.demand.band == facts.band(log, at)
+    and snapshot.metered == range_list(0, log.chillers.size).sum(each => facts.power(log, each, at))
+    and is_baseline_of(snapshot.baseline, log, settings, fleet, at)
+    and every chiller in 0..max(8, log.chillers.size) {
+      snapshot.running.has(chiller) == facts.is_running(log, settings, chiller, at)
+        and snapshot.demand.out.has(chiller) == facts.is_out(log, settings, chiller, at)
+    }
+}
+
+spec fn is_baseline_of(found: Int?, log: Log, settings: Settings, fleet: Fleet, at: Int) -> Bool {
+  baseline = found else return facts.is_faulty(log, settings, at)
+  count = log.chillers.size
+  by_meters = facts.sum_running(log, settings, at, count, chiller => facts.power(log, chiller, at))
+  by_curves =
+    facts.sum_running(log, settings, at, count, chiller => expected(log, fleet, chiller, at))
+  not facts.is_faulty(log, settings, at) and baseline == min(by_meters, by_curves)
+}
+
+// What the chiller's curve gives for the load that it carried, or else what its meter says.
+spec fn expected(log: Log, fleet: Fleet, chiller: Int, at: Int) -> Int {
+  fleet.curves.get(chiller)?.power_at(facts.cooling(log, chiller, at), facts.band(log, at))
+    else facts.power(log, chiller, at)
 }
 
 pub fn History.of(log: Log, settings: Settings) -> History {
@@ -140,16 +191,35 @@ fn snapshot_at(
   fleet: Fleet,
   at: Int,
 ) -> Snapshot? {
-  claim if result is some(known) {
-    every index, chiller in log.chillers {
-      chiller.readings[at].power is not none
-        and known.running.has(index) == (states[index][at] == :on)
-    }
-  }
+  proved require are_states_of(states, log, settings)
+  claim is_snapshot_of(result, log, settings, fleet, at)
 
   band = band_of(log.condenser[at])
   var running = nobody, load = 0, metered = 0, running_metered = 0, by_curves = 0, is_odd = false
   for index, chiller in log.chillers {
+    invariant metered == range_list(0, index).sum(each => facts.power(log, each, at))
+    invariant load
+      == facts.sum_running(log, settings, at, index, each => facts.cooling(log, each, at))
+    invariant running_metered
+      == facts.sum_running(log, settings, at, index, each => facts.power(log, each, at))
+    invariant by_curves
+      == facts.sum_running(log, settings, at, index, each => expected(log, fleet, each, at))
+    invariant every each in 0..8 {
+      running.has(each) == (each < index and facts.is_running(log, settings, each, at))
+    }
+
+    invariant every each in 0..index {
+      facts.reading(log, each, at).power is not none
+        and if facts.is_running(log, settings, each, at) {
+          each < 8 and facts.reading(log, each, at).cooling is not none
+        }
+    }
+
+    invariant is_odd == any each in 0..index {
+      facts.is_running(log, settings, each, at)
+        and not facts.is_believable(facts.reading(log, each, at))
+    }
+
     reading = chiller.readings[at]
     power = try reading.power
     metered += power
