@@ -66,6 +66,7 @@ spec fn Fleet.draw(self, lineup: Lineup, demand: Demand, chiller: Int) -> Int {
 
 pub fn Fleet.assess(self, lineup: Lineup, demand: Demand) -> Verdict {
   claim (result is :possible(_)) == @can_serve(lineup, demand)
+  claim if result is :possible(power) { power >= 0 }
   claim if result is :possible(power) {
     power == range_list(0, @curves.size).sum(chiller => @draw(lineup, demand, chiller))
   }

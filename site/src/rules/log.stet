@@ -38,7 +38,11 @@ pub fn Log.positions_touching(self, from: Int, to: Int) -> (Int, Int) {
 }
 
 // How many readings it takes to cover this long.
-pub fn Log.readings_in(self, minutes: Int) -> Int { minutes.ceil_div(@interval) }
+pub fn Log.readings_in(self, minutes: Int) -> Int {
+  claim (result - 1) * @interval < minutes <= result * @interval
+
+  minutes.ceil_div(@interval)
+}
 
 // The energy in a sum of powers, each of which lasts for one interval.
 pub fn Log.kilowatt_hours(self, watts: Int) -> F64 { F64(watts) * F64(@interval) / 60_000.0 }

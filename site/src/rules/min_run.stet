@@ -7,7 +7,7 @@ spec fn is_on(lineups: [Lineup], chiller: Int, at: Int) -> Bool {
   0 <= at < lineups.size and lineups[at].has(chiller)
 }
 
-spec fn is_whole_run(lineups: [Lineup], chiller: Int, from: Int, to: Int) -> Bool {
+pub spec fn is_whole_run(lineups: [Lineup], chiller: Int, from: Int, to: Int) -> Bool {
   from < to
     and not is_on(lineups, chiller, from - 1)
     and not is_on(lineups, chiller, to)
@@ -15,7 +15,13 @@ spec fn is_whole_run(lineups: [Lineup], chiller: Int, from: Int, to: Int) -> Boo
 }
 
 // The log has this very run, and the plan changes nothing at all while it lasts.
-spec fn is_as_logged(plan: [Lineup], logged: [Lineup], chiller: Int, from: Int, to: Int) -> Bool {
+pub spec fn is_as_logged(
+  plan: [Lineup],
+  logged: [Lineup],
+  chiller: Int,
+  from: Int,
+  to: Int,
+) -> Bool {
   is_whole_run(logged, chiller, from, to) and every at in from..to { plan[at] == logged[at] }
 }
 

@@ -49,6 +49,18 @@ pub fn saving(fleet: Fleet, snapshots: [Snapshot?], at: Int, lineup: Lineup) -> 
   baseline - power
 }
 
+// This is all that approval vouches for.
+pub spec fn Plan.keeps_rules(self, fleet: Fleet, snapshots: [Snapshot?], min_run: Int) -> Bool {
+  @lineups.size == snapshots.size
+    and (every at, lineup in @lineups {
+      may_choose(fleet, snapshots, at, lineup)
+        and saving(fleet, snapshots, at, lineup) == @savings[at]
+    })
+    and every chiller in 0..fleet.size() {
+      keeps_min_run(@lineups, logged_lineups(snapshots), chiller, min_run)
+    }
+}
+
 pub fn Plan.approve(
   fleet: Fleet,
   snapshots: [Snapshot?],
@@ -64,8 +76,7 @@ pub fn Plan.approve(
 
   claim (result is not none) == (is_served and is_steady)
   claim if result is some(plan) {
-    plan.lineups == lineups
-      and every at, saved in plan.savings { saving(fleet, snapshots, at, lineups[at]) == saved }
+    plan.lineups == lineups and plan.keeps_rules(fleet, snapshots, min_run)
   }
 
   as_logged = logged_lineups(snapshots)
@@ -100,11 +111,15 @@ pub fn Plan.find(
   terms: Terms,
   gain: fn(Int, Lineup) -> Int?,
 ) -> Plan {
+  claim result.keeps_rules(fleet, snapshots, terms.min_run)
+
   Plan.approve(fleet, snapshots, best_lineups(terms, gain), terms.min_run)
     else panic("the search proposed a plan that breaks a rule")
 }
 
 pub fn Plan.cheapest(fleet: Fleet, snapshots: [Snapshot?], min_run: Int, change_cost: Int) -> Plan {
+  claim result.keeps_rules(fleet, snapshots, min_run)
+
   candidates = all_lineups(fleet.size())
   terms = Terms { logged: logged_lineups(snapshots), candidates, min_run, change_cost }
   Plan.find(fleet, snapshots, terms, (at, lineup) => saving(fleet, snapshots, at, lineup))

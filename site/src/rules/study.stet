@@ -10,19 +10,26 @@ import ./totals { Totals }
 // The totals count the readings at which the chiller ran, would have run, or said nothing.
 pub data Duty { runs: List<Run>, running: Totals, planned: Totals, unknown: Totals }
 
-pub data Study {
-  log: Log,
-  settings: Settings,
-  history: History,
-  plan: Plan,
-  duties: List<Duty>,
+// Only Study.of makes one, so every study that the page shows keeps these claims.
+pub type Study {
+  pub readonly log: Log,
+  pub readonly settings: Settings,
+  pub readonly history: History,
+  pub readonly plan: Plan,
+  pub readonly duties: List<Duty>,
   // These leave out the plant's gaps, and `known` counts the readings that are left.
-  known: Totals,
-  load: Totals,
-  capacity: Totals,
-  metered: Totals,
-  saved: Totals,
+  pub readonly known: Totals,
+  pub readonly load: Totals,
+  pub readonly capacity: Totals,
+  pub readonly metered: Totals,
+  pub readonly saved: Totals,
 }
+  claim @history.follows_from(@log, @settings)
+  claim @plan.keeps_rules(
+    @history.fleet,
+    @history.snapshots,
+    @log.readings_in(@settings.min_run_minutes),
+  )
 
 // The energies are in kilowatt-hours.
 pub data Tally {
@@ -35,7 +42,7 @@ pub data Tally {
 }
 
 pub fn Study.of(take log: Log, take settings: Settings) -> Study {
-  claim result.history.snapshots.size == result.size()
+  claim identical(result.log, old log) and result.settings == old settings
   claim result.duties.map(duty => duty.runs) == result.history.states.map(each => find_runs(each))
 
   history = History.of(log, settings)
@@ -73,6 +80,11 @@ pub fn Study.size(self) -> Int { @log.size() }
 
 // The minimum running time, in readings.
 pub fn Study.min_run(self) -> Int { @log.readings_in(@settings.min_run_minutes) }
+
+// Whether this alternative keeps every rule, as the study's own plan does.
+pub spec fn Study.allows(self, plan: Plan) -> Bool {
+  plan.keeps_rules(@history.fleet, @history.snapshots, @min_run())
+}
 
 pub fn Study.tally(self, from: Int, to: Int) -> Tally {
   spec has_every_start = every duty in @duties {

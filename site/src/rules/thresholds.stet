@@ -71,9 +71,23 @@ pub data Setpoints { down: Int, up: Int }
 
 pub data Replay { switch_count: Int, rapid_count: Int, kilowatt_hours_saved: F64 }
 
-// What other setpoints would have done. This is an alternative like any other, so it follows them
-// only as far as the load, the outages, the curves and the minimum run allow.
+// What other setpoints would have done.
 pub fn Threshold.replay(self, study: Study, setpoints: Setpoints) -> Replay {
+  plan = @plan_for(study, setpoints)
+  switches = find_switches(study.history.snapshots, plan.lineups, study.min_run())
+    .filter(switch => @involves(switch.from) and @involves(switch.to))
+  Replay {
+    switch_count: switches.size,
+    rapid_count: switches.count(switch => switch.is_rapid),
+    kilowatt_hours_saved: study.log.kilowatt_hours(plan.savings.sum()),
+  }
+}
+
+// This is an alternative like any other, so it follows the setpoints only as far as the load, the
+// outages, the curves and the minimum run allow.
+fn Threshold.plan_for(self, study: Study, setpoints: Setpoints) -> Plan {
+  claim study.allows(result)
+
   History { fleet, snapshots, .. } = study.history
   (logged, wanted) = (logged_lineups(snapshots), @wanted(snapshots, setpoints))
   terms = Terms {
@@ -83,21 +97,13 @@ pub fn Threshold.replay(self, study: Study, setpoints: Setpoints) -> Replay {
     change_cost: 1,
   }
 
-  plan = Plan.find(fleet, snapshots, terms, (at, lineup) => {
+  Plan.find(fleet, snapshots, terms, (at, lineup) => {
     wish = try wanted[at]
     _ = try saving(fleet, snapshots, at, lineup)
 
     // A reading that goes as wished has to outweigh the cost of a change there and back.
     3 * (Int(lineup == wish) - Int(logged[at] == wish))
   })
-
-  switches = find_switches(snapshots, plan.lineups, study.min_run())
-    .filter(switch => @involves(switch.from) and @involves(switch.to))
-  Replay {
-    switch_count: switches.size,
-    rapid_count: switches.count(switch => switch.is_rapid),
-    kilowatt_hours_saved: study.log.kilowatt_hours(plan.savings.sum()),
-  }
 }
 
 fn Threshold.involves(self, lineup: Lineup) -> Bool { lineup == @smaller or lineup == @larger }

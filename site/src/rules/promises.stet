@@ -1,0 +1,73 @@
+// The rules for an alternative, from end to end: in the log's own readings and the engineer's own
+// settings, with none of the figures that are worked out on the way.
+import ./facts
+import ./min_run { is_as_logged, is_whole_run }
+import ./plan { Plan, logged_lineups }
+import ./study { Study }
+
+// The page shows the study's own plan, and those that Threshold.plan_for makes.
+pub proof fn own_plan_is_allowed(study: Study) { claim study.allows(study.plan) }
+
+// The plan runs a chiller that the log shows stopped, or stops one that it shows running.
+spec fn differs(study: Study, plan: Plan, at: Int) -> Bool {
+  not facts.is_gap(study.log, study.settings, at) and any chiller in 0..study.log.chillers.size {
+    plan.lineups.get(at)?.has(chiller) != facts.is_running(study.log, study.settings, chiller, at)
+  }
+}
+
+pub proof fn changes_meet_the_load(study: Study, plan: Plan, at: Int) {
+  require study.allows(plan) and 0 <= at < study.size() and differs(study, plan, at)
+
+  claim facts.load(study.log, study.settings, at)
+    <= range_list(0, study.log.chillers.size).sum(chiller => {
+      if plan.lineups[at].has(chiller) { study.settings.capacities[chiller] } else { 0 }
+    })
+
+  snapshot = study.history.snapshots[at] else return
+  spec fleet = study.history.fleet
+  prove fleet.can_serve(plan.lineups[at], snapshot.demand)
+  prove snapshot.demand.load <= fleet.capacity(plan.lineups[at])
+  prove fleet.capacity(plan.lineups[at]) == range_list(0, study.log.chillers.size).sum(chiller => {
+    if plan.lineups[at].has(chiller) { study.settings.capacities[chiller] } else { 0 }
+  })
+}
+
+pub proof fn changes_respect_outages(study: Study, plan: Plan, at: Int) {
+  require study.allows(plan) and 0 <= at < study.size() and differs(study, plan, at)
+
+  claim every chiller in 0..study.log.chillers.size {
+    not (plan.lineups[at].has(chiller) and facts.is_out(study.log, study.settings, chiller, at))
+  }
+}
+
+pub proof fn changes_keep_clear_of_bad_data(study: Study, plan: Plan, at: Int) {
+  require study.allows(plan) and 0 <= at < study.size() and differs(study, plan, at)
+
+  claim not facts.is_faulty(study.log, study.settings, at)
+  claim at == 0 or not facts.is_gap(study.log, study.settings, at - 1)
+  claim at + 1 == study.size() or not facts.is_gap(study.log, study.settings, at + 1)
+}
+
+pub proof fn runs_last_their_minutes(study: Study, plan: Plan, chiller: Int, from: Int, to: Int) {
+  require study.allows(plan) and 0 <= chiller < study.log.chillers.size
+  require is_whole_run(plan.lineups, chiller, from, to)
+
+  claim (to - from) * study.log.interval >= study.settings.min_run_minutes
+    or is_as_logged(plan.lineups, logged_lineups(study.history.snapshots), chiller, from, to)
+}
+
+// However the baseline is chosen, a saving is never more than the meters show was used, and there's
+// none in a gap.
+pub proof fn savings_were_really_spent(study: Study, plan: Plan, at: Int) {
+  require study.allows(plan) and 0 <= at < study.size()
+
+  claim plan.savings[at]
+    <= range_list(0, study.log.chillers.size).sum(chiller => facts.power(study.log, chiller, at))
+  claim if facts.is_gap(study.log, study.settings, at) { plan.savings[at] == 0 }
+
+  spec (log, count) = (study.log, study.log.chillers.size)
+  spec by_meters =
+    facts.sum_running(log, study.settings, at, count, chiller => facts.power(log, chiller, at))
+  prove 0 <= by_meters <= range_list(0, count).sum(chiller => facts.power(log, chiller, at))
+  prove plan.savings[at] <= by_meters
+}
