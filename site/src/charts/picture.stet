@@ -83,8 +83,8 @@ fn power_chart(span: Span, means: [Means]) -> PowerChart {
 
 fn lane(study: Study, span: Span, bars: [Bar], chiller: Int) -> Lane {
   duty = study.duties[chiller]
-  runs = duty.runs.filter(run => span.first() <= run.from < span.end())
-  short_runs = runs.filter(run => run.is_short(study.min_run()))
+  runs = study.runs_in(chiller, span.first(), span.end())
+  short_runs = study.short_runs_in(chiller, span.first(), span.end())
   Lane {
     running: shares(span, bars, duty.running),
     planned: shares(span, bars, duty.planned),

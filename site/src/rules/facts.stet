@@ -89,3 +89,16 @@ pub spec fn is_out(log: Log, settings: Settings, chiller: Int, at: Int) -> Bool 
     outage.chiller == chiller and outage.from < begins + log.interval and begins < outage.to
   }
 }
+
+pub spec fn is_start(log: Log, settings: Settings, chiller: Int, at: Int) -> Bool {
+  is_stopped(log, settings, chiller, at - 1) and is_running(log, settings, chiller, at)
+}
+
+// The chiller starts, and is seen to run until it's seen stopped, in less than the minimum time.
+pub spec fn is_short_start(log: Log, settings: Settings, chiller: Int, at: Int) -> Bool {
+  is_start(log, settings, chiller, at) and any stop in at..log.size() {
+    (stop - at) * log.interval < settings.min_run_minutes
+      and is_stopped(log, settings, chiller, stop)
+      and every during in at..stop { is_running(log, settings, chiller, during) }
+  }
+}

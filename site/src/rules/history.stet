@@ -124,6 +124,21 @@ pub fn History.states_under(self, lineups: [Lineup], chiller: Int) -> List<State
   })
 }
 
+// Under these lineups, the chiller is stopped in the reading before this one and runs in this one.
+pub spec fn History.starts_under(self, lineups: [Lineup], chiller: Int, at: Int) -> Bool {
+  @does_under(lineups, chiller, at - 1, :off) and @does_under(lineups, chiller, at, :on)
+}
+
+spec fn History.does_under(self, lineups: [Lineup], chiller: Int, at: Int, state: State) -> Bool {
+  0 <= at < lineups.size == @snapshots.size
+    and 0 <= chiller < @states.size
+    and if @snapshots[at] is none {
+      @states[chiller][at] == state
+    } else {
+      lineups[at].has(chiller) == (state == :on)
+    }
+}
+
 fn state_in(lineup: Lineup, chiller: Int) -> State {
   if lineup.has(chiller) { :on } else { :off }
 }

@@ -12,13 +12,14 @@ pub fn state_of(reading: Reading, standby_watts: Int) -> State {
   if power > standby_watts { :on } else { :off }
 }
 
-spec fn is_start(states: [State], at: Int) -> Bool {
+pub spec fn is_start(states: [State], at: Int) -> Bool {
   1 <= at < states.size and states[at - 1] == :off and states[at] == :on
 }
 
 // The positions at which the chiller is running, having been stopped in the reading just before.
 pub fn find_starts(states: [State]) -> List<Int> {
   claim every at: Int { result.has(at) == is_start(states, at) }
+  claim result == range_list(0, states.size).filter(at => is_start(states, at))
   claim every later in 1..result.size { result[later - 1] < result[later] }
 
   var starts = List<Int>()
@@ -39,19 +40,29 @@ pub proof fn gaps_add_no_starts(whole: [State], damaged: [State]) {
 // A run whose start was seen. It ends before `to`, at a stop or else where the data gives out.
 pub data Run { from: Int, to: Int, is_stop_seen: Bool }
 
+pub spec fn Run.is_in(self, states: [State]) -> Bool {
+  0 <= @from <= @to <= states.size
+    and (every at in @from..@to { states[at] == :on })
+    and (@to == states.size or states[@to] != :on)
+    and @is_stop_seen == (@to < states.size and states[@to] == :off)
+}
+
 // There's one run for each start.
+pub spec fn are_runs_of(runs: [Run], states: [State]) -> Bool {
+  runs.map(run => run.from) == range_list(0, states.size).filter(at => is_start(states, at))
+    and every run in runs { run.is_in(states) }
+}
+
 pub fn find_runs(states: [State]) -> List<Run> {
   claim result.map(run => run.from) == find_starts(states)
+  claim are_runs_of(result, states)
 
   find_starts(states).map(from => run_from(states, from))
 }
 
 fn run_from(states: [State], from: Int) -> Run {
   require 0 <= from < states.size
-  claim result.from == from and from <= result.to <= states.size
-  claim every at in from..result.to { states[at] == :on }
-  claim result.to == states.size or states[result.to] != :on
-  claim result.is_stop_seen == (result.to < states.size and states[result.to] == :off)
+  claim result.from == from and result.is_in(states)
 
   var to = from
   while to < states.size and states[to] == :on { to += 1 }

@@ -1,11 +1,14 @@
 // Everything that's worked out from one log and one set of settings.
+import ./facts
 import ./history { History }
 import ./lineup { Lineup }
 import ./log { Log }
 import ./plan { Plan, logged_lineups }
 import ./settings { Settings }
-import ./starts { Run, State, find_runs, find_starts }
+import ./starts { Run, State, are_runs_of, find_runs, find_starts, is_start }
 import ./totals { Totals }
+
+part proofs/study
 
 // The totals count the readings at which the chiller ran, would have run, or said nothing.
 pub data Duty { runs: List<Run>, running: Totals, planned: Totals, unknown: Totals }
@@ -30,6 +33,8 @@ pub type Study {
     @history.snapshots,
     @log.readings_in(@settings.min_run_minutes),
   )
+  claim @duties.size == @history.states.size
+  claim every chiller, duty in @duties { are_runs_of(duty.runs, @history.states[chiller]) }
 
 // The energies are in kilowatt-hours.
 pub data Tally {
@@ -43,7 +48,6 @@ pub data Tally {
 
 pub fn Study.of(take log: Log, take settings: Settings) -> Study {
   claim identical(result.log, old log) and result.settings == old settings
-  claim result.duties.map(duty => duty.runs) == result.history.states.map(each => find_runs(each))
 
   history = History.of(log, settings)
   min_run = log.readings_in(settings.min_run_minutes)
@@ -86,35 +90,81 @@ pub spec fn Study.allows(self, plan: Plan) -> Bool {
   plan.keeps_rules(@history.fleet, @history.snapshots, @min_run())
 }
 
+// The chiller's runs that start from `from` until just before `to`.
+pub fn Study.runs_in(self, chiller: Int, from: Int, to: Int) -> List<Run> {
+  require 0 <= chiller < @duties.size and 0 <= from <= to <= @size()
+  claim result.map(run => run.from)
+    == range_list(from, to).filter(at => facts.is_start(@log, @settings, chiller, at))
+  claim every run in result { run.is_in(@history.states[chiller]) }
+
+  proof runs_in_span(self, chiller, from, to)
+  @duties[chiller].runs.filter(run => from <= run.from < to)
+}
+
+pub fn Study.short_runs_in(self, chiller: Int, from: Int, to: Int) -> List<Run> {
+  require 0 <= chiller < @duties.size and 0 <= from <= to <= @size()
+  claim result.map(run => run.from)
+    == range_list(from, to).filter(at => facts.is_short_start(@log, @settings, chiller, at))
+
+  runs = @runs_in(chiller, from, to)
+  proof short_runs_in_span(self, chiller, runs, from, to)
+  runs.filter(run => run.is_short(@min_run()))
+}
+
 pub fn Study.tally(self, from: Int, to: Int) -> Tally {
-  spec has_every_start = every duty in @duties {
-    every run in duty.runs { from <= run.from < to }
+  spec chillers = range_list(0, @log.chillers.size)
+  spec positions = range_list(from, to)
+  claim result.starts == chillers.sum(chiller => {
+    positions.count(at => facts.is_start(@log, @settings, chiller, at))
+  })
+
+  claim result.short_runs == chillers.sum(chiller => {
+    positions.count(at => facts.is_short_start(@log, @settings, chiller, at))
+  })
+
+  var starts = 0, short_runs = 0
+  for chiller in 0..@duties.size {
+    starts += @runs_in(chiller, from, to).size
+    short_runs += @short_runs_in(chiller, from, to).size
   }
 
-  claim if has_every_start { result.starts == @duties.sum(duty => duty.runs.size) }
-
-  runs = @duties.flat_map(duty => duty.runs.filter(run => from <= run.from < to))
   Tally {
     cooling: @log.kilowatt_hours(@load.between(from, to)),
     electricity: @log.kilowatt_hours(@metered.between(from, to)),
     avoidable: @log.kilowatt_hours(@saved.between(from, to)),
-    starts: runs.size,
-    short_runs: runs.count(run => run.is_short(@min_run())),
+    starts,
+    short_runs,
     missing_minutes: (to - from - @known.between(from, to)) * @log.interval,
   }
 }
 
 // How often a plan starts a chiller. As in the log, each is counted by itself.
 pub fn Study.starts_in(self, lineups: [Lineup]) -> Int {
+  claim result == range_list(0, @duties.size).sum(chiller => {
+    range_list(0, @size()).count(at => @history.starts_under(lineups, chiller, at))
+  })
+
   claim if lineups == logged_lineups(@history.snapshots) {
-    result == @history.states.sum(states => find_starts(states).size)
+    result == range_list(0, @duties.size).sum(chiller => {
+      range_list(0, @size()).count(at => facts.is_start(@log, @settings, chiller, at))
+    })
   }
 
   var starts = 0
   for chiller in 0..@history.states.size {
-    starts += find_starts(@history.states_under(lineups, chiller)).size
+    invariant starts == range_list(0, chiller).sum(each => {
+      range_list(0, @size()).count(at => @history.starts_under(lineups, each, at))
+    })
+
+    states = @history.states_under(lineups, chiller)
+    prove every at in 0..@size() {
+      is_start(states, at) == @history.starts_under(lineups, chiller, at)
+    }
+
+    starts += find_starts(states).size
   }
 
+  proof logged_lineups_start_as_logged(self, lineups)
   starts
 }
 

@@ -85,7 +85,7 @@ view CurvePlot(study: Frozen<Study>, band: Band) {
 view Card(study: Frozen<Study>, chiller: Int, bands: List<Band>) {
   live duty = study.duties[chiller]
   live minutes = @duty.running.between(0, study.size()) * study.log.interval
-  live short_runs = @duty.runs.count(run => run.is_short(study.min_run()))
+  live short_runs = study.short_runs_in(chiller, 0, study.size()).size
   live efficiency = overall_efficiency(study.value, chiller)
 
   <section class="panel chiller-card chiller-{chiller}">
