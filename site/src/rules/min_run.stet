@@ -1,7 +1,9 @@
 // The rule that an alternative never runs a chiller for less than the minimum time.
 //
 // A gap is listed as a lineup of nobody, so time that's lost in one never counts toward a run.
-import ./lineup { Lineup }
+import ./lineup { Lineup, nobody }
+
+part proofs/min_run
 
 spec fn is_on(lineups: [Lineup], chiller: Int, at: Int) -> Bool {
   0 <= at < lineups.size and lineups[at].has(chiller)
@@ -57,4 +59,49 @@ fn is_untouched(plan: [Lineup], logged: [Lineup], chiller: Int, from: Int, to: I
   plan[from..to] == logged[from..to]
     and (from == 0 or not logged[from - 1].has(chiller))
     and (to == logged.size or not logged[to].has(chiller))
+}
+
+// `truth` is what really ran, and `filled` is the plan with the truth put into its gaps. The plan
+// meets the log on both sides of each one.
+pub spec fn fills_gaps(
+  filled: [Lineup],
+  truth: [Lineup],
+  plan: [Lineup],
+  logged: [Lineup],
+  gaps: [Bool],
+) -> Bool {
+  filled.size == truth.size == plan.size == logged.size == gaps.size and every at, is_gap in gaps {
+    if is_gap {
+      filled[at] == truth[at]
+        and plan[at] == nobody
+        and (at == 0 or plan[at - 1] == logged[at - 1])
+        and (at + 1 == plan.size or plan[at + 1] == logged[at + 1])
+    } else {
+      filled[at] == plan[at] and truth[at] == logged[at]
+    }
+  }
+}
+
+pub proof fn filling_keeps_min_run(
+  filled: [Lineup],
+  truth: [Lineup],
+  plan: [Lineup],
+  logged: [Lineup],
+  gaps: [Bool],
+  chiller: Int,
+  least: Int,
+) {
+  require fills_gaps(filled, truth, plan, logged, gaps)
+    and keeps_min_run(plan, logged, chiller, least)
+  claim keeps_min_run(filled, truth, chiller, least)
+
+  prove every from in 0..filled.size {
+    every to in 0..=filled.size {
+      if is_whole_run(filled, chiller, from, to) and to - from < least {
+        is_as_logged(filled, truth, chiller, from, to)
+      }
+    }
+  } by {
+    filled_runs_last(filled, truth, plan, logged, gaps, chiller, least, from, to)
+  }
 }

@@ -1,7 +1,8 @@
 // The rules for an alternative, from end to end: in the log's own readings and the engineer's own
 // settings, with none of the figures that are worked out on the way.
 import ./facts
-import ./min_run { is_as_logged, is_whole_run }
+import ./lineup { Lineup }
+import ./min_run { filling_keeps_min_run, is_as_logged, is_whole_run, keeps_min_run }
 import ./plan { Plan, logged_lineups }
 import ./study { Study }
 
@@ -54,6 +55,32 @@ pub proof fn runs_last_their_minutes(study: Study, plan: Plan, chiller: Int, fro
 
   claim (to - from) * study.log.interval >= study.settings.min_run_minutes
     or is_as_logged(plan.lineups, logged_lineups(study.history.snapshots), chiller, from, to)
+}
+
+// Take anything at all that may have run in the gaps, and have the plan do the same there. It still
+// has no short run, but for one that really happened and that it leaves alone.
+pub proof fn gaps_hide_no_short_runs(
+  study: Study,
+  plan: Plan,
+  truth: [Lineup],
+  filled: [Lineup],
+  chiller: Int,
+) {
+  require study.allows(plan) and 0 <= chiller < study.log.chillers.size
+  require truth.size == filled.size == study.size()
+  require every at, snapshot in study.history.snapshots {
+    if snapshot is some(known) {
+      truth[at] == known.running and filled[at] == plan.lineups[at]
+    } else {
+      filled[at] == truth[at]
+    }
+  }
+
+  claim keeps_min_run(filled, truth, chiller, study.min_run())
+
+  spec logged = logged_lineups(study.history.snapshots)
+  spec gaps = study.history.snapshots.map(snapshot => snapshot is none)
+  filling_keeps_min_run(filled, truth, plan.lineups, logged, gaps, chiller, study.min_run())
 }
 
 // However the baseline is chosen, a saving is never more than the meters show was used, and there's
