@@ -47,8 +47,73 @@ pub fn Log.readings_in(self, minutes: Int) -> Int {
 // The energy in a sum of powers, each of which lasts for one interval.
 pub fn Log.kilowatt_hours(self, watts: Int) -> F64 { F64(watts) * F64(@interval) / 60_000.0 }
 
+// The row is within half an interval of this time. A tie goes to the later time.
+spec fn Row.is_near(self, minute: Int, interval: Int) -> Bool {
+  -interval <= 2 * (@minute - minute) < interval
+}
+
+// The slot has one of the rows for its time if they all agree, and otherwise it has none.
+spec fn Slot.is_for(self, rows: [Row], minute: Int, interval: Int) -> Bool {
+  match self {
+    :empty => every row in rows { not row.is_near(minute, interval) }
+    :row(index) => 0 <= index < rows.size
+      and rows[index].is_near(minute, interval)
+      and every row in rows {
+        if row.is_near(minute, interval) { row.readings == rows[index].readings }
+      }
+    :conflict => any one in rows {
+      any other in rows {
+        one.is_near(minute, interval)
+          and other.is_near(minute, interval)
+          and one.readings != other.readings
+      }
+    }
+  }
+}
+
+// The row is for this position, and no other row for it disagrees.
+spec fn Log.is_settled_by(self, row: Row, rows: [Row], at: Int) -> Bool {
+  minute = @first_minute + at * @interval
+  row.is_near(minute, @interval) and every other in rows {
+    if other.is_near(minute, @interval) { other.readings == row.readings }
+  }
+}
+
 // The rows may be in any order, and each goes to the nearest even interval.
 pub fn Log.from_rows(names: [Text], rows: [Row]) -> Log {
+  claim if succeeds {
+    result.chillers.size == names.size
+      and every chiller in result.chillers { chiller.readings.size == result.size() }
+  }
+
+  // A gap is never filled in.
+  claim if succeeds {
+    every chiller in result.chillers {
+      every at, reading in chiller.readings {
+        reading == Reading {} or any row in rows { result.is_settled_by(row, rows, at) }
+      }
+    }
+  }
+
+  // A good row is never lost, and each of its readings goes to its own chiller.
+  claim if succeeds {
+    every index, chiller in result.chillers {
+      every at, reading in chiller.readings {
+        every row in rows {
+          if result.is_settled_by(row, rows, at) { row.readings.get(index) == reading }
+        }
+      }
+    }
+  }
+
+  claim if succeeds {
+    every row in rows {
+      any at in 0..result.size() {
+        row.is_near(result.first_minute + at * result.interval, result.interval)
+      }
+    }
+  }
+
   minutes = rows.map(row => row.minute).sorted()
   interval = usual_interval(minutes) else fail LogError.too_few_rows
   if interval > longest_interval { fail LogError.too_sparse(interval) }
@@ -59,16 +124,7 @@ pub fn Log.from_rows(names: [Text], rows: [Row]) -> Log {
   size = nearest_step(latest - first_minute, interval) + 1
   if size > most_readings { fail LogError.too_long(earliest, latest) }
 
-  var slots = List.filled(size, Slot.empty)
-  for index, row in rows {
-    position = nearest_step(row.minute - first_minute, interval)
-    slots[position] = match slots[position] {
-      :empty => :row(index)
-      :row(other) if rows[other].readings == row.readings => :row(other)
-      else => :conflict
-    }
-  }
-
+  slots = slots_for(rows, first_minute, interval, size)
   Log {
     first_minute,
     interval,
@@ -84,6 +140,40 @@ pub fn Log.from_rows(names: [Text], rows: [Row]) -> Log {
 }
 
 type Slot = empty | row(Int) | conflict
+
+fn slots_for(rows: [Row], first_minute: Int, interval: Int, size: Int) -> List<Slot> {
+  require interval >= 1
+  claim result.size == size
+  claim every at, slot in result { slot.is_for(rows, first_minute + at * interval, interval) }
+  claim every row in rows {
+    any at in 0..size { row.is_near(first_minute + at * interval, interval) }
+  }
+
+  var slots = List.filled(size, Slot.empty)
+  for index, row in rows {
+    invariant slots.size == size
+    invariant every at, slot in slots {
+      slot.is_for(rows[..index], first_minute + at * interval, interval)
+    }
+
+    invariant every done in rows[..index] {
+      any at in 0..size { done.is_near(first_minute + at * interval, interval) }
+    }
+
+    position = nearest_step(row.minute - first_minute, interval)
+    prove every at in 0..size {
+      row.is_near(first_minute + at * interval, interval) == (at == position)
+    }
+
+    slots[position] = match slots[position] {
+      :empty => :row(index)
+      :row(other) if rows[other].readings == row.readings => :row(other)
+      else => :conflict
+    }
+  }
+
+  slots
+}
 
 // The median, which neither gaps nor a logger that's sometimes late will move.
 fn usual_interval(sorted_minutes: [Int]) -> Int? {
