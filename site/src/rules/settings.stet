@@ -27,6 +27,20 @@ Settings is Json
 pub type Change = figures(Settings) | add(Outage) | remove(Outage)
 
 pub fn Settings.apply(edit self, change: Change) {
+  // An outage stays until it's removed, whatever else is changed.
+  claim every outage: Outage {
+    @outages.has(outage) == match change {
+      :figures(_) => (old @outages).has(outage)
+      :add(added) => (old @outages).has(outage) or outage == added
+      :remove(removed) => (old @outages).has(outage) and outage != removed
+    }
+  }
+
+  claim Settings { ..self, outages: [] } == match change {
+    :figures(figures) => Settings { ..figures, outages: [] }
+    else => Settings { ..old self, outages: [] }
+  }
+
   match change {
     :figures(figures) => self = Settings { ..figures, outages: @outages }
     :add(outage) => {
