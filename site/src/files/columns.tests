@@ -26,6 +26,11 @@ test "the condenser's temperature is kept apart, and other columns are listed as
   expect layout.ignored == ["A condenser flow", "Notes", "Tower power"]
 }
 
+test "the weather is the water that enters the condenser, and not what leaves it" {
+  layout = layout_of("t,Condenser leaving,Condenser entering,A flow,A entering,A leaving,A power")
+  expect layout.condenser?.position == 2
+}
+
 test "headings that can't be trusted are refused" {
   expect layout_of("date,amount") fails HeadingError.no_chillers
   expect layout_of("t,A flow,A entering,A power") fails HeadingError.missing("A", :leaving)

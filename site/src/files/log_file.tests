@@ -75,16 +75,26 @@ test "a torn row that runs into the next is a gap, and not a stop" {
 }
 
 test "two torn rows aren't read as one, even if their cells add up" {
+  run_together = each(
+    "22026-01-01 10:20,20,50,12,7",
+    "20,52026-01-01 10:20,20,50,1",
+    "20,50,2026-01-01 10:20,20,5",
+    "20,50,12,72026-01-01 10:20,2",
+    "20,50,12,7,12026-01-01 10:20",
+  )
+
   loaded = read_log("""
     {headings}
     2026-01-01 10:00,20,50,12,7,100
     2026-01-01 10:05,20,50,12,7,110
     2026-01-01 10:10,20,Error: no reply from it,12,7,120
-    2026-01-01 10:15,22026-01-01 10:20,20,50,12,7
+    2026-01-01 10:15,{run_together}
     2026-01-01 10:25,20,50,12,7,150
     """)
 
   expect powers_in(loaded) == [100, 110, 120, none, none, 150]
+  expect loaded.notes
+    == ["Skipped 1 row with an unreadable time or too few cells, first at line 5."]
 }
 
 test "rows may have more cells than the headings, if most of them do" {

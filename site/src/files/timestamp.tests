@@ -9,6 +9,10 @@ test parse {
   "1970-01-02 01:05 PM"    => none
   "1970-01-02 01:05:00 PM" => none
   "1970-02-30 01:05"       => none
+  "1970-01-02 25:05"       => none
+  "1970-01-02 01:60"       => none
+  "0970-01-02 01:05"       => none
+  "9970-01-02 01:05"       => none
   "1970-01-02"             => none
 }
 

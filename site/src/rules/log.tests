@@ -26,6 +26,10 @@ test "a row that's a little early or late goes to the nearest interval" {
   expect kilowatts_in(log) == [1, 2, 3, 4, 5, 6, 7]
 }
 
+test "where half the steps are gaps, the interval is still the shorter step" {
+  expect kilowatts_in(log_of([(0, 1), (5, 2), (15, 90)])) == [1, 2, none, 90]
+}
+
 test "a repeated row counts once, and rows that disagree leave a gap" {
   log = log_of([(0, 1), (0, 1), (5, 2), (5, 90), (5, 2), (10, 3)])
   expect kilowatts_in(log) == [1, none, 3]
