@@ -42,6 +42,18 @@ test "a lane has its own chiller's runs, starts and outages" {
   expect (levels(b.running, 10, 1.0), levels(b.planned, 10, 1.0)) == ([0, 1], [])
 }
 
+test "a zoomed lane marks a start in its first or last reading, and none outside it" {
+  // B starts at readings 9, 19 and 21, and the last two of those runs are short.
+  study = study_of(morning)
+  marks = [(9.0, 19.0), (10.0, 20.0), (20.0, 30.0)].map(((from, to)) => {
+    b = Picture.of(study, Span { from, to }).lanes[1]
+    (b.start_count, b.starts, b.short_starts)
+  })
+
+  expect marks
+    == [(1, "M0 0V100", ""), (1, "M900 0V100", "M900 0V100"), (1, "M100 0V100", "M100 0V100")]
+}
+
 test "a long span is drawn in means, which a gap doesn't drag down" {
   // Each hour has two readings of both chillers, one of A alone, and one that's missing.
   study = study_of("{"a".repeat(12)}{"22a?".repeat(400)}aaaa")

@@ -100,6 +100,14 @@ test "a minimum run that isn't a whole number of readings is rounded up" {
   expect saved == [12.5, 0.0]
 }
 
+test "a change is weighed in kilowatt-hours, whatever the interval" {
+  // Six readings five minutes apart, at 50 kW each, would save 25 kWh.
+  log = Log { ..study_of("aaaaaaaa222222").log, interval: 5 }
+  (change_kilowatt_hours, saved) = each((24, 25.0), (25, 0.0))
+  study = Study.of(log, Settings { capacities: [800_000, 800_000], change_kilowatt_hours })
+  expect study.tally(0, log.size()).avoidable == saved
+}
+
 test "a chiller that was only seen alone in cool weather earns nothing in warm" {
   var log = study_of("aaaaaaaa22222222").log
   log.condenser[12..].fill(28.0)

@@ -17,6 +17,12 @@ test switches_in {
   "a2ba"    => [(1, false), (2, false), (3, false)]
 }
 
+test "a switch has the load that came before it" {
+  var snapshots = snapshots_in("a2")
+  if edit snapshots[0] is some(before) { before.demand.load = 550_000 }
+  expect find_switches(snapshots, lineups_in("a2"), 3).map(switch => switch.load) == [550_000]
+}
+
 test "the morning hunts between A and both" {
   study = study_of(morning)
   [threshold] = find_thresholds(study) else panic("the morning has one threshold")
@@ -28,6 +34,13 @@ test "the morning hunts between A and both" {
 test "a threshold needs a switch each way, and one rapid switch isn't hunting" {
   expect find_thresholds(study_of("aaa222")).is_empty()
   expect not find_thresholds(study_of("aaa2aaa"))[0].is_hunting()
+}
+
+test "it's hunting if one switch in ten is rapid, and not if fewer are" {
+  // Each of these has two rapid switches among twenty, and the second then has one more.
+  twenty = "aa2aa2aa{"22aa".repeat(8)}"
+  expect find_thresholds(study_of(twenty))[0].is_hunting()
+  expect not find_thresholds(study_of("{twenty}22"))[0].is_hunting()
 }
 
 fn replay_of(study: Study, down: Int, up: Int) -> (Int, Int, F64) {
@@ -50,4 +63,9 @@ test "between the setpoints, the sequence stays as it was" {
 test "a replay doesn't start a chiller that's out" {
   outage = Outage { chiller: 1, from: minute_at(0), to: minute_at(9) }
   expect replay_of(study_of(morning, outages: [outage]), 400, 500) == (2, 0, -50.0)
+}
+
+test "a replay counts only its own threshold's switches" {
+  // The switch from A to B stays, and has nothing to do with these setpoints.
+  expect replay_of(study_of("aaaaaaaa22222222aabb"), 700, 750) == (0, 0, 100.0)
 }

@@ -1,5 +1,5 @@
 import test_tabs { css, role }
-import ../browsing { open_with, settle }
+import ../browsing { open_plant, open_with, settle }
 import ../fixture { morning }
 
 with test_tabs
@@ -14,6 +14,16 @@ test "every start is listed in order, with how its run ended" {
     "Mon 2 Mar 2026, 10:45", "B", "Too short", "15 min", "629 kW",
     "Mon 2 Mar 2026, 11:15", "B", "Too short", "15 min", "629 kW",
   ]
+}
+
+test "a run is too short by the minimum time that was entered" {
+  (minutes, outcome) = each(("120", "Long enough"), ("121", "Too short"))
+  tab = open_plant()
+  tab.type("Minimum running time, minutes", minutes)
+  tab.click("Apply")
+  settle()
+  tab.click(role(:tab, "Starts"))
+  expect tab.texts(css("#starts tbody td"))[6..9] == ["B", outcome, "2 h"]
 }
 
 test "a start leads to its place on the timeline" {

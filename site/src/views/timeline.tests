@@ -51,6 +51,19 @@ test "a click picks a time to zoom in on, and the totals follow the view" {
     == ["Mon 2 Mar 2026, 09:30 to 12:30", "63 kWh avoidable of 363 kWh · 2 starts, 2 short"]
 }
 
+test "the totals take in the first reading in view, and the last" {
+  // B starts at 08:15 and at 10:45.
+  (reading, hours) = each((14.5, "08:00 to 11:00"), (15.5, "08:15 to 11:15"))
+  tab = open_with(morning)
+  point_across(tab, reading / 32.0)
+  tab.pointer_down()
+  tab.pointer_up()
+  tab.click("3 hours")
+  settle()
+  expect heading(tab)
+    == ["Mon 2 Mar 2026, {hours}", "113 kWh avoidable of 473 kWh · 2 starts, 1 short"]
+}
+
 test "the keys zoom and move, and stop at the ends of the log" {
   tab = open_with(morning)
   tab.press_in(css("#touchpad"), "+")
