@@ -81,7 +81,6 @@ pub fn Curve.learn(capacity: Capacity, observations: [Observation]) -> Curve {
   var groups = List.filled(band_count * step_count, List<Observation>())
   for at, seen in observations {
     invariant every index, group in groups { group == in_cell(observations[..at], capacity, index) }
-    invariant groups.size == band_count * step_count
 
     if cell_index(capacity, seen.load, seen.band) is some(index) { groups[index].push(seen) }
   }

@@ -151,7 +151,7 @@ fn slots_for(rows: [Row], first_minute: Int, interval: Int, size: Int) -> List<S
 
   var slots = List.filled(size, Slot.empty)
   for index, row in rows {
-    invariant slots.size == size
+    // Each slot is right for the rows that have been placed so far.
     invariant every at, slot in slots {
       slot.is_for(rows[..index], first_minute + at * interval, interval)
     }

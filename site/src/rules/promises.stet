@@ -27,7 +27,6 @@ pub proof fn changes_meet_the_load(study: Study, plan: Plan, at: Int) {
   snapshot = study.history.snapshots[at] else return
   spec fleet = study.history.fleet
   prove fleet.can_serve(plan.lineups[at], snapshot.demand)
-  prove snapshot.demand.load <= fleet.capacity(plan.lineups[at])
   prove fleet.capacity(plan.lineups[at]) == range_list(0, study.log.chillers.size).sum(chiller => {
     if plan.lineups[at].has(chiller) { study.settings.capacities[chiller] } else { 0 }
   })
@@ -91,10 +90,4 @@ pub proof fn savings_were_really_spent(study: Study, plan: Plan, at: Int) {
   claim plan.savings[at]
     <= range_list(0, study.log.chillers.size).sum(chiller => facts.power(study.log, chiller, at))
   claim if facts.is_gap(study.log, study.settings, at) { plan.savings[at] == 0 }
-
-  spec (log, count) = (study.log, study.log.chillers.size)
-  spec by_meters =
-    facts.sum_running(log, study.settings, at, count, chiller => facts.power(log, chiller, at))
-  prove 0 <= by_meters <= range_list(0, count).sum(chiller => facts.power(log, chiller, at))
-  prove plan.savings[at] <= by_meters
 }

@@ -52,7 +52,7 @@ proof fn filled_runs_last(
   require is_whole_run(filled, chiller, from, to) and to - from < least
   claim is_as_logged(filled, truth, chiller, from, to)
 
-  prove 0 <= from and to <= plan.size
+  // So any of the plan's runs that's inside this one is short too, and has to be as logged.
   prove not is_on(plan, chiller, from - 1) and not is_on(plan, chiller, to)
   prove every at in from..to {
     if not gaps[at] {

@@ -29,8 +29,6 @@ proof fn short_runs_in_span(study: Study, chiller: Int, runs: [Run], from: Int, 
     == range_list(from, to)
       .filter(at => facts.is_short_start(study.log, study.settings, chiller, at))
 
-  prove every run in runs { facts.is_start(study.log, study.settings, chiller, run.from) }
-
   picks_short_starts(study, chiller, runs)
   narrows_filter(
     range_list(from, to),
