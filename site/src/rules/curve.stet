@@ -102,6 +102,16 @@ fn summarize(group: [Observation]) -> Cell? {
 
 // The electricity that this load would take, or none if the chiller wasn't seen carrying it.
 pub fn Curve.power_at(self, load: Watts, band: Band) -> Int? {
+  // Every load that a cell spans gets its typical efficiency, rounded up to a whole watt.
+  claim if cell_index(@capacity, load, band) is some(index)
+      and @cells[index] is some(cell)
+      and cell.lightest.load <= load <= cell.heaviest.load {
+    result is some(power)
+      and (power - 1) * cell.typical.load < load * cell.typical.power <= power * cell.typical.load
+  } else {
+    result is none
+  }
+
   cell = try @cells[try cell_index(@capacity, load, band)]
   if load < cell.lightest.load or load > cell.heaviest.load { return none }
   (load * cell.typical.power).ceil_div(cell.typical.load)
