@@ -24,30 +24,43 @@ A log is a CSV file with the time first, and four columns for each of up to six 
 
 Rows are evenly spaced, 1 to 60 minutes apart, over at most 530,000 intervals. The condenser column is optional. "Return" and "supply" work as headings, and so do m³/h, gpm, °F, W and semicolons with decimal commas. Dates have the year first. Times are shown as they're written, or at the first row's offset if they have one.
 
+A row with fewer cells than the headings is left out, with a note. So is one with more, unless most of the file's first hundred rows have that many, and one that has a time among its figures, where two torn rows have run together.
+
+## Open questions
+
+- Should a chiller whose meter reads standby, but whose water shows a lot of cooling, be unknown? It's taken to be stopped. So a meter that drops to zero, or a row that's torn inside its very last number, looks like a stop and then a start.
+- Should the interval be a setting? It's the median step between rows, so a log in which most steps are gaps is read at a longer interval, and those gaps aren't seen.
+
 ## The rules that it keeps
+
+The proofs begin with a log's rows, as times, powers and cooling, and with the settings. They end at the figures that the views are handed. Reading the file comes before them and drawing comes after, and both are only tested. No proof rules out a panic.
 
 **An alternative meets the load, and respects outages and the minimum running time.** Wherever it differs from the log, its chillers are in service and their ratings cover the load. Any run that it makes, changes or touches lasts the minimum time, and it agrees with the log on both sides of a gap.
 
-- Proved: the check that every alternative goes through accepts exactly those that keep this rule and the next, and that leave faulty readings alone. The shares of a load add up to it, and none is above its chiller's rating. A chiller counts as out for every reading that an outage touches. A saving is the baseline less what the chillers' curves give for their shares.
-- Checked on every call: the search itself isn't proved. Its answer goes through that check, as does each replay of a threshold, and one that failed would be an error and never shown.
-- Only tested: adding up each reading's load and baseline, handing it the right outages, turning minutes into readings, and that the minimum run holds whatever happened inside a gap.
+- Proved: each reading's load, weather, baseline and outages are what the log and the settings give, and so are the gaps and the faulty readings. A chiller is out for every reading that an outage touches, and a change to the settings loses no outage but the one that it removes.
+- Proved: the check that every alternative goes through accepts exactly those that keep this rule and the next, and that leave faulty readings alone. So what it accepts covers the logged load with the entered ratings, and its runs last the minimum time in minutes, whatever really happened inside a gap.
+- Proved: the shares of a load add up to it, and none is above its chiller's rating. A saving is the baseline less what the chillers' curves give for their shares, and is never more than the meters show.
+- Checked on every call: the search itself isn't proved. Its answer goes through that check, as does each replay of a threshold, and one that failed would be an error and never shown. It's proved that neither can give a plan that the check would refuse.
+- Only tested: that the search always has an answer that passes, and a good one. So are entering, saving and restoring the settings.
 
 **A chiller is never credited with efficiency at a load where it wasn't observed.** Its readings are sorted into cells that are 2.5% of its rating wide and 3 °C of condenser water deep. A cell needs five readings, and gives their median efficiency.
 
-- Proved: a load gets credit only if it lies between two observations that are in the same band of weather and within 2.5% of the rating from it. The credit is no better than an efficiency that was observed there.
-- Only tested: that it's the median, and which readings count as observations. The first reading of a run doesn't, and nor does one whose efficiency is below 0.5 or above 25.
+- Proved: a chiller's observations are exactly its own readings where it was running, and had been in the reading before, at an efficiency from 0.5 to 25. Each cell has just the observations that fall in it, and gives their median efficiency to the loads that they span, if there are five or more.
+- Proved: so a load gets credit only if it lies between two observations that are in the same band of weather and within 2.5% of the rating from it. The credit is no better than an efficiency that this chiller reached there.
+- Only tested: the cooling formula, giving each reading its row's condenser temperature, and guessing a rating.
 
-**Starts are counted exactly, and a gap never counts as one.** A start is a stopped reading followed directly by a running one. Running means drawing more than the standby power.
+**Starts are counted exactly, and a gap never counts as one.** A start is a stopped reading followed directly by a running one. Running means drawing more than the standby power. A run is short if its start and its stop were both seen, with no gap between them, and it lasted less than the minimum time.
 
-- Proved: exactly those starts are found, each once, and losing readings can never add one.
-- Only tested: what becomes a gap. That's a missing or torn row, a blank or absurd figure, a chiller whose temperatures are both zero, or rows that disagree about one time.
+- Proved: exactly those starts are found, each once, and losing readings can never add one. The counts of starts and of short runs are exact for any span of the log, for each chiller and in all.
+- Proved: a time with no row within half an interval of it is a gap, as is one whose rows disagree. Any other has its row's readings.
+- Only tested: finding the interval, and which rows and cells are believed. A torn row isn't, nor a blank or absurd figure, nor a chiller whose temperatures are both zero. Tests write files with such damage from a drawn plant, and check the counts in many spans and on the page. That a zoomed view asks for the right span is tested by examples.
 
-**The alternative's starts are counted as the log's are, one chiller at a time.** The plant's data has a gap wherever any chiller's power, or a running chiller's cooling, is unknown. The alternative changes nothing there, so each chiller does what the log shows for it: running, stopped or unknown. The timeline underlines it accordingly.
+**The alternative's starts are counted as the log's are, one chiller at a time.** The plant's data has a gap wherever any chiller's power, or a running chiller's cooling, is unknown, or the cooling adds up to over a gigawatt. The alternative changes nothing there, so each chiller does what the log shows for it: running, stopped or unknown. The timeline underlines it accordingly.
 
-- Proved: an alternative that's the same as the log makes the same number of starts. On the way into a gap, inside it and on the way out, any alternative starts a chiller just when the log does, and elsewhere just when it adds that chiller to the running set. A chiller that's unknown in one reading never starts in that reading or the next.
-- Only tested: adding up the chillers' starts when the alternative differs from the log, and the underline.
+- Proved: an alternative that's the same as the log makes the same number of starts. On the way into a gap, inside it and on the way out, any alternative starts a chiller just when the log does, and elsewhere just when it adds that chiller to the running set. A chiller that's unknown in one reading never starts in that reading or the next. The alternative's count is the sum of those starts.
+- Only tested: the underline.
 
-Everything else is only tested, apart from the running totals behind the figures, which are proved to be sums. That includes reading files, the cooling formula, the thresholds and all that's drawn. Page tests read the figures and the drawings back against a morning that was worked out by hand. The search is compared with brute force on small logs, and the saving on the sample with what its simulated machines would really have saved.
+Everything else is only tested, apart from the running totals behind the figures, which are proved to be sums. That includes which figures go into those totals, the thresholds, the habits and all that's drawn. Page tests read the figures and the drawings back against a morning that was worked out by hand. The search is compared with brute force on small logs, and the saving on the sample with what its simulated machines would really have saved.
 
 ## What the figures assume
 
@@ -60,6 +73,6 @@ Everything else is only tested, apart from the running totals behind the figures
 
 ## The code
 
-In site/src, rules/ has the rules and their claims, files/ reads and writes CSV, charts/ turns figures into paths, and sample/ simulates the tower. None of those has any state. desk.stet holds the open log, viewer.stet holds where you're looking, and views/ draws them.
+In site/src, rules/ has the rules and their claims, files/ reads and writes CSV, charts/ turns figures into paths, and sample/ simulates the tower. None of those has any state. In rules/, facts.stet says plainly what a log means, for the claims to compare the code with, promises.stet has the rules for an alternative from end to end, and proofs/ has the longer steps. desk.stet holds the open log, viewer.stet holds where you're looking, and views/ draws them.
 
 The page uses Stet's look, data_table, gestures, uploads, icons, range_slider, dialog, tabs, toasts and tooltips. It leaves out zoomable, which magnifies a fixed picture, because the timeline zooms along one axis and is redrawn in more detail. It leaves out shortcuts, because its only keys belong to whichever chart has the focus.
