@@ -232,3 +232,21 @@ test "every count on the page is of the starts that were seen in a damaged file"
   tab.click(role(:tab, "Starts"))
   expect tab.texts(css("#starts h2")) == [starts.with_noun("start")]
 }
+
+test "a meter that drops out while the water goes on cooling is a gap, and no start" {
+  // The second is a row that's torn inside its very last number.
+  power = each("0", "1")
+  study = study_from(
+    """
+      Time,A flow,A entering,A leaving,A power
+      2026-01-01 10:00,30,12,7,120
+      2026-01-01 10:05,30,12,7,120
+      2026-01-01 10:10,30,12,7,{power}
+      2026-01-01 10:15,30,12,7,120
+      """,
+    30,
+  )
+
+  tally = study.tally(0, 4)
+  expect (tally.starts, tally.missing_minutes) == (0, 5)
+}
