@@ -10,8 +10,9 @@ import ./fixture { minute_at }
 import ./rules/settings { RunMinutes, Settings }
 import ./rules/study { Study }
 
-// What one chiller's instruments wrote. Only a fault of the flow leaves its power known.
-type Fault = sound | no_flow | no_power | word | low_code | high_code | zeros
+// What one chiller's instruments wrote. A dead meter writes zero, and a clipped one has only its
+// first digit, as when a row is torn inside its last number.
+type Fault = sound | no_flow | no_power | word | low_code | high_code | zeros | dead_meter | clipped
 
 data Machine { is_running: Bool, fault: Fault }
 
@@ -73,6 +74,8 @@ fn cells_of(machine: Machine) -> Text {
     :low_code => "{flow},12,7,-999"
     :high_code => "{flow},12,7,9999"
     :zeros => "0,0,0,0"
+    :dead_meter => "{flow},12,7,0"
+    :clipped => "{flow},12,7,{power[..1]}"
   }
 }
 
@@ -133,12 +136,24 @@ fn pictures_of(entries: [Entry], style: Style) -> List<Text> {
   List.filled_by(2, chiller => {
     marks = List.filled_by(entries.size, at => {
       machine = entries[at].machines[chiller]
-      is_seen = not is_lost[at] and machine.fault is :sound | :no_flow
-      if not is_seen { "?" } else if machine.is_running { "#" } else { "." }
+      match machine.fault {
+        _ if is_lost[at] => "?"
+        :sound | :no_flow => if machine.is_running { "#" } else { "." }
+        :dead_meter | :clipped => if machine.is_running { "~" } else { "." }
+        else => "?"
+      }
     })
 
-    marks.join("")
+    settle_doubts(marks.join(""), style)
   })
+}
+
+// At a ~ the meter says stopped and the water says running. Water lags, so within a quarter of an
+// hour of a plain stop nobody could tell that from a stopped chiller. Anywhere else it's unknown.
+fn settle_doubts(marks: Str, style: Style) -> Text {
+  var picture = Text(marks)
+  for _ in 0..15 by style.pace.minutes { picture = picture.replace(".~", "..").replace("~.", "..") }
+  picture.replace("~", "?")
 }
 
 // How many starts are from `from` until just before `to`, and how many of their runs were short.
