@@ -15,7 +15,7 @@ It opens on a simulated year at an office tower. Choose **Open your log**, or dr
 - **Chillers** shows what was learned about each machine, and the loads at which nothing was.
 - **Thresholds** finds the loads at which the sequence hunts between two combinations, and replays the log with other setpoints.
 - **Starts** lists every start.
-- **Plant** takes the ratings, the outages and the minimum running time. These are remembered for each file name, and the last file is opened again after a reload.
+- **Plant** takes the ratings, the outages, the minimum running time and what counts as stopped. These are remembered for each file name, and the last file is opened again after a reload.
 
 A log is a CSV file with the time first, and four columns for each of up to six chillers:
 
@@ -28,7 +28,7 @@ A row with fewer cells than the headings is left out, with a note. So is one wit
 
 ## Open questions
 
-- Should a chiller whose meter reads standby, but whose water shows a lot of cooling, be unknown? It's taken to be stopped. So a meter that drops to zero, or a row that's torn inside its very last number, looks like a stop and then a start.
+- Is 100 kW the right default for the cooling that a stopped chiller may seem to give? Below it, or where the water's figures are blank, there's only the meter to go by, so one that drops to zero there still looks like a stop and then a start. Above it, a plant whose stopped chillers share their neighbors' thermometers shows gaps and a warning until the figure is raised.
 - Should the interval be a setting? It's the median step between rows, so a log in which most steps are gaps is read at a longer interval, and those gaps aren't seen.
 
 ## The rules that it keeps
@@ -49,13 +49,13 @@ The proofs begin with a log's rows, as times, powers and cooling, and with the s
 - Proved: so a load gets credit only if it lies between two observations that are in the same band of weather and within 2.5% of the rating from it. The credit is no better than an efficiency that this chiller reached there.
 - Only tested: the cooling formula, giving each reading its row's condenser temperature, and guessing a rating.
 
-**Starts are counted exactly, and a gap never counts as one.** A start is a stopped reading followed directly by a running one. Running means drawing more than the standby power. A run is short if its start and its stop were both seen, with no gap between them, and it lasted less than the minimum time.
+**Starts are counted exactly, and a gap never counts as one.** A start is a stopped reading followed directly by a running one. Running means drawing more than the standby power. Stopped means drawing no more than that, with water that shows no more than the cooling allowed while stopped, either then or within 15 minutes (rounded up to whole readings) of standby on either side. Anything else is unknown, and the page says when a meter and its water disagree. A run is short if its start and its stop were both seen, with no gap between them, and it lasted less than the minimum time.
 
-- Proved: exactly those starts are found, each once, and losing readings can never add one. The counts of starts and of short runs are exact for any span of the log, for each chiller and in all.
+- Proved: exactly those starts are found, each once, and making a chiller's state unknown can never add one. Nor can its meter, as long as its water has shown cooling ever since it was last seen running. The counts of starts and of short runs are exact for any span of the log, for each chiller and in all.
 - Proved: a time with no row within half an interval of it is a gap, as is one whose rows disagree. Any other has its row's readings.
 - Only tested: finding the interval, and which rows and cells are believed. A torn row isn't, nor a blank or absurd figure, nor a chiller whose temperatures are both zero. Tests write files with such damage from a drawn plant, and check the counts in many spans and on the page. That a zoomed view asks for the right span is tested by examples.
 
-**The alternative's starts are counted as the log's are, one chiller at a time.** The plant's data has a gap wherever any chiller's power, or a running chiller's cooling, is unknown, or the cooling adds up to over a gigawatt. The alternative changes nothing there, so each chiller does what the log shows for it: running, stopped or unknown. The timeline underlines it accordingly.
+**The alternative's starts are counted as the log's are, one chiller at a time.** The plant's data has a gap wherever any chiller's state, or a running chiller's cooling, is unknown, or the cooling adds up to over a gigawatt. The alternative changes nothing there, so each chiller does what the log shows for it: running, stopped or unknown. The timeline underlines it accordingly.
 
 - Proved: an alternative that's the same as the log makes the same number of starts. On the way into a gap, inside it and on the way out, any alternative starts a chiller just when the log does, and elsewhere just when it adds that chiller to the running set. A chiller that's unknown in one reading never starts in that reading or the next. The alternative's count is the sum of those starts.
 - Only tested: the underline.

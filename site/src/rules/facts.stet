@@ -14,8 +14,26 @@ pub spec fn is_running(log: Log, settings: Settings, chiller: Int, at: Int) -> B
   reading(log, chiller, at).power is some(watts) and watts > settings.standby_kilowatts * 1000
 }
 
-pub spec fn is_stopped(log: Log, settings: Settings, chiller: Int, at: Int) -> Bool {
+pub spec fn reads_standby(log: Log, settings: Settings, chiller: Int, at: Int) -> Bool {
   reading(log, chiller, at).power is some(watts) and watts <= settings.standby_kilowatts * 1000
+}
+
+pub spec fn shows_cooling(log: Log, settings: Settings, chiller: Int, at: Int) -> Bool {
+  cooling(log, chiller, at) > settings.idle_cooling_kilowatts * 1000
+}
+
+// The meter reads standby from here to a reading at which the water shows no cooling. That may be
+// this one, or one that's up to a quarter of an hour away, rounded up to whole readings.
+pub spec fn is_stopped(log: Log, settings: Settings, chiller: Int, at: Int) -> Bool {
+  opaque
+
+  reach = log.readings_in(15)
+  any calm in at - reach..=at + reach {
+    not shows_cooling(log, settings, chiller, calm)
+      and every between in min(at, calm)..=max(at, calm) {
+        reads_standby(log, settings, chiller, between)
+      }
+  }
 }
 
 // Both figures are known, and give an efficiency from 0.5 to 25.
@@ -67,12 +85,15 @@ pub spec fn load(log: Log, settings: Settings, at: Int) -> Int {
   sum_running(log, settings, at, log.chillers.size, chiller => cooling(log, chiller, at))
 }
 
-// Some chiller's power is unknown, or a running one's cooling is, or they add up to over a
-// gigawatt.
+// Some chiller is neither running nor stopped, or a running one's cooling is unknown, or they add
+// up to over a gigawatt.
 pub spec fn is_gap(log: Log, settings: Settings, at: Int) -> Bool {
   load(log, settings, at) > 1_000_000_000 or any chiller in 0..log.chillers.size {
-    reading(log, chiller, at).power is none
-      or (is_running(log, settings, chiller, at) and reading(log, chiller, at).cooling is none)
+    if is_running(log, settings, chiller, at) {
+      reading(log, chiller, at).cooling is none
+    } else {
+      not is_stopped(log, settings, chiller, at)
+    }
   }
 }
 

@@ -13,6 +13,9 @@ import ./starts { State, state_of }
 const worst_efficiency_percent = 50
 const best_efficiency_percent = 2500
 
+// After a stop, the water goes on seeming cooled for a while. So it may as a pump starts.
+const water_lag_minutes = 15
+
 pub data Snapshot {
   running: Lineup,
   demand: Demand,
@@ -101,8 +104,8 @@ pub fn History.of(log: Log, settings: Settings) -> History {
   require every chiller in log.chillers { chiller.readings.size == log.size() }
   claim result.follows_from(log, settings)
 
-  states = log.chillers.map(chiller => {
-    chiller.readings.map(reading => state_of(reading, settings.standby_kilowatts * 1000))
+  states = List.filled_by(log.chillers.size, chiller => {
+    List.filled_by(log.size(), at => state_at(log, settings, chiller, at))
   })
 
   curves = List.filled_by(log.chillers.size, chiller => {
@@ -112,6 +115,34 @@ pub fn History.of(log: Log, settings: Settings) -> History {
   fleet = Fleet { curves }
   snapshots = List.filled_by(log.size(), at => snapshot_at(log, settings, states, fleet, at))
   History { states, fleet, snapshots }
+}
+
+// A meter that has dropped out reads like a stopped chiller, so the water has to bear a stop out.
+fn state_at(log: Log, settings: Settings, chiller: Int, at: Int) -> State {
+  claim (result == :on) == facts.is_running(log, settings, chiller, at)
+  claim (result == :off) == facts.is_stopped(log, settings, chiller, at)
+
+  readings = log.chillers[chiller].readings
+  by_meter = state_of(readings[at], settings.standby_kilowatts * 1000)
+  if by_meter != :off { return by_meter }
+
+  reach = log.readings_in(water_lag_minutes)
+  for later in at..=min(at + reach, readings.size - 1) {
+    if state_of(readings[later], settings.standby_kilowatts * 1000) != :off { break }
+    if is_calm(readings[later], settings) { return :off }
+  }
+
+  for earlier in reverse max(at - reach, 0)..at {
+    if state_of(readings[earlier], settings.standby_kilowatts * 1000) != :off { break }
+    if is_calm(readings[earlier], settings) { return :off }
+  }
+
+  :unknown
+}
+
+// Some loggers leave a stopped chiller's water blank, and then there's only the meter to go by.
+fn is_calm(reading: Reading, settings: Settings) -> Bool {
+  (reading.cooling else 0) <= settings.idle_cooling_kilowatts * 1000
 }
 
 // What a chiller does if the plant runs these lineups. In a gap a lineup is nobody, which says
@@ -224,10 +255,11 @@ fn snapshot_at(
     }
 
     invariant every each in 0..index {
-      facts.reading(log, each, at).power is not none
-        and if facts.is_running(log, settings, each, at) {
-          each < 8 and facts.reading(log, each, at).cooling is not none
-        }
+      if facts.is_running(log, settings, each, at) {
+        each < 8 and facts.reading(log, each, at).cooling is not none
+      } else {
+        facts.is_stopped(log, settings, each, at)
+      }
     }
 
     invariant is_odd == any each in 0..index {
@@ -235,8 +267,9 @@ fn snapshot_at(
         and not facts.is_believable(facts.reading(log, each, at))
     }
 
+    if states[index][at] == :unknown { return none }
     reading = chiller.readings[at]
-    power = try reading.power
+    power = reading.power else panic("a chiller whose state is known has a power")
     metered += power
     if states[index][at] != :on { continue }
 

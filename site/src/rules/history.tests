@@ -45,6 +45,27 @@ test "the plant has a gap if any power, or a running chiller's cooling, is unkno
   expect history.snapshots.map(snapshot => snapshot is none) == [true, true, false]
 }
 
+// A # is running and a dot is stopped. At a ~ the meter reads standby, but the water shows cooling.
+fn states_for(picture: Str) -> Text {
+  readings = picture.bytes.map(mark => match mark {
+    '#' => on(500, 100)
+    '~' => on(500, 2)
+    else => off
+  })
+
+  states = history_of(readings.map(reading => (reading, off))).states[0]
+  states.map(state => "#.?".bytes[Int(state)]).utf8_lossy()
+}
+
+// The water may lag by a quarter of an hour, which here is two readings.
+test states_for {
+  "#~~#"      => "#??#"
+  "#~~.~~#"   => "#.....#"
+  "#~~~.~~~#" => "#?.....?#"
+  ".#~#."     => ".#?#."
+  "~#~"       => "?#?"
+}
+
 test "the baseline is the lower of the meter and the curve, and is none for a faulty reading" {
   odd = [(on(500, 400), off), (on(500, 90), off), (on(0, 100), off), (on(500, 15), off)]
   history = history_of(List.filled(6, (on(500, 100), off)) + odd)

@@ -91,3 +91,14 @@ pub proof fn savings_were_really_spent(study: Study, plan: Plan, at: Int) {
     <= range_list(0, study.log.chillers.size).sum(chiller => facts.power(study.log, chiller, at))
   claim if facts.is_gap(study.log, study.settings, at) { plan.savings[at] == 0 }
 }
+
+// Whatever its meter does meanwhile, a chiller whose water has shown cooling ever since it was last
+// seen running hasn't started again.
+pub proof fn steady_cooling_has_no_start(study: Study, chiller: Int, from: Int, to: Int) {
+  spec log = study.log
+
+  require from < to and facts.is_running(log, study.settings, chiller, from)
+  require every at in from + 1..to { facts.shows_cooling(log, study.settings, chiller, at) }
+
+  claim not facts.is_start(log, study.settings, chiller, to)
+}

@@ -6,6 +6,7 @@ import ./lineup { Lineup, nobody }
 pub type RunMinutes = Int where 1 <= it <= 480, "must be from 1 to 480 minutes"
 pub type ChangeKilowattHours = Int where 0 <= it <= 1000, "must be from 0 to 1,000 kWh"
 pub type StandbyKilowatts = Int where 0 <= it <= 500, "must be from 0 to 500 kW"
+pub type IdleKilowatts = Int where 0 <= it <= 100_000, "must be from 0 to 100,000 kW"
 
 // The chiller can't be used from the minute `from` until just before the minute `to`.
 pub data Outage { chiller: Int, from: Int, to: Int } where 0 <= chiller < 8 and from < to
@@ -19,6 +20,9 @@ pub data Settings {
   // An alternative has to save this much for each change that it makes, since starts wear machines.
   change_kilowatt_hours: ChangeKilowattHours = 10,
   standby_kilowatts: StandbyKilowatts = 10,
+  // Thermometers never quite agree, so water that flows through a stopped chiller seems to be
+  // cooled.
+  idle_cooling_kilowatts: IdleKilowatts = 100,
 }
 
 Settings is Json

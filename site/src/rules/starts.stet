@@ -3,7 +3,8 @@ import ./reading { Reading }
 
 pub type State = on | off | unknown
 
-// Oil heaters and controls draw a little all the time, so running means drawing more than that.
+// What the meter says. Oil heaters and controls draw a little all the time, so running means
+// drawing more than that.
 pub fn state_of(reading: Reading, standby_watts: Int) -> State {
   claim (result == :unknown) == (reading.power is none)
   claim (result == :on) == (reading.power is some(watts) and watts > standby_watts)

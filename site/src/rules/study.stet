@@ -205,6 +205,12 @@ pub proof fn unknowns_never_start(history: History, lineups: [Lineup], chiller: 
   }
 }
 
+// For how long the chiller's meter read standby and its water said otherwise.
+pub fn Study.disputed_minutes(self, chiller: Int) -> Int {
+  blank = @log.chillers[chiller].readings.count(reading => reading.power is none)
+  (@duties[chiller].unknown.between(0, @size()) - blank) * @log.interval
+}
+
 // The nearest start of any chiller after this reading, and the nearest before it.
 pub fn Study.next_start(self, position: Int) -> Int? {
   @duties.filter_map(duty => duty.runs.first_where(run => run.from > position)?.from).min()

@@ -1,7 +1,9 @@
 // A form for the chillers' ratings and the rules that an alternative has to keep.
 import ../desk
 import ../rules/curve { Capacity }
-import ../rules/settings { ChangeKilowattHours, RunMinutes, Settings, StandbyKilowatts }
+import ../rules/settings {
+  ChangeKilowattHours, IdleKilowatts, RunMinutes, Settings, StandbyKilowatts,
+}
 
 type Rating = Int where 1 <= it <= 100_000, "must be from 1 to 100,000 kW"
 
@@ -10,8 +12,9 @@ pub view Figures(settings: Settings, names: List<Text>) {
   var min_run: RunMinutes? = settings.min_run_minutes
   var change_cost: ChangeKilowattHours? = settings.change_kilowatt_hours
   var standby: StandbyKilowatts? = settings.standby_kilowatts
+  var idle_cooling: IdleKilowatts? = settings.idle_cooling_kilowatts
 
-  live entered = settings_from(@ratings, @min_run, @change_cost, @standby)
+  live entered = settings_from(@ratings, @min_run, @change_cost, @standby, @idle_cooling)
   live is_applied = @entered == Settings { ..settings, outages: [] }
 
   <form
@@ -62,6 +65,20 @@ pub view Figures(settings: Settings, names: List<Text>) {
       </label>
       <small id="standby-hint">"A chiller that draws more than this is running."</small>
     </div>
+    <div class="rule">
+      <label>
+        "Cooling while stopped, kW"
+        <input
+          inputmode="numeric"
+          required
+          aria-describedby="idle-hint"
+          value={edit @idle_cooling}
+        />
+      </label>
+      <small id="idle-hint">
+        "If the water goes on showing more than this, a meter that reads standby isn't believed."
+      </small>
+    </div>
     <footer>
       <button class="primary">"Apply"</button>
       <span class="note" id="applied" role="status">
@@ -76,6 +93,7 @@ fn settings_from(
   min_run: RunMinutes?,
   change_cost: ChangeKilowattHours?,
   standby: StandbyKilowatts?,
+  idle_cooling: IdleKilowatts?,
 ) -> Settings? {
   var capacities = List<Capacity>()
   for rating in ratings { capacities.push((try rating) * 1000) }
@@ -84,5 +102,6 @@ fn settings_from(
     min_run_minutes: try min_run,
     change_kilowatt_hours: try change_cost,
     standby_kilowatts: try standby,
+    idle_cooling_kilowatts: try idle_cooling,
   }
 }

@@ -48,10 +48,22 @@ test "a dearer change is only made for the larger saving" {
 test "the standby power decides what counts as running" {
   // Only A alone draws more than 100 kW, and it does that four separate times.
   tab = open_plant()
-  apply(tab, [("Standby power, kW", "100")])
+  apply(tab, [("Standby power, kW", "100"), ("Cooling while stopped, kW", "400")])
   expect tab.texts(css("#totals dd"))[4] == "4"
   tab.click(role(:tab, "Chillers"))
   expect tab.texts(css(".chiller-card.chiller-1 dd"))[1] == "0"
+}
+
+test "a meter that the water contradicts is pointed out, and can be believed after all" {
+  tab = open_plant()
+  expect tab.count(css(".disputed")) == 0
+  drop_file(tab, "dead.csv", csv_of("aa22aa").replace("12,7,80", "12,7,0"))
+  [warning] = tab.texts(css(".disputed")) else panic("only A's meter is in doubt")
+  expect warning.starts_with("For 30 min, the meter of A read standby")
+  expect tab.texts(css("#totals dd"))[4] == "1"
+
+  apply(tab, [("Cooling while stopped, kW", "400")])
+  expect tab.count(css(".disputed")) == 0 and tab.texts(css("#totals dd"))[4] == "2"
 }
 
 test "a form that's half filled or out of range changes nothing" {

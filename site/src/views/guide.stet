@@ -37,7 +37,8 @@ pub view Guide(on.close) {
       </li>
       <li>
         <strong>"Starts. "</strong>
-        "A start is a stopped reading followed directly by a running one. A gap is never one."
+        "A start is a stopped reading followed directly by a running one. A gap is never one, "
+        "and nor is a meter that drops to standby while the water goes on showing cooling."
       </li>
     </ol>
     <h3>"Your log"</h3>

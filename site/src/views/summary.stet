@@ -56,6 +56,15 @@ pub view Summary(opened: Opened) {
       </span>
     </p>
   }
+  for index, chiller in study.log.chillers key index {
+    minutes = study.disputed_minutes(index)
+    if minutes == 0 { continue }
+    <p class="alert warning disputed">
+      "For {words.duration(minutes)}, the meter of {chiller.name} read standby while its water showed "
+      "cooling, so that's left as a gap. If it was really stopped, raise “Cooling while stopped” "
+      "under Plant."
+    </p>
+  }
   if not opened.notes.is_empty() {
     <ul class="notes note" aria-label="Notes on this file">
       for note in opened.notes { <li>{note}</li> }

@@ -8,6 +8,11 @@ proof fn runs_in_span(study: Study, chiller: Int, from: Int, to: Int) {
   claim runs.filter(run => from <= run.from < to).map(run => run.from)
     == range_list(from, to).filter(at => facts.is_start(study.log, study.settings, chiller, at))
 
+  prove every at in 0..study.size() {
+    is_start(study.history.states[chiller], at)
+      == facts.is_start(study.log, study.settings, chiller, at)
+  }
+
   prove runs.map(run => run.from) == range_list(0, study.size())
     .filter(at => facts.is_start(study.log, study.settings, chiller, at))
   picks_starts(runs, at => from <= at < to)
