@@ -30,6 +30,12 @@ test "where half the steps are gaps, the interval is still the shorter step" {
   expect kilowatts_in(log_of([(0, 1), (5, 2), (15, 90)])) == [1, 2, none, 90]
 }
 
+test "where most of the steps are gaps, a start still isn't counted across one" {
+  log = log_of([(0, 0), (5, 0), (10, 0), (15, 0), (25, 90), (40, 0), (50, 90), (70, 0), (85, 90)])
+  states = log.chillers[0].readings.map(reading => state_of(reading, 10_000))
+  expect (log.interval, find_starts(states)) == (5, [])
+}
+
 test "a repeated row counts once, and rows that disagree leave a gap" {
   log = log_of([(0, 1), (0, 1), (5, 2), (5, 90), (5, 2), (10, 3)])
   expect kilowatts_in(log) == [1, none, 3]
