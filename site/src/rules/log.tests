@@ -1,3 +1,4 @@
+import random
 import ./starts { find_starts, state_of }
 
 // Each pair is a minute and one chiller's power in kilowatts.
@@ -72,4 +73,28 @@ test "the starts in a log are those between neighboring rows" (entries: List<Ent
 
   readings = log_of(pairs.reversed()).chillers[0].readings
   expect find_starts(readings.map(reading => state_of(reading, 10_000))) == expected
+}
+
+type Interval = Int where 1 <= it <= 60
+type Percent = Int where 0 <= it <= 80
+
+test "however many rows are lost at random, the rest keep their times" (
+  interval: Interval,
+  lost: Percent,
+  seed: u8,
+) {
+  var rng = random.new(Int(seed))
+  written = List.filled_by(20_000, at => {
+    is_kept = at == 0 or at == 19_999 or rng.below(100) >= lost
+    if is_kept { some(rng.below(100)) } else { none }
+  })
+
+  var pairs = List<(Int, Int)>()
+  for at, kilowatts in written {
+    if kilowatts is some(known) { pairs.push((at * interval, known)) }
+  }
+
+  log = log_of(pairs)
+  expect log.interval == interval
+  expect kilowatts_in(log) == written
 }
