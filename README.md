@@ -29,7 +29,7 @@ A row with fewer cells than the headings is left out, with a note. So is one wit
 ## Open questions
 
 - Is 100 kW the right default for the cooling that a stopped chiller may seem to give? Below it, or where the water's figures are blank, there's only the meter to go by, so one that drops to zero there still looks like a stop and then a start. Above it, a plant whose stopped chillers share their neighbors' thermometers shows gaps and a warning until the figure is raised.
-- Should the interval be a setting? It's the median step between rows, so a log in which most steps are gaps is read at a longer interval, and those gaps aren't seen.
+- Should the interval be a setting? It's taken from the commonest step between rows, however many are lost. So a log that mostly skips every other row is read at the longer interval, and those gaps aren't seen. And where a logger's interval was changed, the rarer part is mostly left as gaps.
 
 ## The rules that it keeps
 

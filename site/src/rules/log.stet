@@ -175,7 +175,8 @@ fn slots_for(rows: [Row], first_minute: Int, interval: Int, size: Int) -> List<S
   slots
 }
 
-// The median, which neither gaps nor a logger that's sometimes late will move.
+// The median, which a logger that's sometimes late won't move. Gaps may be most of the steps, so
+// it leaves out those that are half as long again as the commonest.
 fn usual_interval(sorted_minutes: [Int]) -> Int? {
   var steps = List<Int>()
   for at in 1..sorted_minutes.size {
@@ -184,7 +185,9 @@ fn usual_interval(sorted_minutes: [Int]) -> Int? {
   }
 
   steps.sort()
-  steps.get((steps.size - 1) / 2)
+  commonest = (try steps.chunks_by(step => step).max_by(same => same.size))[0]
+  steps.retain(step => 2 * step < 3 * commonest)
+  steps[(steps.size - 1) / 2]
 }
 
 // A logger may write at five past and twenty past, and not on the quarter hour.

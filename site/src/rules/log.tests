@@ -27,6 +27,11 @@ test "a row that's a little early or late goes to the nearest interval" {
   expect kilowatts_in(log) == [1, 2, 3, 4, 5, 6, 7]
 }
 
+test "a logger that's more often early or late than on time keeps its interval" {
+  minutes = [0, 14, 30, 44, 60, 75, 89, 105]
+  expect log_of(minutes.map(minute => (minute, 1))).interval == 15
+}
+
 test "where half the steps are gaps, the interval is still the shorter step" {
   expect kilowatts_in(log_of([(0, 1), (5, 2), (15, 90)])) == [1, 2, none, 90]
 }
