@@ -1,4 +1,5 @@
-import ../fixture { minute_at, morning, study_of }
+import ../files/log_file { read_log }
+import ../fixture { csv_of, minute_at, morning, study_of }
 import ./pictures { lineups_in }
 import ./settings { Outage }
 
@@ -28,6 +29,16 @@ test "a part of the log has only its own energy and starts" {
 test "nothing is saved by a chiller that's out" {
   outage = Outage { chiller: 0, from: minute_at(26), to: minute_at(32) }
   expect study_of(morning, outages: [outage]).tally(0, 32).avoidable == 125.0
+}
+
+test "stopping a chiller saves nothing if its standby power eats up the difference" {
+  // Both together draw 125 kW. A alone draws 120 kW, but then B's heaters draw 9 kW.
+  text = csv_of("aaaaaaaa{"2".repeat(40)}")
+    .replace("0,15,15,0", "0,15,15,9")
+    .replace("12,7,80", "12,7,60")
+    .replace("12,7,90", "12,7,65")
+  study = Study.of(read_log(text).log, Settings { capacities: [800_000, 800_000] })
+  expect study.tally(8, 48).avoidable == 0.0
 }
 
 test "a plant that never ran has nothing to save" {
