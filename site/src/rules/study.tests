@@ -54,6 +54,37 @@ test "the plan never costs more, nor saves more than was used" (marks: List<Mark
   expect 0.0 <= tally.avoidable < tally.electricity
 }
 
+type Standby = Int where 0 <= it <= 10_000
+type Together = Int where 90 <= it <= 140
+type Choice = a | b | both
+
+test "a saving is just what the plant's meters would have shown" (
+  standby: [Standby; 2],
+  together: Together,
+  choices: List<Choice>,
+) {
+  // Each combination is first seen for long enough to be learned.
+  picture = "aaaaaaabbbbbbb2222222" + choices.map(choice => "ab2".bytes[Int(choice)]).utf8_lossy()
+  var log = study_of(picture).log
+  for chiller in 0..2 {
+    for at, mark in picture.bytes {
+      edit reading = log.chillers[chiller].readings[at]
+      if mark == '2' { reading.power = together * 500 }
+      if reading.power == 0 { reading.power = standby[chiller] }
+    }
+  }
+
+  watts = Map.of([0, 7, 14], at => {
+    (lineups_in(picture)[at], log.chillers.sum(each => Int(each.readings[at].power else 0)))
+  })
+
+  settings = Settings { capacities: [800_000, 800_000], change_kilowatt_hours: 0 }
+  plan = Study.of(log, settings).plan
+  for at, ran in lineups_in(picture) {
+    expect plan.savings[at] == watts[ran] - watts[plan.lineups[at]]
+  }
+}
+
 type Instrument = meter | flow
 data Blank { at: u8, is_b: Bool, instrument: Instrument }
 

@@ -11,6 +11,7 @@ import ./plant { Machine, Sequence, machines }
 import ./tower { Conditions, Tower, jitter }
 
 const interval = 5
+const standby_kilowatts = 0.6
 const first_minute = minute_of(time.Date { year: 2026, month: 1, day: 1 })
 
 const outages: List<Outage> = [
@@ -83,7 +84,7 @@ fn measure(running: Lineup, conditions: Conditions, edit rng: Rng) -> List<Instr
 
   List.filled_by(machines.size, index => {
     if not running.has(index) {
-      return Instruments { flow: 0.0, entering: 14.0, leaving: 14.0, kilowatts: 0.6 }
+      return Instruments { flow: 0.0, entering: 14.0, leaving: 14.0, kilowatts: standby_kilowatts }
     }
 
     part = (conditions.load / capacity).clamp(0.12, 1.0)

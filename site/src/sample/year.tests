@@ -29,7 +29,8 @@ test "what the page credits in the sample is close to what its machines would re
 fn true_power(lineup: Lineup, load: F64, condenser: F64) -> F64 {
   running = lineup.members().map(index => machines[index])
   capacity = running.sum(machine => machine.capacity)
-  running.sum(machine => machine.power(load * machine.capacity / capacity, condenser))
+  standby = standby_kilowatts * F64(machines.size - running.size)
+  standby + running.sum(machine => machine.power(load * machine.capacity / capacity, condenser))
 }
 
 test "the threshold that was planted in the sample is the one that's found to hunt" {
