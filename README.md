@@ -39,7 +39,7 @@ The proofs begin with a log's rows, as times, powers and cooling, and with the s
 
 - Proved: each reading's load, weather, baseline and outages are what the log and the settings give, and so are the gaps and the faulty readings. A chiller is out for every reading that an outage touches, and a change to the settings loses no outage but the one that it removes.
 - Proved: the check that every alternative goes through accepts exactly those that keep this rule and the next, and that leave faulty readings alone. So what it accepts covers the logged load with the entered ratings, and its runs last the minimum time in minutes, whatever really happened inside a gap.
-- Proved: the shares of a load add up to it, and none is above its chiller's rating. A saving is the baseline less what the chillers' curves give for their shares, and is never more than the meters show.
+- Proved: the shares of a load add up to it, and none is above its chiller's rating. A saving is the baseline less what the running chillers' curves give for their shares and what the others draw on standby, and is never more than the meters show. A chiller's standby is the median of what it drew while stopped, or the standby setting if it never was.
 - Checked on every call: the search itself isn't proved. Its answer goes through that check, as does each replay of a threshold, and one that failed would be an error and never shown. It's proved that neither can give a plan that the check would refuse.
 - Only tested: that the search always has an answer that passes, and a good one. So are entering, saving and restoring the settings.
 
@@ -64,7 +64,7 @@ Everything else is only tested, apart from the running totals behind the figures
 
 ## What the figures assume
 
-- The saving errs low. It's measured from the lower of the meters and the running chillers' own curves, each change has to be worth 10 kWh unless you say otherwise, and the search holds every combination for the minimum running time.
+- The saving errs low. It's measured from the lower of the meters and the chillers' own curves, each change has to be worth 10 kWh unless you say otherwise, and the search holds every combination for the minimum running time.
 - The alternative has hindsight, and may start chillers more often than the log did. The page gives both counts.
 - Chillers share a load in proportion to their ratings, which are guessed until you enter them. The fluid is plain water, and pumps and towers aren't counted.
 - A chiller's curve is learned from the whole log, so cleaning its tubes halfway through blurs it.

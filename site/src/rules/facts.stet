@@ -57,6 +57,12 @@ pub spec fn observations(log: Log, settings: Settings, chiller: Int) -> [Observa
   range_list(0, log.size()).filter_map(at => observation(log, settings, chiller, at))
 }
 
+pub spec fn standby_powers(log: Log, settings: Settings, chiller: Int) -> [Watts] {
+  range_list(0, log.size())
+    .filter(at => is_stopped(log, settings, chiller, at))
+    .map(at => power(log, chiller, at))
+}
+
 pub spec fn band(log: Log, at: Int) -> Band {
   band_of(if 0 <= at < log.size() { log.condenser[at] } else { none })
 }
@@ -69,20 +75,13 @@ pub spec fn cooling(log: Log, chiller: Int, at: Int) -> Watts {
   reading(log, chiller, at).cooling else 0
 }
 
-// Adds up a figure over those of the first `count` chillers that are running.
-pub spec fn sum_running(
-  log: Log,
-  settings: Settings,
-  at: Int,
-  count: Int,
-  of: fn(Int) -> Int,
-) -> Int {
-  range_list(0, count)
-    .sum(chiller => if is_running(log, settings, chiller, at) { of(chiller) } else { 0 })
+// Only a chiller that's running has a part in the plant's load.
+pub spec fn delivered(log: Log, settings: Settings, chiller: Int, at: Int) -> Watts {
+  if is_running(log, settings, chiller, at) { cooling(log, chiller, at) } else { 0 }
 }
 
 pub spec fn load(log: Log, settings: Settings, at: Int) -> Int {
-  sum_running(log, settings, at, log.chillers.size, chiller => cooling(log, chiller, at))
+  range_list(0, log.chillers.size).sum(chiller => delivered(log, settings, chiller, at))
 }
 
 // Some chiller is neither running nor stopped, or a running one's cooling is unknown, or they add

@@ -3,7 +3,8 @@ import ./curve { Band, Curve }
 import ./lineup { Lineup }
 import ./reading { Watts }
 
-pub data Fleet { curves: List<Curve> }
+// Each chiller has a curve for when it runs, and a standby power for when it's stopped.
+pub data Fleet { curves: List<Curve>, standby: List<Watts> } where curves.size == standby.size
 
 // What's asked of the plant during one reading.
 pub data Demand { load: Watts, band: Band, out: Lineup }
@@ -58,9 +59,9 @@ pub spec fn Fleet.can_serve(self, lineup: Lineup, demand: Demand) -> Bool {
   }
 }
 
-// What one chiller draws for its share, by its own curve.
+// What one chiller draws for its share, by its own curve, or else on standby.
 spec fn Fleet.draw(self, lineup: Lineup, demand: Demand, chiller: Int) -> Int {
-  if not lineup.has(chiller) { return 0 }
+  if not lineup.has(chiller) { return @standby[chiller] }
   @curves[chiller].power_at(@shares(lineup, demand.load)[chiller], demand.band) else 0
 }
 
@@ -81,8 +82,11 @@ pub fn Fleet.assess(self, lineup: Lineup, demand: Demand) -> Verdict {
   for chiller, share in @shares(lineup, demand.load) {
     invariant power == range_list(0, chiller).sum(done => @draw(lineup, demand, done))
 
-    if not lineup.has(chiller) { continue }
-    power += @curves[chiller].power_at(share, demand.band) else return :unobserved(chiller)
+    if lineup.has(chiller) {
+      power += @curves[chiller].power_at(share, demand.band) else return :unobserved(chiller)
+    } else {
+      power += @standby[chiller]
+    }
   }
 
   :possible(power)

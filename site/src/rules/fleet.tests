@@ -4,7 +4,7 @@ import ./settings { Outage, out_of_service }
 
 fn big_and_small() -> Fleet {
   big = curve_seen_at(1000, [(400, 90), (600, 110)])
-  Fleet { curves: [big, curve_seen_at(500, [(200, 50), (600, 120)])] }
+  Fleet { curves: [big, curve_seen_at(500, [(200, 50), (600, 120)])], standby: [0, 0] }
 }
 
 fn verdict(chillers: [Int], kilowatts: Int, out: [Int] = []) -> Verdict {

@@ -21,8 +21,8 @@ pub data Snapshot {
   demand: Demand,
   // This includes the standby power of the chillers that are stopped.
   metered: Int,
-  // What an alternative has to beat, which is the lower of the running chillers' meters and their
-  // curves. It's none if a reading is too odd to be judged.
+  // What an alternative has to beat, which is the lower of the meters and what has been learned of
+  // the chillers. It's none if a reading is too odd to be judged.
   baseline: Int?,
 }
 
@@ -63,7 +63,20 @@ spec fn is_fleet_of(fleet: Fleet, log: Log, settings: Settings) -> Bool {
     and every chiller, curve in fleet.curves {
       curve.capacity == settings.capacities[chiller]
         and curve.is_learned_from(facts.observations(log, settings, chiller))
+        and is_standby_of(fleet.standby[chiller], log, settings, chiller)
     }
+}
+
+// It's the median of what the chiller drew while stopped, or else the most that it could have.
+spec fn is_standby_of(watts: Watts, log: Log, settings: Settings, chiller: Int) -> Bool {
+  seen = facts.standby_powers(log, settings, chiller)
+  if seen.is_empty() { watts == settings.standby_kilowatts * 1000 } else { is_median(watts, seen) }
+}
+
+// Of two in the middle, it's the greater.
+spec fn is_median(middle: Watts, all: [Watts]) -> Bool {
+  2 * all.count(watts => watts <= middle) > all.size
+    and 2 * all.count(watts => watts >= middle) >= all.size
 }
 
 spec fn is_snapshot_of(
@@ -87,15 +100,15 @@ spec fn is_snapshot_of(
 
 spec fn is_baseline_of(found: Int?, log: Log, settings: Settings, fleet: Fleet, at: Int) -> Bool {
   baseline = found else return facts.is_faulty(log, settings, at)
-  count = log.chillers.size
-  by_meters = facts.sum_running(log, settings, at, count, chiller => facts.power(log, chiller, at))
-  by_curves =
-    facts.sum_running(log, settings, at, count, chiller => expected(log, fleet, chiller, at))
+  chillers = range_list(0, log.chillers.size)
+  by_meters = chillers.sum(chiller => facts.power(log, chiller, at))
+  by_curves = chillers.sum(chiller => expected(log, settings, fleet, chiller, at))
   not facts.is_faulty(log, settings, at) and baseline == min(by_meters, by_curves)
 }
 
-// What the chiller's curve gives for the load that it carried, or else what its meter says.
-spec fn expected(log: Log, fleet: Fleet, chiller: Int, at: Int) -> Int {
+// What a running chiller's curve gives for the load that it carried, or else what its meter says.
+spec fn expected(log: Log, settings: Settings, fleet: Fleet, chiller: Int, at: Int) -> Int {
+  if not facts.is_running(log, settings, chiller, at) { return fleet.standby.get(chiller) else 0 }
   fleet.curves.get(chiller)?.power_at(facts.cooling(log, chiller, at), facts.band(log, at))
     else facts.power(log, chiller, at)
 }
@@ -112,7 +125,8 @@ pub fn History.of(log: Log, settings: Settings) -> History {
     Curve.learn(settings.capacities[chiller], observations(log, settings, chiller))
   })
 
-  fleet = Fleet { curves }
+  standby = List.filled_by(log.chillers.size, chiller => usual_standby(log, settings, chiller))
+  fleet = Fleet { curves, standby }
   snapshots = List.filled_by(log.size(), at => snapshot_at(log, settings, states, fleet, at))
   History { states, fleet, snapshots }
 }
@@ -192,6 +206,29 @@ pub fn observations(log: Log, settings: Settings, chiller: Int) -> List<Observat
   seen
 }
 
+// What an alternative is charged for leaving the chiller stopped.
+fn usual_standby(log: Log, settings: Settings, chiller: Int) -> Watts {
+  require log.chillers[chiller].readings.size == log.size()
+  claim is_standby_of(result, log, settings, chiller)
+
+  var powers = List<Watts>()
+  for at, reading in log.chillers[chiller].readings {
+    if state_at(log, settings, chiller, at) == :off and reading.power is some(watts) {
+      powers.push(watts)
+    }
+  }
+
+  prove powers == facts.standby_powers(log, settings, chiller)
+  if powers.is_empty() { settings.standby_kilowatts * 1000 } else { median(powers) }
+}
+
+fn median(all: [Watts]) -> Watts {
+  require not all.is_empty()
+  claim is_median(result, all)
+
+  all.sorted_by(watts => watts)[all.size / 2]
+}
+
 // However observations are chosen, a chiller is never credited on the strength of another
 // machine's readings, or of a time when it wasn't running.
 pub proof fn credit_is_its_own(
@@ -241,15 +278,12 @@ fn snapshot_at(
   claim is_snapshot_of(result, log, settings, fleet, at)
 
   band = band_of(log.condenser[at])
-  var running = nobody, load = 0, metered = 0, running_metered = 0, by_curves = 0, is_odd = false
+  var running = nobody, load = 0, metered = 0, by_curves = 0, is_odd = false
   for index, chiller in log.chillers {
     invariant metered == range_list(0, index).sum(each => facts.power(log, each, at))
-    invariant load
-      == facts.sum_running(log, settings, at, index, each => facts.cooling(log, each, at))
-    invariant running_metered
-      == facts.sum_running(log, settings, at, index, each => facts.power(log, each, at))
+    invariant load == range_list(0, index).sum(each => facts.delivered(log, settings, each, at))
     invariant by_curves
-      == facts.sum_running(log, settings, at, index, each => expected(log, fleet, each, at))
+      == range_list(0, index).sum(each => expected(log, settings, fleet, each, at))
     invariant every each in 0..8 {
       running.has(each) == (each < index and facts.is_running(log, settings, each, at))
     }
@@ -271,12 +305,14 @@ fn snapshot_at(
     reading = chiller.readings[at]
     power = reading.power else panic("a chiller whose state is known has a power")
     metered += power
-    if states[index][at] != :on { continue }
+    if states[index][at] == :off {
+      by_curves += fleet.standby[index]
+      continue
+    }
 
     cooling = try reading.cooling
     running = running.plus(index)
     load += cooling
-    running_metered += power
     by_curves += fleet.curves[index].power_at(cooling, band) else power
     if believable(reading) is none { is_odd = true }
   }
@@ -286,7 +322,7 @@ fn snapshot_at(
     running,
     demand: Demand { load: try Watts.of(load), band, out },
     metered,
-    baseline: if is_odd { none } else { min(running_metered, by_curves) },
+    baseline: if is_odd { none } else { min(metered, by_curves) },
   }
 }
 

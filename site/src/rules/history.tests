@@ -24,7 +24,7 @@ test "the plant's load is what its running chillers deliver, and its power is ev
       running: lineup_of([0]),
       demand: Demand { load: 500_000, band: 7, out: lineup_of([1]) },
       metered: 102_000,
-      baseline: 100_000,
+      baseline: 102_000,
     },
     Snapshot {
       running: lineup_of([0, 1]),
@@ -69,7 +69,12 @@ test states_for {
 test "the baseline is the lower of the meter and the curve, and is none for a faulty reading" {
   odd = [(on(500, 400), off), (on(500, 90), off), (on(0, 100), off), (on(500, 15), off)]
   history = history_of(List.filled(6, (on(500, 100), off)) + odd)
-  expect history.snapshots[6..].map(snapshot => snapshot?.baseline) == [100_000, 90_000, none, none]
+  expect history.snapshots[6..].map(snapshot => snapshot?.baseline) == [102_000, 92_000, none, none]
+}
+
+test "a chiller's standby is its median, or the most that it could be if it never stopped" {
+  pairs = [1, 3, 9].map(kilowatts => (on(500, 100), Reading { power: kilowatts * 1000 }))
+  expect history_of(pairs).fleet.standby == [10_000, 3000]
 }
 
 test "nothing is learned from the first reading of a run" {

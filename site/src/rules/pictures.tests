@@ -20,7 +20,7 @@ pub fn curve_seen_at(capacity: Int, pairs: [(Int, Int)]) -> Curve {
 pub fn small_fleet() -> Fleet {
   a = curve_seen_at(1000, [(300, 80), (600, 120)])
   b = curve_seen_at(1000, [(300, 70), (600, 100)])
-  Fleet { curves: [a, b, curve_seen_at(1000, [])] }
+  Fleet { curves: [a, b, curve_seen_at(1000, [])], standby: [0, 0, 0] }
 }
 
 fn lineup_for(mark: u8) -> Lineup {

@@ -32,8 +32,9 @@ pub view Guide(on.close) {
       </li>
       <li>
         <strong>"Savings. "</strong>
-        "An alternative is measured against the lower of the meters and the running chillers' own "
-        "curves, so a noisy meter can't pass for waste. Pumps and towers aren't counted."
+        "An alternative is measured against the lower of the meters and the chillers' own curves, so "
+        "a noisy meter can't pass for waste. A stopped chiller still draws its standby power. "
+        "Pumps and towers aren't counted."
       </li>
       <li>
         <strong>"Starts. "</strong>
