@@ -41,6 +41,20 @@ test "headings that can't be trusted are refused" {
   expect layout_of("t{seven}") fails HeadingError.too_many_chillers(7)
 }
 
+test "a unit counts even without brackets, and a percentage isn't kilowatts" {
+  layout = layout_of("t,A_flow_gpm,A entering,A leaving,A power")
+  expect layout.chillers[0].flow.unit == :gallons_a_minute
+  expect layout_of("t,A flow,A entering,A leaving,A power (%)") fails HeadingError.unknown_unit(
+    "A power (%)"
+  )
+}
+
+test "the condenser's other figures aren't taken for the weather" {
+  other = each("Condenser approach (°C)", "CW setpoint", "Conductivity", "Condenser valve (%)")
+  layout = layout_of("t,{other},Condenser water inlet temp,A flow,A entering,A leaving,A power")
+  expect layout.condenser?.position == 2 and layout.ignored == [other]
+}
+
 test "every unit converts to the metric one" {
   expect Unit.cubic_meters_an_hour.to_metric(180.0).is_near(50.0, 0.001)
   expect Unit.gallons_a_minute.to_metric(1000.0).is_near(63.09, 0.001)
