@@ -49,6 +49,42 @@ test "a unit counts even without brackets, and a percentage isn't kilowatts" {
   )
 }
 
+// The unit that's read for one column of a file, or none if the file is refused for it.
+fn unit_read(title: Str, heading: Str) -> Unit? {
+  titles = ["Condenser", "F flow", "F entering", "F leaving", "F power"]
+  headings = titles.map(each => if each == title { Text(heading) } else { Text(each) })
+  layout = layout_of("t,{headings.join(",")}") catch :unknown_unit(_) { return none }
+  only = layout.chillers[0]
+  columns = [layout.condenser, only.flow, only.entering, only.leaving, only.power]
+  columns[try titles.find(title)]?.unit
+}
+
+test "however a unit is attached, it's read as what it says or not at all" {
+  style = each("T (U)", "T(U)", "T [U]", "T U", "T_U", "T - U", "T avg U", "T avg (U)")
+  cases: List<(Str, Unit?, List<Str>)> = [
+    ("F flow", :liters_a_second, ["L/s", "lps", "l_s"]),
+    ("F flow", :cubic_meters_an_hour, ["m³/h", "m3/h", "m3_h"]),
+    ("F flow", :gallons_a_minute, ["gpm", "GPM"]),
+    ("F flow", none, ["%", "L/min", "kg/h", "m³/s", "л/мин"]),
+    ("F entering", :celsius, ["°C", "C", "deg C", "℃"]),
+    ("F leaving", :fahrenheit, ["°F", "F", "degF", "℉"]),
+    ("F leaving", none, ["K", "%"]),
+    ("F power", :kilowatts, ["kW"]),
+    ("F power", :watts, ["W"]),
+    ("F power", none, ["%", "MW", "kWh", "A", "hp", "Вт"]),
+    ("Condenser", :celsius, ["°C", "℃"]),
+    ("Condenser", :fahrenheit, ["°F", "deg F", "℉"]),
+    ("Condenser", none, ["K", "%", "kPa"]),
+  ]
+
+  for (title, unit, spellings) in cases {
+    for spelling in spellings {
+      heading = style.replace("T", title).replace("U", spelling)
+      expect (heading, unit_read(title, heading)) == (heading, unit)
+    }
+  }
+}
+
 test "the condenser's other figures aren't taken for the weather" {
   other = each("Condenser approach (°C)", "CW setpoint", "Conductivity", "Condenser valve (%)")
   layout = layout_of("t,{other},Condenser water inlet temp,A flow,A entering,A leaving,A power")
