@@ -62,12 +62,11 @@ pub fn read_layout(headings: [Text]) -> Layout {
   var by_chiller = Map<Text, List<Found>>(), condenser: Column? = none, ignored = List<Text>()
   for position in 1..headings.size {
     heading = headings[position].trim()
-    (words, unit_word) = split_heading(heading)
-    match meaning_of(words) {
-      :chiller(name, quantity) => {
+    match meaning_of(heading) {
+      :chiller(name, quantity, unit_word) => {
         by_chiller.get_or_insert(name, []).push(Found { heading, position, quantity, unit_word })
       }
-      :condenser if condenser is none => {
+      :condenser(unit_word) if condenser is none => {
         condenser = Found { heading, position, quantity: :entering, unit_word }.column()
       }
       else => if not heading.is_empty() { ignored.push(heading) }
@@ -112,33 +111,53 @@ fn Found.column(self) -> Column {
   Column { position: @position, unit }
 }
 
-// The unit keeps only its letters and digits, since files spell ° and ³ in several encodings.
-fn split_heading(heading: Str) -> (List<Text>, Text) {
-  (title, bracketed) = heading.replace("[", "(").cut('(')
-  unit = (bracketed else "").lower_ascii().bytes.filter(mark => mark is 'a'..='z' | '0'..='9')
+type Meaning = chiller(Text, Quantity, unit_word: Text) | condenser(unit_word: Text) | other
+
+// Where there are no brackets, whatever follows the name and isn't understood is taken for the
+// unit. So a unit that the page doesn't know is refused, and is never read as the usual one.
+fn meaning_of(heading: Str) -> Meaning {
+  (title, in_brackets) = heading.replace("[", "(").cut('(')
+  bracketed = in_brackets.map(unit => unit_word_of(unit))
   words = title.replace("_", " ").split(' ').list().filter(word => not word.is_empty())
-  (words.map(word => Text(word)), unit.utf8_lossy())
-}
-
-type Meaning = chiller(Text, Quantity) | condenser | other
-
-fn meaning_of(words: [Text]) -> Meaning {
   lower = words.map(word => word.lower_ascii())
-  quantity = lower.filter_map(word => quantity_for(word)).first()
-  if lower.any(word => word.starts_with("cond") or word == "cw") {
-    is_temperature = not lower.any(word => word is "flow" | "power" | "kw" | "pressure" | "pump")
-    return if is_temperature and not lower.has("leaving") { :condenser } else { :other }
+  if lower.find_where(word => is_condenser(word)) is some(at) {
+    left_over = unexplained(lower[at + 1..])
+    is_weather = unit_for(:entering, left_over) is not none
+      and not lower.any(word => word is "flow" | "power" | "kw" | "pressure" | "pump" | "leaving")
+    return if is_weather { :condenser(bracketed else left_over) } else { :other }
   }
 
   name_size = lower.find_where(word => quantity_for(word) is not none or is_filler(word)) else 0
-  if name_size > 0 and quantity is some(known) {
-    :chiller(words[..name_size].join(" "), known)
-  } else {
-    :other
-  }
+  quantity = lower.filter_map(word => quantity_for(word)).first() else return :other
+  if name_size == 0 { return :other }
+  :chiller(words[..name_size].join(" "), quantity, bracketed else unexplained(lower[name_size..]))
 }
 
+fn unexplained(words: [Text]) -> Text {
+  rest =
+    words.filter(word => quantity_for(word) is none and not is_filler(word) and not is_aside(word))
+  unit_word_of(rest.join(""))
+}
+
+// Files spell ° and ³ in several encodings, so only ASCII is kept, unless there's nothing else.
+fn unit_word_of(unit: Str) -> Text {
+  spelled = unit.replace("℃", "c").replace("℉", "f").lower_ascii()
+  kept = spelled.bytes.filter(mark => mark is 'a'..='z' | '0'..='9' | '%')
+  if kept.is_empty() and not spelled.is_ascii() { spelled } else { kept.utf8_lossy() }
+}
+
+fn is_condenser(word: Str) -> Bool {
+  word.starts_with("condens") or word is "cond" | "cond." | "cw"
+}
+
+// One of these ends a chiller's name.
 fn is_filler(word: Str) -> Bool { word is "chw" | "chilled" | "evap" | "evaporator" | "water" }
+
+// These say nothing of what's measured, or of its unit.
+fn is_aside(word: Str) -> Bool {
+  word is "temp" | "temp." | "temperature" | "rate" | "in" | "inlet" | "input" | "draw" | "meter"
+    | "sensor" | "active" | "total" | "avg" | "average" | "mean" | "value"
+}
 
 table quantity_for(word: Str) -> Quantity? {
   "flow"                 => :flow

@@ -153,7 +153,9 @@ fn explain_heading(error: HeadingError) -> Text {
     :too_many_chillers(count) => "It has {count} chillers, and the most is {most_chillers}."
     :missing(chiller, quantity) => "It has no column for the {quantity.label} of {chiller}."
     :repeated(heading) => "The column “{heading}” repeats an earlier one."
-    :unknown_unit(heading) => "The unit of “{heading}” isn't L/s, m³/h, gpm, °C, °F, kW or W."
+    :unknown_unit(heading) => {
+      "“{heading}” needs one of these units, in brackets: L/s, m³/h, gpm, °C, °F, kW or W."
+    }
   }
 }
 
