@@ -39,6 +39,17 @@ test "semicolons, decimal commas and other units are read" {
   ]
 }
 
+test "a mark between thousands isn't a decimal mark" {
+  loaded = read_log("""
+    {headings.replace(",", ";")}
+    2026-01-01 10:00;22,5;300;12,1;7;990
+    2026-01-01 10:05;22,5;300;12,1;7;1.050
+    2026-01-01 10:10;22,5;300;12,1;7;1.060,5
+    """)
+
+  expect powers_in(loaded) == [990, 1050, 1060]
+}
+
 test "rows that are broken or that disagree become gaps, with a note" {
   loaded = read_log("""
     {headings}
