@@ -50,6 +50,34 @@ test "a mark between thousands isn't a decimal mark" {
   expect powers_in(loaded) == [990, 1050, 1060]
 }
 
+type Watts = Int where 0 <= it <= 9_000_000
+type Decimals = Int where 0 <= it <= 3
+data Writing { has_decimal_commas: Bool, marks_thousands: Bool, decimals: Decimals }
+
+fn Writing.cell(self, watts: Int) -> Text {
+  whole = if @marks_thousands { (watts / 1000).with_commas() } else { "{watts / 1000}" }
+  (point, comma) = if @has_decimal_commas { (",", ".") } else { (".", ",") }
+  fraction = if @decimals == 0 { "" } else { "{point}{(watts % 1000).zero_pad(3)[..@decimals]}" }
+  "\"{whole.replace(",", comma)}{fraction}\""
+}
+
+test "a figure reads back the same, however its decimals and thousands are marked" (
+  drawn: List<Watts>,
+  writing: Writing,
+) {
+  separator = each(",", ";", "\t", "|")
+  step = 10.pow(3 - writing.decimals)
+  powers = (drawn + [1_250, 1_250_000]).map(watts => watts / step * step)
+  entering = Writing { ..writing, decimals: 1 }.cell(12_100)
+  var text = headings.replace(",", separator)
+  for at, watts in powers {
+    cells = [timestamp.write(at * 5), "22", "300", entering, "7", writing.cell(watts)]
+    text.add("\n{cells.join(separator)}")
+  }
+
+  expect read_log(text).log.chillers[0].readings.map(reading => reading.power else -1) == powers
+}
+
 test "rows that are broken or that disagree become gaps, with a note" {
   loaded = read_log("""
     {headings}
