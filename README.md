@@ -22,7 +22,7 @@ A log is a CSV file with the time first, and four columns for each of up to six 
     Time,Condenser (°C),CH-1 flow (L/s),CH-1 entering (°C),CH-1 leaving (°C),CH-1 power (kW)
     2026-07-14 09:30,27.4,55.7,11.2,6.5,176.3
 
-Rows are evenly spaced, 1 to 60 minutes apart, over at most 530,000 intervals. The condenser column is optional. "Return" and "supply" work as headings, and so do m³/h, gpm, °F, W and semicolons with decimal commas. A unit may be in brackets or not, and a file with one that the page doesn't know is refused. Dates have the year first. Times are shown as they're written, or at the first row's offset if they have one.
+Rows are evenly spaced, 1 to 60 minutes apart, over at most 530,000 intervals. The condenser column is optional. "Return" and "supply" work as headings, and so do m³/h, gpm, °F, W and semicolons with decimal commas. A unit may be in brackets or not, and a file with one that the page doesn't know is refused. Thousands may be marked, as in 1,250.5 or 1.250,5, and the first hundred rows show which mark is which. If they don't, 1,250 has decimals unless commas separate the cells. Dates have the year first. Times are shown as they're written, or at the first row's offset if they have one.
 
 A row with fewer cells than the headings is left out, with a note. So is one with more, unless most of the file's first hundred rows have that many, and one that has a time among its figures, where two torn rows have run together.
 

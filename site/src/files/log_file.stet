@@ -3,9 +3,10 @@ import csv
 import ../rules/log { Log, LogError, Row, longest_interval, most_chillers, most_readings }
 import ../rules/reading { Instruments }
 import ./columns { Column, HeadingError, Layout, read_layout }
+import ./numbers { DecimalMark, find_decimal_mark, read_number }
 import ./timestamp
 
-// This many rows are enough to show how many cells a file's rows usually have.
+// This many rows are enough to show how many cells a file's rows have, and how it marks decimals.
 const sampled_rows = 100
 
 pub data Loaded { log: Log, notes: List<Text> = [] }
@@ -33,8 +34,9 @@ fn read_table(text: Str) -> Loaded {
   var reader = csv.reader(lines, separator)
   if not reader.next() { fail HeadingError.no_chillers }
 
-  var table = Table { layout: read_layout(reader.row), has_decimal_commas: separator != ',' }
-  (width, usual) = (reader.row.size, usual_width(lines, separator))
+  (layout, sample) = (read_layout(reader.row), first_rows(lines, separator))
+  var table = Table { layout, decimal_mark: decimal_mark_of(sample, separator) }
+  (width, usual) = (reader.row.size, usual_width(sample))
   while reader.next() {
     // A torn row may have run into the next, which puts its figures under the wrong headings.
     if reader.row.size > width and reader.row.size != usual {
@@ -61,17 +63,26 @@ fn heading_row(text: Str) -> Str {
   text
 }
 
-// Some loggers end every row with a separator, or with a cell that has no heading.
-fn usual_width(lines: Str, separator: csv.Separator) -> Int? {
-  var reader = csv.reader(lines, separator), widths = List<Int>()
+fn first_rows(lines: Str, separator: csv.Separator) -> List<List<Text>> {
+  var reader = csv.reader(lines, separator), rows = List<List<Text>>()
   _ = reader.next()
-  while widths.size < sampled_rows and reader.next() { widths.push(reader.row.size) }
-  widths.sorted().get((widths.size - 1) / 2)
+  while rows.size < sampled_rows and reader.next() { rows.push(reader.row) }
+  rows
+}
+
+// Some loggers end every row with a separator, or with a cell that has no heading.
+fn usual_width(sample: [List<Text>]) -> Int? {
+  sample.map(row => row.size).sorted().get((sample.size - 1) / 2)
+}
+
+fn decimal_mark_of(sample: [List<Text>], separator: csv.Separator) -> DecimalMark? {
+  if find_decimal_mark(sample.flat_map(row => row)) is some(mark) { return mark }
+  if separator == ',' { :point } else { none }
 }
 
 type Table {
   layout: Layout,
-  has_decimal_commas: Bool,
+  decimal_mark: DecimalMark?,
   rows: List<Row> = [],
   skipped_lines: List<Int> = [],
   overfull_lines: List<Int> = [],
@@ -115,9 +126,7 @@ fn ends_with_time(cell: Str, time_size: Int) -> Bool {
 }
 
 fn Table.figure(self, cells: [Text], column: Column) -> F64? {
-  cell = cells[column.position].trim()
-  number = if @has_decimal_commas { cell.replace(",", ".").to_float() } else { cell.to_float() }
-  column.unit.to_metric(try number)
+  column.unit.to_metric(try read_number(cells[column.position].trim(), @decimal_mark))
 }
 
 fn Table.notes(self, log: Log) -> List<Text> {
