@@ -1,4 +1,4 @@
-import test_tabs { BrowserTab, css, role }
+import test_tabs { BrowserTab, css, open_tab, role }
 import ../browsing { avoidable, drop_file, open_plant, settle }
 import ../fixture { csv_of, morning }
 
@@ -22,6 +22,21 @@ test "a rating that's below the load rules the chiller out, and is remembered" {
 
   drop_file(tab, "another-plant.csv", csv_of(morning))
   expect avoidable(tab) == ["150 kWh less"] and tab.is_visible(css("#guessed"))
+}
+
+fn open_second_tab() -> BrowserTab {
+  tab = open_tab("/")
+  settle()
+  tab.click(role(:tab, "Plant"))
+  tab
+}
+
+test "a tab that was opened earlier doesn't put the guessed ratings back" {
+  first = open_plant()
+  second = open_second_tab()
+  apply(first, [("A, kW", "650")])
+  apply(second, [("Minimum running time, minutes", "45")])
+  expect open_second_tab().value("A, kW") == "650"
 }
 
 test "true ratings let a replay use both chillers" {
