@@ -39,6 +39,49 @@ test "a tab that was opened earlier doesn't put the guessed ratings back" {
   expect open_second_tab().value("A, kW") == "650"
 }
 
+table Field     | label: Str {
+  first_rating  | "A, kW"
+  second_rating | "B, kW"
+  min_run       | "Minimum running time, minutes"
+  change_cost   | "Least saving for a change, kWh"
+  standby       | "Standby power, kW"
+  idle_cooling  | "Cooling while stopped, kW"
+}
+
+type Amount = Int where 1 <= it <= 480
+type Deed = enter(Field, Amount) | add_outage
+data Turn { is_in_second: Bool, deed: Deed }
+type Turns = List<Turn> where it.size <= 5
+
+fn figures_in(tab: BrowserTab) -> List<Text> { Field.all.map(field => tab.value(field.label)) }
+
+test "whatever is entered in either of two tabs is kept, and both show it" (turns: Turns) {
+  set_time_limit(120s)
+  tabs = [open_plant(), open_second_tab()]
+  var figures = figures_in(tabs[0]), outages = 0
+  for turn in turns {
+    tab = tabs[Int(turn.is_in_second)]
+    match turn.deed {
+      :enter(field, amount) => {
+        apply(tab, [(field.label, "{amount}")])
+        figures[Int(field)] = "{amount}"
+      }
+      :add_outage => {
+        outages += 1
+        tab.type("Out from", "2026-03-02T12:0{outages}")
+        tab.type("Back at", "2026-03-02T14:00")
+        tab.click("Add outage")
+        settle()
+      }
+    }
+
+    for each in tabs {
+      expect figures_in(each) == figures
+      expect each.count(css("#outages li")) == outages and avoidable(each) == avoidable(tab)
+    }
+  }
+}
+
 test "true ratings let a replay use both chillers" {
   tab = open_plant()
   apply(tab, [("A, kW", "650"), ("B, kW", "650")])
