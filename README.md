@@ -15,7 +15,7 @@ It opens on a simulated year at an office tower. Choose **Open your log**, or dr
 - **Chillers** shows what was learned about each machine, and the loads at which nothing was.
 - **Thresholds** finds the loads at which the sequence hunts between two combinations, and replays the log with other setpoints.
 - **Starts** lists every start.
-- **Plant** takes the ratings, the outages, the minimum running time and what counts as stopped. These are remembered for each file name, and the last file is opened again after a reload.
+- **Plant** takes the ratings, the outages, the minimum running time and what counts as stopped. These are remembered for each file name and kept the same in every tab, and the last file is opened again after a reload.
 
 A log is a CSV file with the time first, and four columns for each of up to six chillers:
 

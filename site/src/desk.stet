@@ -18,13 +18,13 @@ pub type Source = sample | file(name: Text)
 pub data Opened { number: Int, source: Source, notes: List<Text>, study: Frozen<Study> }
 
 // A change names the log that it was meant for, since another may open before its turn comes.
-pub type Request = restore | sample | file(File) | change(number: Int, Change)
+pub type Request = restore | sample | file(File) | change(number: Int, Change) | catch_up
 
 pub var opened: Opened? = none
 pub var problem: Text? = none
 
 // Settings are kept for each file's name and list of chillers.
-live saved = storage.slot("settings", Map<Text, Settings>())
+live saved = storage.slot("settings", Map<Text, Settings>(), on.outside_change: handle(:catch_up))
 
 task start { handle(:restore) }
 
@@ -32,7 +32,7 @@ pub action handle(request: Request) {
   queue if running
 
   // The sums hold up the page for a second or so, and this lets it say so first.
-  @problem = none
+  if request is not :catch_up { @problem = none }
   await sleep(50ms)
   match request {
     :restore => {
@@ -45,6 +45,7 @@ pub action handle(request: Request) {
     }
     :file(file) => if await open_file(file) { await remember(file) }
     :change(number, change) => if @opened?.number == number { apply(change) }
+    :catch_up => catch_up()
   }
 }
 
@@ -110,6 +111,18 @@ fn apply(change: Change) {
     changed
   })
 
+  study_again(before, settings)
+}
+
+// Another tab has saved some settings, which may be for this log.
+fn catch_up() {
+  before = @opened else return
+  key = key_for(before.source, before.study.log)
+  study_again(before, settings_in(@saved.value, key, before.study.settings))
+}
+
+fn study_again(before: Opened, settings: Settings) {
+  if settings == before.study.settings { return }
   @opened = Opened { ..before, study: Frozen.of(Study.of(before.study.log, settings)) }
 }
 

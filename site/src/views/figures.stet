@@ -8,14 +8,38 @@ import ../rules/settings {
 type Rating = Int where 1 <= it <= 100_000, "must be from 1 to 100,000 kW"
 
 pub view Figures(settings: Settings, names: List<Text>) {
-  var ratings: List<Rating?> = settings.capacities.map(capacity => Rating.of(capacity / 1000))
+  var ratings: List<Rating?> = ratings_in(settings)
   var min_run: RunMinutes? = settings.min_run_minutes
   var change_cost: ChangeKilowattHours? = settings.change_kilowatt_hours
   var standby: StandbyKilowatts? = settings.standby_kilowatts
   var idle_cooling: IdleKilowatts? = settings.idle_cooling_kilowatts
+  var followed = settings
 
   live entered = settings_from(@ratings, @min_run, @change_cost, @standby, @idle_cooling)
   live is_applied = @entered == Settings { ..settings, outages: [] }
+
+  // Another tab may change the settings, and a field that hasn't been touched here keeps up with
+  // it.
+  task follow_settings {
+    restart on settings
+
+    before = @followed
+    for index, rating in ratings_in(before) {
+      if @ratings[index] == rating { @ratings[index] = ratings_in(settings)[index] }
+    }
+
+    if @min_run == before.min_run_minutes { @min_run = settings.min_run_minutes }
+    if @change_cost == before.change_kilowatt_hours {
+      @change_cost = settings.change_kilowatt_hours
+    }
+
+    if @standby == before.standby_kilowatts { @standby = settings.standby_kilowatts }
+    if @idle_cooling == before.idle_cooling_kilowatts {
+      @idle_cooling = settings.idle_cooling_kilowatts
+    }
+
+    @followed = settings
+  }
 
   <form
     class="panel"
@@ -86,6 +110,10 @@ pub view Figures(settings: Settings, names: List<Text>) {
       </span>
     </footer>
   </form>
+}
+
+fn ratings_in(settings: Settings) -> List<Rating?> {
+  settings.capacities.map(capacity => Rating.of(capacity / 1000))
 }
 
 fn settings_from(

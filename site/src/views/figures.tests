@@ -39,6 +39,14 @@ test "a tab that was opened earlier doesn't put the guessed ratings back" {
   expect open_second_tab().value("A, kW") == "650"
 }
 
+test "what's being typed in one tab outlasts a change in another" {
+  first = open_plant()
+  second = open_second_tab()
+  second.type("B, kW", "900")
+  apply(first, [("A, kW", "650")])
+  expect (second.value("A, kW"), second.value("B, kW")) == ("650", "900")
+}
+
 table Field     | label: Str {
   first_rating  | "A, kW"
   second_rating | "B, kW"
