@@ -132,6 +132,14 @@ test "a meter that the water contradicts is pointed out, and can be believed aft
   expect tab.count(css(".disputed")) == 0 and tab.texts(css("#totals dd"))[4] == "2"
 }
 
+test "a rating that isn't applied yet is still there after a look at the chillers" {
+  tab = open_plant()
+  tab.type("A, kW", "777")
+  tab.click(role(:tab, "Chillers"))
+  tab.click(role(:tab, "Plant"))
+  expect tab.value("A, kW") == "777"
+}
+
 test "a form that's half filled or out of range changes nothing" {
   tab = open_plant()
   apply(tab, [("A, kW", "600"), ("Minimum running time, minutes", each("", "0", "many"))])
