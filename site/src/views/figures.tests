@@ -140,6 +140,21 @@ test "a rating that isn't applied yet is still there after a look at the chiller
   expect tab.value("A, kW") == "777"
 }
 
+test "every field under Plant keeps what was typed, whichever view is visited" {
+  elsewhere = each("Timeline", "Chillers", "Thresholds", "Starts")
+  entries = Field.all.map(field => (field.label, "77"))
+    + [("Chiller", "1"), ("Out from", "2026-03-02T12:00"), ("Back at", "2026-03-02T13:00")]
+  tab = open_plant()
+  expect tab.count(css("form :is(input, select)")) == entries.size
+  for (label, text) in entries { tab.type(label, text) }
+
+  tab.click(role(:tab, elsewhere))
+  expect not tab.is_visible("Apply")
+  tab.click(role(:tab, "Plant"))
+  expect tab.is_visible("Apply")
+  for (label, text) in entries { expect tab.value(label) == text }
+}
+
 test "a form that's half filled or out of range changes nothing" {
   tab = open_plant()
   apply(tab, [("A, kW", "600"), ("Minimum running time, minutes", each("", "0", "many"))])
