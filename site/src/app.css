@@ -60,3 +60,5 @@ main { padding-bottom: 3rem }
   align-items: start;
   gap: 1rem;
 }
+
+.halves[hidden] { display: none }

@@ -82,15 +82,12 @@ view Workbench(opened: Opened) {
       :chillers => <Chillers study={study}/>
       :thresholds => <Thresholds study={study}/>
       :starts => <StartList study={study}/>
-      :plant => {
-        <div class="halves">
-          <Figures
-            settings={study.settings}
-            names={study.log.chillers.map(chiller => chiller.name)}
-          />
-          <Outages study={study}/>
-        </div>
-      }
+      :plant => {}
     }
+    // These forms are only hidden, so that they keep what's been typed in them.
+    <div class="halves" hidden={viewer.tab != :plant}>
+      <Figures settings={study.settings} names={study.log.chillers.map(chiller => chiller.name)}/>
+      <Outages study={study}/>
+    </div>
   </tabs.Panel>
 }
