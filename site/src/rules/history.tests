@@ -91,6 +91,10 @@ test "an efficiency of 0.5 or 25 is believed, and one just beyond isn't" {
   expect readings.map(reading => believable(reading) is not none) == [true, true, false, false]
 }
 
+test "a spare chiller's rating isn't guessed from the months that it stood idle" {
+  expect guess_capacity(List.filled(3000, off) + List.filled(10, on(625, 120))) == 630_000
+}
+
 test "a rating is guessed from the highest loads, leaving out a rare spike" {
   expect guess_capacity(List.filled(400, on(893, 150)) + [on(2000, 300)]) == 900_000
   expect guess_capacity([]) == 10_000
