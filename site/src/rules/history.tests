@@ -95,6 +95,20 @@ test "a spare chiller's rating isn't guessed from the months that it stood idle"
   expect guess_capacity(List.filled(3000, off) + List.filled(10, on(625, 120))) == 630_000
 }
 
+type Load = Int where 100 <= it <= 2000
+type Standby = Watts where it <= 10_000
+
+test "however long a chiller stands idle, and whatever its water shows, the guess is the same" (
+  loads: List<Load>,
+  standby: Standby,
+  cooling: u16,
+  idle_readings: u16,
+) {
+  running = loads.map(load => on(load, 100))
+  idle = List.filled(idle_readings, Reading { power: standby, cooling })
+  expect guess_capacity(idle + running) == guess_capacity(running)
+}
+
 test "a rating is guessed from the highest loads, leaving out a rare spike" {
   expect guess_capacity(List.filled(400, on(893, 150)) + [on(2000, 300)]) == 900_000
   expect guess_capacity([]) == 10_000
