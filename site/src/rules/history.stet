@@ -6,7 +6,7 @@ import ./fleet { Demand, Fleet }
 import ./lineup { Lineup, nobody }
 import ./log { Log }
 import ./reading { Reading, Watts }
-import ./settings { Settings, out_of_service }
+import ./settings { Settings, default_standby_kilowatts, out_of_service }
 import ./starts { State, state_of }
 
 // No chiller is this bad or this good, so such a reading comes from a faulty instrument.
@@ -328,7 +328,8 @@ fn snapshot_at(
 
 // Until the engineer gives a chiller's rating, it's taken to be the most that it often delivered.
 pub fn guess_capacity(readings: [Reading]) -> Capacity {
-  loads = readings.filter_map(reading => believable(reading).map(pair => pair.0)).sorted()
+  running = readings.filter(reading => state_of(reading, default_standby_kilowatts * 1000) == :on)
+  loads = running.filter_map(reading => believable(reading).map(pair => pair.0)).sorted()
   highest = loads.get(loads.size * 199 / 200) else 0
   highest.round_up(10_000).clamp(10_000, 100_000_000)
 }

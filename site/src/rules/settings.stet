@@ -3,6 +3,8 @@ import json { Json }
 import ./curve { Capacity }
 import ./lineup { Lineup, nobody }
 
+pub const default_standby_kilowatts = 10
+
 pub type RunMinutes = Int where 1 <= it <= 480, "must be from 1 to 480 minutes"
 pub type ChangeKilowattHours = Int where 0 <= it <= 1000, "must be from 0 to 1,000 kWh"
 pub type StandbyKilowatts = Int where 0 <= it <= 500, "must be from 0 to 500 kW"
@@ -19,7 +21,7 @@ pub data Settings {
   min_run_minutes: RunMinutes = 30,
   // An alternative has to save this much for each change that it makes, since starts wear machines.
   change_kilowatt_hours: ChangeKilowattHours = 10,
-  standby_kilowatts: StandbyKilowatts = 10,
+  standby_kilowatts: StandbyKilowatts = default_standby_kilowatts,
   // Thermometers never quite agree, so water that flows through a stopped chiller seems to be
   // cooled.
   idle_cooling_kilowatts: IdleKilowatts = 100,
