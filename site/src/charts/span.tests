@@ -20,6 +20,15 @@ test "a day, a week and a month follow the calendar" {
   ]
 }
 
+test "the day of a reading at ten to midnight has that reading in it" {
+  log = Log { ..study_of(".".repeat(200)).log, first_minute: 5 }
+  span = Span.around(log, 95, :day)
+  expect (span.first(), span.end()) == (0, 96)
+
+  next = Span.around(log, 191, :day)
+  expect (next.first(), next.end()) == (96, 192)
+}
+
 data Gesture { anchor: i8, shift: i8, scale: u8 }
 
 test "no gesture takes the view outside the log" (extra: u16, gestures: List<Gesture>) {
