@@ -29,6 +29,29 @@ test "the day of a reading at ten to midnight has that reading in it" {
   expect (next.first(), next.end()) == (96, 192)
 }
 
+type Interval = Int where 1 <= it <= 60
+
+test "a day's view has just that day's readings, and every zoom has the reading that it's for" (
+  interval: Interval,
+  first_minute: u16,
+  one: u16,
+) {
+  condenser: List<F64?> = List.filled(5000, none)
+  log = Log { first_minute, interval, chillers: [], condenser }
+  position = Int(one) % log.size()
+  for span in Zoom.all.map(zoom => Span.around(log, position, zoom)) {
+    expect span.first() <= position < span.end()
+  }
+
+  // At either end of the log, the view is moved inside it.
+  day = Span.around(log, position, :day)
+  if day.first() == 0 or day.end() == log.size() { return }
+  for at in day.first() - 1..=day.end() {
+    is_same_day = date_of(log.minute_at(at)) == date_of(log.minute_at(position))
+    expect is_same_day == (day.first() <= at < day.end())
+  }
+}
+
 data Gesture { anchor: i8, shift: i8, scale: u8 }
 
 test "no gesture takes the view outside the log" (extra: u16, gestures: List<Gesture>) {
