@@ -21,7 +21,7 @@ pub fn readings_a_bar(log: Log, span: Span) -> Int {
 // Bars are lined up with the clock and not with the view, so they hold still during a drag.
 pub fn bar_at(log: Log, span: Span, position: Int) -> Bar {
   size = readings_a_bar(log, span)
-  from = position - (position - log.position_of(first_monday)).floor_mod(size)
+  from = position - (position - log.position_from(first_monday)).floor_mod(size)
   Bar { from: max(from, 0), to: min(from + size, log.size()) }
 }
 

@@ -39,8 +39,8 @@ pub fn Calendar.of(study: Study) -> Calendar {
 // The readings that begin in the hour from this minute.
 fn readings_from(log: Log, minute: Int) -> Bar {
   Bar {
-    from: (log.position_of(minute - 1) + 1).clamp(0, log.size()),
-    to: (log.position_of(minute + 59) + 1).clamp(0, log.size()),
+    from: log.position_from(minute).clamp(0, log.size()),
+    to: log.position_from(minute + 60).clamp(0, log.size()),
   }
 }
 

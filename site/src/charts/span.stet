@@ -35,7 +35,7 @@ pub fn Span.around(log: Log, position: Int, zoom: Zoom) -> Span {
     :hours => (minute - 90, 180)
   }
 
-  Span.within(log.size(), F64(log.position_of(from)), F64(log.position_of(from + length)))
+  Span.within(log.size(), F64(log.position_from(from)), F64(log.position_from(from + length)))
 }
 
 pub fn Span.width(self) -> F64 { @to - @from }

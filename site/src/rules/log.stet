@@ -32,9 +32,12 @@ pub fn Log.minute_at(self, position: Int) -> Int { @first_minute + position * @i
 // The position whose interval holds this minute, which may be outside the log.
 pub fn Log.position_of(self, minute: Int) -> Int { (minute - @first_minute).floor_div(@interval) }
 
+// The first position that begins at this minute or later, which may be outside the log.
+pub fn Log.position_from(self, minute: Int) -> Int { @position_of(minute - 1) + 1 }
+
 // The first position and the end of the readings that overlap these minutes, kept inside the log.
 pub fn Log.positions_touching(self, from: Int, to: Int) -> (Int, Int) {
-  (@position_of(from).clamp(0, @size()), (@position_of(to - 1) + 1).clamp(0, @size()))
+  (@position_of(from).clamp(0, @size()), @position_from(to).clamp(0, @size()))
 }
 
 // How many readings it takes to cover this long.
