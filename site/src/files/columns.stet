@@ -147,7 +147,7 @@ fn unit_word_of(unit: Str) -> Text {
 }
 
 fn is_condenser(word: Str) -> Bool {
-  word.starts_with("condens") or word is "cond" | "cond." | "cw"
+  word == "cw" or (word.starts_with("cond") and not word.starts_with("conduct"))
 }
 
 // One of these ends a chiller's name.

@@ -91,6 +91,11 @@ test "the condenser's other figures aren't taken for the weather" {
   expect layout.condenser?.position == 2 and layout.ignored == [other]
 }
 
+test "the condenser's columns are known by a shortened name too" {
+  layout = layout_of("t,A CondWater flow,A CondWater entering,A flow,A entering,A leaving,A power")
+  expect layout.chillers.size == 1 and layout.condenser?.position == 2
+}
+
 test "every unit converts to the metric one" {
   expect Unit.cubic_meters_an_hour.to_metric(180.0).is_near(50.0, 0.001)
   expect Unit.gallons_a_minute.to_metric(1000.0).is_near(63.09, 0.001)
