@@ -22,7 +22,7 @@ A log is a CSV file with the time first, and four columns for each of up to six 
     Time,Condenser (°C),CH-1 flow (L/s),CH-1 entering (°C),CH-1 leaving (°C),CH-1 power (kW)
     2026-07-14 09:30,27.4,55.7,11.2,6.5,176.3
 
-Rows are evenly spaced, 1 to 60 minutes apart, over at most 530,000 intervals. The condenser column is optional. "Return" and "supply" work as headings, and so do m³/h, gpm, °F, W and semicolons with decimal commas. A unit may be in brackets or not, and a file with one that the page doesn't know is refused. Thousands may be marked, as in 1,250.5 or 1.250,5, and the first hundred rows show which mark is which. If they don't, 1,250 has decimals unless commas separate the cells. Dates have the year first. Times are shown as they're written, or at the first row's offset if they have one.
+Rows are evenly spaced, 1 to 60 minutes apart, over at most 530,000 intervals. The condenser column is optional. "Return" and "supply" work as headings, and so do m³/h, gpm, °F, W and semicolons with decimal commas. A unit may be in brackets or not. A file is refused if a chiller's column has a unit that the page doesn't know, or has no brackets and a word that might be one. Thousands may be marked, as in 1,250.5 or 1.250,5, and the first hundred rows show which mark is which. If they don't, 1,250 has decimals unless commas separate the cells. Dates have the year first. Times are shown as they're written, or at the first row's offset if they have one.
 
 A row with fewer cells than the headings is left out, with a note. So is one with more, unless most of the file's first hundred rows have that many, and one that has a time among its figures, where two torn rows have run together.
 
@@ -30,6 +30,11 @@ A row with fewer cells than the headings is left out, with a note. So is one wit
 
 - Is 100 kW the right default for the cooling that a stopped chiller may seem to give? Below it, or where the water's figures are blank, there's only the meter to go by, so one that drops to zero there still looks like a stop and then a start. Above it, a plant whose stopped chillers share their neighbors' thermometers shows gaps and a warning until the figure is raised.
 - Should the interval be a setting? It's taken from the commonest step between rows, however many are lost. So a log that mostly skips every other row is read at the longer interval, and those gaps aren't seen. And where a logger's interval was changed, the rarer part is mostly left as gaps.
+- Should a faulty reading be left out of the totals? Nothing is learned or saved there, but its cooling is added up, so a flow meter that sticks at 999 L/s inflates "Cooling delivered" with no warning. Making it a gap would also hide the switches that were caught halfway.
+- Which clock should outages be on, where a log's offsets change for the summer? They're on the first row's, as all its times are, and the page doesn't say so. One that's entered in summer time is then an hour late.
+- Should the lead chiller cycling on and off be a threshold? Its starts and short runs are counted, but Thresholds leaves it out, since no load is measured while the plant is stopped.
+- Should a chiller with blank readings during its outage count as stopped? It's unknown, so the whole plant has a gap for as long as that chiller's instruments are off.
+- Should the log's beginning count as a gap? It doesn't, so the alternative may leave out a chiller that started just before the first row, and what it runs in that row is no start.
 
 ## The rules that it keeps
 
@@ -49,18 +54,18 @@ The proofs begin with a log's rows, as times, powers and cooling, and with the s
 - Proved: so a load gets credit only if it lies between two observations that are in the same band of weather and within 2.5% of the rating from it. The credit is no better than an efficiency that this chiller reached there.
 - Only tested: the cooling formula, giving each reading its row's condenser temperature, and guessing a rating.
 
-**Starts are counted exactly, and a gap never counts as one.** A start is a stopped reading followed directly by a running one. Running means drawing more than the standby power. Stopped means drawing no more than that, with water that shows no more than the cooling allowed while stopped, either then or within 15 minutes (rounded up to whole readings) of standby on either side. Anything else is unknown, and the page says when a meter and its water disagree. A run is short if its start and its stop were both seen, with no gap between them, and it lasted less than the minimum time.
+**Starts are counted exactly, and a gap never counts as one.** A start is a stopped reading followed directly by a running one. Running means drawing more than the standby power. Stopped means drawing no more than that, while the water shows no more than the "Cooling while stopped" setting, or is blank. Water lags, so it may show more for 15 minutes (rounded up to whole readings) at either end of a stop. Anything else is unknown, and the page says when a meter and its water disagree. A run is short if its start and its stop were both seen, with no gap between them, and it lasted less than the minimum time.
 
 - Proved: exactly those starts are found, each once, and making a chiller's state unknown can never add one. Nor can its meter, as long as its water has shown cooling ever since it was last seen running. The counts of starts and of short runs are exact for any span of the log, for each chiller and in all.
 - Proved: a time with no row within half an interval of it is a gap, as is one whose rows disagree. Any other has its row's readings.
-- Only tested: finding the interval, and which rows and cells are believed. A torn row isn't, nor a blank or absurd figure, nor a chiller whose temperatures are both zero. Tests write files with such damage from a drawn plant, and check the counts in many spans and on the page. That a zoomed view asks for the right span is tested by examples.
+- Only tested: finding the interval, and which rows and cells are believed. A row that has lost cells isn't, nor a blank or absurd figure, nor a chiller whose temperatures are both zero. One that's torn inside its last number is read as it stands, so only the water can show that up. Tests write files with such damage from a drawn plant, and check the counts in many spans and on the page. That a zoomed view asks for the right span is tested by examples.
 
 **The alternative's starts are counted as the log's are, one chiller at a time.** The plant's data has a gap wherever any chiller's state, or a running chiller's cooling, is unknown, or the cooling adds up to over a gigawatt. The alternative changes nothing there, so each chiller does what the log shows for it: running, stopped or unknown. The timeline underlines it accordingly.
 
 - Proved: an alternative that's the same as the log makes the same number of starts. On the way into a gap, inside it and on the way out, any alternative starts a chiller just when the log does, and elsewhere just when it adds that chiller to the running set. A chiller that's unknown in one reading never starts in that reading or the next. The alternative's count is the sum of those starts.
 - Only tested: the underline.
 
-Everything else is only tested, apart from the running totals behind the figures, which are proved to be sums. That includes which figures go into those totals, the thresholds, the habits and all that's drawn. Page tests read the figures and the drawings back against a morning that was worked out by hand. The search is compared with brute force on small logs, and the saving on the sample with what its simulated machines would really have saved.
+Everything else is only tested, apart from the running totals behind the figures, which are proved to be sums. That includes which figures go into those totals, the thresholds, the habits and all that's drawn. Page tests read the figures and the drawings back against a morning that was worked out by hand. The search is compared with brute force on small logs, and the saving with what the sample's machines, and those of drawn plants, would really have saved.
 
 ## What the figures assume
 
