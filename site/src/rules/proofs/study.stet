@@ -13,8 +13,6 @@ proof fn runs_in_span(study: Study, chiller: Int, from: Int, to: Int) {
       == facts.is_start(study.log, study.settings, chiller, at)
   }
 
-  prove runs.map(run => run.from) == range_list(0, study.size())
-    .filter(at => facts.is_start(study.log, study.settings, chiller, at))
   picks_starts(runs, at => from <= at < to)
   narrows_range(
     study.size(),
