@@ -1,7 +1,7 @@
 import test_tabs { css, open_tab, role }
-import ./browsing { drop_file, open_with, settle }
+import ./browsing { avoidable, drop_file, open_rated, open_with, settle, totals }
 import ./files/log_file { read_log }
-import ./fixture { csv_of, morning }
+import ./fixture { csv_of, june_csv, morning, plain_day }
 import ./views/guide { example_file }
 
 with test_tabs
@@ -63,6 +63,23 @@ test "what was left out of a file is listed" {
   drop_file(tab, "torn.csv", "{csv_of(morning)}\n2026-03-02 14:00,22,1")
   expect tab.texts(css(".notes li"))
     == ["Skipped 1 row with an unreadable time or too few cells, first at line 32."]
+}
+
+test "a remark or a comma after a row doesn't lose it" {
+  var lines = june_csv(plain_day).lines().map(line => Text(line))
+  lines[2].add(",checked")
+  for edit line in lines[13..] { line.add(",") }
+  tab = open_rated(lines.join("\n"))
+  expect totals(tab) == ["2,828 kWh", "with no gaps", "640 kWh", "2"]
+  expect avoidable(tab) == ["100 kWh less"] and tab.count(css(".notes li")) == 0
+}
+
+test "a row with a number too many is skipped, with a note" {
+  var lines = june_csv(plain_day).lines().map(line => Text(line))
+  lines[4].add(",5")
+  tab = open_rated(lines.join("\n"))
+  expect totals(tab) == ["2,671 kWh", "15 min of gaps left out", "610 kWh", "2"]
+  expect tab.texts(css(".notes li")) == ["Skipped 1 row with too many cells, first at line 5."]
 }
 
 test "of two files dropped in a hurry, the second is the one that stays" {

@@ -25,6 +25,22 @@ pub fn open_plant() -> BrowserTab {
   tab
 }
 
+// Opens this log under Plant, and enters 700 kW for every rating.
+pub fn open_rated(text: Str) -> BrowserTab {
+  tab = open_text(text)
+  tab.click(role(:tab, "Plant"))
+  for number in 1..=tab.count(css(".ratings input")) { tab.type("CH-{number}, kW", "700") }
+  tab.click("Apply")
+  settle()
+  tab
+}
+
+// The cooling, the gaps, the electricity and the starts.
+pub fn totals(tab: BrowserTab) -> List<Text> {
+  figures = tab.texts(css("#totals dd"))
+  [0, 1, 2, 4].map(at => figures[at])
+}
+
 pub fn avoidable(tab: BrowserTab) -> List<Text> { tab.texts(css("#verdict mark")) }
 
 // This is long enough for a file to open, or for the timeline to glide to a stop.

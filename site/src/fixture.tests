@@ -38,6 +38,14 @@ pub fn csv_of(picture: Str) -> Text {
   text
 }
 
+// It has 2,828 kWh of cooling on 640 kWh of electricity, of which 100 are avoidable, and 2 starts.
+pub const plain_day = ".aaaaaaaa22222222aa."
+
+// The same rows as the engineer's own logger writes them, on 1 June and for CH-1 and CH-2.
+pub fn june_csv(picture: Str) -> Text {
+  csv_of(picture).replace("2026-03-02", "2026-06-01").replace(",A ", ",CH-1 ").replace(",B ", ",CH-2 ")
+}
+
 pub fn minute_at(position: Int) -> Int {
   (timestamp.parse("2026-03-02 06:00") else panic("that's a time")).minute + position * 15
 }
