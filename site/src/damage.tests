@@ -29,9 +29,16 @@ type Damage =
   // So does this one, and it has lost its line ending too.
   | run_on(keep: u8)
 
+// What follows a row's last cell, if it has one.
+table Tail | text: Str {
+  bare | ""
+  comma | ","
+  remark | ",checked"
+}
+
 // The plant stays the same for one to three rows, of which only the first is damaged.
 type Length = Int where 1 <= it <= 3
-data Spell { machines: [Machine; 2], damage: Damage, length: Length }
+data Spell { machines: [Machine; 2], damage: Damage, tail: Tail, length: Length }
 type Spells = List<Spell> where it.size <= 24
 
 table Pace | minutes: Int {
@@ -43,7 +50,7 @@ table Pace | minutes: Int {
 
 data Style { pace: Pace, has_semicolons: Bool, has_crlf: Bool, is_newest_first: Bool }
 
-data Entry { machines: [Machine; 2], damage: Damage }
+data Entry { machines: [Machine; 2], damage: Damage, tail: Tail = :bare }
 
 fn whole_entry(is_a_running: Bool, is_b_running: Bool) -> Entry {
   a = Machine { is_running: is_a_running, fault: :sound }
@@ -53,7 +60,7 @@ fn whole_entry(is_a_running: Bool, is_b_running: Bool) -> Entry {
 fn entries_of(spells: [Spell]) -> List<Entry> {
   spells.flat_map(spell => {
     whole = whole_entry(spell.machines[0].is_running, spell.machines[1].is_running)
-    first = Entry { machines: spell.machines, damage: spell.damage }
+    first = Entry { machines: spell.machines, damage: spell.damage, tail: spell.tail }
     [first] + List.filled(spell.length - 1, whole)
   })
 }
@@ -89,17 +96,18 @@ fn tear(row: Str, keep: u8) -> Text {
 }
 
 fn text_of(entry: Entry, minute: Int) -> Text {
-  row = row_of(minute, entry.machines)
+  cells = row_of(minute, entry.machines)
+  row = "{cells}{entry.tail.text}"
   opposite = Machine { is_running: not entry.machines[0].is_running, fault: :sound }
   match entry.damage {
     :intact => "{row}\n"
     :repeated => "{row}\n{row}\n"
-    :late => "{row_of(minute + 2, entry.machines)}\n"
+    :late => "{row_of(minute + 2, entry.machines)}{entry.tail.text}\n"
     :missing => ""
     :bad_time => "{row.replace(":", "#")}\n"
     :contradicted => "{row}\n{row_of(minute, [opposite, entry.machines[1]])}\n{row}\n"
-    :torn(keep) => "{tear(row, keep)}\n"
-    :run_on(keep) => tear(row, keep)
+    :torn(keep) => "{tear(cells, keep)}\n"
+    :run_on(keep) => tear(cells, keep)
   }
 }
 

@@ -150,6 +150,84 @@ test "rows may have more cells than the headings, if most of them do" {
   expect loaded.notes == ["Skipped 1 row with too many cells, first at line 2."]
 }
 
+// What a logger or a person may leave past the last heading.
+table Harmless | text: Str {
+  blank        | ""
+  spaces       | "  "
+  word         | "checked"
+  with_figure  | "filter 2 changed"
+  with_date    | "serviced on 2026-01-01"
+  with_clock   | "seen at 10:30"
+  quoted       | "\"noisy; see log, page 2\""
+  foreign      | "geprüft – alles in Ordnung"
+}
+
+// A column that the page ignores, and what's in it.
+table Aside    | heading: Str | text: Str {
+  status       | "Status"     | "OK"
+  unused       | "Remark"     | ""
+  second_clock | "Logged"     | "2026-01-01 09:00"
+}
+
+type Place = Int where 1 <= it <= 6
+
+// The headings, and then the rows, which are five minutes apart.
+fn cells_with(aside: Aside, place: Place, rows: Int) -> List<List<Text>> {
+  var first = headings.split(',').list().map(heading => Text(heading))
+  first.insert(place, aside.heading)
+  [first] + List.filled_by(rows, at => {
+    var cells: List<Text> = [timestamp.write(at * 5), "20", "50", "12", "7", "{100 + at}"]
+    cells.insert(place, aside.text)
+    cells
+  })
+}
+
+test "blanks and words past the last heading change nothing, on however many rows" (
+  tails: List<List<Harmless>>,
+  aside: Aside,
+  place: Place,
+) {
+  separator = each(",", ";", "\t")
+  var lines = cells_with(aside, place, tails.size + 2)
+  bare = read_log(lines.map(cells => cells.join(separator)).join("\n"))
+  for at, tail in tails { lines[at + 1].extend(tail.map(cell => Text(cell.text))) }
+  expect read_log(lines.map(cells => cells.join(separator)).join("\n")) == bare
+}
+
+test "a number or a time past the last heading loses its row, whatever is beside it" (
+  before: List<Harmless>,
+  after: List<Harmless>,
+) {
+  harmful =
+    each("5", " -0.5 ", "1,5", "1.250,5", "1,250.5", "1970-01-01 00:10", "at 1970/01/01T0:10 or so")
+  var lines = cells_with(:status, 1, 5)
+  lines[2].extend(
+    before.map(cell => Text(cell.text)) + [Text(harmful)] + after.map(cell => Text(cell.text))
+  )
+  loaded = read_log(lines.map(cells => cells.join(";")).join("\n"))
+  expect powers_in(loaded) == [100, none, 102, 103, 104]
+  expect loaded.notes[0] == "Skipped 1 row with too many cells, first at line 3."
+}
+
+test "two rows that run together are lost, even if just blanks and words stick out" (
+  aside: Aside,
+  place: Place,
+  tail: List<Harmless>,
+) {
+  var lines = cells_with(aside, place, 7).map(cells => cells.join(","))
+  (torn, next) = (lines.remove(3), lines.remove(3))
+  (_, some(figures)) = next.cut(',') else panic("a row has cells")
+  time = each("1970-01-01 00:15", "1970-01-01 0:15", "1970-01-01T00:15:00")
+  last_cells = each(figures, figures.replace("103", ""), ",".repeat(5))
+  runaway = "{time},{last_cells}{tail.map(cell => ",{cell.text}").join("")}"
+
+  // The tear is anywhere up to the first digit of the power.
+  for keep in 1..=torn.cut_text(",102").0.size + 2 {
+    text = (lines[..3].list() + ["{torn[..keep]}{runaway}"] + lines[3..].list()).join("\n")
+    expect powers_in(read_log(text)) == [100, 101, none, none, 104, 105, 106]
+  }
+}
+
 test "torn rows don't make decimal commas look like separators" {
   loaded = read_log("""
     {headings.replace(",", ";")}
