@@ -24,7 +24,7 @@ A log is a CSV file with the time first, and four columns for each of up to six 
 
 Rows are evenly spaced, 1 to 60 minutes apart, over at most 530,000 intervals. The condenser column is optional. "Return" and "supply" work as headings, and so do m³/h, gpm, °F, W and semicolons with decimal commas. A unit may be in brackets or not. A file is refused if a chiller's column has a unit that the page doesn't know, or has no brackets and a word that might be one. Thousands may be marked, as in 1,250.5 or 1.250,5, and the first hundred rows show which mark is which. If they don't, 1,250 has decimals unless commas separate the cells. Dates have the year first. Times are shown as they're written, or at the first row's offset if they have one.
 
-A row with fewer cells than the headings is left out, with a note. So is one with more, unless most of the file's first hundred rows have that many, and one that has a time among its figures, where two torn rows have run together.
+A row with fewer cells than the headings is left out, with a note. So is one that has a time among its figures, where two torn rows have run together. Blanks and remarks past the last heading do no harm. A number or a time there loses the row, unless most of the file's first hundred rows have that many cells. A time means a date with its time of day, so "seen at 10:30" is just a remark.
 
 ## Open questions
 

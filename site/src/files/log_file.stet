@@ -3,10 +3,10 @@ import csv
 import ../rules/log { Log, LogError, Row, longest_interval, most_chillers, most_readings }
 import ../rules/reading { Instruments }
 import ./columns { Column, HeadingError, Layout, read_layout }
-import ./numbers { DecimalMark, find_decimal_mark, read_number }
+import ./numbers { DecimalMark, find_decimal_mark, is_number, read_number }
 import ./timestamp
 
-// This many rows are enough to show how many cells a file's rows have, and how it marks decimals.
+// This many rows are enough to show what cells a file's rows have, and how it marks decimals.
 const sampled_rows = 100
 
 pub data Loaded { log: Log, notes: List<Text> = [] }
@@ -36,16 +36,15 @@ fn read_table(text: Str) -> Loaded {
 
   (layout, sample) = (read_layout(reader.row), first_rows(lines, separator))
   var table = Table { layout, decimal_mark: decimal_mark_of(sample, separator) }
-  (width, usual) = (reader.row.size, usual_width(sample))
+  shape = Shape.of(reader.row.size, layout, sample)
   while reader.next() {
-    // A torn row may have run into the next, which puts its figures under the wrong headings.
-    if reader.row.size > width and reader.row.size != usual {
+    if shape.is_overfull(reader.row) {
       table.overfull_lines.push(reader.line)
       continue
     }
 
     // A row that's cut short may end in the middle of a number, so none of it is trusted.
-    is_read = reader.row.size >= width and table.add_row(reader.row)
+    is_read = reader.row.size >= shape.width and table.add_row(reader.row)
     if not is_read { table.skipped_lines.push(reader.line) }
   }
 
@@ -70,9 +69,31 @@ fn first_rows(lines: Str, separator: csv.Separator) -> List<List<Text>> {
   rows
 }
 
-// Some loggers end every row with a separator, or with a cell that has no heading.
-fn usual_width(sample: [List<Text>]) -> Int? {
-  sample.map(row => row.size).sorted().get((sample.size - 1) / 2)
+type Shape {
+  // The number of headings.
+  width: Int,
+  // Some loggers end every row with a cell that has no heading.
+  usual_width: Int?,
+  // The columns, from the second to the last figure, that usually hold no time.
+  timeless: List<Int>,
+}
+
+fn Shape.of(width: Int, layout: Layout, sample: [List<Text>]) -> Shape {
+  timeless = List.filled_by(width - 1, at => at + 1).filter(at => {
+    timed_rows = sample.count(row => at < row.size and timestamp.is_in(row[at]))
+    2 * timed_rows <= sample.size and layout.has_column(column => column.position >= at)
+  })
+
+  usual_width = sample.map(row => row.size).sorted().get((sample.size - 1) / 2)
+  Shape { width, usual_width, timeless }
+}
+
+// A torn row may have run into the next, which puts its figures under the wrong headings. If just
+// blanks and words stick out, only the next row's time tells that from a row with a remark.
+fn Shape.is_overfull(self, cells: [Text]) -> Bool {
+  if cells.size <= @width or cells.size == @usual_width { return false }
+  cells[@width..].any(cell => is_number(cell.trim()) or timestamp.is_in(cell))
+    or @timeless.any(at => timestamp.is_in(cells[at]))
 }
 
 fn decimal_mark_of(sample: [List<Text>], separator: csv.Separator) -> DecimalMark? {

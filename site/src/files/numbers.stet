@@ -23,6 +23,11 @@ pub fn read_number(cell: Str, mark: DecimalMark?) -> F64? {
   to_float(cell)
 }
 
+// Whichever mark it has for decimals.
+pub fn is_number(cell: Str) -> Bool {
+  DecimalMark.all.any(mark => read_number(cell, mark) is not none)
+}
+
 fn to_float(cell: Str) -> F64? {
   if cell.has(',') { cell.replace(",", ".").to_float() } else { cell.to_float() }
 }

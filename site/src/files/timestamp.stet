@@ -2,6 +2,7 @@
 import time
 
 pub const minutes_a_day = 1440
+const date_size = 10
 
 // The minute is on the writer's own clock, which is `offset` minutes ahead of UTC if it says so.
 pub data Timestamp { minute: Int, offset: Int? = none }
@@ -23,6 +24,25 @@ pub fn parse(text: Str) -> Timestamp? {
   zone = rest[clock_end..]
   if zone.is_empty() { return Timestamp { minute } }
   Timestamp { minute, offset: try parse_offset(zone) }
+}
+
+// Whether there's a date with a time of day anywhere in the text, even one that parse would refuse.
+pub fn is_in(text: Str) -> Bool {
+  for at in date_size..text.size {
+    if text[at] is ' ' | 'T'
+        and time.Date.parse(text.bytes[at - date_size..at].replace("/", "-")) is not none
+        and begins_with_clock(text[at + 1..].trim()) {
+      return true
+    }
+  }
+
+  false
+}
+
+// Any mark will do between the hours and the minutes.
+fn begins_with_clock(text: Str) -> Bool {
+  mark = text.bytes.find_where(byte => not byte.is_digit()) else return false
+  1 <= mark <= 2 and text.bytes.get(mark + 1) is some('0'..='9')
 }
 
 // Seconds are rounded to the nearest minute.

@@ -16,6 +16,15 @@ test parse {
   "1970-01-02"             => none
 }
 
+test is_in {
+  "1970-01-02 01:05"              => true
+  "121970-01-02T1:05Z"            => true
+  "at 1970/01/02  1.05, or so"    => true
+  "1970-01-02"                    => false
+  "on 1970-01-02 2 pumps tripped" => false
+  "geprüft, um 01:05"             => false
+}
+
 test "a time that's written reads back the same" (minute: u16, day: u16) {
   whole = Int(day) * minutes_a_day + minute
   expect parse(write(whole)) == Timestamp { minute: whole }
