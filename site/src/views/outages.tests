@@ -1,6 +1,6 @@
 import test_tabs { BrowserTab, css, open_tab, role }
-import ../browsing { avoidable, open_plant, settle }
-import ../fixture { csv_of, morning }
+import ../browsing { avoidable, open_plant, open_rated, settle, totals }
+import ../fixture { csv_of, june_csv, morning, plain_day }
 
 with test_tabs
 
@@ -28,6 +28,36 @@ test "an outage takes away the savings that needed its chiller, until it's remov
   tab.click("Undo")
   settle()
   expect avoidable(tab) == ["125 kWh less"]
+}
+
+test "a chiller that's switched off for its outage doesn't blank the plant" {
+  (headings, some(rows)) = june_csv(plain_day).cut('\n') else panic("a log has rows")
+  tab = open_rated(
+    "{headings},CH-3 flow,CH-3 entering,CH-3 leaving,CH-3 power\n{rows.replace("\n", ",,,,\n")},,,,"
+  )
+
+  add_outage(tab, "CH-3", "2026-06-01T06:00", "2026-06-01T11:00")
+  settle()
+  expect totals(tab) == ["2,828 kWh", "with no gaps", "640 kWh", "2"]
+  expect avoidable(tab) == ["100 kWh less"]
+
+  tab.click("Remove the outage of CH-3 from Mon 1 Jun 2026, 06:00")
+  settle()
+  expect totals(tab) == ["0 kWh", "5 h of gaps left out", "0 kWh", "2"]
+}
+
+test "a blank chiller is a gap only outside its outage, and coming back running is no start" {
+  (back_at, cooling, gaps, electricity) = each(
+    ("08:00", "1,414 kWh", "with no gaps", "295 kWh"),
+    ("07:30", "1,100 kWh", "30 min of gaps left out", "235 kWh"),
+  )
+
+  tab = open_rated(june_csv(".axxxxxx22."))
+  add_outage(tab, "CH-2", "2026-06-01T06:30", "2026-06-01T{back_at}")
+  settle()
+  expect totals(tab) == [cooling, gaps, electricity, "1"]
+  tab.click(role(:tab, "Chillers"))
+  expect [0, 1].map(n => tab.texts(css(".chiller-card.chiller-{n} dd"))[1]) == ["1", "0"]
 }
 
 test "a replay that's on show takes in an outage that Undo brings back" {
