@@ -1,6 +1,6 @@
 // The promises hold of any plan that's made, but no proof says that one always is. So these tests
 // draw whole plants, with four unlike chillers, and ask for a study and for every replay.
-import ./log { Log, Row }
+import ./log { Chiller, Log, Row }
 import ./reading { Reading }
 import ./settings { Outage, Settings }
 import ./thresholds { Setpoints, find_thresholds }
@@ -114,4 +114,44 @@ test "the figures for any span are the sums of its rows" (plant: Plant, one: u16
   expect tally.electricity == F64(readings.sum(each => Int(each.power else 0))) / 6000.0
   expect tally.avoidable == F64(study.plan.savings[from..to].sum()) / 6000.0
   expect tally.missing_minutes == rows[from..to].count(row => row is none) * interval
+}
+
+type Place = Int where 0 <= it <= 4
+type Trickle = Int where 0 <= it <= 100_000
+
+// Its water is blank, or shows no more than a stopped chiller's may.
+fn with_isolated_chiller(study: Study, place: Place, cooling: Trickle?) -> Study {
+  var log = study.log, settings = study.settings
+  readings = List.filled(log.size(), Reading { cooling: cooling.map(watts => watts) })
+  log.chillers.insert(place, Chiller { name: "Isolated", readings })
+  settings.capacities.insert(place, 900_000)
+  for edit outage in settings.outages {
+    if outage.chiller >= place { outage = Outage { ..outage, chiller: outage.chiller + 1 } }
+  }
+
+  settings.outages.push(Outage { chiller: place, from: 0, to: log.minute_at(log.size()) })
+  Study.of(log, settings)
+}
+
+test "a chiller that's isolated throughout changes no total, saving, start or threshold" (
+  plant: Plant,
+  place: Place,
+  cooling: Trickle?,
+) {
+  set_time_limit(120s)
+  (without, _) = study_of(plant)
+  study = with_isolated_chiller(without, place, cooling)
+  expect study.tally(0, study.size()) == without.tally(0, without.size())
+  expect study.plan.savings == without.plan.savings
+  expect not study.plan.lineups.any(lineup => lineup.has(place))
+  expect study.starts_in(study.plan.lineups) == without.starts_in(without.plan.lineups)
+
+  setpoints = Setpoints { down: 300_000, up: 500_000 }
+  found = [study, without].map(each => {
+    find_thresholds(each).map(threshold => {
+      (threshold.switch_count(), threshold.rapid_count(), threshold.replay(each, setpoints))
+    })
+  })
+
+  expect found[0] == found[1]
 }

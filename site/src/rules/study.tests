@@ -85,33 +85,58 @@ test "a saving is just what the plant's meters would have shown" (
   }
 }
 
-type Instrument = meter | flow
-data Blank { at: u8, is_b: Bool, instrument: Instrument }
+type Instrument = meter | flow | both
+type Length = Int where 1 <= it <= 4
+type Lag = Int where -20 <= it <= 20
+
+// Some instruments are blank for a few readings. There may be an outage that's as long, and that
+// begins some minutes before or after.
+data Blank { at: u8, length: Length, is_b: Bool, instrument: Instrument, outage_lag: Lag? }
+
+fn is_isolated(study: Study, chiller: Int, at: Int) -> Bool {
+  reading = study.log.chillers[chiller].readings[at]
+  reading.power is none
+    and (reading.cooling else 0) <= 100_000
+    and study.settings.outages.any(outage => {
+      outage.chiller == chiller and outage.from < minute_at(at + 1) and minute_at(at) < outage.to
+    })
+}
+
+fn is_gap(study: Study, at: Int) -> Bool {
+  readings = study.log.chillers.map(each => each.readings[at])
+  readings.all(reading => reading.power is none) or [0, 1].any(chiller => {
+    watts = readings[chiller].power else return not is_isolated(study, chiller, at)
+    watts > 10_000 and readings[chiller].cooling is none
+  })
+}
 
 // Whether the alternative runs a chiller at a reading, or none if nobody can say.
 fn runs_in_alternative(study: Study, chiller: Int, at: Int) -> Bool? {
-  readings = study.log.chillers.map(each => each.readings[at])
-  is_gap = readings.any(reading => {
-    watts = reading.power else return true
-    watts > 10_000 and reading.cooling is none
-  })
-
-  if is_gap { (try readings[chiller].power) > 10_000 } else { study.plan.lineups[at].has(chiller) }
+  watts = try study.log.chillers[chiller].readings[at].power
+  if is_gap(study, at) { watts > 10_000 } else { study.plan.lineups[at].has(chiller) }
 }
 
-test "blank cells leave each chiller as it was logged" (marks: List<Mark>, blanks: List<Blank>) {
+fn study_with_blanks(marks: [Mark], blanks: [Blank]) -> Study {
   picture = marks.map(mark => "a2.?".bytes[Int(mark)]).utf8_lossy()
-  var log = study_of("{morning}{picture}{".".repeat(marks.size)}").log
+  var log = study_of("{morning}{picture}{".".repeat(marks.size)}").log, outages = List<Outage>()
   for blank in blanks {
-    at = Int(blank.at) % log.size()
-    edit reading = log.chillers[Int(blank.is_b)].readings[at]
-    match blank.instrument {
-      :meter => reading.power = none
-      :flow => reading.cooling = none
+    (chiller, from) = (Int(blank.is_b), Int(blank.at) % log.size())
+    to = min(from + blank.length, log.size())
+    for edit reading in log.chillers[chiller].readings[from..to] {
+      if blank.instrument != :flow { reading.power = none }
+      if blank.instrument != :meter { reading.cooling = none }
+    }
+
+    if blank.outage_lag is some(lag) {
+      outages.push(Outage { chiller, from: minute_at(from) + lag, to: minute_at(to) + lag })
     }
   }
 
-  study = Study.of(log, Settings { capacities: [800_000, 800_000] })
+  Study.of(log, Settings { capacities: [800_000, 800_000], outages })
+}
+
+test "blank cells leave each chiller as it was logged" (marks: List<Mark>, blanks: List<Blank>) {
+  study = study_with_blanks(marks, blanks)
   var starts = 0
   for chiller, duty in study.duties {
     var before: Bool? = none
@@ -124,6 +149,21 @@ test "blank cells leave each chiller as it was logged" (marks: List<Mark>, blank
   }
 
   expect study.starts_in(study.plan.lineups) == starts
+}
+
+test "every reading counts in full, unless something that matters is unknown" (
+  marks: List<Mark>,
+  blanks: List<Blank>,
+) {
+  study = study_with_blanks(marks, blanks)
+  for at in 0..study.size() {
+    readings = study.log.chillers.map(each => each.readings[at])
+    counted = readings.filter(reading => not is_gap(study, at) and reading.power is not none)
+    tally = study.tally(at, at + 1)
+    expect tally.missing_minutes == if is_gap(study, at) { 15 } else { 0 }
+    expect tally.cooling == F64(counted.sum(each => Int(each.cooling else 0))) / 4000.0
+    expect tally.electricity == F64(counted.sum(each => Int(each.power else 0))) / 4000.0
+  }
 }
 
 test "a minimum run that isn't a whole number of readings is rounded up" {
