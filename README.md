@@ -33,7 +33,6 @@ A row with fewer cells than the headings is left out, with a note. So is one tha
 - Should a faulty reading be left out of the totals? Nothing is learned or saved there, but its cooling is added up, so a flow meter that sticks at 999 L/s inflates "Cooling delivered" with no warning. Making it a gap would also hide the switches that were caught halfway.
 - Which clock should outages be on, where a log's offsets change for the summer? They're on the first row's, as all its times are, and the page doesn't say so. One that's entered in summer time is then an hour late.
 - Should the lead chiller cycling on and off be a threshold? Its starts and short runs are counted, but Thresholds leaves it out, since no load is measured while the plant is stopped.
-- Should a chiller with blank readings during its outage count as stopped? It's unknown, so the whole plant has a gap for as long as that chiller's instruments are off.
 - Should the log's beginning count as a gap? It doesn't, so the alternative may leave out a chiller that started just before the first row, and what it runs in that row is no start.
 
 ## The rules that it keeps
@@ -44,7 +43,7 @@ The proofs begin with a log's rows, as times, powers and cooling, and with the s
 
 - Proved: each reading's load, weather, baseline and outages are what the log and the settings give, and so are the gaps and the faulty readings. A chiller is out for every reading that an outage touches, and a change to the settings loses no outage but the one that it removes.
 - Proved: the check that every alternative goes through accepts exactly those that keep this rule and the next, and that leave faulty readings alone. So what it accepts covers the logged load with the entered ratings, and its runs last the minimum time in minutes, whatever really happened inside a gap.
-- Proved: the shares of a load add up to it, and none is above its chiller's rating. A saving is the baseline less what the running chillers' curves give for their shares and what the others draw on standby, and is never more than the meters show. A chiller's standby is the median of what it drew while stopped, or the standby setting if it never was.
+- Proved: the shares of a load add up to it, and none is above its chiller's rating. A saving is the baseline less what the running chillers' curves give for their shares and what the others draw on standby, unless they're isolated, and is never more than the meters show. A chiller's standby is the median of what it drew while stopped, or the standby setting if it never was.
 - Checked on every call: the search itself isn't proved. Its answer goes through that check, as does each replay of a threshold, and one that failed would be an error and never shown. It's proved that neither can give a plan that the check would refuse.
 - Only tested: that the search always has an answer that passes, and a good one. So are entering, saving and restoring the settings.
 
@@ -60,10 +59,15 @@ The proofs begin with a log's rows, as times, powers and cooling, and with the s
 - Proved: a time with no row within half an interval of it is a gap, as is one whose rows disagree. Any other has its row's readings.
 - Only tested: finding the interval, and which rows and cells are believed. A row that has lost cells isn't, nor a blank or absurd figure, nor a chiller whose temperatures are both zero. One that's torn inside its last number is read as it stands, so only the water can show that up. Tests write files with such damage from a drawn plant, and check the counts in many spans and on the page. That a zoomed view asks for the right span is tested by examples.
 
-**The alternative's starts are counted as the log's are, one chiller at a time.** The plant's data has a gap wherever any chiller's state, or a running chiller's cooling, is unknown, or the cooling adds up to over a gigawatt. The alternative changes nothing there, so each chiller does what the log shows for it: running, stopped or unknown. The timeline underlines it accordingly.
+**The alternative's starts are counted as the log's are, one chiller at a time.** The plant's data has a gap wherever a running chiller's cooling is unknown, or the state of any that isn't isolated, or of them all, or the cooling adds up to over a gigawatt. The alternative changes nothing there, so each chiller does what the log shows for it: running, stopped or unknown. The timeline underlines it accordingly.
 
-- Proved: an alternative that's the same as the log makes the same number of starts. On the way into a gap, inside it and on the way out, any alternative starts a chiller just when the log does, and elsewhere just when it adds that chiller to the running set. A chiller that's unknown in one reading never starts in that reading or the next. The alternative's count is the sum of those starts.
+- Proved: an alternative that's the same as the log makes the same number of starts. On the way into a gap or its own isolation, inside it and on the way out, any alternative starts a chiller just when the log does, and elsewhere just when it adds that chiller to the running set. A chiller that's unknown in one reading never starts in that reading or the next. The alternative's count is the sum of those starts.
 - Only tested: the underline.
+
+**A chiller that's switched off for maintenance doesn't blank the plant.** In a reading that one of its outages touches, a chiller is *isolated* if its power is unknown and its water is blank or shows no more than "Cooling while stopped". It draws nothing and cools nothing, in the log and in every alternative, so totals, savings and thresholds come from the others. For starts and short runs it's still unknown. It's no gap, so the alternative needn't meet the log beside it, and the running set's change as it goes or comes back is a switch like any other.
+
+- Proved: exactly those chillers are isolated, they make no gap unless every chiller is unknown, and they add nothing to a reading's load, meters or baseline, or to what an alternative draws. No alternative runs one. It has no start while it's isolated, or if it comes back already running.
+- Only tested: that one that's isolated throughout the log changes no total, saving or threshold.
 
 Everything else is only tested, apart from the running totals behind the figures, which are proved to be sums. That includes which figures go into those totals, the thresholds, the habits and all that's drawn. Page tests read the figures and the drawings back against a morning that was worked out by hand. The search is compared with brute force on small logs, and the saving with what the sample's machines, and those of drawn plants, would really have saved.
 

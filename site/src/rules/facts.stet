@@ -84,16 +84,30 @@ pub spec fn load(log: Log, settings: Settings, at: Int) -> Int {
   range_list(0, log.chillers.size).sum(chiller => delivered(log, settings, chiller, at))
 }
 
-// Some chiller is neither running nor stopped, or a running one's cooling is unknown, or they add
-// up to over a gigawatt.
+pub spec fn is_unknown(log: Log, settings: Settings, chiller: Int, at: Int) -> Bool {
+  not is_running(log, settings, chiller, at) and not is_stopped(log, settings, chiller, at)
+}
+
+// It's out, its power is unknown, and its water is blank or shows no cooling.
+pub spec fn is_isolated(log: Log, settings: Settings, chiller: Int, at: Int) -> Bool {
+  0 <= chiller < log.chillers.size
+    and is_out(log, settings, chiller, at)
+    and reading(log, chiller, at).power is none
+    and not shows_cooling(log, settings, chiller, at)
+}
+
+// Every chiller is unknown, or one that isn't isolated is, or a running one's cooling is unknown,
+// or they add up to over a gigawatt.
 pub spec fn is_gap(log: Log, settings: Settings, at: Int) -> Bool {
-  load(log, settings, at) > 1_000_000_000 or any chiller in 0..log.chillers.size {
-    if is_running(log, settings, chiller, at) {
-      reading(log, chiller, at).cooling is none
-    } else {
-      not is_stopped(log, settings, chiller, at)
+  load(log, settings, at) > 1_000_000_000
+    or (every chiller in 0..log.chillers.size { is_unknown(log, settings, chiller, at) })
+    or any chiller in 0..log.chillers.size {
+      if is_running(log, settings, chiller, at) {
+        reading(log, chiller, at).cooling is none
+      } else {
+        not is_stopped(log, settings, chiller, at) and not is_isolated(log, settings, chiller, at)
+      }
     }
-  }
 }
 
 pub spec fn is_faulty(log: Log, settings: Settings, at: Int) -> Bool {

@@ -1,13 +1,14 @@
 // Whether a combination of chillers could have done the job, and what it would have drawn.
 import ./curve { Band, Curve }
-import ./lineup { Lineup }
+import ./lineup { Lineup, nobody }
 import ./reading { Watts }
 
 // Each chiller has a curve for when it runs, and a standby power for when it's stopped.
 pub data Fleet { curves: List<Curve>, standby: List<Watts> } where curves.size == standby.size
 
-// What's asked of the plant during one reading.
-pub data Demand { load: Watts, band: Band, out: Lineup }
+// What's asked of the plant during one reading. Some of the chillers that are out may be isolated,
+// and those don't even draw their standby power.
+pub data Demand { load: Watts, band: Band, out: Lineup, isolated: Lineup = nobody }
 
 pub type Verdict = possible(power: Int) | too_small | out(chiller: Int) | unobserved(chiller: Int)
 
@@ -61,7 +62,10 @@ pub spec fn Fleet.can_serve(self, lineup: Lineup, demand: Demand) -> Bool {
 
 // What one chiller draws for its share, by its own curve, or else on standby.
 spec fn Fleet.draw(self, lineup: Lineup, demand: Demand, chiller: Int) -> Int {
-  if not lineup.has(chiller) { return @standby[chiller] }
+  if not lineup.has(chiller) {
+    return if demand.isolated.has(chiller) { 0 } else { @standby[chiller] }
+  }
+
   @curves[chiller].power_at(@shares(lineup, demand.load)[chiller], demand.band) else 0
 }
 
@@ -84,7 +88,7 @@ pub fn Fleet.assess(self, lineup: Lineup, demand: Demand) -> Verdict {
 
     if lineup.has(chiller) {
       power += @curves[chiller].power_at(share, demand.band) else return :unobserved(chiller)
-    } else {
+    } else if not demand.isolated.has(chiller) {
       power += @standby[chiller]
     }
   }

@@ -33,10 +33,13 @@ pub type History {
   pub readonly fleet: Fleet,
   pub readonly snapshots: List<Snapshot?>,
 }
-  // Outside a gap, every chiller's state is known, and the snapshot has those that are running.
+  // Outside a gap, just the isolated chillers are unknown, and the snapshot has those that run.
   claim every chiller, states in @states {
     states.size == @snapshots.size and every at, snapshot in @snapshots {
-      if snapshot is some(known) { states[at] == state_in(known.running, chiller) }
+      if snapshot is some(known) {
+        (states[at] == :on) == known.running.has(chiller)
+          and (states[at] == :unknown) == known.demand.isolated.has(chiller)
+      }
     }
   }
 
@@ -95,6 +98,7 @@ spec fn is_snapshot_of(
     and every chiller in 0..max(8, log.chillers.size) {
       snapshot.running.has(chiller) == facts.is_running(log, settings, chiller, at)
         and snapshot.demand.out.has(chiller) == facts.is_out(log, settings, chiller, at)
+        and snapshot.demand.isolated.has(chiller) == facts.is_isolated(log, settings, chiller, at)
     }
 }
 
@@ -108,6 +112,7 @@ spec fn is_baseline_of(found: Int?, log: Log, settings: Settings, fleet: Fleet, 
 
 // What a running chiller's curve gives for the load that it carried, or else what its meter says.
 spec fn expected(log: Log, settings: Settings, fleet: Fleet, chiller: Int, at: Int) -> Int {
+  if facts.is_isolated(log, settings, chiller, at) { return 0 }
   if not facts.is_running(log, settings, chiller, at) { return fleet.standby.get(chiller) else 0 }
   fleet.curves.get(chiller)?.power_at(facts.cooling(log, chiller, at), facts.band(log, at))
     else facts.power(log, chiller, at)
@@ -160,12 +165,18 @@ fn is_calm(reading: Reading, settings: Settings) -> Bool {
 }
 
 // What a chiller does if the plant runs these lineups. In a gap a lineup is nobody, which says
-// nothing of any one chiller, so there it does what the log shows for it.
+// nothing of any one chiller, so there it does what the log shows for it. One that's isolated stays
+// unknown too.
 pub fn History.states_under(self, lineups: [Lineup], chiller: Int) -> List<State> {
   require lineups.size == @snapshots.size and 0 <= chiller < @states.size
 
   List.filled_by(lineups.size, at => {
-    if @snapshots[at] is none { @states[chiller][at] } else { state_in(lineups[at], chiller) }
+    logged = @states[chiller][at]
+    if @snapshots[at] is none or logged == :unknown {
+      logged
+    } else {
+      state_in(lineups[at], chiller)
+    }
   })
 }
 
@@ -177,7 +188,7 @@ pub spec fn History.starts_under(self, lineups: [Lineup], chiller: Int, at: Int)
 spec fn History.does_under(self, lineups: [Lineup], chiller: Int, at: Int, state: State) -> Bool {
   0 <= at < lineups.size == @snapshots.size
     and 0 <= chiller < @states.size
-    and if @snapshots[at] is none {
+    and if @snapshots[at] is none or @states[chiller][at] == :unknown {
       @states[chiller][at] == state
     } else {
       lineups[at].has(chiller) == (state == :on)
@@ -277,8 +288,11 @@ fn snapshot_at(
   proved require are_states_of(states, log, settings)
   claim is_snapshot_of(result, log, settings, fleet, at)
 
+  if states.all(each => each[at] == :unknown) { return none }
+
   band = band_of(log.condenser[at])
-  var running = nobody, load = 0, metered = 0, by_curves = 0, is_odd = false
+  out = out_of_service(settings.outages, log.minute_at(at), log.minute_at(at + 1))
+  var running = nobody, isolated = nobody, load = 0, metered = 0, by_curves = 0, is_odd = false
   for index, chiller in log.chillers {
     invariant metered == range_list(0, index).sum(each => facts.power(log, each, at))
     invariant load == range_list(0, index).sum(each => facts.delivered(log, settings, each, at))
@@ -286,13 +300,14 @@ fn snapshot_at(
       == range_list(0, index).sum(each => expected(log, settings, fleet, each, at))
     invariant every each in 0..8 {
       running.has(each) == (each < index and facts.is_running(log, settings, each, at))
+        and isolated.has(each) == (each < index and facts.is_isolated(log, settings, each, at))
     }
 
     invariant every each in 0..index {
       if facts.is_running(log, settings, each, at) {
         each < 8 and facts.reading(log, each, at).cooling is not none
       } else {
-        facts.is_stopped(log, settings, each, at)
+        facts.is_stopped(log, settings, each, at) or facts.is_isolated(log, settings, each, at)
       }
     }
 
@@ -301,8 +316,16 @@ fn snapshot_at(
         and not facts.is_believable(facts.reading(log, each, at))
     }
 
-    if states[index][at] == :unknown { return none }
     reading = chiller.readings[at]
+    if states[index][at] == :unknown {
+      if not (out.has(index) and reading.power is none and is_calm(reading, settings)) {
+        return none
+      }
+
+      isolated = isolated.plus(index)
+      continue
+    }
+
     power = reading.power else panic("a chiller whose state is known has a power")
     metered += power
     if states[index][at] == :off {
@@ -317,10 +340,9 @@ fn snapshot_at(
     if believable(reading) is none { is_odd = true }
   }
 
-  out = out_of_service(settings.outages, log.minute_at(at), log.minute_at(at + 1))
   Snapshot {
     running,
-    demand: Demand { load: try Watts.of(load), band, out },
+    demand: Demand { load: try Watts.of(load), band, out, isolated },
     metered,
     baseline: if is_odd { none } else { min(metered, by_curves) },
   }

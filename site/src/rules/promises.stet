@@ -40,6 +40,19 @@ pub proof fn changes_respect_outages(study: Study, plan: Plan, at: Int) {
   }
 }
 
+// Even where it follows the log, no plan uses an isolated chiller. Nor does one start, in the log
+// or in any plan, as it goes or as it comes back.
+pub proof fn isolated_chillers_rest(study: Study, plan: Plan, chiller: Int, at: Int) {
+  require study.allows(plan) and 0 <= at < study.size()
+  require facts.is_isolated(study.log, study.settings, chiller, at)
+
+  claim not plan.lineups[at].has(chiller)
+  claim every near in at..=at + 1 {
+    not facts.is_start(study.log, study.settings, chiller, near)
+      and not study.history.starts_under(plan.lineups, chiller, near)
+  }
+}
+
 pub proof fn changes_keep_clear_of_bad_data(study: Study, plan: Plan, at: Int) {
   require study.allows(plan) and 0 <= at < study.size() and differs(study, plan, at)
 

@@ -11,7 +11,10 @@ pub view Outages(study: Frozen<Study>) {
   <section class="panel" id="outages" aria-label="Outages" tabindex="-1">
     <hgroup>
       <h2>"Maintenance outages"</h2>
-      <p>"No alternative uses a chiller while it's out."</p>
+      <p>
+        "No alternative uses a chiller while it's out. "
+        "If its readings are blank then, it's taken to draw nothing, and makes no gap."
+      </p>
     </hgroup>
     if study.settings.outages.is_empty() {
       <p class="note">"There are none, so every chiller is taken to be available throughout."</p>
