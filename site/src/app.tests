@@ -82,6 +82,19 @@ test "a row with a number too many is skipped, with a note" {
   expect tab.texts(css(".notes li")) == ["Skipped 1 row with too many cells, first at line 5."]
 }
 
+test "a stuck flow meter is a gap with a warning, and its chiller goes on running" {
+  tab = open_rated(june_csv(".aaassaaa22222222aa."))
+  expect totals(tab) == ["2,514 kWh", "30 min of gaps left out", "580 kWh", "2"]
+  [warning] = tab.texts(css(".warning")) else panic("there's one warning")
+  expect warning.starts_with("For 30 min, the water of CH-1 showed more cooling than")
+}
+
+test "a faulty reading that's within the chiller's rating is still added up" {
+  tab = open_rated(june_csv(".aaahhaaa22222222aa."))
+  expect totals(tab) == ["2,828 kWh", "with no gaps", "590 kWh", "2"]
+  expect tab.count(css(".warning")) == 0
+}
+
 test "of two files dropped in a hurry, the second is the one that stays" {
   tab = open_with("....")
   tab.add_file("first.csv", "text/csv", csv_of("aaaa").bytes)

@@ -13,7 +13,8 @@ import ./rules/study { Study }
 pub const morning = ".aaaaaaaa22222222aa2a2aa??2222.."
 
 // Other pictures may have a b, which is B alone on 100 kW, or rows with blank cells. B's are all
-// blank in an x, where A runs, and in a y, where it's stopped. An f is A alone with a blank flow.
+// blank in an x, where A runs, and in a y, where it's stopped. An f is A alone with a blank flow,
+// an s has that flow stuck at 999 L/s, and an h has A's power at 20 kW.
 pub fn csv_of(picture: Str) -> Text {
   var text = "Time,Condenser (C)"
   for name in ["A", "B"] {
@@ -29,6 +30,8 @@ pub fn csv_of(picture: Str) -> Text {
       'x' => "30,12,7,120,,,,"
       'y' => "0,15,15,0,,,,"
       'f' => ",12,7,120,0,15,15,0"
+      's' => "999,12,7,120,0,15,15,0"
+      'h' => "30,12,7,20,0,15,15,0"
       else => continue
     }
 

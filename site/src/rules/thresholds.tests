@@ -36,6 +36,10 @@ test "a threshold needs a switch each way, and one rapid switch isn't hunting" {
   expect not find_thresholds(study_of("aaa2aaa"))[0].is_hunting()
 }
 
+test "a stuck flow meter gives no switch its load" {
+  expect find_thresholds(study_of("aa22as22aa"))[0].ups.map(switch => switch.load) == [628_500]
+}
+
 test "it's hunting if one switch in ten is rapid, and not if fewer are" {
   // Each of these has two rapid switches among twenty, and the second then has one more.
   twenty = "aa2aa2aa{"22aa".repeat(8)}"
