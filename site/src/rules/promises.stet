@@ -115,3 +115,18 @@ pub proof fn steady_cooling_has_no_start(study: Study, chiller: Int, from: Int, 
 
   claim not facts.is_start(log, study.settings, chiller, to)
 }
+
+// Whatever the water shows, no load that's added up or drawn is more than the running chillers
+// could have delivered, each by its rating or else by its meter.
+pub proof fn loads_are_possible(study: Study, at: Int) {
+  spec log = study.log
+
+  require 0 <= at < study.size()
+
+  claim if study.history.snapshots[at] is some(known) {
+    known.demand.load <= range_list(0, log.chillers.size).sum(chiller => {
+      most = max(study.settings.capacities[chiller], 25 * facts.power(log, chiller, at))
+      if known.running.has(chiller) { most } else { 0 }
+    })
+  }
+}

@@ -1,6 +1,7 @@
 import ../files/log_file { read_log }
 import ../fixture { csv_of, minute_at, morning, study_of }
 import ./pictures { lineups_in }
+import ./reading { Reading }
 import ./settings { Outage }
 
 test "the morning's totals are those worked out by hand" {
@@ -163,6 +164,33 @@ test "every reading counts in full, unless something that matters is unknown" (
     expect tally.missing_minutes == if is_gap(study, at) { 15 } else { 0 }
     expect tally.cooling == F64(counted.sum(each => Int(each.cooling else 0))) / 4000.0
     expect tally.electricity == F64(counted.sum(each => Int(each.power else 0))) / 4000.0
+  }
+}
+
+type Excess = Int where -2 <= it <= 2
+type RunningWatts = Int where 10_001 <= it <= 60_000
+
+test "cooling beyond both the rating and 25 times the power is as good as blank, and no other is" (
+  place: u8,
+  is_b: Bool,
+  power: RunningWatts,
+  excess: Excess,
+) {
+  settings = Settings { capacities: [800_000, 700_000] }
+  (chiller, at) = (Int(is_b), Int(place) % morning.size)
+  cooling = each(settings.capacities[chiller], 25 * power, 20_000_000) + excess
+  var log = study_of(morning).log
+  log.chillers[chiller].readings[at] = Reading { power, cooling }
+  study = Study.of(log, settings)
+  log.chillers[chiller].readings[at].cooling = none
+  blank = Study.of(log, settings)
+
+  is_too_much = cooling > settings.capacities[chiller] and cooling > 25 * power
+  expect study.history.states == blank.history.states
+  if is_too_much {
+    expect study.history.snapshots == blank.history.snapshots and study.plan == blank.plan
+  } else {
+    expect (study.history.snapshots[at] is none) == (morning[at] == '?')
   }
 }
 
