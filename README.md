@@ -30,7 +30,6 @@ A row with fewer cells than the headings is left out, with a note. So is one tha
 
 - Is 100 kW the right default for the cooling that a stopped chiller may seem to give? Below it, or where the water's figures are blank, there's only the meter to go by, so one that drops to zero there still looks like a stop and then a start. Above it, a plant whose stopped chillers share their neighbors' thermometers shows gaps and a warning until the figure is raised.
 - Should the interval be a setting? It's taken from the commonest step between rows, however many are lost. So a log that mostly skips every other row is read at the longer interval, and those gaps aren't seen. And where a logger's interval was changed, the rarer part is mostly left as gaps.
-- Should a faulty reading be left out of the totals? Nothing is learned or saved there, but its cooling is added up, so a flow meter that sticks at 999 L/s inflates "Cooling delivered" with no warning. Making it a gap would also hide the switches that were caught halfway.
 - Which clock should outages be on, where a log's offsets change for the summer? They're on the first row's, as all its times are, and the page doesn't say so. One that's entered in summer time is then an hour late.
 - Should the lead chiller cycling on and off be a threshold? Its starts and short runs are counted, but Thresholds leaves it out, since no load is measured while the plant is stopped.
 - Should the log's beginning count as a gap? It doesn't, so the alternative may leave out a chiller that started just before the first row, and what it runs in that row is no start.
@@ -69,6 +68,10 @@ The proofs begin with a log's rows, as times, powers and cooling, and with the s
 - Proved: exactly those chillers are isolated, they make no gap unless every chiller is unknown, and they add nothing to a reading's load, meters or baseline, or to what an alternative draws. No alternative runs one. It has no start while it's isolated, or if it comes back already running.
 - Only tested: that one that's isolated throughout the log changes no total, saving or threshold.
 
+**A stuck flow meter doesn't inflate the totals.** A running chiller's cooling is unknown if it's both above that chiller's rating and more than 25 times its power. That reading is a gap, as it is when the flow is blank, and the chiller is still running. A warning names it, and says for how long.
+
+- Proved: every such reading is a gap, and the time that the warning is handed is exact. So no reading's load is more than its running chillers could have given, each by its rating or by 25 times its power.
+
 Everything else is only tested, apart from the running totals behind the figures, which are proved to be sums. That includes which figures go into those totals, the thresholds, the habits and all that's drawn. Page tests read the figures and the drawings back against a morning that was worked out by hand. The search is compared with brute force on small logs, and the saving with what the sample's machines, and those of drawn plants, would really have saved.
 
 ## What the figures assume
@@ -77,6 +80,7 @@ Everything else is only tested, apart from the running totals behind the figures
 - The alternative has hindsight, and may start chillers more often than the log did. The page gives both counts.
 - Chillers share a load in proportion to their ratings, which are guessed until you enter them. The fluid is plain water, and pumps and towers aren't counted.
 - A chiller's curve is learned from the whole log, so cleaning its tubes halfway through blurs it.
+- Other faulty readings are still added up, with no warning, though nothing is learned or saved there. So a flow meter can overstate a chiller's cooling as far as its rating, or 25 times its power if that's more.
 - A start and a stop that both fall between two rows can't be seen.
 - The sums run on the page's own thread. A year of five-minute readings takes a second or two, and the largest log about five.
 

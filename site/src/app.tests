@@ -87,6 +87,12 @@ test "a stuck flow meter is a gap with a warning, and its chiller goes on runnin
   expect totals(tab) == ["2,514 kWh", "30 min of gaps left out", "580 kWh", "2"]
   [warning] = tab.texts(css(".warning")) else panic("there's one warning")
   expect warning.starts_with("For 30 min, the water of CH-1 showed more cooling than")
+
+  // It's judged by the rating that's in use.
+  tab.type("CH-1, kW", "21000")
+  tab.click("Apply")
+  settle()
+  expect totals(tab)[0] == "13.0 MWh" and tab.count(css(".warning")) == 0
 }
 
 test "a faulty reading that's within the chiller's rating is still added up" {

@@ -44,6 +44,13 @@ pub spec fn is_believable(figures: Reading) -> Bool {
     and carried <= 25 * drawn
 }
 
+// It's running, and its water shows more than both its rating and 25 times its power.
+pub spec fn is_overstated(log: Log, settings: Settings, chiller: Int, at: Int) -> Bool {
+  is_running(log, settings, chiller, at)
+    and cooling(log, chiller, at) > (settings.capacities.get(chiller) else 0)
+    and cooling(log, chiller, at) > 25 * power(log, chiller, at)
+}
+
 // What a reading shows a chiller can do. It has to be believable, and the chiller has to have been
 // running since the reading before.
 pub spec fn observation(log: Log, settings: Settings, chiller: Int, at: Int) -> Observation? {
@@ -96,14 +103,14 @@ pub spec fn is_isolated(log: Log, settings: Settings, chiller: Int, at: Int) -> 
     and not shows_cooling(log, settings, chiller, at)
 }
 
-// Every chiller is unknown, or one that isn't isolated is, or a running one's cooling is unknown,
-// or they add up to over a gigawatt.
+// Every chiller is unknown, or one that isn't isolated is, or a running one's cooling is unknown or
+// overstated, or they add up to over a gigawatt.
 pub spec fn is_gap(log: Log, settings: Settings, at: Int) -> Bool {
   load(log, settings, at) > 1_000_000_000
     or (every chiller in 0..log.chillers.size { is_unknown(log, settings, chiller, at) })
     or any chiller in 0..log.chillers.size {
       if is_running(log, settings, chiller, at) {
-        reading(log, chiller, at).cooling is none
+        reading(log, chiller, at).cooling is none or is_overstated(log, settings, chiller, at)
       } else {
         not is_stopped(log, settings, chiller, at) and not is_isolated(log, settings, chiller, at)
       }

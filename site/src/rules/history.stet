@@ -11,7 +11,7 @@ import ./starts { State, state_of }
 
 // No chiller is this bad or this good, so such a reading comes from a faulty instrument.
 const worst_efficiency_percent = 50
-const best_efficiency_percent = 2500
+pub const best_efficiency_percent = 2500
 
 // After a stop, the water goes on seeming cooled for a while. So it may as a pump starts.
 const water_lag_minutes = 15
@@ -278,6 +278,17 @@ fn believable(reading: Reading) -> (Watts, Watts)? {
   (load, power)
 }
 
+// A stuck flow meter shows cooling that neither the chiller's rating nor its power can account for.
+pub fn is_overstated(log: Log, settings: Settings, chiller: Int, at: Int) -> Bool {
+  claim result == facts.is_overstated(log, settings, chiller, at)
+
+  reading = log.chillers[chiller].readings[at]
+  (some(load), some(power)) = (reading.cooling, reading.power) else return false
+  state_of(reading, settings.standby_kilowatts * 1000) == :on
+    and load > settings.capacities[chiller]
+    and load * 100 > power * best_efficiency_percent
+}
+
 fn snapshot_at(
   log: Log,
   settings: Settings,
@@ -305,7 +316,9 @@ fn snapshot_at(
 
     invariant every each in 0..index {
       if facts.is_running(log, settings, each, at) {
-        each < 8 and facts.reading(log, each, at).cooling is not none
+        each < 8
+          and facts.reading(log, each, at).cooling is not none
+          and not facts.is_overstated(log, settings, each, at)
       } else {
         facts.is_stopped(log, settings, each, at) or facts.is_isolated(log, settings, each, at)
       }
@@ -334,6 +347,7 @@ fn snapshot_at(
     }
 
     cooling = try reading.cooling
+    if is_overstated(log, settings, index, at) { return none }
     running = running.plus(index)
     load += cooling
     by_curves += fleet.curves[index].power_at(cooling, band) else power

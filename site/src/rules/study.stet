@@ -1,6 +1,6 @@
 // Everything that's worked out from one log and one set of settings.
 import ./facts
-import ./history { History }
+import ./history { History, is_overstated }
 import ./lineup { Lineup }
 import ./log { Log }
 import ./plan { Plan, logged_lineups }
@@ -211,6 +211,20 @@ pub proof fn unknowns_never_start(history: History, lineups: [Lineup], chiller: 
 pub fn Study.disputed_minutes(self, chiller: Int) -> Int {
   blank = @log.chillers[chiller].readings.count(reading => reading.power is none)
   (@duties[chiller].unknown.between(0, @size()) - blank) * @log.interval
+}
+
+// For how long the chiller ran while its water showed more cooling than it could have given.
+pub fn Study.overstated_minutes(self, chiller: Int) -> Int {
+  claim result
+    == @log.interval
+      * range_list(0, @size()).count(at => facts.is_overstated(@log, @settings, chiller, at))
+
+  var readings = 0
+  for at in 0..@size() {
+    if is_overstated(@log, @settings, chiller, at) { readings += 1 }
+  }
+
+  readings * @log.interval
 }
 
 // The nearest start of any chiller after this reading, and the nearest before it.

@@ -187,6 +187,7 @@ test "cooling beyond both the rating and 25 times the power is as good as blank,
 
   is_too_much = cooling > settings.capacities[chiller] and cooling > 25 * power
   expect study.history.states == blank.history.states
+  expect study.overstated_minutes(chiller) == 15 * Int(is_too_much)
   if is_too_much {
     expect study.history.snapshots == blank.history.snapshots and study.plan == blank.plan
   } else {

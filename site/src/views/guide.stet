@@ -16,7 +16,8 @@ pub view Guide(on.close) {
     <ol>
       <li>
         <strong>"Cooling. "</strong>
-        "Each chiller's cooling is its water flow times the drop in temperature across it."
+        "Each chiller's cooling is its water flow times the drop in temperature across it. "
+        "If that's far more than it could have given, the reading is left as a gap."
       </li>
       <li>
         <strong>"Appetite. "</strong>

@@ -40,4 +40,4 @@ dt, dd { margin: 0; color: var(--muted-foreground); font-size: 0.8rem; font-weig
 }
 
 .notes { margin: 0; padding-inline-start: 1.1rem }
-#guessed, .disputed { margin: 0; font-size: 0.85rem }
+#guessed, .disputed, .overstated { margin: 0; font-size: 0.85rem }

@@ -1,5 +1,6 @@
 // The verdict on the whole log, at the top of the page.
 import ../desk { Opened }
+import ../rules/history { best_efficiency_percent }
 import ../viewer
 import ../words
 
@@ -63,6 +64,15 @@ pub view Summary(opened: Opened) {
       "For {words.duration(minutes)}, the meter of {chiller.name} read standby while its water showed "
       "cooling, so that's left as a gap. If it was really stopped, raise “Cooling while stopped” "
       "under Plant."
+    </p>
+  }
+  for index, chiller in study.log.chillers key index {
+    minutes = study.overstated_minutes(index)
+    if minutes == 0 { continue }
+    <p class="alert warning overstated">
+      "For {words.duration(minutes)}, the water of {chiller.name} showed more cooling than its rating, "
+      "and over {best_efficiency_percent / 100} times its power, so that's left as a gap. "
+      "Its flow meter may be stuck."
     </p>
   }
   if not opened.notes.is_empty() {
