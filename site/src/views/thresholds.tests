@@ -1,7 +1,7 @@
 import test_tabs { BrowserTab, css, role }
-import ../browsing { drop_file, open_with, settle }
+import ../browsing { drop_file, open_rated, open_with, settle, totals }
 import ../charts/tracing { heights_at }
-import ../fixture { csv_of, morning }
+import ../fixture { csv_of, june_csv, morning, plain_day }
 
 with test_tabs
 
@@ -57,4 +57,18 @@ test "another log brings its own thresholds and replay, or says that it has none
 
   drop_file(tab, "flat.csv", csv_of("aaaa"))
   expect tab.has_text(css("main"), "never stepped both up and down")
+}
+
+test "a lead chiller that cycles is named, though there's no threshold" {
+  tab = open_rated(june_csv("..a..a..a.?a..aa."))
+  tab.click(role(:tab, "Thresholds"))
+  expect totals(tab)[3] == "4"
+  expect tab.texts(css("#cycling li")) == ["CH-1 made 3 short runs from a stopped plant."]
+  expect tab.has_text(css("main"), "never stepped both") and tab.count(css("#trial, #replay")) == 0
+}
+
+test "nothing is said of cycling where there's none" {
+  tab = open_rated(june_csv(plain_day))
+  tab.click(role(:tab, "Thresholds"))
+  expect tab.count(css("#cycling")) == 0 and not tab.has_text(css("main"), "stopped plant")
 }
