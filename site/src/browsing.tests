@@ -35,6 +35,13 @@ pub fn open_rated(text: Str) -> BrowserTab {
   tab
 }
 
+pub fn add_outage(tab: BrowserTab, chiller: Str, from: Str, to: Str) {
+  tab.type("Chiller", chiller)
+  tab.type("Out from", from)
+  tab.type("Back at", to)
+  tab.click("Add outage")
+}
+
 // The cooling, the gaps, the electricity and the starts.
 pub fn totals(tab: BrowserTab) -> List<Text> {
   figures = tab.texts(css("#totals dd"))

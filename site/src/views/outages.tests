@@ -1,15 +1,8 @@
-import test_tabs { BrowserTab, css, open_tab, role }
-import ../browsing { avoidable, open_plant, open_rated, settle, totals }
+import test_tabs { css, open_tab, role }
+import ../browsing { add_outage, avoidable, open_plant, open_rated, settle, totals }
 import ../fixture { csv_of, june_csv, morning, plain_day }
 
 with test_tabs
-
-fn add_outage(tab: BrowserTab, chiller: Str, from: Str, to: Str) {
-  tab.type("Chiller", chiller)
-  tab.type("Out from", from)
-  tab.type("Back at", to)
-  tab.click("Add outage")
-}
 
 test "an outage takes away the savings that needed its chiller, until it's removed" {
   tab = open_plant()

@@ -1,5 +1,5 @@
 import test_tabs { BrowserTab, css, role }
-import ../browsing { drop_file, open_rated, open_with, settle, totals }
+import ../browsing { add_outage, drop_file, open_rated, open_with, settle, totals }
 import ../charts/tracing { heights_at }
 import ../fixture { csv_of, june_csv, morning, plain_day }
 
@@ -71,4 +71,56 @@ test "nothing is said of cycling where there's none" {
   tab = open_rated(june_csv(plain_day))
   tab.click(role(:tab, "Thresholds"))
   expect tab.count(css("#cycling")) == 0 and not tab.has_text(css("main"), "stopped plant")
+}
+
+// The marks are the fixture's. In an x or a y, B is blank.
+table Mark       | letter: Str {
+  a              | "a"
+  b              | "b"
+  both           | "2"
+  missing        | "?"
+  blank_flow     | "f"
+  blank_beside_a | "x"
+  blank_alone    | "y"
+}
+
+// A mark for one or two readings, which the whole plant may be stopped after.
+data Burst { mark: Mark, is_long: Bool, is_stopped_after: Bool }
+type Bursts = List<Burst> where it.size <= 20
+
+test "each chiller's short runs from a stopped plant are counted, beside any thresholds" (
+  bursts: Bursts,
+  has_threshold: Bool,
+  is_b_out: Bool,
+) {
+  set_time_limit(120s)
+  drawn = bursts.map(burst => {
+    burst.mark.letter.repeat(1 + Int(burst.is_long)) + ".".repeat(Int(burst.is_stopped_after))
+  })
+
+  picture =
+    "{if has_threshold { morning } else { "" }}..{drawn.join("")}{".".repeat(bursts.size + 1)}"
+  tab = open_with(picture)
+  if is_b_out {
+    tab.click(role(:tab, "Plant"))
+    add_outage(tab, "B", "2026-03-02T00:00", "2026-03-09T00:00")
+    settle()
+  }
+
+  // One reading is short and two aren't. An isolated B doesn't keep the plant from being stopped.
+  stopped = if is_b_out { ".y" } else { "." }
+  expected = [("A", "a2fx"), ("B", "b2")].filter_map(((name, running)) => {
+    runs = List.filled_by(picture.size - 2, at => picture[at..at + 3]).count(three => {
+      stopped.has(three[0])
+        and running.has(three[1])
+        and stopped.has(three[2])
+        and not (name == "B" and three.has('y'))
+    })
+
+    if runs == 0 { return none }
+    "{name} made {runs.with_noun("short run")} from a stopped plant."
+  })
+
+  tab.click(role(:tab, "Thresholds"))
+  expect tab.texts(css("#cycling li")) == expected
 }
