@@ -13,7 +13,7 @@ It opens on a simulated year at an office tower. Choose **Open your log**, or dr
 
 - **Timeline** has every hour as a carpet, and a chart that zooms from the year to single starts, with the avoidable energy in amber. Point at a reading to see what else could have run, and why the rest couldn't.
 - **Chillers** shows what was learned about each machine, and the loads at which nothing was.
-- **Thresholds** finds the loads at which the sequence hunts between two combinations, and replays the log with other setpoints.
+- **Thresholds** finds the loads at which the sequence hunts between two combinations, and replays the log with other setpoints. It also counts each chiller's short runs that had the whole plant stopped in the reading before and the reading after, where an isolated chiller counts as stopped. Those have no setpoints and no replay.
 - **Starts** lists every start.
 - **Plant** takes the ratings, the outages, the minimum running time and what counts as stopped. These are remembered for each file name and kept the same in every tab, and the last file is opened again after a reload.
 
@@ -31,7 +31,6 @@ A row with fewer cells than the headings is left out, with a note. So is one tha
 - Is 100 kW the right default for the cooling that a stopped chiller may seem to give? Below it, or where the water's figures are blank, there's only the meter to go by, so one that drops to zero there still looks like a stop and then a start. Above it, a plant whose stopped chillers share their neighbors' thermometers shows gaps and a warning until the figure is raised.
 - Should the interval be a setting? It's taken from the commonest step between rows, however many are lost. So a log that mostly skips every other row is read at the longer interval, and those gaps aren't seen. And where a logger's interval was changed, the rarer part is mostly left as gaps.
 - Which clock should outages be on, where a log's offsets change for the summer? They're on the first row's, as all its times are, and the page doesn't say so. One that's entered in summer time is then an hour late.
-- Should the lead chiller cycling on and off be a threshold? Its starts and short runs are counted, but Thresholds leaves it out, since no load is measured while the plant is stopped.
 - Should the log's beginning count as a gap? It doesn't, so the alternative may leave out a chiller that started just before the first row, and what it runs in that row is no start.
 
 ## The rules that it keeps
@@ -72,7 +71,7 @@ The proofs begin with a log's rows, as times, powers and cooling, and with the s
 
 - Proved: every such reading is a gap, and the time that the warning is handed is exact. So no reading's load is more than its running chillers could have given, each by its rating or by 25 times its power.
 
-Everything else is only tested, apart from the running totals behind the figures, which are proved to be sums. That includes which figures go into those totals, the thresholds, the habits and all that's drawn. Page tests read the figures and the drawings back against a morning that was worked out by hand. The search is compared with brute force on small logs, and the saving with what the sample's machines, and those of drawn plants, would really have saved.
+Everything else is only tested, apart from the running totals behind the figures, which are proved to be sums. That includes which figures go into those totals, the thresholds, which short runs were from a stopped plant, the habits and all that's drawn. Page tests read the figures and the drawings back against a morning that was worked out by hand. The search is compared with brute force on small logs, and the saving with what the sample's machines, and those of drawn plants, would really have saved.
 
 ## What the figures assume
 

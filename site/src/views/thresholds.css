@@ -1,3 +1,7 @@
+#cycling { gap: 0.25rem; margin: 0; list-style: none }
+#cycling li { margin: 0 }
+#cycling strong { color: var(--chiller) }
+
 .layout {
   display: grid;
   grid-template-columns: 23rem minmax(0, 1fr);

@@ -1,6 +1,7 @@
-// The sequence's switching thresholds, with the one that hunts most first.
+// The sequence's switching thresholds, with the one that hunts most first, and the chillers that
+// cycle from a stopped plant.
 import ../rules/study { Study }
-import ../rules/thresholds { Threshold, find_thresholds, median_load }
+import ../rules/thresholds { Threshold, find_thresholds, median_load, short_runs_from_rest }
 import ../viewer
 import ../words
 import ./parts { Pips }
@@ -11,6 +12,7 @@ pub view Thresholds(study: Frozen<Study>) {
 
   live thresholds = find_thresholds(study.value)
 
+  <Cycling study={study}/>
   if @thresholds.get(@picked) is some(threshold) {
     <div class="layout">
       <div class="choices" id="thresholds" role="group" aria-label="Thresholds">
@@ -29,6 +31,23 @@ pub view Thresholds(study: Frozen<Study>) {
     <p class="empty">
       "The plant never stepped both up and down between the same two combinations."
     </p>
+  }
+}
+
+view Cycling(study: Frozen<Study>) {
+  live counts =
+    List.filled_by(study.duties.size, chiller => short_runs_from_rest(study.value, chiller))
+
+  if @counts.any(count => count > 0) {
+    <ul class="panel" id="cycling" aria-label="Short runs from a stopped plant">
+      for chiller, count in @counts key chiller {
+        if count == 0 { continue }
+        <li class="chiller-{chiller}">
+          <strong>{study.log.chillers[chiller].name}</strong>
+          " made {count.with_noun("short run")} from a stopped plant."
+        </li>
+      }
+    </ul>
   }
 }
 
