@@ -1,4 +1,4 @@
-import test_tabs { BrowserTab, css, role }
+import test_tabs { BrowserTab, css, open_tab, role }
 import ../browsing { add_outage, drop_file, open_rated, open_with, settle, totals }
 import ../charts/tracing { heights_at }
 import ../fixture { csv_of, june_csv, morning, plain_day }
@@ -47,6 +47,33 @@ test "its worst day is shown from its first rapid switch" {
   tab.click("See its worst day")
   settle()
   expect tab.texts(css("#inspector h2")) == ["Mon 2 Mar 2026, 10:45"]
+}
+
+// The chosen threshold, its setpoints and their replay.
+fn trial_in(tab: BrowserTab) -> List<Text> {
+  tab.texts(css("#thresholds [aria-pressed=true] .caption, #trial, #replay dd"))
+    + [tab.value("Step down below"), tab.value("Step up above")]
+}
+
+fn choose_second(tab: BrowserTab) { tab.click(css("#thresholds button:nth-of-type(2)")) }
+
+test "the sample's second threshold keeps its setpoints through a look at its worst day" {
+  set_time_limit(120s)
+  tab = open_tab("/")
+  settle()
+  tab.click(role(:tab, "Thresholds"))
+  choose_second(tab)
+  tab.type("Step down below", "900")
+  tab.type("Step up above", "1200")
+  settle()
+  before = trial_in(tab)
+  expect before[2] == "What if it stepped up above 1,200 kW, and down below 900 kW?"
+
+  tab.click("See its worst day")
+  settle()
+  tab.click(role(:tab, "Thresholds"))
+  settle()
+  expect trial_in(tab) == before
 }
 
 test "another log brings its own thresholds and replay, or says that it has none" {
