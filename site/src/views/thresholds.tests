@@ -76,6 +76,48 @@ test "the sample's second threshold keeps its setpoints through a look at its wo
   expect trial_in(tab) == before
 }
 
+// A and both have the one rapid switch. Under a minimum run of 45 minutes, B and both have three.
+const two_thresholds = "aaaaaaa2aaaabb22bb22bbbb"
+
+fn look_at(tab: BrowserTab, view_name: Str) {
+  tab.click(role(:tab, view_name))
+  settle()
+}
+
+test "whatever is chosen and set under Thresholds is kept, whichever view is visited" {
+  elsewhere = each("Timeline", "Chillers", "Starts", "Plant")
+  tab = open_thresholds(two_thresholds)
+  if each(false, true) { choose_second(tab) }
+  if each(false, true) { tab.type("Step down below", "300") }
+  if each(false, true) { tab.type("Step up above", "700") }
+  settle()
+  before = trial_in(tab)
+  look_at(tab, elsewhere)
+  look_at(tab, "Thresholds")
+  expect trial_in(tab) == before
+}
+
+test "setpoints are never shown against another threshold or log than their own" {
+  tab = open_thresholds(two_thresholds)
+  untouched = trial_in(tab)
+  tab.type("Step up above", "700")
+  choose_second(tab)
+  expect tab.value("Step up above") == "565"
+
+  // This puts the second threshold first.
+  tab.type("Step up above", "650")
+  settle()
+  before = trial_in(tab)
+  look_at(tab, "Plant")
+  tab.type("Minimum running time, minutes", "45")
+  tab.click("Apply")
+  look_at(tab, "Thresholds")
+  expect trial_in(tab)[..3] == before[..3]
+
+  drop_file(tab, "again.csv", csv_of(two_thresholds))
+  expect trial_in(tab) == untouched
+}
+
 test "another log brings its own thresholds and replay, or says that it has none" {
   tab = open_thresholds(morning)
   drop_file(tab, "calm.csv", csv_of("aaaaaa222222aaaaaa"))
