@@ -31,9 +31,9 @@ type Damage =
 
 // What follows a row's last cell, if it has one.
 table Tail | text: Str {
-  bare | ""
-  comma | ","
-  remark | ",checked"
+  bare     | ""
+  comma    | ","
+  remark   | ",checked"
 }
 
 // The plant stays the same for one to three rows, of which only the first is damaged.

@@ -46,7 +46,10 @@ pub const plain_day = ".aaaaaaaa22222222aa."
 
 // The same rows as the engineer's own logger writes them, on 1 June and for CH-1 and CH-2.
 pub fn june_csv(picture: Str) -> Text {
-  csv_of(picture).replace("2026-03-02", "2026-06-01").replace(",A ", ",CH-1 ").replace(",B ", ",CH-2 ")
+  csv_of(picture)
+    .replace("2026-03-02", "2026-06-01")
+    .replace(",A ", ",CH-1 ")
+    .replace(",B ", ",CH-2 ")
 }
 
 pub fn minute_at(position: Int) -> Int {

@@ -44,8 +44,8 @@ pub fn find_thresholds(study: Study) -> List<Threshold> {
   thresholds.sorted_by(threshold => (-threshold.rapid_count(), -threshold.switch_count()))
 }
 
-// The chiller's short runs that have the whole plant stopped in the reading before and the one after.
-// They belong to no threshold, since no load is measured while the plant is stopped.
+// The chiller's short runs that have the whole plant stopped in the reading before and the one
+// after. They belong to no threshold, since no load is measured while the plant is stopped.
 pub fn short_runs_from_rest(study: Study, chiller: Int) -> Int {
   study.short_runs_in(chiller, 0, study.size()).count(run => {
     [run.from - 1, run.to].all(at => study.history.snapshots[at]?.running == nobody)
