@@ -13,7 +13,7 @@ It opens on a simulated year at an office tower. Choose **Open your log**, or dr
 
 - **Timeline** has every hour as a carpet, and a chart that zooms from the year to single starts, with the avoidable energy in amber. Point at a reading to see what else could have run, and why the rest couldn't.
 - **Chillers** shows what was learned about each machine, and the loads at which nothing was.
-- **Thresholds** finds the loads at which the sequence hunts between two combinations, and replays the log with other setpoints. It also counts each chiller's short runs that had the whole plant stopped in the reading before and the reading after, where an isolated chiller counts as stopped. Those have no setpoints and no replay.
+- **Thresholds** finds the loads at which the sequence hunts between two combinations, and replays the log with other setpoints. It also counts each chiller's short runs that had the whole plant stopped in the reading before and the reading after, where an isolated chiller counts as stopped. Those have no setpoints and no replay. The chosen threshold and its setpoints outlast a look at another view, but aren't saved.
 - **Starts** lists every start.
 - **Plant** takes the ratings, the outages, the minimum running time and what counts as stopped. These are remembered for each file name and kept the same in every tab, and the last file is opened again after a reload.
 

@@ -14,7 +14,7 @@ import ./views/inspector { Inspector }
 import ./views/outages { Outages }
 import ./views/start_list { StartList }
 import ./views/summary { Summary }
-import ./views/thresholds { Thresholds }
+import ./views/thresholds { Thresholds, Trial }
 import ./views/timeline { Timeline }
 
 view Page() {
@@ -57,6 +57,9 @@ fn open_first(files: [File]) {
 }
 
 view Workbench(opened: Opened) {
+  // It's kept here so that it outlasts a look at another view.
+  var trial: Trial? = none
+
   study = opened.study
 
   <Summary opened={opened}/>
@@ -80,7 +83,7 @@ view Workbench(opened: Opened) {
         <Habits study={study}/>
       }
       :chillers => <Chillers study={study}/>
-      :thresholds => <Thresholds study={study}/>
+      :thresholds => <Thresholds study={study} trial={edit @trial}/>
       :starts => <StartList study={study}/>
       :plant => {}
     }

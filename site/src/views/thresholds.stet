@@ -1,5 +1,7 @@
 // The sequence's switching thresholds, with the one that hunts most first, and the chillers that
 // cycle from a stopped plant.
+import widgets/range_slider { Range }
+import ../rules/lineup { Lineup }
 import ../rules/study { Study }
 import ../rules/thresholds { Threshold, find_thresholds, median_load, short_runs_from_rest }
 import ../viewer
@@ -7,24 +9,41 @@ import ../words
 import ./parts { Pips }
 import ./tuner { Tuner }
 
-pub view Thresholds(study: Frozen<Study>) {
-  var picked = 0
+// The threshold that's chosen, and its setpoints once they've been moved. It goes by its lineups,
+// since a change to the settings may reorder the thresholds.
+pub type Trial { pair: (Lineup, Lineup), setpoints: Range? = none }
 
+fn pair_of(threshold: Threshold) -> (Lineup, Lineup) { (threshold.smaller, threshold.larger) }
+
+pub view Thresholds(study: Frozen<Study>, edit trial: Trial?) {
   live thresholds = find_thresholds(study.value)
+  live chosen =
+    @thresholds.first_where(each => @trial?.pair == pair_of(each)) else @thresholds.first()
 
   <Cycling study={study}/>
-  if @thresholds.get(@picked) is some(threshold) {
+  if @chosen is some(threshold) {
+    pair = pair_of(threshold)
     <div class="layout">
       <div class="choices" id="thresholds" role="group" aria-label="Thresholds">
         for index, each in @thresholds key index {
-          <button class="plain" aria-pressed={index == @picked} on.click={@picked = index}>
+          <button
+            class="plain"
+            aria-pressed={pair_of(each) == pair}
+            on.click={if pair_of(each) != pair { @trial = Trial { pair: pair_of(each) } }}
+          >
             <Caption study={study} threshold={each}/>
           </button>
         }
       </div>
       <section class="panel" aria-label="The chosen threshold">
         <Diagnosis study={study} threshold={threshold}/>
-        <Tuner key={@picked} study={study} threshold={threshold}/>
+        <Tuner
+          key={pair}
+          study={study}
+          threshold={threshold}
+          kept={if @trial?.pair == pair { @trial?.setpoints } else { none }}
+          on.move={@trial = Trial { pair, setpoints: value }}
+        />
       </section>
     </div>
   } else {

@@ -97,6 +97,25 @@ test "whatever is chosen and set under Thresholds is kept, whichever view is vis
   expect trial_in(tab) == before
 }
 
+test "setpoints are kept however they were moved" {
+  tab = open_thresholds(morning)
+  untouched = trial_in(tab)
+  if each(false, true) {
+    tab.press_in("Step down below", "home")
+  } else {
+    tab.point_at("Step down below", 200.0, 8.0)
+    tab.pointer_down()
+    tab.point_at("Step down below", 100.0, 8.0)
+    tab.pointer_up()
+  }
+
+  settle()
+  before = trial_in(tab)
+  look_at(tab, "Timeline")
+  look_at(tab, "Thresholds")
+  expect trial_in(tab) == before and before != untouched
+}
+
 test "setpoints are never shown against another threshold or log than their own" {
   tab = open_thresholds(two_thresholds)
   untouched = trial_in(tab)
@@ -116,6 +135,19 @@ test "setpoints are never shown against another threshold or log than their own"
 
   drop_file(tab, "again.csv", csv_of(two_thresholds))
   expect trial_in(tab) == untouched
+}
+
+test "setpoints that new ratings leave off the chart give way to the usual ones" {
+  tab = open_rated(june_csv(morning))
+  for (rating, step_up) in [("2000", "1800"), ("600", "540")] {
+    tab.type("CH-1, kW", rating)
+    tab.click("Apply")
+    settle()
+    look_at(tab, "Thresholds")
+    expect tab.value("Step up above") == step_up
+    tab.type("Step down below", "400")
+    look_at(tab, "Plant")
+  }
 }
 
 test "another log brings its own thresholds and replay, or says that it has none" {

@@ -17,8 +17,17 @@ fn rule_of_thumb(study: Study, threshold: Threshold) -> Range {
   }
 }
 
-pub view Tuner(study: Frozen<Study>, threshold: Threshold) {
-  var trial = rule_of_thumb(study.value, threshold)
+// Setpoints that were kept from an earlier look may be off the chart, if the ratings have changed.
+fn first_trial(study: Study, threshold: Threshold, kept: Range?) -> Range {
+  if kept is some(range) and F64(range.high) <= Histogram.of(study, threshold).loads.top {
+    return range
+  }
+
+  rule_of_thumb(study, threshold)
+}
+
+pub view Tuner(study: Frozen<Study>, threshold: Threshold, kept: Range?, on.move: Range) {
+  var trial = first_trial(study.value, threshold, kept)
   var replay: Replay? = none
   var is_stale = true
 
@@ -61,6 +70,7 @@ pub view Tuner(study: Frozen<Study>, threshold: Threshold) {
     max={@top.to_int_clamped()}
     step={kilowatts_a_step}
     value={edit @trial}
+    on.input={on.move(@trial)}
   />
   <h3 id="trial">
     "What if it stepped up above {@trial.high.with_commas()} kW, "
