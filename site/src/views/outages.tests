@@ -1,4 +1,4 @@
-import test_tabs { css, open_tab, role }
+import test_tabs { BrowserTab, css, open_tab, role }
 import ../browsing { add_outage, avoidable, open_plant, open_rated, settle, totals }
 import ../fixture { csv_of, june_csv, morning, plain_day }
 
@@ -51,6 +51,32 @@ test "a blank chiller is a gap only outside its outage, and coming back running 
   expect totals(tab) == [cooling, gaps, electricity, "1"]
   tab.click(role(:tab, "Chillers"))
   expect [0, 1].map(n => tab.texts(css(".chiller-card.chiller-{n} dd"))[1]) == ["1", "0"]
+}
+
+// The picture's log, with these times in place of its own.
+fn retimed(picture: Str, times: [Text]) -> Text {
+  var lines = june_csv(picture).lines().map(line => Text(line))
+  for at, time in times {
+    lines[at + 1] = "{time}{lines[at + 1]["2026-06-01 06:00".size..]}"
+  }
+
+  lines.join("\n")
+}
+
+// What the file's notes and the outage form say of the clock.
+fn clock_notes(tab: BrowserTab) -> List<Text> { tab.texts(css(".notes li, #outages form .note")) }
+
+test "a log whose offsets change for the summer says which clock it's on" {
+  (second_hour, is_changed) = each(("03:MM+02:00", true), ("02:MM+01:00", false))
+  times = ["01:MM+01:00", second_hour].flat_map(hour => {
+    ["00", "15", "30", "45"].map(minute => "2026-03-29T{hour.replace("MM", minute)}")
+  })
+
+  tab = open_rated(retimed("..aaaaa.", times))
+  expect (totals(tab)[1], totals(tab)[3]) == ("with no gaps", "1")
+  expect clock_notes(tab).count(note => note.contains("ll times are at UTC+01:00"))
+    == 2 * Int(is_changed)
+  expect tab.has_text(css("main"), "clock") == is_changed
 }
 
 test "a replay that's on show takes in an outage that Undo brings back" {
