@@ -262,6 +262,34 @@ test "times with offsets run straight through a change of the clocks" {
   expect timestamp.write(loaded.log.minute_at(2)) == "2026-10-25 03:00"
 }
 
+table Zone     | minutes: Int | written: Str | named: Str {
+  zulu         | 0            | "Z"          | "UTC+00:00"
+  london       | 0            | "+00:00"     | "UTC+00:00"
+  paris        | 60           | "+01:00"     | "UTC+01:00"
+  compact      | 60           | "+0100"      | "UTC+01:00"
+  chatham      | 765          | "+12:45"     | "UTC+12:45"
+  newfoundland | -210         | "-03:30"     | "UTC-03:30"
+  just_behind  | -30          | "-00:30"     | "UTC-00:30"
+}
+
+test "times are on the first row's clock, which is named if any row has another" (
+  first: Zone,
+  second: Zone,
+  others: List<Zone>,
+) {
+  // A row that's skipped has no say.
+  zones = [first, second] + others
+  var text = "{headings}\n1970-01-02 00:00+09:00,20"
+  for at, zone in zones {
+    text.add("\n{timestamp.write(1440 + at * 5 + zone.minutes)}{zone.written},20,50,12,7,100")
+  }
+
+  loaded = read_log(text)
+  expect (loaded.log.first_minute, loaded.log.size()) == (1440 + first.minutes, zones.size)
+  expect loaded.notes.size == 1 + Int(zones.any(zone => zone.minutes != first.minutes))
+  expect loaded.notes[1..].all(note => note.contains("ll times are at {first.named},"))
+}
+
 test "any kind of line ending is read" {
   rows = [
     "\u{feff}{headings}",
