@@ -22,7 +22,7 @@ A log is a CSV file with the time first, and four columns for each of up to six 
     Time,Condenser (°C),CH-1 flow (L/s),CH-1 entering (°C),CH-1 leaving (°C),CH-1 power (kW)
     2026-07-14 09:30,27.4,55.7,11.2,6.5,176.3
 
-Rows are evenly spaced, 1 to 60 minutes apart, over at most 530,000 intervals. The condenser column is optional. "Return" and "supply" work as headings, and so do m³/h, gpm, °F, W and semicolons with decimal commas. A unit may be in brackets or not. A file is refused if a chiller's column has a unit that the page doesn't know, or has no brackets and a word that might be one. Thousands may be marked, as in 1,250.5 or 1.250,5, and the first hundred rows show which mark is which. If they don't, 1,250 has decimals unless commas separate the cells. Dates have the year first. Times are shown as they're written, or at the first row's offset if they have one.
+Rows are evenly spaced, 1 to 60 minutes apart, over at most 530,000 intervals. The condenser column is optional. "Return" and "supply" work as headings, and so do m³/h, gpm, °F, W and semicolons with decimal commas. A unit may be in brackets or not. A file is refused if a chiller's column has a unit that the page doesn't know, or has no brackets and a word that might be one. Thousands may be marked, as in 1,250.5 or 1.250,5, and the first hundred rows show which mark is which. If they don't, 1,250 has decimals unless commas separate the cells. Dates have the year first. Times are shown as they're written, or at the first row's offset if they have one. Outages are on that clock too, and where the offsets differ, the file's notes and the outage form name it.
 
 A row with fewer cells than the headings is left out, with a note. So is one that has a time among its figures, where two torn rows have run together. Blanks and remarks past the last heading do no harm. A number or a time there loses the row, unless most of the file's first hundred rows have that many cells. A time means a date with its time of day, so "seen at 10:30" is just a remark.
 
@@ -30,7 +30,6 @@ A row with fewer cells than the headings is left out, with a note. So is one tha
 
 - Is 100 kW the right default for the cooling that a stopped chiller may seem to give? Below it, or where the water's figures are blank, there's only the meter to go by, so one that drops to zero there still looks like a stop and then a start. Above it, a plant whose stopped chillers share their neighbors' thermometers shows gaps and a warning until the figure is raised.
 - Should the interval be a setting? It's taken from the commonest step between rows, however many are lost. So a log that mostly skips every other row is read at the longer interval, and those gaps aren't seen. And where a logger's interval was changed, the rarer part is mostly left as gaps.
-- Which clock should outages be on, where a log's offsets change for the summer? They're on the first row's, as all its times are, and the page doesn't say so. One that's entered in summer time is then an hour late.
 - Should the log's beginning count as a gap? It doesn't, so the alternative may leave out a chiller that started just before the first row, and what it runs in that row is no start.
 
 ## The rules that it keeps

@@ -90,7 +90,7 @@ view Workbench(opened: Opened) {
     // These forms are only hidden, so that they keep what's been typed in them.
     <div class="halves" hidden={viewer.tab != :plant}>
       <Figures settings={study.settings} names={study.log.chillers.map(chiller => chiller.name)}/>
-      <Outages study={study}/>
+      <Outages study={study} clock_note={opened.clock_note}/>
     </div>
   </tabs.Panel>
 }

@@ -2,7 +2,7 @@
 import browser
 import storage
 import widgets/toasts
-import ./files/log_file { read_log }
+import ./files/log_file { Loaded, read_log }
 import ./rules/history { guess_capacity }
 import ./rules/log { Log }
 import ./rules/settings { Change, Outage, Settings }
@@ -15,7 +15,13 @@ const file_key = "log"
 pub type Source = sample | file(name: Text)
 
 // Each log that's opened has a new number, so that views with vars of their own can start over.
-pub data Opened { number: Int, source: Source, notes: List<Text>, study: Frozen<Study> }
+pub data Opened {
+  number: Int,
+  source: Source,
+  notes: List<Text>,
+  clock_note: Text?,
+  study: Frozen<Study>,
+}
 
 // A change names the log that it was meant for, since another may open before its turn comes.
 pub type Request = restore | sample | file(File) | change(number: Int, Change) | catch_up
@@ -67,7 +73,9 @@ pub fn dismiss_problem() { @problem = none }
 
 pub fn download_sample() { Files.download(File([sample_csv()], "sample-tower.csv")) }
 
-fn open_sample() { show(:sample, sample_log(), sample_settings(), []) }
+fn open_sample() {
+  show(:sample, Loaded { log: sample_log() }, sample_settings())
+}
 
 // A file that can't be read leaves the open log as it was.
 fn open_file(file: File) -> Bool {
@@ -83,7 +91,7 @@ fn open_file(file: File) -> Bool {
   }
 
   capacities = loaded.log.chillers.map(chiller => guess_capacity(chiller.readings))
-  show(:file(name), loaded.log, Settings { capacities, are_capacities_guessed: true }, loaded.notes)
+  show(:file(name), loaded, Settings { capacities, are_capacities_guessed: true })
   true
 }
 
@@ -93,11 +101,12 @@ fn remember(file: File) {
   @problem = "This browser couldn't keep {Files.name(file)}, so open it again after a reload."
 }
 
-fn show(source: Source, log: Log, defaults: Settings, notes: List<Text>) {
+fn show(source: Source, loaded: Loaded, defaults: Settings) {
+  Loaded { log, notes, clock_note } = loaded
   settings = settings_in(@saved.value, key_for(source, log), defaults)
   study = Frozen.of(Study.of(log, settings))
   viewer.reset(study.value)
-  @opened = Opened { number: (@opened?.number else 0) + 1, source, notes, study }
+  @opened = Opened { number: (@opened?.number else 0) + 1, source, notes, clock_note, study }
 }
 
 // The change is made to the newest saved settings, so that it doesn't undo another tab's.

@@ -9,7 +9,8 @@ import ./timestamp
 // This many rows are enough to show what cells a file's rows have, and how it marks decimals.
 const sampled_rows = 100
 
-pub data Loaded { log: Log, notes: List<Text> = [] }
+// If the times' offsets differ, one of the notes says which clock the log is on.
+pub data Loaded { log: Log, notes: List<Text> = [], clock_note: Text? = none }
 
 pub data Refusal { message: Text }
 
@@ -49,7 +50,7 @@ fn read_table(text: Str) -> Loaded {
   }
 
   log = Log.from_rows(table.layout.chillers.map(chiller => chiller.name), table.rows)
-  Loaded { notes: table.notes(log), log }
+  Loaded { notes: table.notes(log), clock_note: table.clock_note(), log }
 }
 
 fn heading_row(text: Str) -> Str {
@@ -109,6 +110,7 @@ type Table {
   overfull_lines: List<Int> = [],
   // Times that give an offset are moved to the first row's, so a clock change leaves no gap.
   first_offset: Int? = none,
+  has_other_offsets: Bool = false,
 }
 
 fn Table.add_row(edit self, cells: [Text]) -> Bool {
@@ -121,6 +123,7 @@ fn Table.add_row(edit self, cells: [Text]) -> Bool {
   if stamp.offset is some(offset) {
     shown_offset = @first_offset else offset
     @first_offset = shown_offset
+    if offset != shown_offset { @has_other_offsets = true }
     minute += shown_offset - offset
   }
 
@@ -166,6 +169,8 @@ fn Table.notes(self, log: Log) -> List<Text> {
     notes.push("Left a gap at {log.conflicts.with_noun("time")} with rows that disagree.")
   }
 
+  if @clock_note() is some(note) { notes.push(note) }
+
   if @layout.condenser is none {
     notes.push("With no condenser temperature, efficiency is compared across all weathers.")
   }
@@ -175,6 +180,12 @@ fn Table.notes(self, log: Log) -> List<Text> {
   }
 
   notes
+}
+
+fn Table.clock_note(self) -> Text? {
+  if not @has_other_offsets { return none }
+  zone = timestamp.offset_text(try @first_offset)
+  "This log's offsets differ, so all times are at {zone}, the clock of its first row."
 }
 
 fn explain_heading(error: HeadingError) -> Text {

@@ -69,4 +69,9 @@ pub fn clock_text(minute: Int) -> Text {
   "{(of_day / 60).zero_pad(2)}:{(of_day % 60).zero_pad(2)}"
 }
 
+pub fn offset_text(offset: Int) -> Text {
+  (hours, minutes) = (offset.abs() / 60, offset.abs() % 60)
+  "UTC{if offset < 0 { "-" } else { "+" }}{hours.zero_pad(2)}:{minutes.zero_pad(2)}"
+}
+
 pub fn write(minute: Int) -> Text { "{date_of(minute)} {clock_text(minute)}" }

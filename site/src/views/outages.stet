@@ -7,7 +7,7 @@ import ../rules/settings { Outage }
 import ../rules/study { Study }
 import ../words
 
-pub view Outages(study: Frozen<Study>) {
+pub view Outages(study: Frozen<Study>, clock_note: Text?) {
   <section class="panel" id="outages" aria-label="Outages" tabindex="-1">
     <hgroup>
       <h2>"Maintenance outages"</h2>
@@ -25,7 +25,7 @@ pub view Outages(study: Frozen<Study>) {
         }
       </ul>
     }
-    <NewOutage log={study.log}/>
+    <NewOutage log={study.log} clock_note={clock_note}/>
   </section>
 }
 
@@ -54,7 +54,7 @@ view OutageRow(study: Frozen<Study>, outage: Outage) {
   </li>
 }
 
-view NewOutage(log: Log) {
+view NewOutage(log: Log, clock_note: Text?) {
   var chiller = 0
   var from = ""
   var to = ""
@@ -81,6 +81,9 @@ view NewOutage(log: Log) {
       <label>"Out from" <input type="datetime-local" value={edit @from}/></label>
       <label>"Back at" <input type="datetime-local" value={edit @to}/></label>
     </div>
+    if clock_note is some(note) {
+      <p class="note">"{note} Enter outages on that clock too."</p>
+    }
     <footer>
       <button>"Add outage"</button>
       <span class="is-rapid" id="mistake" role="status">{@mistake}</span>
