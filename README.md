@@ -26,11 +26,13 @@ Rows are evenly spaced, 1 to 60 minutes apart, over at most 530,000 intervals. T
 
 A row with fewer cells than the headings is left out, with a note. So is one that has a time among its figures, where two torn rows have run together. Blanks and remarks past the last heading do no harm. A number or a time there loses the row, unless most of the file's first hundred rows have that many cells. A time means a date with its time of day, so "seen at 10:30" is just a remark.
 
-## Open questions
+## Limits
 
-- Is 100 kW the right default for the cooling that a stopped chiller may seem to give? Below it, or where the water's figures are blank, there's only the meter to go by, so one that drops to zero there still looks like a stop and then a start. Above it, a plant whose stopped chillers share their neighbors' thermometers shows gaps and a warning until the figure is raised.
-- Should the interval be a setting? It's taken from the commonest step between rows, however many are lost. So a log that mostly skips every other row is read at the longer interval, and those gaps aren't seen. And where a logger's interval was changed, the rarer part is mostly left as gaps.
-- Should the log's beginning count as a gap? It doesn't, so the alternative may leave out a chiller that started just before the first row, and what it runs in that row is no start.
+- "Cooling while stopped" is 100 kW unless you change it. Below it, or where the water's figures are blank, there's only the meter to go by, so one that drops to zero there looks like a stop and then a start. Above it, a plant whose stopped chillers share their neighbors' thermometers shows gaps and a warning until the figure is raised.
+- The interval isn't a setting. It's taken from the commonest step between rows, however many are lost. So a log that mostly skips every other row is read at the longer interval, and those gaps aren't seen. And where a logger's interval was changed, the rarer part is mostly left as gaps.
+- The log's beginning isn't a gap. So the alternative may leave out a chiller that started just before the first row, and what it runs in that row is no start.
+- A stuck flow meter is caught only where it shows more than both the chiller's rating and 25 times its power. Other faulty readings are added up with no warning, though nothing is learned or saved there.
+- Where the log itself runs a chiller during its outage, the page may have no alternative to offer and keep to the log. The outage's row says for how long it ran.
 
 ## The rules that it keeps
 
@@ -78,7 +80,6 @@ Everything else is only tested, apart from the running totals behind the figures
 - The alternative has hindsight, and may start chillers more often than the log did. The page gives both counts.
 - Chillers share a load in proportion to their ratings, which are guessed until you enter them. The fluid is plain water, and pumps and towers aren't counted.
 - A chiller's curve is learned from the whole log, so cleaning its tubes halfway through blurs it.
-- Other faulty readings are still added up, with no warning, though nothing is learned or saved there. So a flow meter can overstate a chiller's cooling as far as its rating, or 25 times its power if that's more.
 - A start and a stop that both fall between two rows can't be seen.
 - The sums run on the page's own thread. A year of five-minute readings takes a second or two, and the largest log about five.
 
