@@ -58,7 +58,7 @@ The proofs begin with a log's rows, as times, powers and cooling, and with the s
 - Proved: a time with no row within half an interval of it is a gap, as is one whose rows disagree. Any other has its row's readings.
 - Only tested: finding the interval, and which rows and cells are believed. A row that has lost cells isn't, nor a blank or absurd figure, nor a chiller whose temperatures are both zero. One that's torn inside its last number is read as it stands, so only the water can show that up. Tests write files with such damage from a drawn plant, and check the counts in many spans and on the page. That a zoomed view asks for the right span is tested by examples.
 
-**The alternative's starts are counted as the log's are, one chiller at a time.** The plant's data has a gap wherever a running chiller's cooling is unknown, or the state of any that isn't isolated, or of them all, or the cooling adds up to over a gigawatt. The alternative changes nothing there, so each chiller does what the log shows for it: running, stopped or unknown. The timeline underlines it accordingly.
+**The alternative's starts are counted as the log's are, one chiller at a time.** The plant's data has a gap wherever a chiller that isn't isolated (see below) is unknown, or they all are, or a running chiller's cooling is unknown, or the cooling adds up to over a gigawatt. The alternative changes nothing there, so each chiller does what the log shows for it: running, stopped or unknown. The timeline underlines it accordingly.
 
 - Proved: an alternative that's the same as the log makes the same number of starts. On the way into a gap or its own isolation, inside it and on the way out, any alternative starts a chiller just when the log does, and elsewhere just when it adds that chiller to the running set. A chiller that's unknown in one reading never starts in that reading or the next. The alternative's count is the sum of those starts.
 - Only tested: the underline.

@@ -178,8 +178,16 @@ pub proof fn same_plans_start_alike(log: Log, settings: Settings) {
   }
 }
 
-// On the way into a gap, inside it and on the way out, a plan has just the starts that were logged.
-// So it has for a chiller that's isolated. Anywhere else, it starts one by adding it to the lineup.
+// The plant's data has a gap, or the chiller is isolated.
+spec fn is_unseen(history: History, chiller: Int, at: Int) -> Bool {
+  require 0 <= at < history.snapshots.size
+
+  known = history.snapshots[at] else return true
+  known.demand.isolated.has(chiller)
+}
+
+// On the way into such readings, among them and on the way out, a plan has just the starts that
+// were logged. Anywhere else, it starts a chiller by adding it to the lineup.
 pub proof fn plans_start_exactly(history: History, lineups: [Lineup], chiller: Int, least: Int) {
   require lineups.size == history.snapshots.size and 0 <= chiller < history.states.size
   require Plan.approve(history.fleet, history.snapshots, lineups, least) is not none
@@ -187,9 +195,7 @@ pub proof fn plans_start_exactly(history: History, lineups: [Lineup], chiller: I
   spec planned = find_starts(history.states_under(lineups, chiller))
   claim every at in 1..lineups.size {
     planned.has(at)
-      == if any near in at - 1..=at {
-        history.snapshots[near]?.demand.isolated.has(chiller) else true
-      } {
+      == if is_unseen(history, chiller, at - 1) or is_unseen(history, chiller, at) {
         find_starts(history.states[chiller]).has(at)
       } else {
         lineups[at].has(chiller) and not lineups[at - 1].has(chiller)
