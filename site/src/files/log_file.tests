@@ -136,6 +136,19 @@ test "two torn rows aren't read as one, even if their cells add up" {
     == ["Skipped 1 row with an unreadable time or too few cells, first at line 5."]
 }
 
+test "a row that runs into one with a garbled time isn't read, even if most rows are as long" {
+  loaded = read_log("""
+    {headings}
+    2026-01-01 10:00,20,50,12,7,100
+    2026-01-01 10:05,20,50,12,7,110
+    2026-01-01 10:10,22026-01-01 10#15,20,50,12,7,130
+    2026-01-01 10:20,22026-01-01 10:25,20,50,12,7,150
+    2026-01-01 10:30,22026-01-01 10:35,20,50,12,7,170
+    """)
+
+  expect powers_in(loaded) == [100, 110]
+}
+
 test "rows may have more cells than the headings, if most of them do" {
   extra = each(",", ",ok")
   loaded = read_log("""
