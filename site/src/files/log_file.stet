@@ -145,8 +145,7 @@ fn Table.add_row(edit self, cells: [Text]) -> Bool {
 
 // A time among the figures is where one torn row has run into another.
 fn ends_with_time(cell: Str, time_size: Int) -> Bool {
-  cell.size >= time_size
-    and timestamp.parse(cell.bytes[cell.size - time_size..].utf8_lossy()) is not none
+  cell.size >= time_size and timestamp.is_in(cell.bytes[cell.size - time_size..].utf8_lossy())
 }
 
 fn Table.figure(self, cells: [Text], column: Column) -> F64? {
