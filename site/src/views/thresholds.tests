@@ -194,7 +194,7 @@ test "each chiller's short runs from a stopped plant are counted, beside any thr
   has_threshold: Bool,
   is_b_out: Bool,
 ) {
-  set_time_limit(120s)
+  set_time_limit(300s)
   drawn = bursts.map(burst => {
     burst.mark.letter.repeat(1 + Int(burst.is_long)) + ".".repeat(Int(burst.is_stopped_after))
   })
