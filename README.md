@@ -15,6 +15,7 @@ It opens on a simulated year at an office tower. Choose **Open your log**, or dr
 - **Chillers** shows what was learned about each machine, and the loads at which nothing was.
 - **Thresholds** finds the loads at which the sequence hunts between two combinations, and replays the log with other setpoints. It also counts each chiller's short runs that had the whole plant stopped in the reading before and the reading after, where an isolated chiller counts as stopped. Those have no setpoints and no replay. The chosen threshold and its setpoints outlast a look at another view, but aren't saved.
 - **Starts** lists every start.
+- **Staging** takes a table that could be set in the controls, and shows what it would have done. It can suggest one too. See "The staging table" below.
 - **Plant** takes the ratings, the outages, the minimum running time and what counts as stopped. These are remembered for each file name and kept the same in every tab, and the last file is opened again after a reload.
 
 A log is a CSV file with the time first, and four columns for each of up to six chillers:
@@ -25,6 +26,25 @@ A log is a CSV file with the time first, and four columns for each of up to six 
 Rows are evenly spaced, 1 to 60 minutes apart, over at most 530,000 intervals. The condenser column is optional. "Return" and "supply" work as headings, and so do m³/h, gpm, °F, W and semicolons with decimal commas. A unit may be in brackets or not. A file is refused if a chiller's column has a unit that the page doesn't know, or has no brackets and a word that might be one. Thousands may be marked, as in 1,250.5 or 1.250,5, and the first hundred rows show which mark is which. If they don't, 1,250 has decimals unless commas separate the cells. Dates have the year first. Times are shown as they're written, or at the first row's offset if they have one. Outages are on that clock too, and where the offsets differ, the file's notes and the outage form name it.
 
 A row with fewer cells than the headings is left out, with a note. So is one that has a time among its figures, where two torn rows have run together. Blanks and remarks past the last heading do no harm. A number or a time there loses the row, unless most of the file's first hundred rows have that many cells. A time means a date with its time of day, so "seen at 10:30" is just a remark.
+
+## The staging table
+
+A table has one to eight stages, each with one or more chillers. Every stage after the first has an *up* and a *down* load, in whole kW from 1 to 100,000. Down is no more than up, and both are higher than in the stage before. A bad table is refused with its reason and stage, and the last good one stays. It's remembered as the plant's settings are, and replayed whenever they change.
+
+The replay begins with nothing running, and does this at each reading:
+
+1. Where the log has the plant stopped, the stage is 0, which has no chillers. Otherwise it goes on from its last stage, or from 1. It steps up while the load is above the next stage's up, and down while it's below its own stage's down.
+2. It takes the stage's available chillers. One is available unless an outage touches this reading or, if it would have to start, any reading of its minimum run. Each that isn't is replaced by the first available chiller, in the log's order, that's not yet taken.
+3. Chillers that haven't finished their minimum run stay on too, even at stage 0.
+4. While the ratings don't cover the load, available chillers are added in the log's order. If they all fall short, a warning says for how long, even where the log ran the same ones.
+
+Through a gap the stage holds, and whatever was running runs on until it's out. Nothing takes its place before the gap ends. That time counts toward a minimum run, and toward no figure. Into, inside and out of a gap or its own isolation, a chiller is counted as starting just when the log starts it. As in the log, what runs in the first row is no start, though its minimum run begins there.
+
+A reading that runs what the log ran saves nothing, and is never unpriced. Any other is priced as an alternative's is, even beside a gap, and losses count. But it's *unpriced*, and counts neither way, if the reading is faulty, the ratings fall short, or a chiller wasn't learned at its share.
+
+**Download the replay** has a row for each stretch with one stage and combination, and none for gaps.
+
+**Suggest a table** puts into use the one that saves most of those it tries, with no more starts than the log, and at most a quarter of the log's running time unpriced. Running time leaves out gaps. It can be undone. If none saves anything, it says so and changes nothing.
 
 ## Limits
 
