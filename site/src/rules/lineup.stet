@@ -1,7 +1,9 @@
 // A combination of chillers, which are numbered from 0 in the order of the file's columns.
+import json { Json }
 
 // There's one bit for each chiller.
 pub type Lineup = distinct u8
+Lineup is Json
 
 pub const nobody = Lineup(0)
 
