@@ -4,7 +4,9 @@
 // which A alone carries on 120 kW and both together on 80 + 90 kW. B was never seen alone.
 import ./files/log_file { read_log }
 import ./files/timestamp
+import ./rules/lineup { lineup_of }
 import ./rules/settings { Outage, Settings }
+import ./rules/staging { Stage, Staging }
 import ./rules/study { Study }
 
 // An a is A alone, a 2 is both, a dot is neither, and ? is a missing row. A starts at 06:15, and B
@@ -14,7 +16,8 @@ pub const morning = ".aaaaaaaa22222222aa2a2aa??2222.."
 
 // Other pictures may have a b, which is B alone on 100 kW, or rows with blank cells. B's are all
 // blank in an x, where A runs, and in a y, where it's stopped. An f is A alone with a blank flow,
-// an s has that flow stuck at 999 L/s, and an h has A's power at 20 kW.
+// an s has that flow stuck at 999 L/s, and an h has A's power at 20 kW. An l is A alone at a
+// light load of 314 kW, and an H is both at a heavy one of 1,047.5 kW.
 pub fn csv_of(picture: Str) -> Text {
   var text = "Time,Condenser (C)"
   for name in ["A", "B"] {
@@ -32,6 +35,8 @@ pub fn csv_of(picture: Str) -> Text {
       'f' => ",12,7,120,0,15,15,0"
       's' => "999,12,7,120,0,15,15,0"
       'h' => "30,12,7,20,0,15,15,0"
+      'l' => "15,12,7,70,0,15,15,0"
+      'H' => "25,12,7,100,25,12,7,110"
       else => continue
     }
 
@@ -60,3 +65,26 @@ pub fn study_of(picture: Str, outages: List<Outage> = []) -> Study {
   loaded = read_log(csv_of(picture)) catch refusal { panic("{refusal.message}") }
   Study.of(loaded.log, Settings { capacities: [800_000, 800_000], outages })
 }
+
+// In the logs for staging tables, CH-2 alone draws 160 kW, and so is the worse of the two.
+pub fn staging_csv(picture: Str) -> Text {
+  june_csv(picture).replace("30,12,7,100", "30,12,7,160")
+}
+
+pub fn staging_study(picture: Str, outages: List<Outage> = []) -> Study {
+  loaded = read_log(staging_csv(picture)) catch refusal { panic("{refusal.message}") }
+  Study.of(loaded.log, Settings { capacities: [700_000, 700_000], outages })
+}
+
+pub fn june_outage(chiller: Int, from: Str, to: Str) -> Outage {
+  minutes = [from, to].map(clock => timestamp.parse("2026-06-01 {clock}")?.minute else panic("a time"))
+  Outage { chiller, from: minutes[0], to: minutes[1] }
+}
+
+// Each stage is given by its chillers, its up and its down.
+pub fn staging_of(chiller_count: Int, stages: [(List<Int>, Int, Int)]) -> Staging {
+  listed = stages.map(((chillers, up, down)) => Stage { chillers: lineup_of(chillers), up, down })
+  Staging.of(listed, chiller_count) catch _ { panic("that's a good table") }
+}
+
+pub fn usual_staging() -> Staging { staging_of(2, [([0], 0, 0), ([0, 1], 650, 550)]) }

@@ -18,6 +18,8 @@ pub fn Lineup.plus(self, chiller: Int) -> Lineup {
   Lineup(u8(self) | (u8(1) << chiller))
 }
 
+pub fn Lineup.along_with(self, others: Lineup) -> Lineup { Lineup(u8(self) | u8(others)) }
+
 pub fn Lineup.without(self, others: Lineup) -> Lineup { Lineup(u8(self) & ~u8(others)) }
 
 pub fn Lineup.size(self) -> Int { u8(self).count_ones() }
