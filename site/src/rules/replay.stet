@@ -1,0 +1,91 @@
+// What a staging table would have done with a log: its energy, its starts and its shortfalls.
+import ./controller { Controller, Cue, Step, cues_of }
+import ./fleet { Fleet }
+import ./history { History, Snapshot }
+import ./lineup { Lineup }
+import ./staging { Staging }
+import ./study { Study }
+
+// Gaps are left out. `saved` is a sum of watts, which is negative for a loss, and the others count
+// readings.
+pub data Account { readings: Int = 0, saved: Int = 0, unpriced: Int = 0 }
+
+pub type Replay {
+  pub readonly steps: List<Step>,
+  // There's one for each stage, from stage 0.
+  pub readonly accounts: List<Account>,
+  // There's a count for each chiller.
+  pub readonly starts: List<Int>,
+  // The readings at which the ratings didn't cover the load.
+  pub readonly shortfall: Int,
+}
+
+pub fn Replay.of(study: Study, staging: Staging) -> Replay {
+  controller = Controller.of(study, staging)
+  steps = controller.follow(cues_of(study))
+  Replay {
+    accounts: accounts_of(study.history, steps, staging.stages.size),
+    starts: List.filled_by(
+      study.duties.size,
+      chiller => count_starts(study.history, steps, chiller),
+    ),
+    shortfall: count_shortfall(study.history, controller, steps),
+    steps,
+  }
+}
+
+pub fn Replay.saved(self) -> Int { @accounts.sum(account => account.saved) }
+
+pub fn Replay.unpriced(self) -> Int { @accounts.sum(account => account.unpriced) }
+
+// The watts saved by running this lineup in place of the logged one, or none if it's unpriced.
+pub fn price(fleet: Fleet, known: Snapshot, lineup: Lineup) -> Int? {
+  if lineup == known.running { return 0 }
+  baseline = try known.baseline
+  :possible(power) = fleet.assess(lineup, known.demand) else return none
+  baseline - power
+}
+
+fn accounts_of(history: History, steps: [Step], stage_count: Int) -> List<Account> {
+  var accounts = List.filled(stage_count + 1, Account {})
+  for at, step in steps {
+    known = history.snapshots[at] else continue
+    edit account = accounts[step.stage]
+    account.readings += 1
+    match price(history.fleet, known, step.lineup) {
+      some(saved) => account.saved += saved
+      none => account.unpriced += 1
+    }
+  }
+
+  accounts
+}
+
+// Unlike a plan, a replay needn't meet the log beside a gap, so there the log's own states count.
+fn count_starts(history: History, steps: [Step], chiller: Int) -> Int {
+  logged = history.states[chiller]
+  var starts = 0, was_seen = false
+  for at, step in steps {
+    is_seen = history.snapshots[at] is not none and logged[at] != :unknown
+    is_start = if was_seen and is_seen {
+      step.lineup.has(chiller) and not steps[at - 1].lineup.has(chiller)
+    } else {
+      at > 0 and logged[at - 1] == :off and logged[at] == :on
+    }
+
+    if is_start { starts += 1 }
+    was_seen = is_seen
+  }
+
+  starts
+}
+
+fn count_shortfall(history: History, controller: Controller, steps: [Step]) -> Int {
+  var readings = 0
+  for at, step in steps {
+    known = history.snapshots[at] else continue
+    if controller.rating_of(step.lineup) < known.demand.load { readings += 1 }
+  }
+
+  readings
+}
