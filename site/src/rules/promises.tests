@@ -21,7 +21,7 @@ type Spells = List<Spell> where it.size <= 30
 
 type Minutes = Int where 1 <= it <= 60
 type Cost = Int where 0 <= it <= 20
-data Plant { spells: Spells, min_run_minutes: Minutes, change_kilowatt_hours: Cost }
+pub data Plant { spells: Spells, min_run_minutes: Minutes, change_kilowatt_hours: Cost }
 
 fn readings_of(running: [Bool], load: Int) -> List<Reading> {
   capacity = List.filled_by(4, chiller => Int(running[chiller]) * ratings[chiller]).sum()
@@ -55,7 +55,7 @@ fn trial_runs() -> List<Spell> {
 }
 
 // Gives the rows too, of which there's none where one is missing.
-fn study_of(plant: Plant) -> (Study, List<Row?>) {
+pub fn study_of(plant: Plant) -> (Study, List<Row?>) {
   var rows = List<Row?>(), outages = List<Outage>()
   for spell in trial_runs() + plant.spells {
     from = rows.size * interval
