@@ -12,6 +12,8 @@ import ./views/guide { Guide }
 import ./views/habits { Habits }
 import ./views/inspector { Inspector }
 import ./views/outages { Outages }
+import ./views/stage_form { Draft }
+import ./views/staging { StagingView }
 import ./views/start_list { StartList }
 import ./views/summary { Summary }
 import ./views/thresholds { Thresholds, Trial }
@@ -57,8 +59,9 @@ fn open_first(files: [File]) {
 }
 
 view Workbench(opened: Opened) {
-  // It's kept here so that it outlasts a look at another view.
+  // They're kept here so that they outlast a look at another view.
   var trial: Trial? = none
+  var draft = Draft {}
 
   study = opened.study
 
@@ -85,6 +88,7 @@ view Workbench(opened: Opened) {
       :chillers => <Chillers study={study}/>
       :thresholds => <Thresholds study={study} trial={edit @trial}/>
       :starts => <StartList study={study}/>
+      :staging => <StagingView study={study} draft={edit @draft}/>
       :plant => {}
     }
     // These forms are only hidden, so that they keep what's been typed in them.

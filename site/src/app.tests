@@ -133,7 +133,7 @@ test "the guide's example is a file that the page reads" {
 test "no tab is wider than a phone" {
   tab = open_with(morning)
   tab.resize(360, 740)
-  for view_name in ["Timeline", "Chillers", "Thresholds", "Starts", "Plant"] {
+  for view_name in ["Timeline", "Chillers", "Thresholds", "Starts", "Staging", "Plant"] {
     tab.click(role(:tab, view_name))
     expect not tab.overflows_horizontally(css("html"))
   }

@@ -1,6 +1,6 @@
 // Ways to get a page test started.
 import test_tabs { BrowserTab, css, open_tab, role, wait }
-import ./fixture { csv_of, morning }
+import ./fixture { csv_of, morning, staging_csv }
 
 // Opens the page as if this picture's log had been left open, which skips the sample year.
 pub fn open_with(picture: Str) -> BrowserTab { open_text(csv_of(picture)) }
@@ -41,6 +41,41 @@ pub fn add_outage(tab: BrowserTab, chiller: Str, from: Str, to: Str) {
   tab.type("Back at", to)
   tab.click("Add outage")
 }
+
+// Opens this picture's log under Staging, with the usual table in use.
+pub fn open_staging(picture: Str) -> BrowserTab {
+  tab = open_rated(staging_csv(picture))
+  tab.click(role(:tab, "Staging"))
+  enter_stage(tab, 1, "CH-1")
+  enter_stage(tab, 2, "CH-1 CH-2", "650", "550")
+  tab.click("Replay this table")
+  tab
+}
+
+// Fills in a stage, and adds it first if the form doesn't have it.
+pub fn enter_stage(tab: BrowserTab, stage: Int, chillers: Str, up: Str = "", down: Str = "") {
+  if tab.count(css(".ticks")) < stage { tab.click("Add a stage") }
+  for name in chiller_names(tab) {
+    label = "{name} in stage {stage}"
+    if tab.is_checked(label) != chillers.contains(name) { tab.click(label) }
+  }
+
+  if stage == 1 { return }
+  tab.type("Stage {stage} up, kW", up)
+  tab.type("Stage {stage} down, kW", down)
+}
+
+// Each stage's chillers, up and down, with spaces between them.
+pub fn stages_in_form(tab: BrowserTab) -> List<Text> {
+  List.filled_by(tab.count(css(".ticks")), index => {
+    stage = index + 1
+    var parts = chiller_names(tab).filter(name => tab.is_checked("{name} in stage {stage}"))
+    if stage > 1 { parts += ["up", "down"].map(way => tab.value("Stage {stage} {way}, kW")) }
+    parts.join(" ")
+  })
+}
+
+fn chiller_names(tab: BrowserTab) -> List<Text> { tab.texts(css("tr:first-child .ticks label")) }
 
 // The cooling, the gaps, the electricity and the starts.
 pub fn totals(tab: BrowserTab) -> List<Text> {

@@ -6,6 +6,7 @@ import ./files/log_file { Loaded, read_log }
 import ./rules/history { guess_capacity }
 import ./rules/log { Log }
 import ./rules/settings { Change, Outage, Settings }
+import ./rules/staging { Stage, Staging }
 import ./rules/study { Study }
 import ./sample/year { sample_csv, sample_log, sample_settings }
 import ./viewer
@@ -31,6 +32,11 @@ pub var problem: Text? = none
 
 // Settings are kept for each file's name and list of chillers.
 live saved = storage.slot("settings", Map<Text, Settings>(), on.outside_change: handle(:catch_up))
+
+// So are staging tables, but apart, since a new table changes nothing in the study.
+live saved_stages = storage.slot("staging", Map<Text, List<Stage>>())
+
+pub live staging = if @opened is some(opened) { staging_in(@saved_stages.value, opened) } else { none }
 
 task start { handle(:restore) }
 
@@ -67,6 +73,12 @@ pub action remove_outage(outage: Outage) {
   if await toasts.show_with_button("Outage removed", "Undo") {
     handle(:change(number, :add(outage)))
   }
+}
+
+pub fn use_staging(next: Staging) {
+  current = @opened else return
+  key = key_for(current.source, current.study.log)
+  @saved_stages.change(all => all[key] = next.stages)
 }
 
 pub fn dismiss_problem() { @problem = none }
@@ -137,6 +149,12 @@ fn study_again(before: Opened, settings: Settings) {
 
 fn settings_in(all: Map<Text, Settings>, key: Str, defaults: Settings) -> Settings {
   if all.get(key) is some(found) and found.fit(defaults.capacities.size) { found } else { defaults }
+}
+
+// A saved table may have been written by hand, or by another version of the page.
+fn staging_in(all: Map<Text, List<Stage>>, current: Opened) -> Staging? {
+  stages = try all.get(key_for(current.source, current.study.log))
+  Staging.of(stages, current.study.duties.size) catch _ { none }
 }
 
 fn key_for(source: Source, log: Log) -> Text {

@@ -12,6 +12,7 @@ pub table Tab | label: Str {
   chillers    | "Chillers"
   thresholds  | "Thresholds"
   starts      | "Starts"
+  staging     | "Staging"
   plant       | "Plant"
 }
 

@@ -141,7 +141,7 @@ test "a rating that isn't applied yet is still there after a look at the chiller
 }
 
 test "every field under Plant keeps what was typed, whichever view is visited" {
-  elsewhere = each("Timeline", "Chillers", "Thresholds", "Starts")
+  elsewhere = each("Timeline", "Chillers", "Thresholds", "Starts", "Staging")
   entries = Field.all.map(field => (field.label, "77"))
     + [("Chiller", "1"), ("Out from", "2026-03-02T12:00"), ("Back at", "2026-03-02T13:00")]
   tab = open_plant()

@@ -85,7 +85,7 @@ fn look_at(tab: BrowserTab, view_name: Str) {
 }
 
 test "whatever is chosen and set under Thresholds is kept, whichever view is visited" {
-  elsewhere = each("Timeline", "Chillers", "Starts", "Plant")
+  elsewhere = each("Timeline", "Chillers", "Starts", "Staging", "Plant")
   tab = open_thresholds(two_thresholds)
   if each(false, true) { choose_second(tab) }
   if each(false, true) { tab.type("Step down below", "300") }

@@ -1,0 +1,103 @@
+import test_tabs { BrowserTab, css, open_tab, role }
+import ../browsing { drop_file, enter_stage, open_staging, settle, stages_in_form }
+import ../fixture { plain_day, staging_csv }
+
+with test_tabs
+
+const usual: List<Text> = ["CH-1", "CH-1 CH-2 650 550"]
+
+fn status(tab: BrowserTab) -> Text { tab.texts(css("#stage-status"))[0] }
+
+fn reload(tab: BrowserTab) {
+  tab.reload()
+  settle()
+  tab.click(role(:tab, "Staging"))
+}
+
+test "a bad table is refused with its reason and stage, and the last good one stays" {
+  (stage, chillers, up, down, reason) = each(
+    (2, "CH-1 CH-2", "650", "700", "Stage 2 has a down load that's above its up load."),
+    (2, "", "650", "550", "Stage 2 has no chiller."),
+    (3, "CH-2", "650", "600", "Stage 3 needs a higher up load than stage 2 has."),
+    (3, "CH-2", "900", "550", "Stage 3 needs a higher down load than stage 2 has."),
+    (2, "CH-2", "650.5", "550", "Stage 2 needs its up load in whole kW, from 1 to 100,000."),
+    (2, "CH-2", "650", "", "Stage 2 needs its down load in whole kW, from 1 to 100,000."),
+  )
+
+  tab = open_staging(plain_day)
+  expect status(tab) == "This table is in use."
+  enter_stage(tab, stage, chillers, up: up, down: down)
+  tab.click("Replay this table")
+  expect status(tab) == "{reason} The last good table is still in use."
+
+  reload(tab)
+  expect stages_in_form(tab) == usual and status(tab) == "This table is in use."
+}
+
+test "a log with another name has no table, and none of what was being typed" {
+  tab = open_staging(plain_day)
+  tab.type("Stage 2 up, kW", "700")
+  drop_file(tab, "another-plant.csv", staging_csv(plain_day))
+  expect stages_in_form(tab) == [""] and status(tab) == "No table is in use yet."
+
+  drop_file(tab, "log", staging_csv(plain_day))
+  expect stages_in_form(tab) == usual
+}
+
+test "stages are added up to eight, and removed down to one" {
+  tab = open_staging(plain_day)
+  enter_stage(tab, 3, "CH-2", "900", "800")
+  tab.click("Remove stage 2")
+  expect stages_in_form(tab) == ["CH-1", "CH-2 900 800"]
+
+  tab.click("Remove stage 1")
+  tab.click("Replay this table")
+  expect stages_in_form(tab) == ["CH-2"] and status(tab) == "This table is in use."
+  expect tab.is_disabled("Remove stage 1")
+
+  for _ in 1..8 { tab.click("Add a stage") }
+  expect stages_in_form(tab).size == 8 and tab.is_disabled("Add a stage")
+}
+
+test "what's being typed outlasts a look at another view, and a change of settings" {
+  tab = open_staging(plain_day)
+  tab.type("Stage 2 up, kW", "70")
+  tab.click(role(:tab, "Plant"))
+  tab.type("CH-1, kW", "800")
+  tab.click("Apply")
+  settle()
+  tab.click(role(:tab, "Staging"))
+  expect stages_in_form(tab) == ["CH-1", "CH-1 CH-2 70 550"]
+}
+
+test "another tab's table is followed, unless something is being typed" {
+  first = open_staging(plain_day)
+  (idle, typing) = (open_tab("/"), open_tab("/"))
+  settle()
+  for tab in [idle, typing] { tab.click(role(:tab, "Staging")) }
+  typing.type("Stage 2 down, kW", "500")
+
+  first.type("Stage 2 up, kW", "700")
+  first.click("Replay this table")
+  settle()
+  expect stages_in_form(idle) == ["CH-1", "CH-1 CH-2 700 550"]
+  expect stages_in_form(typing) == ["CH-1", "CH-1 CH-2 650 500"]
+}
+
+test "a saved table that's bad, or doesn't fit the log, is set aside" {
+  tab = open_staging(plain_day)
+  (stages, shown) =
+    each((`[{"chillers":2}]`, "CH-2"), (`[{"chillers":4}]`, ""), ("[]", ""), ("7", ""))
+  tab.store(:local, "staging", "\{\"log: CH-1, CH-2\":{stages}}")
+  reload(tab)
+  expect stages_in_form(tab) == [shown]
+}
+
+test "a full browser still uses the table" {
+  tab = open_staging(plain_day)
+  tab.set_storage_full(true)
+  enter_stage(tab, 3, "CH-2", "900", "800")
+  tab.click("Replay this table")
+  settle()
+  expect stages_in_form(tab) == usual + ["CH-2 900 800"] and status(tab) == "This table is in use."
+}
