@@ -75,6 +75,9 @@ pub fn stages_in_form(tab: BrowserTab) -> List<Text> {
   })
 }
 
+// The replay's net energy, unpriced time and starts.
+pub fn outcome(tab: BrowserTab) -> List<Text> { tab.texts(css("#outcome dd")) }
+
 fn chiller_names(tab: BrowserTab) -> List<Text> { tab.texts(css("tr:first-child .ticks label")) }
 
 // The cooling, the gaps, the electricity and the starts.

@@ -16,14 +16,30 @@ pub fn energy(kilowatt_hours: F64) -> Text {
   "{whole(kilowatt_hours / 1000.0)} MWh"
 }
 
+// A loss is negative. One that's too small to show still says which way it goes.
+pub fn saving(kilowatt_hours: F64) -> Text {
+  if kilowatt_hours == 0.0 { return "0 kWh" }
+  amount = if kilowatt_hours.abs() < 0.5 {
+    Text("under 1 kWh")
+  } else {
+    energy(kilowatt_hours.abs())
+  }
+
+  "{amount} {if kilowatt_hours > 0.0 { "less" } else { "more" }}"
+}
+
 pub fn percent(part: F64, all: F64) -> Text {
   "{(if all > 0.0 { 100.0 * part / all } else { 0.0 }).to_fixed(1)}%"
 }
 
 pub fn duration(minutes: Int) -> Text {
+  if minutes >= 600 { "{whole(F64(minutes) / 60.0)} h" } else { exact_duration(minutes) }
+}
+
+pub fn exact_duration(minutes: Int) -> Text {
   if minutes < 60 { return "{minutes} min" }
-  if minutes >= 600 or minutes % 60 == 0 { return "{whole(F64(minutes) / 60.0)} h" }
-  "{minutes / 60} h {minutes % 60} min"
+  hours = "{(minutes / 60).with_commas()} h"
+  if minutes % 60 == 0 { hours } else { "{hours} {minutes % 60} min" }
 }
 
 pub fn month(date: time.Date) -> Str { time.month_names[date.month - 1][..3] }

@@ -6,6 +6,19 @@ test energy {
   1_228_670.0 => "1,229 MWh"
 }
 
+test saving {
+  0.0      => "0 kWh"
+  0.2      => "under 1 kWh less"
+  -125.0   => "125 kWh more"
+  94_610.0 => "94.6 MWh less"
+}
+
+test exact_duration {
+  0      => "0 min"
+  600    => "10 h"
+  60_040 => "1,000 h 40 min"
+}
+
 test duration {
   45     => "45 min"
   120    => "2 h"

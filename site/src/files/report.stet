@@ -1,10 +1,12 @@
-// The plan as a spreadsheet, with a row for each time that it differs from the log.
+// The spreadsheets that can be downloaded.
 import csv
+import ../rules/replay { Replay }
 import ../rules/study { Study }
 import ../rules/swaps { find_swaps }
 import ../words
 import ./timestamp
 
+// The plan, with a row for each time that it differs from the log.
 pub fn swaps_csv(study: Study) -> Text {
   var writer = csv.Writer.for_people(',')
   writer.write_row(["From", "To", "Ran", "Instead", "Avoidable (kWh)"])
@@ -18,6 +20,30 @@ pub fn swaps_csv(study: Study) -> Text {
     ])
   }
 
-  // Excel needs this mark to read the file as UTF-8.
-  "\u{feff}{writer.take_text()}"
+  for_excel(writer.take_text())
 }
+
+// There's a row for each stretch with one stage and combination, and a gap ends a stretch.
+pub fn replay_csv(study: Study, replay: Replay) -> Text {
+  var writer = csv.Writer.for_people(','), from = 0
+  writer.write_row(["From", "To", "Stage", "Chillers"])
+  for at, step in replay.steps {
+    to = at + 1
+    if study.history.snapshots[at] is not none {
+      if replay.steps.get(to) == step and study.history.snapshots[to] is not none { continue }
+      writer.write_row([
+        timestamp.write(study.log.minute_at(from)),
+        timestamp.write(study.log.minute_at(to)),
+        "{step.stage}",
+        words.lineup(study.log, step.lineup),
+      ])
+    }
+
+    from = to
+  }
+
+  for_excel(writer.take_text())
+}
+
+// Excel needs this mark to read the file as UTF-8.
+fn for_excel(text: Str) -> Text { "\u{feff}{text}" }
