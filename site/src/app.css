@@ -62,3 +62,9 @@ main { padding-bottom: 3rem }
 }
 
 .halves[hidden] { display: none }
+
+/* The six views' names only just fit across a phone. */
+@media (width < 40rem) {
+  main :global([role="tablist"]) { justify-content: space-between; gap: 0.4rem }
+  main :global([role="tab"]) { padding-inline: 0; font-size: 0.8rem }
+}

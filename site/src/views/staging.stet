@@ -9,6 +9,7 @@ import ../rules/staging { Staging }
 import ../rules/study { Study }
 import ../words
 import ./parts { Pips }
+import ./stage_chart { StageChart }
 import ./stage_form { Draft, StageForm }
 
 pub view StagingView(study: Frozen<Study>, edit draft: Draft) {
@@ -25,6 +26,7 @@ pub view StagingView(study: Frozen<Study>, edit draft: Draft) {
       }
     </section>
   </div>
+  <StageChart study={study} stages={desk.staging?.stages else []}/>
   if desk.staging is some(staging) and @replay is some(replay) {
     <div class="with-aside">
       <ByStage study={study} staging={staging} replay={replay}/>
