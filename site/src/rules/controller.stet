@@ -14,8 +14,8 @@ pub type Call = gap | stopped | load(Watts)
 pub data Cue { call: Call, out: Lineup, due_out: Lineup }
 
 // The minimum run is in readings.
-pub data Controller { staging: Staging, ratings: List<Capacity>, min_run: Int }
-  where staging.chiller_count == ratings.size <= 8 and min_run >= 1
+pub data Controller { ratings: List<Capacity>, min_run: Int }
+  where ratings.size <= 8 and min_run >= 1
 
 pub data Step { stage: Int, lineup: Lineup }
 
@@ -35,12 +35,12 @@ fn cue_at(study: Study, at: Int) -> Cue {
   }
 }
 
-pub fn Controller.of(study: Study, staging: Staging) -> Controller {
+pub fn Controller.of(study: Study) -> Controller {
   ratings = study.history.fleet.curves.map(curve => curve.capacity)
-  Controller { staging, ratings, min_run: study.min_run() }
+  Controller { ratings, min_run: study.min_run() }
 }
 
-pub fn Controller.follow(self, cues: [Cue]) -> List<Step> {
+pub fn Controller.follow(self, staging: Staging, cues: [Cue]) -> List<Step> {
   // Each chiller's minimum run ends just before the reading in `free_from`.
   var steps = List<Step>(), last = at_rest, free_from = [0; 8]
   for at, cue in cues {
@@ -49,7 +49,7 @@ pub fn Controller.follow(self, cues: [Cue]) -> List<Step> {
       if at < free_from[chiller] { held = held.plus(chiller) }
     }
 
-    step = @step_after(last, held, cue)
+    step = @step_after(staging, last, held, cue)
     for chiller in 0..@ratings.size {
       if step.lineup.has(chiller) and not last.lineup.has(chiller) {
         free_from[chiller] = at + @min_run
@@ -64,14 +64,14 @@ pub fn Controller.follow(self, cues: [Cue]) -> List<Step> {
 }
 
 // Those that are `held` haven't finished their minimum run.
-fn Controller.step_after(self, last: Step, held: Lineup, cue: Cue) -> Step {
+fn Controller.step_after(self, staging: Staging, last: Step, held: Lineup, cue: Cue) -> Step {
   match cue.call {
     :gap => Step { stage: last.stage, lineup: last.lineup.without(cue.out) }
     :stopped => Step { stage: 0, lineup: held }
     :load(load) => {
-      stage = @staging.stage_after(last.stage, load)
+      stage = staging.stage_after(last.stage, load)
       barred = cue.out.along_with(cue.due_out.without(last.lineup))
-      Step { stage, lineup: @lineup_for(@staging.chillers_at(stage), barred, held, load) }
+      Step { stage, lineup: @lineup_for(staging.chillers_at(stage), barred, held, load) }
     }
   }
 }

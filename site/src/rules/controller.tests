@@ -5,7 +5,7 @@ import ./settings { Outage }
 // Gives the stages, and then the chillers: a and b are each alone, 2 is both, and a dot is neither.
 fn followed(picture: Str, staging: Staging, outages: List<Outage> = []) -> (Text, Text) {
   study = staging_study(picture, outages)
-  steps = Controller.of(study, staging).follow(cues_of(study))
+  steps = Controller.of(study).follow(staging, cues_of(study))
   stages = steps.map(step => "{step.stage}").join("")
   (stages, steps.map(step => [".", "a", "b", "2"][u8(step.lineup)]).join(""))
 }
@@ -55,8 +55,7 @@ test "chillers are added while the ratings fall short, if they're available" {
 
 // There are four chillers of 700 kW.
 fn chosen(wanted: List<Int>, barred: List<Int>, held: List<Int>, load: Int) -> List<Int> {
-  staging = staging_of(4, [([0], 0, 0)])
-  controller = Controller { staging, ratings: List.filled(4, 700_000), min_run: 2 }
+  controller = Controller { ratings: List.filled(4, 700_000), min_run: 2 }
   controller.lineup_for(lineup_of(wanted), lineup_of(barred), lineup_of(held), load).members()
 }
 

@@ -21,8 +21,8 @@ pub type Replay {
 }
 
 pub fn Replay.of(study: Study, staging: Staging) -> Replay {
-  controller = Controller.of(study, staging)
-  steps = controller.follow(cues_of(study))
+  controller = Controller.of(study)
+  steps = controller.follow(staging, cues_of(study))
   Replay {
     accounts: accounts_of(study.history, steps, staging.stages.size),
     starts: List.filled_by(
