@@ -17,7 +17,8 @@ pub const morning = ".aaaaaaaa22222222aa2a2aa??2222.."
 // Other pictures may have a b, which is B alone on 100 kW, or rows with blank cells. B's are all
 // blank in an x, where A runs, and in a y, where it's stopped. An f is A alone with a blank flow,
 // an s has that flow stuck at 999 L/s, and an h has A's power at 20 kW. An l is A alone at a
-// light load of 314 kW, and an H is both at a heavy one of 1,047.5 kW.
+// light load of 314 kW, and an H is both at a heavy one of 1,047.5 kW. A B is B alone
+// on only 90 kW.
 pub fn csv_of(picture: Str) -> Text {
   var text = "Time,Condenser (C)"
   for name in ["A", "B"] {
@@ -36,6 +37,7 @@ pub fn csv_of(picture: Str) -> Text {
       's' => "999,12,7,120,0,15,15,0"
       'h' => "30,12,7,20,0,15,15,0"
       'l' => "15,12,7,70,0,15,15,0"
+      'B' => "0,15,15,0,30,12,7,90"
       'H' => "25,12,7,100,25,12,7,110"
       else => continue
     }
