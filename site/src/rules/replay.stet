@@ -21,8 +21,13 @@ pub type Replay {
 }
 
 pub fn Replay.of(study: Study, staging: Staging) -> Replay {
+  Replay.along(study, cues_of(study), staging)
+}
+
+// This saves working the cues out again for each of many tables.
+pub fn Replay.along(study: Study, cues: [Cue], staging: Staging) -> Replay {
   controller = Controller.of(study)
-  steps = controller.follow(staging, cues_of(study))
+  steps = controller.follow(staging, cues)
   Replay {
     accounts: accounts_of(study.history, steps, staging.stages.size),
     starts: List.filled_by(

@@ -7,7 +7,7 @@ import ./staging { Stage, highest_kilowatts, most_stages }
 import ./study { Study }
 
 // A deadband is this many levels wide. The likeliest come first.
-pub const widths: List<Int> = [5, 10, 2, 20, 0]
+pub const widths: List<Int> = [5, 2, 10, 0, 20]
 
 // A longer log is sampled.
 const most_pricings = 1_000_000
@@ -20,8 +20,14 @@ data Cell { saved: Int = 0, unpriced: Int = 0, starts: Int = 0 }
 // each level has the times that it was passed in either direction.
 type Sheet { width: Int, cells: List<List<Cell>>, ups: List<Int>, downs: List<Int>, rung: Int = 0 }
 
-// The levels are the setpoints to choose from, in kilowatts. There's a sheet for each width.
-pub type Survey { levels: List<Int>, lineups: List<Lineup>, sheets: List<Sheet> }
+// The levels are the setpoints to choose from, in kilowatts. There's a rating for each lineup, and
+// a sheet for each width.
+pub type Survey {
+  levels: List<Int>,
+  lineups: List<Lineup>,
+  ratings: List<Int>,
+  sheets: List<Sheet>,
+}
 
 // What a start and an unpriced reading are taken to cost, as sums of watts.
 pub data Charges { start: Int = 0, unpriced: Int = 0 }
@@ -88,7 +94,7 @@ pub fn Survey.of(study: Study, cues: [Cue]) -> Survey {
     }
   }
 
-  Survey { levels, lineups, sheets }
+  Survey { levels, lineups, ratings: lineups.map(each => controller.rating_of(each)), sheets }
 }
 
 fn lineup_before(controller: Controller, cue: Cue, wanted: Lineup) -> Lineup? {
@@ -118,55 +124,51 @@ pub fn Survey.sketch(self, width: Int, charges: Charges) -> List<Stage> {
   sheet = @sheets.first_where(each => each.width == width) else panic("it's one of the widths")
 
   // For each number of stages, this has the best table that ends with each lineup.
-  var best: List<List<Partial>> = [
-    @lineups.map(chillers => Partial { stages: [Stage { chillers }], gain: 0 }),
-  ]
+  var best = List.filled(most_stages, List<Partial?>.filled(@lineups.size, none))
+  for index, chillers in @lineups {
+    best[0][index] = Partial { stages: [Stage { chillers }], gain: 0 }
+  }
 
   for rung, cells in sheet.cells {
-    if rung > width { @add_stages(edit best, sheet, rung - 1, charges) }
+    if rung > width {
+      for longer in reverse 1..most_stages { @extend(edit best, longer, sheet, rung - 1, charges) }
+    }
+
     for edit partials in best {
       for index, cell in cells {
-        partials[index].gain += cell.saved
-          - charges.unpriced * cell.unpriced
-          - charges.start * cell.starts
+        cost = charges.unpriced * cell.unpriced + charges.start * cell.starts
+        if edit partials[index] is some(partial) { partial.gain += cell.saved - cost }
       }
     }
   }
 
   // Of tables that gain the same, the shortest is taken.
-  best.flat_map(partials => partials).sorted_by(partial => -partial.gain)[0].stages
+  all = best.flat_map(partials => partials.filter_map(partial => partial))
+  all.sorted_by(partial => -partial.gain)[0].stages
 }
 
-// Tries a further stage that's entered at this level, after each of the best tables so far.
-fn Survey.add_stages(
+// Adds a stage at this level to each table that's one shorter, and keeps it if that's the best yet.
+fn Survey.extend(
   self,
-  edit best: List<List<Partial>>,
+  edit best: List<List<Partial?>>,
+  longer: Int,
   sheet: Sheet,
   level: Int,
   charges: Charges,
 ) {
   (up, down) = (@levels[level], @levels[level - sheet.width])
-  (up_cost, down_cost) = (charges.start * sheet.ups[level], charges.start * sheet.downs[level])
-  for shorter in reverse 0..min(best.size, most_stages - 1) {
-    if shorter + 1 == best.size { best.push([]) }
-    for index, chillers in @lineups {
-      var from = 0, gain = Int.min_value()
-      for other, below in @lineups {
-        switching =
-          up_cost * chillers.without(below).size() + down_cost * below.without(chillers).size()
-        if best[shorter][other].gain - switching > gain {
-          (from, gain) = (other, best[shorter][other].gain - switching)
-        }
-      }
+  for index, chillers in @lineups {
+    // A stage that's too small to enter would be made up by other chillers, and read as nonsense.
+    if @ratings[index] <= up * 1000 and index + 1 < @lineups.size { continue }
 
-      if best[shorter + 1].get(index) is some(rival) and rival.gain >= gain { continue }
-      partial = Partial {
-        stages: best[shorter][from].stages + [Stage { chillers, up, down }],
-        gain,
-      }
-
-      edit longer = best[shorter + 1]
-      if index < longer.size { longer[index] = partial } else { longer.push(partial) }
+    for other, below in @lineups {
+      partial = best[longer - 1][other] else continue
+      starts = sheet.ups[level] * chillers.without(below).size()
+        + sheet.downs[level] * below.without(chillers).size()
+      gain = partial.gain - charges.start * starts
+      if best[longer][index] is some(rival) and rival.gain >= gain { continue }
+      stages = partial.stages + [Stage { chillers, up, down }]
+      best[longer][index] = Partial { stages, gain }
     }
   }
 }

@@ -1,0 +1,94 @@
+import ../fixture { plain_day, staging_of, staging_study, usual_staging }
+import ../sample/year { sample_log, sample_settings }
+import ./replay_model { Rungs, Troubled, staging_from, troubled_study }
+
+fn saved_by(study: Study, staging: Staging?) -> Int {
+  if staging is some(found) { Replay.of(study, found).saved() } else { 0 }
+}
+
+fn is_acceptable(study: Study, staging: Staging) -> Bool {
+  replay = Replay.of(study, staging)
+  running = study.history.snapshots.filter_map(each => each).count(each => each.running.size() > 0)
+  replay.starts.sum() <= study.duties.sum(duty => duty.runs.size)
+    and 4 * replay.unpriced() <= running
+}
+
+test "the sample's suggestion saves over 104 MWh, within the limits" {
+  set_time_limit(180s)
+  study = Study.of(sample_log(), sample_settings())
+  staging = suggest(study, none) else panic("there's one")
+  expect study.log.kilowatt_hours(saved_by(study, staging)) > 104_000.0
+  expect is_acceptable(study, staging) and Replay.of(study, staging).starts.sum() <= 1406
+}
+
+test "there's none where nothing can be saved" {
+  picture = each(".aaaaaaaa.", "....", ".ff?f", ".22222222.")
+  expect suggest(staging_study(picture), each(none, some(usual_staging()))) is none
+}
+
+test "one stage is suggested where one will do" {
+  expect suggest(staging_study(plain_day), none) == staging_of(2, [([0], 0, 0)])
+}
+
+test "exactly a quarter of the running time may be unpriced, and no more" {
+  // CH-2 alone is better at 628.5 kW, but the faulty readings are unpriced with it.
+  second_only = staging_of(2, [([1], 0, 0)])
+  expect suggest(staging_study(".BBBBBBahhhaaaaa."), none) == second_only
+  expect suggest(staging_study(".BBBBBBhhhhaaaaaa."), none) == second_only
+  expect suggest(staging_study(".BBBBBBhhhhaaaaa."), none) is none
+}
+
+type Mark = a | b | both | light | heavy | stopped | missing
+type Length = Int where 1 <= it <= 7
+type Spells = List<(Mark, Length)> where it.size <= 8
+
+// Every table of one or two stages whose setpoints fall differently among the pictures' loads.
+fn small_tables() -> List<Staging> {
+  lineups: List<List<Int>> = [[0], [1], [0, 1]]
+  var all = lineups.map(first => staging_of(2, [(first, 0, 0)]))
+  for first in lineups {
+    for second in lineups {
+      for (up, down) in [(500, 500), (500, 200), (800, 800), (800, 500), (800, 200)] {
+        all.push(staging_of(2, [(first, 0, 0), (second, up, down)]))
+      }
+    }
+  }
+
+  all
+}
+
+fn most_saved(study: Study, stage_count: Int) -> Int {
+  tables = small_tables().filter(staging => staging.stages.size <= stage_count)
+  tables.filter(each => is_acceptable(study, each)).map(each => saved_by(study, each)).max() else 0
+}
+
+test "a stage is added above or below, where a sketch can't see the minimum run or the gap" {
+  study = staging_study(".aaaaaa222222{each("Ha", "lH2", "Hl?2H")}.")
+  expect saved_by(study, suggest(study, none)) >= most_saved(study, 2) > 0
+}
+
+// It needn't find the very best: after "HalB" it saves 27 parts where two stages could save 28.
+test "on a small log it matches any one stage, and saves something if two stages can" (
+  spells: Spells,
+) {
+  set_time_limit(120s)
+  marks =
+    spells.map(((mark, length)) => ["a", "B", "2", "l", "H", ".", "?"][Int(mark)].repeat(length))
+  study = staging_study(".aaaaaa222222{marks.join("")}.")
+  saved = saved_by(study, suggest(study, none))
+  expect saved >= most_saved(study, 1) and (saved > 0 or most_saved(study, 2) <= 0)
+}
+
+test "a suggestion keeps the limits, and is no worse than an acceptable table of one's own" (
+  troubled: Troubled,
+  rungs: Rungs,
+) {
+  set_time_limit(120s)
+  (study, own) = (troubled_study(troubled), staging_from(rungs))
+  found = suggest(study, own)
+  if found is some(staging) {
+    expect is_acceptable(study, staging) and saved_by(study, staging) > 0
+  }
+
+  if is_acceptable(study, own) { expect saved_by(study, found) >= saved_by(study, own) }
+}
