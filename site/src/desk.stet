@@ -75,10 +75,12 @@ pub action remove_outage(outage: Outage) {
   }
 }
 
-pub fn use_staging(next: Staging) {
+pub fn use_staging(next: Staging?) {
   current = @opened else return
   key = key_for(current.source, current.study.log)
-  @saved_stages.change(all => all[key] = next.stages)
+  @saved_stages.change(all => {
+    if next is some(chosen) { all[key] = chosen.stages } else { _ = all.swap_remove(key) }
+  })
 }
 
 pub fn dismiss_problem() { @problem = none }

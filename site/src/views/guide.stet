@@ -42,6 +42,11 @@ pub view Guide(on.close) {
         "A start is a stopped reading followed directly by a running one. A gap is never one, "
         "and nor is a meter that drops to standby while the water goes on showing cooling."
       </li>
+      <li>
+        <strong>"Staging. "</strong>
+        "The alternative has hindsight, so no controller could follow it. A staging table has none: "
+        "it's replayed a reading at a time, and its losses count as well as its savings."
+      </li>
     </ol>
     <h3>"Your log"</h3>
     <p>

@@ -8,9 +8,13 @@ import ../rules/lineup { lineup_of }
 import ../rules/log { Log }
 import ../rules/staging { Staging, most_stages }
 import ../rules/study { Study }
+import ../rules/suggestion { suggest }
 
 // Until something is entered, the form shows the table that's in use, which another tab may change.
-pub data Draft { entries: List<Entry>? = none, notice: Text = "" }
+pub data Draft { entries: List<Entry>? = none, notice: Text = "", undo: Undo? = none }
+
+// What a suggestion replaced, both in use and in the form.
+pub data Undo { suggested: Staging, staging: Staging?, entries: List<Entry>? }
 
 data Line { stage: Int }
 Line is fields.Fields
@@ -27,8 +31,12 @@ pub view StageForm(study: Frozen<Study>, in_use: Staging?, edit draft: Draft) {
   ]
   live table = data_table.table(@lines, line => "{line.stage}", @columns)
 
+  // It's over once another table is in use, so that it never takes back another tab's.
+  live undo = if @draft.undo?.suggested == in_use { @draft.undo } else { none }
+
   fn enter(take changed: List<Entry>) {
-    @draft = Draft { entries: if changed == entries_of(in_use) { none } else { changed } }
+    @draft.entries = if changed == entries_of(in_use) { none } else { changed }
+    @draft.notice = ""
   }
 
   // A stage that's replaced by none is removed.
@@ -46,6 +54,36 @@ pub view StageForm(study: Frozen<Study>, in_use: Staging?, edit draft: Draft) {
 
     desk.use_staging(staging)
     @draft = Draft {}
+  }
+
+  action fill_in() {
+    skip if running
+
+    // The search holds up the page for some seconds, and this lets it say so first.
+    @draft.notice = ""
+    await sleep(50ms)
+    suggested = suggest(study.value, in_use) else {
+      @draft.notice =
+        "No table was found that saves anything within the limits, so yours is as it was."
+      return
+    }
+
+    // A suggestion that follows another goes back to what the first replaced.
+    way_back = if @undo is some(earlier) and @draft.entries is none {
+      Undo { ..earlier, suggested }
+    } else {
+      Undo { suggested, staging: in_use, entries: @draft.entries }
+    }
+
+    desk.use_staging(suggested)
+    @draft = Draft { undo: way_back }
+  }
+
+  fn take_back() {
+    before = copy (@undo else return)
+    desk.use_staging(before.staging)
+    @draft = Draft { entries: before.entries }
+    Window.focus("suggest")
   }
 
   <form class="panel" id="stage-form" aria-label="Staging table" on.submit={submit()}>
@@ -79,16 +117,36 @@ pub view StageForm(study: Frozen<Study>, in_use: Staging?, edit draft: Draft) {
       >
         "Add a stage"
       </button>
+      <button
+        type="button"
+        id="suggest"
+        aria-describedby="suggest-hint"
+        aria-busy={fill_in.running}
+        on.click={fill_in()}
+      >
+        "Suggest a table"
+      </button>
+      if @undo is not none {
+        <button type="button" class="ghost" on.click={take_back()}>"Undo the suggestion"</button>
+      }
     </footer>
     <p class="note" id="stage-status" role="status">
       if not @draft.notice.is_empty() { <strong class="is-rapid">"{@draft.notice} "</strong> }
-      if in_use is none {
+      if fill_in.running {
+        "Trying tables, which takes a few seconds…"
+      } else if in_use is none {
         "No table is in use yet."
+      } else if @undo is not none and @draft.entries is none {
+        "The suggested table is in use."
       } else if @draft.entries is none {
         "This table is in use."
       } else {
-        "The last good table is still in use."
+        "These changes aren't replayed yet, so the last good table is still in use."
       }
+    </p>
+    <p class="note" id="suggest-hint">
+      "A suggestion makes no more starts than the log, "
+      "and leaves at most a quarter of its running time unpriced."
     </p>
   </form>
 }

@@ -1,10 +1,14 @@
 import test_tabs { BrowserTab, css, open_tab, role }
-import ../browsing { drop_file, enter_stage, open_staging, settle, stages_in_form }
+import ../browsing {
+  drop_file, enter_stage, open_rated, open_staging, outcome, settle, stages_in_form,
+}
 import ../fixture { plain_day, staging_csv }
 
 with test_tabs
 
 const usual: List<Text> = ["CH-1", "CH-1 CH-2 650 550"]
+
+const not_replayed = "These changes aren't replayed yet, so the last good table is still in use."
 
 fn status(tab: BrowserTab) -> Text { tab.texts(css("#stage-status"))[0] }
 
@@ -28,7 +32,7 @@ test "a bad table is refused with its reason and stage, and the last good one st
   expect status(tab) == "This table is in use."
   enter_stage(tab, stage, chillers, up: up, down: down)
   tab.click("Replay this table")
-  expect status(tab) == "{reason} The last good table is still in use."
+  expect status(tab) == "{reason} {not_replayed}"
 
   reload(tab)
   expect stages_in_form(tab) == usual and status(tab) == "This table is in use."
@@ -100,4 +104,67 @@ test "a full browser still uses the table" {
   tab.click("Replay this table")
   settle()
   expect stages_in_form(tab) == usual + ["CH-2 900 800"] and status(tab) == "This table is in use."
+}
+
+fn ask_for_one(tab: BrowserTab) {
+  tab.click("Suggest a table")
+  expect status(tab) == "Trying tables, which takes a few seconds…"
+  settle()
+}
+
+test "a suggestion is used, and undoing it brings back both the table and what was being typed" {
+  tab = open_staging(plain_day)
+  enter_stage(tab, 2, "CH-1 CH-2", up: "600", down: "500")
+  tab.click("Replay this table")
+  tab.type("Stage 2 up, kW", "61")
+  ask_for_one(tab)
+  expect stages_in_form(tab) == ["CH-1"] and status(tab) == "The suggested table is in use."
+  expect outcome(tab) == ["100 kWh less", "0 min", "1 to the log's 2"]
+
+  // Neither a second press nor a look at another view loses the way back.
+  ask_for_one(tab)
+  for name in ["Chillers", "Staging"] { tab.click(role(:tab, name)) }
+  tab.click("Undo the suggestion")
+  expect stages_in_form(tab) == ["CH-1", "CH-1 CH-2 61 500"] and outcome(tab)[0] == "125 kWh more"
+  expect not tab.is_visible("Undo the suggestion") and tab.is_focused("Suggest a table")
+
+  reload(tab)
+  expect stages_in_form(tab) == ["CH-1", "CH-1 CH-2 600 500"]
+}
+
+test "a suggestion is remembered, unless it's undone to no table at all" {
+  is_undone = each(false, true)
+  tab = open_rated(staging_csv(plain_day))
+  tab.click(role(:tab, "Staging"))
+  ask_for_one(tab)
+  if is_undone { tab.click("Undo the suggestion") }
+  reload(tab)
+  expect stages_in_form(tab) == [if is_undone { "" } else { "CH-1" }]
+}
+
+test "undo never takes back another tab's table" {
+  (tab, other) = (open_staging(plain_day), open_tab("/"))
+  ask_for_one(tab)
+  expect tab.is_visible("Undo the suggestion")
+  other.click(role(:tab, "Staging"))
+  enter_stage(other, 1, "CH-2")
+  other.click("Replay this table")
+  settle()
+  expect stages_in_form(tab) == ["CH-2"] and not tab.is_visible("Undo the suggestion")
+}
+
+test "with nothing to save it says so, and leaves the table alone" {
+  tab = open_staging(".aaaaaaaa.")
+  ask_for_one(tab)
+  expect status(tab).starts_with("No table was found that saves anything")
+  expect stages_in_form(tab) == usual and not tab.is_visible("Undo the suggestion")
+}
+
+test "the sample's suggestion saves at least 90 MWh, with no more starts than the log" {
+  set_time_limit(180s)
+  tab = open_tab("/")
+  settle()
+  tab.click(role(:tab, "Staging"))
+  ask_for_one(tab)
+  expect outcome(tab) == ["105 MWh less", "695 h 40 min", "1,342 to the log's 1,406"]
 }
