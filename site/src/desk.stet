@@ -36,7 +36,11 @@ live saved = storage.slot("settings", Map<Text, Settings>(), on.outside_change: 
 // So are staging tables, but apart, since a new table changes nothing in the study.
 live saved_stages = storage.slot("staging", Map<Text, List<Stage>>())
 
-pub live staging = if @opened is some(opened) { staging_in(@saved_stages.value, opened) } else { none }
+pub live staging = if @opened is some(opened) {
+  staging_in(@saved_stages.value, opened)
+} else {
+  none
+}
 
 task start { handle(:restore) }
 

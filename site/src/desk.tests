@@ -1,5 +1,5 @@
-import test_tabs { css, open_tab }
-import ./browsing { drop_file, open_with, settle }
+import test_tabs { css, open_tab, role }
+import ./browsing { drop_file, enter_stage, open_with, outcome, settle }
 import ./files/timestamp
 import ./fixture { minute_at }
 
@@ -36,9 +36,18 @@ fn largest_file() -> Text {
   text
 }
 
-test "the largest log opens, and its starts are counted exactly" {
+test "the largest log opens, and its starts are counted exactly, in a replay too" {
   set_time_limit(300s)
   tab = open_with("....")
   drop_file(tab, "largest.csv", largest_file())
   expect tab.texts(css("#totals dd"))[2..5] == ["954 MWh", "0.0% avoidable", "5,298"]
+
+  // The ratings are guessed at 110 kW, so the load needs all six, and nothing can be saved.
+  tab.click(role(:tab, "Staging"))
+  enter_stage(tab, 1, "C1")
+  tab.click("Replay this table")
+  tab.click("Suggest a table")
+  settle()
+  expect tab.has_text(css("#stage-status"), "No table was found")
+  expect outcome(tab) == ["0 kWh", "0 min", "5,298 to the log's 5,298"]
 }
