@@ -70,7 +70,10 @@ pub fn stages_in_form(tab: BrowserTab) -> List<Text> {
   List.filled_by(tab.count(css(".ticks")), index => {
     stage = index + 1
     var parts = chiller_names(tab).filter(name => tab.is_checked("{name} in stage {stage}"))
-    if stage > 1 { parts += ["up", "down"].map(way => tab.value("Stage {stage} {way}, kW")) }
+    if stage > 1 {
+      parts += ["up", "down"].map(way => tab.value("Stage {stage} {way}, kW"))
+    }
+
     parts.join(" ")
   })
 }

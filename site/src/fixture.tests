@@ -69,9 +69,7 @@ pub fn study_of(picture: Str, outages: List<Outage> = []) -> Study {
 }
 
 // In the logs for staging tables, CH-2 alone draws 160 kW, and so is the worse of the two.
-pub fn staging_csv(picture: Str) -> Text {
-  june_csv(picture).replace("30,12,7,100", "30,12,7,160")
-}
+pub fn staging_csv(picture: Str) -> Text { june_csv(picture).replace("30,12,7,100", "30,12,7,160") }
 
 pub fn staging_study(picture: Str, outages: List<Outage> = []) -> Study {
   loaded = read_log(staging_csv(picture)) catch refusal { panic("{refusal.message}") }
@@ -79,7 +77,8 @@ pub fn staging_study(picture: Str, outages: List<Outage> = []) -> Study {
 }
 
 pub fn june_outage(chiller: Int, from: Str, to: Str) -> Outage {
-  minutes = [from, to].map(clock => timestamp.parse("2026-06-01 {clock}")?.minute else panic("a time"))
+  minutes =
+    [from, to].map(clock => timestamp.parse("2026-06-01 {clock}")?.minute else panic("a time"))
   Outage { chiller, from: minutes[0], to: minutes[1] }
 }
 

@@ -1,11 +1,14 @@
 // What a controller would run if it were given a staging table. It's handed one cue at a time, and
 // never sees a curve or a later load.
 import ./curve { Capacity }
-import ./lineup { Lineup, nobody }
+import ./facts
+import ./lineup { Lineup, nobody, same_members }
 import ./reading { Watts }
 import ./settings { out_of_service }
 import ./staging { Staging }
 import ./study { Study }
+
+part proofs/controller
 
 pub type Call = gap | stopped | load(Watts)
 
@@ -21,9 +24,36 @@ pub data Step { stage: Int, lineup: Lineup }
 
 const at_rest = Step { stage: 0, lineup: nobody }
 
-pub fn cues_of(study: Study) -> List<Cue> { List.filled_by(study.size(), at => cue_at(study, at)) }
+pub spec fn are_cues_of(cues: [Cue], study: Study) -> Bool {
+  cues.size == study.size() and every at, cue in cues { is_cue_of(cue, study, at) }
+}
+
+spec fn is_cue_of(cue: Cue, study: Study, at: Int) -> Bool {
+  (log, settings) = (study.log, study.settings)
+  is_gap = facts.is_gap(log, settings, at)
+  is_running = any chiller in 0..8 { facts.is_running(log, settings, chiller, at) }
+  is_call_right = match cue.call {
+    :gap => is_gap
+    :stopped => not is_gap and not is_running
+    :load(load) => not is_gap and is_running and load == facts.load(log, settings, at)
+  }
+
+  is_call_right and every chiller in 0..8 {
+    cue.out.has(chiller) == facts.is_out(log, settings, chiller, at)
+      and cue.due_out.has(chiller) == facts.is_due_out(log, settings, chiller, at)
+  }
+}
+
+pub fn cues_of(study: Study) -> List<Cue> {
+  claim are_cues_of(result, study)
+
+  List.filled_by(study.size(), at => cue_at(study, at))
+}
 
 fn cue_at(study: Study, at: Int) -> Cue {
+  claim is_cue_of(result, study, at)
+
+  proof due_out_by_minutes(study, at)
   (outages, begins) = (study.settings.outages, study.log.minute_at(at))
   Cue {
     call: match study.history.snapshots[at] {
@@ -35,20 +65,85 @@ fn cue_at(study: Study, at: Int) -> Cue {
   }
 }
 
+pub spec fn Controller.is_for(self, study: Study) -> Bool {
+  @min_run == study.min_run()
+    and @ratings.size == study.log.chillers.size
+    and every chiller, rating in @ratings { rating == study.settings.capacities.get(chiller) }
+}
+
 pub fn Controller.of(study: Study) -> Controller {
+  claim result.is_for(study)
+
   ratings = study.history.fleet.curves.map(curve => curve.capacity)
   Controller { ratings, min_run: study.min_run() }
 }
 
+pub spec fn is_on(steps: [Step], chiller: Int, at: Int) -> Bool {
+  0 <= at < steps.size and steps[at].lineup.has(chiller)
+}
+
+// A run begins here, whether or not that's counted as a start.
+pub spec fn begins_run(steps: [Step], chiller: Int, at: Int) -> Bool {
+  is_on(steps, chiller, at) and not is_on(steps, chiller, at - 1)
+}
+
+// The chiller comes to this reading running, and hasn't finished its minimum run.
+pub spec fn Controller.holds(self, steps: [Step], chiller: Int, at: Int) -> Bool {
+  chiller < @ratings.size
+    and is_on(steps, chiller, at - 1)
+    and any from in at - @min_run + 1..at { begins_run(steps, chiller, from) }
+}
+
+spec fn Controller.held_among(self, steps: [Step], at: Int, count: Int) -> Lineup {
+  require 0 <= count <= 8
+  claim every chiller in 0..8 {
+    result.has(chiller) == (chiller < count and @holds(steps, chiller, at))
+  }
+
+  if count == 0 { return nobody }
+  others = @held_among(steps, at, count - 1)
+  if @holds(steps, count - 1, at) { others.plus(count - 1) } else { others }
+}
+
+// The step follows from its own cue and the steps before it, and from nothing else.
+spec fn Controller.gives_step(self, staging: Staging, cue: Cue, steps: [Step], at: Int) -> Bool {
+  require 0 <= at < steps.size
+
+  last = if at == 0 { at_rest } else { steps[at - 1] }
+  held = @held_among(steps, at, 8)
+  @step_after(staging, last, held, cue) returns _
+    and @step_after(staging, last, held, cue) == steps[at]
+}
+
+pub spec fn Controller.gives(self, staging: Staging, cues: [Cue], steps: [Step]) -> Bool {
+  steps.size == cues.size and every at, cue in cues { @gives_step(staging, cue, steps, at) }
+}
+
 pub fn Controller.follow(self, staging: Staging, cues: [Cue]) -> List<Step> {
+  claim @gives(staging, cues, result)
+
   // Each chiller's minimum run ends just before the reading in `free_from`.
   var steps = List<Step>(), last = at_rest, free_from = [0; 8]
   for at, cue in cues {
-    var held = nobody
-    for chiller in 0..@ratings.size {
-      if at < free_from[chiller] { held = held.plus(chiller) }
+    invariant @gives(staging, cues[..at], steps)
+    invariant last == (steps.last() else at_rest)
+    invariant every chiller in 0..@ratings.size {
+      (free_from[chiller] == 0 or begins_run(steps, chiller, free_from[chiller] - @min_run))
+        and every from in 0..at {
+          if begins_run(steps, chiller, from) { from + @min_run <= free_from[chiller] }
+        }
     }
 
+    var held = nobody
+    for chiller in 0..@ratings.size {
+      invariant every each in 0..8 {
+        held.has(each) == (each < chiller and @holds(steps, each, at))
+      }
+
+      if at < free_from[chiller] and last.lineup.has(chiller) { held = held.plus(chiller) }
+    }
+
+    proof same_members(held, @held_among(steps, at, 8))
     step = @step_after(staging, last, held, cue)
     for chiller in 0..@ratings.size {
       if step.lineup.has(chiller) and not last.lineup.has(chiller) {
@@ -56,7 +151,12 @@ pub fn Controller.follow(self, staging: Staging, cues: [Cue]) -> List<Step> {
       }
     }
 
+    spec before = steps
     steps.push(step)
+    prove every each in 0..=at { @held_among(steps, each, 8) == @held_among(before, each, 8) } by {
+      held_follows_from_earlier_steps(self, steps, before, each)
+    }
+
     last = step
   }
 
@@ -84,6 +184,19 @@ pub fn Controller.lineup_for(
   held: Lineup,
   load: Int,
 ) -> Lineup {
+  claim every chiller in 0..8 {
+    if held.has(chiller) {
+      result.has(chiller)
+    } else if barred.has(chiller) {
+      not result.has(chiller)
+    } else if wanted.has(chiller) {
+      result.has(chiller)
+    }
+  }
+
+  claim @rating_of(result) >= load
+    or every chiller in 0..@ratings.size { result.has(chiller) or barred.has(chiller) }
+
   var lineup = wanted.without(barred)
   for chiller in 0..@ratings.size {
     if lineup.size() >= wanted.size() { break }
@@ -100,6 +213,9 @@ pub fn Controller.lineup_for(
 }
 
 pub fn Controller.rating_of(self, lineup: Lineup) -> Int {
+  claim result
+    == range_list(0, @ratings.size).sum(each => if lineup.has(each) { @ratings[each] } else { 0 })
+
   var total = 0
   for chiller, rating in @ratings {
     if lineup.has(chiller) { total += rating }

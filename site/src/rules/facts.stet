@@ -131,6 +131,13 @@ pub spec fn is_out(log: Log, settings: Settings, chiller: Int, at: Int) -> Bool 
   }
 }
 
+// It's out for some reading of a minimum run that begins with this one.
+pub spec fn is_due_out(log: Log, settings: Settings, chiller: Int, at: Int) -> Bool {
+  any during in at..at + log.readings_in(settings.min_run_minutes) {
+    is_out(log, settings, chiller, during)
+  }
+}
+
 pub spec fn is_start(log: Log, settings: Settings, chiller: Int, at: Int) -> Bool {
   is_stopped(log, settings, chiller, at - 1) and is_running(log, settings, chiller, at)
 }

@@ -18,9 +18,26 @@ pub fn Lineup.plus(self, chiller: Int) -> Lineup {
   Lineup(u8(self) | (u8(1) << chiller))
 }
 
-pub fn Lineup.along_with(self, others: Lineup) -> Lineup { Lineup(u8(self) | u8(others)) }
+pub fn Lineup.along_with(self, others: Lineup) -> Lineup {
+  claim every chiller in 0..8 {
+    result.has(chiller) == (@has(chiller) or others.has(chiller))
+  }
 
-pub fn Lineup.without(self, others: Lineup) -> Lineup { Lineup(u8(self) & ~u8(others)) }
+  Lineup(u8(self) | u8(others))
+}
+
+pub fn Lineup.without(self, others: Lineup) -> Lineup {
+  claim every chiller in 0..8 {
+    result.has(chiller) == (@has(chiller) and not others.has(chiller))
+  }
+
+  Lineup(u8(self) & ~u8(others))
+}
+
+pub proof fn same_members(one: Lineup, other: Lineup) {
+  require every chiller in 0..8 { one.has(chiller) == other.has(chiller) }
+  claim one == other
+}
 
 pub fn Lineup.size(self) -> Int { u8(self).count_ones() }
 

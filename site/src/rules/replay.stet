@@ -1,5 +1,5 @@
 // What a staging table would have done with a log: its energy, its starts and its shortfalls.
-import ./controller { Controller, Cue, Step, cues_of }
+import ./controller { Controller, Cue, Step, are_cues_of, cues_of }
 import ./fleet { Fleet }
 import ./history { History, Snapshot }
 import ./lineup { Lineup }
@@ -18,14 +18,27 @@ pub type Replay {
   pub readonly starts: List<Int>,
   // The readings at which the ratings didn't cover the load.
   pub readonly shortfall: Int,
+  pub readonly controller: ProofOnly<Controller>,
+  pub readonly cues: ProofOnly<List<Cue>>,
+}
+
+// Its steps are those of a controller that has this study's settings and cues.
+pub spec fn Replay.follows(self, study: Study, staging: Staging) -> Bool {
+  @controller.is_for(study)
+    and are_cues_of(@cues, study)
+    and @controller.gives(staging, @cues, @steps)
 }
 
 pub fn Replay.of(study: Study, staging: Staging) -> Replay {
+  claim result.follows(study, staging)
+
   Replay.along(study, cues_of(study), staging)
 }
 
 // This saves working the cues out again for each of many tables.
 pub fn Replay.along(study: Study, cues: [Cue], staging: Staging) -> Replay {
+  claim if are_cues_of(cues, study) { result.follows(study, staging) }
+
   controller = Controller.of(study)
   steps = controller.follow(staging, cues)
   Replay {
@@ -36,6 +49,8 @@ pub fn Replay.along(study: Study, cues: [Cue], staging: Staging) -> Replay {
     ),
     shortfall: count_shortfall(study.history, controller, steps),
     steps,
+    controller: proof_only(controller),
+    cues: proof_only(cues),
   }
 }
 

@@ -1,0 +1,153 @@
+// What follows from the way that each step is made.
+part of controller
+
+pub proof fn steps_have_no_hindsight(
+  controller: Controller,
+  staging: Staging,
+  cues: [Cue],
+  steps: [Step],
+  other_cues: [Cue],
+  others: [Step],
+  until: Int,
+) {
+  require controller.gives(staging, cues, steps) and controller.gives(staging, other_cues, others)
+  require 0 <= until <= min(cues.size, other_cues.size)
+  require every at in 0..until { cues[at] == other_cues[at] }
+  claim every at in 0..until { steps[at] == others[at] }
+
+  if until == 0 { return }
+  steps_have_no_hindsight(controller, staging, cues, steps, other_cues, others, until - 1)
+  held_follows_from_earlier_steps(controller, steps, others, until - 1)
+}
+
+proof fn held_follows_from_earlier_steps(
+  controller: Controller,
+  steps: [Step],
+  others: [Step],
+  at: Int,
+) {
+  require 0 <= at <= min(steps.size, others.size)
+  require every earlier in 0..at { steps[earlier] == others[earlier] }
+  claim controller.held_among(steps, at, 8) == controller.held_among(others, at, 8)
+
+  prove every chiller in 0..8 {
+    every from in at - controller.min_run + 1..at {
+      begins_run(steps, chiller, from) == begins_run(others, chiller, from)
+    }
+  }
+
+  prove every chiller in 0..8 {
+    controller.holds(steps, chiller, at) == controller.holds(others, chiller, at)
+  }
+
+  same_members(controller.held_among(steps, at, 8), controller.held_among(others, at, 8))
+}
+
+// An outage overlaps a minimum run just when it touches one of its readings.
+proof fn due_out_by_minutes(study: Study, at: Int) {
+  spec log = study.log
+  spec begins = log.first_minute + at * log.interval
+  spec ends = log.first_minute + (at + study.min_run()) * log.interval
+  claim every chiller in 0..8 {
+    facts.is_due_out(log, study.settings, chiller, at) == any outage in study.settings.outages {
+      outage.chiller == chiller and outage.from < ends and begins < outage.to
+    }
+  }
+
+  prove every outage in study.settings.outages {
+    if outage.from < ends and begins < outage.to {
+      during = max(at, (outage.from - log.first_minute).floor_div(log.interval))
+      at <= during < at + study.min_run()
+        and facts.is_out(log, study.settings, outage.chiller, during)
+    }
+  }
+}
+
+pub proof fn steps_respect_outages(
+  study: Study,
+  controller: Controller,
+  staging: Staging,
+  cues: [Cue],
+  steps: [Step],
+  chiller: Int,
+  at: Int,
+) {
+  require controller.is_for(study)
+    and are_cues_of(cues, study)
+    and controller.gives(staging, cues, steps)
+  require 0 <= chiller < controller.ratings.size and 0 <= at < steps.size
+  claim if is_on(steps, chiller, at) or controller.holds(steps, chiller, at) {
+    not facts.is_out(study.log, study.settings, chiller, at)
+  }
+
+  prove every from in 0..steps.size {
+    if begins_run(steps, chiller, from) { not cues[from].due_out.has(chiller) }
+  } by {
+    one_step(controller, staging, cues[from], steps, chiller, from)
+  }
+
+  one_step(controller, staging, cues[at], steps, chiller, at)
+}
+
+pub proof fn steps_keep_min_run(
+  study: Study,
+  controller: Controller,
+  staging: Staging,
+  cues: [Cue],
+  steps: [Step],
+  chiller: Int,
+  from: Int,
+  at: Int,
+) {
+  require controller.is_for(study)
+    and are_cues_of(cues, study)
+    and controller.gives(staging, cues, steps)
+  require 0 <= chiller < controller.ratings.size and begins_run(steps, chiller, from)
+  require from <= at < min(from + controller.min_run, steps.size)
+  claim is_on(steps, chiller, at)
+
+  if at == from { return }
+  steps_keep_min_run(study, controller, staging, cues, steps, chiller, from, at - 1)
+  steps_respect_outages(study, controller, staging, cues, steps, chiller, at)
+  one_step(controller, staging, cues[at], steps, chiller, at)
+}
+
+proof fn one_step(
+  controller: Controller,
+  staging: Staging,
+  cue: Cue,
+  steps: [Step],
+  chiller: Int,
+  at: Int,
+) {
+  require 0 <= chiller < controller.ratings.size and 0 <= at < steps.size
+  require controller.gives_step(staging, cue, steps, at)
+
+  spec is_held = controller.holds(steps, chiller, at)
+  claim if begins_run(steps, chiller, at) { not cue.due_out.has(chiller) }
+  claim if is_on(steps, chiller, at) and not is_held { not cue.out.has(chiller) }
+  claim if is_held and not cue.out.has(chiller) { is_on(steps, chiller, at) }
+}
+
+pub proof fn steps_meet_the_load(
+  controller: Controller,
+  staging: Staging,
+  cues: [Cue],
+  steps: [Step],
+  at: Int,
+) {
+  require controller.gives(staging, cues, steps) and 0 <= at < steps.size
+
+  spec rating = range_list(0, controller.ratings.size).sum(chiller => {
+    if steps[at].lineup.has(chiller) { controller.ratings[chiller] } else { 0 }
+  })
+
+  claim rating >= 0
+  claim if cues[at].call is :load(load) and rating < load {
+    every chiller in 0..controller.ratings.size {
+      is_on(steps, chiller, at)
+        or cues[at].out.has(chiller)
+        or (not is_on(steps, chiller, at - 1) and cues[at].due_out.has(chiller))
+    }
+  }
+}

@@ -1,0 +1,119 @@
+// The rules for a table's replay, from end to end: in the log's own readings and the engineer's own
+// settings.
+import ./controller {
+  begins_run, is_on, steps_have_no_hindsight, steps_keep_min_run, steps_meet_the_load,
+  steps_respect_outages,
+}
+import ./facts
+import ./lineup { same_members }
+import ./replay { Replay }
+import ./staging { Staging }
+import ./study { Study }
+
+// Both logs have a gap here, or they have the same load with the same chillers running.
+spec fn agree_at(one: Study, other: Study, at: Int) -> Bool {
+  facts.is_gap(one.log, one.settings, at) == facts.is_gap(other.log, other.settings, at)
+    and (facts.is_gap(one.log, one.settings, at)
+      or (facts.load(one.log, one.settings, at) == facts.load(other.log, other.settings, at)
+        and every chiller in 0..8 {
+          facts.is_running(one.log, one.settings, chiller, at)
+            == facts.is_running(other.log, other.settings, chiller, at)
+        }))
+}
+
+spec fn agree_until(one: Study, other: Study, until: Int) -> Bool {
+  one.settings == other.settings
+    and one.log.chillers.size == other.log.chillers.size
+    and one.log.first_minute == other.log.first_minute
+    and one.log.interval == other.log.interval
+    and 0 <= until <= min(one.size(), other.size())
+    and every at in 0..until { agree_at(one, other, at) }
+}
+
+// Whatever two logs have from `until` on, and whatever is learned from it, the replays run the same
+// before then.
+pub proof fn replays_have_no_hindsight(
+  one: Study,
+  replay: Replay,
+  other: Study,
+  other_replay: Replay,
+  staging: Staging,
+  until: Int,
+) {
+  require replay.follows(one, staging) and other_replay.follows(other, staging)
+  require agree_until(one, other, until)
+  claim every at in 0..until { replay.steps[at] == other_replay.steps[at] }
+
+  prove identical(replay.controller, other_replay.controller)
+  prove every at in 0..until { replay.cues[at] == other_replay.cues[at] } by {
+    same_members(replay.cues[at].out, other_replay.cues[at].out)
+    same_members(replay.cues[at].due_out, other_replay.cues[at].due_out)
+  }
+
+  steps_have_no_hindsight(
+    replay.controller, staging, replay.cues, replay.steps, other_replay.cues, other_replay.steps,
+    until,
+  )
+}
+
+// This holds in gaps too, and even where the log ran the chiller.
+pub proof fn replays_respect_outages(
+  study: Study,
+  staging: Staging,
+  replay: Replay,
+  chiller: Int,
+  at: Int,
+) {
+  require replay.follows(study, staging)
+  require 0 <= chiller < study.log.chillers.size and 0 <= at < study.size()
+  claim not (is_on(replay.steps, chiller, at)
+    and facts.is_out(study.log, study.settings, chiller, at))
+
+  steps_respect_outages(study, replay.controller, staging, replay.cues, replay.steps, chiller, at)
+}
+
+// A chiller is still on until its minimum time is over, or else the log is.
+pub proof fn replays_cut_no_run_short(
+  study: Study,
+  staging: Staging,
+  replay: Replay,
+  chiller: Int,
+  from: Int,
+  at: Int,
+) {
+  require replay.follows(study, staging)
+  require 0 <= chiller < study.log.chillers.size and begins_run(replay.steps, chiller, from)
+  require from <= at < study.size()
+    and (at - from) * study.log.interval < study.settings.min_run_minutes
+  claim is_on(replay.steps, chiller, at)
+
+  steps_keep_min_run(
+    study, replay.controller, staging, replay.cues, replay.steps, chiller, from, at,
+  )
+}
+
+// If the ratings fall short, each chiller that's left off is out, or couldn't finish a new run.
+pub proof fn replays_meet_the_load(study: Study, staging: Staging, replay: Replay, at: Int) {
+  spec log = study.log
+
+  require replay.follows(study, staging)
+  require 0 <= at < study.size() and not facts.is_gap(log, study.settings, at)
+
+  spec steps = replay.steps
+  spec rating = range_list(0, log.chillers.size).sum(chiller => {
+    if is_on(steps, chiller, at) { study.settings.capacities[chiller] } else { 0 }
+  })
+
+  claim rating >= facts.load(log, study.settings, at) or every chiller in 0..log.chillers.size {
+    is_on(steps, chiller, at)
+      or facts.is_out(log, study.settings, chiller, at)
+      or (not is_on(steps, chiller, at - 1) and facts.is_due_out(log, study.settings, chiller, at))
+  }
+
+  steps_meet_the_load(replay.controller, staging, replay.cues, steps, at)
+  prove rating == range_list(0, replay.controller.ratings.size).sum(chiller => {
+    if steps[at].lineup.has(chiller) { replay.controller.ratings[chiller] } else { 0 }
+  })
+
+  prove if replay.cues[at].call is :stopped { facts.load(log, study.settings, at) == 0 }
+}
