@@ -61,7 +61,7 @@ pub spec fn Fleet.can_serve(self, lineup: Lineup, demand: Demand) -> Bool {
 }
 
 // What one chiller draws for its share, by its own curve, or else on standby.
-spec fn Fleet.draw(self, lineup: Lineup, demand: Demand, chiller: Int) -> Int {
+pub spec fn Fleet.draw(self, lineup: Lineup, demand: Demand, chiller: Int) -> Int {
   if not lineup.has(chiller) {
     return if demand.isolated.has(chiller) { 0 } else { @standby[chiller] }
   }

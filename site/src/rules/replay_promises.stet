@@ -5,8 +5,10 @@ import ./controller {
   steps_respect_outages,
 }
 import ./facts
+import ./history { credit_is_its_own }
 import ./lineup { same_members }
 import ./replay { Replay }
+import ./replay_facts { counts_as_start, saved_at }
 import ./staging { Staging }
 import ./study { Study }
 
@@ -116,4 +118,43 @@ pub proof fn replays_meet_the_load(study: Study, staging: Staging, replay: Repla
   })
 
   prove if replay.cues[at].call is :stopped { facts.load(log, study.settings, at) == 0 }
+}
+
+// A reading counts either way only if each chiller that the replay runs was really seen near its
+// share, in the same weather. None counts in a gap or where it's faulty.
+pub proof fn replays_save_only_where_observed(study: Study, replay: Replay, chiller: Int, at: Int) {
+  spec log = study.log
+
+  require 0 <= chiller < log.chillers.size and 0 <= at < study.size()
+  require saved_at(study.history, replay.steps, at) != 0 and is_on(replay.steps, chiller, at)
+
+  claim not facts.is_gap(log, study.settings, at) and not facts.is_faulty(log, study.settings, at)
+  claim if study.history.snapshots[at] is some(known) {
+    share = study.history.fleet.shares(replay.steps[at].lineup, known.demand.load)[chiller]
+    any seen in 0..log.size() {
+      facts.is_running(log, study.settings, chiller, seen)
+        and facts.band(log, seen) == facts.band(log, at)
+        and (facts.cooling(log, chiller, seen) - share).abs() * 40
+          < study.settings.capacities[chiller]
+    }
+  }
+
+  snapshot = study.history.snapshots[at] else return
+  spec shares = study.history.fleet.shares(replay.steps[at].lineup, snapshot.demand.load)
+  credit_is_its_own(
+    log,
+    study.settings,
+    study.history,
+    chiller,
+    shares[chiller],
+    snapshot.demand.band,
+  )
+}
+
+// A chiller that's unknown in one reading is never counted as starting in that reading or the next.
+pub proof fn replays_count_no_gap_as_a_start(study: Study, replay: Replay, chiller: Int, at: Int) {
+  require counts_as_start(study.history, replay.steps, chiller, at)
+  claim every near in at - 1..=at {
+    not facts.is_unknown(study.log, study.settings, chiller, near)
+  }
 }

@@ -179,7 +179,7 @@ pub proof fn same_plans_start_alike(log: Log, settings: Settings) {
 }
 
 // The plant's data has a gap, or the chiller is isolated.
-spec fn is_unseen(history: History, chiller: Int, at: Int) -> Bool {
+pub spec fn is_unseen(history: History, chiller: Int, at: Int) -> Bool {
   require 0 <= at < history.snapshots.size
 
   known = history.snapshots[at] else return true

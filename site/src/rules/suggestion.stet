@@ -1,6 +1,7 @@
 // Looks for the staging table that saves most, of those that the engineer would accept. Sketches
 // are replayed, and then the best are improved a step at a time, for as long as the budget lasts.
 import ./controller { Cue, cues_of }
+import ./facts
 import ./lineup { Lineup, all_lineups, nobody }
 import ./replay { Replay }
 import ./staging { Stage, Staging }
@@ -34,8 +35,24 @@ type Search {
   tried: Map<List<Stage>, Attempt> = Map(),
 }
 
+spec fn is_acceptable_for(study: Study, replay: Replay) -> Bool {
+  logged_starts = range_list(0, study.log.chillers.size).sum(chiller => {
+    range_list(0, study.size()).count(at => facts.is_start(study.log, study.settings, chiller, at))
+  })
+
+  running =
+    study.history.snapshots.count(snapshot => snapshot is some(known) and known.running != nobody)
+  replay.accounts.sum(account => account.saved) > 0
+    and replay.starts.sum() <= logged_starts
+    and 4 * replay.accounts.sum(account => account.unpriced) <= running
+}
+
 // The engineer's own table is tried too, so one that's acceptable is never swapped for a worse.
 pub fn suggest(study: Study, own: Staging?) -> Staging? {
+  claim if result is some(staging) and Replay.of(study, staging) returns replay {
+    is_acceptable_for(study, replay)
+  }
+
   limits = Limits.of(study)
   best = try best_found(study, limits, own)
   replay = Replay.of(study, best)
