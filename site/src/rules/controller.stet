@@ -125,6 +125,7 @@ pub fn Controller.follow(self, staging: Staging, cues: [Cue]) -> List<Step> {
   // Each chiller's minimum run ends just before the reading in `free_from`.
   var steps = List<Step>(), last = at_rest, free_from = [0; 8]
   for at, cue in cues {
+    // The steps so far are right, and `free_from` goes by each chiller's latest run among them.
     invariant @gives(staging, cues[..at], steps)
     invariant last == (steps.last() else at_rest)
     invariant every chiller in 0..@ratings.size {

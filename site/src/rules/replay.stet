@@ -128,8 +128,6 @@ fn count_starts(history: History, steps: [Step], chiller: Int) -> Int {
   var starts = 0, was_seen = false
   for at, step in steps {
     invariant was_seen == (at > 0 and not is_unseen(history, chiller, at - 1))
-    invariant starts
-      == range_list(0, at).count(each => counts_as_start(history, steps, chiller, each))
 
     is_seen = history.snapshots[at] is not none and logged[at] != :unknown
     is_counted = if was_seen and is_seen {

@@ -31,16 +31,8 @@ proof fn held_follows_from_earlier_steps(
   claim controller.held_among(steps, at, 8) == controller.held_among(others, at, 8)
 
   prove every chiller in 0..8 {
-    every from in at - controller.min_run + 1..at {
-      begins_run(steps, chiller, from) == begins_run(others, chiller, from)
-    }
-  }
-
-  prove every chiller in 0..8 {
     controller.holds(steps, chiller, at) == controller.holds(others, chiller, at)
   }
-
-  same_members(controller.held_among(steps, at, 8), controller.held_among(others, at, 8))
 }
 
 // An outage overlaps a minimum run just when it touches one of its readings.
@@ -109,7 +101,6 @@ pub proof fn steps_keep_min_run(
   if at == from { return }
   steps_keep_min_run(study, controller, staging, cues, steps, chiller, from, at - 1)
   steps_respect_outages(study, controller, staging, cues, steps, chiller, at)
-  one_step(controller, staging, cues[at], steps, chiller, at)
 }
 
 proof fn one_step(
