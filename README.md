@@ -29,7 +29,7 @@ A row with fewer cells than the headings is left out, with a note. So is one tha
 
 ## The staging table
 
-A table has one to eight stages, each with one or more chillers. Every stage after the first has an *up* and a *down* load, in whole kW from 1 to 100,000. Down is no more than up, and both are higher than in the stage before. A bad table is refused with its reason and stage, and the last good one stays. It's remembered as the plant's settings are, and replayed whenever they change.
+A table has one to eight stages, each with one or more chillers. Every stage after the first has an *up* and a *down* load, in whole kW from 1 to 100,000. Down is no more than up, and both are higher than in the stage before. A bad table is refused with its reason and stage, and the last good one stays. It's remembered as the plant's settings are, and replayed whenever they change. A load may have commas for thousands, but no point. What's being typed outlasts a look at another view, but isn't saved.
 
 The replay begins with nothing running, and does this at each reading:
 
@@ -42,9 +42,11 @@ Through a gap the stage holds, and whatever was running runs on until it's out. 
 
 A reading that runs what the log ran saves nothing, and is never unpriced. Any other is priced as an alternative's is, even beside a gap, and losses count. But it's *unpriced*, and counts neither way, if the reading is faulty, the ratings fall short, or a chiller wasn't learned at its share.
 
+Times in this view are given to the minute. The chart has the log's running hours, and leaves off a stage that's entered at over twice the heaviest load.
+
 **Download the replay** has a row for each stretch with one stage and combination, and none for gaps.
 
-**Suggest a table** puts into use the one that saves most of those it tries, with no more starts than the log, and at most a quarter of the log's running time unpriced. Running time leaves out gaps. It can be undone. If none saves anything, it says so and changes nothing.
+**Suggest a table** puts into use the one that saves most of those it tries, with no more starts than the log, and at most a quarter of the log's running time unpriced. Running time leaves out gaps. Your own table is among those tried. **Undo the suggestion** brings back that table and what you'd typed, until another is put into use or the page is reloaded. If none saves anything, it says so and changes nothing.
 
 ## Limits
 
@@ -52,6 +54,9 @@ A reading that runs what the log ran saves nothing, and is never unpriced. Any o
 - The interval isn't a setting. It's taken from the commonest step between rows, however many are lost. So a log that mostly skips every other row is read at the longer interval, and those gaps aren't seen. And where a logger's interval was changed, the rarer part is mostly left as gaps.
 - The log's beginning isn't a gap. So the alternative may leave out a chiller that started just before the first row, and what it runs in that row is no start.
 - A stuck flow meter is caught only where it shows more than both the chiller's rating and 25 times its power. Other faulty readings are added up with no warning, though nothing is learned or saved there.
+- The replay takes the ratings as given, though guessed ones come from the whole log. It takes the log's gaps and stops as given too, and telling a stop from a dead meter can look 15 minutes ahead.
+- A suggestion may not be the very best table. And since unpriced time counts neither way, it may favor a stage whose losses can't be priced, so look at each stage's unpriced time.
+- A table's net energy can be more than the headline's, which holds each combination for the minimum time and asks that each change be worth something.
 - Where the log itself runs a chiller during its outage, the page may have no alternative to offer and keep to the log. The outage's row says for how long it ran.
 
 ## The rules that it keeps
@@ -92,6 +97,15 @@ The proofs begin with a log's rows, as times, powers and cooling, and with the s
 
 - Proved: every such reading is a gap, and the time that the warning is handed is exact. So no reading's load is more than its running chillers could have given, each by its rating or by 25 times its power.
 
+**A table's replay has no hindsight. It never runs a chiller that's out or cuts a run short, meets the load wherever the available chillers can, and claims no saving where a chiller wasn't observed.**
+
+- Proved: if two logs have the same settings, and the same gaps, loads and running chillers up to some reading, their replays have the same stages and chillers up to there.
+- Proved: no chiller runs in a reading that its outage touches, even in a gap. Each run lasts the minimum time, or to the end of the log. Where the ratings fall short, every chiller that's left off is unavailable.
+- Proved: a reading counts either way only if it's neither a gap nor faulty, and each of the replay's chillers was seen within 2.5% of its rating from its share, in the same weather. Each stage's time, energy and unpriced time are exact, as are each chiller's starts and the time in the warning.
+- Proved: exactly the good tables are accepted, and a table's steps up and down follow its setpoints.
+- Checked on every call: a suggestion saves something and keeps both limits. It's proved that one that doesn't is never given.
+- Only tested: which chillers stand in or are added, that no others run, and what's held through a gap. A slow model checks those on drawn plants. So are that a suggestion is found and is a good one, reading the form, saving the table, the chart and the download.
+
 Everything else is only tested, apart from the running totals behind the figures, which are proved to be sums. That includes which figures go into those totals, the thresholds, which short runs were from a stopped plant, the habits and all that's drawn. Page tests read the figures and the drawings back against a morning that was worked out by hand. The search is compared with brute force on small logs, and the saving with what the sample's machines, and those of drawn plants, would really have saved.
 
 ## What the figures assume
@@ -101,10 +115,10 @@ Everything else is only tested, apart from the running totals behind the figures
 - Chillers share a load in proportion to their ratings, which are guessed until you enter them. The fluid is plain water, and pumps and towers aren't counted.
 - A chiller's curve is learned from the whole log, so cleaning its tubes halfway through blurs it.
 - A start and a stop that both fall between two rows can't be seen.
-- The sums run on the page's own thread. A year of five-minute readings takes a second or two, and the largest log about five.
+- The sums run on the page's own thread. A year of five-minute readings takes a second or two, and the largest log about five. Suggesting a table takes about two seconds and four.
 
 ## The code
 
-In site/src, rules/ has the rules and their claims, files/ reads and writes CSV, charts/ turns figures into paths, and sample/ simulates the tower. None of those has any state. In rules/, facts.stet says plainly what a log means, for the claims to compare the code with, promises.stet has the rules for an alternative from end to end, and proofs/ has the longer steps. desk.stet holds the open log, viewer.stet holds where you're looking, and views/ draws them.
+In site/src, rules/ has the rules and their claims, files/ reads and writes CSV, charts/ turns figures into paths, and sample/ simulates the tower. None of those has any state. In rules/, facts.stet says plainly what a log means, for the claims to compare the code with, promises.stet has the rules for an alternative from end to end, and proofs/ has the longer steps. A table is in staging.stet, controller.stet follows it and replay.stet prices that, with replay_facts.stet and replay_promises.stet for their claims. survey.stet sketches tables for suggestion.stet to try. desk.stet holds the open log and its table, viewer.stet holds where you're looking, and views/ draws them.
 
-The page uses Stet's look, data_table, gestures, uploads, icons, range_slider, dialog, tabs, toasts and tooltips. It leaves out zoomable, which magnifies a fixed picture, because the timeline zooms along one axis and is redrawn in more detail. It leaves out shortcuts, because its only keys belong to whichever chart has the focus.
+The page uses Stet's look, data_table, gestures, uploads, icons, range_slider, dialog, tabs, toasts and tooltips. It leaves out zoomable, which magnifies a fixed picture, because the timeline zooms along one axis and is redrawn in more detail. It leaves out shortcuts, because its only keys belong to whichever chart has the focus. The staging form has checkboxes and not combobox's MultiSelect, since all six chillers fit in a row. It leaves out sortable, because the loads fix the stages' order, and undo, because there's only one step to take back.
