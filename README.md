@@ -99,12 +99,12 @@ The proofs begin with a log's rows, as times, powers and cooling, and with the s
 
 **A table's replay has no hindsight. It never runs a chiller that's out or cuts a run short, meets the load wherever the available chillers can, and claims no saving where a chiller wasn't observed.**
 
-- Proved: if two logs have the same settings, and the same gaps, loads and running chillers up to some reading, their replays have the same stages and chillers up to there.
+- Proved: if two logs have the same times and settings, and the same gaps, loads and running chillers up to some reading, their replays have the same stages and chillers up to there.
 - Proved: no chiller runs in a reading that its outage touches, even in a gap. Each run lasts the minimum time, or to the end of the log. Where the ratings fall short, every chiller that's left off is unavailable.
 - Proved: a reading counts either way only if it's neither a gap nor faulty, and each of the replay's chillers was seen within 2.5% of its rating from its share, in the same weather. Each stage's time, energy and unpriced time are exact, as are each chiller's starts and the time in the warning.
-- Proved: exactly the good tables are accepted, and a table's steps up and down follow its setpoints.
+- Proved: exactly the good tables are accepted, and from any stage at any load, the next stage is the one that the setpoints call for.
 - Checked on every call: a suggestion saves something and keeps both limits. It's proved that one that doesn't is never given.
-- Only tested: which chillers stand in or are added, that no others run, and what's held through a gap. A slow model checks those on drawn plants. So are that a suggestion is found and is a good one, reading the form, saving the table, the chart and the download.
+- Only tested: that the replay carries that stage on and runs its chillers, which others stand in or are added, that no more run, and what's held through a gap. A slow model checks those on drawn plants. So are that a suggestion is found and is a good one, reading the form, saving the table, the chart and the download.
 
 Everything else is only tested, apart from the running totals behind the figures, which are proved to be sums. That includes which figures go into those totals, the thresholds, which short runs were from a stopped plant, the habits and all that's drawn. Page tests read the figures and the drawings back against a morning that was worked out by hand. The search is compared with brute force on small logs, and the saving with what the sample's machines, and those of drawn plants, would really have saved.
 

@@ -27,7 +27,8 @@ pub fn Ladder.of(study: Study, stages: [Stage]) -> Ladder {
     if known.running == nobody { none } else { F64(known.demand.load) / 1000.0 }
   })
 
-  // A stage that's far above every load is left off the chart, or it would squash the rest.
+  // A stage that's far above every load is left off the chart, or it would squash the rest. A
+  // little room is left at the end, so that the last column and the last stage have some width.
   heaviest = seen.max() else 0.0
   ups = stages.map(stage => F64(stage.up)).filter(up => up <= 2.0 * heaviest)
   loads = Scale.covering(1.02 * max(heaviest, ups.max() else 0.0), 10)

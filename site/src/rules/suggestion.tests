@@ -1,5 +1,6 @@
 import ../fixture { plain_day, staging_of, staging_study, usual_staging }
 import ../sample/year { sample_log, sample_settings }
+import ./reading { Reading }
 import ./replay_model { Rungs, Troubled, staging_from, troubled_study }
 
 fn saved_by(study: Study, staging: Staging?) -> Int {
@@ -24,6 +25,18 @@ test "the sample's suggestion saves over 104 MWh, within the limits" {
 test "there's none where nothing can be saved" {
   picture = each(".aaaaaaaa.", "....", ".ff?f", ".22222222.")
   expect suggest(staging_study(picture), each(none, some(usual_staging()))) is none
+}
+
+test "there's none for a plant of one chiller, even one that runs and cools nothing" {
+  study = staging_study(".aaaaaaaal.")
+  var log = study.log, settings = study.settings
+  log.chillers.truncate(1)
+  settings.capacities.truncate(1)
+  if each(false, true) {
+    log.chillers[0].readings.fill(Reading { power: 120_000, cooling: 0 })
+  }
+
+  expect suggest(Study.of(log, settings), none) is none
 }
 
 test "one stage is suggested where one will do" {
