@@ -16,7 +16,7 @@ It opens on a simulated year at an office tower. Choose **Open your log**, or dr
 - **Thresholds** finds the loads at which the sequence hunts between two combinations, and replays the log with other setpoints. It also counts each chiller's short runs that had the whole plant stopped in the reading before and the reading after, where an isolated chiller counts as stopped. Those have no setpoints and no replay. The chosen threshold and its setpoints outlast a look at another view, but aren't saved.
 - **Starts** lists every start.
 - **Staging** takes a table that could be set in the controls, and shows what it would have done. It can suggest one too. See "The staging table" below.
-- **Plant** takes the ratings, the outages, the minimum running time and what counts as stopped. These are remembered for each file name and kept the same in every tab, and the last file is opened again after a reload.
+- **Plant** takes the ratings, the outages, the minimum running time, the minimum rest and what counts as stopped. These are remembered for each file name and kept the same in every tab, and the last file is opened again after a reload.
 
 A log is a CSV file with the time first, and four columns for each of up to six chillers:
 
@@ -34,9 +34,13 @@ A table has one to eight stages, each with one or more chillers. Every stage aft
 The replay begins with nothing running, and does this at each reading:
 
 1. Where the log has the plant stopped, the stage is 0, which has no chillers. Otherwise it goes on from its last stage, or from 1. It steps up while the load is above the next stage's up, and down while it's below its own stage's down.
-2. It takes the stage's available chillers. One is available unless an outage touches this reading or, if it would have to start, any reading of its minimum run. Each that isn't is replaced by the first available chiller, in the log's order, that's not yet taken.
-3. Chillers that haven't finished their minimum run stay on too, even at stage 0.
-4. While the ratings don't cover the load, available chillers are added in the log's order. If they all fall short, a warning says for how long, even where the log ran the same ones.
+2. It takes the stage's chillers that are available and not resting. One is available unless an outage touches this reading or, if it would have to start, any reading of its minimum run. Each that's unavailable, whether or not it's resting, is replaced by the first available chiller, in the log's order, that's neither resting nor taken.
+3. Each that's only resting is then replaced, if it can be, by the first available chiller that ran in the reading before and isn't yet taken, or else by the first that's neither resting nor taken.
+4. Chillers that haven't finished their minimum run stay on too, even at stage 0. They weren't yet taken in the steps above.
+5. While the ratings don't cover the load, available chillers that aren't resting are added in the log's order.
+6. If those fall short, the available ones that are resting are started too, except for any that the load can do without. The last in the log's order is spared first. If they all fall short, a warning says for how long, even where the log ran the same ones.
+
+**Minimum rest**, under Plant, is a whole number of minutes from 0 to 480, and is 0 unless you change it. It's only for this view. When the replay stops a chiller, for whatever reason, that chiller rests for this long, rounded up to whole readings, from the first reading in which it doesn't run. Time in a gap or an outage counts toward it, and the log's own stops begin none. **Meeting the load comes before a rest,** so step 6 can cut one short. That rest is then over, and the chiller's next stop begins a whole new one.
 
 Through a gap the stage holds, and whatever was running runs on until it's out. Nothing takes its place before the gap ends. That time counts toward a minimum run, and toward no figure. Into, inside and out of a gap or its own isolation, a chiller is counted as starting just when the log starts it. As in the log, what runs in the first row is no start, though its minimum run begins there.
 
