@@ -4,8 +4,9 @@
 // which A alone carries on 120 kW and both together on 80 + 90 kW. B was never seen alone.
 import ./files/log_file { read_log }
 import ./files/timestamp
+import ./rules/curve { Capacity }
 import ./rules/lineup { lineup_of }
-import ./rules/settings { Outage, Settings }
+import ./rules/settings { Outage, RestMinutes, Settings }
 import ./rules/staging { Stage, Staging }
 import ./rules/study { Study }
 
@@ -71,9 +72,22 @@ pub fn study_of(picture: Str, outages: List<Outage> = []) -> Study {
 // In the logs for staging tables, CH-2 alone draws 160 kW, and so is the worse of the two.
 pub fn staging_csv(picture: Str) -> Text { june_csv(picture).replace("30,12,7,100", "30,12,7,160") }
 
-pub fn staging_study(picture: Str, outages: List<Outage> = []) -> Study {
-  loaded = read_log(staging_csv(picture)) catch refusal { panic("{refusal.message}") }
-  Study.of(loaded.log, Settings { capacities: [700_000, 700_000], outages })
+pub fn staging_study(picture: Str, outages: List<Outage> = [], rest: RestMinutes = 0) -> Study {
+  rated_study(staging_csv(picture), outages, rest)
+}
+
+// Every rating is 700 kW.
+pub fn rated_study(text: Str, outages: List<Outage>, rest: RestMinutes) -> Study {
+  loaded = read_log(text) catch refusal { panic("{refusal.message}") }
+  capacities = loaded.log.chillers.map(_ => Capacity(700_000))
+  Study.of(loaded.log, Settings { capacities, outages, min_rest_minutes: rest })
+}
+
+// The same log, with a CH-3 that's stopped throughout.
+pub fn with_third_chiller(text: Str) -> Text {
+  lines = text.lines()
+  rows = lines[1..].map(row => "{row},0,15,15,0").join("\n")
+  "{lines[0]},CH-3 flow,CH-3 entering,CH-3 leaving,CH-3 power\n{rows}"
 }
 
 pub fn june_outage(chiller: Int, from: Str, to: Str) -> Outage {
@@ -86,6 +100,11 @@ pub fn june_outage(chiller: Int, from: Str, to: Str) -> Outage {
 pub fn staging_of(chiller_count: Int, stages: [(List<Int>, Int, Int)]) -> Staging {
   listed = stages.map(((chillers, up, down)) => Stage { chillers: lineup_of(chillers), up, down })
   Staging.of(listed, chiller_count) catch _ { panic("that's a good table") }
+}
+
+// It calls for both chillers at a load that either could carry.
+pub fn early_staging(chiller_count: Int = 2) -> Staging {
+  staging_of(chiller_count, [([0], 0, 0), ([0, 1], 600, 500)])
 }
 
 pub fn usual_staging() -> Staging { staging_of(2, [([0], 0, 0), ([0, 1], 650, 550)]) }

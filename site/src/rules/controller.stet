@@ -2,7 +2,7 @@
 // never sees a curve or a later load.
 import ./curve { Capacity }
 import ./facts
-import ./lineup { Lineup, nobody, same_members }
+import ./lineup { Lineup, everybody, nobody, same_members }
 import ./reading { Watts }
 import ./settings { out_of_service }
 import ./staging { Staging }
@@ -16,9 +16,9 @@ pub type Call = gap | stopped | load(Watts)
 // part of a minimum run that begins with this reading.
 pub data Cue { call: Call, out: Lineup, due_out: Lineup }
 
-// The minimum run is in readings.
-pub data Controller { ratings: List<Capacity>, min_run: Int }
-  where ratings.size <= 8 and min_run >= 1
+// The minimum run and the minimum rest are in readings.
+pub data Controller { ratings: List<Capacity>, min_run: Int, min_rest: Int }
+  where ratings.size <= 8 and min_run >= 1 and min_rest >= 0
 
 pub data Step { stage: Int, lineup: Lineup }
 
@@ -67,6 +67,7 @@ fn cue_at(study: Study, at: Int) -> Cue {
 
 pub spec fn Controller.is_for(self, study: Study) -> Bool {
   @min_run == study.min_run()
+    and @min_rest == study.log.readings_in(study.settings.min_rest_minutes)
     and @ratings.size == study.log.chillers.size
     and every chiller, rating in @ratings { rating == study.settings.capacities.get(chiller) }
 }
@@ -75,7 +76,8 @@ pub fn Controller.of(study: Study) -> Controller {
   claim result.is_for(study)
 
   ratings = study.history.fleet.curves.map(curve => curve.capacity)
-  Controller { ratings, min_run: study.min_run() }
+  min_rest = study.log.readings_in(study.settings.min_rest_minutes)
+  Controller { ratings, min_run: study.min_run(), min_rest }
 }
 
 pub spec fn is_on(steps: [Step], chiller: Int, at: Int) -> Bool {
@@ -105,14 +107,32 @@ spec fn Controller.held_among(self, steps: [Step], at: Int, count: Int) -> Lineu
   if @holds(steps, count - 1, at) { others.plus(count - 1) } else { others }
 }
 
+// The chiller comes to this reading stopped, and ran too recently to have finished its rest.
+pub spec fn Controller.rests(self, steps: [Step], chiller: Int, at: Int) -> Bool {
+  chiller < @ratings.size
+    and not is_on(steps, chiller, at - 1)
+    and any ran in at - @min_rest..at { is_on(steps, chiller, ran) }
+}
+
+spec fn Controller.resting_among(self, steps: [Step], at: Int, count: Int) -> Lineup {
+  require 0 <= count <= 8
+  claim every chiller in 0..8 {
+    result.has(chiller) == (chiller < count and @rests(steps, chiller, at))
+  }
+
+  if count == 0 { return nobody }
+  others = @resting_among(steps, at, count - 1)
+  if @rests(steps, count - 1, at) { others.plus(count - 1) } else { others }
+}
+
 // The step follows from its own cue and the steps before it, and from nothing else.
 spec fn Controller.gives_step(self, staging: Staging, cue: Cue, steps: [Step], at: Int) -> Bool {
   require 0 <= at < steps.size
 
   last = if at == 0 { at_rest } else { steps[at - 1] }
-  held = @held_among(steps, at, 8)
-  @step_after(staging, last, held, cue) returns _
-    and @step_after(staging, last, held, cue) == steps[at]
+  (held, resting) = (@held_among(steps, at, 8), @resting_among(steps, at, 8))
+  @step_after(staging, last, held, resting, cue) returns _
+    and @step_after(staging, last, held, resting, cue) == steps[at]
 }
 
 pub spec fn Controller.gives(self, staging: Staging, cues: [Cue], steps: [Step]) -> Bool {
@@ -122,8 +142,9 @@ pub spec fn Controller.gives(self, staging: Staging, cues: [Cue], steps: [Step])
 pub fn Controller.follow(self, staging: Staging, cues: [Cue]) -> List<Step> {
   claim @gives(staging, cues, result)
 
-  // Each chiller's minimum run ends just before the reading in `free_from`.
-  var steps = List<Step>(), last = at_rest, free_from = [0; 8]
+  // Each chiller's minimum run ends just before the reading in `free_from`, and its rest just
+  // before the one in `rested_from`.
+  var steps = List<Step>(), last = at_rest, free_from = [0; 8], rested_from = [0; 8]
   for at, cue in cues {
     // The steps so far are right, and `free_from` goes by each chiller's latest run among them.
     invariant @gives(staging, cues[..at], steps)
@@ -135,21 +156,24 @@ pub fn Controller.follow(self, staging: Staging, cues: [Cue]) -> List<Step> {
         }
     }
 
-    var held = nobody
+    var held = nobody, resting = nobody
     for chiller in 0..@ratings.size {
       invariant every each in 0..8 {
         held.has(each) == (each < chiller and @holds(steps, each, at))
       }
 
       if at < free_from[chiller] and last.lineup.has(chiller) { held = held.plus(chiller) }
+      if at < rested_from[chiller] and not last.lineup.has(chiller) {
+        resting = resting.plus(chiller)
+      }
     }
 
     proof same_members(held, @held_among(steps, at, 8))
-    step = @step_after(staging, last, held, cue)
+    step = @step_after(staging, last, held, resting, cue)
     for chiller in 0..@ratings.size {
-      if step.lineup.has(chiller) and not last.lineup.has(chiller) {
-        free_from[chiller] = at + @min_run
-      }
+      if not step.lineup.has(chiller) { continue }
+      if not last.lineup.has(chiller) { free_from[chiller] = at + @min_run }
+      rested_from[chiller] = at + 1 + @min_rest
     }
 
     spec before = steps
@@ -164,33 +188,47 @@ pub fn Controller.follow(self, staging: Staging, cues: [Cue]) -> List<Step> {
   steps
 }
 
-// Those that are `held` haven't finished their minimum run.
-fn Controller.step_after(self, staging: Staging, last: Step, held: Lineup, cue: Cue) -> Step {
+// Those that are `held` haven't finished their minimum run, and those `resting` their minimum rest.
+fn Controller.step_after(
+  self,
+  staging: Staging,
+  last: Step,
+  held: Lineup,
+  resting: Lineup,
+  cue: Cue,
+) -> Step {
   match cue.call {
     :gap => Step { stage: last.stage, lineup: last.lineup.without(cue.out) }
     :stopped => Step { stage: 0, lineup: held }
     :load(load) => {
       stage = staging.stage_after(last.stage, load)
+      wanted = staging.chillers_at(stage)
       barred = cue.out.along_with(cue.due_out.without(last.lineup))
-      Step { stage, lineup: @lineup_for(staging.chillers_at(stage), barred, held, load) }
+      Step {
+        stage,
+        lineup: @lineup_for(wanted, barred, held, load, resting: resting, ran: last.lineup),
+      }
     }
   }
 }
 
-// Any chiller that isn't `barred` is available.
+// Any chiller that isn't `barred` is available, even if it's resting. Those that `ran` were on in
+// the reading before.
 pub fn Controller.lineup_for(
   self,
   wanted: Lineup,
   barred: Lineup,
   held: Lineup,
   load: Int,
+  resting: Lineup = nobody,
+  ran: Lineup = nobody,
 ) -> Lineup {
   claim every chiller in 0..8 {
     if held.has(chiller) {
       result.has(chiller)
     } else if barred.has(chiller) {
       not result.has(chiller)
-    } else if wanted.has(chiller) {
+    } else if wanted.has(chiller) and not resting.has(chiller) {
       result.has(chiller)
     }
   }
@@ -198,19 +236,43 @@ pub fn Controller.lineup_for(
   claim @rating_of(result) >= load
     or every chiller in 0..@ratings.size { result.has(chiller) or barred.has(chiller) }
 
-  var lineup = wanted.without(barred)
-  for chiller in 0..@ratings.size {
-    if lineup.size() >= wanted.size() { break }
-    if not barred.has(chiller) { lineup = lineup.plus(chiller) }
-  }
+  // The stage's unavailable chillers are replaced first, and then those that are only resting.
+  only_resting = resting.without(barred)
+  ready = everybody.without(barred).without(resting)
+  var lineup = wanted.among(ready)
+  lineup = @made_up(lineup, wanted.without(only_resting).size(), ready)
+  lineup = @made_up(lineup, wanted.size(), ran.among(ready))
+  lineup = @made_up(lineup, wanted.size(), ready)
 
   lineup = lineup.along_with(held)
   for chiller in 0..@ratings.size {
-    if @rating_of(lineup) >= load { break }
-    if not barred.has(chiller) { lineup = lineup.plus(chiller) }
+    if @rating_of(lineup) >= load { return lineup }
+    if ready.has(chiller) { lineup = lineup.plus(chiller) }
   }
 
-  lineup
+  @cutting_rests(lineup, only_resting.without(held), load)
+}
+
+// Adds spares, in the log's order, until the lineup has this size.
+fn Controller.made_up(self, lineup: Lineup, size: Int, spares: Lineup) -> Lineup {
+  var more = lineup
+  for chiller in 0..@ratings.size {
+    if more.size() >= size { break }
+    if spares.has(chiller) { more = more.plus(chiller) }
+  }
+
+  more
+}
+
+// Meeting the load comes before a rest, so this adds each resting chiller that it can't do without.
+fn Controller.cutting_rests(self, lineup: Lineup, resting: Lineup, load: Int) -> Lineup {
+  var kept = lineup.along_with(resting)
+  for chiller in reverse 0..@ratings.size {
+    fewer = kept.without(nobody.plus(chiller))
+    if resting.has(chiller) and @rating_of(fewer) >= load { kept = fewer }
+  }
+
+  kept
 }
 
 pub fn Controller.rating_of(self, lineup: Lineup) -> Int {

@@ -1,13 +1,34 @@
-import ../fixture { june_outage, staging_of, staging_study, usual_staging }
+import ../fixture {
+  early_staging, june_outage, rated_study, staging_csv, staging_of, staging_study, usual_staging,
+  with_third_chiller,
+}
 import ./lineup { lineup_of }
-import ./settings { Outage }
+import ./settings { Outage, RestMinutes }
 
-// Gives the stages, and then the chillers: a and b are each alone, 2 is both, and a dot is neither.
-fn followed(picture: Str, staging: Staging, outages: List<Outage> = []) -> (Text, Text) {
-  study = staging_study(picture, outages)
+// Gives the stages, and then the chillers: a, b and c are each alone, 2 is a and b, a dot is
+// nobody, and + is any other combination.
+fn followed_in(study: Study, staging: Staging) -> (Text, Text) {
   steps = Controller.of(study).follow(staging, cues_of(study))
   stages = steps.map(step => "{step.stage}").join("")
-  (stages, steps.map(step => [".", "a", "b", "2"][u8(step.lineup)]).join(""))
+  (stages, steps.map(step => [".", "a", "b", "2", "c", "+", "+", "+"][u8(step.lineup)]).join(""))
+}
+
+fn followed(
+  picture: Str,
+  staging: Staging,
+  outages: List<Outage> = [],
+  rest: RestMinutes = 0,
+) -> (Text, Text) {
+  followed_in(staging_study(picture, outages, rest: rest), staging)
+}
+
+fn followed_by_three(
+  picture: Str,
+  staging: Staging,
+  outages: List<Outage> = [],
+  rest: RestMinutes = 0,
+) -> (Text, Text) {
+  followed_in(rated_study(with_third_chiller(staging_csv(picture)), outages, rest), staging)
 }
 
 fn lead_only() -> Staging { staging_of(2, [([0], 0, 0)]) }
@@ -53,9 +74,57 @@ test "chillers are added while the ratings fall short, if they're available" {
   expect followed(".aHHaa.", lead_only(), [june_outage(1, "06:45", "07:30")]).1 == ".aaaaa."
 }
 
+test "a rest is rounded up to whole readings, and the stages go by the load all the same" {
+  (rest, chillers) =
+    each((0, ".a22a222a."), (15, ".a22a222a."), (16, ".a22aa22a."), (30, ".a22aa22a."))
+  expect followed(".laalaaal.", early_staging(), rest: rest) == ("0122122210", chillers)
+}
+
+test "a stand-in for a resting chiller finishes its minimum run, beside the stage's own" {
+  expect followed(".bbbbbbbb.aaaaaaaa.", lead_only(), rest: 30).1 == ".aaaaaaaa.b2aaaaaa."
+}
+
+test "a chiller that was already running stands in for a resting one, before an idle one does" {
+  staging = staging_of(3, [([1], 0, 0), ([2], 600, 500)])
+  expect followed_by_three(".llaallll.", staging) == ("0112211110", ".bbccbbbb.")
+  expect followed_by_three(".llaallll.", staging, rest: 60) == ("0112211110", ".bbccccbb.")
+}
+
+test "time in a gap counts toward a rest" {
+  expect followed(".laal?aaal.", early_staging(), rest: 30).1 == ".a22aa222a."
+  expect followed(".laal?aaal.", early_staging(), rest: 45).1 == ".a22aaa22a."
+}
+
+test "a stop for an outage begins a rest, even in a gap, and the outage counts toward it" {
+  outage = june_outage(0, "06:45", "07:00")
+  expect followed(".aaaaaaaa.", lead_only(), [outage], rest: 60).1 == ".aabbbbaa."
+  expect followed(".aa?aaaaa.", lead_only(), [outage], rest: 60).1 == ".aa.bbbaa."
+}
+
+test "a resting chiller doesn't stand in for one that's out" {
+  outage = june_outage(0, "07:00", "07:45")
+  expect followed_by_three(".aallll.", early_staging(3), [outage]).1 == ".22abbb."
+  expect followed_by_three(".aallll.", early_staging(3), [outage], rest: 60).1 == ".22accc."
+}
+
+test "neither the log's stops nor its beginning begin a rest" {
+  expect followed("aabbaa", lead_only(), rest: 480).1 == "aaaaaa"
+  expect followed("llaa", early_staging(), rest: 480).1 == "aa22"
+}
+
+test "a rest is cut short where the load can't be met otherwise" {
+  expect followed(".HHlHHl.", usual_staging(), rest: 480).1 == ".22a22a."
+  expect followed(".22.ll.", early_staging(), rest: 480).1 == ".22.aa."
+  expect followed_by_three(".HHlHHl.", early_staging(3), rest: 480).1 == ".22a++a."
+}
+
+test "a rest that was cut short is over, and the next stop begins a whole one" {
+  expect followed(".aalHaaalaaaaa.", early_staging(), rest: 60).1 == ".22a2222aaaa22."
+}
+
 // There are four chillers of 700 kW.
 fn chosen(wanted: List<Int>, barred: List<Int>, held: List<Int>, load: Int) -> List<Int> {
-  controller = Controller { ratings: List.filled(4, 700_000), min_run: 2 }
+  controller = Controller { ratings: List.filled(4, 700_000), min_run: 2, min_rest: 0 }
   controller.lineup_for(lineup_of(wanted), lineup_of(barred), lineup_of(held), load).members()
 }
 
@@ -67,4 +136,38 @@ test chosen {
   [1], [1], [3], 1         => [0, 3]
   [2], [], [3], 1_400_000  => [2, 3]
   [2], [0], [3], 1_400_001 => [1, 2, 3]
+}
+
+// The ratings are 300, 700, 700 and 700 kW, and the load is in kilowatts.
+fn chosen_resting(
+  wanted: List<Int>,
+  barred: List<Int>,
+  resting: List<Int>,
+  ran: List<Int>,
+  load: Int,
+) -> List<Int> {
+  controller = Controller { ratings: [300_000, 700_000, 700_000, 700_000], min_run: 1, min_rest: 2 }
+  controller.lineup_for(
+    lineup_of(wanted),
+    lineup_of(barred),
+    nobody,
+    load * 1000,
+    resting: lineup_of(resting),
+    ran: lineup_of(ran),
+  ).members()
+}
+
+// One that's unavailable gets the first spare, even if it's also resting, and one that's only
+// resting gets the first that ran. The load takes those that are rested first, and then cuts no
+// more rests than it needs.
+test chosen_resting {
+  [1], [1], [1], [3], 1         => [0]
+  [1], [], [1], [2, 3], 1       => [2]
+  [1], [2], [1], [2], 1         => [0]
+  [2, 3], [3], [2], [0], 1      => [0, 1]
+  [2], [], [1], [], 1500        => [0, 2, 3]
+  [3], [], [0, 1, 2], [], 700   => [3]
+  [3], [], [0, 1, 2], [], 1000  => [0, 3]
+  [3], [], [0, 1, 2], [], 1001  => [1, 3]
+  [3], [1], [0, 1, 2], [], 9000 => [0, 2, 3]
 }

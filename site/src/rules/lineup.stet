@@ -6,6 +6,7 @@ pub type Lineup = distinct u8
 Lineup is Json
 
 pub const nobody = Lineup(0)
+pub const everybody = Lineup(255)
 
 pub fn Lineup.has(self, chiller: Int) -> Bool {
   0 <= chiller < 8 and (u8(self) >> chiller) & 1 == 1
@@ -32,6 +33,14 @@ pub fn Lineup.without(self, others: Lineup) -> Lineup {
   }
 
   Lineup(u8(self) & ~u8(others))
+}
+
+pub fn Lineup.among(self, others: Lineup) -> Lineup {
+  claim every chiller in 0..8 {
+    result.has(chiller) == (@has(chiller) and others.has(chiller))
+  }
+
+  Lineup(u8(self) & u8(others))
 }
 
 pub proof fn same_members(one: Lineup, other: Lineup) {

@@ -1,10 +1,17 @@
-import ../fixture { june_outage, plain_day, staging_of, staging_study, usual_staging }
+import ../fixture {
+  early_staging, june_outage, plain_day, staging_of, staging_study, usual_staging,
+}
 import ../sample/year { sample_log, sample_settings }
-import ./settings { Outage, Settings }
+import ./settings { Outage, RestMinutes, Settings }
 
 // The kilowatt-hours saved, each chiller's starts, and the minutes that are unpriced.
-fn outcome(picture: Str, staging: Staging, outages: List<Outage> = []) -> (F64, List<Int>, Int) {
-  study = staging_study(picture, outages)
+fn outcome(
+  picture: Str,
+  staging: Staging,
+  outages: List<Outage> = [],
+  rest: RestMinutes = 0,
+) -> (F64, List<Int>, Int) {
+  study = staging_study(picture, outages, rest: rest)
   replay = Replay.of(study, staging)
   (study.log.kilowatt_hours(replay.saved()), replay.starts, replay.unpriced() * 15)
 }
@@ -83,9 +90,26 @@ test "ratings that fall short are counted even where the log ran the same chille
   expect (replay.shortfall, replay.unpriced()) == (2, 0)
 }
 
-test "the engineer's table saves 94.6 MWh on the sample" {
+test "the figures follow a rest" {
+  (rest, unpriced) = each((0, 75), (15, 75), (16, 60), (30, 60))
+  expect outcome(".laalaaal.", early_staging(), rest: rest).2 == unpriced
+  expect outcome(".bbbbbbbb.aaaaaaaa.", lead_only()) == (80.0, [2, 0], 0)
+  expect outcome(".bbbbbbbb.aaaaaaaa.", lead_only(), rest: 30) == (70.0, [2, 1], 15)
+}
+
+test "a rest that outlasts a gap makes a start that the gap would have hidden" {
+  expect outcome(".laal?aaal.", early_staging(), rest: 30).1 == [1, 1]
+  expect outcome(".laal?aaal.", early_staging(), rest: 45).1 == [1, 2]
+}
+
+test "a rest makes no shortfall" {
+  expect Replay.of(staging_study(".HHlHH.ll.", rest: 480), usual_staging()).shortfall == 0
+}
+
+test "the engineer's table saves 94.6 MWh on the sample, and 94.7 with a rest of 30 minutes" {
   set_time_limit(120s)
-  study = Study.of(sample_log(), sample_settings())
+  (rest, saved, starts, unpriced) = each((0, "94.6", 1162, 15_270), (30, "94.7", 1192, 16_370))
+  study = Study.of(sample_log(), Settings { ..sample_settings(), min_rest_minutes: rest })
   staging = staging_of(4, [
     ([3], 0, 0),
     ([2], 600, 480),
@@ -95,7 +119,7 @@ test "the engineer's table saves 94.6 MWh on the sample" {
   ])
 
   replay = Replay.of(study, staging)
-  expect (study.log.kilowatt_hours(replay.saved()) / 1000.0).to_fixed(1) == "94.6"
-  expect (replay.starts.sum(), study.tally(0, study.size()).starts) == (1162, 1406)
-  expect replay.unpriced() * study.log.interval == 15_270
+  expect (study.log.kilowatt_hours(replay.saved()) / 1000.0).to_fixed(1) == saved
+  expect (replay.starts.sum(), study.tally(0, study.size()).starts) == (starts, 1406)
+  expect replay.unpriced() * study.log.interval == unpriced
 }

@@ -4,7 +4,7 @@ import ./lineup { Lineup, lineup_of }
 import ./promises { Plant, study_of }
 import ./reading { Reading }
 import ./replay { Account, Replay }
-import ./settings { Outage }
+import ./settings { Outage, RestMinutes }
 import ./staging { Stage, Staging }
 import ./study { Study }
 
@@ -21,11 +21,12 @@ type Mishaps = List<Mishap> where it.size <= 8
 
 // The ratings are cut to this share, so that they sometimes fall short.
 type Percent = Int where 10 <= it <= 100
-pub data Troubled { plant: Plant, mishaps: Mishaps, rated: Percent? }
+pub data Troubled { plant: Plant, mishaps: Mishaps, rated: Percent?, rest: RestMinutes? }
 
 pub fn troubled_study(troubled: Troubled) -> Study {
   (whole, _) = study_of(troubled.plant)
   var log = whole.log, settings = whole.settings
+  settings.min_rest_minutes = troubled.rest else 0
   for edit rating in settings.capacities { rating = rating * (troubled.rated else 100) / 100 }
   for mishap in troubled.mishaps {
     from = log.size() - mishap.back
@@ -88,7 +89,9 @@ fn rating(study: Study, running: [Int]) -> Int {
 // Gives the stage and the chillers at each reading.
 fn model_steps(study: Study, stages: [Stage]) -> List<(Int, Lineup)> {
   var steps = List<(Int, Lineup)>(), stage = 0, running = List<Int>(), minutes_run = [0; 4]
+  var rest_left = [0; 4]
   for at, snapshot in study.history.snapshots {
+    before = copy running
     if snapshot is some(known) {
       load = known.demand.load
       stage = if known.running.size() == 0 { 0 } else { max(stage, 1) }
@@ -100,17 +103,29 @@ fn model_steps(study: Study, stages: [Stage]) -> List<(Int, Lineup)> {
       })
 
       wanted = chillers.filter(each => stage > 0 and stages[stage - 1].chillers.has(each))
-      var taken = wanted.filter(each => available.has(each))
+      rested = available.filter(each => rest_left[each] <= 0)
+      resting = available.filter(each => rest_left[each] > 0)
+      var taken = wanted.filter(each => rested.has(each))
       for _ in wanted.filter(each => not available.has(each)) {
-        if available.first_where(each => not taken.has(each)) is some(spare) { taken.push(spare) }
+        if rested.first_where(each => not taken.has(each)) is some(spare) { taken.push(spare) }
+      }
+
+      for _ in wanted.filter(each => resting.has(each)) {
+        spares = available.filter(each => before.has(each)) + rested
+        if spares.first_where(each => not taken.has(each)) is some(spare) { taken.push(spare) }
       }
 
       for each in running {
         if minutes_run[each] < study.settings.min_run_minutes { taken.push_unique(each) }
       }
 
-      for each in available {
+      for each in rested + resting {
         if rating(study, taken) < load { taken.push_unique(each) }
+      }
+
+      for spared in resting.reversed() {
+        others = taken.filter(each => each != spared)
+        if rating(study, others) >= load { taken = others }
       }
 
       running = taken
@@ -120,6 +135,8 @@ fn model_steps(study: Study, stages: [Stage]) -> List<(Int, Lineup)> {
 
     for each in chillers {
       minutes_run[each] = if running.has(each) { minutes_run[each] + study.log.interval } else { 0 }
+      if before.has(each) { rest_left[each] = study.settings.min_rest_minutes }
+      rest_left[each] = if running.has(each) { 0 } else { rest_left[each] - study.log.interval }
     }
 
     steps.push((stage, lineup_of(running)))

@@ -6,6 +6,7 @@ import ./lineup { Lineup, nobody }
 pub const default_standby_kilowatts = 10
 
 pub type RunMinutes = Int where 1 <= it <= 480, "must be from 1 to 480 minutes"
+pub type RestMinutes = Int where 0 <= it <= 480, "must be from 0 to 480 minutes"
 pub type ChangeKilowattHours = Int where 0 <= it <= 1000, "must be from 0 to 1,000 kWh"
 pub type StandbyKilowatts = Int where 0 <= it <= 500, "must be from 0 to 500 kW"
 pub type IdleKilowatts = Int where 0 <= it <= 100_000, "must be from 0 to 100,000 kW"
@@ -25,6 +26,8 @@ pub data Settings {
   // Thermometers never quite agree, so water that flows through a stopped chiller seems to be
   // cooled.
   idle_cooling_kilowatts: IdleKilowatts = 100,
+  // Only a staging table's replay keeps to this.
+  min_rest_minutes: RestMinutes = 0,
 }
 
 Settings is Json
