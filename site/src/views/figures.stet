@@ -2,7 +2,7 @@
 import ../desk
 import ../rules/curve { Capacity }
 import ../rules/settings {
-  ChangeKilowattHours, IdleKilowatts, RunMinutes, Settings, StandbyKilowatts,
+  ChangeKilowattHours, IdleKilowatts, RestMinutes, RunMinutes, Settings, StandbyKilowatts,
 }
 
 type Rating = Int where 1 <= it <= 100_000, "must be from 1 to 100,000 kW"
@@ -10,12 +10,13 @@ type Rating = Int where 1 <= it <= 100_000, "must be from 1 to 100,000 kW"
 pub view Figures(settings: Settings, names: List<Text>) {
   var ratings: List<Rating?> = ratings_in(settings)
   var min_run: RunMinutes? = settings.min_run_minutes
+  var min_rest: RestMinutes? = settings.min_rest_minutes
   var change_cost: ChangeKilowattHours? = settings.change_kilowatt_hours
   var standby: StandbyKilowatts? = settings.standby_kilowatts
   var idle_cooling: IdleKilowatts? = settings.idle_cooling_kilowatts
   var followed = settings
 
-  live entered = settings_from(@ratings, @min_run, @change_cost, @standby, @idle_cooling)
+  live entered = settings_from(@ratings, @min_run, @min_rest, @change_cost, @standby, @idle_cooling)
   live is_applied = @entered == Settings { ..settings, outages: [] }
 
   // Another tab may change the settings, and a field that hasn't been touched here keeps up with
@@ -29,6 +30,7 @@ pub view Figures(settings: Settings, names: List<Text>) {
     }
 
     if @min_run == before.min_run_minutes { @min_run = settings.min_run_minutes }
+    if @min_rest == before.min_rest_minutes { @min_rest = settings.min_rest_minutes }
     if @change_cost == before.change_kilowatt_hours {
       @change_cost = settings.change_kilowatt_hours
     }
@@ -66,6 +68,16 @@ pub view Figures(settings: Settings, names: List<Text>) {
       </label>
       <small id="min-run-hint">
         "An alternative keeps to this, and a logged run that's shorter is marked in red."
+      </small>
+    </div>
+    <div class="rule">
+      <label>
+        "Minimum rest, minutes"
+        <input inputmode="numeric" required aria-describedby="rest-hint" value={edit @min_rest}/>
+      </label>
+      <small id="rest-hint">
+        "Only for the Staging view. A chiller that the replay stops stays off for this long, "
+        "unless the load can't be met without it."
       </small>
     </div>
     <div class="rule">
@@ -119,6 +131,7 @@ fn ratings_in(settings: Settings) -> List<Rating?> {
 fn settings_from(
   ratings: [Rating?],
   min_run: RunMinutes?,
+  min_rest: RestMinutes?,
   change_cost: ChangeKilowattHours?,
   standby: StandbyKilowatts?,
   idle_cooling: IdleKilowatts?,
@@ -128,6 +141,7 @@ fn settings_from(
   Settings {
     capacities,
     min_run_minutes: try min_run,
+    min_rest_minutes: try min_rest,
     change_kilowatt_hours: try change_cost,
     standby_kilowatts: try standby,
     idle_cooling_kilowatts: try idle_cooling,

@@ -1,6 +1,6 @@
 import test_tabs { BrowserTab, css, open_tab, role }
 import ../browsing { avoidable, drop_file, open_plant, settle }
-import ../fixture { csv_of, morning }
+import ../fixture { csv_of, minute_at, morning }
 
 with test_tabs
 
@@ -51,6 +51,7 @@ table Field     | label: Str {
   first_rating  | "A, kW"
   second_rating | "B, kW"
   min_run       | "Minimum running time, minutes"
+  min_rest      | "Minimum rest, minutes"
   change_cost   | "Least saving for a change, kWh"
   standby       | "Standby power, kW"
   idle_cooling  | "Cooling while stopped, kW"
@@ -167,4 +168,39 @@ test "saved settings that don't fit the log are set aside" {
   tab.reload()
   settle()
   expect avoidable(tab) == ["150 kWh less"]
+}
+
+test "a rest is 0 at first, and one that's applied is remembered" {
+  rest = each("30", "480")
+  tab = open_plant()
+  expect tab.value("Minimum rest, minutes") == "0"
+  expect tab.has_text(css("#rest-hint"), "Only for the Staging view.")
+  apply(tab, [("Minimum rest, minutes", rest)])
+  expect tab.is_visible("These are in use.")
+
+  tab.reload()
+  settle()
+  tab.click(role(:tab, "Plant"))
+  expect tab.value("Minimum rest, minutes") == rest
+}
+
+test "a rest that isn't a whole number from 0 to 480 is refused, and the one in use stays" {
+  tab = open_plant()
+  apply(tab, [("Minimum rest, minutes", "30")])
+  apply(tab, [("Minimum rest, minutes", each("481", "-1", "7.5", ""))])
+  expect tab.is_visible("These aren't applied yet.")
+  expect open_second_tab().value("Minimum rest, minutes") == "30"
+}
+
+test "settings that were saved before there was a rest load with a rest of 0" {
+  outage = "\{\"chiller\":1,\"from\":{minute_at(1)},\"to\":{minute_at(3)}}"
+  figures = `"capacities":[650000,750000],"are_capacities_guessed":false,"min_run_minutes":45,`
+    + `"change_kilowatt_hours":11,"standby_kilowatts":12,"idle_cooling_kilowatts":130`
+  tab = open_plant()
+  tab.store(:local, "settings", "\{\"log: A, B\":\{{figures},\"outages\":[{outage}]}}")
+  tab.reload()
+  settle()
+  tab.click(role(:tab, "Plant"))
+  expect figures_in(tab) == ["650", "750", "45", "0", "11", "12", "130"]
+  expect tab.count(css("#outages li")) == 1 and tab.is_visible("These are in use.")
 }

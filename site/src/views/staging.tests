@@ -27,6 +27,14 @@ fn take_out(tab: BrowserTab, chiller: Str, from: Str, to: Str) {
   settle()
 }
 
+fn set_rest(tab: BrowserTab, minutes: Str) {
+  tab.click(role(:tab, "Plant"))
+  tab.type("Minimum rest, minutes", minutes)
+  tab.click("Apply")
+  settle()
+  tab.click(role(:tab, "Staging"))
+}
+
 test "a table's saving or loss is shown, and the headline keeps its own" {
   tab = open_staging(plain_day)
   before = totals(tab)
@@ -98,6 +106,47 @@ test "a warning says for how long the ratings fell short" {
     == ["For 30 min, the ratings of all the available chillers fell short of the load."]
 }
 
+test "the figures and the download follow the rest" {
+  tab = open_staging(".laalaaal.")
+  enter_stage(tab, 2, "CH-1 CH-2", up: "600", down: "500")
+  tab.click("Replay this table")
+  set_rest(tab, "15")
+  expect outcome(tab)[1] == "1 h 15 min"
+  expect downloaded(tab)[5] == "2026-06-01 07:15,2026-06-01 08:00,2,CH-1 + CH-2"
+
+  set_rest(tab, "16")
+  expect outcome(tab)[1] == "1 h"
+  expect downloaded(tab)[3..7] == [
+    "2026-06-01 06:30,2026-06-01 07:00,2,CH-1 + CH-2",
+    "2026-06-01 07:00,2026-06-01 07:15,1,CH-1",
+    "2026-06-01 07:15,2026-06-01 07:30,2,CH-1",
+    "2026-06-01 07:30,2026-06-01 08:00,2,CH-1 + CH-2",
+  ]
+}
+
+test "a stand-in's time and start are counted, until the rest is set back to 0" {
+  tab = open_staging(".bbbbbbbb.aaaaaaaa.")
+  tab.click("Remove stage 2")
+  tab.click("Replay this table")
+  set_rest(tab, "30")
+  expect outcome(tab) == ["70 kWh less", "15 min", "3 to the log's 2"]
+  expect by_chiller(tab) == ["CH-1, 2, 1", "CH-2, 1, 1"]
+  set_rest(tab, "0")
+  expect outcome(tab) == ["80 kWh less", "0 min", "2 to the log's 2"]
+}
+
+test "a rest changes nothing that another view shows" {
+  tab = open_staging(".aaaaaaaa22222222aa2a2aa??2222..")
+  name = each("Timeline", "Chillers", "Thresholds", "Starts")
+  tab.click(role(:tab, name))
+  settle()
+  before = tab.screen()
+  set_rest(tab, "480")
+  tab.click(role(:tab, name))
+  settle()
+  expect tab.screen() == before
+}
+
 test "the figures outlast a refused table and a reload" {
   tab = open_staging(plain_day)
   tab.type("Stage 2 down, kW", "700")
@@ -123,4 +172,10 @@ test "the engineer's table is replayed on the sample" {
   enter_stage(tab, 5, "CH-1 CH-2 CH-3 CH-4", up: "3900", down: "3500")
   tab.click("Replay this table")
   expect outcome(tab) == ["94.6 MWh less", "254 h 30 min", "1,162 to the log's 1,406"]
+
+  headline = (avoidable(tab), totals(tab))
+  set_rest(tab, "30")
+  expect outcome(tab) == ["94.7 MWh less", "272 h 50 min", "1,192 to the log's 1,406"]
+  expect (avoidable(tab), totals(tab)) == headline
+  expect avoidable(tab) == ["98.9 MWh less"] and totals(tab)[3] == "1,406"
 }
