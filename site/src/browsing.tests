@@ -52,6 +52,15 @@ pub fn open_staging(picture: Str) -> BrowserTab {
   tab
 }
 
+// Applies it under Plant, and goes to Staging.
+pub fn set_rest(tab: BrowserTab, minutes: Str) {
+  tab.click(role(:tab, "Plant"))
+  tab.type("Minimum rest, minutes", minutes)
+  tab.click("Apply")
+  settle()
+  tab.click(role(:tab, "Staging"))
+}
+
 // Fills in a stage, and adds it first if the form doesn't have it.
 pub fn enter_stage(tab: BrowserTab, stage: Int, chillers: Str, up: Str = "", down: Str = "") {
   if tab.count(css(".ticks")) < stage { tab.click("Add a stage") }

@@ -1,5 +1,5 @@
 import test_tabs { css, open_tab, role }
-import ./browsing { drop_file, enter_stage, open_with, outcome, settle }
+import ./browsing { drop_file, enter_stage, open_with, outcome, set_rest, settle }
 import ./files/timestamp
 import ./fixture { minute_at }
 
@@ -49,5 +49,9 @@ test "the largest log opens, and its starts are counted exactly, in a replay too
   tab.click("Suggest a table")
   settle()
   expect tab.has_text(css("#stage-status"), "No table was found")
+  expect outcome(tab) == ["0 kWh", "0 min", "5,298 to the log's 5,298"]
+
+  // Each stop lasts just an hour, so the load cuts every rest short.
+  set_rest(tab, "480")
   expect outcome(tab) == ["0 kWh", "0 min", "5,298 to the log's 5,298"]
 }

@@ -4,9 +4,10 @@ import ./lineup { Lineup, lineup_of }
 import ./promises { Plant, study_of }
 import ./reading { Reading }
 import ./replay { Account, Replay }
-import ./settings { Outage, RestMinutes }
+import ./settings { Outage, RestMinutes, Settings }
 import ./staging { Stage, Staging }
 import ./study { Study }
+import ./thresholds { Setpoints, find_thresholds }
 
 const chillers: List<Int> = [0, 1, 2, 3]
 
@@ -183,6 +184,21 @@ test "a replay agrees with the slow model" (troubled: Troubled, rungs: Rungs) {
   }
 
   expect (replay.accounts, replay.shortfall) == (accounts, shortfall)
+}
+
+test "a rest changes nothing in the study, or in a threshold's replay" (troubled: Troubled) {
+  set_time_limit(120s)
+  rested = troubled_study(troubled)
+  plain = Study.of(rested.log, Settings { ..rested.settings, min_rest_minutes: 0 })
+  expect (rested.history, rested.plan, rested.duties) == (plain.history, plain.plan, plain.duties)
+  expect rested.tally(0, rested.size()) == plain.tally(0, plain.size())
+
+  setpoints = Setpoints { down: 300_000, up: 500_000 }
+  found = [rested, plain].map(study => {
+    find_thresholds(study).map(threshold => (threshold, threshold.replay(study, setpoints)))
+  })
+
+  expect found[0] == found[1]
 }
 
 type Load = Int where 0 <= it <= 3000

@@ -2,6 +2,7 @@ import ../fixture { plain_day, staging_of, staging_study, usual_staging }
 import ../sample/year { sample_log, sample_settings }
 import ./reading { Reading }
 import ./replay_model { Rungs, Troubled, staging_from, troubled_study }
+import ./settings { Settings }
 
 fn saved_by(study: Study, staging: Staging?) -> Int {
   if staging is some(found) { Replay.of(study, found).saved() } else { 0 }
@@ -14,9 +15,9 @@ fn is_acceptable(study: Study, staging: Staging) -> Bool {
     and 4 * replay.unpriced() <= running
 }
 
-test "the sample's suggestion saves over 104 MWh, within the limits" {
+test "the sample's suggestion saves over 104 MWh, within the limits, with a rest of 30 minutes too" {
   set_time_limit(180s)
-  study = Study.of(sample_log(), sample_settings())
+  study = Study.of(sample_log(), Settings { ..sample_settings(), min_rest_minutes: each(0, 30) })
   staging = suggest(study, none) else panic("there's one")
   expect study.log.kilowatt_hours(saved_by(study, staging)) > 104_000.0
   expect is_acceptable(study, staging) and Replay.of(study, staging).starts.sum() <= 1406
@@ -49,6 +50,14 @@ test "exactly a quarter of the running time may be unpriced, and no more" {
   expect suggest(staging_study(".BBBBBBahhhaaaaa."), none) == second_only
   expect suggest(staging_study(".BBBBBBhhhhaaaaaa."), none) == second_only
   expect suggest(staging_study(".BBBBBBhhhhaaaaa."), none) is none
+}
+
+test "a table isn't suggested if a rest takes it past the log's starts" {
+  // With a rest, CH-1 alone saves 70 kWh, but makes 3 starts to the log's 2.
+  picture = ".bbbbbbbb.aaaaaaaa."
+  lead_only = staging_of(2, [([0], 0, 0)])
+  expect suggest(staging_study(picture), lead_only) == lead_only
+  expect suggest(staging_study(picture, rest: 30), lead_only) is none
 }
 
 type Mark = a | b | both | light | heavy | stopped | missing

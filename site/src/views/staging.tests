@@ -1,6 +1,8 @@
 import csv
 import test_tabs { BrowserTab, css, open_tab, role }
-import ../browsing { add_outage, avoidable, enter_stage, open_staging, outcome, settle, totals }
+import ../browsing {
+  add_outage, avoidable, enter_stage, open_staging, outcome, set_rest, settle, totals,
+}
 import ../fixture { plain_day }
 
 with test_tabs
@@ -25,14 +27,6 @@ fn take_out(tab: BrowserTab, chiller: Str, from: Str, to: Str) {
   add_outage(tab, chiller, "2026-06-01T{from}", "2026-06-01T{to}")
   tab.click(role(:tab, "Staging"))
   settle()
-}
-
-fn set_rest(tab: BrowserTab, minutes: Str) {
-  tab.click(role(:tab, "Plant"))
-  tab.type("Minimum rest, minutes", minutes)
-  tab.click("Apply")
-  settle()
-  tab.click(role(:tab, "Staging"))
 }
 
 test "a table's saving or loss is shown, and the headline keeps its own" {
