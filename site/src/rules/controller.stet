@@ -156,10 +156,19 @@ pub fn Controller.follow(self, staging: Staging, cues: [Cue]) -> List<Step> {
         }
     }
 
+    // `rested_from` goes by the latest reading in which each chiller ran.
+    invariant every chiller in 0..@ratings.size {
+      (rested_from[chiller] == 0 or is_on(steps, chiller, rested_from[chiller] - @min_rest - 1))
+        and every ran in 0..at {
+          if is_on(steps, chiller, ran) { ran + @min_rest < rested_from[chiller] }
+        }
+    }
+
     var held = nobody, resting = nobody
     for chiller in 0..@ratings.size {
       invariant every each in 0..8 {
         held.has(each) == (each < chiller and @holds(steps, each, at))
+          and resting.has(each) == (each < chiller and @rests(steps, each, at))
       }
 
       if at < free_from[chiller] and last.lineup.has(chiller) { held = held.plus(chiller) }
@@ -169,6 +178,7 @@ pub fn Controller.follow(self, staging: Staging, cues: [Cue]) -> List<Step> {
     }
 
     proof same_members(held, @held_among(steps, at, 8))
+    proof same_members(resting, @resting_among(steps, at, 8))
     step = @step_after(staging, last, held, resting, cue)
     for chiller in 0..@ratings.size {
       if not step.lineup.has(chiller) { continue }
@@ -180,6 +190,12 @@ pub fn Controller.follow(self, staging: Staging, cues: [Cue]) -> List<Step> {
     steps.push(step)
     prove every each in 0..=at { @held_among(steps, each, 8) == @held_among(before, each, 8) } by {
       held_follows_from_earlier_steps(self, steps, before, each)
+    }
+
+    prove every each in 0..=at {
+      @resting_among(steps, each, 8) == @resting_among(before, each, 8)
+    } by {
+      resting_follows_from_earlier_steps(self, steps, before, each)
     }
 
     last = step
@@ -236,6 +252,16 @@ pub fn Controller.lineup_for(
   claim @rating_of(result) >= load
     or every chiller in 0..@ratings.size { result.has(chiller) or barred.has(chiller) }
 
+  // A rest is only cut short once every other available chiller is on or resting, and for a load
+  // that the others don't cover.
+  claim every chiller, rating in @ratings {
+    if result.has(chiller) and resting.has(chiller) and not held.has(chiller) {
+      @rating_of(result) - rating < load and every other in 0..@ratings.size {
+        result.has(other) or barred.has(other) or resting.has(other)
+      }
+    }
+  }
+
   // The stage's unavailable chillers are replaced first, and then those that are only resting.
   only_resting = resting.without(barred)
   ready = everybody.without(barred).without(resting)
@@ -246,6 +272,8 @@ pub fn Controller.lineup_for(
 
   lineup = lineup.along_with(held)
   for chiller in 0..@ratings.size {
+    invariant every each in 0..chiller { lineup.has(each) or not ready.has(each) }
+
     if @rating_of(lineup) >= load { return lineup }
     if ready.has(chiller) { lineup = lineup.plus(chiller) }
   }
@@ -255,6 +283,10 @@ pub fn Controller.lineup_for(
 
 // Adds spares, in the log's order, until the lineup has this size.
 fn Controller.made_up(self, lineup: Lineup, size: Int, spares: Lineup) -> Lineup {
+  claim every chiller in 0..8 {
+    result.has(chiller) == lineup.has(chiller) or (result.has(chiller) and spares.has(chiller))
+  }
+
   var more = lineup
   for chiller in 0..@ratings.size {
     if more.size() >= size { break }
@@ -266,9 +298,23 @@ fn Controller.made_up(self, lineup: Lineup, size: Int, spares: Lineup) -> Lineup
 
 // Meeting the load comes before a rest, so this adds each resting chiller that it can't do without.
 fn Controller.cutting_rests(self, lineup: Lineup, resting: Lineup, load: Int) -> Lineup {
+  claim every chiller in 0..8 {
+    resting.has(chiller) or result.has(chiller) == lineup.has(chiller)
+  }
+
+  claim @rating_of(result) >= load or result == lineup.along_with(resting)
+  claim every chiller, rating in @ratings {
+    if resting.has(chiller) and result.has(chiller) { @rating_of(result) - rating < load }
+  }
+
   var kept = lineup.along_with(resting)
   for chiller in reverse 0..@ratings.size {
+    invariant every each in chiller + 1..@ratings.size {
+      if resting.has(each) and kept.has(each) { @rating_of(kept) - @ratings[each] < load }
+    }
+
     fewer = kept.without(nobody.plus(chiller))
+    proof rating_without(self, kept, fewer, chiller, @ratings.size)
     if resting.has(chiller) and @rating_of(fewer) >= load { kept = fewer }
   }
 

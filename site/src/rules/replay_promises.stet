@@ -1,8 +1,8 @@
 // The rules for a table's replay, from end to end: in the log's own readings and the engineer's own
 // settings.
 import ./controller {
-  begins_run, is_on, steps_have_no_hindsight, steps_keep_min_run, steps_meet_the_load,
-  steps_respect_outages,
+  Controller, Step, begins_run, is_on, steps_have_no_hindsight, steps_keep_min_run,
+  steps_keep_rests, steps_meet_the_load, steps_respect_outages, steps_run_their_stage,
 }
 import ./facts
 import ./history { credit_is_its_own }
@@ -118,6 +118,81 @@ pub proof fn replays_meet_the_load(study: Study, staging: Staging, replay: Repla
   })
 
   prove if replay.cues[at].call is :stopped { facts.load(log, study.settings, at) == 0 }
+}
+
+// The replay has the chiller stopped, and it has been for fewer minutes than the minimum rest.
+spec fn is_resting(study: Study, steps: [Step], chiller: Int, at: Int) -> Bool {
+  not is_on(steps, chiller, at - 1) and any ran in 0..at {
+    is_on(steps, chiller, ran)
+      and (at - ran - 1) * study.log.interval < study.settings.min_rest_minutes
+  }
+}
+
+spec fn is_on_or_excused(study: Study, steps: [Step], chiller: Int, at: Int) -> Bool {
+  is_on(steps, chiller, at)
+    or is_resting(study, steps, chiller, at)
+    or facts.is_out(study.log, study.settings, chiller, at)
+    or (not is_on(steps, chiller, at - 1)
+      and facts.is_due_out(study.log, study.settings, chiller, at))
+}
+
+proof fn rests_by_minutes(study: Study, controller: Controller, steps: [Step], at: Int) {
+  require controller.is_for(study)
+  claim every chiller in 0..study.log.chillers.size {
+    controller.rests(steps, chiller, at) == is_resting(study, steps, chiller, at)
+  }
+}
+
+// A chiller is restarted before its rest is over only if the ratings would fall short without it,
+// and every other that's available and rested is already on.
+pub proof fn replays_cut_a_rest_only_for_the_load(
+  study: Study,
+  staging: Staging,
+  replay: Replay,
+  chiller: Int,
+  at: Int,
+) {
+  spec log = study.log
+  spec steps = replay.steps
+
+  require replay.follows(study, staging)
+  require 0 <= chiller < log.chillers.size and 0 <= at < study.size()
+  require is_on(steps, chiller, at) and is_resting(study, steps, chiller, at)
+
+  spec rating = range_list(0, log.chillers.size).sum(each => {
+    if is_on(steps, each, at) { study.settings.capacities[each] } else { 0 }
+  })
+
+  claim not facts.is_gap(log, study.settings, at)
+  claim rating - study.settings.capacities[chiller] < facts.load(log, study.settings, at)
+  claim every other in 0..log.chillers.size { is_on_or_excused(study, steps, other, at) }
+
+  rests_by_minutes(study, replay.controller, steps, at)
+  steps_keep_rests(replay.controller, staging, replay.cues, steps, chiller, at)
+  prove rating == range_list(0, replay.controller.ratings.size).sum(each => {
+    if steps[at].lineup.has(each) { replay.controller.ratings[each] } else { 0 }
+  })
+}
+
+// So a rest never keeps a stage's own chiller off for longer than it lasts, and one of 0 never
+// does.
+pub proof fn replays_run_their_stage(
+  study: Study,
+  staging: Staging,
+  replay: Replay,
+  chiller: Int,
+  at: Int,
+) {
+  require replay.follows(study, staging)
+  require 0 <= chiller < study.log.chillers.size and 0 <= at < study.size()
+  require not facts.is_gap(study.log, study.settings, at)
+  require staging.stages.get(replay.steps[at].stage - 1) is some(stage)
+    and stage.chillers.has(chiller)
+  claim is_on_or_excused(study, replay.steps, chiller, at)
+  claim if study.settings.min_rest_minutes == 0 { not is_resting(study, replay.steps, chiller, at) }
+
+  rests_by_minutes(study, replay.controller, replay.steps, at)
+  steps_run_their_stage(replay.controller, staging, replay.cues, replay.steps, chiller, at)
 }
 
 // A reading counts either way only if each chiller that the replay runs was really seen near its

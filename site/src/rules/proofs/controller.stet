@@ -18,6 +18,7 @@ pub proof fn steps_have_no_hindsight(
   if until == 0 { return }
   steps_have_no_hindsight(controller, staging, cues, steps, other_cues, others, until - 1)
   held_follows_from_earlier_steps(controller, steps, others, until - 1)
+  resting_follows_from_earlier_steps(controller, steps, others, until - 1)
 }
 
 proof fn held_follows_from_earlier_steps(
@@ -32,6 +33,43 @@ proof fn held_follows_from_earlier_steps(
 
   prove every chiller in 0..8 {
     controller.holds(steps, chiller, at) == controller.holds(others, chiller, at)
+  }
+}
+
+proof fn resting_follows_from_earlier_steps(
+  controller: Controller,
+  steps: [Step],
+  others: [Step],
+  at: Int,
+) {
+  require 0 <= at <= min(steps.size, others.size)
+  require every earlier in 0..at { steps[earlier] == others[earlier] }
+  claim controller.resting_among(steps, at, 8) == controller.resting_among(others, at, 8)
+
+  prove every chiller in 0..8 {
+    controller.rests(steps, chiller, at) == controller.rests(others, chiller, at)
+  }
+}
+
+// This is for the first `count` chillers.
+proof fn rating_without(
+  controller: Controller,
+  lineup: Lineup,
+  fewer: Lineup,
+  chiller: Int,
+  count: Int,
+) {
+  spec ratings = controller.ratings
+
+  require 0 <= count <= ratings.size and 0 <= chiller < ratings.size
+  require every each in 0..8 { fewer.has(each) == (lineup.has(each) and each != chiller) }
+
+  spec lost = if chiller < count and lineup.has(chiller) { ratings[chiller] } else { 0 }
+  claim range_list(0, count).sum(each => if fewer.has(each) { ratings[each] } else { 0 }) + lost
+    == range_list(0, count).sum(each => if lineup.has(each) { ratings[each] } else { 0 })
+
+  if count > 0 {
+    rating_without(controller, lineup, fewer, chiller, count - 1)
   }
 }
 
@@ -141,4 +179,77 @@ pub proof fn steps_meet_the_load(
         or (not is_on(steps, chiller, at - 1) and cues[at].due_out.has(chiller))
     }
   }
+}
+
+pub proof fn steps_keep_rests(
+  controller: Controller,
+  staging: Staging,
+  cues: [Cue],
+  steps: [Step],
+  chiller: Int,
+  at: Int,
+) {
+  require controller.gives(staging, cues, steps) and 0 <= at < steps.size
+  require 0 <= chiller < controller.ratings.size
+  require is_on(steps, chiller, at) and controller.rests(steps, chiller, at)
+
+  spec rating = range_list(0, controller.ratings.size).sum(each => {
+    if steps[at].lineup.has(each) { controller.ratings[each] } else { 0 }
+  })
+
+  claim cues[at].call is :load(load) and rating - controller.ratings[chiller] < load
+  claim every other in 0..controller.ratings.size {
+    is_on(steps, other, at)
+      or controller.rests(steps, other, at)
+      or cues[at].out.has(other)
+      or (not is_on(steps, other, at - 1) and cues[at].due_out.has(other))
+  }
+
+  spec last = if at == 0 { at_rest } else { steps[at - 1] }
+  spec held = controller.held_among(steps, at, 8)
+  spec resting = controller.resting_among(steps, at, 8)
+  prove controller.gives_step(staging, cues[at], steps, at)
+  one_cut(controller, staging, last, held, resting, cues[at], steps[at], chiller)
+  prove controller.rating_of(steps[at].lineup) == rating
+}
+
+proof fn one_cut(
+  controller: Controller,
+  staging: Staging,
+  last: Step,
+  held: Lineup,
+  resting: Lineup,
+  cue: Cue,
+  step: Step,
+  chiller: Int,
+) {
+  require controller.step_after(staging, last, held, resting, cue) returns _
+  require controller.step_after(staging, last, held, resting, cue) == step
+  require 0 <= chiller < controller.ratings.size and step.lineup.has(chiller)
+  require resting.has(chiller) and not held.has(chiller) and not last.lineup.has(chiller)
+  claim cue.call is :load(load)
+    and controller.rating_of(step.lineup) - controller.ratings[chiller] < load
+  claim every other in 0..controller.ratings.size {
+    step.lineup.has(other)
+      or resting.has(other)
+      or cue.out.has(other)
+      or (cue.due_out.has(other) and not last.lineup.has(other))
+  }
+}
+
+pub proof fn steps_run_their_stage(
+  controller: Controller,
+  staging: Staging,
+  cues: [Cue],
+  steps: [Step],
+  chiller: Int,
+  at: Int,
+) {
+  require controller.gives(staging, cues, steps) and 0 <= at < steps.size
+  require 0 <= chiller < controller.ratings.size and cues[at].call is not :gap
+  require staging.stages.get(steps[at].stage - 1) is some(stage) and stage.chillers.has(chiller)
+  claim is_on(steps, chiller, at)
+    or controller.rests(steps, chiller, at)
+    or cues[at].out.has(chiller)
+    or (not is_on(steps, chiller, at - 1) and cues[at].due_out.has(chiller))
 }
