@@ -191,7 +191,6 @@ pub proof fn replays_run_their_stage(
   claim is_on_or_excused(study, replay.steps, chiller, at)
   claim if study.settings.min_rest_minutes == 0 { not is_resting(study, replay.steps, chiller, at) }
 
-  rests_by_minutes(study, replay.controller, replay.steps, at)
   steps_run_their_stage(replay.controller, staging, replay.cues, replay.steps, chiller, at)
 }
 

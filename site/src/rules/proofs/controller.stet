@@ -210,7 +210,6 @@ pub proof fn steps_keep_rests(
   spec resting = controller.resting_among(steps, at, 8)
   prove controller.gives_step(staging, cues[at], steps, at)
   one_cut(controller, staging, last, held, resting, cues[at], steps[at], chiller)
-  prove controller.rating_of(steps[at].lineup) == rating
 }
 
 proof fn one_cut(
