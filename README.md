@@ -59,6 +59,7 @@ Times in this view are given to the minute. The chart has the log's running hour
 - The log's beginning isn't a gap. So the alternative may leave out a chiller that started just before the first row, and what it runs in that row is no start.
 - A stuck flow meter is caught only where it shows more than both the chiller's rating and 25 times its power. Other faulty readings are added up with no warning, though nothing is learned or saved there.
 - The replay takes the ratings as given, though guessed ones come from the whole log. It takes the log's gaps and stops as given too, and telling a stop from a dead meter can look 15 minutes ahead.
+- The page doesn't count the rests that were cut short for the load, and a suggestion doesn't avoid them. They can be seen in the download.
 - A suggestion may not be the very best table. And since unpriced time counts neither way, it may favor a stage whose losses can't be priced, so look at each stage's unpriced time.
 - A table's net energy can be more than the headline's, which holds each combination for the minimum time and asks that each change be worth something.
 - Where the log itself runs a chiller during its outage, the page may have no alternative to offer and keep to the log. The outage's row says for how long it ran.
@@ -104,11 +105,12 @@ The proofs begin with a log's rows, as times, powers and cooling, and with the s
 **A table's replay has no hindsight. It never runs a chiller that's out or cuts a run short, meets the load wherever the available chillers can, and claims no saving where a chiller wasn't observed.**
 
 - Proved: if two logs have the same times and settings, and the same gaps, loads and running chillers up to some reading, their replays have the same stages and chillers up to there.
-- Proved: no chiller runs in a reading that its outage touches, even in a gap. Each run lasts the minimum time, or to the end of the log. Where the ratings fall short, every chiller that's left off is unavailable.
+- Proved: no chiller runs in a reading that its outage touches, even in a gap. Each run lasts the minimum time, or to the end of the log. Where the ratings fall short, every chiller that's left off is unavailable, whatever the minimum rest.
+- Proved: a chiller is restarted before its minimum rest is over only if the ratings would fall short without it, and every other that's available and not resting is on. Outside gaps, each of a stage's chillers runs unless it's unavailable or resting, and with a rest of 0 none is ever resting.
 - Proved: a reading counts either way only if it's neither a gap nor faulty, and each of the replay's chillers was seen within 2.5% of its rating from its share, in the same weather. Each stage's time, energy and unpriced time are exact, as are each chiller's starts and the time in the warning.
 - Proved: exactly the good tables are accepted, and from any stage at any load, the next stage is the one that the setpoints call for.
 - Checked on every call: a suggestion saves something and keeps both limits. It's proved that one that doesn't is never given.
-- Only tested: that the replay carries that stage on and runs its chillers, which others stand in or are added, that no more run, and what's held through a gap. A slow model checks those on drawn plants. So are that a suggestion is found and is a good one, reading the form, saving the table, the chart and the download.
+- Only tested: that the replay carries that stage on, which others stand in or are added, that no more run, and what's held through a gap. A slow model checks those on drawn plants. So are that a suggestion is found and is a good one, reading the form, saving the table, the chart and the download, and that a rest changes no figure outside this view.
 
 Everything else is only tested, apart from the running totals behind the figures, which are proved to be sums. That includes which figures go into those totals, the thresholds, which short runs were from a stopped plant, the habits and all that's drawn. Page tests read the figures and the drawings back against a morning that was worked out by hand. The search is compared with brute force on small logs, and the saving with what the sample's machines, and those of drawn plants, would really have saved.
 
