@@ -66,15 +66,18 @@ Times in this view are given to the minute. The chart has the log's running hour
 
 ## The rules that it keeps
 
-The proofs begin with a log's rows, as times, powers and cooling, and with the settings. They end at the figures that the views are handed. Reading the file comes before them and drawing comes after, and both are only tested. No proof rules out a panic.
+The proofs begin with a log's rows, as times, powers and cooling, and with the settings. They end with each reading's watts and with counts of readings and starts. Reading the file comes before them, and is only tested. So is what comes after: turning watts and readings into kWh and hours, and drawing them. No proof rules out a panic.
+
+A reading is *faulty* if a running chiller's efficiency is outside 0.5 to 25. Its *baseline* is what an alternative has to beat: the lower of the meters and what the chillers' own curves give.
 
 **An alternative meets the load, and respects outages and the minimum running time.** Wherever it differs from the log, its chillers are in service and their ratings cover the load. Any run that it makes, changes or touches lasts the minimum time, and it agrees with the log on both sides of a gap.
 
 - Proved: each reading's load, weather, baseline and outages are what the log and the settings give, and so are the gaps and the faulty readings. A chiller is out for every reading that an outage touches, and a change to the settings loses no outage but the one that it removes.
-- Proved: the check that every alternative goes through accepts exactly those that keep this rule and the next, and that leave faulty readings alone. So what it accepts covers the logged load with the entered ratings, and its runs last the minimum time in minutes, whatever really happened inside a gap.
-- Proved: the shares of a load add up to it, and none is above its chiller's rating. A saving is the baseline less what the running chillers' curves give for their shares and what the others draw on standby, unless they're isolated, and is never more than the meters show. A chiller's standby is the median of what it drew while stopped, or the standby setting if it never was.
-- Checked on every call: the search itself isn't proved. Its answer goes through that check, as does each replay of a threshold, and one that failed would be an error and never shown. It's proved that neither can give a plan that the check would refuse.
-- Only tested: that the search always has an answer that passes, and a good one. So are entering, saving and restoring the settings.
+- Proved: every alternative goes through a check, which accepts exactly those that keep this rule and the next, and leave faulty readings alone. An alternative's runs last the minimum time whatever really happened inside a gap. But where it keeps to the log, it keeps the log's own short runs, overloads and running during outages.
+- Proved: the shares of a load add up to it, and none is above its chiller's rating.
+- Proved: a reading that's left as it was saves nothing. Any other saves its baseline less what the alternative draws, and never more than the meters show. A running chiller draws what its curve gives for its share, a stopped one its standby, and an isolated one (see below) nothing. A chiller's standby is the median of what it drew while stopped, or the standby setting if it never was.
+- Checked on every call: the search for an alternative isn't proved, and nor is a threshold's replay. Both go through that check, and it's proved that one that fails it is never shown. It would be an error.
+- Only tested: that the search always has an answer that passes, and a good one, and that the shares are in proportion to the ratings. So are entering, saving and restoring the settings.
 
 **A chiller is never credited with efficiency at a load where it wasn't observed.** Its readings are sorted into cells that are 2.5% of its rating wide and 3 °C of condenser water deep. A cell needs five readings, and gives their median efficiency.
 
@@ -84,8 +87,9 @@ The proofs begin with a log's rows, as times, powers and cooling, and with the s
 
 **Starts are counted exactly, and a gap never counts as one.** A start is a stopped reading followed directly by a running one. Running means drawing more than the standby power. Stopped means drawing no more than that, while the water shows no more than the "Cooling while stopped" setting, or is blank. Water lags, so it may show more for 15 minutes (rounded up to whole readings) at either end of a stop. Anything else is unknown, and the page says when a meter and its water disagree. A run is short if its start and its stop were both seen, with no gap between them, and it lasted less than the minimum time.
 
-- Proved: exactly those starts are found, each once, and making a chiller's state unknown can never add one. Nor can its meter, as long as its water has shown cooling ever since it was last seen running. The counts of starts and of short runs are exact for any span of the log, for each chiller and in all.
-- Proved: a time with no row within half an interval of it is a gap, as is one whose rows disagree. Any other has its row's readings.
+- Proved: exactly those starts are found, each once. The counts of starts and of short runs are exact for any span of the log, for each chiller and in all.
+- Proved: making a chiller's state unknown never adds a start. Nor does a meter that drops out and comes back, if the water shows more than "Cooling while stopped" throughout.
+- Proved: a time with no row within half an interval of it is a gap, as is one whose rows disagree about a chiller's power or cooling. Any other has its row's power and cooling. Rows that differ only in the condenser's temperature make no gap.
 - Only tested: finding the interval, and which rows and cells are believed. A row that has lost cells isn't, nor a blank or absurd figure, nor a chiller whose temperatures are both zero. One that's torn inside its last number is read as it stands, so only the water can show that up. Tests write files with such damage from a drawn plant, and check the counts in many spans and on the page. That a zoomed view asks for the right span is tested by examples.
 
 **The alternative's starts are counted as the log's are, one chiller at a time.** The plant's data has a gap wherever a chiller that isn't isolated (see below) is unknown, or they all are, or a running chiller's cooling is unknown, or the cooling adds up to over a gigawatt. The alternative changes nothing there, so each chiller does what the log shows for it: running, stopped or unknown. The timeline underlines it accordingly.
@@ -104,15 +108,18 @@ The proofs begin with a log's rows, as times, powers and cooling, and with the s
 
 **A table's replay has no hindsight. It never runs a chiller that's out or cuts a run short, meets the load wherever the available chillers can, and claims no saving where a chiller wasn't observed.**
 
-- Proved: if two logs have the same times and settings, and the same gaps, loads and running chillers up to some reading, their replays have the same stages and chillers up to there.
+- Proved: what the replay runs depends only on the settings, and on the log's gaps, loads and running chillers so far. Guessed ratings and the gaps themselves can depend on later rows, as Limits says.
 - Proved: no chiller runs in a reading that its outage touches, even in a gap. Each run lasts the minimum time, or to the end of the log. Where the ratings fall short, every chiller that's left off is unavailable, whatever the minimum rest.
-- Proved: a chiller is restarted before its minimum rest is over only if the ratings would fall short without it, and every other that's available and not resting is on. Outside gaps, each of a stage's chillers runs unless it's unavailable or resting, and with a rest of 0 none is ever resting.
-- Proved: a reading counts either way only if it's neither a gap nor faulty, and each of the replay's chillers was seen within 2.5% of its rating from its share, in the same weather. Each stage's time, energy and unpriced time are exact, as are each chiller's starts and the time in the warning.
-- Proved: exactly the good tables are accepted, and from any stage at any load, the next stage is the one that the setpoints call for.
+- Proved: a rest is cut short only for the load. The ratings would fall short without that chiller, and every other that's available and not resting is already on.
+- Proved: outside gaps, each of a stage's chillers runs unless it's unavailable or resting, and with a rest of 0 none is ever resting.
+- Proved: a reading counts either way only if it's neither a gap nor faulty, and each of the replay's chillers was seen near its share, in the same weather. Near means within 2.5% of its rating.
+- Proved: each stage's time, energy and unpriced time add up just its own readings. The time in the warning is exact, and so are each chiller's starts, which at a gap or its own isolation are the log's.
+- Proved: exactly the good tables are accepted, and the rule for stepping up and down gives the stage that the setpoints call for.
 - Checked on every call: a suggestion saves something and keeps both limits. It's proved that one that doesn't is never given.
-- Only tested: that the replay carries that stage on, which others stand in or are added, that no more run, and what's held through a gap. A slow model checks those on drawn plants. So are that a suggestion is found and is a good one, reading the form, saving the table, the chart and the download, and that a rest changes no figure outside this view.
+- Only tested, against a slow model on drawn plants: that the replay takes its stages from that rule, which chillers stand in or are added, that no others run, and what's held through a gap.
+- Only tested: that a suggestion is found and is a good one, and that a rest changes no figure outside this view. So are the form, saving the table, the chart and the download.
 
-Everything else is only tested, apart from the running totals behind the figures, which are proved to be sums. That includes which figures go into those totals, the thresholds, which short runs were from a stopped plant, the habits and all that's drawn. Page tests read the figures and the drawings back against a morning that was worked out by hand. The search is compared with brute force on small logs, and the saving with what the sample's machines, and those of drawn plants, would really have saved.
+The running totals behind the headline and the timeline are proved to be sums. Everything else is only tested, including which figures go into those totals, the thresholds, which short runs were from a stopped plant, the habits and all that's drawn. Page tests read the figures and the drawings back against a morning that was worked out by hand. The search is compared with brute force on small logs, and the saving with what the sample's machines, and those of drawn plants, would really have saved.
 
 ## What the figures assume
 
