@@ -63,3 +63,68 @@ README.md names or allows most of these, but each could mislead someone.
    - A meter that drops to zero for one reading, at a load of 84 kW, adds a start.
    - A flow stuck at 130 L/s for two `a` rows turns the plain day's 2,828 kWh into 3,876.
    - Five hours of five-minute rows, followed by `a.aa.aa.aa.` at 15 minutes, shows gaps and none of the 3 starts.
+
+## 2027-01-09, a second look, at 8c778d4
+
+The code is as it was for the review above, so its bugs and questions stand. This one looks at the other views, at faulty instruments and at the log's clock.
+
+### What was tried
+
+Everything was tried on the built page, in Chromium.
+
+- **Timeline, Chillers and Starts.** 429 drawn logs, of 2 to 5,000 rows with gaps and blanks, were zoomed, dragged and clicked at random. The starts, short runs and electricity in 3,891 views agreed with a separate count, as did each chiller's starts. Nothing panicked, there or in 298 replays of a threshold.
+- **Thresholds,** with rotating leads, overlapping changeovers and equal ratings. Its replay was compared with the Staging view's.
+- **Instruments** that were dead, swapped or logged less often, in small logs and in the sample year.
+- **Files and outages.** A file changed or deleted on disk, one opened twice, a dropped folder, a stray date and a change of offset. An outage added twice, and two removed and brought back.
+- **Size.** A year of one-minute rows with 43,800 starts opened in 5 s, and each view tried took under a second. No view overflows a phone's width.
+
+No proved rule was broken. The bugs are all in parts that README.md calls only tested.
+
+The logs use the marks, times and ratings of the review above. Also, in `l` CH-1 alone reads `15,12,7,70`, and in `b` CH-2 alone reads `30,12,7,160`. The *sample file* is what **Download the sample year** gives. With its ratings entered (1,400 kW, and 700 for CH-4) and no outages, it shows 7,286 MWh of cooling, 106 MWh avoidable and 1,406 starts.
+
+### Bugs, worst first
+
+**1. A threshold's replay skips steps that its setpoints call for, and can show a saving for a loss.**
+
+- Input: `.ll222222hhhhhhllll`, then `alll` ten times, then `.`. In `h`, the chillers read `7.5,12,7,50` and `7.5,12,7,55`. Under Thresholds, step up above 600 kW and down below 500.
+- Right: 22 switches and 135 kWh more. Each `a` is 628.5 kW, so it steps up and holds for 30 minutes. The view says that it keeps to the log only where the load, an outage or an unlearned curve rules a step out, and none does here. The Staging view, with the same setpoints, gives 135 kWh more, nothing unpriced and 11 starts of CH-2.
+- Seen: "Switches 2 → 2" and "53 kWh less". All ten steps up are left out, as if the controls knew that each peak would be brief. So setpoints that would cycle a chiller look safe. With `aall` for `alll`, the two views agree.
+
+**2. One thermometer that drops to zero is believed, and earns credit at a load that the chiller never carried.**
+
+- Input: `.zzzzzzzzbbbbbbbb.`, where in `z` CH-1 alone reads `12.5,12,0,60`. Its leaving water is really at 7 °C, a load of 262 kW.
+- Right: nothing avoidable, which the page says if that cell is 7 or blank. Plain water doesn't leave a chiller at 0 °C. README.md says that an absurd figure isn't believed, and SPEC.md gives no credit at a load that wasn't observed.
+- Seen: "150 kWh less", or 34.1%, by running CH-1 at 629 kW with an efficiency of 10.47. Cooling is 2,514 kWh for 1,781, "with no gaps", and there's no warning.
+- In the sample file, set CH-1's leaving temperature to 0 from 1 to 7 April, and leave the ratings guessed. Cooling goes up by 101 MWh, CH-1's rating goes from 1,220 kW to 2,360, and the headline from 103 MWh to 85.3.
+
+**3. Saved outages move by an hour when a later export begins in another season, and the alternative then runs a chiller that's out.**
+
+- Input: `.aaaaaaaa.....bbbbbbbb...` with `+02:00` after each time, and above it one stopped row at `2026-03-28 06:00+01:00`. Open it as export.csv. CH-1 is out for all the `b` rows, so enter that on the page's clock of UTC+01:00, as 08:30 to 10:30 on 1 June. Nothing is avoidable. Now take off the March row, as a rolling export would, and open it under the same name.
+- Right: still nothing avoidable. The outage was from 09:30 to 11:30 at +02:00, which is now the page's clock, and SPEC.md says that an alternative respects it. Asking her to check the outages would do too.
+- Seen: the outage still reads 08:30 to 10:30. The page says "40 kWh less", by running CH-1 from 10:30 to 11:30, while it's out. There's no note, and nothing now names a clock.
+
+**4. Thresholds finds no hunting where the lead rotates, or where the two combinations are rated alike.**
+
+- Input: three chillers of 700 kW, and rows 5 minutes apart. After a stopped row and one of CH-1 alone, repeat these six times and then stop: 1 + 2, 2, 2 + 3, 3, 3 + 1, 1. One that runs alone reads `30,12,7,120`, and each of a pair reads `20,12,7,90`. That's one threshold that hunts, with the first on going off first.
+- Right: a threshold that hunts, or at least a word about its short runs. SPEC.md has her find "switching thresholds that cause rapid starting and stopping". The same loads with CH-1 always leading give "Hunts", with 35 of 36 switches rapid.
+- Seen: all 19 starts are short, and Thresholds says only "The plant never stepped both up and down between the same two combinations."
+- `.aababababababaa.` gets that sentence too, with 11 short runs between just two combinations. With CH-2 rated 701 kW, it says "Hunts".
+
+**5. Evenly spaced rows lose many of their starts unless the interval is whole minutes.** This will be rare.
+
+- Input: the sample file, with its rows timed 90 seconds apart.
+- Right: 1,406 starts, as it shows at 60 or 120 seconds, or a refusal that says why. README.md asks only for rows "evenly spaced, 1 to 60 minutes apart".
+- Seen: 368 starts, 775 h of gaps and nothing avoidable. The note blames "22,744 times with rows that disagree", though no two rows share a time. At 7½ minutes it shows 1,129 starts.
+
+### For the owner to decide
+
+1. **Should the page say how much of the log is faulty?** README.md says that it gives no warning, but one fault can hide most of the answer.
+   - With CH-2's two temperatures swapped in the sample file, or its flow at 0, the page shows 5,364 MWh of cooling and 13.1 MWh avoidable.
+   - If CH-2 draws 12 kW while stopped, it's taken to be always running. That gives 1,011 starts and 68.7 MWh.
+2. **Should it say when the condenser's column is there, but can't be used?** Readings with no temperature are compared across all weathers, and only a missing column gets the note.
+   - Take `.cccccccc.bbbbbbbb.`, where in `c` CH-1 alone reads `30,12,7,90`. With the condenser at 15 °C for ten rows and then 30 °C, nothing is avoidable. With it blank, or in °F under a bare `Condenser`, the page says 105 kWh.
+   - With the condenser given only on the hour, the sample file shows 68.3 MWh.
+3. **Should the plant's own totals be taken for a chiller?** Add `Plant flow (L/s)`, `Plant return (°C)`, `Plant supply (°C)` and `Plant power (kW)` to the sample file. It shows 14,571 MWh of cooling, 200 MWh avoidable and 1,632 starts, with no note. The costliest habit is "CH-4 + Plant".
+4. **Should a threshold's replay also show today's setpoints?** The sample's hunting is at 1,040 and 1,025 kW. Trying those very figures gives "Rapid switches 240 → 40", so most of the cure that it shows for new setpoints comes from the replay's own rules.
+5. **Should one stray date refuse a year?** A row of the sample file that's dated 2000-01-01, as after a logger's reset, does. The message gives the date, but no line.
+6. **Should Starts keep its place?** Filter it to "Too short", go to page 3, look at a start and come back. The filter and the page have gone, as has any sorting, so going through the sample's 198 means setting them each time.
