@@ -42,6 +42,37 @@ test "moving the setpoints replays the morning" {
   expect tab.texts(css("#replay dd")) == ["6 → 1", "3 → 0", "150 kWh less"]
 }
 
+// The replay of this log, stepping up above 600 kW and down below 500.
+fn replay_in(tab: BrowserTab) -> List<Text> {
+  look_at(tab, "Thresholds")
+  tab.type("Step down below", "500")
+  tab.type("Step up above", "600")
+  settle()
+  tab.texts(css("#replay dd"))
+}
+
+fn with_peaks(peak: Str) -> Text { june_csv(".ll222222kkkkkkllll{peak.repeat(10)}.") }
+
+test "a replay steps up for each brief peak" {
+  expect replay_in(open_rated(with_peaks("alll"))) == ["2 → 22", "0 → 0", "135 kWh more"]
+}
+
+test "a replay leaves out the peaks that an outage touches" {
+  tab = open_rated(with_peaks("alll"))
+  add_outage(tab, "CH-2", "2026-06-01T10:30", "2026-06-01T13:30")
+  settle()
+  expect replay_in(tab) == ["2 → 16", "0 → 0", "79 kWh more"]
+}
+
+test "a replay leaves out a peak that comes while a step down is still held" {
+  expect replay_in(open_rated(with_peaks("all"))) == ["2 → 12", "0 → 0", "41 kWh more"]
+}
+
+test "a replay steps down for each brief dip" {
+  tab = open_rated(june_csv(".llllllaaaaaa{"222k".repeat(6)}2222llll."))
+  expect replay_in(tab) == ["2 → 14", "0 → 0", "38 kWh less"]
+}
+
 test "its worst day is shown from its first rapid switch" {
   tab = open_thresholds(morning)
   tab.click("See its worst day")
