@@ -93,7 +93,7 @@ pub fn Threshold.replay(self, study: Study, setpoints: Setpoints) -> Replay {
 
 // This is an alternative like any other, so it follows the setpoints only as far as the load, the
 // outages, the curves and the minimum run allow.
-fn Threshold.plan_for(self, study: Study, setpoints: Setpoints) -> Plan {
+pub fn Threshold.plan_for(self, study: Study, setpoints: Setpoints) -> Plan {
   claim study.allows(result)
 
   History { fleet, snapshots, .. } = study.history
