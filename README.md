@@ -27,6 +27,14 @@ Rows are evenly spaced, 1 to 60 minutes apart, over at most 530,000 intervals. T
 
 A row with fewer cells than the headings is left out, with a note. So is one that has a time among its figures, where two torn rows have run together. Blanks and remarks past the last heading do no harm. A number or a time there loses the row, unless most of the file's first hundred rows have that many cells. A time means a date with its time of day, so "seen at 10:30" is just a remark.
 
+## A threshold's replay
+
+The setpoints call for the larger combination from a load above *up* until one below *down*, and then for the smaller. Wherever the log ran either of the two, the replay takes each step that they call for, once the last one has been held for the minimum running time. Elsewhere it keeps to the log, and when the log comes back to one of the two, it sets out from that one.
+
+- A step is left out only where the rules for an alternative forbid it or its hold, and the replay then keeps to the log. No step can be held through a stop of the plant or a gap. A hold just ends where the log goes on to a third combination.
+- Where the log and the setpoints agree on a step, it's taken even if it can't be held, so long as no run is cut short.
+- Where the rules forbid staying, as when an outage begins, it steps whatever the setpoints say. It does so as late as they allow, and holds that step too if it can, unless the log took it as well.
+
 ## The staging table
 
 A table has one to eight stages, each with one or more chillers. Every stage after the first has an *up* and a *down* load, in whole kW from 1 to 100,000. Down is no more than up, and both are higher than in the stage before. A bad table is refused with its reason and stage, and the last good one stays. It's remembered as the plant's settings are, and replayed whenever they change. A load may have commas for thousands, but no point. What's being typed outlasts a look at another view, but isn't saved.
@@ -77,6 +85,7 @@ A reading is *faulty* if a running chiller's efficiency is outside 0.5 to 25. It
 - Proved: the shares of a load add up to it, and none is above its chiller's rating.
 - Proved: a reading that's left as it was saves nothing. Any other saves its baseline less what the alternative draws, and never more than the meters show. A running chiller draws what its curve gives for its share, a stopped one its standby, and an isolated one (see below) nothing. A chiller's standby is the median of what it drew while stopped, or the standby setting if it never was.
 - Checked on every call: the search for an alternative isn't proved, and nor is a threshold's replay. Both go through that check, and it's proved that one that fails it is never shown. It would be an error.
+- Only tested, against every allowed plan on small drawn logs: that a threshold's replay always has an answer, leaves out no step that the rules and its hold allow, and takes no other without cause.
 - Only tested: that the search always has an answer that passes, and a good one, and that the shares are in proportion to the ratings. So are entering, saving and restoring the settings.
 
 **A chiller is never credited with efficiency at a load where it wasn't observed.** Its readings are sorted into cells that are 2.5% of its rating wide and 3 °C of condenser water deep. A cell needs five readings, and gives their median efficiency.
@@ -132,6 +141,6 @@ The running totals behind the headline and the timeline are proved to be sums. E
 
 ## The code
 
-In site/src, rules/ has the rules and their claims, files/ reads and writes CSV, charts/ turns figures into paths, and sample/ simulates the tower. None of those has any state. In rules/, facts.stet says plainly what a log means, for the claims to compare the code with, promises.stet has the rules for an alternative from end to end, and proofs/ has the longer steps. A table is in staging.stet, controller.stet follows it and replay.stet prices that, with replay_facts.stet and replay_promises.stet for their claims. survey.stet sketches tables for suggestion.stet to try. desk.stet holds the open log and its table, viewer.stet holds where you're looking, and views/ draws them.
+In site/src, rules/ has the rules and their claims, files/ reads and writes CSV, charts/ turns figures into paths, and sample/ simulates the tower. None of those has any state. In rules/, facts.stet says plainly what a log means, for the claims to compare the code with, promises.stet has the rules for an alternative from end to end, and proofs/ has the longer steps. stepping.stet follows a threshold's setpoints. A table is in staging.stet, controller.stet follows it and replay.stet prices that, with replay_facts.stet and replay_promises.stet for their claims. survey.stet sketches tables for suggestion.stet to try. desk.stet holds the open log and its table, viewer.stet holds where you're looking, and views/ draws them.
 
 The page uses Stet's look, data_table, gestures, uploads, icons, range_slider, dialog, tabs, toasts and tooltips. It leaves out zoomable, which magnifies a fixed picture, because the timeline zooms along one axis and is redrawn in more detail. It leaves out shortcuts, because its only keys belong to whichever chart has the focus. The staging form has checkboxes and not combobox's MultiSelect, since all six chillers fit in a row. It leaves out sortable, because the loads fix the stages' order, and undo, because there's only one step to take back.

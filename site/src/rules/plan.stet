@@ -104,23 +104,13 @@ pub proof fn plans_do_no_harm(fleet: Fleet, snapshots: [Snapshot?], lineups: [Li
   }
 }
 
-// The best plan that the search can find for these gains, once it has been approved.
-pub fn Plan.find(
-  fleet: Fleet,
-  snapshots: [Snapshot?],
-  terms: Terms,
-  gain: fn(Int, Lineup) -> Int?,
-) -> Plan {
-  claim result.keeps_rules(fleet, snapshots, terms.min_run)
-
-  Plan.approve(fleet, snapshots, best_lineups(terms, gain), terms.min_run)
-    else panic("the search proposed a plan that breaks a rule")
-}
-
+// The best plan that the search can find, once it has been approved.
 pub fn Plan.cheapest(fleet: Fleet, snapshots: [Snapshot?], min_run: Int, change_cost: Int) -> Plan {
   claim result.keeps_rules(fleet, snapshots, min_run)
 
   candidates = all_lineups(fleet.size())
   terms = Terms { logged: logged_lineups(snapshots), candidates, min_run, change_cost }
-  Plan.find(fleet, snapshots, terms, (at, lineup) => saving(fleet, snapshots, at, lineup))
+  lineups = best_lineups(terms, (at, lineup) => saving(fleet, snapshots, at, lineup))
+  Plan.approve(fleet, snapshots, lineups, min_run)
+    else panic("the search proposed a plan that breaks a rule")
 }

@@ -2,7 +2,7 @@
 import ./history { History, Snapshot }
 import ./lineup { Lineup, nobody }
 import ./plan { Plan, logged_lineups, saving }
-import ./search { Terms }
+import ./stepping { Course }
 import ./study { Study }
 
 // The load is from the reading before, which is what the sequence was answering. A switch is
@@ -97,21 +97,23 @@ pub fn Threshold.plan_for(self, study: Study, setpoints: Setpoints) -> Plan {
   claim study.allows(result)
 
   History { fleet, snapshots, .. } = study.history
-  (logged, wanted) = (logged_lineups(snapshots), @wanted(snapshots, setpoints))
-  terms = Terms {
+  logged = logged_lineups(snapshots)
+  may_trade = List.filled_by(logged.size, at => {
+    other = if logged[at] == @smaller { @larger } else { @smaller }
+    @involves(logged[at]) and saving(fleet, snapshots, at, other) is not none
+  })
+
+  course = Course {
+    smaller: @smaller,
+    larger: @larger,
     logged,
-    candidates: [@smaller, @larger],
+    wanted: @wanted(snapshots, setpoints),
+    may_trade,
     min_run: study.min_run(),
-    change_cost: 1,
   }
 
-  Plan.find(fleet, snapshots, terms, (at, lineup) => {
-    wish = try wanted[at]
-    _ = try saving(fleet, snapshots, at, lineup)
-
-    // A reading that goes as wished has to outweigh the cost of a change there and back.
-    3 * (Int(lineup == wish) - Int(logged[at] == wish))
-  })
+  Plan.approve(fleet, snapshots, course.follow(), study.min_run())
+    else panic("the replay proposed a plan that breaks a rule")
 }
 
 fn Threshold.involves(self, lineup: Lineup) -> Bool { lineup == @smaller or lineup == @larger }

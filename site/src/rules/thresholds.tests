@@ -73,3 +73,31 @@ test "a replay counts only its own threshold's switches" {
   // The switch from A to B stays, and has nothing to do with these setpoints.
   expect replay_of(study_of("aaaaaaaa22222222aabb"), 700, 750) == (0, 0, 100.0)
 }
+
+// The replay of a picture, which comes after A has been seen alone and with B, and a stop.
+fn replayed(picture: Str, down: Int, up: Int, outages: List<Outage> = []) -> List<Lineup> {
+  seen = "aaaaaa222222kkkkkkllllll."
+  study = study_of(seen + picture, outages: outages)
+  setpoints = Setpoints { down: down * 1000, up: up * 1000 }
+  find_thresholds(study)[0].plan_for(study, setpoints).lineups[seen.size..].list()
+}
+
+test "a step can't be held through a stop, but its hold ends at another combination" {
+  expect replayed("222k..", 500, 600) == lineups_in("2222..")
+  expect replayed("222kbb", 500, 600) == lineups_in("222abb")
+  expect replayed("lllabb", 500, 600) == lineups_in("aaa2bb")
+}
+
+test "a step that the log took too is taken, even if it can't be held" {
+  expect replayed("222lHH.", 500, 600) == lineups_in("222a22.")
+  expect replayed("llHll.", 500, 600) == lineups_in("aa22a.")
+}
+
+test "a replay steps up early, if that's the only way for the run to last" {
+  expect replayed("22222H.", 700, 750) == lineups_in("aaaa22.")
+}
+
+test "a step that an outage forces is held like any other" {
+  outage = Outage { chiller: 1, from: minute_at(28), to: minute_at(29) }
+  expect replayed("aaaa2222.", 400, 500, outages: [outage]) == lineups_in("222aa222.")
+}

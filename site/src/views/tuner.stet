@@ -80,9 +80,9 @@ pub view Tuner(study: Frozen<Study>, threshold: Threshold, kept: Range?, on.move
     if @replay is some(replay) { <Outcome threshold={threshold} replay={replay}/> }
   </dl>
   <p class="note">
-    "Drag the slider to try others. The replay holds each step that it takes for at least "
-    "{study.settings.min_run_minutes} minutes, and keeps to the log wherever the load, an outage "
-    "or an unlearned curve rules a step out."
+    "Drag the slider to try others. The replay takes each step that they call for, and holds it for "
+    "{study.settings.min_run_minutes} minutes. It keeps to the log wherever the load, an outage "
+    "or an unlearned curve rules out a step or its hold."
   </p>
 }
 
