@@ -1,7 +1,7 @@
 import test_tabs { css, open_tab, role }
 import ./browsing { avoidable, drop_file, open_rated, open_with, settle, totals }
 import ./files/log_file { read_log }
-import ./fixture { csv_of, june_csv, morning, plain_day }
+import ./fixture { csv_of, june_csv, morning, plain_day, staging_csv }
 import ./views/guide { example_file }
 
 with test_tabs
@@ -99,6 +99,34 @@ test "a faulty reading that's within the chiller's rating is still added up" {
   tab = open_rated(june_csv(".aaahhaaa22222222aa."))
   expect totals(tab) == ["2,828 kWh", "with no gaps", "590 kWh", "2"]
   expect tab.count(css(".warning")) == 0
+}
+
+// CH-1 reads these temperatures for two hours, and then CH-2 carries 628.5 kW for two.
+fn with_water_at(temperatures: Str) -> Text {
+  staging_csv(".zzzzzzzzbbbbbbbb.").replace("12.5,12,0,", "12.5,{temperatures},")
+}
+
+test "a thermometer at freezing or below is blank, and earns its chiller no credit" {
+  in_fahrenheit = with_water_at("53.6,32")
+    .replace(",12,7,", ",53.6,44.6,")
+    .replace(",15,15,", ",59,59,")
+    .replace("ing,", "ing (°F),")
+  tab = open_rated(
+    each(with_water_at("12,0"), with_water_at("12,-2"), with_water_at("0,7"), in_fahrenheit)
+  )
+
+  expect avoidable(tab).is_empty()
+  expect totals(tab) == ["1,257 kWh", "2 h of gaps left out", "320 kWh", "2"]
+}
+
+test "water just above freezing is believed" {
+  expect totals(open_rated(with_water_at("12,0.5")))
+    == ["2,462 kWh", "with no gaps", "440 kWh", "2"]
+}
+
+test "two temperatures of zero are a dropout, which hides the start" {
+  expect totals(open_rated(with_water_at("0,0")))
+    == ["1,257 kWh", "2 h of gaps left out", "320 kWh", "1"]
 }
 
 test "of two files dropped in a hurry, the second is the one that stays" {

@@ -19,7 +19,7 @@ pub const morning = ".aaaaaaaa22222222aa2a2aa??2222.."
 // blank in an x, where A runs, and in a y, where it's stopped. An f is A alone with a blank flow,
 // an s has that flow stuck at 999 L/s, and an h has A's power at 20 kW. An l is A alone at a
 // light load of 314 kW, and an H is both at a heavy one of 1,047.5 kW. A B is B alone
-// on only 90 kW, and a k is both at the light load.
+// on only 90 kW, and a k is both at the light load. A z is A alone with its leaving water at zero.
 pub fn csv_of(picture: Str) -> Text {
   var text = "Time,Condenser (C)"
   for name in ["A", "B"] {
@@ -41,6 +41,7 @@ pub fn csv_of(picture: Str) -> Text {
       'B' => "0,15,15,0,30,12,7,90"
       'H' => "25,12,7,100,25,12,7,110"
       'k' => "7.5,12,7,50,7.5,12,7,55"
+      'z' => "12.5,12,0,60,0,15,15,0"
       else => continue
     }
 
