@@ -78,6 +78,33 @@ test "a figure reads back the same, however its decimals and thousands are marke
   expect read_log(text).log.chillers[0].readings.map(reading => reading.power else -1) == powers
 }
 
+type Tenths = Int where -300 <= it <= 450
+
+test "water at freezing or below reads as a blank does, on either scale" (
+  entering: Tenths,
+  leaving: Tenths,
+) {
+  (unit, freezing) = each(("°C", 0), ("°F", 320))
+  drawn = [(entering, leaving), (entering, freezing), (freezing, leaving)]
+
+  // Two zeros, on either scale, are a dropout, which loses the power too.
+  written = drawn.filter(
+    ((one, other)) => not [one, other].all(tenths => tenths == 0 or tenths == freezing)
+  )
+
+  var as_logged = headings.replace("ing,", "ing ({unit}),"), blanked = copy as_logged
+  for at, (one, other) in written + [(400, 350), (400, 350)] {
+    cells = [one, other].map(tenths => (F64(tenths) / 10.0).to_fixed(1))
+    blanks =
+      List.filled_by(2, side => if [one, other][side] <= freezing { Text("") } else { cells[side] })
+    as_logged.add("\n{timestamp.write(at * 5)},22,30,{cells.join(",")},120")
+    blanked.add("\n{timestamp.write(at * 5)},22,30,{blanks.join(",")},120")
+  }
+
+  loaded = read_log(as_logged)
+  expect loaded == read_log(blanked) and powers_in(loaded).all(power => power == 120)
+}
+
 test "rows that are broken or that disagree become gaps, with a note" {
   loaded = read_log("""
     {headings}

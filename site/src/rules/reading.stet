@@ -15,6 +15,11 @@ pub data Reading { power: Watts? = none, cooling: Watts? = none }
 pub data Instruments { flow: F64?, entering: F64?, leaving: F64?, kilowatts: F64? }
 
 pub fn Instruments.reading(self) -> Reading {
+  // Cooling is only ever worked out from water that isn't ice.
+  claim if result.cooling is not none {
+    @entering is some(entering) and entering > 0.0 and @leaving is some(leaving) and leaving > 0.0
+  }
+
   if @is_dropout() { return Reading {} }
   Reading { power: @power(), cooling: @cooling() }
 }
