@@ -65,6 +65,7 @@ Times in this view are given to the minute. The chart has the log's running hour
 - "Cooling while stopped" is 100 kW unless you change it. Below it, or where the water's figures are blank, there's only the meter to go by, so one that drops to zero there looks like a stop and then a start. Above it, a plant whose stopped chillers share their neighbors' thermometers shows gaps and a warning until the figure is raised.
 - The interval isn't a setting. It's taken from the commonest step between rows, however many are lost. So a log that mostly skips every other row is read at the longer interval, and those gaps aren't seen. And where a logger's interval was changed, the rarer part is mostly left as gaps.
 - The log's beginning isn't a gap. So the alternative may leave out a chiller that started just before the first row, and what it runs in that row is no start.
+- Plain water would freeze, so a chiller's entering or leaving temperature of 0 °C (32 °F) or below counts as blank. Its power still counts, unless both temperatures read zero, which is a dropout. So a plant that makes ice or runs glycol that cold shows gaps, and a thermometer that sticks just above freezing is believed.
 - A stuck flow meter is caught only where it shows more than both the chiller's rating and 25 times its power. Other faulty readings are added up with no warning, though nothing is learned or saved there.
 - The replay takes the ratings as given, though guessed ones come from the whole log. It takes the log's gaps and stops as given too, and telling a stop from a dead meter can look 15 minutes ahead.
 - The page doesn't count the rests that were cut short for the load, and a suggestion doesn't avoid them. They can be seen in the download.
@@ -74,7 +75,7 @@ Times in this view are given to the minute. The chart has the log's running hour
 
 ## The rules that it keeps
 
-The proofs begin with a log's rows, as times, powers and cooling, and with the settings. They end with each reading's watts and with counts of readings and starts. Reading the file comes before them, and is only tested. So is what comes after: turning watts and readings into kWh and hours, and drawing them. No proof rules out a panic.
+The proofs begin with a log's rows, as times, powers and cooling, and with the settings. They end with each reading's watts and with counts of readings and starts. Reading the file comes before them, and is only tested, but for the limit on freezing water. So is what comes after: turning watts and readings into kWh and hours, and drawing them. No proof rules out a panic.
 
 A reading is *faulty* if a running chiller's efficiency is outside 0.5 to 25. Its *baseline* is what an alternative has to beat: the lower of the meters and what the chillers' own curves give.
 
@@ -92,7 +93,8 @@ A reading is *faulty* if a running chiller's efficiency is outside 0.5 to 25. It
 
 - Proved: a chiller's observations are exactly its own readings where it was running, and had been in the reading before, at an efficiency from 0.5 to 25. Each cell has just the observations that fall in it, and gives their median efficiency to the loads that they span, if there are five or more.
 - Proved: so a load gets credit only if it lies between two observations that are in the same band of weather and within 2.5% of the rating from it. The credit is no better than an efficiency that this chiller reached there.
-- Only tested: the cooling formula, giving each reading its row's condenser temperature, and guessing a rating.
+- Proved: no cooling is worked out from a temperature of 0 °C or below.
+- Only tested: the cooling formula, converting from °F, giving each reading its row's condenser temperature, and guessing a rating.
 
 **Starts are counted exactly, and a gap never counts as one.** A start is a stopped reading followed directly by a running one. Running means drawing more than the standby power. Stopped means drawing no more than that, while the water shows no more than the "Cooling while stopped" setting, or is blank. Water lags, so it may show more for 15 minutes (rounded up to whole readings) at either end of a stop. Anything else is unknown, and the page says when a meter and its water disagree. A run is short if its start and its stop were both seen, with no gap between them, and it lasted less than the minimum time.
 

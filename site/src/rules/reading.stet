@@ -46,8 +46,14 @@ fn Instruments.power(self) -> Watts? {
 // Water that leaves no colder than it came has not been cooled.
 fn Instruments.cooling(self) -> Watts? {
   flow = try within(@flow, -0.9, 5000.0)
-  drop = (try within(@entering, -15.0, 50.0)) - (try within(@leaving, -15.0, 50.0))
+  drop = (try liquid(@entering)) - (try liquid(@leaving))
   to_watts(max(flow, 0.0) * drop * joules_per_liter_kelvin)
+}
+
+// Plain water would freeze at zero, so a thermometer that reads that or less has failed.
+fn liquid(figure: F64?) -> F64? {
+  degrees = try figure
+  if 0.0 < degrees <= 50.0 { degrees } else { none }
 }
 
 fn within(figure: F64?, low: F64, high: F64) -> F64? {

@@ -26,7 +26,8 @@ test "a figure is believed up to its limits, and no further" {
   expect [-0.9, 9000.0].all(power => reading_of(50.0, 12.0, 7.0, power).power is not none)
   expect [-1.0, 9001.0].all(power => reading_of(50.0, 12.0, 7.0, power).power is none)
 
-  (degrees, is_believed) = each((-15.1, false), (-15.0, true), (50.0, true), (50.1, false))
+  (degrees, is_believed) =
+    each((-15.0, false), (0.0, false), (0.1, true), (50.0, true), (50.1, false))
   expect (reading_of(50.0, degrees, 7.0, 180.0).cooling is not none) == is_believed
   expect (reading_of(50.0, 12.0, degrees, 180.0).cooling is not none) == is_believed
 }
