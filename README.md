@@ -27,6 +27,8 @@ Rows are evenly spaced, 1 to 60 minutes apart, over at most 530,000 intervals. T
 
 A row with fewer cells than the headings is left out, with a note. So is one that has a time among its figures, where two torn rows have run together. Blanks and remarks past the last heading do no harm. A number or a time there loses the row, unless most of the file's first hundred rows have that many cells. A time means a date with its time of day, so "seen at 10:30" is just a remark.
 
+Exports may be pasted one under another. A later row that has all four headings of some chiller is a heading row. The file is refused, with that row's line, if its chillers or condenser differ from the first row's, or if any of their columns has another place or unit. A chiller's name has to be spelled the same, but other wording and other ignored columns do no harm. A heading row that fits is counted among the skipped rows, and the rows under it need as many cells as it or the first row has, whichever is fewer.
+
 ## A threshold's replay
 
 The setpoints call for the larger combination from a load above *up* until one below *down*, and then for the smaller. Wherever the log ran either of the two, the replay takes each step that they call for, once the last one has been held for the minimum running time. Elsewhere it keeps to the log, and when the log comes back to one of the two, it sets out from that one.
@@ -94,6 +96,7 @@ A reading is *faulty* if a running chiller's efficiency is outside 0.5 to 25. It
 - Proved: a chiller's observations are exactly its own readings where it was running, and had been in the reading before, at an efficiency from 0.5 to 25. Each cell has just the observations that fall in it, and gives their median efficiency to the loads that they span, if there are five or more.
 - Proved: so a load gets credit only if it lies between two observations that are in the same band of weather and within 2.5% of the rating from it. The credit is no better than an efficiency that this chiller reached there.
 - Proved: no cooling is worked out from a temperature of 0 °C or below.
+- Only tested, on drawn files: that each export's columns go to the chillers that its own headings name.
 - Only tested: the cooling formula, converting from °F, giving each reading its row's condenser temperature, and guessing a rating.
 
 **Starts are counted exactly, and a gap never counts as one.** A start is a stopped reading followed directly by a running one. Running means drawing more than the standby power. Stopped means drawing no more than that, while the water shows no more than the "Cooling while stopped" setting, or is blank. Water lags, so it may show more for 15 minutes (rounded up to whole readings) at either end of a stop. Anything else is unknown, and the page says when a meter and its water disagree. A run is short if its start and its stop were both seen, with no gap between them, and it lasted less than the minimum time.

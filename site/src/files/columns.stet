@@ -44,6 +44,7 @@ pub type HeadingError =
   | missing(chiller: Text, quantity: Quantity)
   | repeated(heading: Text)
   | unknown_unit(heading: Text)
+  | changed(line: Int)
 
 // Gives liters a second, degrees Celsius or kilowatts.
 pub fn Unit.to_metric(self, figure: F64) -> F64 {
@@ -86,6 +87,31 @@ pub fn read_layout(headings: [Text]) -> Layout {
   if chillers.is_empty() { fail HeadingError.no_chillers }
   if chillers.size > most_chillers { fail HeadingError.too_many_chillers(chillers.size) }
   Layout { chillers, condenser, ignored }
+}
+
+// The row has all four headings of some chiller, in any units.
+pub fn is_heading_row(cells: [Text]) -> Bool {
+  // Every row is asked, so those that haven't four different phrases are turned away cheaply.
+  if cells.count(cell => is_phrase(cell)) < 4 { return false }
+  phrases = Set.of(cells.filter(cell => is_phrase(cell)))
+  if phrases.size < 4 { return false }
+
+  var by_chiller = Map<Text, Set<Quantity>>()
+  for phrase in phrases {
+    :chiller(name, quantity, _) = meaning_of(phrase.trim()) else continue
+    by_chiller.get_or_insert(name, Set()).add(quantity)
+  }
+
+  by_chiller.any((_, quantities) => quantities.size == Quantity.all.size)
+}
+
+// A chiller's heading has at least two words, which are its name and what's measured.
+fn is_phrase(cell: Str) -> Bool { cell.size > 3 and (cell.trim().has(' ') or cell.has('_')) }
+
+// Whether these headings have the same chillers and condenser, in the same places and units.
+pub fn Layout.fits(self, headings: [Text]) -> Bool {
+  other = read_layout(headings) catch _ { return false }
+  other.chillers == @chillers and other.condenser == @condenser
 }
 
 fn gather(name: Str, found: [Found]) -> ChillerColumns {

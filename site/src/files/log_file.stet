@@ -2,7 +2,7 @@
 import csv
 import ../rules/log { Log, LogError, Row, longest_interval, most_chillers, most_readings }
 import ../rules/reading { Instruments }
-import ./columns { Column, HeadingError, Layout, read_layout }
+import ./columns { Column, HeadingError, Layout, is_heading_row, read_layout }
 import ./numbers { DecimalMark, find_decimal_mark, is_number, read_number }
 import ./timestamp
 
@@ -35,17 +35,30 @@ fn read_table(text: Str) -> Loaded {
   var reader = csv.reader(lines, separator)
   if not reader.next() { fail HeadingError.no_chillers }
 
-  (layout, sample) = (read_layout(reader.row), first_rows(lines, separator))
+  (layout, sample) = (read_layout(reader.row), next_rows(copy reader))
   var table = Table { layout, decimal_mark: decimal_mark_of(sample, separator) }
-  shape = Shape.of(reader.row.size, layout, sample)
+  first_width = reader.row.size
+  var shape = Shape.of(first_width, first_width, layout, sample)
   while reader.next() {
+    if is_heading_row(reader.row) {
+      if not layout.fits(reader.row) { fail HeadingError.changed(reader.line) }
+      table.skipped_lines.push(reader.line)
+
+      // Another export may end with more or fewer of the columns that are ignored.
+      if reader.row.size != shape.width {
+        shape = Shape.of(reader.row.size, first_width, layout, next_rows(copy reader))
+      }
+
+      continue
+    }
+
     if shape.is_overfull(reader.row) {
       table.overfull_lines.push(reader.line)
       continue
     }
 
     // A row that's cut short may end in the middle of a number, so none of it is trusted.
-    is_read = reader.row.size >= shape.width and table.add_row(reader.row)
+    is_read = reader.row.size >= shape.least_width and table.add_row(reader.row)
     if not is_read { table.skipped_lines.push(reader.line) }
   }
 
@@ -63,9 +76,8 @@ fn heading_row(text: Str) -> Str {
   text
 }
 
-fn first_rows(lines: Str, separator: csv.Separator) -> List<List<Text>> {
-  var reader = csv.reader(lines, separator), rows = List<List<Text>>()
-  _ = reader.next()
+fn next_rows(take reader: csv.Reader) -> List<List<Text>> {
+  var rows = List<List<Text>>()
   while rows.size < sampled_rows and reader.next() { rows.push(reader.row) }
   rows
 }
@@ -73,27 +85,29 @@ fn first_rows(lines: Str, separator: csv.Separator) -> List<List<Text>> {
 type Shape {
   // The number of headings.
   width: Int,
+  // A row needn't have cells for the headings that a later export adds at the end.
+  least_width: Int,
   // Some loggers end every row with a cell that has no heading.
   usual_width: Int?,
   // The columns, from the second to the last figure, that usually hold no time.
   timeless: List<Int>,
 }
 
-fn Shape.of(width: Int, layout: Layout, sample: [List<Text>]) -> Shape {
+fn Shape.of(width: Int, first_width: Int, layout: Layout, sample: [List<Text>]) -> Shape {
   timeless = List.filled_by(width - 1, at => at + 1).filter(at => {
     timed_rows = sample.count(row => at < row.size and timestamp.is_in(row[at]))
     2 * timed_rows <= sample.size and layout.has_column(column => column.position >= at)
   })
 
   usual_width = sample.map(row => row.size).sorted().get((sample.size - 1) / 2)
-  Shape { width, usual_width, timeless }
+  Shape { width, least_width: min(width, first_width), usual_width, timeless }
 }
 
 // A torn row may have run into the next, which puts its figures under the wrong headings. If just
 // blanks and words stick out, only the next row's time tells that from a row with a remark.
 fn Shape.is_overfull(self, cells: [Text]) -> Bool {
-  if cells.size <= @width or cells.size == @usual_width { return false }
-  cells[@width..].any(cell => is_number(cell.trim()) or timestamp.is_in(cell))
+  if cells.size <= @least_width or cells.size == @usual_width { return false }
+  cells[min(@width, cells.size)..].any(cell => is_number(cell.trim()) or timestamp.is_in(cell))
     or @timeless.any(at => timestamp.is_in(cells[at]))
 }
 
@@ -195,6 +209,9 @@ fn explain_heading(error: HeadingError) -> Text {
     :repeated(heading) => "The column “{heading}” repeats an earlier one."
     :unknown_unit(heading) => {
       "“{heading}” needs one of these units, in brackets: L/s, m³/h, gpm, °C, °F, kW or W."
+    }
+    :changed(line) => {
+      "The headings at line {line} differ from the first row's. Every export in a file needs the same chillers and condenser, in the same columns and units."
     }
   }
 }

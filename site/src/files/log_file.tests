@@ -280,6 +280,42 @@ test "torn rows don't make decimal commas look like separators" {
   expect powers_in(loaded) == [110, 140]
 }
 
+test "a heading row is found wherever its cells are, even after a row that has lost its ending" {
+  later = each(
+    "A flow,A entering,A leaving,A power",
+    "2026-01-01 10:10,Condenser,A_power,A_flow,A_entering,A_leaving",
+    "2026-01-01 10:10,20,50,12,7,120{headings}",
+  )
+
+  rows = "2026-01-01 10:00,20,50,12,7,100\n2026-01-01 10:05,20,50,12,7,110"
+  expect refusal_of("{headings}\n{rows}\n{later}").starts_with("The headings at line 4 differ")
+}
+
+test "remarks that name fewer than four of one chiller's columns aren't a heading row" {
+  loaded = read_log("""
+    {headings}
+    2026-01-01 10:00,20,50,12,7,100,A flow low,A return high,A supply high,B power off
+    2026-01-01 10:05,20,50,12,7,110
+    """)
+
+  expect powers_in(loaded) == [100, 110]
+}
+
+test "under a heading row that adds a column, a row may leave it out, but not run into the next" {
+  first = headings.replace("Condenser", "Status")
+  loaded = read_log("""
+    {first}
+    2026-01-01 10:00,OK,50,12,7,100
+    {first},Humidity
+    2026-01-01 10:05,OK,50,12,7,110
+    2026-01-01 10:10,OK,50,12,7,120,55
+    2026-01-01 10:15,O2026-01-01 10:20,OK,50,12,7,140
+    2026-01-01 10:25,OK,50,12,7,150
+    """)
+
+  expect powers_in(loaded) == [100, 110, 120, none, none, 150]
+}
+
 test "a heading may be on two lines" {
   loaded = read_log("""
     Time;"A flow \n(L/s)";A entering;A leaving;A power
