@@ -1,7 +1,8 @@
 import test_tabs { BrowserTab, css, open_tab, role }
-import ../browsing { add_outage, drop_file, open_rated, open_with, settle, totals }
+import ../browsing { add_outage, avoidable, drop_file, open_rated, open_with, settle, totals }
 import ../charts/tracing { heights_at }
-import ../fixture { csv_of, june_csv, morning, plain_day }
+import ../files/timestamp
+import ../fixture { csv_of, june_csv, minute_at, morning, plain_day, staging_csv }
 
 with test_tabs
 
@@ -203,6 +204,72 @@ test "nothing is said of cycling where there's none" {
   tab = open_rated(june_csv(plain_day))
   tab.click(role(:tab, "Thresholds"))
   expect tab.count(css("#cycling")) == 0 and not tab.has_text(css("main"), "stopped plant")
+}
+
+// Three chillers in rows five minutes apart. Each word has the numbers of those that run in a row.
+fn three_chillers(rows: Str) -> Text {
+  var text = "Time"
+  for n in 1..=3 {
+    text.add(",CH-{n} flow,CH-{n} entering,CH-{n} leaving,CH-{n} power")
+  }
+
+  for at, running in rows.split(' ').list() {
+    text.add("\n{timestamp.write(minute_at(0) + at * 5)}")
+    cells = if running.size == 1 { ",30,12,7,120" } else { ",20,12,7,90" }
+    for n in 1..=3 {
+      text.add(if running.contains("{n}") { cells } else { ",0,15,15,0" })
+    }
+  }
+
+  text
+}
+
+// Each threshold's counts, and each line about short runs.
+fn hunting_in(tab: BrowserTab) -> List<Text> {
+  look_at(tab, "Thresholds")
+  tab.texts(css("#thresholds .counts span, #cycling li, #other-runs li"))
+}
+
+test "short runs are shown where the lead rotates" {
+  tab = open_rated(three_chillers(". 1 {"12 2 23 3 31 1 ".repeat(6)}."))
+  expect hunting_in(tab) == [
+    "CH-1 made 7 other short runs, typically at 629 kW.",
+    "CH-2 made 6 other short runs, typically at 629 kW.",
+    "CH-3 made 6 other short runs, typically at 629 kW.",
+  ]
+
+  expect tab.count(css("#trial, #replay")) == 0
+}
+
+test "short runs that a threshold's rapid switches begin aren't shown again" {
+  tab = open_rated(three_chillers(". 1 {"12 1 ".repeat(18)}."))
+  expect hunting_in(tab) == ["36 switches", "35 rapid"]
+}
+
+test "short runs are shown where two combinations are rated alike" {
+  tab = open_rated(staging_csv(".aababababababaa."))
+  expect hunting_in(tab) == [
+    "CH-1 made 5 other short runs, typically at 629 kW.",
+    "CH-2 made 6 other short runs, typically at 629 kW.",
+  ]
+
+  look_at(tab, "Plant")
+  tab.type("CH-2, kW", "701")
+  tab.click("Apply")
+  expect hunting_in(tab) == ["12 switches", "11 rapid"]
+}
+
+test "the sample has one other short run, and its headline is as it was" {
+  set_time_limit(120s)
+  tab = open_tab("/")
+  settle()
+  look_at(tab, "Thresholds")
+  expect tab.texts(css("#cycling li, #other-runs li")) == [
+    "CH-4 made 65 short runs from a stopped plant.",
+    "CH-1 made 1 other short run, typically at 695 kW.",
+  ]
+
+  expect avoidable(tab) == ["98.9 MWh less"] and totals(tab)[3] == "1,406"
 }
 
 // The marks are the fixture's. In an x or a y, B is blank.
