@@ -323,3 +323,66 @@ test "each chiller's short runs from a stopped plant are counted, beside any thr
   tab.click(role(:tab, "Thresholds"))
   expect tab.texts(css("#cycling li")) == expected
 }
+
+// What the fixture's marks have running, and their load in kilowatts unless they're gaps.
+table Row    | letter: Str | running: Str | load: Int? {
+  stopped    | "."         | ""           | 0
+  light      | "l"         | "A"          | 314
+  a          | "a"         | "A"          | 629
+  b          | "b"         | "B"          | 629
+  both       | "2"         | "AB"         | 629
+  heavy      | "H"         | "AB"         | 1048
+  blank_flow | "f"         | "A"          | none
+  missing    | "?"         | ""           | none
+}
+
+type Rows = List<Row> where it.size <= 30
+
+test "every short run is begun by a rapid switch, from a stopped plant, or among the others" (
+  drawn: Rows,
+  are_rated_alike: Bool,
+) {
+  set_time_limit(300s)
+  rows = [Row.stopped] + drawn + List.filled(drawn.size + 2, Row.stopped)
+  tab = open_rated(june_csv(rows.map(row => row.letter).join("")))
+  if not are_rated_alike {
+    tab.type("CH-2, kW", "701")
+    tab.click("Apply")
+  }
+
+  var from_rest = List<Text>(), others = List<Text>(), short_runs = 0
+  for (name, letter) in [("CH-1", "A"), ("CH-2", "B")] {
+    var rest_count = 0, loads = List<Int?>()
+    for at in 1..rows.size - 1 {
+      (before, during, after) = (rows[at - 1], rows[at], rows[at + 1])
+      is_short = during.running.contains(letter)
+        and [before, after].all(row => row != :missing and not row.running.contains(letter))
+      if not is_short { continue }
+      short_runs += 1
+
+      // A switch that's undone at once has its way back, so it's listed unless the ratings tie.
+      is_rapid = before.running == after.running
+        and [before, during, after].all(row => row.load is not none)
+        and not (are_rated_alike and before.running.size == during.running.size)
+      if before == :stopped and after == :stopped {
+        rest_count += 1
+      } else if not is_rapid {
+        loads.push(before.load)
+      }
+    }
+
+    if rest_count > 0 {
+      from_rest.push("{name} made {rest_count.with_noun("short run")} from a stopped plant.")
+    }
+
+    if loads.is_empty() { continue }
+    known = loads.filter_map(load => load).sorted()
+    typical = known.get(known.size / 2).map(load => ", typically at {load.with_commas()} kW")
+    others.push("{name} made {loads.size.with_noun("other short run")}{typical else ""}.")
+  }
+
+  look_at(tab, "Thresholds")
+  expect tab.texts(css("#totals dd"))[5] == "{short_runs} ran under 30 min"
+  expect tab.texts(css("#cycling li")) == from_rest
+  expect tab.texts(css("#other-runs li")) == others
+}
