@@ -13,7 +13,7 @@ It opens on a simulated year at an office tower. Choose **Open your log**, or dr
 
 - **Timeline** has every hour as a carpet, and a chart that zooms from the year to single starts, with the avoidable energy in amber. Point at a reading to see what else could have run, and why the rest couldn't.
 - **Chillers** shows what was learned about each machine, and the loads at which nothing was.
-- **Thresholds** finds the loads at which the sequence hunts between two combinations, and replays the log with other setpoints. It also counts each chiller's short runs that had the whole plant stopped in the reading before and the reading after, where an isolated chiller counts as stopped. Those have no setpoints and no replay. The chosen threshold and its setpoints outlast a look at another view, but aren't saved.
+- **Thresholds** finds the loads at which the sequence hunts between two combinations, and replays the log with other setpoints. It also counts each chiller's short runs that had the whole plant stopped in the reading before and the reading after, where an isolated chiller counts as stopped. Its *other* short runs are those that are left and didn't begin with a rapid switch of a listed threshold, as when the lead rotates. Their typical load is the median of the readings just before them, leaving out gaps, and a stopped plant's is 0 kW. Neither kind has setpoints or a replay. The chosen threshold and its setpoints outlast a look at another view, but aren't saved.
 - **Starts** lists every start.
 - **Staging** takes a table that could be set in the controls, and shows what it would have done. It can suggest one too. See "The staging table" below.
 - **Plant** takes the ratings, the outages, the minimum running time, the minimum rest and what counts as stopped. These are remembered for each file name and kept the same in every tab, and the last file is opened again after a reload.
@@ -133,7 +133,12 @@ A reading is *faulty* if a running chiller's efficiency is outside 0.5 to 25. It
 - Only tested, against a slow model on drawn plants: that the replay takes its stages from that rule, which chillers stand in or are added, that no others run, and what's held through a gap.
 - Only tested: that a suggestion is found and is a good one, and that a rest changes no figure outside this view. So are the form, saving the table, the chart and the download.
 
-The running totals behind the headline and the timeline are proved to be sums. Everything else is only tested, including which figures go into those totals, the thresholds, which short runs were from a stopped plant, the habits and all that's drawn. Page tests read the figures and the drawings back against a morning that was worked out by hand. The search is compared with brute force on small logs, and the saving with what the sample's machines, and those of drawn plants, would really have saved.
+**Every short run is in Thresholds just once:** begun by a rapid switch, from a stopped plant, or among the others.
+
+- Proved: a chiller's three counts add up to exactly its short runs.
+- Only tested, on drawn logs: which of the three a run is, the others' typical load, and what the view shows of them.
+
+The running totals behind the headline and the timeline are proved to be sums. Everything else is only tested, including which figures go into those totals, the thresholds, the habits and all that's drawn. Page tests read the figures and the drawings back against a morning that was worked out by hand. The search is compared with brute force on small logs, and the saving with what the sample's machines, and those of drawn plants, would really have saved.
 
 ## What the figures assume
 

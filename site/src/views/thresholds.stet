@@ -1,9 +1,9 @@
-// The sequence's switching thresholds, with the one that hunts most first, and the chillers that
-// cycle from a stopped plant.
+// The sequence's switching thresholds, with the one that hunts most first, and the short runs that
+// none of them accounts for.
 import widgets/range_slider { Range }
 import ../rules/lineup { Lineup }
 import ../rules/study { Study }
-import ../rules/thresholds { Threshold, find_thresholds, median_load, short_runs_from_rest }
+import ../rules/thresholds { ShortRuns, Threshold, find_thresholds, median_load }
 import ../viewer
 import ../words
 import ./parts { Pips }
@@ -20,7 +20,7 @@ pub view Thresholds(study: Frozen<Study>, edit trial: Trial?) {
   live chosen =
     @thresholds.first_where(each => @trial?.pair == pair_of(each)) else @thresholds.first()
 
-  <Cycling study={study}/>
+  <Cycling study={study} thresholds={@thresholds}/>
   if @chosen is some(threshold) {
     pair = pair_of(threshold)
     <div class="layout">
@@ -53,17 +53,30 @@ pub view Thresholds(study: Frozen<Study>, edit trial: Trial?) {
   }
 }
 
-view Cycling(study: Frozen<Study>) {
-  live counts =
-    List.filled_by(study.duties.size, chiller => short_runs_from_rest(study.value, chiller))
+view Cycling(study: Frozen<Study>, thresholds: List<Threshold>) {
+  live short_runs =
+    List.filled_by(study.duties.size, chiller => ShortRuns.of(study.value, thresholds, chiller))
 
-  if @counts.any(count => count > 0) {
-    <ul class="panel" id="cycling" aria-label="Short runs from a stopped plant">
-      for chiller, count in @counts key chiller {
-        if count == 0 { continue }
+  if @short_runs.any(runs => runs.from_rest > 0) {
+    <ul class="panel cycling" id="cycling" aria-label="Short runs from a stopped plant">
+      for chiller, runs in @short_runs key chiller {
+        if runs.from_rest == 0 { continue }
         <li class="chiller-{chiller}">
           <strong>{study.log.chillers[chiller].name}</strong>
-          " made {count.with_noun("short run")} from a stopped plant."
+          " made {runs.from_rest.with_noun("short run")} from a stopped plant."
+        </li>
+      }
+    </ul>
+  }
+  if @short_runs.any(runs => not runs.others.is_empty()) {
+    <ul class="panel cycling" id="other-runs" aria-label="Other short runs">
+      for chiller, runs in @short_runs key chiller {
+        if runs.others.is_empty() { continue }
+        <li class="chiller-{chiller}">
+          <strong>{study.log.chillers[chiller].name}</strong>
+          " made {runs.others.size.with_noun("other short run")}"
+          if runs.typical_load() is some(load) { ", typically at {words.kilowatts(load)}" }
+          "."
         </li>
       }
     </ul>

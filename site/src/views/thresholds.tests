@@ -259,6 +259,12 @@ test "short runs are shown where two combinations are rated alike" {
   expect hunting_in(tab) == ["12 switches", "11 rapid"]
 }
 
+test "the typical load of other short runs leaves out gaps, and there's none if they all are" {
+  expect hunting_in(open_rated(june_csv(".ff2aa."))) == ["CH-2 made 1 other short run."]
+  expect hunting_in(open_rated(june_csv(".ff2ff2ff.ll2ff.")))
+    == ["CH-2 made 3 other short runs, typically at 314 kW."]
+}
+
 test "the sample has one other short run, and its headline is as it was" {
   set_time_limit(120s)
   tab = open_tab("/")
