@@ -1,8 +1,11 @@
 // Logs whose times have seconds.
+import random
 import test_tabs { role }
 import ./browsing { drop_file, open_text, open_with, totals }
+import ./files/log_file { read_log }
 import ./files/timestamp
 import ./fixture { csv_of, minute_at }
+import ./rules/starts { find_starts, state_of }
 
 // The picture's rows, each written this many seconds after 06:00.
 fn timed(picture: Str, seconds_at: fn(Int) -> Int) -> Text {
@@ -32,4 +35,51 @@ test "a logger that drifts or wanders by seconds loses no start" with test_tabs 
   (spacing, wander) = each((60, 0), (120, 0), (301, 0), (300, 20))
   tab = open_text(timed(twenty_starts, at => at * spacing + [1, -1, 0][at % 3] * wander))
   expect totals(tab)[1] == "with no gaps" and totals(tab)[3] == "20"
+}
+
+fn starts_in(text: Str) -> Int {
+  find_starts(read_log(text).log.chillers[0].readings.map(each => state_of(each, 10_000))).size
+}
+
+type Minutes = Int where 1 <= it <= 60
+type Second = Int where 0 <= it <= 59
+
+// It has 19 starts, since the twentieth is lost in the gap.
+const with_a_gap = "{".aaaa".repeat(10)}.??aa{".aaaa".repeat(9)}."
+
+test "an evenly spaced log is refused with its spacing, unless that's close to whole minutes" (
+  minutes: Minutes,
+  phase: Second,
+) {
+  for short in 0..60 {
+    spacing = minutes * 60 - short
+    text = timed(with_a_gap, at => phase + at * spacing)
+    is_close = short <= 5 or (short >= 55 and minutes > 1)
+    starts = starts_in(text) catch refusal {
+      expect not is_close
+        and refusal.message.starts_with("Its rows are {spacing.with_noun("second")} apart")
+      continue
+    }
+
+    expect is_close and starts <= 19
+    if short == 0 { expect starts == 19 }
+  }
+}
+
+type Wander = Int where 0 <= it <= 20
+type Pattern = List<Wander> where 1 <= it.size <= 8
+
+test "however a logger wanders around whole minutes, its log is read as if it were on time" (
+  minutes: Minutes,
+  pattern: Pattern,
+  seed: u8,
+) {
+  var rng = random.new(Int(seed))
+  (is_repeating, spacing) = (each(true, false), minutes * 60)
+  late = List.filled_by(with_a_gap.size, at => {
+    2 * (if is_repeating { pattern[at % pattern.size] } else { rng.below(21) }) - 20
+  })
+
+  expect read_log(timed(with_a_gap, at => at * spacing + late[at]))
+    == read_log(timed(with_a_gap, at => at * spacing))
 }
