@@ -23,7 +23,9 @@ A log is a CSV file with the time first, and four columns for each of up to six 
     Time,Condenser (°C),CH-1 flow (L/s),CH-1 entering (°C),CH-1 leaving (°C),CH-1 power (kW)
     2026-07-14 09:30,27.4,55.7,11.2,6.5,176.3
 
-Rows are evenly spaced, 1 to 60 minutes apart, over at most 530,000 intervals. The condenser column is optional. "Return" and "supply" work as headings, and so do m³/h, gpm, °F, W and semicolons with decimal commas. A unit may be in brackets or not. A file is refused if a chiller's column has a unit that the page doesn't know, or has no brackets and a word that might be one. Thousands may be marked, as in 1,250.5 or 1.250,5, and the first hundred rows show which mark is which. If they don't, 1,250 has decimals unless commas separate the cells. Dates have the year first. Times are shown as they're written, or at the first row's offset if they have one. Outages are on that clock too, and where the offsets differ, the file's notes and the outage form name it.
+Rows are evenly spaced, 1 to 60 whole minutes apart, over at most 530,000 intervals. The condenser column is optional. "Return" and "supply" work as headings, and so do m³/h, gpm, °F, W and semicolons with decimal commas. A unit may be in brackets or not. A file is refused if a chiller's column has a unit that the page doesn't know, or has no brackets and a word that might be one. Thousands may be marked, as in 1,250.5 or 1.250,5, and the first hundred rows show which mark is which. If they don't, 1,250 has decimals unless commas separate the cells. Dates have the year first. Times are shown as they're written, or at the first row's offset if they have one. Outages are on that clock too, and where the offsets differ, the file's notes and the outage form name it.
+
+A logger may wander or drift by seconds. **A file is refused if both the mean and the median step between its rows are more than 5 seconds from a whole number of minutes,** which has to be one or more. Gaps and repeated times are left out, and the median is weighted by time. The message gives that median.
 
 A row with fewer cells than the headings is left out, with a note. So is one that has a time among its figures, where two torn rows have run together. Blanks and remarks past the last heading do no harm. A number or a time there loses the row, unless most of the file's first hundred rows have that many cells. A time means a date with its time of day, so "seen at 10:30" is just a remark.
 
@@ -66,6 +68,7 @@ Times in this view are given to the minute. The chart has the log's running hour
 
 - "Cooling while stopped" is 100 kW unless you change it. Below it, or where the water's figures are blank, there's only the meter to go by, so one that drops to zero there looks like a stop and then a start. Above it, a plant whose stopped chillers share their neighbors' thermometers shows gaps and a warning until the figure is raised.
 - The interval isn't a setting. It's taken from the commonest step between rows, however many are lost. So a log that mostly skips every other row is read at the longer interval, and those gaps aren't seen. And where a logger's interval was changed, the rarer part is mostly left as gaps.
+- A logger that drifts is read on whole minutes, so now and then there's a gap, which can hide a start. At the worst, 55 or 65 seconds apart, that's one reading in twelve. Only the seconds that are written can be judged, so a 90-second log that has lost them opens with many gaps. And a log of a few rows that wander widely may be refused.
 - The log's beginning isn't a gap. So the alternative may leave out a chiller that started just before the first row, and what it runs in that row is no start.
 - Plain water would freeze, so a chiller's entering or leaving temperature of 0 °C (32 °F) or below counts as blank. Its power still counts, unless both temperatures read zero, which is a dropout. So a plant that makes ice or runs glycol that cold shows gaps, and a thermometer that sticks just above freezing is believed.
 - A stuck flow meter is caught only where it shows more than both the chiller's rating and 25 times its power. Other faulty readings are added up with no warning, though nothing is learned or saved there.
@@ -104,7 +107,7 @@ A reading is *faulty* if a running chiller's efficiency is outside 0.5 to 25. It
 - Proved: exactly those starts are found, each once. The counts of starts and of short runs are exact for any span of the log, for each chiller and in all.
 - Proved: making a chiller's state unknown never adds a start. Nor does a meter that drops out and comes back, if the water shows more than "Cooling while stopped" throughout.
 - Proved: a time with no row within half an interval of it is a gap, as is one whose rows disagree about a chiller's power or cooling. Any other has its row's power and cooling. Rows that differ only in the condenser's temperature make no gap.
-- Only tested: finding the interval, and which rows and cells are believed. A row that has lost cells isn't, nor a blank or absurd figure, nor a chiller whose temperatures are both zero. One that's torn inside its last number is read as it stands, so only the water can show that up. Tests write files with such damage from a drawn plant, and check the counts in many spans and on the page. That a zoomed view asks for the right span is tested by examples.
+- Only tested: finding the interval, refusing one that isn't whole minutes, and which rows and cells are believed. A row that has lost cells isn't, nor a blank or absurd figure, nor a chiller whose temperatures are both zero. One that's torn inside its last number is read as it stands, so only the water can show that up. Tests write files with such damage from a drawn plant, and check the counts in many spans and on the page. That a zoomed view asks for the right span is tested by examples.
 
 **The alternative's starts are counted as the log's are, one chiller at a time.** The plant's data has a gap wherever a chiller that isn't isolated (see below) is unknown, or they all are, or a running chiller's cooling is unknown, or the cooling adds up to over a gigawatt. The alternative changes nothing there, so each chiller does what the log shows for it: running, stopped or unknown. The timeline underlines it accordingly.
 

@@ -2,7 +2,7 @@
 import random
 import test_tabs { role }
 import ./browsing { drop_file, open_text, open_with, totals }
-import ./files/log_file { read_log }
+import ./files/log_file { Refusal, read_log }
 import ./files/timestamp
 import ./fixture { csv_of, minute_at }
 import ./rules/starts { find_starts, state_of }
@@ -82,4 +82,21 @@ test "however a logger wanders around whole minutes, its log is read as if it we
 
   expect read_log(timed(with_a_gap, at => at * spacing + late[at]))
     == read_log(timed(with_a_gap, at => at * spacing))
+}
+
+test "a log that's over within a minute is refused with its spacing too" {
+  expect read_log(timed(".aa.", at => at * 5)) fails Refusal {
+    message: "Its rows are 5 seconds apart, and they have to be a whole number of minutes apart.",
+  }
+}
+
+test "an odd spacing is found though many rows are lost, or each wanders a little" {
+  spacing = each(30, 90, 450)
+  expect read_log(timed(".aa?a".repeat(20), at => at * spacing)) fails Refusal { .. }
+  expect read_log(timed(twenty_starts, at => at * spacing + at % 3)) fails Refusal { .. }
+}
+
+test "a row that's written twice, a second apart, doesn't set the spacing" {
+  doubled = twenty_starts.bytes.flat_map(mark => [mark, mark]).utf8_lossy()
+  expect starts_in(timed(doubled, at => at / 2 * 300 + at % 2)) == 20
 }

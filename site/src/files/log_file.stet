@@ -153,7 +153,7 @@ fn Table.add_row(edit self, cells: [Text]) -> Bool {
   })
 
   condenser = if @layout.condenser is some(column) { @figure(cells, column) } else { none }
-  @rows.push(Row { minute, readings, condenser })
+  @rows.push(Row { minute, seconds_past: stamp.seconds_past, readings, condenser })
   true
 }
 
@@ -221,6 +221,9 @@ fn explain_times(error: LogError) -> Text {
     :too_few_rows => "It needs two or more rows that begin with a time such as 2026-07-14 09:35."
     :too_sparse(minutes) => {
       "Its rows are {minutes} minutes apart, and the most is {longest_interval}."
+    }
+    :not_whole_minutes(seconds) => {
+      "Its rows are {seconds.with_noun("second")} apart, and they have to be a whole number of minutes apart."
     }
     :too_long(first, last) => {
       span = "{timestamp.date_of(first)} to {timestamp.date_of(last)}"

@@ -5,7 +5,8 @@ pub const minutes_a_day = 1440
 const date_size = 10
 
 // The minute is on the writer's own clock, which is `offset` minutes ahead of UTC if it says so.
-pub data Timestamp { minute: Int, offset: Int? = none }
+// It's the nearest one, so the seconds past it are from -30 to 29.
+pub data Timestamp { minute: Int, seconds_past: Int = 0, offset: Int? = none }
 
 pub fn minute_of(date: time.Date) -> Int { date.day_number() * minutes_a_day }
 
@@ -20,10 +21,11 @@ pub fn parse(text: Str) -> Timestamp? {
   if not (1900 <= date.year <= 2200) { return none }
 
   clock_end = rest.bytes.find_where(mark => mark is 'Z' | '+' | '-') else rest.size
-  minute = minute_of(date) + try parse_clock(rest[..clock_end].trim())
+  seconds = try parse_clock(rest[..clock_end].trim())
+  (minute, seconds_past) = (minute_of(date) + (seconds + 30) / 60, (seconds + 30) % 60 - 30)
   zone = rest[clock_end..]
-  if zone.is_empty() { return Timestamp { minute } }
-  Timestamp { minute, offset: try parse_offset(zone) }
+  if zone.is_empty() { return Timestamp { minute, seconds_past } }
+  Timestamp { minute, seconds_past, offset: try parse_offset(zone) }
 }
 
 // Whether there's a date with a time of day anywhere in the text, even one that parse would refuse.
@@ -45,14 +47,14 @@ fn begins_with_clock(text: Str) -> Bool {
   1 <= mark <= 2 and text.bytes.get(mark + 1) is some('0'..='9')
 }
 
-// Seconds are rounded to the nearest minute.
+// Gives whole seconds since midnight.
 fn parse_clock(text: Str) -> Int? {
   (hour_text, some(rest)) = text.cut(':') else return none
   (minute_text, second_text) = rest.cut(':')
   (hour, minute) = (try hour_text.parse_digits(10), try minute_text.parse_digits(10))
   second = try (second_text else "0").to_float()
   if hour > 24 or minute > 59 or not (0.0 <= second <= 60.0) { return none }
-  hour * 60 + minute + if second >= 30.0 { 1 } else { 0 }
+  (hour * 60 + minute) * 60 + try second.floor().to_int()
 }
 
 fn parse_offset(text: Str) -> Int? {

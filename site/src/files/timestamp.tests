@@ -1,10 +1,11 @@
 test parse {
-  "1970-01-02 01:05"       => Timestamp { minute: 1505, offset: none }
-  " 1970/01/02 1:05:29 "   => Timestamp { minute: 1505, offset: none }
-  "1970-01-02T01:04:59.5"  => Timestamp { minute: 1505, offset: none }
-  "1970-01-02T01:05:00Z"   => Timestamp { minute: 1505, offset: 0 }
-  "1970-01-02 01:05 -0530" => Timestamp { minute: 1505, offset: -330 }
-  "1970-01-02T01:05+02:00" => Timestamp { minute: 1505, offset: 120 }
+  "1970-01-02 01:05"       => Timestamp { minute: 1505, seconds_past: 0, offset: none }
+  " 1970/01/02 1:05:29 "   => Timestamp { minute: 1505, seconds_past: 29, offset: none }
+  "1970-01-02T01:04:59.5"  => Timestamp { minute: 1505, seconds_past: -1, offset: none }
+  "1970-01-02 01:04:30"    => Timestamp { minute: 1505, seconds_past: -30, offset: none }
+  "1970-01-02T01:05:00Z"   => Timestamp { minute: 1505, seconds_past: 0, offset: 0 }
+  "1970-01-02 01:05 -0530" => Timestamp { minute: 1505, seconds_past: 0, offset: -330 }
+  "1970-01-02T01:05+02:00" => Timestamp { minute: 1505, seconds_past: 0, offset: 120 }
   "02/01/1970 01:05"       => none
   "1970-01-02 01:05 PM"    => none
   "1970-01-02 01:05:00 PM" => none

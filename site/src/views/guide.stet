@@ -51,7 +51,7 @@ pub view Guide(on.close) {
     <h3>"Your log"</h3>
     <p>
       "It's a CSV file with the time first, and then four columns for each of up to "
-      "{most_chillers} chillers. Rows can be 1 to {longest_interval} minutes apart. "
+      "{most_chillers} chillers. Rows can be 1 to {longest_interval} whole minutes apart. "
       "The condenser column is optional, and m³/h, gpm and °F work too. "
       "The file never leaves this device."
     </p>
