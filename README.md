@@ -23,11 +23,11 @@ A log is a CSV file with the time first, and four columns for each of up to six 
     Time,Condenser (°C),CH-1 flow (L/s),CH-1 entering (°C),CH-1 leaving (°C),CH-1 power (kW)
     2026-07-14 09:30,27.4,55.7,11.2,6.5,176.3
 
-Rows are evenly spaced, 1 to 60 whole minutes apart, over at most 530,000 intervals. The condenser column is optional. "Return" and "supply" work as headings, and so do m³/h, gpm, °F, W and semicolons with decimal commas. A unit may be in brackets or not. A file is refused if a chiller's column has a unit that the page doesn't know, or has no brackets and a word that might be one. Thousands may be marked, as in 1,250.5 or 1.250,5, and the first hundred rows show which mark is which. If they don't, 1,250 has decimals unless commas separate the cells. Dates have the year first. Times are shown as they're written, or at the first row's offset if they have one. Outages are on that clock too, and where the offsets differ, the file's notes and the outage form name it.
+Rows are evenly spaced, 1 to 60 whole minutes apart, over at most 530,000 intervals. The condenser column is optional. "Return" and "supply" work as headings, and so do m³/h, gpm, °F, W and semicolons with decimal commas. A unit may be in brackets or not. A file is refused if a chiller's column has a unit that the page doesn't know, or has no brackets and a word that might be one. Thousands may be marked, as in 1,250.5 or 1.250,5, and smaller figures with decimals in the first hundred rows show which mark is which. If they don't, 1,250 has decimals unless commas separate the cells. Dates have the year first. Times are shown as they're written, or at the first row's offset if they have one. Outages are on that clock too, and where the offsets differ, the file's notes and the outage form name it.
 
 A logger may wander or drift by seconds. **A file is refused if both the mean and the median step between its rows are more than 5 seconds from a whole number of minutes,** which has to be one or more. Gaps and repeated times are left out, and the median is weighted by time. The message gives that median.
 
-A row with fewer cells than the headings is left out, with a note. So is one that has a time among its figures, where two torn rows have run together. Blanks and remarks past the last heading do no harm. A number or a time there loses the row, unless most of the file's first hundred rows have that many cells. A time means a date with its time of day, so "seen at 10:30" is just a remark.
+A row with fewer cells than the headings is left out, with a note. So is one that has a time among its figures, where two torn rows have run together. Blanks and remarks past the last heading do no harm, unless they have a stray quotation mark (see Limits). A number or a time there loses the row, unless most of the file's first hundred rows have that many cells. A time means a date with its time of day, so "seen at 10:30" is just a remark.
 
 Exports may be pasted one under another. A later row that has all four headings of some chiller is a heading row. The file is refused, with that row's line, if its chillers or condenser differ from the first row's, or if any of their columns has another place or unit. A chiller's name has to be spelled the same, but other wording and other ignored columns do no harm. A heading row that fits is counted among the skipped rows, and the rows under it need as many cells as it or the first row has, whichever is fewer.
 
@@ -62,21 +62,50 @@ Times in this view are given to the minute. The chart has the log's running hour
 
 **Download the replay** has a row for each stretch with one stage and combination, and none for gaps.
 
-**Suggest a table** puts into use the one that saves most of those it tries, with no more starts than the log, and at most a quarter of the log's running time unpriced. Running time leaves out gaps. Your own table is among those tried. **Undo the suggestion** brings back that table and what you'd typed, until another is put into use or the page is reloaded. If none saves anything, it says so and changes nothing.
+**Suggest a table** puts into use the one that saves most of those it tries, with no more starts than the log, and at most a quarter of the log's running time unpriced. Running time leaves out gaps. Your own table is among those tried. **Undo the suggestion** brings back that table and what you'd typed, until a table is next put into use, another log is opened or the page is reloaded. If none saves anything, it says so and changes nothing.
 
 ## Limits
 
-- "Cooling while stopped" is 100 kW unless you change it. Below it, or where the water's figures are blank, there's only the meter to go by, so one that drops to zero there looks like a stop and then a start. Above it, a plant whose stopped chillers share their neighbors' thermometers shows gaps and a warning until the figure is raised.
-- The interval isn't a setting. It's taken from the commonest step between rows, however many are lost. So a log that mostly skips every other row is read at the longer interval, and those gaps aren't seen. And where a logger's interval was changed, the rarer part is mostly left as gaps.
+### Reading a file
+
+- The interval isn't a setting. It's taken from the commonest step between rows, however many are lost. So a log that mostly skips every other row is read at the longer interval, and those gaps aren't seen. And where a logger's interval was changed, the rarer part is mostly left as gaps. No warning names either cause.
 - A logger that drifts is read on whole minutes, so now and then there's a gap, which can hide a start. At the worst, 55 or 65 seconds apart, that's one reading in twelve. Only the seconds that are written can be judged, so a 90-second log that has lost them opens with many gaps. And a log of a few rows that wander widely may be refused.
-- The log's beginning isn't a gap. So the alternative may leave out a chiller that started just before the first row, and what it runs in that row is no start.
+- **A stray quotation mark can refuse the whole file, or lose good rows.** A remark such as `checked 6" valve` refuses it, and so does a row that's torn inside quotes, where the message may name the line after. Two ditto marks lose every row between them, while the note counts only one.
+- A figure such as 1.200,5 or 1,200.5 doesn't itself show which mark is which. Unless commas separate the cells, or a figure under 1,000 in the first hundred rows has decimals, it's taken as blank, with no note.
+- **A row of units under the headings is skipped, and its units aren't read.** A bare heading means L/s, °C or kW, so flows in m³/h then show 3.6 times the cooling.
+- **The plant's own totals are taken for another chiller** if they have all four columns, such as "Plant flow". That doubles the cooling and inflates the saving and the starts, with no note, so take them out of the file.
+- Only a missing condenser column gets a note. Where it's blank, or isn't between 0 and 48 °C, as with °F under a bare heading, those readings are compared with each other across all weathers. That can add a saving or hide one.
+- One row with a stray date, as after a logger's reset, can refuse the file as too long. The message gives the date, but no line.
+- A pasted export with another separator isn't seen to have a heading row. Its rows are skipped, with a note.
+
+### Instruments
+
+- "Cooling while stopped" is 100 kW unless you change it. Below it, or where the water's figures are blank, there's only the meter to go by, so one that drops to zero there looks like a stop and then a start, with no warning. Above it, a plant whose stopped chillers share their neighbors' thermometers shows gaps and a warning until the figure is raised.
 - Plain water would freeze, so a chiller's entering or leaving temperature of 0 °C (32 °F) or below counts as blank. Its power still counts, unless both temperatures read zero, which is a dropout. So a plant that makes ice or runs glycol that cold shows gaps, and a thermometer that sticks just above freezing is believed.
 - A stuck flow meter is caught only where it shows more than both the chiller's rating and 25 times its power. Other faulty readings are added up with no warning, though nothing is learned or saved there.
-- The replay takes the ratings as given, though guessed ones come from the whole log. It takes the log's gaps and stops as given too, and telling a stop from a dead meter can look 15 minutes ahead.
-- The page doesn't count the rests that were cut short for the load, and a suggestion doesn't avoid them. They can be seen in the download.
-- A suggestion may not be the very best table. And since unpriced time counts neither way, it may favor a stage whose losses can't be priced, so look at each stage's unpriced time.
-- A table's net energy can be more than the headline's, which holds each combination for the minimum time and asks that each change be worth something.
+- **So one fault can hide most of the saving, and the page doesn't say how much of the log is faulty.** Swapped thermometers or a flow of zero on one chiller do that. One that draws more than the standby setting while it's stopped is taken to be always running, which hides its starts too.
+
+### Settings
+
+- **Saved outages move if a later file of the same name begins at another UTC offset,** as a rolling export does after the clocks change. They keep their times of day, on the new clock, and there's no note. An alternative may then run a chiller that's out, so check them.
+- **Guessed ratings are saved along with an outage,** and a later file of the same name keeps them, though the page says that they're guessed from its readings. A chiller that didn't run in the first file stays at 10 kW.
+- Applying any setting under Plant, even just the rest, confirms the ratings and takes away the warning that they're guessed.
+
+### The alternative and the views
+
+- The log's beginning isn't a gap. So the alternative may leave out a chiller that started just before the first row, and what it runs in that row is no start.
 - Where the log itself runs a chiller during its outage, the page may have no alternative to offer and keep to the log. The outage's row says for how long it ran.
+- **A threshold's replay holds its steps, so it shows few rapid switches whatever the setpoints.** On the sample, the very ones that hunt (1,040 and 1,025 kW) give 240 → 3. Compare new setpoints with a replay of today's, and look at the switches and the energy.
+- A threshold needs two combinations whose ratings differ. Where they're rated alike or the lead rotates, Thresholds may say that the plant never stepped both up and down, and the hunting shows only as other short runs.
+- Starts forgets its filter, sorting and page when you leave it.
+
+### Staging
+
+- A table's replay takes the ratings as given, though guessed ones come from the whole log. It takes the log's gaps and stops as given too, and telling a stop from a dead meter can look 15 minutes ahead.
+- The page doesn't count the rests that were cut short for the load, and a suggestion doesn't avoid them. They can be seen in the download. Controls that hold a resting chiller off would leave the load unmet there.
+- A suggestion may not be the very best table. And since unpriced time counts neither way, it may favor a stage whose losses can't be priced, so look at each stage's unpriced time. Up to a quarter of the running time may be unpriced, and most of one stage's.
+- A table's net energy can be more than the headline's, which holds each combination for the minimum time and asks that each change be worth something.
+- **Undo the suggestion also goes, and your own table with it,** if you choose **Replay this table** without changing anything, or open another log and come back.
 
 ## The rules that it keeps
 
@@ -150,7 +179,7 @@ The running totals behind the headline and the timeline are proved to be sums. E
 - Chillers share a load in proportion to their ratings, which are guessed until you enter them. The fluid is plain water, and pumps and towers aren't counted.
 - A chiller's curve is learned from the whole log, so cleaning its tubes halfway through blurs it.
 - A start and a stop that both fall between two rows can't be seen.
-- The sums run on the page's own thread. A year of five-minute readings takes a second or two, and the largest log about five. Suggesting a table takes about two seconds and four.
+- The sums run on the page's own thread. A year of five-minute readings takes a few seconds. The largest log can take half a minute to open, and over half as long to apply a setting. Suggesting a table takes up to about five seconds and twelve.
 
 ## The code
 
