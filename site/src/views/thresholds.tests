@@ -265,6 +265,11 @@ test "the typical load of other short runs leaves out gaps, and there's none if 
     == ["CH-2 made 3 other short runs, typically at 314 kW."]
 }
 
+test "a short run that begins with the plant, and ends without it, is among the others" {
+  expect hunting_in(open_rated(june_csv(".Hl...")))
+    == ["CH-2 made 1 other short run, typically at 0 kW."]
+}
+
 test "the sample has one other short run, and its headline is as it was" {
   set_time_limit(120s)
   tab = open_tab("/")
