@@ -1,7 +1,7 @@
 import test_tabs { css, open_tab, role }
 import ./browsing { avoidable, drop_file, open_rated, open_with, settle, totals }
 import ./files/log_file { read_log }
-import ./fixture { csv_of, june_csv, morning, plain_day, staging_csv }
+import ./fixture { csv_of, morning, plain_day }
 import ./views/guide { example_file }
 
 with test_tabs
@@ -23,7 +23,7 @@ test "a file's totals are those worked out by hand, and it's still open after a 
   tab.reload()
   settle()
 
-  expect tab.texts(css("#source")) == ["morning.csv · Mon 2 Mar 2026, 06:00 to 14:00"]
+  expect tab.texts(css("#source")) == ["morning.csv · Mon 1 Jun 2026, 06:00 to 14:00"]
   expect tab.texts(css("#verdict mark")) == ["150 kWh less"]
   expect tab.texts(css("#totals dd")) == [
     "4,242 kWh",
@@ -60,13 +60,13 @@ test "a file that can't be used is explained, and the open log stays" {
 
 test "what was left out of a file is listed" {
   tab = open_with("....")
-  drop_file(tab, "torn.csv", "{csv_of(morning)}\n2026-03-02 14:00,22,1")
+  drop_file(tab, "torn.csv", "{csv_of(morning)}\n2026-06-01 14:00,22,1")
   expect tab.texts(css(".notes li"))
     == ["Skipped 1 row with an unreadable time or too few cells, first at line 32."]
 }
 
 test "a remark or a comma after a row doesn't lose it" {
-  var lines = june_csv(plain_day).lines().map(line => Text(line))
+  var lines = csv_of(plain_day).lines().map(line => Text(line))
   lines[2].add(",checked")
   for edit line in lines[13..] { line.add(",") }
   tab = open_rated(lines.join("\n"))
@@ -75,7 +75,7 @@ test "a remark or a comma after a row doesn't lose it" {
 }
 
 test "a row with a number too many is skipped, with a note" {
-  var lines = june_csv(plain_day).lines().map(line => Text(line))
+  var lines = csv_of(plain_day).lines().map(line => Text(line))
   lines[4].add(",5")
   tab = open_rated(lines.join("\n"))
   expect totals(tab) == ["2,671 kWh", "15 min of gaps left out", "610 kWh", "2"]
@@ -83,7 +83,7 @@ test "a row with a number too many is skipped, with a note" {
 }
 
 test "a stuck flow meter is a gap with a warning, and its chiller goes on running" {
-  tab = open_rated(june_csv(".aaassaaa22222222aa."))
+  tab = open_rated(csv_of(".aaassaaa22222222aa."))
   expect totals(tab) == ["2,514 kWh", "30 min of gaps left out", "580 kWh", "2"]
   [warning] = tab.texts(css(".warning")) else panic("there's one warning")
   expect warning.starts_with("For 30 min, the water of CH-1 showed more cooling than")
@@ -96,14 +96,14 @@ test "a stuck flow meter is a gap with a warning, and its chiller goes on runnin
 }
 
 test "a faulty reading that's within the chiller's rating is still added up" {
-  tab = open_rated(june_csv(".aaahhaaa22222222aa."))
+  tab = open_rated(csv_of(".aaahhaaa22222222aa."))
   expect totals(tab) == ["2,828 kWh", "with no gaps", "590 kWh", "2"]
   expect tab.count(css(".warning")) == 0
 }
 
 // CH-1 reads these temperatures for two hours, and then CH-2 carries 628.5 kW for two.
 fn with_water_at(temperatures: Str) -> Text {
-  staging_csv(".zzzzzzzzbbbbbbbb.").replace("12.5,12,0,", "12.5,{temperatures},")
+  csv_of(".zzzzzzzzbbbbbbbb.").replace("12.5,12,0,", "12.5,{temperatures},")
 }
 
 test "a thermometer at freezing or below is blank, and earns its chiller no credit" {

@@ -1,6 +1,6 @@
 // Ways to get a page test started.
 import test_tabs { BrowserTab, css, open_tab, role, wait }
-import ./fixture { csv_of, morning, staging_csv }
+import ./fixture { csv_of, morning }
 
 // Opens the page as if this picture's log had been left open, which skips the sample year.
 pub fn open_with(picture: Str) -> BrowserTab { open_text(csv_of(picture)) }
@@ -44,7 +44,7 @@ pub fn add_outage(tab: BrowserTab, chiller: Str, from: Str, to: Str) {
 
 // Opens this picture's log under Staging, with the usual table in use.
 pub fn open_staging(picture: Str) -> BrowserTab {
-  tab = open_rated(staging_csv(picture))
+  tab = open_rated(csv_of(picture))
   tab.click(role(:tab, "Staging"))
   enter_stage(tab, 1, "CH-1")
   enter_stage(tab, 2, "CH-1 CH-2", "650", "550")

@@ -1,7 +1,7 @@
-// A morning at a plant of two chillers, small enough to work out by hand.
+// The tests' plant, which is small enough to work out by hand.
 //
-// Rows are 15 minutes apart, from 06:00 on Monday 2 March 2026. The load is 628.5 kW throughout,
-// which A alone carries on 120 kW and both together on 80 + 90 kW. B was never seen alone.
+// A log is written as a picture, with a mark for each row and a ? for one that's missing. Rows are
+// 15 minutes apart from 06:00 on Monday 1 June 2026, and the condenser is at 22 °C.
 import ./files/log_file { read_log }
 import ./files/timestamp
 import ./rules/curve { Capacity }
@@ -10,60 +10,59 @@ import ./rules/settings { Outage, RestMinutes, Settings }
 import ./rules/staging { Stage, Staging }
 import ./rules/study { Study }
 
-// An a is A alone, a 2 is both, a dot is neither, and ? is a missing row. A starts at 06:15, and B
-// at 08:15, 10:45 and 11:15. The second and third of B's runs last 15 minutes. Both chillers are
-// running after the gap, which is no start.
+// A chiller's cells are its flow, its entering and leaving temperatures, and its power.
+const off = "0,15,15,0"
+const blank = ",,,"
+
+// The load is 628.5 kW wherever a chiller runs, unless it's light (314 kW) or heavy (1,047.5 kW).
+table Mark          | letter: Str | first: Str     | second: Str   | third: Str {
+  all_stopped       | "."         | off            | off           | off
+  first_alone       | "a"         | "30,12,7,120"  | off           | off
+  second_alone      | "b"         | off            | "30,12,7,160" | off
+  second_better     | "g"         | off            | "30,12,7,100" | off
+  second_best       | "B"         | off            | "30,12,7,90"  | off
+  both              | "2"         | "15,12,7,80"   | "15,12,7,90"  | off
+  first_light       | "l"         | "15,12,7,70"   | off           | off
+  both_light        | "k"         | "7.5,12,7,50"  | "7.5,12,7,55" | off
+  both_heavy        | "H"         | "25,12,7,100"  | "25,12,7,110" | off
+  second_blank      | "x"         | "30,12,7,120"  | blank         | off
+  stopped_and_blank | "y"         | off            | blank         | off
+  blank_flow        | "f"         | ",12,7,120"    | off           | off
+  stuck_flow        | "s"         | "999,12,7,120" | off           | off
+  faulty_power      | "h"         | "30,12,7,20"   | off           | off
+  leaving_at_zero   | "z"         | "12.5,12,0,60" | off           | off
+}
+
+// CH-1 starts at 06:15, and CH-2 at 08:15, 10:45 and 11:15. The second and third of CH-2's runs
+// last 15 minutes, and it's never seen alone. Both are running after the gap, which is no start.
 pub const morning = ".aaaaaaaa22222222aa2a2aa??2222.."
 
-// Other pictures may have a b, which is B alone on 100 kW, or rows with blank cells. B's are all
-// blank in an x, where A runs, and in a y, where it's stopped. An f is A alone with a blank flow,
-// an s has that flow stuck at 999 L/s, and an h has A's power at 20 kW. An l is A alone at a
-// light load of 314 kW, and an H is both at a heavy one of 1,047.5 kW. A B is B alone
-// on only 90 kW, and a k is both at the light load. A z is A alone with its leaving water at zero.
-pub fn csv_of(picture: Str) -> Text {
+// It has 2,828 kWh of cooling on 640 kWh of electricity, of which 100 are avoidable, and 2 starts.
+pub const plain_day = ".aaaaaaaa22222222aa."
+
+pub fn csv_of(picture: Str, chillers: Int = 2) -> Text {
+  csv_with_times(picture, at => timestamp.write(minute_at(at)), chillers: chillers)
+}
+
+// Each row's time is written as `time_at` gives it, from the row's place in the picture.
+pub fn csv_with_times(picture: Str, time_at: fn(Int) -> Text, chillers: Int = 2) -> Text {
   var text = "Time,Condenser (C)"
-  for name in ["A", "B"] {
-    text.add(",{name} flow,{name} entering,{name} leaving,{name} power")
+  for n in 1..=chillers {
+    text.add(",CH-{n} flow,CH-{n} entering,CH-{n} leaving,CH-{n} power")
   }
 
-  for at, mark in picture.bytes {
-    cells = match mark {
-      'a' => "30,12,7,120,0,15,15,0"
-      'b' => "0,15,15,0,30,12,7,100"
-      '2' => "15,12,7,80,15,12,7,90"
-      '.' => "0,15,15,0,0,15,15,0"
-      'x' => "30,12,7,120,,,,"
-      'y' => "0,15,15,0,,,,"
-      'f' => ",12,7,120,0,15,15,0"
-      's' => "999,12,7,120,0,15,15,0"
-      'h' => "30,12,7,20,0,15,15,0"
-      'l' => "15,12,7,70,0,15,15,0"
-      'B' => "0,15,15,0,30,12,7,90"
-      'H' => "25,12,7,100,25,12,7,110"
-      'k' => "7.5,12,7,50,7.5,12,7,55"
-      'z' => "12.5,12,0,60,0,15,15,0"
-      else => continue
-    }
-
-    text.add("\n{timestamp.write(minute_at(at))},22,{cells}")
+  for at, letter in picture.bytes {
+    if letter == '?' { continue }
+    mark = Mark.all.first_where(each => each.letter[0] == letter) else panic("that's no mark")
+    cells = [mark.first, mark.second, mark.third]
+    text.add("\n{time_at(at)},22,{cells[..chillers].join(",")}")
   }
 
   text
 }
 
-// It has 2,828 kWh of cooling on 640 kWh of electricity, of which 100 are avoidable, and 2 starts.
-pub const plain_day = ".aaaaaaaa22222222aa."
-
-// The same rows as the engineer's own logger writes them, on 1 June and for CH-1 and CH-2.
-pub fn june_csv(picture: Str) -> Text {
-  csv_of(picture)
-    .replace("2026-03-02", "2026-06-01")
-    .replace(",A ", ",CH-1 ")
-    .replace(",B ", ",CH-2 ")
-}
-
 pub fn minute_at(position: Int) -> Int {
-  (timestamp.parse("2026-03-02 06:00") else panic("that's a time")).minute + position * 15
+  (timestamp.parse("2026-06-01 06:00") else panic("that's a time")).minute + position * 15
 }
 
 pub fn study_of(picture: Str, outages: List<Outage> = []) -> Study {
@@ -71,11 +70,8 @@ pub fn study_of(picture: Str, outages: List<Outage> = []) -> Study {
   Study.of(loaded.log, Settings { capacities: [800_000, 800_000], outages })
 }
 
-// In the logs for staging tables, CH-2 alone draws 160 kW, and so is the worse of the two.
-pub fn staging_csv(picture: Str) -> Text { june_csv(picture).replace("30,12,7,100", "30,12,7,160") }
-
 pub fn staging_study(picture: Str, outages: List<Outage> = [], rest: RestMinutes = 0) -> Study {
-  rated_study(staging_csv(picture), outages, rest)
+  rated_study(csv_of(picture), outages, rest)
 }
 
 // Every rating is 700 kW.
@@ -83,13 +79,6 @@ pub fn rated_study(text: Str, outages: List<Outage>, rest: RestMinutes) -> Study
   loaded = read_log(text) catch refusal { panic("{refusal.message}") }
   capacities = loaded.log.chillers.map(_ => Capacity(700_000))
   Study.of(loaded.log, Settings { capacities, outages, min_rest_minutes: rest })
-}
-
-// The same log, with a CH-3 that's stopped throughout.
-pub fn with_third_chiller(text: Str) -> Text {
-  lines = text.lines()
-  rows = lines[1..].map(row => "{row},0,15,15,0").join("\n")
-  "{lines[0]},CH-3 flow,CH-3 entering,CH-3 leaving,CH-3 power\n{rows}"
 }
 
 pub fn june_outage(chiller: Int, from: Str, to: Str) -> Outage {

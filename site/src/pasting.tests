@@ -3,14 +3,15 @@ import test_tabs { css, role }
 import ./browsing { avoidable, drop_file, open_rated, totals }
 import ./files/log_file { read_log }
 import ./files/timestamp
-import ./fixture { june_csv, plain_day, with_third_chiller }
+import ./fixture { csv_of, plain_day }
 
-// The plain day, and under it the same from 11:00, which has its heading row at line 22.
-fn pasted(change: fn(Str) -> Text) -> Text {
-  lines = june_csv(plain_day.repeat(2)).lines()
-  second = (lines[..1].list() + lines[21..].list()).join("\n")
-  "{lines[..21].join("\n")}\n{change(second)}"
+// The plain day again, from 11:00.
+fn later_day(chillers: Int = 2) -> Text {
+  csv_of("?".repeat(plain_day.size) + plain_day, chillers: chillers)
 }
+
+// The plain day, and under it this export, which then has its heading row at line 22.
+fn pasted(second: Str) -> Text { "{csv_of(plain_day)}\n{second}" }
 
 fn with_chillers_swapped(text: Str) -> Text {
   rows = text.lines().map(line => {
@@ -26,9 +27,10 @@ fn in_cubic_meters(text: Str) -> Text {
 }
 
 test "a second export with other columns is refused, and the open log stays" with test_tabs {
-  tab = open_rated(june_csv(plain_day))
-  text = each(pasted(with_chillers_swapped), pasted(in_cubic_meters), pasted(with_third_chiller))
-  drop_file(tab, "both.csv", text)
+  tab = open_rated(csv_of(plain_day))
+  second =
+    each(with_chillers_swapped(later_day()), in_cubic_meters(later_day()), later_day(chillers: 3))
+  drop_file(tab, "both.csv", pasted(second))
   expect totals(tab) == ["2,828 kWh", "with no gaps", "640 kWh", "2"]
   expect tab.has_text(role(:alert), "both.csv wasn't opened. The headings at line 22 ")
 }
@@ -45,9 +47,8 @@ fn with_remark_for_headings(text: Str) -> Text {
 }
 
 test "a second export with the same columns is read, however they're worded" with test_tabs {
-  tab = open_rated(
-    each(pasted(text => Text(text)), pasted(reworded), pasted(with_remark_for_headings))
-  )
+  second = each(later_day(), reworded(later_day()), with_remark_for_headings(later_day()))
+  tab = open_rated(pasted(second))
   expect totals(tab) == ["5,657 kWh", "with no gaps", "1,280 kWh", "4"]
   expect avoidable(tab) == ["200 kWh less"]
 }

@@ -4,21 +4,15 @@ import test_tabs { role }
 import ./browsing { drop_file, open_text, open_with, totals }
 import ./files/log_file { Refusal, read_log }
 import ./files/timestamp
-import ./fixture { csv_of, minute_at }
+import ./fixture { csv_with_times, minute_at }
 import ./rules/starts { find_starts, state_of }
 
 // The picture's rows, each written this many seconds after 06:00.
 fn timed(picture: Str, seconds_at: fn(Int) -> Int) -> Text {
-  lines = csv_of(picture.replace("?", ".")).lines()
-  var text = Text(lines[0])
-  for at, line in lines[1..] {
-    if picture[at] == '?' { continue }
+  csv_with_times(picture, at => {
     second = minute_at(0) * 60 + seconds_at(at)
-    (_, some(cells)) = line.cut(',') else panic("a row has cells")
-    text.add("\n{timestamp.write(second / 60)}:{(second % 60).zero_pad(2)},{cells}")
-  }
-
-  text
+    "{timestamp.write(second / 60)}:{(second % 60).zero_pad(2)}"
+  })
 }
 
 const twenty_starts = "{".aaaa".repeat(20)}."

@@ -14,9 +14,9 @@ test "times are marked in hours, Mondays or months, to suit the view" {
   log = study_of(".".repeat(96 * 100)).log
   evening = time_ticks(log, Span { from: 48.0, to: 96.0 })
   expect evening.map(tick => (tick.fraction, tick.label))
-    == [(0.0, "18:00"), (0.25, "21:00"), (0.5, "3 Mar"), (0.75, "03:00")]
+    == [(0.0, "18:00"), (0.25, "21:00"), (0.5, "2 Jun"), (0.75, "03:00")]
   expect time_ticks(log, Span { from: 0.0, to: 2400.0 }).map(tick => tick.label)
-    == ["9 Mar", "16 Mar", "23 Mar"]
+    == ["8 Jun", "15 Jun", "22 Jun"]
   expect time_ticks(log, Span { from: 0.0, to: 9600.0 }).map(tick => tick.label)
-    == ["Apr", "May", "Jun"]
+    == ["Jul", "Aug", "Sep"]
 }

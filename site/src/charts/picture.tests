@@ -43,7 +43,7 @@ test "a lane has its own chiller's runs, starts and outages" {
 }
 
 test "a zoomed lane marks a start in its first or last reading, and none outside it" {
-  // B starts at readings 9, 19 and 21, and the last two of those runs are short.
+  // CH-2 starts at readings 9, 19 and 21, and the last two of those runs are short.
   study = study_of(morning)
   marks = [(9.0, 19.0), (10.0, 20.0), (20.0, 30.0)].map(((from, to)) => {
     b = Picture.of(study, Span { from, to }).lanes[1]
@@ -55,7 +55,7 @@ test "a zoomed lane marks a start in its first or last reading, and none outside
 }
 
 test "a long span is drawn in means, which a gap doesn't drag down" {
-  // Each hour has two readings of both chillers, one of A alone, and one that's missing.
+  // Each hour has two readings of both chillers, one of CH-1 alone, and one that's missing.
   study = study_of("{"a".repeat(12)}{"22a?".repeat(400)}aaaa")
   picture = Picture.of(study, Span { from: 0.0, to: 1616.0 })
   expect heights_at(picture.power.needed, 0.5001, picture.power.scale.top) == [0, 153]
@@ -69,7 +69,7 @@ test "a long span shades the mean of what was avoidable" {
 }
 
 test "a reading at which the alternative draws more is drawn above the meter" {
-  power = Picture.of(study_of("aaaaaaa222b222".pad_end(32, fill: '.')), whole_morning).power
+  power = Picture.of(study_of("aaaaaaa222g222".pad_end(32, fill: '.')), whole_morning).power
   expect levels(power.needed, 10, power.scale.top) == [0, 100]
   expect levels(power.extra, 10, power.scale.top) == [100, 120]
   expect levels(power.avoidable, 10, power.scale.top) == []

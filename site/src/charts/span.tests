@@ -8,12 +8,12 @@ test "zooming keeps the reading under the pointer where it is" {
 }
 
 test "a day, a week and a month follow the calendar" {
-  // The log begins at 06:00 on Monday 2 March, with 96 readings a day.
+  // The log begins at 06:00 on Monday 1 June, with 96 readings a day.
   log = study_of(".".repeat(96 * 70)).log
   spans = Zoom.all.map(zoom => Span.around(log, 96 * 31, zoom))
   expect spans.map(span => (span.first() + 24, span.end() + 24)) == [
     (24, 96 * 70 + 24),
-    (96 * 30, 96 * 60),
+    (96 * 30, 96 * 61),
     (96 * 28, 96 * 35),
     (96 * 31, 96 * 32),
     (96 * 31 + 18, 96 * 31 + 30),

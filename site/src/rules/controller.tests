@@ -1,6 +1,5 @@
 import ../fixture {
-  early_staging, june_outage, rated_study, staging_csv, staging_of, staging_study, usual_staging,
-  with_third_chiller,
+  csv_of, early_staging, june_outage, rated_study, staging_of, staging_study, usual_staging,
 }
 import ./lineup { lineup_of }
 import ./settings { Outage, RestMinutes }
@@ -28,7 +27,7 @@ fn followed_by_three(
   outages: List<Outage> = [],
   rest: RestMinutes = 0,
 ) -> (Text, Text) {
-  followed_in(rated_study(with_third_chiller(staging_csv(picture)), outages, rest), staging)
+  followed_in(rated_study(csv_of(picture, chillers: 3), outages, rest), staging)
 }
 
 fn lead_only() -> Staging { staging_of(2, [([0], 0, 0)]) }

@@ -5,8 +5,8 @@ import ./reading { Reading }
 import ./settings { Outage }
 
 test "the morning's totals are those worked out by hand" {
-  // A ran alone for 13 readings and both for 14, and each of those could have saved 50 kW, but
-  // for the two after the gap, where B may have only just started.
+  // CH-1 ran alone for 13 readings and both for 14, and each of those could have saved 50 kW, but
+  // for the two after the gap, where CH-2 may have only just started.
   study = study_of(morning)
   expect study.tally(0, 32) == Tally {
     cooling: 27.0 * 628.5 / 4.0,
@@ -33,7 +33,7 @@ test "nothing is saved by a chiller that's out" {
 }
 
 test "stopping a chiller saves nothing if its standby power eats up the difference" {
-  // Both together draw 125 kW. A alone draws 120 kW, but then B's heaters draw 9 kW.
+  // Both together draw 125 kW. CH-1 alone draws 120 kW, but then CH-2's heaters draw 9 kW.
   text = csv_of("aaaaaaaa{"2".repeat(40)}")
     .replace("0,15,15,0", "0,15,15,9")
     .replace("12,7,80", "12,7,60")
@@ -65,7 +65,7 @@ test "a saving is just what the plant's meters would have shown" (
   choices: List<Choice>,
 ) {
   // Each combination is first seen for long enough to be learned.
-  picture = "aaaaaaabbbbbbb2222222" + choices.map(choice => "ab2".bytes[Int(choice)]).utf8_lossy()
+  picture = "aaaaaaaggggggg2222222" + choices.map(choice => "ag2".bytes[Int(choice)]).utf8_lossy()
   var log = study_of(picture).log
   for chiller in 0..2 {
     for at, mark in picture.bytes {
@@ -75,13 +75,14 @@ test "a saving is just what the plant's meters would have shown" (
     }
   }
 
+  lineups = lineups_in(picture.replace("g", "b"))
   watts = Map.of([0, 7, 14], at => {
-    (lineups_in(picture)[at], log.chillers.sum(each => Int(each.readings[at].power else 0)))
+    (lineups[at], log.chillers.sum(each => Int(each.readings[at].power else 0)))
   })
 
   settings = Settings { capacities: [800_000, 800_000], change_kilowatt_hours: 0 }
   plan = Study.of(log, settings).plan
-  for at, ran in lineups_in(picture) {
+  for at, ran in lineups {
     expect plan.savings[at] == watts[ran] - watts[plan.lineups[at]]
   }
 }

@@ -23,7 +23,7 @@ test "a switch has the load that came before it" {
   expect find_switches(snapshots, lineups_in("a2"), 3).map(switch => switch.load) == [550_000]
 }
 
-test "the morning hunts between A and both" {
+test "the morning hunts between CH-1 and both" {
   study = study_of(morning)
   [threshold] = find_thresholds(study) else panic("the morning has one threshold")
   expect (threshold.smaller, threshold.larger) == (lineup_of([0]), lineup_of([0, 1]))
@@ -52,7 +52,7 @@ fn replay_of(study: Study, down: Int, up: Int) -> (Int, Int, F64) {
   (replay.switch_count, replay.rapid_count, replay.kilowatt_hours_saved)
 }
 
-test "setpoints above the load keep to A, and those below it keep to both" {
+test "setpoints above the load keep to CH-1, and those below it keep to both" {
   // Either way there's one switch, to meet the log beside the gap.
   study = study_of(morning)
   expect replay_of(study, 700, 750) == (1, 0, 150.0)
@@ -60,7 +60,7 @@ test "setpoints above the load keep to A, and those below it keep to both" {
 }
 
 test "between the setpoints, the sequence stays as it was" {
-  // It begins the morning on A, and comes out of the gap on both.
+  // It begins the morning on CH-1, and comes out of the gap on both.
   expect replay_of(study_of(morning), 500, 700) == (0, 0, 125.0)
 }
 
@@ -70,11 +70,11 @@ test "a replay doesn't start a chiller that's out" {
 }
 
 test "a replay counts only its own threshold's switches" {
-  // The switch from A to B stays, and has nothing to do with these setpoints.
+  // The switch from CH-1 to CH-2 stays, and has nothing to do with these setpoints.
   expect replay_of(study_of("aaaaaaaa22222222aabb"), 700, 750) == (0, 0, 100.0)
 }
 
-// The replay of a picture, which comes after A has been seen alone and with B, and a stop.
+// The replay of a picture, which comes after CH-1 has been seen alone and with CH-2, and a stop.
 fn replayed(picture: Str, down: Int, up: Int, outages: List<Outage> = []) -> List<Lineup> {
   seen = "aaaaaa222222kkkkkkllllll."
   study = study_of(seen + picture, outages: outages)

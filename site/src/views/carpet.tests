@@ -19,8 +19,8 @@ test "a click goes to that hour of that day, or to the nearest that the log has"
   tab = open_with(morning.repeat(12))
   box = tab.bounding_box(css("#carpet"))
   for (across, down, expected) in [
-    (0.5, 16.5, ["Wed 4 Mar 2026, 00:00 to 24:00", "Wed 4 Mar 2026, 16:15"]),
-    (0.9, 20.5, ["Thu 5 Mar 2026, 06:00 to Fri 06:00", "Fri 6 Mar 2026, 05:45"]),
+    (0.5, 16.5, ["Wed 3 Jun 2026, 00:00 to 24:00", "Wed 3 Jun 2026, 16:15"]),
+    (0.9, 20.5, ["Thu 4 Jun 2026, 06:00 to Fri 06:00", "Fri 5 Jun 2026, 05:45"]),
   ] {
     tab.point_at(css("#carpet"), box.width * across, box.height * down / 24.0)
     tab.pointer_down()
@@ -36,7 +36,7 @@ test "the arrow keys go a day at a time, and the frame follows" {
   for _ in 0..5 { tab.press_in(css("#carpet"), "left") }
   tab.press_in(css("#carpet"), "right")
   settle()
-  expect tab.texts(css("#period")) == ["Tue 3 Mar 2026, 00:00 to 24:00"]
+  expect tab.texts(css("#period")) == ["Tue 2 Jun 2026, 00:00 to 24:00"]
 
   (carpet, frame) = (tab.bounding_box(css("#carpet")), tab.bounding_box(css(".brush")))
   expect frame.x.is_near(carpet.x + carpet.width / 5.0, 1.0)

@@ -5,7 +5,7 @@ import ../fixture { csv_of, morning }
 with test_tabs
 
 test "each chiller's card has its own hours, starts and efficiency" {
-  // A's steady readings are 12 alone and 13 in company, and B's are 10.
+  // CH-1's steady readings are 12 alone and 13 in company, and CH-2's are 10.
   tab = open_with(morning)
   tab.click(role(:tab, "Chillers"))
   expect tab.texts(css(".chiller-card h2 .note")) == ["rated 630 kW", "rated 320 kW"]
@@ -14,7 +14,7 @@ test "each chiller's card has its own hours, starts and efficiency" {
 }
 
 test "the curves have a dot for each load that was seen, and no line between distant ones" {
-  // A reached 3.93 at 49.9% of its rating and 5.24 at 99.8%, on a chart that goes to 6 and 120%.
+  // CH-1 reached 3.93 at 49.9% of its rating and 5.24 at 99.8%, on a chart that goes to 6 and 120%.
   tab = open_with(morning)
   tab.click(role(:tab, "Chillers"))
   expect tab.texts(css("#curves .level")).last() == "6"
@@ -25,7 +25,7 @@ test "the curves have a dot for each load that was seen, and no line between dis
 }
 
 test "each band of weather has its own curves" {
-  // The warm rows come after the morning's, and only A ran in them.
+  // The warm rows come after the morning's, and only CH-1 ran in them.
   warm = csv_of("{"?".repeat(32)}aaaaaaaa").replace(",22,", ",28,").lines()[1..].join("\n")
   tab = open_with("....")
   drop_file(tab, "two-bands.csv", "{csv_of(morning)}\n{warm}")

@@ -13,7 +13,7 @@ fn apply(tab: BrowserTab, entries: [(Str, Str)]) {
 test "a rating that's below the load rules the chiller out, and is remembered" {
   tab = open_plant()
   expect tab.is_visible(css("#guessed"))
-  apply(tab, [("A, kW", "600")])
+  apply(tab, [("CH-1, kW", "600")])
   expect avoidable(tab) == [] and tab.is_visible("These are in use.")
 
   tab.reload()
@@ -34,22 +34,22 @@ fn open_second_tab() -> BrowserTab {
 test "a tab that was opened earlier doesn't put the guessed ratings back" {
   first = open_plant()
   second = open_second_tab()
-  apply(first, [("A, kW", "650")])
+  apply(first, [("CH-1, kW", "650")])
   apply(second, [("Minimum running time, minutes", "45")])
-  expect open_second_tab().value("A, kW") == "650"
+  expect open_second_tab().value("CH-1, kW") == "650"
 }
 
 test "what's being typed in one tab outlasts a change in another" {
   first = open_plant()
   second = open_second_tab()
-  second.type("B, kW", "900")
-  apply(first, [("A, kW", "650")])
-  expect (second.value("A, kW"), second.value("B, kW")) == ("650", "900")
+  second.type("CH-2, kW", "900")
+  apply(first, [("CH-1, kW", "650")])
+  expect (second.value("CH-1, kW"), second.value("CH-2, kW")) == ("650", "900")
 }
 
 table Field     | label: Str {
-  first_rating  | "A, kW"
-  second_rating | "B, kW"
+  first_rating  | "CH-1, kW"
+  second_rating | "CH-2, kW"
   min_run       | "Minimum running time, minutes"
   min_rest      | "Minimum rest, minutes"
   change_cost   | "Least saving for a change, kWh"
@@ -77,8 +77,8 @@ test "whatever is entered in either of two tabs is kept, and both show it" (turn
       }
       :add_outage => {
         outages += 1
-        tab.type("Out from", "2026-03-02T12:0{outages}")
-        tab.type("Back at", "2026-03-02T14:00")
+        tab.type("Out from", "2026-06-01T12:0{outages}")
+        tab.type("Back at", "2026-06-01T14:00")
         tab.click("Add outage")
         settle()
       }
@@ -93,7 +93,7 @@ test "whatever is entered in either of two tabs is kept, and both show it" (turn
 
 test "true ratings let a replay use both chillers" {
   tab = open_plant()
-  apply(tab, [("A, kW", "650"), ("B, kW", "650")])
+  apply(tab, [("CH-1, kW", "650"), ("CH-2, kW", "650")])
   tab.click(role(:tab, "Thresholds"))
   settle()
   expect tab.texts(css("#replay dd")) == ["6 → 1", "3 → 0", "150 kWh more"]
@@ -113,7 +113,7 @@ test "a dearer change is only made for the larger saving" {
 }
 
 test "the standby power decides what counts as running" {
-  // Only A alone draws more than 100 kW, and it does that four separate times.
+  // Only CH-1 alone draws more than 100 kW, and it does that four separate times.
   tab = open_plant()
   apply(tab, [("Standby power, kW", "100"), ("Cooling while stopped, kW", "400")])
   expect tab.texts(css("#totals dd"))[4] == "4"
@@ -125,8 +125,8 @@ test "a meter that the water contradicts is pointed out, and can be believed aft
   tab = open_plant()
   expect tab.count(css(".disputed")) == 0
   drop_file(tab, "dead.csv", csv_of("aa22aa").replace("12,7,80", "12,7,0"))
-  [warning] = tab.texts(css(".disputed")) else panic("only A's meter is in doubt")
-  expect warning.starts_with("For 30 min, the meter of A read standby")
+  [warning] = tab.texts(css(".disputed")) else panic("only CH-1's meter is in doubt")
+  expect warning.starts_with("For 30 min, the meter of CH-1 read standby")
   expect tab.texts(css("#totals dd"))[4] == "1"
 
   apply(tab, [("Cooling while stopped, kW", "400")])
@@ -135,16 +135,16 @@ test "a meter that the water contradicts is pointed out, and can be believed aft
 
 test "a rating that isn't applied yet is still there after a look at the chillers" {
   tab = open_plant()
-  tab.type("A, kW", "777")
+  tab.type("CH-1, kW", "777")
   tab.click(role(:tab, "Chillers"))
   tab.click(role(:tab, "Plant"))
-  expect tab.value("A, kW") == "777"
+  expect tab.value("CH-1, kW") == "777"
 }
 
 test "every field under Plant keeps what was typed, whichever view is visited" {
   elsewhere = each("Timeline", "Chillers", "Thresholds", "Starts", "Staging")
   entries = Field.all.map(field => (field.label, "77"))
-    + [("Chiller", "1"), ("Out from", "2026-03-02T12:00"), ("Back at", "2026-03-02T13:00")]
+    + [("Chiller", "1"), ("Out from", "2026-06-01T12:00"), ("Back at", "2026-06-01T13:00")]
   tab = open_plant()
   expect tab.count(css("form :is(input, select)")) == entries.size
   for (label, text) in entries { tab.type(label, text) }
@@ -158,13 +158,13 @@ test "every field under Plant keeps what was typed, whichever view is visited" {
 
 test "a form that's half filled or out of range changes nothing" {
   tab = open_plant()
-  apply(tab, [("A, kW", "600"), ("Minimum running time, minutes", each("", "0", "many"))])
+  apply(tab, [("CH-1, kW", "600"), ("Minimum running time, minutes", each("", "0", "many"))])
   expect avoidable(tab) == ["150 kWh less"] and tab.is_visible("These aren't applied yet.")
 }
 
 test "saved settings that don't fit the log are set aside" {
   tab = open_plant()
-  tab.store(:local, "settings", `{"log: A, B":{"capacities":[1000]}}`)
+  tab.store(:local, "settings", `{"log: CH-1, CH-2":{"capacities":[1000]}}`)
   tab.reload()
   settle()
   expect avoidable(tab) == ["150 kWh less"]
@@ -197,7 +197,7 @@ test "settings that were saved before there was a rest load with a rest of 0" {
   figures = `"capacities":[650000,750000],"are_capacities_guessed":false,"min_run_minutes":45,`
     + `"change_kilowatt_hours":11,"standby_kilowatts":12,"idle_cooling_kilowatts":130`
   tab = open_plant()
-  tab.store(:local, "settings", "\{\"log: A, B\":\{{figures},\"outages\":[{outage}]}}")
+  tab.store(:local, "settings", "\{\"log: CH-1, CH-2\":\{{figures},\"outages\":[{outage}]}}")
   tab.reload()
   settle()
   tab.click(role(:tab, "Plant"))

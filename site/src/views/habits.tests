@@ -8,13 +8,13 @@ with test_tabs
 test "the morning's one habit has all of its waste, and leads to its worst instance" {
   tab = open_with(morning)
   expect tab.texts(css("#habits tbody td"))
-    == ["One too many", "A + B", "A", "629 kW", "3 h", "150 kWh", "2 Mar 2026"]
+    == ["One too many", "CH-1 + CH-2", "CH-1", "629 kW", "3 h", "150 kWh", "1 Jun 2026"]
   expect tab.has_text(css("#habits"), "the alternative makes 1 start to the log's 4.")
 
   tab.click("Next start")
-  tab.click("2 Mar 2026")
+  tab.click("1 Jun 2026")
   settle()
-  expect tab.texts(css("#inspector h2")) == ["Mon 2 Mar 2026, 08:15"]
+  expect tab.texts(css("#inspector h2")) == ["Mon 1 Jun 2026, 08:15"]
 }
 
 test "the download has every instance" {
@@ -22,10 +22,10 @@ test "the download has every instance" {
   tab.click("Download every instance")
   rows = csv.rows(tab.downloads()[0].text(), ',')
   expect rows[1..].map(cells => cells.join(",")) == [
-    "2026-03-02 08:15,2026-03-02 10:15,A + B,A,100.00",
-    "2026-03-02 10:45,2026-03-02 11:00,A + B,A,12.50",
-    "2026-03-02 11:15,2026-03-02 11:30,A + B,A,12.50",
-    "2026-03-02 13:00,2026-03-02 13:30,A + B,A,25.00",
+    "2026-06-01 08:15,2026-06-01 10:15,CH-1 + CH-2,CH-1,100.00",
+    "2026-06-01 10:45,2026-06-01 11:00,CH-1 + CH-2,CH-1,12.50",
+    "2026-06-01 11:15,2026-06-01 11:30,CH-1 + CH-2,CH-1,12.50",
+    "2026-06-01 13:00,2026-06-01 13:30,CH-1 + CH-2,CH-1,25.00",
   ]
 }
 

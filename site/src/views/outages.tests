@@ -1,20 +1,20 @@
 import test_tabs { BrowserTab, css, open_tab, role }
 import ../browsing { add_outage, avoidable, open_plant, open_rated, settle, totals }
-import ../fixture { csv_of, june_csv, morning, plain_day }
+import ../fixture { csv_of, csv_with_times, morning, plain_day }
 
 with test_tabs
 
 test "an outage takes away the savings that needed its chiller, until it's removed" {
   tab = open_plant()
-  add_outage(tab, "A", "2026-03-02T12:00", "2026-03-03T09:00")
+  add_outage(tab, "CH-1", "2026-06-01T12:00", "2026-06-02T09:00")
   settle()
   expect avoidable(tab) == ["125 kWh less"]
   expect tab.texts(css("#outages small")) == [
-    "Mon 2 Mar 2026, 12:00 to Tue 3 Mar 2026, 09:00",
+    "Mon 1 Jun 2026, 12:00 to Tue 2 Jun 2026, 09:00",
     "The log shows it running for 1 h of this.",
   ]
 
-  tab.click("Remove the outage of A from Mon 2 Mar 2026, 12:00")
+  tab.click("Remove the outage of CH-1 from Mon 1 Jun 2026, 12:00")
   settle()
   expect avoidable(tab) == ["150 kWh less"]
 
@@ -24,7 +24,7 @@ test "an outage takes away the savings that needed its chiller, until it's remov
 }
 
 test "a chiller that's switched off for its outage doesn't blank the plant" {
-  (headings, some(rows)) = june_csv(plain_day).cut('\n') else panic("a log has rows")
+  (headings, some(rows)) = csv_of(plain_day).cut('\n') else panic("a log has rows")
   tab = open_rated(
     "{headings},CH-3 flow,CH-3 entering,CH-3 leaving,CH-3 power\n{rows.replace("\n", ",,,,\n")},,,,"
   )
@@ -45,22 +45,12 @@ test "a blank chiller is a gap only outside its outage, and coming back running 
     ("07:30", "1,100 kWh", "30 min of gaps left out", "235 kWh"),
   )
 
-  tab = open_rated(june_csv(".axxxxxx22."))
+  tab = open_rated(csv_of(".axxxxxx22."))
   add_outage(tab, "CH-2", "2026-06-01T06:30", "2026-06-01T{back_at}")
   settle()
   expect totals(tab) == [cooling, gaps, electricity, "1"]
   tab.click(role(:tab, "Chillers"))
   expect [0, 1].map(n => tab.texts(css(".chiller-card.chiller-{n} dd"))[1]) == ["1", "0"]
-}
-
-// The picture's log, with these times in place of its own.
-fn retimed(picture: Str, times: [Text]) -> Text {
-  var lines = june_csv(picture).lines().map(line => Text(line))
-  for at, time in times {
-    lines[at + 1] = "{time}{lines[at + 1]["2026-06-01 06:00".size..]}"
-  }
-
-  lines.join("\n")
 }
 
 // What the file's notes and the outage form say of the clock.
@@ -72,7 +62,7 @@ test "a log whose offsets change for the summer says which clock it's on" {
     ["00", "15", "30", "45"].map(minute => "2026-03-29T{hour.replace("MM", minute)}")
   })
 
-  tab = open_rated(retimed("..aaaaa.", times))
+  tab = open_rated(csv_with_times("..aaaaa.", at => times[at]))
   expect (totals(tab)[1], totals(tab)[3]) == ("with no gaps", "1")
   expect clock_notes(tab).count(note => note.contains("ll times are at UTC+01:00"))
     == 2 * Int(is_changed)
@@ -81,9 +71,9 @@ test "a log whose offsets change for the summer says which clock it's on" {
 
 test "a replay that's on show takes in an outage that Undo brings back" {
   tab = open_plant()
-  add_outage(tab, "A", "2026-03-02T12:00", "2026-03-02T14:00")
+  add_outage(tab, "CH-1", "2026-06-01T12:00", "2026-06-01T14:00")
   settle()
-  tab.click("Remove the outage of A from Mon 2 Mar 2026, 12:00")
+  tab.click("Remove the outage of CH-1 from Mon 1 Jun 2026, 12:00")
   tab.click(role(:tab, "Thresholds"))
   tab.type("Step up above", "700")
   tab.type("Step down below", "650")
@@ -97,18 +87,18 @@ test "a replay that's on show takes in an outage that Undo brings back" {
 
 test "an outage is drawn in its own lane, and is given as the reason for ruling a chiller out" {
   tab = open_plant()
-  add_outage(tab, "B", "2026-03-02T06:00", "2026-03-02T10:00")
+  add_outage(tab, "CH-2", "2026-06-01T06:00", "2026-06-01T10:00")
   settle()
   tab.click(role(:tab, "Timeline"))
   expect tab.attribute(css(".chiller-1 path.outage"), "d") == "M0 0V0H500V100H0Z"
-  expect tab.texts(css("#ruled-out li")) == ["B: B is out of service"]
+  expect tab.texts(css("#ruled-out li")) == ["CH-2: CH-2 is out of service"]
 }
 
 test "an outage that's incomplete, backward or outside the log is explained" {
   tab = open_plant()
   var mistakes = List<Text>()
   for to in ["", "2025-03-02T11:00", "2025-03-02T13:00"] {
-    add_outage(tab, "A", "2025-03-02T12:00", to)
+    add_outage(tab, "CH-1", "2025-03-02T12:00", to)
     mistakes.extend(tab.texts(css("#mistake")))
   }
 
@@ -117,25 +107,25 @@ test "an outage that's incomplete, backward or outside the log is explained" {
     and mistakes == [
       "Give a date and a time for both ends.",
       "It has to come back after it goes out.",
-      "That's outside this log, which covers Mon 2 Mar 2026, 06:00 to 14:00.",
+      "That's outside this log, which covers Mon 1 Jun 2026, 06:00 to 14:00.",
     ]
 }
 
 test "changes that are made in a hurry all count, and the same outage counts once" {
   tab = open_plant()
-  add_outage(tab, "A", "2026-03-02T12:00", "2026-03-02T14:00")
-  add_outage(tab, "A", "2026-03-02T12:00", "2026-03-02T14:00")
-  add_outage(tab, "B", "2026-03-02T06:00", "2026-03-02T07:00")
+  add_outage(tab, "CH-1", "2026-06-01T12:00", "2026-06-01T14:00")
+  add_outage(tab, "CH-1", "2026-06-01T12:00", "2026-06-01T14:00")
+  add_outage(tab, "CH-2", "2026-06-01T06:00", "2026-06-01T07:00")
   tab.click("Apply")
   settle()
-  expect tab.texts(css("#outages strong")) == ["B", "A"]
+  expect tab.texts(css("#outages strong")) == ["CH-2", "CH-1"]
 }
 
 test "an outage isn't given to a log that was opened while it waited" {
   tab = open_plant()
   tab.add_file("other.csv", "text/csv", csv_of(morning).bytes)
   tab.drop_files(css("h1"), ["other.csv"])
-  add_outage(tab, "A", "2026-03-02T12:00", "2026-03-02T14:00")
+  add_outage(tab, "CH-1", "2026-06-01T12:00", "2026-06-01T14:00")
   settle()
   expect tab.has_text(css("#source"), "other.csv") and tab.count(css("#outages li")) == 0
 }
@@ -145,23 +135,23 @@ test "two tabs don't lose each other's outages" {
   second = open_tab("/")
   settle()
   second.click(role(:tab, "Plant"))
-  add_outage(first, "A", "2026-03-02T12:00", "2026-03-02T14:00")
-  add_outage(second, "B", "2026-03-02T06:00", "2026-03-02T07:00")
+  add_outage(first, "CH-1", "2026-06-01T12:00", "2026-06-01T14:00")
+  add_outage(second, "CH-2", "2026-06-01T06:00", "2026-06-01T07:00")
   settle()
   first.reload()
   settle()
   first.click(role(:tab, "Plant"))
-  expect first.texts(css("#outages strong")) == ["B", "A"]
+  expect first.texts(css("#outages strong")) == ["CH-2", "CH-1"]
 }
 
 test "outages still add up when the browser can't save them" {
   tab = open_plant()
-  add_outage(tab, "A", "2026-03-02T06:00", "2026-03-02T06:30")
+  add_outage(tab, "CH-1", "2026-06-01T06:00", "2026-06-01T06:30")
   settle()
   tab.set_storage_full(true)
-  add_outage(tab, "B", "2026-03-02T07:00", "2026-03-02T08:00")
+  add_outage(tab, "CH-2", "2026-06-01T07:00", "2026-06-01T08:00")
   settle()
-  add_outage(tab, "A", "2026-03-02T12:00", "2026-03-02T14:00")
+  add_outage(tab, "CH-1", "2026-06-01T12:00", "2026-06-01T14:00")
   settle()
-  expect tab.texts(css("#outages strong")) == ["A", "B", "A"]
+  expect tab.texts(css("#outages strong")) == ["CH-1", "CH-2", "CH-1"]
 }

@@ -2,7 +2,7 @@ import test_tabs { BrowserTab, css, open_tab, role }
 import ../browsing {
   drop_file, enter_stage, open_rated, open_staging, outcome, settle, stages_in_form,
 }
-import ../fixture { plain_day, staging_csv }
+import ../fixture { csv_of, plain_day }
 
 with test_tabs
 
@@ -41,10 +41,10 @@ test "a bad table is refused with its reason and stage, and the last good one st
 test "a log with another name has no table, and none of what was being typed" {
   tab = open_staging(plain_day)
   tab.type("Stage 2 up, kW", "700")
-  drop_file(tab, "another-plant.csv", staging_csv(plain_day))
+  drop_file(tab, "another-plant.csv", csv_of(plain_day))
   expect stages_in_form(tab) == [""] and status(tab) == "No table is in use yet."
 
-  drop_file(tab, "log", staging_csv(plain_day))
+  drop_file(tab, "log", csv_of(plain_day))
   expect stages_in_form(tab) == usual
 }
 
@@ -134,7 +134,7 @@ test "a suggestion is used, and undoing it brings back both the table and what w
 
 test "a suggestion is remembered, unless it's undone to no table at all" {
   is_undone = each(false, true)
-  tab = open_rated(staging_csv(plain_day))
+  tab = open_rated(csv_of(plain_day))
   tab.click(role(:tab, "Staging"))
   ask_for_one(tab)
   if is_undone { tab.click("Undo the suggestion") }

@@ -9,10 +9,10 @@ test "every start is listed in order, with how its run ended" {
   tab.click(role(:tab, "Starts"))
   expect tab.texts(css("#starts h2")) == ["4 starts"]
   expect tab.texts(css("#starts tbody td")) == [
-    "Mon 2 Mar 2026, 06:15", "A", "Stop not seen", "at least 5 h 45 min", "629 kW",
-    "Mon 2 Mar 2026, 08:15", "B", "Long enough", "2 h", "629 kW",
-    "Mon 2 Mar 2026, 10:45", "B", "Too short", "15 min", "629 kW",
-    "Mon 2 Mar 2026, 11:15", "B", "Too short", "15 min", "629 kW",
+    "Mon 1 Jun 2026, 06:15", "CH-1", "Stop not seen", "at least 5 h 45 min", "629 kW",
+    "Mon 1 Jun 2026, 08:15", "CH-2", "Long enough", "2 h", "629 kW",
+    "Mon 1 Jun 2026, 10:45", "CH-2", "Too short", "15 min", "629 kW",
+    "Mon 1 Jun 2026, 11:15", "CH-2", "Too short", "15 min", "629 kW",
   ]
 }
 
@@ -23,15 +23,15 @@ test "a run is too short by the minimum time that was entered" {
   tab.click("Apply")
   settle()
   tab.click(role(:tab, "Starts"))
-  expect tab.texts(css("#starts tbody td"))[6..9] == ["B", outcome, "2 h"]
+  expect tab.texts(css("#starts tbody td"))[6..9] == ["CH-2", outcome, "2 h"]
 }
 
 test "a start leads to its place on the timeline" {
   tab = open_with(morning)
   tab.click(role(:tab, "Starts"))
-  tab.click("Mon 2 Mar 2026, 10:45")
+  tab.click("Mon 1 Jun 2026, 10:45")
   settle()
-  expect tab.texts(css("#period")) == ["Mon 2 Mar 2026, 09:15 to 12:15"]
+  expect tab.texts(css("#period")) == ["Mon 1 Jun 2026, 09:15 to 12:15"]
   expect tab.is_focused(css("#touchpad"))
 }
 

@@ -2,7 +2,7 @@ import test_tabs { BrowserTab, css, open_tab, role }
 import ../browsing { add_outage, avoidable, drop_file, open_rated, open_with, settle, totals }
 import ../charts/tracing { heights_at }
 import ../files/timestamp
-import ../fixture { csv_of, june_csv, minute_at, morning, plain_day, staging_csv }
+import ../fixture { csv_of, minute_at, morning, plain_day }
 
 with test_tabs
 
@@ -52,7 +52,7 @@ fn replay_in(tab: BrowserTab) -> List<Text> {
   tab.texts(css("#replay dd"))
 }
 
-fn with_peaks(peak: Str) -> Text { june_csv(".ll222222kkkkkkllll{peak.repeat(10)}.") }
+fn with_peaks(peak: Str) -> Text { csv_of(".ll222222kkkkkkllll{peak.repeat(10)}.") }
 
 test "a replay steps up for each brief peak" {
   expect replay_in(open_rated(with_peaks("alll"))) == ["2 → 22", "0 → 0", "135 kWh more"]
@@ -70,7 +70,7 @@ test "a replay leaves out a peak that comes while a step down is still held" {
 }
 
 test "a replay steps down for each brief dip" {
-  tab = open_rated(june_csv(".llllllaaaaaa{"222k".repeat(6)}2222llll."))
+  tab = open_rated(csv_of(".llllllaaaaaa{"222k".repeat(6)}2222llll."))
   expect replay_in(tab) == ["2 → 14", "0 → 0", "38 kWh less"]
 }
 
@@ -78,7 +78,7 @@ test "its worst day is shown from its first rapid switch" {
   tab = open_thresholds(morning)
   tab.click("See its worst day")
   settle()
-  expect tab.texts(css("#inspector h2")) == ["Mon 2 Mar 2026, 10:45"]
+  expect tab.texts(css("#inspector h2")) == ["Mon 1 Jun 2026, 10:45"]
 }
 
 // The chosen threshold, its setpoints and their replay.
@@ -108,7 +108,8 @@ test "the sample's second threshold keeps its setpoints through a look at its wo
   expect trial_in(tab) == before
 }
 
-// A and both have the one rapid switch. Under a minimum run of 45 minutes, B and both have three.
+// CH-1 and both have the one rapid switch. Under a minimum run of 45 minutes, CH-2 and both have
+// three.
 const two_thresholds = "aaaaaaa2aaaabb22bb22bbbb"
 
 fn look_at(tab: BrowserTab, view_name: Str) {
@@ -170,7 +171,7 @@ test "setpoints are never shown against another threshold or log than their own"
 }
 
 test "setpoints that new ratings leave off the chart give way to the usual ones" {
-  tab = open_rated(june_csv(morning))
+  tab = open_rated(csv_of(morning))
   for (rating, step_up) in [("2000", "1800"), ("600", "540")] {
     tab.type("CH-1, kW", rating)
     tab.click("Apply")
@@ -193,7 +194,7 @@ test "another log brings its own thresholds and replay, or says that it has none
 }
 
 test "a lead chiller that cycles is named, though there's no threshold" {
-  tab = open_rated(june_csv("..a..a..a.?a..aa."))
+  tab = open_rated(csv_of("..a..a..a.?a..aa."))
   tab.click(role(:tab, "Thresholds"))
   expect totals(tab)[3] == "4"
   expect tab.texts(css("#cycling li")) == ["CH-1 made 3 short runs from a stopped plant."]
@@ -201,7 +202,7 @@ test "a lead chiller that cycles is named, though there's no threshold" {
 }
 
 test "nothing is said of cycling where there's none" {
-  tab = open_rated(june_csv(plain_day))
+  tab = open_rated(csv_of(plain_day))
   tab.click(role(:tab, "Thresholds"))
   expect tab.count(css("#cycling")) == 0 and not tab.has_text(css("main"), "stopped plant")
 }
@@ -247,7 +248,7 @@ test "short runs that a threshold's rapid switches begin aren't shown again" {
 }
 
 test "short runs are shown where two combinations are rated alike" {
-  tab = open_rated(staging_csv(".aababababababaa."))
+  tab = open_rated(csv_of(".aababababababaa."))
   expect hunting_in(tab) == [
     "CH-1 made 5 other short runs, typically at 629 kW.",
     "CH-2 made 6 other short runs, typically at 629 kW.",
@@ -260,13 +261,13 @@ test "short runs are shown where two combinations are rated alike" {
 }
 
 test "the typical load of other short runs leaves out gaps, and there's none if they all are" {
-  expect hunting_in(open_rated(june_csv(".ff2aa."))) == ["CH-2 made 1 other short run."]
-  expect hunting_in(open_rated(june_csv(".ff2ff2ff.ll2ff.")))
+  expect hunting_in(open_rated(csv_of(".ff2aa."))) == ["CH-2 made 1 other short run."]
+  expect hunting_in(open_rated(csv_of(".ff2ff2ff.ll2ff.")))
     == ["CH-2 made 3 other short runs, typically at 314 kW."]
 }
 
 test "a short run that begins with the plant, and ends without it, is among the others" {
-  expect hunting_in(open_rated(june_csv(".Hl...")))
+  expect hunting_in(open_rated(csv_of(".Hl...")))
     == ["CH-2 made 1 other short run, typically at 0 kW."]
 }
 
@@ -283,7 +284,7 @@ test "the sample has one other short run, and its headline is as it was" {
   expect avoidable(tab) == ["98.9 MWh less"] and totals(tab)[3] == "1,406"
 }
 
-// The marks are the fixture's. In an x or a y, B is blank.
+// The marks are the fixture's. In an x or a y, CH-2 is blank.
 table Mark       | letter: Str {
   a              | "a"
   b              | "b"
@@ -313,18 +314,19 @@ test "each chiller's short runs from a stopped plant are counted, beside any thr
   tab = open_with(picture)
   if is_b_out {
     tab.click(role(:tab, "Plant"))
-    add_outage(tab, "B", "2026-03-02T00:00", "2026-03-09T00:00")
+    add_outage(tab, "CH-2", "2026-06-01T00:00", "2026-06-08T00:00")
     settle()
   }
 
-  // One reading is short and two aren't. An isolated B doesn't keep the plant from being stopped.
+  // One reading is short and two aren't. An isolated CH-2 doesn't keep the plant from being
+  // stopped.
   stopped = if is_b_out { ".y" } else { "." }
-  expected = [("A", "a2fx"), ("B", "b2")].filter_map(((name, running)) => {
+  expected = [("CH-1", "a2fx"), ("CH-2", "b2")].filter_map(((name, running)) => {
     runs = List.filled_by(picture.size - 2, at => picture[at..at + 3]).count(three => {
       stopped.has(three[0])
         and running.has(three[1])
         and stopped.has(three[2])
-        and not (name == "B" and three.has('y'))
+        and not (name == "CH-2" and three.has('y'))
     })
 
     if runs == 0 { return none }
@@ -338,12 +340,12 @@ test "each chiller's short runs from a stopped plant are counted, beside any thr
 // What the fixture's marks have running, and their load in kilowatts unless they're gaps.
 table Row    | letter: Str | running: Str | load: Int? {
   stopped    | "."         | ""           | 0
-  light      | "l"         | "A"          | 314
-  a          | "a"         | "A"          | 629
-  b          | "b"         | "B"          | 629
-  both       | "2"         | "AB"         | 629
-  heavy      | "H"         | "AB"         | 1048
-  blank_flow | "f"         | "A"          | none
+  light      | "l"         | "1"          | 314
+  a          | "a"         | "1"          | 629
+  b          | "b"         | "2"          | 629
+  both       | "2"         | "12"         | 629
+  heavy      | "H"         | "12"         | 1048
+  blank_flow | "f"         | "1"          | none
   missing    | "?"         | ""           | none
 }
 
@@ -355,19 +357,19 @@ test "every short run is begun by a rapid switch, from a stopped plant, or among
 ) {
   set_time_limit(300s)
   rows = [Row.stopped] + drawn + List.filled(drawn.size + 2, Row.stopped)
-  tab = open_rated(june_csv(rows.map(row => row.letter).join("")))
+  tab = open_rated(csv_of(rows.map(row => row.letter).join("")))
   if not are_rated_alike {
     tab.type("CH-2, kW", "701")
     tab.click("Apply")
   }
 
   var from_rest = List<Text>(), others = List<Text>(), short_runs = 0
-  for (name, letter) in [("CH-1", "A"), ("CH-2", "B")] {
+  for (name, number) in [("CH-1", "1"), ("CH-2", "2")] {
     var rest_count = 0, loads = List<Int?>()
     for at in 1..rows.size - 1 {
       (before, during, after) = (rows[at - 1], rows[at], rows[at + 1])
-      is_short = during.running.contains(letter)
-        and [before, after].all(row => row != :missing and not row.running.contains(letter))
+      is_short = during.running.contains(number)
+        and [before, after].all(row => row != :missing and not row.running.contains(number))
       if not is_short { continue }
       short_runs += 1
 

@@ -15,10 +15,10 @@ fn point_across(tab: BrowserTab, fraction: F64) {
   tab.point_at(css("#touchpad"), tab.bounding_box(css("#touchpad")).width * fraction, 50.0)
 }
 
-test "the timeline shades the morning's waste, and marks B's starts" {
+test "the timeline shades the morning's waste, and marks CH-2's starts" {
   tab = open_with(morning)
   expect heading(tab)
-    == ["Mon 2 Mar 2026, 06:00 to 14:00", "150 kWh avoidable of 985 kWh · 4 starts, 2 short"]
+    == ["Mon 1 Jun 2026, 06:00 to 14:00", "150 kWh avoidable of 985 kWh · 4 starts, 2 short"]
   expect tab.texts(css("#power .level")) == ["0", "50", "100", "150", "200"]
   expect heights_at(path(tab, "#power path.avoidable"), 0.33, 200.0) == [120, 170]
   expect heights_at(path(tab, "#power path.needed"), 0.33, 200.0) == [0, 120]
@@ -48,11 +48,11 @@ test "a click picks a time to zoom in on, and the totals follow the view" {
   tab.click("3 hours")
   settle()
   expect heading(tab)
-    == ["Mon 2 Mar 2026, 09:30 to 12:30", "63 kWh avoidable of 363 kWh · 2 starts, 2 short"]
+    == ["Mon 1 Jun 2026, 09:30 to 12:30", "63 kWh avoidable of 363 kWh · 2 starts, 2 short"]
 }
 
 test "the totals take in the first reading in view, and the last" {
-  // B starts at 08:15 and at 10:45.
+  // CH-2 starts at 08:15 and at 10:45.
   (reading, hours) = each((14.5, "08:00 to 11:00"), (15.5, "08:15 to 11:15"))
   tab = open_with(morning)
   point_across(tab, reading / 32.0)
@@ -61,7 +61,7 @@ test "the totals take in the first reading in view, and the last" {
   tab.click("3 hours")
   settle()
   expect heading(tab)
-    == ["Mon 2 Mar 2026, {hours}", "113 kWh avoidable of 473 kWh · 2 starts, 1 short"]
+    == ["Mon 1 Jun 2026, {hours}", "113 kWh avoidable of 473 kWh · 2 starts, 1 short"]
 }
 
 test "the keys zoom and move, and stop at the ends of the log" {
@@ -70,21 +70,21 @@ test "the keys zoom and move, and stop at the ends of the log" {
   for _ in 0..10 { tab.press_in(css("#touchpad"), "right") }
   expect heading(tab)[0].ends_with("to 14:00") and not heading(tab)[0].contains("06:00")
   tab.press_in(css("#touchpad"), "0")
-  expect heading(tab)[0] == "Mon 2 Mar 2026, 06:00 to 14:00"
+  expect heading(tab)[0] == "Mon 1 Jun 2026, 06:00 to 14:00"
 }
 
 test "a drag moves the view, and one that's interrupted lets go" {
   tab = open_with(morning)
   tab.click("3 hours")
   settle()
-  expect heading(tab)[0] == "Mon 2 Mar 2026, 06:45 to 09:45"
+  expect heading(tab)[0] == "Mon 1 Jun 2026, 06:45 to 09:45"
 
   width = tab.bounding_box(css("#touchpad")).width
   tab.finger_down(css("#touchpad"), width * 0.9, 50.0)
   tab.finger_move(css("#touchpad"), width * 0.9 - width * 4.5 / 12.0, 50.0)
   tab.cancel_touch()
   point_across(tab, 0.1)
-  expect heading(tab)[0] == "Mon 2 Mar 2026, 07:45 to 11:00"
+  expect heading(tab)[0] == "Mon 1 Jun 2026, 07:45 to 11:00"
 }
 
 test "a double click zooms in" {
@@ -99,7 +99,7 @@ test "a short log that's opened in the middle of a zoom is shown whole" {
   tab.click("3 hours")
   wait(100ms)
   drop_file(tab, "brief.csv", csv_of("aa"))
-  expect heading(tab)[0] == "Mon 2 Mar 2026, 06:00 to 06:30"
+  expect heading(tab)[0] == "Mon 1 Jun 2026, 06:00 to 06:30"
 }
 
 test "a pinch zooms in between the fingers" {
@@ -111,5 +111,5 @@ test "a pinch zooms in between the fingers" {
   tab.finger_move(pad, width * 0.71, 50.0, finger: 2)
   tab.finger_up(finger: 1)
   tab.finger_up(finger: 2)
-  expect heading(tab)[0] == "Mon 2 Mar 2026, 08:00 to 12:00"
+  expect heading(tab)[0] == "Mon 1 Jun 2026, 08:00 to 12:00"
 }
