@@ -4,11 +4,9 @@
 // What should be counted is worked out from the drawing alone, with none of the page's rules.
 import test_tabs { css, role }
 import ./browsing { open_text, settle }
-import ./files/log_file { read_log }
 import ./files/timestamp
-import ./fixture { minute_at }
-import ./rules/settings { RunMinutes, Settings }
-import ./rules/study { Study }
+import ./fixture { minute_at, study_of_csv }
+import ./rules/settings { RunMinutes }
 
 // What one chiller's instruments wrote. A dead meter writes zero, and a clipped one has only its
 // first digit, as when a row is torn inside its last number.
@@ -181,10 +179,6 @@ fn counts_in(pictures: [Text], from: Int, to: Int, style: Style, least: Int) -> 
   (starts, short_runs)
 }
 
-fn study_from(text: Str, min_run_minutes: RunMinutes) -> Study {
-  Study.of(read_log(text).log, Settings { capacities: [800_000, 800_000], min_run_minutes })
-}
-
 test "a damaged file has just the starts that were seen, in any span" (
   spells: Spells,
   style: Style,
@@ -192,7 +186,7 @@ test "a damaged file has just the starts that were seen, in any span" (
 ) {
   entries = padded(spells)
   pictures = pictures_of(entries, style)
-  study = study_from(file_of(entries, style), least)
+  study = study_of_csv(file_of(entries, style), min_run: least)
   expect study.size() == entries.size
 
   for at in 0..=entries.size {
@@ -208,7 +202,7 @@ test "however little of a file is left, it has no more starts than the plant mad
   style: Style,
 ) {
   entries = entries_of(spells.map(spell => Spell { ..spell, length: 1 }))
-  study = study_from(file_of(entries, style), 30) catch refusal {
+  study = study_of_csv(file_of(entries, style)) catch refusal {
     expect refusal.message.starts_with("It needs two")
       or refusal.message.starts_with("Its rows are")
     return
@@ -259,16 +253,13 @@ test "every count on the page is of the starts that were seen in a damaged file"
 test "a meter that drops out while the water goes on cooling is a gap, and no start" {
   // The second is a row that's torn inside its very last number.
   power = each("0", "1")
-  study = study_from(
-    """
-      Time,A flow,A entering,A leaving,A power
-      2026-01-01 10:00,30,12,7,120
-      2026-01-01 10:05,30,12,7,120
-      2026-01-01 10:10,30,12,7,{power}
-      2026-01-01 10:15,30,12,7,120
-      """,
-    30,
-  )
+  study = study_of_csv("""
+    Time,A flow,A entering,A leaving,A power
+    2026-01-01 10:00,30,12,7,120
+    2026-01-01 10:05,30,12,7,120
+    2026-01-01 10:10,30,12,7,{power}
+    2026-01-01 10:15,30,12,7,120
+    """)
 
   tally = study.tally(0, 4)
   expect (tally.starts, tally.missing_minutes) == (0, 5)

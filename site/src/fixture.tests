@@ -6,7 +6,7 @@ import ./files/log_file { read_log }
 import ./files/timestamp
 import ./rules/curve { Capacity }
 import ./rules/lineup { lineup_of }
-import ./rules/settings { Outage, RestMinutes, Settings }
+import ./rules/settings { Outage, RestMinutes, RunMinutes, Settings }
 import ./rules/staging { Stage, Staging }
 import ./rules/study { Study }
 
@@ -65,23 +65,25 @@ pub fn minute_at(position: Int) -> Int {
   (timestamp.parse("2026-06-01 06:00") else panic("that's a time")).minute + position * 15
 }
 
-pub fn study_of(picture: Str, outages: List<Outage> = []) -> Study {
-  loaded = read_log(csv_of(picture)) catch refusal { panic("{refusal.message}") }
-  Study.of(loaded.log, Settings { capacities: [800_000, 800_000], outages })
-}
-
-pub fn staging_study(picture: Str, outages: List<Outage> = [], rest: RestMinutes = 0) -> Study {
-  rated_study(csv_of(picture), outages, rest)
+pub fn study_of(picture: Str, outages: List<Outage> = [], rest: RestMinutes = 0) -> Study {
+  study_of_csv(csv_of(picture), outages: outages, rest: rest) catch refusal {
+    panic("{refusal.message}")
+  }
 }
 
 // Every rating is 700 kW.
-pub fn rated_study(text: Str, outages: List<Outage>, rest: RestMinutes) -> Study {
-  loaded = read_log(text) catch refusal { panic("{refusal.message}") }
-  capacities = loaded.log.chillers.map(_ => Capacity(700_000))
-  Study.of(loaded.log, Settings { capacities, outages, min_rest_minutes: rest })
+pub fn study_of_csv(
+  text: Str,
+  outages: List<Outage> = [],
+  rest: RestMinutes = 0,
+  min_run: RunMinutes = 30,
+) -> Study {
+  log = read_log(text).log
+  capacities = log.chillers.map(_ => Capacity(700_000))
+  Study.of(log, Settings { capacities, outages, min_run_minutes: min_run, min_rest_minutes: rest })
 }
 
-pub fn june_outage(chiller: Int, from: Str, to: Str) -> Outage {
+pub fn outage_of(chiller: Int, from: Str, to: Str) -> Outage {
   minutes =
     [from, to].map(clock => timestamp.parse("2026-06-01 {clock}")?.minute else panic("a time"))
   Outage { chiller, from: minutes[0], to: minutes[1] }
@@ -92,6 +94,8 @@ pub fn staging_of(chiller_count: Int, stages: [(List<Int>, Int, Int)]) -> Stagin
   listed = stages.map(((chillers, up, down)) => Stage { chillers: lineup_of(chillers), up, down })
   Staging.of(listed, chiller_count) catch _ { panic("that's a good table") }
 }
+
+pub fn lead_only() -> Staging { staging_of(2, [([0], 0, 0)]) }
 
 // It calls for both chillers at a load that either could carry.
 pub fn early_staging(chiller_count: Int = 2) -> Staging {

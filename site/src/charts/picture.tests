@@ -24,7 +24,7 @@ test "a gap is shaded, and no load, capacity or power is drawn across it" {
 
   // The load is read in half kilowatts, since it's 628.5.
   expect levels(picture.load.load, 26, 2.0 * top) == [0, 1257]
-  expect levels(picture.load.capacity, 26, top) == [1600]
+  expect levels(picture.load.capacity, 26, top) == [1400]
   for path in [picture.load.load, picture.load.capacity, picture.power.needed] {
     expect levels(path, 25, top) == []
   }

@@ -1,5 +1,5 @@
 import ../fixture {
-  csv_of, early_staging, june_outage, rated_study, staging_of, staging_study, usual_staging,
+  csv_of, early_staging, lead_only, outage_of, staging_of, study_of, study_of_csv, usual_staging,
 }
 import ./lineup { lineup_of }
 import ./settings { Outage, RestMinutes }
@@ -18,7 +18,7 @@ fn followed(
   outages: List<Outage> = [],
   rest: RestMinutes = 0,
 ) -> (Text, Text) {
-  followed_in(staging_study(picture, outages, rest: rest), staging)
+  followed_in(study_of(picture, outages, rest: rest), staging)
 }
 
 fn followed_by_three(
@@ -27,10 +27,8 @@ fn followed_by_three(
   outages: List<Outage> = [],
   rest: RestMinutes = 0,
 ) -> (Text, Text) {
-  followed_in(rated_study(csv_of(picture, chillers: 3), outages, rest), staging)
+  followed_in(study_of_csv(csv_of(picture, chillers: 3), outages: outages, rest: rest), staging)
 }
-
-fn lead_only() -> Staging { staging_of(2, [([0], 0, 0)]) }
 
 test "a stage holds in its deadband, and a chiller finishes its minimum run a stage lower" {
   expect followed(".lHaalHll.", usual_staging()) == ("0122212110", ".a222a22a.")
@@ -48,9 +46,9 @@ test "a chiller finishes its minimum run though the plant has stopped" {
 
 test "another chiller stands in for one that's out, or would be before its minimum run was over" {
   picture = ".bbbbbbbbaaaaaaaa."
-  expect followed(picture, usual_staging(), [june_outage(0, "06:45", "08:15")]).1
+  expect followed(picture, usual_staging(), [outage_of(0, "06:45", "08:15")]).1
     == ".aabbbbbbaaaaaaaa."
-  expect followed(picture, usual_staging(), [june_outage(0, "06:30", "08:15")]).1
+  expect followed(picture, usual_staging(), [outage_of(0, "06:30", "08:15")]).1
     == ".bbbbbbbbaaaaaaaa."
 }
 
@@ -60,7 +58,7 @@ test "through a gap the stage holds, and the time counts toward a minimum run" {
 }
 
 test "a chiller that goes out in a gap stops there, and has to start afresh" {
-  outage = june_outage(1, "07:00", "07:15")
+  outage = outage_of(1, "07:00", "07:15")
   expect followed(".HH???Hll", usual_staging(), [outage]) == ("022222211", ".222aa22a")
 }
 
@@ -70,7 +68,7 @@ test "a chiller that was added for the load runs on through a gap too" {
 
 test "chillers are added while the ratings fall short, if they're available" {
   expect followed(".aHHaa.", lead_only()) == ("0111110", ".a22aa.")
-  expect followed(".aHHaa.", lead_only(), [june_outage(1, "06:45", "07:30")]).1 == ".aaaaa."
+  expect followed(".aHHaa.", lead_only(), [outage_of(1, "06:45", "07:30")]).1 == ".aaaaa."
 }
 
 test "a rest is rounded up to whole readings, and the stages go by the load all the same" {
@@ -95,13 +93,13 @@ test "time in a gap counts toward a rest" {
 }
 
 test "a stop for an outage begins a rest, even in a gap, and the outage counts toward it" {
-  outage = june_outage(0, "06:45", "07:00")
+  outage = outage_of(0, "06:45", "07:00")
   expect followed(".aaaaaaaa.", lead_only(), [outage], rest: 60).1 == ".aabbbbaa."
   expect followed(".aa?aaaaa.", lead_only(), [outage], rest: 60).1 == ".aa.bbbaa."
 }
 
 test "a resting chiller doesn't stand in for one that's out" {
-  outage = june_outage(0, "07:00", "07:45")
+  outage = outage_of(0, "07:00", "07:45")
   expect followed_by_three(".aallll.", early_staging(3), [outage]).1 == ".22abbb."
   expect followed_by_three(".aallll.", early_staging(3), [outage], rest: 60).1 == ".22accc."
 }

@@ -55,7 +55,7 @@ fn trial_runs() -> List<Spell> {
 }
 
 // Gives the rows too, of which there's none where one is missing.
-pub fn study_of(plant: Plant) -> (Study, List<Row?>) {
+pub fn study_and_rows(plant: Plant) -> (Study, List<Row?>) {
   var rows = List<Row?>(), outages = List<Outage>()
   for spell in trial_runs() + plant.spells {
     from = rows.size * interval
@@ -87,7 +87,7 @@ test "every plant gets a plan that saves something, and every threshold a replay
   up: Level,
 ) {
   set_time_limit(120s)
-  (study, _) = study_of(plant)
+  (study, _) = study_and_rows(plant)
   expect study.tally(0, study.size()).avoidable > 0.0
 
   setpoints = Setpoints {
@@ -103,7 +103,7 @@ test "every plant gets a plan that saves something, and every threshold a replay
 
 test "the figures for any span are the sums of its rows" (plant: Plant, one: u16, other: u16) {
   set_time_limit(120s)
-  (study, rows) = study_of(plant)
+  (study, rows) = study_and_rows(plant)
   ends = [one, other].map(back => study.size() - Int(back) % (study.size() + 1)).sorted()
   (from, to) = (ends[0], ends[1])
   readings = rows[from..to].filter_map(row => row).flat_map(row => row.readings)
@@ -139,7 +139,7 @@ test "a chiller that's isolated throughout changes no total, saving, start or th
   cooling: Trickle?,
 ) {
   set_time_limit(120s)
-  (without, _) = study_of(plant)
+  (without, _) = study_and_rows(plant)
   study = with_isolated_chiller(without, place, cooling)
   expect study.tally(0, study.size()) == without.tally(0, without.size())
   expect study.plan.savings == without.plan.savings

@@ -1,5 +1,5 @@
 import ../fixture {
-  early_staging, june_outage, plain_day, staging_of, staging_study, usual_staging,
+  early_staging, lead_only, outage_of, plain_day, staging_of, study_of, usual_staging,
 }
 import ../sample/year { sample_log, sample_settings }
 import ./settings { Outage, RestMinutes, Settings }
@@ -11,12 +11,10 @@ fn outcome(
   outages: List<Outage> = [],
   rest: RestMinutes = 0,
 ) -> (F64, List<Int>, Int) {
-  study = staging_study(picture, outages, rest: rest)
+  study = study_of(picture, outages, rest: rest)
   replay = Replay.of(study, staging)
   (study.log.kilowatt_hours(replay.saved()), replay.starts, replay.unpriced() * 15)
 }
-
-fn lead_only() -> Staging { staging_of(2, [([0], 0, 0)]) }
 
 test "savings and losses both count" {
   expect outcome(plain_day, usual_staging()) == (100.0, [1, 0], 0)
@@ -24,7 +22,7 @@ test "savings and losses both count" {
 }
 
 test "each stage has its own time, and a chiller that wasn't learned leaves it unpriced" {
-  replay = Replay.of(staging_study(".lHaalHll."), usual_staging())
+  replay = Replay.of(study_of(".lHaalHll."), usual_staging())
   expect replay.starts == [1, 2]
   expect replay.accounts == [
     Account { readings: 2 },
@@ -36,13 +34,13 @@ test "each stage has its own time, and a chiller that wasn't learned leaves it u
 test "an outage costs the saving that its chiller would have made" {
   picture = ".bbbbbbbbaaaaaaaa."
   expect outcome(picture, usual_staging()) == (80.0, [1, 0], 0)
-  expect outcome(picture, usual_staging(), [june_outage(0, "06:45", "08:15")]) == (20.0, [2, 1], 0)
-  expect outcome(picture, usual_staging(), [june_outage(0, "06:30", "08:15")]) == (0.0, [1, 1], 0)
+  expect outcome(picture, usual_staging(), [outage_of(0, "06:45", "08:15")]) == (20.0, [2, 1], 0)
+  expect outcome(picture, usual_staging(), [outage_of(0, "06:30", "08:15")]) == (0.0, [1, 1], 0)
 }
 
 test "a gap is no start, and adds to no figure" {
   expect outcome(".ll?HH?aal.", usual_staging()) == (0.0, [1, 0], 30)
-  replay = Replay.of(staging_study(".ll?HH?aal."), usual_staging())
+  replay = Replay.of(study_of(".ll?HH?aal."), usual_staging())
   expect replay.accounts.map(account => account.readings) == [2, 3, 4]
 }
 
@@ -59,7 +57,7 @@ test "beside a gap or inside one, a chiller starts just when the log starts it" 
 
 test "a chiller that comes back from isolation already running makes no start" {
   second_only = staging_of(2, [([1], 0, 0)])
-  expect outcome(".xxaa", second_only, [june_outage(1, "06:15", "06:45")]).1 == [1, 0]
+  expect outcome(".xxaa", second_only, [outage_of(1, "06:15", "06:45")]).1 == [1, 0]
 }
 
 test "what runs in the first row is no start" { expect outcome("aaaa", lead_only()).1 == [0, 0] }
@@ -71,21 +69,21 @@ test "a faulty reading is unpriced, unless it runs what the log ran" {
 }
 
 test "a run that's finished while the plant is stopped is unpriced, at stage 0" {
-  replay = Replay.of(staging_study(".a.."), lead_only())
+  replay = Replay.of(study_of(".a.."), lead_only())
   expect replay.accounts[0] == Account { readings: 3, unpriced: 1 }
 }
 
 test "ratings that fall short are counted, and unpriced" {
   expect outcome(".aHHaa.", lead_only()) == (0.0, [1, 1], 0)
-  expect Replay.of(staging_study(".aHHaa."), lead_only()).shortfall == 0
+  expect Replay.of(study_of(".aHHaa."), lead_only()).shortfall == 0
 
-  outage = june_outage(1, "06:45", "07:30")
+  outage = outage_of(1, "06:45", "07:30")
   expect outcome(".aHHaa.", lead_only(), [outage]) == (0.0, [1, 0], 30)
-  expect Replay.of(staging_study(".aHHaa.", [outage]), lead_only()).shortfall == 2
+  expect Replay.of(study_of(".aHHaa.", [outage]), lead_only()).shortfall == 2
 }
 
 test "ratings that fall short are counted even where the log ran the same chillers" {
-  study = Study.of(staging_study(".HH.").log, Settings { capacities: [500_000, 500_000] })
+  study = Study.of(study_of(".HH.").log, Settings { capacities: [500_000, 500_000] })
   replay = Replay.of(study, lead_only())
   expect (replay.shortfall, replay.unpriced()) == (2, 0)
 }
@@ -103,7 +101,7 @@ test "a rest that outlasts a gap makes a start that the gap would have hidden" {
 }
 
 test "a rest makes no shortfall" {
-  expect Replay.of(staging_study(".HHlHH.ll.", rest: 480), usual_staging()).shortfall == 0
+  expect Replay.of(study_of(".HHlHH.ll.", rest: 480), usual_staging()).shortfall == 0
 }
 
 test "the engineer's table saves 94.6 MWh on the sample, and 94.7 with a rest of 30 minutes" {

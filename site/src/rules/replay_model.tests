@@ -1,7 +1,7 @@
 // The replay against a slow model that's written from the ticket's words, on drawn plants and
 // tables.
 import ./lineup { Lineup, lineup_of }
-import ./promises { Plant, study_of }
+import ./promises { Plant, study_and_rows }
 import ./reading { Reading }
 import ./replay { Account, Replay }
 import ./settings { Outage, RestMinutes, Settings }
@@ -25,7 +25,7 @@ type Percent = Int where 10 <= it <= 100
 pub data Troubled { plant: Plant, mishaps: Mishaps, rated: Percent?, rest: RestMinutes? }
 
 pub fn troubled_study(troubled: Troubled) -> Study {
-  (whole, _) = study_of(troubled.plant)
+  (whole, _) = study_and_rows(troubled.plant)
   var log = whole.log, settings = whole.settings
   settings.min_rest_minutes = troubled.rest else 0
   for edit rating in settings.capacities { rating = rating * (troubled.rated else 100) / 100 }

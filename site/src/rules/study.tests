@@ -1,5 +1,4 @@
-import ../files/log_file { read_log }
-import ../fixture { csv_of, minute_at, morning, study_of }
+import ../fixture { csv_of, minute_at, morning, study_of, study_of_csv }
 import ./pictures { lineups_in }
 import ./reading { Reading }
 import ./settings { Outage }
@@ -38,7 +37,7 @@ test "stopping a chiller saves nothing if its standby power eats up the differen
     .replace("0,15,15,0", "0,15,15,9")
     .replace("12,7,80", "12,7,60")
     .replace("12,7,90", "12,7,65")
-  study = Study.of(read_log(text).log, Settings { capacities: [800_000, 800_000] })
+  study = study_of_csv(text)
   expect study.tally(8, 48).avoidable == 0.0
 }
 
@@ -80,7 +79,7 @@ test "a saving is just what the plant's meters would have shown" (
     (lineups[at], log.chillers.sum(each => Int(each.readings[at].power else 0)))
   })
 
-  settings = Settings { capacities: [800_000, 800_000], change_kilowatt_hours: 0 }
+  settings = Settings { capacities: [700_000, 700_000], change_kilowatt_hours: 0 }
   plan = Study.of(log, settings).plan
   for at, ran in lineups {
     expect plan.savings[at] == watts[ran] - watts[plan.lineups[at]]
@@ -134,7 +133,7 @@ fn study_with_blanks(marks: [Mark], blanks: [Blank]) -> Study {
     }
   }
 
-  Study.of(log, Settings { capacities: [800_000, 800_000], outages })
+  Study.of(log, Settings { capacities: [700_000, 700_000], outages })
 }
 
 test "blank cells leave each chiller as it was logged" (marks: List<Mark>, blanks: List<Blank>) {
@@ -201,7 +200,7 @@ test "a minimum run that isn't a whole number of readings is rounded up" {
   log = study_of(".aaaaaaa.2.").log
   saved = [15, 16].map(minutes => {
     settings = Settings {
-      capacities: [800_000, 800_000],
+      capacities: [700_000, 700_000],
       min_run_minutes: minutes,
       change_kilowatt_hours: 1,
     }
@@ -216,13 +215,13 @@ test "a change is weighed in kilowatt-hours, whatever the interval" {
   // Six readings five minutes apart, at 50 kW each, would save 25 kWh.
   log = Log { ..study_of("aaaaaaaa222222").log, interval: 5 }
   (change_kilowatt_hours, saved) = each((24, 25.0), (25, 0.0))
-  study = Study.of(log, Settings { capacities: [800_000, 800_000], change_kilowatt_hours })
+  study = Study.of(log, Settings { capacities: [700_000, 700_000], change_kilowatt_hours })
   expect study.tally(0, log.size()).avoidable == saved
 }
 
 test "a chiller that was only seen alone in cool weather earns nothing in warm" {
   var log = study_of("aaaaaaaa22222222").log
   log.condenser[12..].fill(28.0)
-  study = Study.of(log, Settings { capacities: [800_000, 800_000] })
+  study = Study.of(log, Settings { capacities: [700_000, 700_000] })
   expect (study.tally(8, 12).avoidable, study.tally(12, 16).avoidable) == (50.0, 0.0)
 }

@@ -1,4 +1,4 @@
-import ../fixture { plain_day, staging_of, staging_study, usual_staging }
+import ../fixture { lead_only, plain_day, staging_of, study_of, usual_staging }
 import ../sample/year { sample_log, sample_settings }
 import ./reading { Reading }
 import ./replay_model { Rungs, Troubled, staging_from, troubled_study }
@@ -25,11 +25,11 @@ test "the sample's suggestion saves over 104 MWh, within the limits, with a rest
 
 test "there's none where nothing can be saved" {
   picture = each(".aaaaaaaa.", "....", ".ff?f", ".22222222.")
-  expect suggest(staging_study(picture), each(none, some(usual_staging()))) is none
+  expect suggest(study_of(picture), each(none, some(usual_staging()))) is none
 }
 
 test "there's none for a plant of one chiller, even one that runs and cools nothing" {
-  study = staging_study(".aaaaaaaal.")
+  study = study_of(".aaaaaaaal.")
   var log = study.log, settings = study.settings
   log.chillers.truncate(1)
   settings.capacities.truncate(1)
@@ -41,23 +41,22 @@ test "there's none for a plant of one chiller, even one that runs and cools noth
 }
 
 test "one stage is suggested where one will do" {
-  expect suggest(staging_study(plain_day), none) == staging_of(2, [([0], 0, 0)])
+  expect suggest(study_of(plain_day), none) == lead_only()
 }
 
 test "exactly a quarter of the running time may be unpriced, and no more" {
   // CH-2 alone is better at 628.5 kW, but the faulty readings are unpriced with it.
   second_only = staging_of(2, [([1], 0, 0)])
-  expect suggest(staging_study(".BBBBBBahhhaaaaa."), none) == second_only
-  expect suggest(staging_study(".BBBBBBhhhhaaaaaa."), none) == second_only
-  expect suggest(staging_study(".BBBBBBhhhhaaaaa."), none) is none
+  expect suggest(study_of(".BBBBBBahhhaaaaa."), none) == second_only
+  expect suggest(study_of(".BBBBBBhhhhaaaaaa."), none) == second_only
+  expect suggest(study_of(".BBBBBBhhhhaaaaa."), none) is none
 }
 
 test "a table isn't suggested if a rest takes it past the log's starts" {
   // With a rest, CH-1 alone saves 70 kWh, but makes 3 starts to the log's 2.
   picture = ".bbbbbbbb.aaaaaaaa."
-  lead_only = staging_of(2, [([0], 0, 0)])
-  expect suggest(staging_study(picture), lead_only) == lead_only
-  expect suggest(staging_study(picture, rest: 30), lead_only) is none
+  expect suggest(study_of(picture), lead_only()) == lead_only()
+  expect suggest(study_of(picture, rest: 30), lead_only()) is none
 }
 
 type Mark = a | b | both | light | heavy | stopped | missing
@@ -85,7 +84,7 @@ fn most_saved(study: Study, stage_count: Int) -> Int {
 }
 
 test "a stage is added above or below, where a sketch can't see the minimum run or the gap" {
-  study = staging_study(".aaaaaa222222{each("Ha", "lH2", "Hl?2H")}.")
+  study = study_of(".aaaaaa222222{each("Ha", "lH2", "Hl?2H")}.")
   expect saved_by(study, suggest(study, none)) >= most_saved(study, 2) > 0
 }
 
@@ -96,7 +95,7 @@ test "on a small log it matches any one stage, and saves something if two stages
   set_time_limit(120s)
   marks =
     spells.map(((mark, length)) => ["a", "B", "2", "l", "H", ".", "?"][Int(mark)].repeat(length))
-  study = staging_study(".aaaaaa222222{marks.join("")}.")
+  study = study_of(".aaaaaa222222{marks.join("")}.")
   saved = saved_by(study, suggest(study, none))
   expect saved >= most_saved(study, 1) and (saved > 0 or most_saved(study, 2) <= 0)
 }

@@ -1,4 +1,4 @@
-import ../fixture { plain_day, staging_study }
+import ../fixture { plain_day, study_of }
 import ./controller { cues_of }
 import ./replay_model { Troubled, troubled_study }
 import ./staging { Staging }
@@ -6,7 +6,7 @@ import ./staging { Staging }
 fn survey_of(study: Study) -> Survey { Survey.of(study, cues_of(study)) }
 
 fn sketched(picture: Str, charges: Charges = Charges {}) -> List<List<Int>> {
-  survey_of(staging_study(picture)).sketch(0, charges).map(stage => stage.chillers.members())
+  survey_of(study_of(picture)).sketch(0, charges).map(stage => stage.chillers.members())
 }
 
 test "levels are round, and reach up to the heaviest load" {
