@@ -1,5 +1,5 @@
 import test_tabs { css, open_tab, role }
-import ./browsing { avoidable, drop_file, open_rated, open_with, settle, totals }
+import ./browsing { avoidable, drop_file, look_at, open_rated, open_with, settle, totals }
 import ./files/log_file { read_log }
 import ./fixture { csv_of, morning, plain_day }
 import ./views/guide { example_file }
@@ -162,7 +162,7 @@ test "no tab is wider than a phone" {
   tab = open_with(morning)
   tab.resize(360, 740)
   for view_name in ["Timeline", "Chillers", "Thresholds", "Starts", "Staging", "Plant"] {
-    tab.click(role(:tab, view_name))
+    look_at(tab, view_name)
     expect not tab.overflows_horizontally(css("html"))
   }
 }

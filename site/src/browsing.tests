@@ -18,17 +18,22 @@ pub fn drop_file(tab: BrowserTab, name: Str, text: Str) {
   settle()
 }
 
+pub fn look_at(tab: BrowserTab, view_name: Str) {
+  tab.click(role(:tab, view_name))
+  settle()
+}
+
 // Opens the morning at the tab that has the plant's settings.
 pub fn open_plant() -> BrowserTab {
   tab = open_with(morning)
-  tab.click(role(:tab, "Plant"))
+  look_at(tab, "Plant")
   tab
 }
 
 // Opens this log under Plant, and enters 700 kW for every rating.
 pub fn open_rated(text: Str) -> BrowserTab {
   tab = open_text(text)
-  tab.click(role(:tab, "Plant"))
+  look_at(tab, "Plant")
   for number in 1..=tab.count(css(".ratings input")) { tab.type("CH-{number}, kW", "700") }
   tab.click("Apply")
   settle()
@@ -45,7 +50,7 @@ pub fn add_outage(tab: BrowserTab, chiller: Str, from: Str, to: Str) {
 // Opens this picture's log under Staging, with the usual table in use.
 pub fn open_staging(picture: Str) -> BrowserTab {
   tab = open_rated(csv_of(picture))
-  tab.click(role(:tab, "Staging"))
+  look_at(tab, "Staging")
   enter_stage(tab, 1, "CH-1")
   enter_stage(tab, 2, "CH-1 CH-2", "650", "550")
   tab.click("Replay this table")
@@ -54,11 +59,11 @@ pub fn open_staging(picture: Str) -> BrowserTab {
 
 // Applies it under Plant, and goes to Staging.
 pub fn set_rest(tab: BrowserTab, minutes: Str) {
-  tab.click(role(:tab, "Plant"))
+  look_at(tab, "Plant")
   tab.type("Minimum rest, minutes", minutes)
   tab.click("Apply")
   settle()
-  tab.click(role(:tab, "Staging"))
+  look_at(tab, "Staging")
 }
 
 // Fills in a stage, and adds it first if the form doesn't have it.

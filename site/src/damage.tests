@@ -2,8 +2,8 @@
 //
 // Each test draws what a plant really did and what went wrong with each row, and writes the file.
 // What should be counted is worked out from the drawing alone, with none of the page's rules.
-import test_tabs { css, role }
-import ./browsing { open_text, settle }
+import test_tabs { css }
+import ./browsing { look_at, open_text, settle }
 import ./files/timestamp
 import ./fixture { minute_at, study_of_csv }
 import ./rules/settings { RunMinutes }
@@ -241,12 +241,12 @@ test "every count on the page is of the starts that were seen in a damaged file"
     expect marks == [own, own_short]
   }
 
-  tab.click(role(:tab, "Chillers"))
+  look_at(tab, "Chillers")
   for chiller, (own, own_short) in each_own {
     expect tab.texts(css(".chiller-card.chiller-{chiller} dd"))[1..3] == ["{own}", "{own_short}"]
   }
 
-  tab.click(role(:tab, "Starts"))
+  look_at(tab, "Starts")
   expect tab.texts(css("#starts h2")) == [starts.with_noun("start")]
 }
 

@@ -1,5 +1,5 @@
-import test_tabs { css, open_tab, role }
-import ./browsing { drop_file, enter_stage, open_with, outcome, set_rest, settle }
+import test_tabs { css, open_tab }
+import ./browsing { drop_file, enter_stage, look_at, open_with, outcome, set_rest, settle }
 import ./files/timestamp
 import ./fixture { minute_at }
 
@@ -43,7 +43,7 @@ test "the largest log opens, and its starts are counted exactly, in a replay too
   expect tab.texts(css("#totals dd"))[2..5] == ["954 MWh", "0.0% avoidable", "5,298"]
 
   // The ratings are guessed at 110 kW, so the load needs all six, and nothing can be saved.
-  tab.click(role(:tab, "Staging"))
+  look_at(tab, "Staging")
   enter_stage(tab, 1, "C1")
   tab.click("Replay this table")
   tab.click("Suggest a table")

@@ -1,5 +1,5 @@
-import test_tabs { BrowserTab, css, open_tab, role }
-import ../browsing { avoidable, drop_file, open_plant, settle }
+import test_tabs { BrowserTab, css, open_tab }
+import ../browsing { avoidable, drop_file, look_at, open_plant, settle }
 import ../fixture { csv_of, minute_at, morning }
 
 with test_tabs
@@ -27,7 +27,7 @@ test "a rating that's below the load rules the chiller out, and is remembered" {
 fn open_second_tab() -> BrowserTab {
   tab = open_tab("/")
   settle()
-  tab.click(role(:tab, "Plant"))
+  look_at(tab, "Plant")
   tab
 }
 
@@ -94,8 +94,7 @@ test "whatever is entered in either of two tabs is kept, and both show it" (turn
 test "true ratings let a replay use both chillers" {
   tab = open_plant()
   apply(tab, [("CH-1, kW", "650"), ("CH-2, kW", "650")])
-  tab.click(role(:tab, "Thresholds"))
-  settle()
+  look_at(tab, "Thresholds")
   expect tab.texts(css("#replay dd")) == ["6 → 1", "3 → 0", "150 kWh more"]
 }
 
@@ -117,7 +116,7 @@ test "the standby power decides what counts as running" {
   tab = open_plant()
   apply(tab, [("Standby power, kW", "100"), ("Cooling while stopped, kW", "400")])
   expect tab.texts(css("#totals dd"))[4] == "4"
-  tab.click(role(:tab, "Chillers"))
+  look_at(tab, "Chillers")
   expect tab.texts(css(".chiller-card.chiller-1 dd"))[1] == "0"
 }
 
@@ -136,8 +135,8 @@ test "a meter that the water contradicts is pointed out, and can be believed aft
 test "a rating that isn't applied yet is still there after a look at the chillers" {
   tab = open_plant()
   tab.type("CH-1, kW", "777")
-  tab.click(role(:tab, "Chillers"))
-  tab.click(role(:tab, "Plant"))
+  look_at(tab, "Chillers")
+  look_at(tab, "Plant")
   expect tab.value("CH-1, kW") == "777"
 }
 
@@ -149,9 +148,9 @@ test "every field under Plant keeps what was typed, whichever view is visited" {
   expect tab.count(css("form :is(input, select)")) == entries.size
   for (label, text) in entries { tab.type(label, text) }
 
-  tab.click(role(:tab, elsewhere))
+  look_at(tab, elsewhere)
   expect not tab.is_visible("Apply")
-  tab.click(role(:tab, "Plant"))
+  look_at(tab, "Plant")
   expect tab.is_visible("Apply")
   for (label, text) in entries { expect tab.value(label) == text }
 }
@@ -180,7 +179,7 @@ test "a rest is 0 at first, and one that's applied is remembered" {
 
   tab.reload()
   settle()
-  tab.click(role(:tab, "Plant"))
+  look_at(tab, "Plant")
   expect tab.value("Minimum rest, minutes") == rest
 }
 
@@ -200,7 +199,7 @@ test "settings that were saved before there was a rest load with a rest of 0" {
   tab.store(:local, "settings", "\{\"log: CH-1, CH-2\":\{{figures},\"outages\":[{outage}]}}")
   tab.reload()
   settle()
-  tab.click(role(:tab, "Plant"))
+  look_at(tab, "Plant")
   expect figures_in(tab) == ["650", "750", "45", "0", "11", "12", "130"]
   expect tab.count(css("#outages li")) == 1 and tab.is_visible("These are in use.")
 }

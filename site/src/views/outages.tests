@@ -1,5 +1,5 @@
-import test_tabs { BrowserTab, css, open_tab, role }
-import ../browsing { add_outage, avoidable, open_plant, open_rated, settle, totals }
+import test_tabs { BrowserTab, css, open_tab }
+import ../browsing { add_outage, avoidable, look_at, open_plant, open_rated, settle, totals }
 import ../fixture { csv_of, csv_with_times, morning, plain_day }
 
 with test_tabs
@@ -49,7 +49,7 @@ test "a blank chiller is a gap only outside its outage, and coming back running 
   add_outage(tab, "CH-2", "2026-06-01T06:30", "2026-06-01T{back_at}")
   settle()
   expect totals(tab) == [cooling, gaps, electricity, "1"]
-  tab.click(role(:tab, "Chillers"))
+  look_at(tab, "Chillers")
   expect [0, 1].map(n => tab.texts(css(".chiller-card.chiller-{n} dd"))[1]) == ["1", "0"]
 }
 
@@ -74,7 +74,7 @@ test "a replay that's on show takes in an outage that Undo brings back" {
   add_outage(tab, "CH-1", "2026-06-01T12:00", "2026-06-01T14:00")
   settle()
   tab.click("Remove the outage of CH-1 from Mon 1 Jun 2026, 12:00")
-  tab.click(role(:tab, "Thresholds"))
+  look_at(tab, "Thresholds")
   tab.type("Step up above", "700")
   tab.type("Step down below", "650")
   settle()
@@ -89,7 +89,7 @@ test "an outage is drawn in its own lane, and is given as the reason for ruling 
   tab = open_plant()
   add_outage(tab, "CH-2", "2026-06-01T06:00", "2026-06-01T10:00")
   settle()
-  tab.click(role(:tab, "Timeline"))
+  look_at(tab, "Timeline")
   expect tab.attribute(css(".chiller-1 path.outage"), "d") == "M0 0V0H500V100H0Z"
   expect tab.texts(css("#ruled-out li")) == ["CH-2: CH-2 is out of service"]
 }
@@ -134,13 +134,13 @@ test "two tabs don't lose each other's outages" {
   first = open_plant()
   second = open_tab("/")
   settle()
-  second.click(role(:tab, "Plant"))
+  look_at(second, "Plant")
   add_outage(first, "CH-1", "2026-06-01T12:00", "2026-06-01T14:00")
   add_outage(second, "CH-2", "2026-06-01T06:00", "2026-06-01T07:00")
   settle()
   first.reload()
   settle()
-  first.click(role(:tab, "Plant"))
+  look_at(first, "Plant")
   expect first.texts(css("#outages strong")) == ["CH-2", "CH-1"]
 }
 

@@ -1,6 +1,6 @@
-import test_tabs { BrowserTab, css, open_tab, role }
+import test_tabs { BrowserTab, css, open_tab }
 import ../browsing {
-  drop_file, enter_stage, open_rated, open_staging, outcome, settle, stages_in_form,
+  drop_file, enter_stage, look_at, open_rated, open_staging, outcome, settle, stages_in_form,
 }
 import ../fixture { csv_of, plain_day }
 
@@ -15,7 +15,7 @@ fn status(tab: BrowserTab) -> Text { tab.texts(css("#stage-status"))[0] }
 fn reload(tab: BrowserTab) {
   tab.reload()
   settle()
-  tab.click(role(:tab, "Staging"))
+  look_at(tab, "Staging")
 }
 
 test "a bad table is refused with its reason and stage, and the last good one stays" {
@@ -66,11 +66,11 @@ test "stages are added up to eight, and removed down to one" {
 test "what's being typed outlasts a look at another view, and a change of settings" {
   tab = open_staging(plain_day)
   tab.type("Stage 2 up, kW", "70")
-  tab.click(role(:tab, "Plant"))
+  look_at(tab, "Plant")
   tab.type("CH-1, kW", "800")
   tab.click("Apply")
   settle()
-  tab.click(role(:tab, "Staging"))
+  look_at(tab, "Staging")
   expect stages_in_form(tab) == ["CH-1", "CH-1 CH-2 70 550"]
 }
 
@@ -78,7 +78,7 @@ test "another tab's table is followed, unless something is being typed" {
   first = open_staging(plain_day)
   (idle, typing) = (open_tab("/"), open_tab("/"))
   settle()
-  for tab in [idle, typing] { tab.click(role(:tab, "Staging")) }
+  for tab in [idle, typing] { look_at(tab, "Staging") }
   typing.type("Stage 2 down, kW", "500")
 
   first.type("Stage 2 up, kW", "700")
@@ -123,7 +123,7 @@ test "a suggestion is used, and undoing it brings back both the table and what w
 
   // Neither a second press nor a look at another view loses the way back.
   ask_for_one(tab)
-  for name in ["Chillers", "Staging"] { tab.click(role(:tab, name)) }
+  for name in ["Chillers", "Staging"] { look_at(tab, name) }
   tab.click("Undo the suggestion")
   expect stages_in_form(tab) == ["CH-1", "CH-1 CH-2 61 500"] and outcome(tab)[0] == "125 kWh more"
   expect not tab.is_visible("Undo the suggestion") and tab.is_focused("Suggest a table")
@@ -135,7 +135,7 @@ test "a suggestion is used, and undoing it brings back both the table and what w
 test "a suggestion is remembered, unless it's undone to no table at all" {
   is_undone = each(false, true)
   tab = open_rated(csv_of(plain_day))
-  tab.click(role(:tab, "Staging"))
+  look_at(tab, "Staging")
   ask_for_one(tab)
   if is_undone { tab.click("Undo the suggestion") }
   reload(tab)
@@ -146,7 +146,7 @@ test "undo never takes back another tab's table" {
   (tab, other) = (open_staging(plain_day), open_tab("/"))
   ask_for_one(tab)
   expect tab.is_visible("Undo the suggestion")
-  other.click(role(:tab, "Staging"))
+  look_at(other, "Staging")
   enter_stage(other, 1, "CH-2")
   other.click("Replay this table")
   settle()
@@ -164,7 +164,7 @@ test "the sample's suggestion saves at least 90 MWh, with no more starts than th
   set_time_limit(180s)
   tab = open_tab("/")
   settle()
-  tab.click(role(:tab, "Staging"))
+  look_at(tab, "Staging")
   ask_for_one(tab)
   expect outcome(tab) == ["105 MWh less", "695 h 40 min", "1,342 to the log's 1,406"]
 }

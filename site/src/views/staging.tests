@@ -1,7 +1,7 @@
 import csv
-import test_tabs { BrowserTab, css, open_tab, role }
+import test_tabs { BrowserTab, css, open_tab }
 import ../browsing {
-  add_outage, avoidable, enter_stage, open_staging, outcome, set_rest, settle, totals,
+  add_outage, avoidable, enter_stage, look_at, open_staging, outcome, set_rest, settle, totals,
 }
 import ../fixture { plain_day }
 
@@ -23,10 +23,9 @@ fn downloaded(tab: BrowserTab) -> List<Text> {
 }
 
 fn take_out(tab: BrowserTab, chiller: Str, from: Str, to: Str) {
-  tab.click(role(:tab, "Plant"))
+  look_at(tab, "Plant")
   add_outage(tab, chiller, "2026-06-01T{from}", "2026-06-01T{to}")
-  tab.click(role(:tab, "Staging"))
-  settle()
+  look_at(tab, "Staging")
 }
 
 test "a table's saving or loss is shown, and the headline keeps its own" {
@@ -132,12 +131,10 @@ test "a stand-in's time and start are counted, until the rest is set back to 0" 
 test "a rest changes nothing that another view shows" {
   tab = open_staging(".aaaaaaaa22222222aa2a2aa??2222..")
   name = each("Timeline", "Chillers", "Thresholds", "Starts")
-  tab.click(role(:tab, name))
-  settle()
+  look_at(tab, name)
   before = tab.screen()
   set_rest(tab, "480")
-  tab.click(role(:tab, name))
-  settle()
+  look_at(tab, name)
   expect tab.screen() == before
 }
 
@@ -149,7 +146,7 @@ test "the figures outlast a refused table and a reload" {
 
   tab.reload()
   settle()
-  tab.click(role(:tab, "Staging"))
+  look_at(tab, "Staging")
   expect outcome(tab) == ["100 kWh less", "0 min", "1 to the log's 2"]
 }
 
@@ -157,7 +154,7 @@ test "the engineer's table is replayed on the sample" {
   set_time_limit(120s)
   tab = open_tab("/")
   settle()
-  tab.click(role(:tab, "Staging"))
+  look_at(tab, "Staging")
   expect outcome(tab) == []
   enter_stage(tab, 1, "CH-4")
   enter_stage(tab, 2, "CH-3", up: "600", down: "480")

@@ -1,12 +1,12 @@
-import test_tabs { css, role }
-import ../browsing { open_plant, open_with, settle }
+import test_tabs { css }
+import ../browsing { look_at, open_plant, open_with, settle }
 import ../fixture { morning }
 
 with test_tabs
 
 test "every start is listed in order, with how its run ended" {
   tab = open_with(morning)
-  tab.click(role(:tab, "Starts"))
+  look_at(tab, "Starts")
   expect tab.texts(css("#starts h2")) == ["4 starts"]
   expect tab.texts(css("#starts tbody td")) == [
     "Mon 1 Jun 2026, 06:15", "CH-1", "Stop not seen", "at least 5 h 45 min", "629 kW",
@@ -22,13 +22,13 @@ test "a run is too short by the minimum time that was entered" {
   tab.type("Minimum running time, minutes", minutes)
   tab.click("Apply")
   settle()
-  tab.click(role(:tab, "Starts"))
+  look_at(tab, "Starts")
   expect tab.texts(css("#starts tbody td"))[6..9] == ["CH-2", outcome, "2 h"]
 }
 
 test "a start leads to its place on the timeline" {
   tab = open_with(morning)
-  tab.click(role(:tab, "Starts"))
+  look_at(tab, "Starts")
   tab.click("Mon 1 Jun 2026, 10:45")
   settle()
   expect tab.texts(css("#period")) == ["Mon 1 Jun 2026, 09:15 to 12:15"]
@@ -37,6 +37,6 @@ test "a start leads to its place on the timeline" {
 
 test "a chiller that's only ever found running has no starts" {
   tab = open_with("aaa??...??aaa")
-  tab.click(role(:tab, "Starts"))
+  look_at(tab, "Starts")
   expect tab.is_visible("No chiller was seen to start.")
 }

@@ -1,5 +1,7 @@
-import test_tabs { BrowserTab, css, open_tab, role }
-import ../browsing { add_outage, avoidable, drop_file, open_rated, open_with, settle, totals }
+import test_tabs { BrowserTab, css, open_tab }
+import ../browsing {
+  add_outage, avoidable, drop_file, look_at, open_rated, open_with, settle, totals,
+}
 import ../charts/tracing { heights_at }
 import ../files/timestamp
 import ../fixture { csv_of, minute_at, morning, plain_day }
@@ -8,8 +10,7 @@ with test_tabs
 
 fn open_thresholds(picture: Str) -> BrowserTab {
   tab = open_with(picture)
-  tab.click(role(:tab, "Thresholds"))
-  settle()
+  look_at(tab, "Thresholds")
   tab
 }
 
@@ -93,7 +94,7 @@ test "the sample's second threshold keeps its setpoints through a look at its wo
   set_time_limit(120s)
   tab = open_tab("/")
   settle()
-  tab.click(role(:tab, "Thresholds"))
+  look_at(tab, "Thresholds")
   choose_second(tab)
   tab.type("Step down below", "900")
   tab.type("Step up above", "1200")
@@ -103,19 +104,13 @@ test "the sample's second threshold keeps its setpoints through a look at its wo
 
   tab.click("See its worst day")
   settle()
-  tab.click(role(:tab, "Thresholds"))
-  settle()
+  look_at(tab, "Thresholds")
   expect trial_in(tab) == before
 }
 
 // CH-1 and both have the one rapid switch. Under a minimum run of 45 minutes, CH-2 and both have
 // three.
 const two_thresholds = "aaaaaaa2aaaabb22bb22bbbb"
-
-fn look_at(tab: BrowserTab, view_name: Str) {
-  tab.click(role(:tab, view_name))
-  settle()
-}
 
 test "whatever is chosen and set under Thresholds is kept, whichever view is visited" {
   elsewhere = each("Timeline", "Chillers", "Starts", "Staging", "Plant")
@@ -195,7 +190,7 @@ test "another log brings its own thresholds and replay, or says that it has none
 
 test "a lead chiller that cycles is named, though there's no threshold" {
   tab = open_rated(csv_of("..a..a..a.?a..aa."))
-  tab.click(role(:tab, "Thresholds"))
+  look_at(tab, "Thresholds")
   expect totals(tab)[3] == "4"
   expect tab.texts(css("#cycling li")) == ["CH-1 made 3 short runs from a stopped plant."]
   expect tab.has_text(css("main"), "never stepped both") and tab.count(css("#trial, #replay")) == 0
@@ -203,7 +198,7 @@ test "a lead chiller that cycles is named, though there's no threshold" {
 
 test "nothing is said of cycling where there's none" {
   tab = open_rated(csv_of(plain_day))
-  tab.click(role(:tab, "Thresholds"))
+  look_at(tab, "Thresholds")
   expect tab.count(css("#cycling")) == 0 and not tab.has_text(css("main"), "stopped plant")
 }
 
@@ -313,7 +308,7 @@ test "each chiller's short runs from a stopped plant are counted, beside any thr
     "{if has_threshold { morning } else { "" }}..{drawn.join("")}{".".repeat(bursts.size + 1)}"
   tab = open_with(picture)
   if is_b_out {
-    tab.click(role(:tab, "Plant"))
+    look_at(tab, "Plant")
     add_outage(tab, "CH-2", "2026-06-01T00:00", "2026-06-08T00:00")
     settle()
   }
@@ -333,7 +328,7 @@ test "each chiller's short runs from a stopped plant are counted, beside any thr
     "{name} made {runs.with_noun("short run")} from a stopped plant."
   })
 
-  tab.click(role(:tab, "Thresholds"))
+  look_at(tab, "Thresholds")
   expect tab.texts(css("#cycling li")) == expected
 }
 
