@@ -1,5 +1,7 @@
 import test_tabs { css, open_tab, role }
-import ./browsing { avoidable, drop_file, look_at, open_rated, open_with, settle, totals }
+import ./browsing {
+  avoidable, drop_file, look_at, open_rated, open_text, open_with, settle, totals,
+}
 import ./files/log_file { read_log }
 import ./fixture { csv_of, morning, plain_day }
 import ./views/guide { example_file }
@@ -63,6 +65,31 @@ test "what was left out of a file is listed" {
   drop_file(tab, "torn.csv", "{csv_of(morning)}\n2026-06-01 14:00,22,1")
   expect tab.texts(css(".notes li"))
     == ["Skipped 1 row with an unreadable time or too few cells, first at line 32."]
+}
+
+test "a file that needs all six notes has each of them once, in order" {
+  tab = open_text("""
+    Time,CH-1 flow,CH-1 entering,CH-1 leaving,CH-1 power,Humidity
+    2026-06-01 06:00+02:00,0,15,15,0,50
+    2026-06-01 06:15+02:00,30,12,7,120,50
+    2026-06-01 06:30+02:00,30,12,7,120,50
+    2026-06-01 06:45+02:00,30,12
+    2026-06-01 07:00+02:00,30,12,7,120,50,5
+    2026-06-01 07:15+02:00,30,12,7,120,50
+    2026-06-01 07:15+02:00,0,15,15,0,50
+    2026-06-01 06:30+01:00,30,12,7,120,50
+    2026-06-01 06:45+01:00,0,15,15,0,50
+    """)
+
+  expect totals(tab) == ["471 kWh", "45 min of gaps left out", "90 kWh", "1"]
+  expect tab.texts(css(".notes li")) == [
+    "Skipped 1 row with an unreadable time or too few cells, first at line 5.",
+    "Skipped 1 row with too many cells, first at line 6.",
+    "Left a gap at 1 time with rows that disagree.",
+    "This log's offsets differ, so all times are at UTC+02:00, the clock of its first row.",
+    "With no condenser temperature, efficiency is compared across all weathers.",
+    "Ignored these columns: Humidity.",
+  ]
 }
 
 test "a remark or a comma after a row doesn't lose it" {

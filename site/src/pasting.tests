@@ -53,6 +53,14 @@ test "a second export with the same columns is read, however they're worded" wit
   expect avoidable(tab) == ["200 kWh less"]
 }
 
+test "a second export with another separator is skipped, heading row and all" with test_tabs {
+  tab = open_rated(pasted(later_day().replace(",", ";")))
+  expect totals(tab) == ["2,828 kWh", "with no gaps", "640 kWh", "2"]
+  expect avoidable(tab) == ["100 kWh less"]
+  expect tab.texts(css(".notes li"))
+    == ["Skipped 21 rows with an unreadable time or too few cells, first at line 22."]
+}
+
 // What a column holds, and its figure in the usual unit and in another.
 table Kind  | word: Str   | synonym: Str  | unit: Str | figure: Str | converted: Str {
   flow      | "flow"      | "CHW flow"    | "m³/h"    | "30"        | "108"

@@ -4,7 +4,7 @@ import test_tabs { role }
 import ./browsing { drop_file, open_text, open_with, totals }
 import ./files/log_file { Refusal, read_log }
 import ./files/timestamp
-import ./fixture { csv_with_times, minute_at }
+import ./fixture { csv_of, csv_with_times, minute_at, plain_day }
 import ./rules/starts { find_starts, state_of }
 
 // The picture's rows, each written this many seconds after 06:00.
@@ -81,6 +81,25 @@ test "however a logger wanders around whole minutes, its log is read as if it we
 test "a log that's over within a minute is refused with its spacing too" {
   expect read_log(timed(".aa.", at => at * 5)) fails Refusal {
     message: "Its rows are 5 seconds apart, and they have to be a whole number of minutes apart.",
+  }
+}
+
+test "rows that are about an hour apart are refused as too far apart, or as not whole minutes" {
+  (spacing, message) = each(
+    (3630, "Its rows are 61 minutes apart, and the most is 60."),
+    (
+      3570,
+      "Its rows are 3,570 seconds apart, and they have to be a whole number of minutes apart.",
+    ),
+  )
+
+  expect read_log(timed(".aaaa.", at => at * spacing)) fails Refusal { message }
+}
+
+test "one stray date makes a log too long, and the refusal gives it" {
+  stray_row = csv_with_times(".", _ => "2000-01-01 00:00").lines()[1]
+  expect read_log("{csv_of(plain_day)}\n{stray_row}") fails Refusal {
+    message: "It runs from 2000-01-01 to 2026-06-01, which is more than 530,000 intervals.",
   }
 }
 

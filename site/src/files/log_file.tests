@@ -384,3 +384,19 @@ test "a file that can't be used is refused with the reason" {
   expect refusal_of("{headings}\n2026-01-01 00:00,,,,,\n2026-01-02 00:00,,,,,")
     == "Its rows are 1440 minutes apart, and the most is 60."
 }
+
+fn headings_for(chillers: Int) -> Text {
+  columns = List.filled_by(chillers, at => {
+    ["flow", "entering", "leaving", "power"].map(word => "CH-{at + 1} {word}").join(",")
+  })
+
+  "Time,{columns.join(",")}"
+}
+
+test "bad headings are refused in words that say what to mend" {
+  expect refusal_of(headings_for(7)) == "It has 7 chillers, and the most is 6."
+  expect refusal_of("{headings_for(1)},CH-1 return")
+    == "The column “CH-1 return” repeats an earlier one."
+  expect refusal_of("{headings_for(1)} (tons)")
+    == "“CH-1 power (tons)” needs one of these units, in brackets: L/s, m³/h, gpm, °C, °F, kW or W."
+}

@@ -1,7 +1,7 @@
 import csv
 import test_tabs { css }
-import ../browsing { avoidable, open_with, settle }
-import ../fixture { morning }
+import ../browsing { avoidable, look_at, open_rated, open_with, settle }
+import ../fixture { csv_of, morning }
 
 with test_tabs
 
@@ -15,6 +15,25 @@ test "the morning's one habit has all of its waste, and leads to its worst insta
   tab.click("1 Jun 2026")
   settle()
   expect tab.texts(css("#inspector h2")) == ["Mon 1 Jun 2026, 08:15"]
+}
+
+test "a habit is named for the wrong chiller, or for how many too few or too many ran" {
+  (picture, chillers, name, ran, instead, energy) = each(
+    (".aaaaaaaabbbbbbbb..", 2, "Wrong chiller", "CH-2", "CH-1", "80 kWh"),
+    (".eeeeeeeeaaaaaaaa..", 2, "One too few", "CH-1", "CH-1 + CH-2", "30 kWh"),
+    (".aaaaaaaa33333333..", 3, "2 too many", "CH-1 + CH-2 + CH-3", "CH-1", "120 kWh"),
+  )
+
+  tab = open_rated(csv_of(picture, chillers: chillers))
+  look_at(tab, "Timeline")
+  expect tab.texts(css("#habits tbody td"))
+    == [name, ran, instead, "629 kW", "2 h", energy, "1 Jun 2026"]
+}
+
+test "an alternative that keeps the right chiller on saves the wrong one's start" {
+  tab = open_rated(csv_of(".aaaaaaaabbbbbbbb.."))
+  look_at(tab, "Timeline")
+  expect tab.has_text(css("#habits"), "the alternative makes 1 start to the log's 2.")
 }
 
 test "the download has every instance" {

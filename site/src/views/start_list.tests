@@ -1,6 +1,6 @@
 import test_tabs { css }
-import ../browsing { look_at, open_plant, open_with, settle }
-import ../fixture { morning }
+import ../browsing { look_at, open_plant, open_rated, open_with, settle }
+import ../fixture { csv_of, morning }
 
 with test_tabs
 
@@ -13,6 +13,17 @@ test "every start is listed in order, with how its run ended" {
     "Mon 1 Jun 2026, 08:15", "CH-2", "Long enough", "2 h", "629 kW",
     "Mon 1 Jun 2026, 10:45", "CH-2", "Too short", "15 min", "629 kW",
     "Mon 1 Jun 2026, 11:15", "CH-2", "Too short", "15 min", "629 kW",
+  ]
+}
+
+test "a start in a gap has no load, and two at one time are in the log's order" {
+  tab = open_rated(csv_of(".faa.2a2"))
+  look_at(tab, "Starts")
+  expect tab.texts(css("#starts tbody td")) == [
+    "Mon 1 Jun 2026, 06:15", "CH-1", "Long enough", "45 min", "unknown",
+    "Mon 1 Jun 2026, 07:15", "CH-1", "Stop not seen", "at least 45 min", "629 kW",
+    "Mon 1 Jun 2026, 07:15", "CH-2", "Too short", "15 min", "629 kW",
+    "Mon 1 Jun 2026, 07:45", "CH-2", "Stop not seen", "at least 15 min", "629 kW",
   ]
 }
 
