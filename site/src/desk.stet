@@ -6,7 +6,7 @@ import ./files/log_file { Loaded, read_log }
 import ./rules/history { guess_capacity }
 import ./rules/log { Log }
 import ./rules/settings { Change, Outage, Settings }
-import ./rules/staging { Stage, Staging }
+import ./rules/staging/stages { Stage, Staging }
 import ./rules/study { Study }
 import ./sample/year { sample_csv, sample_log, sample_settings }
 import ./viewer

@@ -1,7 +1,7 @@
 // A staging table as it's typed, and what the page says of one that's refused.
 import ./files/numbers { read_number }
 import ./rules/lineup { Lineup, nobody }
-import ./rules/staging { Refusal, Stage, Staging, highest_kilowatts, most_stages }
+import ./rules/staging/stages { Refusal, Stage, Staging, highest_kilowatts, most_stages }
 
 pub data Entry { chillers: Lineup = nobody, up: Text = "", down: Text = "" }
 

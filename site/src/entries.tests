@@ -1,5 +1,5 @@
 import ./rules/lineup { lineup_of }
-import ./rules/replay_model { Rungs, staging_from }
+import ./rules/staging/replay_model { Rungs, staging_from }
 
 test whole_number {
   "650"     => 650

@@ -7,7 +7,7 @@ import ./files/timestamp
 import ./rules/curve { Capacity }
 import ./rules/lineup { lineup_of }
 import ./rules/settings { Outage, RestMinutes, RunMinutes, Settings }
-import ./rules/staging { Stage, Staging }
+import ./rules/staging/stages { Stage, Staging }
 import ./rules/study { Study }
 
 // A chiller's cells are its flow, its entering and leaving temperatures, and its power.
@@ -22,8 +22,8 @@ table Mark          | letter: Str | first: Str     | second: Str   | third: Str 
   second_better     | "g"         | off            | "30,12,7,100" | off
   second_best       | "B"         | off            | "30,12,7,90"  | off
   both              | "2"         | "15,12,7,80"   | "15,12,7,90"  | off
-  both_better | "e" | "15,12,7,50" | "15,12,7,55" | off
-  all_three | "3" | "10,12,7,60" | "10,12,7,60" | "10,12,7,60"
+  both_better       | "e"         | "15,12,7,50"   | "15,12,7,55"  | off
+  all_three         | "3"         | "10,12,7,60"   | "10,12,7,60"  | "10,12,7,60"
   first_light       | "l"         | "15,12,7,70"   | off           | off
   both_light        | "k"         | "7.5,12,7,50"  | "7.5,12,7,55" | off
   both_heavy        | "H"         | "25,12,7,100"  | "25,12,7,110" | off

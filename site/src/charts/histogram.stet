@@ -1,6 +1,6 @@
 // The loads at which a threshold's switches were made, with steps up above and steps down below.
 import ../rules/study { Study }
-import ../rules/thresholds { Switch, Threshold }
+import ../rules/thresholds/threshold { Switch, Threshold }
 import ./axes { Scale }
 import ./paths { Block, area }
 

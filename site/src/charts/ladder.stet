@@ -1,6 +1,6 @@
 // The log's hours at each load, with a staging table's stages and deadbands on the same scale.
 import ../rules/lineup { nobody }
-import ../rules/staging { Stage }
+import ../rules/staging/stages { Stage }
 import ../rules/study { Study }
 import ./axes { Scale }
 import ./paths { Block, area }

@@ -1,8 +1,8 @@
 // The spreadsheets that can be downloaded.
 import csv
-import ../rules/replay { Replay }
+import ../rules/staging/replay { Replay }
 import ../rules/study { Study }
-import ../rules/swaps { find_swaps }
+import ../rules/alternative/swaps { find_swaps }
 import ../words
 import ./timestamp
 

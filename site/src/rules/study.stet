@@ -3,7 +3,7 @@ import ./facts
 import ./history { History, is_overstated }
 import ./lineup { Lineup }
 import ./log { Log }
-import ./plan { Plan, logged_lineups }
+import ./alternative/plan { Plan, logged_lineups }
 import ./settings { Settings }
 import ./starts { Run, State, are_runs_of, find_runs, find_starts, is_start }
 import ./totals { Totals }

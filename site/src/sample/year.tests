@@ -1,6 +1,6 @@
 import ../files/log_file { read_log }
 import ../rules/study { Study }
-import ../rules/thresholds { find_thresholds, median_load }
+import ../rules/thresholds/threshold { find_thresholds, median_load }
 
 test "the sample's file reads back as the very same log" {
   loaded = read_log(sample_csv(days: 6))

@@ -5,7 +5,7 @@ import extra/data_table { Query }
 import ../charts/bars { Bar }
 import ../files/report { swaps_csv }
 import ../rules/study { Study }
-import ../rules/swaps { Habit, find_habits }
+import ../rules/alternative/swaps { Habit, find_habits }
 import ../viewer
 import ../words
 import ./parts { Pips }

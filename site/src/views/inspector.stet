@@ -1,7 +1,7 @@
 // One reading in full: what ran, what else could have, and why the rest could not.
 import icons { Icon }
 import ../charts/span { Zoom }
-import ../rules/comparison { Choice, Comparison, Finding, RuledOut }
+import ../rules/alternative/comparison { Choice, Comparison, Finding, RuledOut }
 import ../rules/log { Log }
 import ../rules/study { Study }
 import ../viewer

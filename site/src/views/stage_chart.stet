@@ -1,6 +1,6 @@
 // A table's stages and deadbands, drawn over the hours that the log spent at each load.
 import ../charts/ladder { Ladder }
-import ../rules/staging { Stage }
+import ../rules/staging/stages { Stage }
 import ../rules/study { Study }
 import ../words
 import ./parts { Canvas, Key, Levels, Ruler }

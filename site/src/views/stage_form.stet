@@ -6,9 +6,9 @@ import ../desk
 import ../entries { Entry, entries_of, explain, read_entries }
 import ../rules/lineup { lineup_of }
 import ../rules/log { Log }
-import ../rules/staging { Staging, most_stages }
+import ../rules/staging/stages { Staging, most_stages }
 import ../rules/study { Study }
-import ../rules/suggestion { suggest }
+import ../rules/staging/suggestion { suggest }
 
 // Until something is entered, the form shows the table that's in use, which another tab may change.
 pub data Draft { entries: List<Entry>? = none, notice: Text = "", undo: Undo? = none }

@@ -88,6 +88,15 @@ test "another tab's table is followed, unless something is being typed" {
   expect stages_in_form(typing) == ["CH-1", "CH-1 CH-2 650 500"]
 }
 
+test "a table that an earlier version of the page saved still opens" {
+  stages = `[{"chillers":1,"up":0,"down":0},{"chillers":3,"up":600,"down":500}]`
+  tab = open_rated(csv_of(plain_day))
+  tab.store(:local, "staging", "\{\"log: CH-1, CH-2\":{stages}}")
+  reload(tab)
+  expect stages_in_form(tab) == ["CH-1", "CH-1 CH-2 600 500"]
+  expect outcome(tab) == ["125 kWh more", "0 min", "2 to the log's 2"]
+}
+
 test "a saved table that's bad, or doesn't fit the log, is set aside" {
   tab = open_staging(plain_day)
   (stages, shown) =

@@ -4,8 +4,8 @@ import fields
 import extra/data_table
 import ../desk
 import ../files/report { replay_csv }
-import ../rules/replay { Replay }
-import ../rules/staging { Staging }
+import ../rules/staging/replay { Replay }
+import ../rules/staging/stages { Staging }
 import ../rules/study { Study }
 import ../words
 import ./parts { Pips }

@@ -3,7 +3,7 @@
 import widgets/range_slider { Range }
 import ../rules/lineup { Lineup }
 import ../rules/study { Study }
-import ../rules/thresholds { ShortRuns, Threshold, find_thresholds, median_load }
+import ../rules/thresholds/threshold { ShortRuns, Threshold, find_thresholds, median_load }
 import ../viewer
 import ../words
 import ./parts { Pips }

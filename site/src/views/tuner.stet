@@ -2,7 +2,7 @@
 import widgets/range_slider { Range }
 import ../charts/histogram { Half, Histogram }
 import ../rules/study { Study }
-import ../rules/thresholds { Replay, Setpoints, Threshold }
+import ../rules/thresholds/threshold { Replay, Setpoints, Threshold }
 import ../words
 import ./parts { Canvas, Key, Ruler }
 

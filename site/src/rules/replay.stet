@@ -1,156 +1,0 @@
-// What a staging table would have done with a log: its energy, its starts and its shortfalls.
-import ./controller { Controller, Cue, Step, are_cues_of, cues_of }
-import ./fleet { Fleet }
-import ./history { History, Snapshot }
-import ./lineup { Lineup }
-import ./replay_facts {
-  counts_as_start, falls_short, is_at_stage, is_priced, is_priced_at, saved_at, worth,
-}
-import ./staging { Staging }
-import ./study { Study, is_unseen }
-
-// Gaps are left out. `saved` is a sum of watts, which is negative for a loss, and the others count
-// readings.
-pub data Account { readings: Int = 0, saved: Int = 0, unpriced: Int = 0 }
-
-pub type Replay {
-  pub readonly steps: List<Step>,
-  // There's one for each stage, from stage 0.
-  pub readonly accounts: List<Account>,
-  // There's a count for each chiller.
-  pub readonly starts: List<Int>,
-  // The readings at which the ratings didn't cover the load.
-  pub readonly shortfall: Int,
-  pub readonly controller: ProofOnly<Controller>,
-  pub readonly cues: ProofOnly<List<Cue>>,
-}
-
-// Its steps are those of a controller that has this study's settings and cues.
-pub spec fn Replay.follows(self, study: Study, staging: Staging) -> Bool {
-  @controller.is_for(study)
-    and are_cues_of(@cues, study)
-    and @controller.gives(staging, @cues, @steps)
-}
-
-// Each figure is the sum or the count of just the readings that it should have.
-pub spec fn Replay.adds_up(self, history: History, staging: Staging) -> Bool {
-  positions = range_list(0, @steps.size)
-  @accounts.size == staging.stages.size + 1
-    and (every stage, account in @accounts { account.is_for(stage, history, @steps, @steps.size) })
-    and @starts.size == history.states.size
-    and (every chiller, starts in @starts {
-      starts == positions.count(at => counts_as_start(history, @steps, chiller, at))
-    })
-    and @shortfall == positions.count(at => falls_short(history, @controller, @steps, at))
-}
-
-// It has the stage's readings before `end`.
-spec fn Account.is_for(self, stage: Int, history: History, steps: [Step], end: Int) -> Bool {
-  positions = range_list(0, end)
-  @readings == positions.count(at => is_at_stage(history, steps, at, stage))
-    and @unpriced == positions.count(
-      at => is_at_stage(history, steps, at, stage) and not is_priced_at(history, steps, at)
-    )
-    and @saved == positions.sum(at => if is_at_stage(history, steps, at, stage) {
-      saved_at(history, steps, at)
-    } else {
-      0
-    })
-}
-
-pub fn Replay.of(study: Study, staging: Staging) -> Replay {
-  claim result.follows(study, staging) and result.adds_up(study.history, staging)
-
-  Replay.along(study, cues_of(study), staging)
-}
-
-// This saves working the cues out again for each of many tables.
-pub fn Replay.along(study: Study, cues: [Cue], staging: Staging) -> Replay {
-  claim if are_cues_of(cues, study) { result.follows(study, staging) }
-  claim result.adds_up(study.history, staging)
-
-  controller = Controller.of(study)
-  steps = controller.follow(staging, cues)
-  Replay {
-    accounts: accounts_of(study.history, steps, staging.stages.size),
-    starts: List.filled_by(
-      study.duties.size,
-      chiller => count_starts(study.history, steps, chiller),
-    ),
-    shortfall: count_shortfall(study.history, controller, steps),
-    steps,
-    controller: proof_only(controller),
-    cues: proof_only(cues),
-  }
-}
-
-pub fn Replay.saved(self) -> Int { @accounts.sum(account => account.saved) }
-
-pub fn Replay.unpriced(self) -> Int { @accounts.sum(account => account.unpriced) }
-
-// The watts saved by running this lineup in place of the logged one, or none if it's unpriced.
-pub fn price(fleet: Fleet, known: Snapshot, lineup: Lineup) -> Int? {
-  claim (result is not none) == is_priced(fleet, known, lineup)
-  claim (result else 0) == worth(fleet, known, lineup)
-
-  if lineup == known.running { return 0 }
-  baseline = try known.baseline
-  :possible(power) = fleet.assess(lineup, known.demand) else return none
-  baseline - power
-}
-
-fn accounts_of(history: History, steps: [Step], stage_count: Int) -> List<Account> {
-  claim result.size == stage_count + 1
-  claim every stage, account in result { account.is_for(stage, history, steps, steps.size) }
-
-  var accounts = List.filled(stage_count + 1, Account {})
-  for at, step in steps {
-    invariant every stage, account in accounts { account.is_for(stage, history, steps, at) }
-
-    known = history.snapshots[at] else continue
-    edit account = accounts[step.stage]
-    account.readings += 1
-    match price(history.fleet, known, step.lineup) {
-      some(saved) => account.saved += saved
-      none => account.unpriced += 1
-    }
-  }
-
-  accounts
-}
-
-// Unlike a plan, a replay needn't meet the log beside a gap, so there the log's own states count.
-fn count_starts(history: History, steps: [Step], chiller: Int) -> Int {
-  claim result
-    == range_list(0, steps.size).count(at => counts_as_start(history, steps, chiller, at))
-
-  logged = history.states[chiller]
-  var starts = 0, was_seen = false
-  for at, step in steps {
-    invariant was_seen == (at > 0 and not is_unseen(history, chiller, at - 1))
-
-    is_seen = history.snapshots[at] is not none and logged[at] != :unknown
-    is_counted = if was_seen and is_seen {
-      step.lineup.has(chiller) and not steps[at - 1].lineup.has(chiller)
-    } else {
-      at > 0 and logged[at - 1] == :off and logged[at] == :on
-    }
-
-    if is_counted { starts += 1 }
-    was_seen = is_seen
-  }
-
-  starts
-}
-
-fn count_shortfall(history: History, controller: Controller, steps: [Step]) -> Int {
-  claim result == range_list(0, steps.size).count(at => falls_short(history, controller, steps, at))
-
-  var readings = 0
-  for at, step in steps {
-    known = history.snapshots[at] else continue
-    if controller.rating_of(step.lineup) < known.demand.load { readings += 1 }
-  }
-
-  readings
-}
