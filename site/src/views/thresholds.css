@@ -1,6 +1,6 @@
-.cycling { gap: 0.25rem; margin: 0; list-style: none }
-.cycling li { margin: 0 }
-.cycling strong { color: var(--chiller) }
+.short-runs { gap: 0.25rem; margin: 0; list-style: none }
+.short-runs li { margin: 0 }
+.short-runs strong { color: var(--chiller) }
 
 .layout {
   display: grid;

@@ -3,7 +3,8 @@
 import widgets/range_slider { Range }
 import ../rules/lineup { Lineup }
 import ../rules/study { Study }
-import ../rules/thresholds/threshold { ShortRuns, Threshold, find_thresholds, median_load }
+import ../rules/thresholds/short_runs { ShortRuns }
+import ../rules/thresholds/threshold { Threshold, find_thresholds, median_load }
 import ../viewer
 import ../words
 import ./parts { Pips }
@@ -20,7 +21,7 @@ pub view Thresholds(study: Frozen<Study>, edit trial: Trial?) {
   live chosen =
     @thresholds.first_where(each => @trial?.pair == pair_of(each)) else @thresholds.first()
 
-  <Cycling study={study} thresholds={@thresholds}/>
+  <UnexplainedRuns study={study} thresholds={@thresholds}/>
   if @chosen is some(threshold) {
     pair = pair_of(threshold)
     <div class="layout">
@@ -53,30 +54,45 @@ pub view Thresholds(study: Frozen<Study>, edit trial: Trial?) {
   }
 }
 
-view Cycling(study: Frozen<Study>, thresholds: List<Threshold>) {
+// The short runs that no threshold's rapid switches account for.
+view UnexplainedRuns(study: Frozen<Study>, thresholds: List<Threshold>) {
   live short_runs =
     List.filled_by(study.duties.size, chiller => ShortRuns.of(study.value, thresholds, chiller))
 
-  if @short_runs.any(runs => runs.from_rest > 0) {
-    <ul class="panel cycling" id="cycling" aria-label="Short runs from a stopped plant">
-      for chiller, runs in @short_runs key chiller {
-        if runs.from_rest == 0 { continue }
+  <RunList
+    id="from-stopped-plant"
+    label="Short runs from a stopped plant"
+    study={study}
+    phrases={@short_runs.map(describe_from_stopped_plant)}
+  />
+  <RunList
+    id="other-runs"
+    label="Other short runs"
+    study={study}
+    phrases={@short_runs.map(describe_others)}
+  />
+}
+
+fn describe_from_stopped_plant(runs: ShortRuns) -> Text? {
+  if runs.from_stopped_plant == 0 { return none }
+  "{runs.from_stopped_plant.with_noun("short run")} from a stopped plant"
+}
+
+fn describe_others(runs: ShortRuns) -> Text? {
+  if runs.others.is_empty() { return none }
+  count = runs.others.size.with_noun("other short run")
+  load = runs.typical_load() else return count
+  "{count}, typically at {words.kilowatts(load)}"
+}
+
+// There's a phrase for each chiller, which is none if it made no such runs.
+view RunList(id: Literal, label: Str, study: Frozen<Study>, phrases: List<Text?>) {
+  if phrases.any(phrase => phrase is not none) {
+    <ul class="panel short-runs" id={id} aria-label={label}>
+      for chiller, phrase in phrases key chiller {
+        runs = phrase else continue
         <li class="chiller-{chiller}">
-          <strong>{study.log.chillers[chiller].name}</strong>
-          " made {runs.from_rest.with_noun("short run")} from a stopped plant."
-        </li>
-      }
-    </ul>
-  }
-  if @short_runs.any(runs => not runs.others.is_empty()) {
-    <ul class="panel cycling" id="other-runs" aria-label="Other short runs">
-      for chiller, runs in @short_runs key chiller {
-        if runs.others.is_empty() { continue }
-        <li class="chiller-{chiller}">
-          <strong>{study.log.chillers[chiller].name}</strong>
-          " made {runs.others.size.with_noun("other short run")}"
-          if runs.typical_load() is some(load) { ", typically at {words.kilowatts(load)}" }
-          "."
+          <strong>{study.log.chillers[chiller].name}</strong>" made {runs}."
         </li>
       }
     </ul>

@@ -192,14 +192,16 @@ test "a lead chiller that cycles is named, though there's no threshold" {
   tab = open_rated(csv_of("..a..a..a.?a..aa."))
   look_at(tab, "Thresholds")
   expect totals(tab)[3] == "4"
-  expect tab.texts(css("#cycling li")) == ["CH-1 made 3 short runs from a stopped plant."]
+  expect tab.texts(css("#from-stopped-plant li"))
+    == ["CH-1 made 3 short runs from a stopped plant."]
   expect tab.has_text(css("main"), "never stepped both") and tab.count(css("#trial, #replay")) == 0
 }
 
 test "nothing is said of cycling where there's none" {
   tab = open_rated(csv_of(plain_day))
   look_at(tab, "Thresholds")
-  expect tab.count(css("#cycling")) == 0 and not tab.has_text(css("main"), "stopped plant")
+  expect tab.count(css("#from-stopped-plant")) == 0
+    and not tab.has_text(css("main"), "stopped plant")
 }
 
 // Three chillers in rows five minutes apart. Each word has the numbers of those that run in a row.
@@ -223,7 +225,7 @@ fn three_chillers(rows: Str) -> Text {
 // Each threshold's counts, and each line about short runs.
 fn hunting_in(tab: BrowserTab) -> List<Text> {
   look_at(tab, "Thresholds")
-  tab.texts(css("#thresholds .counts span, #cycling li, #other-runs li"))
+  tab.texts(css("#thresholds .counts span, #from-stopped-plant li, #other-runs li"))
 }
 
 test "short runs are shown where the lead rotates" {
@@ -271,7 +273,7 @@ test "the sample has one other short run, and its headline is as it was" {
   tab = open_tab("/")
   settle()
   look_at(tab, "Thresholds")
-  expect tab.texts(css("#cycling li, #other-runs li")) == [
+  expect tab.texts(css("#from-stopped-plant li, #other-runs li")) == [
     "CH-4 made 65 short runs from a stopped plant.",
     "CH-1 made 1 other short run, typically at 695 kW.",
   ]
@@ -329,7 +331,7 @@ test "each chiller's short runs from a stopped plant are counted, beside any thr
   })
 
   look_at(tab, "Thresholds")
-  expect tab.texts(css("#cycling li")) == expected
+  expect tab.texts(css("#from-stopped-plant li")) == expected
 }
 
 // What the fixture's marks have running, and their load in kilowatts unless they're gaps.
@@ -358,9 +360,9 @@ test "every short run is begun by a rapid switch, from a stopped plant, or among
     tab.click("Apply")
   }
 
-  var from_rest = List<Text>(), others = List<Text>(), short_runs = 0
+  var from_stopped_plant = List<Text>(), others = List<Text>(), short_runs = 0
   for (name, number) in [("CH-1", "1"), ("CH-2", "2")] {
-    var rest_count = 0, loads = List<Int?>()
+    var stopped_count = 0, loads = List<Int?>()
     for at in 1..rows.size - 1 {
       (before, during, after) = (rows[at - 1], rows[at], rows[at + 1])
       is_short = during.running.contains(number)
@@ -373,14 +375,16 @@ test "every short run is begun by a rapid switch, from a stopped plant, or among
         and [before, during, after].all(row => row.load is not none)
         and not (are_rated_alike and before.running.size == during.running.size)
       if before == :stopped and after == :stopped {
-        rest_count += 1
+        stopped_count += 1
       } else if not is_rapid {
         loads.push(before.load)
       }
     }
 
-    if rest_count > 0 {
-      from_rest.push("{name} made {rest_count.with_noun("short run")} from a stopped plant.")
+    if stopped_count > 0 {
+      from_stopped_plant.push(
+        "{name} made {stopped_count.with_noun("short run")} from a stopped plant."
+      )
     }
 
     if loads.is_empty() { continue }
@@ -391,6 +395,6 @@ test "every short run is begun by a rapid switch, from a stopped plant, or among
 
   look_at(tab, "Thresholds")
   expect tab.texts(css("#totals dd"))[5] == "{short_runs} ran under 30 min"
-  expect tab.texts(css("#cycling li")) == from_rest
+  expect tab.texts(css("#from-stopped-plant li")) == from_stopped_plant
   expect tab.texts(css("#other-runs li")) == others
 }

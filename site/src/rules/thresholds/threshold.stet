@@ -1,5 +1,4 @@
 // The loads at which the sequence moves between two lineups, and whether it hunts between them.
-import ../facts
 import ../history { History, Snapshot }
 import ../lineup { Lineup, nobody }
 import ../alternative/plan { Plan, logged_lineups, saving }
@@ -45,54 +44,11 @@ pub fn find_thresholds(study: Study) -> List<Threshold> {
   thresholds.sorted_by(threshold => (-threshold.rapid_count(), -threshold.switch_count()))
 }
 
-// One chiller's short runs, by how they came about.
-pub data ShortRuns {
-  // These have the whole plant stopped in the reading before and the one after. They belong to no
-  // threshold, since no load is measured while the plant is stopped.
-  from_rest: Int = 0,
-  // These began with a rapid switch of one of the thresholds.
-  at_thresholds: Int = 0,
-  // For each that is left, the load in the reading before it, unless that's a gap.
-  others: List<Int?> = [],
-}
-
-pub fn ShortRuns.of(study: Study, thresholds: [Threshold], chiller: Int) -> ShortRuns {
-  require 0 <= chiller < study.duties.size
-
-  // None is left out, and none is counted twice.
-  claim result.from_rest + result.at_thresholds + result.others.size
-    == range_list(0, study.size())
-      .count(at => facts.is_short_start(study.log, study.settings, chiller, at))
-
-  snapshots = study.history.snapshots
-  rapid = Set.of(thresholds.flat_map(threshold => threshold.rapid_moments()))
-  var sorted = ShortRuns {}
-  for done, run in study.short_runs_in(chiller, 0, study.size()) {
-    invariant sorted.from_rest + sorted.at_thresholds + sorted.others.size == done
-
-    if [run.from - 1, run.to].all(at => snapshots[at]?.running == nobody) {
-      sorted.from_rest += 1
-    } else if rapid.has(run.from) {
-      sorted.at_thresholds += 1
-    } else {
-      sorted.others.push(snapshots[run.from - 1].map(before => Int(before.demand.load)))
-    }
-  }
-
-  sorted
-}
-
-// It's none if every one of the others began just after a gap, or there are none.
-pub fn ShortRuns.typical_load(self) -> Int? {
-  loads = @others.filter_map(load => load)
-  if loads.is_empty() { none } else { median(loads) }
-}
-
 pub fn Threshold.switch_count(self) -> Int { @ups.size + @downs.size }
 
 pub fn Threshold.rapid_count(self) -> Int { (@ups + @downs).count(switch => switch.is_rapid) }
 
-fn Threshold.rapid_moments(self) -> List<Int> {
+pub fn Threshold.rapid_moments(self) -> List<Int> {
   (@ups + @downs).filter(switch => switch.is_rapid).map(switch => switch.at)
 }
 
@@ -103,7 +59,7 @@ pub fn Threshold.is_hunting(self) -> Bool {
 
 pub fn median_load(switches: [Switch]) -> Int { median(switches.map(switch => switch.load)) }
 
-fn median(loads: [Int]) -> Int { loads.sorted()[loads.size / 2] }
+pub fn median(loads: [Int]) -> Int { loads.sorted()[loads.size / 2] }
 
 // The first rapid switch of the 24 hours that have the most.
 pub fn Threshold.worst_moment(self, study: Study) -> Int? {
