@@ -33,11 +33,11 @@ Exports may be pasted one under another. A later row that has all four headings 
 
 ## A threshold's replay
 
-The setpoints call for the larger combination from a load above *up* until one below *down*, and then for the smaller. Wherever the log ran either of the two, the replay takes each step that they call for, once the last one has been held for the minimum running time. Elsewhere it keeps to the log, and when the log comes back to one of the two, it sets out from that one.
-
-- A step is left out only where the rules for an alternative forbid it or its hold, and the replay then keeps to the log. No step can be held through a stop of the plant or a gap. A hold just ends where the log goes on to a third combination.
-- Where the log and the setpoints agree on a step, it's taken even if it can't be held, so long as no run is cut short.
-- Where the rules forbid staying, as when an outage begins, it steps whatever the setpoints say. It does so as late as they allow, and holds that step too if it can, unless the log took it as well.
+1. The setpoints call for the larger combination from a load above *up* until one below *down*, and then for the smaller.
+2. Where the log ran neither of the two, the replay keeps to the log. When the log comes back to one of the two, the replay sets out from that one.
+3. Where the log ran either, the replay takes each step that the setpoints call for, once the last one has been held for the minimum running time. A step is left out only where the rules for an alternative forbid it or its hold, and the replay then keeps to the log. No step can be held through a stop of the plant or a gap. A hold just ends where the log goes on to a third combination.
+4. Where the log and the setpoints agree on a step, it's taken even if it can't be held, so long as no run is cut short.
+5. Where the rules forbid staying, as when an outage begins, it steps whatever the setpoints say. It does so as late as they allow, and holds that step too if it can, unless the log took it as well.
 
 ## The staging table
 

@@ -2,7 +2,8 @@
 import widgets/range_slider { Range }
 import ../charts/histogram { Half, Histogram }
 import ../rules/study { Study }
-import ../rules/thresholds/threshold { Replay, Setpoints, Threshold }
+import ../rules/thresholds/replay { Setpoints, ThresholdReplay }
+import ../rules/thresholds/threshold { Threshold }
 import ../words
 import ./parts { Canvas, Key, Ruler }
 
@@ -28,7 +29,7 @@ fn first_trial(study: Study, threshold: Threshold, kept: Range?) -> Range {
 
 pub view Tuner(study: Frozen<Study>, threshold: Threshold, kept: Range?, on.move: Range) {
   var trial = first_trial(study.value, threshold, kept)
-  var replay: Replay? = none
+  var replay: ThresholdReplay? = none
   var is_stale = true
 
   live histogram = Histogram.of(study.value, threshold)
@@ -37,11 +38,11 @@ pub view Tuner(study: Frozen<Study>, threshold: Threshold, kept: Range?, on.move
   task replay_trial {
     restart on @trial, study.settings
 
-    // Replaying a year takes long enough to make the slider stick, so this waits for it to rest.
+    // Replaying a year takes long enough to make the slider stick, so this waits for it to stop.
     @is_stale = true
     await sleep(150ms)
-    setpoints = Setpoints { down: @trial.low * 1000, up: @trial.high * 1000 }
-    @replay = threshold.replay(study.value, setpoints)
+    setpoints = Setpoints { down: @trial.low, up: @trial.high }
+    @replay = ThresholdReplay.of(study.value, threshold, setpoints)
     @is_stale = false
   }
 
@@ -94,7 +95,7 @@ view Columns(half: Half, label: Str) {
   <span>{label}</span>
 }
 
-view Outcome(threshold: Threshold, replay: Replay) {
+view Outcome(threshold: Threshold, replay: ThresholdReplay) {
   saved = replay.kilowatt_hours_saved
 
   <Change label="Switches" before={threshold.switch_count()} after={replay.switch_count}/>

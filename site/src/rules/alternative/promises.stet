@@ -6,7 +6,7 @@ import ./min_run { filling_keeps_min_run, is_as_logged, is_whole_run, keeps_min_
 import ./plan { Plan, logged_lineups }
 import ../study { Study }
 
-// The page shows the study's own plan, and those that Threshold.plan_for makes.
+// The page shows the study's own plan, and those that a threshold's replay makes.
 pub proof fn own_plan_is_allowed(study: Study) { claim study.allows(study.plan) }
 
 // The plan runs a chiller that the log shows stopped, or stops one that it shows running.

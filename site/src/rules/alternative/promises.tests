@@ -3,7 +3,8 @@
 import ../log { Chiller, Log, Row }
 import ../reading { Reading }
 import ../settings { Outage, Settings }
-import ../thresholds/threshold { Setpoints, find_thresholds }
+import ../thresholds/replay { Setpoints, ThresholdReplay }
+import ../thresholds/threshold { find_thresholds }
 
 const interval = 10
 
@@ -90,13 +91,10 @@ test "every plant gets a plan that saves something, and every threshold a replay
   (study, _) = study_and_rows(plant)
   expect study.tally(0, study.size()).avoidable > 0.0
 
-  setpoints = Setpoints {
-    down: loads[min(down, up)] * 1000 + 1,
-    up: loads[max(down, up)] * 1000 + 1,
-  }
+  setpoints = Setpoints { down: loads[min(down, up)] + 1, up: loads[max(down, up)] + 1 }
 
   for threshold in find_thresholds(study) {
-    replay = threshold.replay(study, setpoints)
+    replay = ThresholdReplay.of(study, threshold, setpoints)
     expect replay.rapid_count <= replay.switch_count
   }
 }
@@ -146,10 +144,14 @@ test "a chiller that's isolated throughout changes no total, saving, start or th
   expect not study.plan.lineups.any(lineup => lineup.has(place))
   expect study.starts_in(study.plan.lineups) == without.starts_in(without.plan.lineups)
 
-  setpoints = Setpoints { down: 300_000, up: 500_000 }
+  setpoints = Setpoints { down: 300, up: 500 }
   found = [study, without].map(each => {
     find_thresholds(each).map(threshold => {
-      (threshold.switch_count(), threshold.rapid_count(), threshold.replay(each, setpoints))
+      (
+        threshold.switch_count(),
+        threshold.rapid_count(),
+        ThresholdReplay.of(each, threshold, setpoints),
+      )
     })
   })
 

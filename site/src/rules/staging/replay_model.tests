@@ -7,7 +7,8 @@ import ./replay { Account, Replay }
 import ../settings { Outage, RestMinutes, Settings }
 import ./stages { Stage, Staging }
 import ../study { Study }
-import ../thresholds/threshold { Setpoints, find_thresholds }
+import ../thresholds/replay as threshold_replay { Setpoints, ThresholdReplay }
+import ../thresholds/threshold { find_thresholds }
 
 const chillers: List<Int> = [0, 1, 2, 3]
 
@@ -193,9 +194,10 @@ test "a rest changes nothing in the study, or in a threshold's replay" (troubled
   expect (rested.history, rested.plan, rested.duties) == (plain.history, plain.plan, plain.duties)
   expect rested.tally(0, rested.size()) == plain.tally(0, plain.size())
 
-  setpoints = Setpoints { down: 300_000, up: 500_000 }
+  setpoints = Setpoints { down: 300, up: 500 }
   found = [rested, plain].map(study => {
-    find_thresholds(study).map(threshold => (threshold, threshold.replay(study, setpoints)))
+    find_thresholds(study)
+      .map(threshold => (threshold, ThresholdReplay.of(study, threshold, setpoints)))
   })
 
   expect found[0] == found[1]

@@ -7,11 +7,12 @@ import ../alternative/plan { Plan, logged_lineups }
 import ../reading { Reading }
 import ../settings { Outage, Settings }
 import ../study { Study }
-import ./threshold { Setpoints, Threshold }
+import ./replay { Setpoints, plan_for }
+import ./threshold { Threshold }
 
 const interval = 10
 const ratings = [700, 700, 650]
-const setpoints = Setpoints { down: 500_000, up: 600_000 }
+const setpoints = Setpoints { down: 500, up: 600 }
 
 // A heavy load is too much for one chiller.
 table Level | kilowatts: Int {
@@ -113,7 +114,7 @@ fn check_replay(trial: Trial) {
   (study, stop) = trial.study()
   (pair, snapshots) = (trial.lineups(), study.history.snapshots[stop..])
   threshold = Threshold { smaller: pair[0], larger: pair[1], ups: [], downs: [] }
-  replay = threshold.plan_for(study, setpoints).lineups[stop..].list()
+  replay = plan_for(study, threshold, setpoints).lineups[stop..].list()
   logged = logged_lineups(snapshots)
 
   // These are the plans that agree with the replay so far.
@@ -129,8 +130,8 @@ fn check_replay(trial: Trial) {
     if is_arrival { (wish, held_until) = (logged[at], 0) }
     before = if is_arrival { logged[at] } else { replay[at - 1] }
     load = snapshots[at]?.demand.load else panic("the log ran something here")
-    if load > setpoints.up { wish = pair[1] }
-    if load < setpoints.down { wish = pair[0] }
+    if load > setpoints.up * 1000 { wish = pair[1] }
+    if load < setpoints.down * 1000 { wish = pair[0] }
 
     hold = logged[at..].first_items(trial.min_run)
     end = at + (hold.find_where(each => each != nobody and not pair.has(each)) else hold.size)
