@@ -65,8 +65,8 @@ fn entries_of(spells: [Spell]) -> List<Entry> {
 
 // A log's rows have to be evenly spaced, so whole rows at both ends outnumber the damaged ones.
 fn padded(spells: [Spell]) -> List<Entry> {
-  rest = List.filled(spells.size + 2, whole_entry(false, false))
-  rest + entries_of(spells) + rest
+  stopped = List.filled(spells.size + 2, whole_entry(false, false))
+  stopped + entries_of(spells) + stopped
 }
 
 fn cells_of(machine: Machine) -> Text {

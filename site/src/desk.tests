@@ -21,15 +21,15 @@ test "the sample year can be downloaded and opened again, with the same totals" 
   expect after[..3] == before[..3] and after[4..] == before[4..]
 }
 
-// All six chillers rest for the first hour of each ten, and then carry 105 kW each on 20 kW.
+// All six chillers are stopped for the first hour of each ten, and then carry 105 kW each on 20 kW.
 fn largest_file() -> Text {
   var text = "Time"
   for n in 1..=6 { text.add(",C{n} flow,C{n} entering,C{n} leaving,C{n} power") }
-  (resting, running) = (",0,9,9,0".repeat(6), ",5,9,4,20".repeat(6))
+  (stopped, running) = (",0,9,9,0".repeat(6), ",5,9,4,20".repeat(6))
   first = minute_at(0)
   for minute in 0..529_800 {
     text.add(
-      "\n{timestamp.write(first + minute)}{if minute % 600 < 60 { resting } else { running }}"
+      "\n{timestamp.write(first + minute)}{if minute % 600 < 60 { stopped } else { running }}"
     )
   }
 

@@ -1,7 +1,7 @@
 // A staging table as it's typed, and what the page says of one that's refused.
 import ./files/numbers { read_number }
 import ./rules/lineup { Lineup, nobody }
-import ./rules/staging/stages { Refusal, Stage, Staging, highest_kilowatts, most_stages }
+import ./rules/staging/stages { TableRefusal, Stage, Staging, highest_kilowatts, most_stages }
 
 pub data Entry { chillers: Lineup = nobody, up: Text = "", down: Text = "" }
 
@@ -33,18 +33,18 @@ fn whole_number(text: Str) -> Int? {
   if number == number.floor() { number.to_int() } else { none }
 }
 
-pub fn explain(refusal: Refusal) -> Text {
+pub fn explain(refusal: TableRefusal) -> Text {
   reason: Text = match refusal.flaw {
     :missing => "is missing"
     :one_too_many => "is one too many, since a table has at most {most_stages}"
     :no_chiller => "has no chiller"
     :unknown_chiller => "has a chiller that isn't in this log"
-    :out_of_range(setpoint) => {
-      "needs its {setpoint.name} load in whole kW, from 1 to {highest_kilowatts.with_commas()}"
+    :out_of_range(direction) => {
+      "needs its {direction.name} load in whole kW, from 1 to {highest_kilowatts.with_commas()}"
     }
     :down_above_up => "has a down load that's above its up load"
-    :not_higher(setpoint) => {
-      "needs a higher {setpoint.name} load than stage {refusal.stage - 1} has"
+    :not_higher(direction) => {
+      "needs a higher {direction.name} load than stage {refusal.stage - 1} has"
     }
   }
 

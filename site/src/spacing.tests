@@ -2,7 +2,7 @@
 import random
 import test_tabs { role }
 import ./browsing { drop_file, open_text, open_with, totals }
-import ./files/log_file { Refusal, read_log }
+import ./files/log_file { FileRefusal, read_log }
 import ./files/timestamp
 import ./fixture { csv_of, csv_with_times, minute_at, plain_day }
 import ./rules/starts { find_starts, state_of }
@@ -79,7 +79,7 @@ test "however a logger wanders around whole minutes, its log is read as if it we
 }
 
 test "a log that's over within a minute is refused with its spacing too" {
-  expect read_log(timed(".aa.", at => at * 5)) fails Refusal {
+  expect read_log(timed(".aa.", at => at * 5)) fails FileRefusal {
     message: "Its rows are 5 seconds apart, and they have to be a whole number of minutes apart.",
   }
 }
@@ -93,20 +93,20 @@ test "rows that are about an hour apart are refused as too far apart, or as not 
     ),
   )
 
-  expect read_log(timed(".aaaa.", at => at * spacing)) fails Refusal { message }
+  expect read_log(timed(".aaaa.", at => at * spacing)) fails FileRefusal { message }
 }
 
 test "one stray date makes a log too long, and the refusal gives it" {
   stray_row = csv_with_times(".", _ => "2000-01-01 00:00").lines()[1]
-  expect read_log("{csv_of(plain_day)}\n{stray_row}") fails Refusal {
+  expect read_log("{csv_of(plain_day)}\n{stray_row}") fails FileRefusal {
     message: "It runs from 2000-01-01 to 2026-06-01, which is more than 530,000 intervals.",
   }
 }
 
 test "an odd spacing is found though many rows are lost, or each wanders a little" {
   spacing = each(30, 90, 450)
-  expect read_log(timed(".aa?a".repeat(20), at => at * spacing)) fails Refusal { .. }
-  expect read_log(timed(twenty_starts, at => at * spacing + at % 3)) fails Refusal { .. }
+  expect read_log(timed(".aa?a".repeat(20), at => at * spacing)) fails FileRefusal { .. }
+  expect read_log(timed(twenty_starts, at => at * spacing + at % 3)) fails FileRefusal { .. }
 }
 
 test "a row that's written twice, a second apart, doesn't set the spacing" {

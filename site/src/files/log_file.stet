@@ -12,9 +12,9 @@ const sampled_rows = 100
 // If the times' offsets differ, one of the notes says which clock the log is on.
 pub data Loaded { log: Log, notes: List<Text> = [], clock_note: Text? = none }
 
-pub data Refusal { message: Text }
+pub data FileRefusal { message: Text }
 
-pub fn read_log(text: Str) -> Loaded fails Refusal {
+pub fn read_log(text: Str) -> Loaded fails FileRefusal {
   read_table(text) catch error {
     message = match error {
       csv.ParseError(broken) => "It isn't a CSV file that can be read: {broken}."
@@ -22,7 +22,7 @@ pub fn read_log(text: Str) -> Loaded fails Refusal {
       LogError(times) => explain_times(times)
     }
 
-    fail Refusal { message }
+    fail FileRefusal { message }
   }
 }
 

@@ -1,6 +1,6 @@
 // The spreadsheets that can be downloaded.
 import csv
-import ../rules/staging/replay { Replay }
+import ../rules/staging/replay { StagingReplay }
 import ../rules/study { Study }
 import ../rules/alternative/swaps { find_swaps }
 import ../words
@@ -24,18 +24,18 @@ pub fn swaps_csv(study: Study) -> Text {
 }
 
 // There's a row for each stretch with one stage and combination, and a gap ends a stretch.
-pub fn replay_csv(study: Study, replay: Replay) -> Text {
+pub fn replay_csv(study: Study, replay: StagingReplay) -> Text {
   var writer = csv.Writer.for_people(','), from = 0
   writer.write_row(["From", "To", "Stage", "Chillers"])
-  for at, step in replay.steps {
+  for at, decision in replay.decisions {
     to = at + 1
     if study.history.snapshots[at] is not none {
-      if replay.steps.get(to) == step and study.history.snapshots[to] is not none { continue }
+      if replay.decisions.get(to) == decision and study.history.snapshots[to] is not none { continue }
       writer.write_row([
         timestamp.write(study.log.minute_at(from)),
         timestamp.write(study.log.minute_at(to)),
-        "{step.stage}",
-        words.lineup(study.log, step.lineup),
+        "{decision.stage}",
+        words.lineup(study.log, decision.lineup),
       ])
     }
 

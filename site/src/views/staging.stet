@@ -4,7 +4,7 @@ import fields
 import extra/data_table
 import ../desk
 import ../files/report { replay_csv }
-import ../rules/staging/replay { Replay }
+import ../rules/staging/replay { StagingReplay }
 import ../rules/staging/stages { Staging }
 import ../rules/study { Study }
 import ../words
@@ -13,7 +13,7 @@ import ./stage_chart { StageChart }
 import ./stage_form { Draft, StageForm }
 
 pub view StagingView(study: Frozen<Study>, edit draft: Draft) {
-  live replay = desk.staging.map(staging => Frozen.of(Replay.of(study.value, staging)))
+  live replay = desk.staging.map(staging => Frozen.of(StagingReplay.of(study.value, staging)))
 
   <div class="with-aside">
     <StageForm study={study} in_use={desk.staging} draft={edit @draft}/>
@@ -35,7 +35,7 @@ pub view StagingView(study: Frozen<Study>, edit draft: Draft) {
   }
 }
 
-view Outcome(study: Frozen<Study>, replay: Frozen<Replay>) {
+view Outcome(study: Frozen<Study>, replay: Frozen<StagingReplay>) {
   <dl id="outcome">
     <div>
       <dt>"Net energy, against the log"</dt>
@@ -81,7 +81,7 @@ view Net(kilowatt_hours: F64) {
 data StageLine { stage: Int, minutes: Int, saved: F64, unpriced: Int }
 StageLine is fields.Fields
 
-view ByStage(study: Frozen<Study>, staging: Staging, replay: Frozen<Replay>) {
+view ByStage(study: Frozen<Study>, staging: Staging, replay: Frozen<StagingReplay>) {
   live lines = List.filled_by(replay.accounts.size, stage => {
     account = replay.accounts[stage]
     StageLine {
@@ -128,7 +128,7 @@ view ByStage(study: Frozen<Study>, staging: Staging, replay: Frozen<Replay>) {
 data ChillerLine { index: Int, name: Text, replayed: Int, logged: Int }
 ChillerLine is fields.Fields
 
-view ByChiller(study: Frozen<Study>, replay: Frozen<Replay>) {
+view ByChiller(study: Frozen<Study>, replay: Frozen<StagingReplay>) {
   live lines = List.filled_by(replay.starts.size, index => ChillerLine {
     index,
     name: study.log.chillers[index].name,

@@ -42,7 +42,7 @@ pub proof fn changes_respect_outages(study: Study, plan: Plan, at: Int) {
 
 // Even where it follows the log, no plan uses an isolated chiller. Nor does one start, in the log
 // or in any plan, as it goes or as it comes back.
-pub proof fn isolated_chillers_rest(study: Study, plan: Plan, chiller: Int, at: Int) {
+pub proof fn isolated_chillers_never_run_or_start(study: Study, plan: Plan, chiller: Int, at: Int) {
   require study.allows(plan) and 0 <= at < study.size()
   require facts.is_isolated(study.log, study.settings, chiller, at)
 

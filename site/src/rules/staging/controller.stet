@@ -20,9 +20,10 @@ pub data Cue { call: Call, out: Lineup, due_out: Lineup }
 pub data Controller { ratings: List<Capacity>, min_run: Int, min_rest: Int }
   where ratings.size <= 8 and min_run >= 1 and min_rest >= 0
 
-pub data Step { stage: Int, lineup: Lineup }
+// The stage that the controller is at for one reading, and the chillers that it runs.
+pub data Decision { stage: Int, lineup: Lineup }
 
-const at_rest = Step { stage: 0, lineup: nobody }
+const nothing_running = Decision { stage: 0, lineup: nobody }
 
 pub spec fn are_cues_of(cues: [Cue], study: Study) -> Bool {
   cues.size == study.size() and every at, cue in cues { is_cue_of(cue, study, at) }
@@ -80,95 +81,102 @@ pub fn Controller.of(study: Study) -> Controller {
   Controller { ratings, min_run: study.min_run(), min_rest }
 }
 
-pub spec fn is_on(steps: [Step], chiller: Int, at: Int) -> Bool {
-  0 <= at < steps.size and steps[at].lineup.has(chiller)
+pub spec fn is_on(decisions: [Decision], chiller: Int, at: Int) -> Bool {
+  0 <= at < decisions.size and decisions[at].lineup.has(chiller)
 }
 
 // A run begins here, whether or not that's counted as a start.
-pub spec fn begins_run(steps: [Step], chiller: Int, at: Int) -> Bool {
-  is_on(steps, chiller, at) and not is_on(steps, chiller, at - 1)
+pub spec fn begins_run(decisions: [Decision], chiller: Int, at: Int) -> Bool {
+  is_on(decisions, chiller, at) and not is_on(decisions, chiller, at - 1)
 }
 
 // The chiller comes to this reading running, and hasn't finished its minimum run.
-pub spec fn Controller.holds(self, steps: [Step], chiller: Int, at: Int) -> Bool {
+pub spec fn Controller.holds(self, decisions: [Decision], chiller: Int, at: Int) -> Bool {
   chiller < @ratings.size
-    and is_on(steps, chiller, at - 1)
-    and any from in at - @min_run + 1..at { begins_run(steps, chiller, from) }
+    and is_on(decisions, chiller, at - 1)
+    and any from in at - @min_run + 1..at { begins_run(decisions, chiller, from) }
 }
 
-spec fn Controller.held_among(self, steps: [Step], at: Int, count: Int) -> Lineup {
+spec fn Controller.held_among(self, decisions: [Decision], at: Int, count: Int) -> Lineup {
   require 0 <= count <= 8
   claim every chiller in 0..8 {
-    result.has(chiller) == (chiller < count and @holds(steps, chiller, at))
+    result.has(chiller) == (chiller < count and @holds(decisions, chiller, at))
   }
 
   if count == 0 { return nobody }
-  others = @held_among(steps, at, count - 1)
-  if @holds(steps, count - 1, at) { others.plus(count - 1) } else { others }
+  others = @held_among(decisions, at, count - 1)
+  if @holds(decisions, count - 1, at) { others.plus(count - 1) } else { others }
 }
 
 // The chiller comes to this reading stopped, and ran too recently to have finished its rest.
-pub spec fn Controller.rests(self, steps: [Step], chiller: Int, at: Int) -> Bool {
+pub spec fn Controller.rests(self, decisions: [Decision], chiller: Int, at: Int) -> Bool {
   chiller < @ratings.size
-    and not is_on(steps, chiller, at - 1)
-    and any ran in at - @min_rest..at { is_on(steps, chiller, ran) }
+    and not is_on(decisions, chiller, at - 1)
+    and any ran in at - @min_rest..at { is_on(decisions, chiller, ran) }
 }
 
-spec fn Controller.resting_among(self, steps: [Step], at: Int, count: Int) -> Lineup {
+spec fn Controller.resting_among(self, decisions: [Decision], at: Int, count: Int) -> Lineup {
   require 0 <= count <= 8
   claim every chiller in 0..8 {
-    result.has(chiller) == (chiller < count and @rests(steps, chiller, at))
+    result.has(chiller) == (chiller < count and @rests(decisions, chiller, at))
   }
 
   if count == 0 { return nobody }
-  others = @resting_among(steps, at, count - 1)
-  if @rests(steps, count - 1, at) { others.plus(count - 1) } else { others }
+  others = @resting_among(decisions, at, count - 1)
+  if @rests(decisions, count - 1, at) { others.plus(count - 1) } else { others }
 }
 
-// The step follows from its own cue and the steps before it, and from nothing else.
-spec fn Controller.gives_step(self, staging: Staging, cue: Cue, steps: [Step], at: Int) -> Bool {
-  require 0 <= at < steps.size
+// The decision follows from its own cue and the decisions before it, and from nothing else.
+spec fn Controller.gives_decision(
+  self,
+  staging: Staging,
+  cue: Cue,
+  decisions: [Decision],
+  at: Int,
+) -> Bool {
+  require 0 <= at < decisions.size
 
-  last = if at == 0 { at_rest } else { steps[at - 1] }
-  (held, resting) = (@held_among(steps, at, 8), @resting_among(steps, at, 8))
-  @step_after(staging, last, held, resting, cue) returns _
-    and @step_after(staging, last, held, resting, cue) == steps[at]
+  last = if at == 0 { nothing_running } else { decisions[at - 1] }
+  (held, resting) = (@held_among(decisions, at, 8), @resting_among(decisions, at, 8))
+  @decide(staging, last, held, resting, cue) returns _
+    and @decide(staging, last, held, resting, cue) == decisions[at]
 }
 
-pub spec fn Controller.gives(self, staging: Staging, cues: [Cue], steps: [Step]) -> Bool {
-  steps.size == cues.size and every at, cue in cues { @gives_step(staging, cue, steps, at) }
+pub spec fn Controller.gives(self, staging: Staging, cues: [Cue], decisions: [Decision]) -> Bool {
+  decisions.size == cues.size
+    and every at, cue in cues { @gives_decision(staging, cue, decisions, at) }
 }
 
-pub fn Controller.follow(self, staging: Staging, cues: [Cue]) -> List<Step> {
+pub fn Controller.follow(self, staging: Staging, cues: [Cue]) -> List<Decision> {
   claim @gives(staging, cues, result)
 
   // Each chiller's minimum run ends just before the reading in `free_from`, and its rest just
   // before the one in `rested_from`.
-  var steps = List<Step>(), last = at_rest, free_from = [0; 8], rested_from = [0; 8]
+  var decisions = List<Decision>(), last = nothing_running, free_from = [0; 8], rested_from = [0; 8]
   for at, cue in cues {
-    // The steps so far are right, and `free_from` goes by each chiller's latest run among them.
-    invariant @gives(staging, cues[..at], steps)
-    invariant last == (steps.last() else at_rest)
+    // The decisions so far are right, and `free_from` goes by each chiller's latest run among them.
+    invariant @gives(staging, cues[..at], decisions)
+    invariant last == (decisions.last() else nothing_running)
     invariant every chiller in 0..@ratings.size {
-      (free_from[chiller] == 0 or begins_run(steps, chiller, free_from[chiller] - @min_run))
+      (free_from[chiller] == 0 or begins_run(decisions, chiller, free_from[chiller] - @min_run))
         and every from in 0..at {
-          if begins_run(steps, chiller, from) { from + @min_run <= free_from[chiller] }
+          if begins_run(decisions, chiller, from) { from + @min_run <= free_from[chiller] }
         }
     }
 
     // `rested_from` goes by the latest reading in which each chiller ran.
     invariant every chiller in 0..@ratings.size {
-      (rested_from[chiller] == 0 or is_on(steps, chiller, rested_from[chiller] - @min_rest - 1))
+      (rested_from[chiller] == 0 or is_on(decisions, chiller, rested_from[chiller] - @min_rest - 1))
         and every ran in 0..at {
-          if is_on(steps, chiller, ran) { ran + @min_rest < rested_from[chiller] }
+          if is_on(decisions, chiller, ran) { ran + @min_rest < rested_from[chiller] }
         }
     }
 
     var held = nobody, resting = nobody
     for chiller in 0..@ratings.size {
       invariant every each in 0..8 {
-        held.has(each) == (each < chiller and @holds(steps, each, at))
-          and resting.has(each) == (each < chiller and @rests(steps, each, at))
+        held.has(each) == (each < chiller and @holds(decisions, each, at))
+          and resting.has(each) == (each < chiller and @rests(decisions, each, at))
       }
 
       if at < free_from[chiller] and last.lineup.has(chiller) { held = held.plus(chiller) }
@@ -177,50 +185,52 @@ pub fn Controller.follow(self, staging: Staging, cues: [Cue]) -> List<Step> {
       }
     }
 
-    proof same_members(held, @held_among(steps, at, 8))
-    proof same_members(resting, @resting_among(steps, at, 8))
-    step = @step_after(staging, last, held, resting, cue)
+    proof same_members(held, @held_among(decisions, at, 8))
+    proof same_members(resting, @resting_among(decisions, at, 8))
+    decision = @decide(staging, last, held, resting, cue)
     for chiller in 0..@ratings.size {
-      if not step.lineup.has(chiller) { continue }
+      if not decision.lineup.has(chiller) { continue }
       if not last.lineup.has(chiller) { free_from[chiller] = at + @min_run }
       rested_from[chiller] = at + 1 + @min_rest
     }
 
-    spec before = steps
-    steps.push(step)
-    prove every each in 0..=at { @held_among(steps, each, 8) == @held_among(before, each, 8) } by {
-      held_follows_from_earlier_steps(self, steps, before, each)
+    spec before = decisions
+    decisions.push(decision)
+    prove every each in 0..=at {
+      @held_among(decisions, each, 8) == @held_among(before, each, 8)
+    } by {
+      held_follows_from_earlier_decisions(self, decisions, before, each)
     }
 
     prove every each in 0..=at {
-      @resting_among(steps, each, 8) == @resting_among(before, each, 8)
+      @resting_among(decisions, each, 8) == @resting_among(before, each, 8)
     } by {
-      resting_follows_from_earlier_steps(self, steps, before, each)
+      resting_follows_from_earlier_decisions(self, decisions, before, each)
     }
 
-    last = step
+    last = decision
   }
 
-  steps
+  decisions
 }
 
 // Those that are `held` haven't finished their minimum run, and those `resting` their minimum rest.
-fn Controller.step_after(
+fn Controller.decide(
   self,
   staging: Staging,
-  last: Step,
+  last: Decision,
   held: Lineup,
   resting: Lineup,
   cue: Cue,
-) -> Step {
+) -> Decision {
   match cue.call {
-    :gap => Step { stage: last.stage, lineup: last.lineup.without(cue.out) }
-    :stopped => Step { stage: 0, lineup: held }
+    :gap => Decision { stage: last.stage, lineup: last.lineup.without(cue.out) }
+    :stopped => Decision { stage: 0, lineup: held }
     :load(load) => {
       stage = staging.stage_after(last.stage, load)
       wanted = staging.chillers_at(stage)
       barred = cue.out.along_with(cue.due_out.without(last.lineup))
-      Step {
+      Decision {
         stage,
         lineup: @lineup_for(wanted, barred, held, load, resting: resting, ran: last.lineup),
       }

@@ -7,9 +7,14 @@ import ../settings { Outage, RestMinutes }
 // Gives the stages, and then the chillers: a, b and c are each alone, 2 is a and b, a dot is
 // nobody, and + is any other combination.
 fn followed_in(study: Study, staging: Staging) -> (Text, Text) {
-  steps = Controller.of(study).follow(staging, cues_of(study))
-  stages = steps.map(step => "{step.stage}").join("")
-  (stages, steps.map(step => [".", "a", "b", "2", "c", "+", "+", "+"][u8(step.lineup)]).join(""))
+  decisions = Controller.of(study).follow(staging, cues_of(study))
+  stages = decisions.map(decision => "{decision.stage}").join("")
+  (
+    stages,
+    decisions
+      .map(decision => [".", "a", "b", "2", "c", "+", "+", "+"][u8(decision.lineup)])
+      .join(""),
+  )
 }
 
 fn followed(

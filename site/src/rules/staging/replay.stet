@@ -1,5 +1,5 @@
 // What a staging table would have done with a log: its energy, its starts and its shortfalls.
-import ./controller { Controller, Cue, Step, are_cues_of, cues_of }
+import ./controller { Controller, Cue, Decision, are_cues_of, cues_of }
 import ../fleet { Fleet }
 import ../history { History, Snapshot }
 import ../lineup { Lineup }
@@ -13,8 +13,8 @@ import ../study { Study, is_unseen }
 // readings.
 pub data Account { readings: Int = 0, saved: Int = 0, unpriced: Int = 0 }
 
-pub type Replay {
-  pub readonly steps: List<Step>,
+pub type StagingReplay {
+  pub readonly decisions: List<Decision>,
   // There's one for each stage, from stage 0.
   pub readonly accounts: List<Account>,
   // There's a count for each chiller.
@@ -25,68 +25,76 @@ pub type Replay {
   pub readonly cues: ProofOnly<List<Cue>>,
 }
 
-// Its steps are those of a controller that has this study's settings and cues.
-pub spec fn Replay.follows(self, study: Study, staging: Staging) -> Bool {
+// Its decisions are those of a controller that has this study's settings and cues.
+pub spec fn StagingReplay.follows(self, study: Study, staging: Staging) -> Bool {
   @controller.is_for(study)
     and are_cues_of(@cues, study)
-    and @controller.gives(staging, @cues, @steps)
+    and @controller.gives(staging, @cues, @decisions)
 }
 
 // Each figure is the sum or the count of just the readings that it should have.
-pub spec fn Replay.adds_up(self, history: History, staging: Staging) -> Bool {
-  positions = range_list(0, @steps.size)
+pub spec fn StagingReplay.adds_up(self, history: History, staging: Staging) -> Bool {
+  positions = range_list(0, @decisions.size)
   @accounts.size == staging.stages.size + 1
-    and (every stage, account in @accounts { account.is_for(stage, history, @steps, @steps.size) })
+    and (every stage, account in @accounts {
+      account.is_for(stage, history, @decisions, @decisions.size)
+    })
     and @starts.size == history.states.size
     and (every chiller, starts in @starts {
-      starts == positions.count(at => counts_as_start(history, @steps, chiller, at))
+      starts == positions.count(at => counts_as_start(history, @decisions, chiller, at))
     })
-    and @shortfall == positions.count(at => falls_short(history, @controller, @steps, at))
+    and @shortfall == positions.count(at => falls_short(history, @controller, @decisions, at))
 }
 
 // It has the stage's readings before `end`.
-spec fn Account.is_for(self, stage: Int, history: History, steps: [Step], end: Int) -> Bool {
+spec fn Account.is_for(
+  self,
+  stage: Int,
+  history: History,
+  decisions: [Decision],
+  end: Int,
+) -> Bool {
   positions = range_list(0, end)
-  @readings == positions.count(at => is_at_stage(history, steps, at, stage))
+  @readings == positions.count(at => is_at_stage(history, decisions, at, stage))
     and @unpriced == positions.count(
-      at => is_at_stage(history, steps, at, stage) and not is_priced_at(history, steps, at)
+      at => is_at_stage(history, decisions, at, stage) and not is_priced_at(history, decisions, at)
     )
-    and @saved == positions.sum(at => if is_at_stage(history, steps, at, stage) {
-      saved_at(history, steps, at)
+    and @saved == positions.sum(at => if is_at_stage(history, decisions, at, stage) {
+      saved_at(history, decisions, at)
     } else {
       0
     })
 }
 
-pub fn Replay.of(study: Study, staging: Staging) -> Replay {
+pub fn StagingReplay.of(study: Study, staging: Staging) -> StagingReplay {
   claim result.follows(study, staging) and result.adds_up(study.history, staging)
 
-  Replay.along(study, cues_of(study), staging)
+  StagingReplay.along(study, cues_of(study), staging)
 }
 
 // This saves working the cues out again for each of many tables.
-pub fn Replay.along(study: Study, cues: [Cue], staging: Staging) -> Replay {
+pub fn StagingReplay.along(study: Study, cues: [Cue], staging: Staging) -> StagingReplay {
   claim if are_cues_of(cues, study) { result.follows(study, staging) }
   claim result.adds_up(study.history, staging)
 
   controller = Controller.of(study)
-  steps = controller.follow(staging, cues)
-  Replay {
-    accounts: accounts_of(study.history, steps, staging.stages.size),
+  decisions = controller.follow(staging, cues)
+  StagingReplay {
+    accounts: accounts_of(study.history, decisions, staging.stages.size),
     starts: List.filled_by(
       study.duties.size,
-      chiller => count_starts(study.history, steps, chiller),
+      chiller => count_starts(study.history, decisions, chiller),
     ),
-    shortfall: count_shortfall(study.history, controller, steps),
-    steps,
+    shortfall: count_shortfall(study.history, controller, decisions),
+    decisions,
     controller: proof_only(controller),
     cues: proof_only(cues),
   }
 }
 
-pub fn Replay.saved(self) -> Int { @accounts.sum(account => account.saved) }
+pub fn StagingReplay.saved(self) -> Int { @accounts.sum(account => account.saved) }
 
-pub fn Replay.unpriced(self) -> Int { @accounts.sum(account => account.unpriced) }
+pub fn StagingReplay.unpriced(self) -> Int { @accounts.sum(account => account.unpriced) }
 
 // The watts saved by running this lineup in place of the logged one, or none if it's unpriced.
 pub fn price(fleet: Fleet, known: Snapshot, lineup: Lineup) -> Int? {
@@ -99,18 +107,18 @@ pub fn price(fleet: Fleet, known: Snapshot, lineup: Lineup) -> Int? {
   baseline - power
 }
 
-fn accounts_of(history: History, steps: [Step], stage_count: Int) -> List<Account> {
+fn accounts_of(history: History, decisions: [Decision], stage_count: Int) -> List<Account> {
   claim result.size == stage_count + 1
-  claim every stage, account in result { account.is_for(stage, history, steps, steps.size) }
+  claim every stage, account in result { account.is_for(stage, history, decisions, decisions.size) }
 
   var accounts = List.filled(stage_count + 1, Account {})
-  for at, step in steps {
-    invariant every stage, account in accounts { account.is_for(stage, history, steps, at) }
+  for at, decision in decisions {
+    invariant every stage, account in accounts { account.is_for(stage, history, decisions, at) }
 
     known = history.snapshots[at] else continue
-    edit account = accounts[step.stage]
+    edit account = accounts[decision.stage]
     account.readings += 1
-    match price(history.fleet, known, step.lineup) {
+    match price(history.fleet, known, decision.lineup) {
       some(saved) => account.saved += saved
       none => account.unpriced += 1
     }
@@ -120,18 +128,18 @@ fn accounts_of(history: History, steps: [Step], stage_count: Int) -> List<Accoun
 }
 
 // Unlike a plan, a replay needn't meet the log beside a gap, so there the log's own states count.
-fn count_starts(history: History, steps: [Step], chiller: Int) -> Int {
+fn count_starts(history: History, decisions: [Decision], chiller: Int) -> Int {
   claim result
-    == range_list(0, steps.size).count(at => counts_as_start(history, steps, chiller, at))
+    == range_list(0, decisions.size).count(at => counts_as_start(history, decisions, chiller, at))
 
   logged = history.states[chiller]
   var starts = 0, was_seen = false
-  for at, step in steps {
+  for at, decision in decisions {
     invariant was_seen == (at > 0 and not is_unseen(history, chiller, at - 1))
 
     is_seen = history.snapshots[at] is not none and logged[at] != :unknown
     is_counted = if was_seen and is_seen {
-      step.lineup.has(chiller) and not steps[at - 1].lineup.has(chiller)
+      decision.lineup.has(chiller) and not decisions[at - 1].lineup.has(chiller)
     } else {
       at > 0 and logged[at - 1] == :off and logged[at] == :on
     }
@@ -143,13 +151,14 @@ fn count_starts(history: History, steps: [Step], chiller: Int) -> Int {
   starts
 }
 
-fn count_shortfall(history: History, controller: Controller, steps: [Step]) -> Int {
-  claim result == range_list(0, steps.size).count(at => falls_short(history, controller, steps, at))
+fn count_shortfall(history: History, controller: Controller, decisions: [Decision]) -> Int {
+  claim result
+    == range_list(0, decisions.size).count(at => falls_short(history, controller, decisions, at))
 
   var readings = 0
-  for at, step in steps {
+  for at, decision in decisions {
     known = history.snapshots[at] else continue
-    if controller.rating_of(step.lineup) < known.demand.load { readings += 1 }
+    if controller.rating_of(decision.lineup) < known.demand.load { readings += 1 }
   }
 
   readings

@@ -12,7 +12,7 @@ fn outcome(
   rest: RestMinutes = 0,
 ) -> (F64, List<Int>, Int) {
   study = study_of(picture, outages, rest: rest)
-  replay = Replay.of(study, staging)
+  replay = StagingReplay.of(study, staging)
   (study.log.kilowatt_hours(replay.saved()), replay.starts, replay.unpriced() * 15)
 }
 
@@ -22,7 +22,7 @@ test "savings and losses both count" {
 }
 
 test "each stage has its own time, and a chiller that wasn't learned leaves it unpriced" {
-  replay = Replay.of(study_of(".lHaalHll."), usual_staging())
+  replay = StagingReplay.of(study_of(".lHaalHll."), usual_staging())
   expect replay.starts == [1, 2]
   expect replay.accounts == [
     Account { readings: 2 },
@@ -40,7 +40,7 @@ test "an outage costs the saving that its chiller would have made" {
 
 test "a gap is no start, and adds to no figure" {
   expect outcome(".ll?HH?aal.", usual_staging()) == (0.0, [1, 0], 30)
-  replay = Replay.of(study_of(".ll?HH?aal."), usual_staging())
+  replay = StagingReplay.of(study_of(".ll?HH?aal."), usual_staging())
   expect replay.accounts.map(account => account.readings) == [2, 3, 4]
 }
 
@@ -69,22 +69,22 @@ test "a faulty reading is unpriced, unless it runs what the log ran" {
 }
 
 test "a run that's finished while the plant is stopped is unpriced, at stage 0" {
-  replay = Replay.of(study_of(".a.."), lead_only())
+  replay = StagingReplay.of(study_of(".a.."), lead_only())
   expect replay.accounts[0] == Account { readings: 3, unpriced: 1 }
 }
 
 test "ratings that fall short are counted, and unpriced" {
   expect outcome(".aHHaa.", lead_only()) == (0.0, [1, 1], 0)
-  expect Replay.of(study_of(".aHHaa."), lead_only()).shortfall == 0
+  expect StagingReplay.of(study_of(".aHHaa."), lead_only()).shortfall == 0
 
   outage = outage_of(1, "06:45", "07:30")
   expect outcome(".aHHaa.", lead_only(), [outage]) == (0.0, [1, 0], 30)
-  expect Replay.of(study_of(".aHHaa.", [outage]), lead_only()).shortfall == 2
+  expect StagingReplay.of(study_of(".aHHaa.", [outage]), lead_only()).shortfall == 2
 }
 
 test "ratings that fall short are counted even where the log ran the same chillers" {
   study = Study.of(study_of(".HH.").log, Settings { capacities: [500_000, 500_000] })
-  replay = Replay.of(study, lead_only())
+  replay = StagingReplay.of(study, lead_only())
   expect (replay.shortfall, replay.unpriced()) == (2, 0)
 }
 
@@ -101,7 +101,7 @@ test "a rest that outlasts a gap makes a start that the gap would have hidden" {
 }
 
 test "a rest makes no shortfall" {
-  expect Replay.of(study_of(".HHlHH.ll.", rest: 480), usual_staging()).shortfall == 0
+  expect StagingReplay.of(study_of(".HHlHH.ll.", rest: 480), usual_staging()).shortfall == 0
 }
 
 test "the engineer's table saves 94.6 MWh on the sample, and 94.7 with a rest of 30 minutes" {
@@ -116,7 +116,7 @@ test "the engineer's table saves 94.6 MWh on the sample, and 94.7 with a rest of
     ([0, 1, 2, 3], 3900, 3500),
   ])
 
-  replay = Replay.of(study, staging)
+  replay = StagingReplay.of(study, staging)
   expect (study.log.kilowatt_hours(replay.saved()) / 1000.0).to_fixed(1) == saved
   expect (replay.starts.sum(), study.tally(0, study.size()).starts) == (starts, 1406)
   expect replay.unpriced() * study.log.interval == unpriced

@@ -3,7 +3,7 @@
 import ../lineup { Lineup, lineup_of }
 import ../alternative/promises { Plant, study_and_rows }
 import ../reading { Reading }
-import ./replay { Account, Replay }
+import ./replay { Account, StagingReplay }
 import ../settings { Outage, RestMinutes, Settings }
 import ./stages { Stage, Staging }
 import ../study { Study }
@@ -89,8 +89,8 @@ fn rating(study: Study, running: [Int]) -> Int {
 }
 
 // Gives the stage and the chillers at each reading.
-fn model_steps(study: Study, stages: [Stage]) -> List<(Int, Lineup)> {
-  var steps = List<(Int, Lineup)>(), stage = 0, running = List<Int>(), minutes_run = [0; 4]
+fn model_decisions(study: Study, stages: [Stage]) -> List<(Int, Lineup)> {
+  var decisions = List<(Int, Lineup)>(), stage = 0, running = List<Int>(), minutes_run = [0; 4]
   var rest_left = [0; 4]
   for at, snapshot in study.history.snapshots {
     before = copy running
@@ -141,10 +141,10 @@ fn model_steps(study: Study, stages: [Stage]) -> List<(Int, Lineup)> {
       rest_left[each] = if running.has(each) { 0 } else { rest_left[each] - study.log.interval }
     }
 
-    steps.push((stage, lineup_of(running)))
+    decisions.push((stage, lineup_of(running)))
   }
 
-  steps
+  decisions
 }
 
 fn model_starts(study: Study, lineups: [Lineup], chiller: Int) -> Int {
@@ -165,13 +165,14 @@ fn model_starts(study: Study, lineups: [Lineup], chiller: Int) -> Int {
 test "a replay agrees with the slow model" (troubled: Troubled, rungs: Rungs) {
   set_time_limit(120s)
   (study, staging) = (troubled_study(troubled), staging_from(rungs))
-  replay = Replay.of(study, staging)
-  steps = model_steps(study, staging.stages)
-  expect replay.steps.map(step => (step.stage, step.lineup)) == steps
-  expect replay.starts == chillers.map(each => model_starts(study, steps.map(step => step.1), each))
+  replay = StagingReplay.of(study, staging)
+  decisions = model_decisions(study, staging.stages)
+  expect replay.decisions.map(decision => (decision.stage, decision.lineup)) == decisions
+  expect replay.starts
+    == chillers.map(each => model_starts(study, decisions.map(decision => decision.1), each))
 
   var accounts = List.filled(rungs.size + 1, Account {}), shortfall = 0
-  for at, (stage, lineup) in steps {
+  for at, (stage, lineup) in decisions {
     known = study.history.snapshots[at] else continue
     accounts[stage].readings += 1
     shortfall += Int(rating(study, lineup.members()) < known.demand.load)
@@ -222,6 +223,7 @@ test "changing later loads never changes what ran earlier" (
     }
   }
 
-  replays = [study, Study.of(log, study.settings)].map(each => Replay.of(each, staging_from(rungs)))
-  expect replays[0].steps[..from] == replays[1].steps[..from]
+  replays =
+    [study, Study.of(log, study.settings)].map(each => StagingReplay.of(each, staging_from(rungs)))
+  expect replays[0].decisions[..from] == replays[1].decisions[..from]
 }

@@ -10,19 +10,19 @@ pub const highest_kilowatts = 100_000
 pub data Stage { chillers: Lineup, up: Int = 0, down: Int = 0 }
 Stage is Json
 
-pub type Setpoint = up | down
+pub type Direction = up | down
 
 pub type Flaw =
   | missing
   | one_too_many
   | no_chiller
   | unknown_chiller
-  | out_of_range(Setpoint)
+  | out_of_range(Direction)
   | down_above_up
-  | not_higher(Setpoint)
+  | not_higher(Direction)
 
 // Stages are numbered from 1, since 0 is the stopped plant.
-pub data Refusal { stage: Int, flaw: Flaw }
+pub data TableRefusal { stage: Int, flaw: Flaw }
 
 // Only Staging.of makes one, so a bad table is never replayed.
 pub type Staging { pub readonly stages: List<Stage>, pub readonly chiller_count: Int }
@@ -53,10 +53,10 @@ pub fn Staging.of(stages: [Stage], chiller_count: Int) -> Staging {
     result.stages == stages and result.chiller_count == chiller_count
   }
 
-  if stages.is_empty() { fail Refusal { stage: 1, flaw: :missing } }
+  if stages.is_empty() { fail TableRefusal { stage: 1, flaw: :missing } }
   for index in 0..stages.size {
     if flaw_in(stages, index, chiller_count) is some(flaw) {
-      fail Refusal { stage: index + 1, flaw }
+      fail TableRefusal { stage: index + 1, flaw }
     }
   }
 

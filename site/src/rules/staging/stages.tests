@@ -4,7 +4,7 @@ const first = Stage { chillers: lineup_of([0]) }
 
 fn both(up: Int, down: Int) -> Stage { Stage { chillers: lineup_of([0, 1]), up, down } }
 
-fn refusal_of(stages: List<Stage>) -> Refusal? {
+fn refusal_of(stages: List<Stage>) -> TableRefusal? {
   _ = Staging.of(stages, 2) catch refusal { return refusal }
   none
 }
@@ -12,15 +12,15 @@ fn refusal_of(stages: List<Stage>) -> Refusal? {
 fn ladder(size: Int) -> List<Stage> { List.filled_by(size, index => both(index, index)) }
 
 test "a table has one to eight stages" {
-  expect refusal_of([]) == Refusal { stage: 1, flaw: :missing }
+  expect refusal_of([]) == TableRefusal { stage: 1, flaw: :missing }
   expect refusal_of(ladder(1)) is none and refusal_of(ladder(8)) is none
-  expect refusal_of(ladder(9)) == Refusal { stage: 9, flaw: :one_too_many }
+  expect refusal_of(ladder(9)) == TableRefusal { stage: 9, flaw: :one_too_many }
 }
 
 test "a stage has one or more of the log's chillers" {
-  expect refusal_of([Stage { chillers: nobody }]) == Refusal { stage: 1, flaw: :no_chiller }
+  expect refusal_of([Stage { chillers: nobody }]) == TableRefusal { stage: 1, flaw: :no_chiller }
   expect refusal_of([first, Stage { chillers: lineup_of([0, 2]), up: 650, down: 550 }])
-    == Refusal { stage: 2, flaw: :unknown_chiller }
+    == TableRefusal { stage: 2, flaw: :unknown_chiller }
 }
 
 fn flaw_of_second(up: Int, down: Int) -> Flaw? { refusal_of([first, both(up, down)])?.flaw }
@@ -37,9 +37,9 @@ test flaw_of_second {
 test "both loads rise from stage to stage, though deadbands may overlap" {
   expect refusal_of([first, both(650, 550), both(651, 551)]) is none
   expect refusal_of([first, both(650, 550), both(650, 600)])
-    == Refusal { stage: 3, flaw: :not_higher(:up) }
+    == TableRefusal { stage: 3, flaw: :not_higher(:up) }
   expect refusal_of([first, both(650, 550), both(900, 550)])
-    == Refusal { stage: 3, flaw: :not_higher(:down) }
+    == TableRefusal { stage: 3, flaw: :not_higher(:down) }
 }
 
 fn stage_after(last: Int, load: Int) -> Int {

@@ -3,7 +3,7 @@
 import ./controller { Cue, cues_of }
 import ../facts
 import ../lineup { Lineup, all_lineups, nobody }
-import ./replay { Replay }
+import ./replay { StagingReplay }
 import ./stages { Stage, Staging }
 import ../study { Study }
 import ./survey { Charges, Survey, spacing_at, widths }
@@ -35,7 +35,7 @@ type Search {
   tried: Map<List<Stage>, Attempt> = Map(),
 }
 
-spec fn is_acceptable_for(study: Study, replay: Replay) -> Bool {
+spec fn is_acceptable_for(study: Study, replay: StagingReplay) -> Bool {
   logged_starts = range_list(0, study.log.chillers.size).sum(chiller => {
     range_list(0, study.size()).count(at => facts.is_start(study.log, study.settings, chiller, at))
   })
@@ -49,13 +49,13 @@ spec fn is_acceptable_for(study: Study, replay: Replay) -> Bool {
 
 // The engineer's own table is tried too, so one that's acceptable is never swapped for a worse.
 pub fn suggest(study: Study, own: Staging?) -> Staging? {
-  claim if result is some(staging) and Replay.of(study, staging) returns replay {
+  claim if result is some(staging) and StagingReplay.of(study, staging) returns replay {
     is_acceptable_for(study, replay)
   }
 
   limits = Limits.of(study)
   best = try best_found(study, limits, own)
-  replay = Replay.of(study, best)
+  replay = StagingReplay.of(study, best)
   is_within = replay.starts.sum() <= limits.starts and replay.unpriced() <= limits.unpriced
   if is_within and replay.saved() > 0 { best } else { none }
 }
@@ -79,7 +79,7 @@ fn Search.attempt(edit self, study: Study, stages: List<Stage>) -> Attempt? {
   if @tried.size >= @budget { return none }
 
   staging = Staging.of(stages, study.duties.size) catch _ { return none }
-  replay = Replay.along(study, @cues, staging)
+  replay = StagingReplay.along(study, @cues, staging)
   (starts, unpriced) = (replay.starts.sum(), replay.unpriced())
   excess = max(starts - @limits.starts, 0) + max(unpriced - @limits.unpriced, 0)
   score = Score { excess, loss: -replay.saved(), unpriced, starts, stage_count: stages.size }

@@ -5,11 +5,11 @@ import ./replay_model { Rungs, Troubled, staging_from, troubled_study }
 import ../settings { Settings }
 
 fn saved_by(study: Study, staging: Staging?) -> Int {
-  if staging is some(found) { Replay.of(study, found).saved() } else { 0 }
+  if staging is some(found) { StagingReplay.of(study, found).saved() } else { 0 }
 }
 
 fn is_acceptable(study: Study, staging: Staging) -> Bool {
-  replay = Replay.of(study, staging)
+  replay = StagingReplay.of(study, staging)
   running = study.history.snapshots.filter_map(each => each).count(each => each.running.size() > 0)
   replay.starts.sum() <= study.duties.sum(duty => duty.runs.size)
     and 4 * replay.unpriced() <= running
@@ -20,7 +20,7 @@ test "the sample's suggestion saves over 104 MWh, within the limits, with a rest
   study = Study.of(sample_log(), Settings { ..sample_settings(), min_rest_minutes: each(0, 30) })
   staging = suggest(study, none) else panic("there's one")
   expect study.log.kilowatt_hours(saved_by(study, staging)) > 104_000.0
-  expect is_acceptable(study, staging) and Replay.of(study, staging).starts.sum() <= 1406
+  expect is_acceptable(study, staging) and StagingReplay.of(study, staging).starts.sum() <= 1406
 }
 
 test "there's none where nothing can be saved" {

@@ -1,53 +1,54 @@
-// What follows from the way that each step is made.
+// What follows from the way that each decision is made.
 part of controller
 
-pub proof fn steps_have_no_hindsight(
+pub proof fn decisions_have_no_hindsight(
   controller: Controller,
   staging: Staging,
   cues: [Cue],
-  steps: [Step],
+  decisions: [Decision],
   other_cues: [Cue],
-  others: [Step],
+  others: [Decision],
   until: Int,
 ) {
-  require controller.gives(staging, cues, steps) and controller.gives(staging, other_cues, others)
+  require controller.gives(staging, cues, decisions)
+    and controller.gives(staging, other_cues, others)
   require 0 <= until <= min(cues.size, other_cues.size)
   require every at in 0..until { cues[at] == other_cues[at] }
-  claim every at in 0..until { steps[at] == others[at] }
+  claim every at in 0..until { decisions[at] == others[at] }
 
   if until == 0 { return }
-  steps_have_no_hindsight(controller, staging, cues, steps, other_cues, others, until - 1)
-  held_follows_from_earlier_steps(controller, steps, others, until - 1)
-  resting_follows_from_earlier_steps(controller, steps, others, until - 1)
+  decisions_have_no_hindsight(controller, staging, cues, decisions, other_cues, others, until - 1)
+  held_follows_from_earlier_decisions(controller, decisions, others, until - 1)
+  resting_follows_from_earlier_decisions(controller, decisions, others, until - 1)
 }
 
-proof fn held_follows_from_earlier_steps(
+proof fn held_follows_from_earlier_decisions(
   controller: Controller,
-  steps: [Step],
-  others: [Step],
+  decisions: [Decision],
+  others: [Decision],
   at: Int,
 ) {
-  require 0 <= at <= min(steps.size, others.size)
-  require every earlier in 0..at { steps[earlier] == others[earlier] }
-  claim controller.held_among(steps, at, 8) == controller.held_among(others, at, 8)
+  require 0 <= at <= min(decisions.size, others.size)
+  require every earlier in 0..at { decisions[earlier] == others[earlier] }
+  claim controller.held_among(decisions, at, 8) == controller.held_among(others, at, 8)
 
   prove every chiller in 0..8 {
-    controller.holds(steps, chiller, at) == controller.holds(others, chiller, at)
+    controller.holds(decisions, chiller, at) == controller.holds(others, chiller, at)
   }
 }
 
-proof fn resting_follows_from_earlier_steps(
+proof fn resting_follows_from_earlier_decisions(
   controller: Controller,
-  steps: [Step],
-  others: [Step],
+  decisions: [Decision],
+  others: [Decision],
   at: Int,
 ) {
-  require 0 <= at <= min(steps.size, others.size)
-  require every earlier in 0..at { steps[earlier] == others[earlier] }
-  claim controller.resting_among(steps, at, 8) == controller.resting_among(others, at, 8)
+  require 0 <= at <= min(decisions.size, others.size)
+  require every earlier in 0..at { decisions[earlier] == others[earlier] }
+  claim controller.resting_among(decisions, at, 8) == controller.resting_among(others, at, 8)
 
   prove every chiller in 0..8 {
-    controller.rests(steps, chiller, at) == controller.rests(others, chiller, at)
+    controller.rests(decisions, chiller, at) == controller.rests(others, chiller, at)
   }
 }
 
@@ -93,162 +94,162 @@ proof fn due_out_by_minutes(study: Study, at: Int) {
   }
 }
 
-pub proof fn steps_respect_outages(
+pub proof fn decisions_respect_outages(
   study: Study,
   controller: Controller,
   staging: Staging,
   cues: [Cue],
-  steps: [Step],
+  decisions: [Decision],
   chiller: Int,
   at: Int,
 ) {
   require controller.is_for(study)
     and are_cues_of(cues, study)
-    and controller.gives(staging, cues, steps)
-  require 0 <= chiller < controller.ratings.size and 0 <= at < steps.size
-  claim if is_on(steps, chiller, at) or controller.holds(steps, chiller, at) {
+    and controller.gives(staging, cues, decisions)
+  require 0 <= chiller < controller.ratings.size and 0 <= at < decisions.size
+  claim if is_on(decisions, chiller, at) or controller.holds(decisions, chiller, at) {
     not facts.is_out(study.log, study.settings, chiller, at)
   }
 
-  prove every from in 0..steps.size {
-    if begins_run(steps, chiller, from) { not cues[from].due_out.has(chiller) }
+  prove every from in 0..decisions.size {
+    if begins_run(decisions, chiller, from) { not cues[from].due_out.has(chiller) }
   } by {
-    one_step(controller, staging, cues[from], steps, chiller, from)
+    one_decision(controller, staging, cues[from], decisions, chiller, from)
   }
 
-  one_step(controller, staging, cues[at], steps, chiller, at)
+  one_decision(controller, staging, cues[at], decisions, chiller, at)
 }
 
-pub proof fn steps_keep_min_run(
+pub proof fn decisions_keep_min_run(
   study: Study,
   controller: Controller,
   staging: Staging,
   cues: [Cue],
-  steps: [Step],
+  decisions: [Decision],
   chiller: Int,
   from: Int,
   at: Int,
 ) {
   require controller.is_for(study)
     and are_cues_of(cues, study)
-    and controller.gives(staging, cues, steps)
-  require 0 <= chiller < controller.ratings.size and begins_run(steps, chiller, from)
-  require from <= at < min(from + controller.min_run, steps.size)
-  claim is_on(steps, chiller, at)
+    and controller.gives(staging, cues, decisions)
+  require 0 <= chiller < controller.ratings.size and begins_run(decisions, chiller, from)
+  require from <= at < min(from + controller.min_run, decisions.size)
+  claim is_on(decisions, chiller, at)
 
   if at == from { return }
-  steps_keep_min_run(study, controller, staging, cues, steps, chiller, from, at - 1)
-  steps_respect_outages(study, controller, staging, cues, steps, chiller, at)
+  decisions_keep_min_run(study, controller, staging, cues, decisions, chiller, from, at - 1)
+  decisions_respect_outages(study, controller, staging, cues, decisions, chiller, at)
 }
 
-proof fn one_step(
+proof fn one_decision(
   controller: Controller,
   staging: Staging,
   cue: Cue,
-  steps: [Step],
+  decisions: [Decision],
   chiller: Int,
   at: Int,
 ) {
-  require 0 <= chiller < controller.ratings.size and 0 <= at < steps.size
-  require controller.gives_step(staging, cue, steps, at)
+  require 0 <= chiller < controller.ratings.size and 0 <= at < decisions.size
+  require controller.gives_decision(staging, cue, decisions, at)
 
-  spec is_held = controller.holds(steps, chiller, at)
-  claim if begins_run(steps, chiller, at) { not cue.due_out.has(chiller) }
-  claim if is_on(steps, chiller, at) and not is_held { not cue.out.has(chiller) }
-  claim if is_held and not cue.out.has(chiller) { is_on(steps, chiller, at) }
+  spec is_held = controller.holds(decisions, chiller, at)
+  claim if begins_run(decisions, chiller, at) { not cue.due_out.has(chiller) }
+  claim if is_on(decisions, chiller, at) and not is_held { not cue.out.has(chiller) }
+  claim if is_held and not cue.out.has(chiller) { is_on(decisions, chiller, at) }
 }
 
-pub proof fn steps_meet_the_load(
+pub proof fn decisions_meet_the_load(
   controller: Controller,
   staging: Staging,
   cues: [Cue],
-  steps: [Step],
+  decisions: [Decision],
   at: Int,
 ) {
-  require controller.gives(staging, cues, steps) and 0 <= at < steps.size
+  require controller.gives(staging, cues, decisions) and 0 <= at < decisions.size
 
   spec rating = range_list(0, controller.ratings.size).sum(chiller => {
-    if steps[at].lineup.has(chiller) { controller.ratings[chiller] } else { 0 }
+    if decisions[at].lineup.has(chiller) { controller.ratings[chiller] } else { 0 }
   })
 
   claim rating >= 0
   claim if cues[at].call is :load(load) and rating < load {
     every chiller in 0..controller.ratings.size {
-      is_on(steps, chiller, at)
+      is_on(decisions, chiller, at)
         or cues[at].out.has(chiller)
-        or (not is_on(steps, chiller, at - 1) and cues[at].due_out.has(chiller))
+        or (not is_on(decisions, chiller, at - 1) and cues[at].due_out.has(chiller))
     }
   }
 }
 
-pub proof fn steps_keep_rests(
+pub proof fn decisions_keep_rests(
   controller: Controller,
   staging: Staging,
   cues: [Cue],
-  steps: [Step],
+  decisions: [Decision],
   chiller: Int,
   at: Int,
 ) {
-  require controller.gives(staging, cues, steps) and 0 <= at < steps.size
+  require controller.gives(staging, cues, decisions) and 0 <= at < decisions.size
   require 0 <= chiller < controller.ratings.size
-  require is_on(steps, chiller, at) and controller.rests(steps, chiller, at)
+  require is_on(decisions, chiller, at) and controller.rests(decisions, chiller, at)
 
   spec rating = range_list(0, controller.ratings.size).sum(each => {
-    if steps[at].lineup.has(each) { controller.ratings[each] } else { 0 }
+    if decisions[at].lineup.has(each) { controller.ratings[each] } else { 0 }
   })
 
   claim cues[at].call is :load(load) and rating - controller.ratings[chiller] < load
   claim every other in 0..controller.ratings.size {
-    is_on(steps, other, at)
-      or controller.rests(steps, other, at)
+    is_on(decisions, other, at)
+      or controller.rests(decisions, other, at)
       or cues[at].out.has(other)
-      or (not is_on(steps, other, at - 1) and cues[at].due_out.has(other))
+      or (not is_on(decisions, other, at - 1) and cues[at].due_out.has(other))
   }
 
-  spec last = if at == 0 { at_rest } else { steps[at - 1] }
-  spec held = controller.held_among(steps, at, 8)
-  spec resting = controller.resting_among(steps, at, 8)
-  prove controller.gives_step(staging, cues[at], steps, at)
-  one_cut(controller, staging, last, held, resting, cues[at], steps[at], chiller)
+  spec last = if at == 0 { nothing_running } else { decisions[at - 1] }
+  spec held = controller.held_among(decisions, at, 8)
+  spec resting = controller.resting_among(decisions, at, 8)
+  prove controller.gives_decision(staging, cues[at], decisions, at)
+  one_cut(controller, staging, last, held, resting, cues[at], decisions[at], chiller)
 }
 
 proof fn one_cut(
   controller: Controller,
   staging: Staging,
-  last: Step,
+  last: Decision,
   held: Lineup,
   resting: Lineup,
   cue: Cue,
-  step: Step,
+  decision: Decision,
   chiller: Int,
 ) {
-  require controller.step_after(staging, last, held, resting, cue) returns _
-  require controller.step_after(staging, last, held, resting, cue) == step
-  require 0 <= chiller < controller.ratings.size and step.lineup.has(chiller)
+  require controller.decide(staging, last, held, resting, cue) returns _
+  require controller.decide(staging, last, held, resting, cue) == decision
+  require 0 <= chiller < controller.ratings.size and decision.lineup.has(chiller)
   require resting.has(chiller) and not held.has(chiller) and not last.lineup.has(chiller)
   claim cue.call is :load(load)
-    and controller.rating_of(step.lineup) - controller.ratings[chiller] < load
+    and controller.rating_of(decision.lineup) - controller.ratings[chiller] < load
   claim every other in 0..controller.ratings.size {
-    step.lineup.has(other)
+    decision.lineup.has(other)
       or resting.has(other)
       or cue.out.has(other)
       or (cue.due_out.has(other) and not last.lineup.has(other))
   }
 }
 
-pub proof fn steps_run_their_stage(
+pub proof fn decisions_run_their_stage(
   controller: Controller,
   staging: Staging,
   cues: [Cue],
-  steps: [Step],
+  decisions: [Decision],
   chiller: Int,
   at: Int,
 ) {
-  require controller.gives(staging, cues, steps) and 0 <= at < steps.size
+  require controller.gives(staging, cues, decisions) and 0 <= at < decisions.size
   require 0 <= chiller < controller.ratings.size and cues[at].call is not :gap
-  require staging.stages.get(steps[at].stage - 1) is some(stage) and stage.chillers.has(chiller)
-  claim is_on(steps, chiller, at)
-    or controller.rests(steps, chiller, at)
+  require staging.stages.get(decisions[at].stage - 1) is some(stage) and stage.chillers.has(chiller)
+  claim is_on(decisions, chiller, at)
+    or controller.rests(decisions, chiller, at)
     or cues[at].out.has(chiller)
-    or (not is_on(steps, chiller, at - 1) and cues[at].due_out.has(chiller))
+    or (not is_on(decisions, chiller, at - 1) and cues[at].due_out.has(chiller))
 }
