@@ -23,7 +23,11 @@ pub data Controller { ratings: List<Capacity>, min_run: Int, min_rest: Int }
 // The stage that the controller is at for one reading, and the chillers that it runs.
 pub data Decision { stage: Int, lineup: Lineup }
 
-const nothing_running = Decision { stage: 0, lineup: nobody }
+// What the earlier readings leave for this one. Those that `ran` were on in the reading before.
+// Those that are `held` haven't finished their minimum run, and those `resting` their minimum rest.
+pub data Past { ran: Lineup, held: Lineup, resting: Lineup }
+
+pub const no_past = Past { ran: nobody, held: nobody, resting: nobody }
 
 pub spec fn are_cues_of(cues: [Cue], study: Study) -> Bool {
   cues.size == study.size() and every at, cue in cues { is_cue_of(cue, study, at) }
@@ -126,6 +130,16 @@ spec fn Controller.resting_among(self, decisions: [Decision], at: Int, count: In
   if @rests(decisions, count - 1, at) { others.plus(count - 1) } else { others }
 }
 
+spec fn Controller.past_at(self, decisions: [Decision], at: Int) -> Past {
+  require 0 <= at <= decisions.size
+
+  Past {
+    ran: if at == 0 { nobody } else { decisions[at - 1].lineup },
+    held: @held_among(decisions, at, 8),
+    resting: @resting_among(decisions, at, 8),
+  }
+}
+
 // The decision follows from its own cue and the decisions before it, and from nothing else.
 spec fn Controller.gives_decision(
   self,
@@ -136,10 +150,10 @@ spec fn Controller.gives_decision(
 ) -> Bool {
   require 0 <= at < decisions.size
 
-  last = if at == 0 { nothing_running } else { decisions[at - 1] }
-  (held, resting) = (@held_among(decisions, at, 8), @resting_among(decisions, at, 8))
-  @decide(staging, last, held, resting, cue) returns _
-    and @decide(staging, last, held, resting, cue) == decisions[at]
+  last_stage = if at == 0 { 0 } else { decisions[at - 1].stage }
+  past = @past_at(decisions, at)
+  @decide(staging, last_stage, past, cue) returns _
+    and @decide(staging, last_stage, past, cue) == decisions[at]
 }
 
 pub spec fn Controller.gives(self, staging: Staging, cues: [Cue], decisions: [Decision]) -> Bool {
@@ -150,111 +164,90 @@ pub spec fn Controller.gives(self, staging: Staging, cues: [Cue], decisions: [De
 pub fn Controller.follow(self, staging: Staging, cues: [Cue]) -> List<Decision> {
   claim @gives(staging, cues, result)
 
-  // Each chiller's minimum run ends just before the reading in `free_from`, and its rest just
-  // before the one in `rested_from`.
-  var decisions = List<Decision>(), last = nothing_running, free_from = [0; 8], rested_from = [0; 8]
+  var memory = Memory {}
   for at, cue in cues {
-    // The decisions so far are right, and `free_from` goes by each chiller's latest run among them.
-    invariant @gives(staging, cues[..at], decisions)
-    invariant last == (decisions.last() else nothing_running)
-    invariant every chiller in 0..@ratings.size {
-      (free_from[chiller] == 0 or begins_run(decisions, chiller, free_from[chiller] - @min_run))
-        and every from in 0..at {
-          if begins_run(decisions, chiller, from) { from + @min_run <= free_from[chiller] }
-        }
-    }
+    invariant @gives(staging, cues[..at], memory.decisions) and @has_timed(memory)
 
-    // `rested_from` goes by the latest reading in which each chiller ran.
-    invariant every chiller in 0..@ratings.size {
-      (rested_from[chiller] == 0 or is_on(decisions, chiller, rested_from[chiller] - @min_rest - 1))
-        and every ran in 0..at {
-          if is_on(decisions, chiller, ran) { ran + @min_rest < rested_from[chiller] }
-        }
-    }
-
-    var held = nobody, resting = nobody
-    for chiller in 0..@ratings.size {
-      invariant every each in 0..8 {
-        held.has(each) == (each < chiller and @holds(decisions, each, at))
-          and resting.has(each) == (each < chiller and @rests(decisions, each, at))
-      }
-
-      if at < free_from[chiller] and last.lineup.has(chiller) { held = held.plus(chiller) }
-      if at < rested_from[chiller] and not last.lineup.has(chiller) {
-        resting = resting.plus(chiller)
-      }
-    }
-
-    proof same_members(held, @held_among(decisions, at, 8))
-    proof same_members(resting, @resting_among(decisions, at, 8))
-    decision = @decide(staging, last, held, resting, cue)
-    for chiller in 0..@ratings.size {
-      if not decision.lineup.has(chiller) { continue }
-      if not last.lineup.has(chiller) { free_from[chiller] = at + @min_run }
-      rested_from[chiller] = at + 1 + @min_rest
-    }
-
-    spec before = decisions
-    decisions.push(decision)
-    prove every each in 0..=at {
-      @held_among(decisions, each, 8) == @held_among(before, each, 8)
-    } by {
-      held_follows_from_earlier_decisions(self, decisions, before, each)
-    }
-
-    prove every each in 0..=at {
-      @resting_among(decisions, each, 8) == @resting_among(before, each, 8)
-    } by {
-      resting_follows_from_earlier_decisions(self, decisions, before, each)
-    }
-
-    last = decision
+    decision = @decide(staging, memory.last.stage, @recall(memory), cue)
+    proof gives_one_more(self, staging, cues, memory.decisions, decision)
+    @remember(edit memory, decision)
   }
 
-  decisions
+  memory.decisions
 }
 
-// Those that are `held` haven't finished their minimum run, and those `resting` their minimum rest.
-fn Controller.decide(
-  self,
-  staging: Staging,
-  last: Decision,
-  held: Lineup,
-  resting: Lineup,
-  cue: Cue,
-) -> Decision {
+// The decisions so far, with two timers for each chiller that save looking back through them. Its
+// minimum run ends just before the reading in `free_from`, and its rest just before the one in
+// `rested_from`.
+data Memory {
+  decisions: List<Decision> = [],
+  last: Decision = Decision { stage: 0, lineup: nobody },
+  free_from: [Int; 8] = [0; 8],
+  rested_from: [Int; 8] = [0; 8],
+}
+
+fn Controller.recall(self, memory: Memory) -> Past {
+  proved require @has_timed(memory)
+  claim result == @past_at(memory.decisions, memory.decisions.size)
+
+  (at, ran) = (memory.decisions.size, memory.last.lineup)
+  var held = nobody, resting = nobody
+  for chiller in 0..@ratings.size {
+    invariant every each in 0..8 {
+      held.has(each) == (each < chiller and @holds(memory.decisions, each, at))
+        and resting.has(each) == (each < chiller and @rests(memory.decisions, each, at))
+    }
+
+    if at < memory.free_from[chiller] and ran.has(chiller) { held = held.plus(chiller) }
+    if at < memory.rested_from[chiller] and not ran.has(chiller) { resting = resting.plus(chiller) }
+  }
+
+  proof same_members(held, @held_among(memory.decisions, at, 8))
+  proof same_members(resting, @resting_among(memory.decisions, at, 8))
+  Past { ran, held, resting }
+}
+
+fn Controller.remember(self, edit memory: Memory, decision: Decision) {
+  proved require @has_timed(memory)
+  claim @has_timed(memory) and memory.decisions == old memory.decisions + [decision]
+
+  at = memory.decisions.size
+  for chiller in 0..@ratings.size {
+    if not decision.lineup.has(chiller) { continue }
+    if not memory.last.lineup.has(chiller) { memory.free_from[chiller] = at + @min_run }
+    memory.rested_from[chiller] = at + 1 + @min_rest
+  }
+
+  memory.decisions.push(decision)
+  memory.last = decision
+}
+
+fn Controller.decide(self, staging: Staging, last_stage: Int, past: Past, cue: Cue) -> Decision {
   match cue.call {
-    :gap => Decision { stage: last.stage, lineup: last.lineup.without(cue.out) }
-    :stopped => Decision { stage: 0, lineup: held }
+    :gap => Decision { stage: last_stage, lineup: past.ran.without(cue.out) }
+    :stopped => Decision { stage: 0, lineup: past.held }
     :load(load) => {
-      stage = staging.stage_after(last.stage, load)
-      wanted = staging.chillers_at(stage)
-      barred = cue.out.along_with(cue.due_out.without(last.lineup))
-      Decision {
-        stage,
-        lineup: @lineup_for(wanted, barred, held, load, resting: resting, ran: last.lineup),
-      }
+      stage = staging.stage_after(last_stage, load)
+      barred = cue.out.along_with(cue.due_out.without(past.ran))
+      Decision { stage, lineup: @lineup_for(staging.chillers_at(stage), barred, past, load) }
     }
   }
 }
 
-// Any chiller that isn't `barred` is available, even if it's resting. Those that `ran` were on in
-// the reading before.
+// Any chiller that isn't `barred` is available, even if it's resting.
 pub fn Controller.lineup_for(
   self,
   wanted: Lineup,
   barred: Lineup,
-  held: Lineup,
+  past: Past,
   load: Int,
-  resting: Lineup = nobody,
-  ran: Lineup = nobody,
 ) -> Lineup {
   claim every chiller in 0..8 {
-    if held.has(chiller) {
+    if past.held.has(chiller) {
       result.has(chiller)
     } else if barred.has(chiller) {
       not result.has(chiller)
-    } else if wanted.has(chiller) and not resting.has(chiller) {
+    } else if wanted.has(chiller) and not past.resting.has(chiller) {
       result.has(chiller)
     }
   }
@@ -265,22 +258,22 @@ pub fn Controller.lineup_for(
   // A rest is only cut short once every other available chiller is on or resting, and for a load
   // that the others don't cover.
   claim every chiller, rating in @ratings {
-    if result.has(chiller) and resting.has(chiller) and not held.has(chiller) {
+    if result.has(chiller) and past.resting.has(chiller) and not past.held.has(chiller) {
       @rating_of(result) - rating < load and every other in 0..@ratings.size {
-        result.has(other) or barred.has(other) or resting.has(other)
+        result.has(other) or barred.has(other) or past.resting.has(other)
       }
     }
   }
 
   // The stage's unavailable chillers are replaced first, and then those that are only resting.
-  only_resting = resting.without(barred)
-  ready = everybody.without(barred).without(resting)
+  only_resting = past.resting.without(barred)
+  ready = everybody.without(barred).without(past.resting)
   var lineup = wanted.among(ready)
   lineup = @made_up(lineup, wanted.without(only_resting).size(), ready)
-  lineup = @made_up(lineup, wanted.size(), ran.among(ready))
+  lineup = @made_up(lineup, wanted.size(), past.ran.among(ready))
   lineup = @made_up(lineup, wanted.size(), ready)
 
-  lineup = lineup.along_with(held)
+  lineup = lineup.along_with(past.held)
   for chiller in 0..@ratings.size {
     invariant every each in 0..chiller { lineup.has(each) or not ready.has(each) }
 
@@ -288,7 +281,7 @@ pub fn Controller.lineup_for(
     if ready.has(chiller) { lineup = lineup.plus(chiller) }
   }
 
-  @cutting_rests(lineup, only_resting.without(held), load)
+  @cutting_rests(lineup, only_resting.without(past.held), load)
 }
 
 // Adds spares, in the log's order, until the lineup has this size.

@@ -127,7 +127,8 @@ test "a rest that was cut short is over, and the next stop begins a whole one" {
 // There are four chillers of 700 kW.
 fn chosen(wanted: List<Int>, barred: List<Int>, held: List<Int>, load: Int) -> List<Int> {
   controller = Controller { ratings: List.filled(4, 700_000), min_run: 2, min_rest: 0 }
-  controller.lineup_for(lineup_of(wanted), lineup_of(barred), lineup_of(held), load).members()
+  past = Past { ..no_past, held: lineup_of(held) }
+  controller.lineup_for(lineup_of(wanted), lineup_of(barred), past, load).members()
 }
 
 // A stand-in is never one of the stage's own, and is chosen before those that are held are counted.
@@ -149,14 +150,8 @@ fn chosen_resting(
   load: Int,
 ) -> List<Int> {
   controller = Controller { ratings: [300_000, 700_000, 700_000, 700_000], min_run: 1, min_rest: 2 }
-  controller.lineup_for(
-    lineup_of(wanted),
-    lineup_of(barred),
-    nobody,
-    load * 1000,
-    resting: lineup_of(resting),
-    ran: lineup_of(ran),
-  ).members()
+  past = Past { ran: lineup_of(ran), held: nobody, resting: lineup_of(resting) }
+  controller.lineup_for(lineup_of(wanted), lineup_of(barred), past, load * 1000).members()
 }
 
 // One that's unavailable gets the first spare, even if it's also resting, and one that's only

@@ -1,6 +1,7 @@
-// Sketches a staging table from what each combination would do at each load. It ignores the minimum
-// run and may price only some readings, so it only proposes, and a replay decides.
-import ./controller { Controller, Cue }
+// Sketches a staging table from what each combination would do at each load. It takes each reading
+// as if it had no past, so it ignores the minimum run, the minimum rest and what was already
+// running. It may price only some readings, too. So it only proposes, and a replay decides.
+import ./controller { Controller, Cue, no_past }
 import ../lineup { Lineup, all_lineups, nobody }
 import ./replay { price }
 import ./stages { Stage, highest_kilowatts, most_stages }
@@ -78,7 +79,7 @@ pub fn Survey.of(study: Study, cues: [Cue]) -> Survey {
 
     known = study.history.snapshots[at] else panic("a load is never in a gap")
     for index, wanted in lineups {
-      lineup = controller.lineup_for(wanted, cue.due_out, nobody, load)
+      lineup = controller.lineup_for(wanted, cue.due_out, no_past, load)
       before = if at == 0 {
         lineup
       } else {
@@ -101,7 +102,7 @@ fn lineup_before(controller: Controller, cue: Cue, wanted: Lineup) -> Lineup? {
   match cue.call {
     :gap => none
     :stopped => nobody
-    :load(load) => controller.lineup_for(wanted, cue.due_out, nobody, load)
+    :load(load) => controller.lineup_for(wanted, cue.due_out, no_past, load)
   }
 }
 

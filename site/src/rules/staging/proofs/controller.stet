@@ -18,11 +18,10 @@ pub proof fn decisions_have_no_hindsight(
 
   if until == 0 { return }
   decisions_have_no_hindsight(controller, staging, cues, decisions, other_cues, others, until - 1)
-  held_follows_from_earlier_decisions(controller, decisions, others, until - 1)
-  resting_follows_from_earlier_decisions(controller, decisions, others, until - 1)
+  past_follows_from_earlier_decisions(controller, decisions, others, until - 1)
 }
 
-proof fn held_follows_from_earlier_decisions(
+proof fn past_follows_from_earlier_decisions(
   controller: Controller,
   decisions: [Decision],
   others: [Decision],
@@ -30,25 +29,60 @@ proof fn held_follows_from_earlier_decisions(
 ) {
   require 0 <= at <= min(decisions.size, others.size)
   require every earlier in 0..at { decisions[earlier] == others[earlier] }
-  claim controller.held_among(decisions, at, 8) == controller.held_among(others, at, 8)
+  claim controller.past_at(decisions, at) == controller.past_at(others, at)
 
   prove every chiller in 0..8 {
     controller.holds(decisions, chiller, at) == controller.holds(others, chiller, at)
   }
-}
-
-proof fn resting_follows_from_earlier_decisions(
-  controller: Controller,
-  decisions: [Decision],
-  others: [Decision],
-  at: Int,
-) {
-  require 0 <= at <= min(decisions.size, others.size)
-  require every earlier in 0..at { decisions[earlier] == others[earlier] }
-  claim controller.resting_among(decisions, at, 8) == controller.resting_among(others, at, 8)
 
   prove every chiller in 0..8 {
     controller.rests(decisions, chiller, at) == controller.rests(others, chiller, at)
+  }
+}
+
+// The memory's last decision and its timers are those that its decisions give.
+spec fn Controller.has_timed(self, memory: Memory) -> Bool {
+  Memory { decisions, last, free_from, rested_from } = memory
+  last == (decisions.last() else Decision { stage: 0, lineup: nobody })
+    and (every chiller, free in free_from[..@ratings.size] {
+      (free == 0 or begins_run(decisions, chiller, free - @min_run))
+        and every from in 0..decisions.size {
+          if begins_run(decisions, chiller, from) { from + @min_run <= free }
+        }
+    })
+    and every chiller, rested in rested_from[..@ratings.size] {
+      (rested == 0 or is_on(decisions, chiller, rested - @min_rest - 1))
+        and every ran in 0..decisions.size {
+          if is_on(decisions, chiller, ran) { ran + @min_rest < rested }
+        }
+    }
+}
+
+// A decision that's made from the ones before it leaves those as right as they were.
+proof fn gives_one_more(
+  controller: Controller,
+  staging: Staging,
+  cues: [Cue],
+  decisions: [Decision],
+  next: Decision,
+) {
+  spec at = decisions.size
+  spec more = decisions + [next]
+
+  require at < cues.size and controller.gives(staging, cues[..at], decisions)
+
+  spec last_stage = decisions.last()?.stage else 0
+  spec past = controller.past_at(decisions, at)
+
+  require controller.decide(staging, last_stage, past, cues[at]) returns _
+  require controller.decide(staging, last_stage, past, cues[at]) == next
+
+  claim controller.gives(staging, cues[..at + 1], more)
+
+  prove every each in 0..=at {
+    controller.past_at(more, each) == controller.past_at(decisions, each)
+  } by {
+    past_follows_from_earlier_decisions(controller, more, decisions, each)
   }
 }
 
@@ -206,34 +240,32 @@ pub proof fn decisions_keep_rests(
       or (not is_on(decisions, other, at - 1) and cues[at].due_out.has(other))
   }
 
-  spec last = if at == 0 { nothing_running } else { decisions[at - 1] }
-  spec held = controller.held_among(decisions, at, 8)
-  spec resting = controller.resting_among(decisions, at, 8)
+  spec last_stage = if at == 0 { 0 } else { decisions[at - 1].stage }
+  spec past = controller.past_at(decisions, at)
   prove controller.gives_decision(staging, cues[at], decisions, at)
-  one_cut(controller, staging, last, held, resting, cues[at], decisions[at], chiller)
+  one_cut(controller, staging, last_stage, past, cues[at], decisions[at], chiller)
 }
 
 proof fn one_cut(
   controller: Controller,
   staging: Staging,
-  last: Decision,
-  held: Lineup,
-  resting: Lineup,
+  last_stage: Int,
+  past: Past,
   cue: Cue,
   decision: Decision,
   chiller: Int,
 ) {
-  require controller.decide(staging, last, held, resting, cue) returns _
-  require controller.decide(staging, last, held, resting, cue) == decision
+  require controller.decide(staging, last_stage, past, cue) returns _
+  require controller.decide(staging, last_stage, past, cue) == decision
   require 0 <= chiller < controller.ratings.size and decision.lineup.has(chiller)
-  require resting.has(chiller) and not held.has(chiller) and not last.lineup.has(chiller)
+  require past.resting.has(chiller) and not past.held.has(chiller) and not past.ran.has(chiller)
   claim cue.call is :load(load)
     and controller.rating_of(decision.lineup) - controller.ratings[chiller] < load
   claim every other in 0..controller.ratings.size {
     decision.lineup.has(other)
-      or resting.has(other)
+      or past.resting.has(other)
       or cue.out.has(other)
-      or (cue.due_out.has(other) and not last.lineup.has(other))
+      or (cue.due_out.has(other) and not past.ran.has(other))
   }
 }
 
