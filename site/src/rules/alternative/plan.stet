@@ -2,6 +2,7 @@
 import ../fleet { Fleet }
 import ../history { Snapshot }
 import ../lineup { Lineup, all_lineups, nobody }
+import ../price { price }
 import ./min_run { check_min_run, keeps_min_run }
 import ./search { Terms, best_lineups }
 
@@ -41,12 +42,12 @@ pub fn saving(fleet: Fleet, snapshots: [Snapshot?], at: Int, lineup: Lineup) -> 
   }
 
   known = snapshots[at] else return if lineup == nobody { 0 } else { none }
-  if lineup == known.running { return 0 }
-  if at > 0 and snapshots[at - 1] is none { return none }
-  if at + 1 < snapshots.size and snapshots[at + 1] is none { return none }
-  baseline = try known.baseline
-  :possible(power) = fleet.assess(lineup, known.demand) else return none
-  baseline - power
+  if lineup != known.running and is_beside_gap(snapshots, at) { return none }
+  price(fleet, known, lineup)
+}
+
+fn is_beside_gap(snapshots: [Snapshot?], at: Int) -> Bool {
+  (at > 0 and snapshots[at - 1] is none) or (at + 1 < snapshots.size and snapshots[at + 1] is none)
 }
 
 // This is all that approval vouches for.

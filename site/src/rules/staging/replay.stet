@@ -1,11 +1,8 @@
 // What a staging table would have done with a log: its energy, its starts and its shortfalls.
 import ./controller { Controller, Cue, Decision, are_cues_of, cues_of }
-import ../fleet { Fleet }
-import ../history { History, Snapshot }
-import ../lineup { Lineup }
-import ./replay_facts {
-  counts_as_start, falls_short, is_at_stage, is_priced, is_priced_at, saved_at, worth,
-}
+import ../history { History }
+import ../price { price }
+import ./replay_facts { counts_as_start, falls_short, is_at_stage, is_priced_at, saved_at }
 import ./stages { Staging }
 import ../study { Study, is_unseen }
 
@@ -95,17 +92,6 @@ pub fn StagingReplay.along(study: Study, cues: [Cue], staging: Staging) -> Stagi
 pub fn StagingReplay.saved(self) -> Int { @accounts.sum(account => account.saved) }
 
 pub fn StagingReplay.unpriced(self) -> Int { @accounts.sum(account => account.unpriced) }
-
-// The watts saved by running this lineup in place of the logged one, or none if it's unpriced.
-pub fn price(fleet: Fleet, known: Snapshot, lineup: Lineup) -> Int? {
-  claim (result is not none) == is_priced(fleet, known, lineup)
-  claim (result else 0) == worth(fleet, known, lineup)
-
-  if lineup == known.running { return 0 }
-  baseline = try known.baseline
-  :possible(power) = fleet.assess(lineup, known.demand) else return none
-  baseline - power
-}
 
 fn accounts_of(history: History, decisions: [Decision], stage_count: Int) -> List<Account> {
   claim result.size == stage_count + 1

@@ -6,10 +6,12 @@ import ./controller {
   decisions_run_their_stage,
 }
 import ../facts
-import ../history { credit_is_its_own }
-import ../lineup { same_members }
+import ../fleet { Fleet }
+import ../history { Snapshot, credit_is_its_own }
+import ../lineup { Lineup, same_members }
+import ../price { price }
 import ./replay { StagingReplay }
-import ./replay_facts { counts_as_start, saved_at }
+import ./replay_facts { counts_as_start, is_priced, saved_at, worth }
 import ./stages { Staging }
 import ../study { Study }
 
@@ -198,6 +200,12 @@ pub proof fn replays_run_their_stage(
   }
 
   decisions_run_their_stage(replay.controller, staging, replay.cues, replay.decisions, chiller, at)
+}
+
+// The price that the replay shares with the alternative is just what a reading counts for here.
+pub proof fn prices_are_what_readings_are_worth(fleet: Fleet, known: Snapshot, lineup: Lineup) {
+  claim (price(fleet, known, lineup) is not none) == is_priced(fleet, known, lineup)
+  claim (price(fleet, known, lineup) else 0) == worth(fleet, known, lineup)
 }
 
 // A reading counts either way only if each chiller that the replay runs was really seen near its

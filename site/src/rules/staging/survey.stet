@@ -3,8 +3,8 @@
 // running. It may price only some readings, too. So it only proposes, and a replay decides.
 import ./controller { Controller, Cue, no_past }
 import ../lineup { Lineup, all_lineups, nobody }
-import ./replay { price }
 import ./stages { Stage, highest_kilowatts, most_stages }
+import ../price { price }
 import ../study { Study }
 
 // A deadband is this many levels wide. The likeliest come first.
