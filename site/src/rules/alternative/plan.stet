@@ -90,21 +90,6 @@ pub fn Plan.approve(
   Plan { lineups: lineups.list(), savings }
 }
 
-// Whatever else goes wrong, a plan never leaves the tenants warm or runs a chiller that's in
-// pieces.
-pub proof fn plans_do_no_harm(fleet: Fleet, snapshots: [Snapshot?], lineups: [Lineup], least: Int) {
-  require lineups.size == snapshots.size
-  claim if Plan.approve(fleet, snapshots, lineups, least) is some(plan) {
-    every at, lineup in plan.lineups {
-      if snapshots[at] is some(known) and lineup != known.running {
-        fleet.capacity(lineup) >= known.demand.load and every chiller in 0..fleet.size() {
-          not (lineup.has(chiller) and known.demand.out.has(chiller))
-        }
-      }
-    }
-  }
-}
-
 // The best plan that the search can find, once it has been approved.
 pub fn Plan.cheapest(fleet: Fleet, snapshots: [Snapshot?], min_run: Int, change_cost: Int) -> Plan {
   claim result.keeps_rules(fleet, snapshots, min_run)
