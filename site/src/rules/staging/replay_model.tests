@@ -1,5 +1,5 @@
-// The replay against a slow model that's written from the ticket's words, on drawn plants and
-// tables.
+// A table's replay, held against a slow model on drawn plants and tables. The model follows the
+// rules that README.md gives under "The staging table", and shares no code with the controller.
 import ../lineup { Lineup, lineup_of }
 import ../alternative/promises { Plant, study_and_rows }
 import ../reading { Reading }
