@@ -1,8 +1,7 @@
 // Where the engineer is looking: the tab, the span in view, and the reading that's picked out.
 import ./charts/bars { Bar }
 import ./charts/span { Span, Zoom }
-import ./files/timestamp { minutes_a_day }
-import ./rules/log { Log }
+import ./rules/log { Log, minutes_a_day }
 import ./rules/study { Study }
 
 const glide_milliseconds = 400.0

@@ -2,7 +2,7 @@
 import time
 import ./files/timestamp { clock_text, date_of }
 import ./rules/lineup { Lineup }
-import ./rules/log { Log }
+import ./rules/log { Log, minutes_a_day }
 
 const weekdays = ["Mon", "Tue", "Wed", "Thu", "Fri", "Sat", "Sun"]
 
@@ -55,9 +55,9 @@ pub fn moment(minute: Int) -> Text { "{weekday(minute)} {day(minute)}, {clock_te
 
 // The time from `from` until just before `to`.
 pub fn period(from: Int, to: Int) -> Text {
-  if to - from > 3 * 1440 { return "{day(from)} to {day(to - 1)}" }
+  if to - from > 3 * minutes_a_day { return "{day(from)} to {day(to - 1)}" }
   if date_of(from) != date_of(to - 1) { return "{moment(from)} to {weekday(to)} {clock_text(to)}" }
-  "{moment(from)} to {if to % 1440 == 0 { Text("24:00") } else { clock_text(to) }}"
+  "{moment(from)} to {if to % minutes_a_day == 0 { Text("24:00") } else { clock_text(to) }}"
 }
 
 pub fn lineup(log: Log, chillers: Lineup) -> Text {

@@ -1,6 +1,6 @@
 // Round numbers and round times, for the edges of a chart.
-import ../files/timestamp { clock_text, date_of, minute_of, minutes_a_day }
-import ../rules/log { Log }
+import ../files/timestamp { clock_text, date_of, minute_of }
+import ../rules/log { Log, minutes_a_day }
 import ../words
 import ./span { Span }
 

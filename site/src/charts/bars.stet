@@ -1,6 +1,5 @@
 // A long span has more readings than pixels, so they're gathered into bars of a round length.
-import ../files/timestamp { minutes_a_day }
-import ../rules/log { Log }
+import ../rules/log { Log, minutes_a_day }
 import ../rules/study { Study }
 import ../rules/totals { Totals }
 import ./axes { first_monday }

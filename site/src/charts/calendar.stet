@@ -1,6 +1,5 @@
 // The whole log as a carpet, with a column for each day and a row for each hour.
-import ../files/timestamp { minutes_a_day }
-import ../rules/log { Log }
+import ../rules/log { Log, minutes_a_day }
 import ../rules/study { Study }
 import ./axes { Scale }
 import ./bars { Bar }

@@ -1,6 +1,6 @@
 // The part of the log that's in view, measured in readings.
-import ../files/timestamp { date_of, minute_of, minutes_a_day }
-import ../rules/log { Log }
+import ../files/timestamp { date_of, minute_of }
+import ../rules/log { Log, minutes_a_day }
 
 // Zooming in any further would show nothing new.
 const fewest_readings = 12.0

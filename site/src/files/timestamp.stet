@@ -1,7 +1,7 @@
 // Times as loggers write them, such as "2026-07-14 09:35" or "2026-07-14T09:35:00+02:00".
 import time
+import ../rules/log { minutes_a_day }
 
-pub const minutes_a_day = 1440
 const date_size = 10
 
 // The minute is on the writer's own clock, which is `offset` minutes ahead of UTC if it says so.

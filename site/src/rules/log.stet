@@ -1,6 +1,8 @@
 // A plant's readings, laid out at even intervals so that a missing row shows as a gap.
 import ./reading { Reading }
 
+pub const minutes_a_day = 1440
+
 // Every combination of chillers is tried, and six of them already have 63.
 pub const most_chillers = 6
 pub const longest_interval = 60

@@ -1,7 +1,7 @@
 // The weather and the cooling load of a made-up office tower.
 import math { tau }
 import random { Rng }
-import ../files/timestamp { minutes_a_day }
+import ../rules/log { minutes_a_day }
 
 const computer_rooms = 190.0
 

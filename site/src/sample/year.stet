@@ -1,10 +1,10 @@
 // A year of readings from the made-up tower, so that there's something to look at straight away.
 import random { Rng }
 import time
-import ../files/timestamp { minute_of, minutes_a_day }
+import ../files/timestamp { minute_of }
 import ../rules/curve { Capacity }
 import ../rules/lineup { Lineup }
-import ../rules/log { Log, Row }
+import ../rules/log { Log, Row, minutes_a_day }
 import ../rules/reading { Instruments }
 import ../rules/settings { Outage, Settings, out_of_service }
 import ./plant { Machine, Sequence, machines }

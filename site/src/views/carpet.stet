@@ -1,7 +1,7 @@
 // Every hour of the log at a glance, which is also a map for the timeline.
 import ../charts/axes { Tick, day_ticks }
 import ../charts/calendar { Calendar, Shade, shade_count }
-import ../files/timestamp { minutes_a_day }
+import ../rules/log { minutes_a_day }
 import ../rules/study { Study }
 import ../viewer
 import ../words

@@ -2,6 +2,7 @@
 import extra/gestures { Motion }
 import ../charts/bars { bar_at }
 import ../charts/span { Zoom }
+import ../rules/log { minutes_a_day }
 import ../rules/study { Study }
 import ../viewer
 
@@ -71,7 +72,7 @@ pub view Touchpad(study: Frozen<Study>) {
 }
 
 fn closer_zoom(study: Study) -> Zoom {
-  days = viewer.span.width() * F64(study.log.interval) / 1440.0
+  days = viewer.span.width() * F64(study.log.interval) / F64(minutes_a_day)
   if days > 45.0 {
     :month
   } else if days > 10.0 {

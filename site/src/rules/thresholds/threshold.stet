@@ -2,6 +2,7 @@
 import ../history { History, Snapshot }
 import ../lineup { Lineup, nobody }
 import ../alternative/plan { logged_lineups }
+import ../log { minutes_a_day }
 import ../study { Study }
 
 // The load is from the reading before, which is what the sequence was answering. A switch is
@@ -65,7 +66,7 @@ pub fn median(loads: [Int]) -> Int { loads.sorted()[loads.size / 2] }
 // The first rapid switch of the 24 hours that have the most.
 pub fn Threshold.worst_moment(self, study: Study) -> Int? {
   times = @rapid_moments().sorted()
-  day = study.log.readings_in(1440)
+  day = study.log.readings_in(minutes_a_day)
   times.max_by(
     first => times.partition_point(at => at < first + day) - times.partition_point(at => at < first)
   )
