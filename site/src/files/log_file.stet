@@ -1,6 +1,7 @@
 // Reads a CSV file of readings, and says what it had to leave out.
 import csv
-import ../rules/log { Log, LogError, Row, longest_interval, most_chillers, most_readings }
+import ../rules/grid { GridError, longest_interval, most_readings }
+import ../rules/log { Log, Row, most_chillers }
 import ../rules/reading { Instruments }
 import ./columns { Column, HeadingError, Layout, is_heading_row, read_layout }
 import ./numbers { DecimalMark, find_decimal_mark, is_number, read_number }
@@ -19,7 +20,7 @@ pub fn read_log(text: Str) -> Loaded fails FileRefusal {
     message = match error {
       csv.ParseError(broken) => "It isn't a CSV file that can be read: {broken}."
       HeadingError(heading) => explain_heading(heading)
-      LogError(times) => explain_times(times)
+      GridError(times) => explain_times(times)
     }
 
     fail FileRefusal { message }
@@ -216,7 +217,7 @@ fn explain_heading(error: HeadingError) -> Text {
   }
 }
 
-fn explain_times(error: LogError) -> Text {
+fn explain_times(error: GridError) -> Text {
   match error {
     :too_few_rows => "It needs two or more rows that begin with a time such as 2026-07-14 09:35."
     :too_sparse(minutes) => {

@@ -30,7 +30,10 @@ pub fn replay_csv(study: Study, replay: StagingReplay) -> Text {
   for at, decision in replay.decisions {
     to = at + 1
     if study.history.snapshots[at] is not none {
-      if replay.decisions.get(to) == decision and study.history.snapshots[to] is not none { continue }
+      if replay.decisions.get(to) == decision and study.history.snapshots[to] is not none {
+        continue
+      }
+
       writer.write_row([
         timestamp.write(study.log.minute_at(from)),
         timestamp.write(study.log.minute_at(to)),

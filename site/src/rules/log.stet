@@ -1,17 +1,11 @@
 // A plant's readings, laid out at even intervals so that a missing row shows as a gap.
+import ./grid { Grid, divide_to_nearest, longest_interval }
 import ./reading { Reading }
 
 pub const minutes_a_day = 1440
 
 // Every combination of chillers is tried, and six of them already have 63.
 pub const most_chillers = 6
-pub const longest_interval = 60
-
-// This is enough for a leap year of readings a minute apart.
-pub const most_readings = 530_000
-
-// A logger that drifts may take this many seconds more or less than its interval.
-const most_drift = 5
 
 // Times are minutes since 1970, on the plant's own clock. A row has the nearest one, and its
 // seconds only show how far apart the rows are.
@@ -28,12 +22,6 @@ pub data Log {
   // How many times had rows that disagree, as when the clocks go back. They're left as gaps.
   conflicts: Int = 0,
 } where 1 <= interval <= longest_interval
-
-pub type LogError =
-  | too_few_rows
-  | too_sparse(minutes: Int)
-  | not_whole_minutes(seconds: Int)
-  | too_long(first: Int, last: Int)
 
 pub fn Log.size(self) -> Int { @condenser.size }
 
@@ -127,18 +115,8 @@ pub fn Log.from_rows(names: [Text], rows: [Row]) -> Log {
     }
   }
 
-  minutes = rows.map(row => row.minute).sorted()
-  usual = usual_interval(minutes)
-  if usual is some(apart) and apart > longest_interval { fail LogError.too_sparse(apart) }
-  if odd_spacing(rows, usual else 1) is some(seconds) { fail LogError.not_whole_minutes(seconds) }
-  interval = usual else fail LogError.too_few_rows
-
-  phase = usual_phase(minutes, interval)
-  (earliest, latest) = (minutes[0], minutes[minutes.size - 1])
-  first_minute = phase + nearest_step(earliest - phase, interval) * interval
-  size = nearest_step(latest - first_minute, interval) + 1
-  if size > most_readings { fail LogError.too_long(earliest, latest) }
-
+  Grid { first_minute, interval, size } =
+    Grid.of(rows.map(row => row.minute * 60 + row.seconds_past))
   slots = slots_for(rows, first_minute, interval, size)
   Log {
     first_minute,
@@ -175,7 +153,7 @@ fn slots_for(rows: [Row], first_minute: Int, interval: Int, size: Int) -> List<S
       any at in 0..size { done.is_near(first_minute + at * interval, interval) }
     }
 
-    position = nearest_step(row.minute - first_minute, interval)
+    position = divide_to_nearest(row.minute - first_minute, interval)
     prove every at in 0..size {
       row.is_near(first_minute + at * interval, interval) == (at == position)
     }
@@ -189,66 +167,3 @@ fn slots_for(rows: [Row], first_minute: Int, interval: Int, size: Int) -> List<S
 
   slots
 }
-
-// The median, which a logger that's sometimes late won't move. Gaps may be most of the steps, so
-// it leaves out those that are half as long again as the commonest.
-fn usual_interval(sorted_minutes: [Int]) -> Int? {
-  var steps = List<Int>()
-  for at in 1..sorted_minutes.size {
-    step = sorted_minutes[at] - sorted_minutes[at - 1]
-    if step > 0 { steps.push(step) }
-  }
-
-  steps.sort()
-  commonest = (try steps.chunks_by(step => step).max_by(same => same.size))[0]
-  steps.retain(step => 2 * step < 3 * commonest)
-  steps[(steps.size - 1) / 2]
-}
-
-// The seconds between rows, if that isn't close to whole minutes. A logger that wanders may seldom
-// take a whole-minute step, and a few late rows may move the mean, so both have to be off.
-fn odd_spacing(rows: [Row], interval: Int) -> Int? {
-  steps = steps_without_gaps(rows.map(row => row.minute * 60 + row.seconds_past).sorted(), interval)
-  total = steps.sum()
-  if steps.is_empty() or is_near_whole_minutes(total, steps.size) { return none }
-
-  // The median goes by time and not by count, so that a burst of rows doesn't set it.
-  var covered = 0
-  for step in steps.sorted() {
-    covered += step
-    if 2 * covered >= total {
-      return if is_near_whole_minutes(step, 1) { none } else { step }
-    }
-  }
-
-  panic("the steps add up to their total")
-}
-
-// A gap is half as long again as the interval, both as it's written and in whole minutes.
-fn steps_without_gaps(sorted_seconds: [Int], interval: Int) -> List<Int> {
-  var steps = List<Int>()
-  for at in 1..sorted_seconds.size {
-    (before, after) = (sorted_seconds[at - 1], sorted_seconds[at])
-    rounded = (nearest_step(after, 60) - nearest_step(before, 60)) * 60
-    if before < after and 2 * min(after - before, rounded) < 3 * interval * 60 {
-      steps.push(after - before)
-    }
-  }
-
-  steps
-}
-
-// Whether steps that take this many seconds in all average close to one or more whole minutes.
-fn is_near_whole_minutes(seconds: Int, steps: Int) -> Bool {
-  minutes = max(1, nearest_step(seconds, steps * 60))
-  (seconds - minutes * steps * 60).abs() <= most_drift * steps
-}
-
-// A logger may write at five past and twenty past, and not on the quarter hour.
-fn usual_phase(minutes: [Int], interval: Int) -> Int {
-  var counts = List.filled(interval, 0)
-  for minute in minutes { counts[minute.floor_mod(interval)] += 1 }
-  counts.find_max_by(count => count) else panic("an interval is at least a minute")
-}
-
-fn nearest_step(minutes: Int, interval: Int) -> Int { (minutes + interval / 2).floor_div(interval) }

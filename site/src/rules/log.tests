@@ -1,4 +1,5 @@
 import random
+import ./grid { GridError }
 import ./starts { find_starts, state_of }
 
 // Each pair is a minute and one chiller's power in kilowatts.
@@ -49,10 +50,10 @@ test "a repeated row counts once, and rows that disagree leave a gap" {
 }
 
 test "a log needs two times, no more than an hour apart, and no more than it can hold" {
-  expect log_of([]) fails LogError.too_few_rows
-  expect log_of([(5, 1), (5, 1)]) fails LogError.too_few_rows
-  expect log_of([(0, 1), (1440, 1)]) fails LogError.too_sparse(1440)
-  expect log_of([(0, 1), (1, 1), (2, 1), (530_000, 1)]) fails LogError.too_long(0, 530_000)
+  expect log_of([]) fails GridError.too_few_rows
+  expect log_of([(5, 1), (5, 1)]) fails GridError.too_few_rows
+  expect log_of([(0, 1), (1440, 1)]) fails GridError.too_sparse(1440)
+  expect log_of([(0, 1), (1, 1), (2, 1), (530_000, 1)]) fails GridError.too_long(0, 530_000)
 }
 
 test "energy and durations follow the interval" {

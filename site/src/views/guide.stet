@@ -2,7 +2,8 @@
 import widgets/dialog
 import ../desk
 import ../rules/curve { degrees_a_band, fewest_readings }
-import ../rules/log { longest_interval, most_chillers }
+import ../rules/grid { longest_interval }
+import ../rules/log { most_chillers }
 
 pub const example_file = """
   Time,Condenser (°C),CH-1 flow (L/s),CH-1 entering (°C),CH-1 leaving (°C),CH-1 power (kW)
