@@ -29,7 +29,12 @@ pub data ChillerColumns {
 }
 
 // The time is always in the first column.
-pub data Layout { chillers: List<ChillerColumns>, condenser: Column?, ignored: List<Text> }
+pub data Layout {
+  heading_count: Int,
+  chillers: List<ChillerColumns>,
+  condenser: Column?,
+  ignored: List<Text>,
+}
 
 // Whether any column that the page reads figures from passes this test.
 pub fn Layout.has_column(self, is_wanted: fn(Column) -> Bool) -> Bool {
@@ -86,7 +91,7 @@ pub fn read_layout(headings: [Text]) -> Layout {
 
   if chillers.is_empty() { fail HeadingError.no_chillers }
   if chillers.size > most_chillers { fail HeadingError.too_many_chillers(chillers.size) }
-  Layout { chillers, condenser, ignored }
+  Layout { heading_count: headings.size, chillers, condenser, ignored }
 }
 
 // The row has all four headings of some chiller, in any units.

@@ -4,8 +4,9 @@ import ../rules/grid { GridError, longest_interval, most_readings }
 import ../rules/log { Log, Row, most_chillers }
 import ../rules/reading { Instruments }
 import ./columns { Column, HeadingError, Layout, is_heading_row, read_layout }
-import ./numbers { DecimalMark, find_decimal_mark, is_number, read_number }
-import ./timestamp
+import ./numbers { DecimalMark, find_decimal_mark, read_number }
+import ./shape { Shape }
+import ./timestamp { Timestamp }
 
 // This many rows are enough to show what cells a file's rows have, and how it marks decimals.
 const sampled_rows = 100
@@ -16,7 +17,7 @@ pub data Loaded { log: Log, notes: List<Text> = [], clock_note: Text? = none }
 pub data FileRefusal { message: Text }
 
 pub fn read_log(text: Str) -> Loaded fails FileRefusal {
-  read_table(text) catch error {
+  load(text) catch error {
     message = match error {
       csv.ParseError(broken) => "It isn't a CSV file that can be read: {broken}."
       HeadingError(heading) => explain_heading(heading)
@@ -27,42 +28,13 @@ pub fn read_log(text: Str) -> Loaded fails FileRefusal {
   }
 }
 
-fn read_table(text: Str) -> Loaded {
+fn load(text: Str) -> Loaded {
   // Only the headings are asked, since a torn row can make decimal commas look like separators.
   separator = csv.guess_separator(heading_row(text.trim()))
 
   // Only an old Mac's file has no line feeds, and repairing any other would double the wait.
   lines = if text.has('\n') { Text(text) } else { csv.repair(text, separator) }
-  var reader = csv.reader(lines, separator)
-  if not reader.next() { fail HeadingError.no_chillers }
-
-  (layout, sample) = (read_layout(reader.row), next_rows(copy reader))
-  var table = Table { layout, decimal_mark: decimal_mark_of(sample, separator) }
-  first_width = reader.row.size
-  var shape = Shape.of(first_width, first_width, layout, sample)
-  while reader.next() {
-    if is_heading_row(reader.row) {
-      if not layout.fits(reader.row) { fail HeadingError.changed(reader.line) }
-      table.skipped_lines.push(reader.line)
-
-      // Another export may end with more or fewer of the columns that are ignored.
-      if reader.row.size != shape.width {
-        shape = Shape.of(reader.row.size, first_width, layout, next_rows(copy reader))
-      }
-
-      continue
-    }
-
-    if shape.is_overfull(reader.row) {
-      table.overfull_lines.push(reader.line)
-      continue
-    }
-
-    // A row that's cut short may end in the middle of a number, so none of it is trusted.
-    is_read = reader.row.size >= shape.least_width and table.add_row(reader.row)
-    if not is_read { table.skipped_lines.push(reader.line) }
-  }
-
+  table = Table.read(lines, separator)
   log = Log.from_rows(table.layout.chillers.map(chiller => chiller.name), table.rows)
   Loaded { notes: table.notes(log), clock_note: table.clock_note(), log }
 }
@@ -77,49 +49,11 @@ fn heading_row(text: Str) -> Str {
   text
 }
 
-fn next_rows(take reader: csv.Reader) -> List<List<Text>> {
-  var rows = List<List<Text>>()
-  while rows.size < sampled_rows and reader.next() { rows.push(reader.row) }
-  rows
-}
-
-type Shape {
-  // The number of headings.
-  width: Int,
-  // A row needn't have cells for the headings that a later export adds at the end.
-  least_width: Int,
-  // Some loggers end every row with a cell that has no heading.
-  usual_width: Int?,
-  // The columns, from the second to the last figure, that usually hold no time.
-  timeless: List<Int>,
-}
-
-fn Shape.of(width: Int, first_width: Int, layout: Layout, sample: [List<Text>]) -> Shape {
-  timeless = List.filled_by(width - 1, at => at + 1).filter(at => {
-    timed_rows = sample.count(row => at < row.size and timestamp.is_in(row[at]))
-    2 * timed_rows <= sample.size and layout.has_column(column => column.position >= at)
-  })
-
-  usual_width = sample.map(row => row.size).sorted().get((sample.size - 1) / 2)
-  Shape { width, least_width: min(width, first_width), usual_width, timeless }
-}
-
-// A torn row may have run into the next, which puts its figures under the wrong headings. If just
-// blanks and words stick out, only the next row's time tells that from a row with a remark.
-fn Shape.is_overfull(self, cells: [Text]) -> Bool {
-  if cells.size <= @least_width or cells.size == @usual_width { return false }
-  cells[min(@width, cells.size)..].any(cell => is_number(cell.trim()) or timestamp.is_in(cell))
-    or @timeless.any(at => timestamp.is_in(cells[at]))
-}
-
-fn decimal_mark_of(sample: [List<Text>], separator: csv.Separator) -> DecimalMark? {
-  if find_decimal_mark(sample.flat_map(row => row)) is some(mark) { return mark }
-  if separator == ',' { :point } else { none }
-}
-
+// The rows that have been read so far, and the lines of those that were left out.
 type Table {
   layout: Layout,
   decimal_mark: DecimalMark?,
+  shape: Shape,
   rows: List<Row> = [],
   skipped_lines: List<Int> = [],
   overfull_lines: List<Int> = [],
@@ -128,12 +62,52 @@ type Table {
   has_other_offsets: Bool = false,
 }
 
-fn Table.add_row(edit self, cells: [Text]) -> Bool {
-  stamp = timestamp.parse(cells[0]) else return false
-  if @layout.has_column(column => ends_with_time(cells[column.position], cells[0].size)) {
-    return false
+fn Table.read(text: Str, separator: csv.Separator) -> Table {
+  var reader = csv.reader(text, separator)
+  if not reader.next() { fail HeadingError.no_chillers }
+
+  (layout, sample) = (read_layout(reader.row), next_rows(copy reader))
+  shape = Shape.of(layout, reader.row, sample)
+  var table = Table { layout, decimal_mark: decimal_mark_of(sample, separator), shape }
+  while reader.next() {
+    if is_heading_row(reader.row) {
+      table.begin_export(reader)
+      continue
+    }
+
+    match table.shape.judge(table.layout, reader.row) {
+      :whole(stamp) => table.add_row(stamp, reader.row)
+      :too_many_cells => table.overfull_lines.push(reader.line)
+      :unreadable => table.skipped_lines.push(reader.line)
+    }
   }
 
+  table
+}
+
+fn next_rows(take reader: csv.Reader) -> List<List<Text>> {
+  var rows = List<List<Text>>()
+  while rows.size < sampled_rows and reader.next() { rows.push(reader.row) }
+  rows
+}
+
+fn decimal_mark_of(sample: [List<Text>], separator: csv.Separator) -> DecimalMark? {
+  if find_decimal_mark(sample.flat_map(row => row)) is some(mark) { return mark }
+  if separator == ',' { :point } else { none }
+}
+
+// The reader is at the heading row of an export that was pasted under another.
+fn Table.begin_export(edit self, reader: csv.Reader) {
+  if not @layout.fits(reader.row) { fail HeadingError.changed(reader.line) }
+  @skipped_lines.push(reader.line)
+
+  // It may end with more or fewer of the columns that are ignored.
+  if reader.row.size != @shape.heading_count {
+    @shape = Shape.of(@layout, reader.row, next_rows(copy reader))
+  }
+}
+
+fn Table.add_row(edit self, stamp: Timestamp, cells: [Text]) {
   var minute = stamp.minute
   if stamp.offset is some(offset) {
     shown_offset = @first_offset else offset
@@ -155,12 +129,6 @@ fn Table.add_row(edit self, cells: [Text]) -> Bool {
 
   condenser = if @layout.condenser is some(column) { @figure(cells, column) } else { none }
   @rows.push(Row { minute, seconds_past: stamp.seconds_past, readings, condenser })
-  true
-}
-
-// A time among the figures is where one torn row has run into another.
-fn ends_with_time(cell: Str, time_size: Int) -> Bool {
-  cell.size >= time_size and timestamp.is_in(cell.bytes[cell.size - time_size..].utf8_lossy())
 }
 
 fn Table.figure(self, cells: [Text], column: Column) -> F64? {
