@@ -4,6 +4,7 @@ import widgets/tabs
 import widgets/toasts
 import widgets/tooltips
 import ./desk { Opened }
+import ./files/notes { clock_note }
 import ./viewer { Tab }
 import ./views/carpet { Carpet }
 import ./views/chillers { Chillers }
@@ -94,7 +95,7 @@ view Workbench(opened: Opened) {
     // These forms are only hidden, so that they keep what's been typed in them.
     <div class="halves" hidden={viewer.tab != :plant}>
       <Figures settings={study.settings} names={study.log.chillers.map(chiller => chiller.name)}/>
-      <Outages study={study} clock_note={opened.clock_note}/>
+      <Outages study={study} clock_note={clock_note(opened.notes)}/>
     </div>
   </tabs.Panel>
 }

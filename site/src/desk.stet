@@ -3,6 +3,7 @@ import browser
 import storage
 import widgets/toasts
 import ./files/log_file { Loaded, read_log }
+import ./files/notes { Note }
 import ./rules/history { guess_capacity }
 import ./rules/log { Log }
 import ./rules/settings { Change, Outage, Settings }
@@ -19,8 +20,7 @@ pub type Source = sample | file(name: Text)
 pub data Opened {
   number: Int,
   source: Source,
-  notes: List<Text>,
-  clock_note: Text?,
+  notes: List<Note>,
   study: Frozen<Study>,
 }
 
@@ -120,11 +120,11 @@ fn remember(file: File) {
 }
 
 fn show(source: Source, loaded: Loaded, defaults: Settings) {
-  Loaded { log, notes, clock_note } = loaded
+  Loaded { log, notes } = loaded
   settings = settings_in(@saved.value, key_for(source, log), defaults)
   study = Frozen.of(Study.of(log, settings))
   viewer.reset(study.value)
-  @opened = Opened { number: (@opened?.number else 0) + 1, source, notes, clock_note, study }
+  @opened = Opened { number: (@opened?.number else 0) + 1, source, notes, study }
 }
 
 // The change is made to the newest saved settings, so that it doesn't undo another tab's.

@@ -4,6 +4,7 @@ import ../rules/grid { GridError, longest_interval, most_readings }
 import ../rules/log { Log, Row, most_chillers }
 import ../rules/reading { Instruments }
 import ./columns { Column, HeadingError, Layout, is_heading_row, read_layout }
+import ./notes { Note }
 import ./numbers { DecimalMark, find_decimal_mark, read_number }
 import ./shape { Shape }
 import ./timestamp { Timestamp }
@@ -11,8 +12,7 @@ import ./timestamp { Timestamp }
 // This many rows are enough to show what cells a file's rows have, and how it marks decimals.
 const sampled_rows = 100
 
-// If the times' offsets differ, one of the notes says which clock the log is on.
-pub data Loaded { log: Log, notes: List<Text> = [], clock_note: Text? = none }
+pub data Loaded { log: Log, notes: List<Note> = [] }
 
 pub data FileRefusal { message: Text }
 
@@ -36,7 +36,7 @@ fn load(text: Str) -> Loaded {
   lines = if text.has('\n') { Text(text) } else { csv.repair(text, separator) }
   table = Table.read(lines, separator)
   log = Log.from_rows(table.layout.chillers.map(chiller => chiller.name), table.rows)
-  Loaded { notes: table.notes(log), clock_note: table.clock_note(), log }
+  Loaded { notes: table.notes(log), log }
 }
 
 fn heading_row(text: Str) -> Str {
@@ -55,7 +55,7 @@ type Table {
   decimal_mark: DecimalMark?,
   shape: Shape,
   rows: List<Row> = [],
-  skipped_lines: List<Int> = [],
+  unreadable_lines: List<Int> = [],
   overfull_lines: List<Int> = [],
   // Times that give an offset are moved to the first row's, so a clock change leaves no gap.
   first_offset: Int? = none,
@@ -78,7 +78,7 @@ fn Table.read(text: Str, separator: csv.Separator) -> Table {
     match table.shape.judge(table.layout, reader.row) {
       :whole(stamp) => table.add_row(stamp, reader.row)
       :too_many_cells => table.overfull_lines.push(reader.line)
-      :unreadable => table.skipped_lines.push(reader.line)
+      :unreadable => table.unreadable_lines.push(reader.line)
     }
   }
 
@@ -99,7 +99,7 @@ fn decimal_mark_of(sample: [List<Text>], separator: csv.Separator) -> DecimalMar
 // The reader is at the heading row of an export that was pasted under another.
 fn Table.begin_export(edit self, reader: csv.Reader) {
   if not @layout.fits(reader.row) { fail HeadingError.changed(reader.line) }
-  @skipped_lines.push(reader.line)
+  @unreadable_lines.push(reader.line)
 
   // It may end with more or fewer of the columns that are ignored.
   if reader.row.size != @shape.heading_count {
@@ -135,39 +135,21 @@ fn Table.figure(self, cells: [Text], column: Column) -> F64? {
   column.unit.to_metric(try read_number(cells[column.position].trim(), @decimal_mark))
 }
 
-fn Table.notes(self, log: Log) -> List<Text> {
-  var notes = List<Text>()
-  if @skipped_lines.first() is some(line) {
-    rows = @skipped_lines.size.with_noun("row")
-    notes.push("Skipped {rows} with an unreadable time or too few cells, first at line {line}.")
+fn Table.notes(self, log: Log) -> List<Note> {
+  var notes = List<Note>()
+  if @unreadable_lines.first() is some(line) {
+    notes.push(:unreadable_rows(@unreadable_lines.size, line))
   }
 
   if @overfull_lines.first() is some(line) {
-    rows = @overfull_lines.size.with_noun("row")
-    notes.push("Skipped {rows} with too many cells, first at line {line}.")
+    notes.push(:overfull_rows(@overfull_lines.size, line))
   }
 
-  if log.conflicts > 0 {
-    notes.push("Left a gap at {log.conflicts.with_noun("time")} with rows that disagree.")
-  }
-
-  if @clock_note() is some(note) { notes.push(note) }
-
-  if @layout.condenser is none {
-    notes.push("With no condenser temperature, efficiency is compared across all weathers.")
-  }
-
-  if not @layout.ignored.is_empty() {
-    notes.push("Ignored these columns: {@layout.ignored.join(", ")}.")
-  }
-
+  if log.conflicts > 0 { notes.push(:conflicts(log.conflicts)) }
+  if @has_other_offsets and @first_offset is some(offset) { notes.push(:clock(offset)) }
+  if @layout.condenser is none { notes.push(:no_condenser) }
+  if not @layout.ignored.is_empty() { notes.push(:ignored_columns(@layout.ignored)) }
   notes
-}
-
-fn Table.clock_note(self) -> Text? {
-  if not @has_other_offsets { return none }
-  zone = timestamp.offset_text(try @first_offset)
-  "This log's offsets differ, so all times are at {zone}, the clock of its first row."
 }
 
 fn explain_heading(error: HeadingError) -> Text {

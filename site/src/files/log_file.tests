@@ -6,6 +6,8 @@ fn powers_in(loaded: Loaded) -> List<Int?> {
   loaded.log.chillers[0].readings.map(reading => reading.power.map(watts => watts / 1000))
 }
 
+fn notes_in(loaded: Loaded) -> List<Text> { loaded.notes.map(note => note.text()) }
+
 fn refusal_of(text: Str) -> Text {
   _ = read_log(text) catch refusal { return refusal.message }
   "accepted"
@@ -33,7 +35,7 @@ test "semicolons, decimal commas and other units are read" {
     """)
 
   expect loaded.log.chillers[0].readings[1] == Reading { power: 180_500, cooling: 1_047_500 }
-  expect loaded.notes == [
+  expect notes_in(loaded) == [
     "With no condenser temperature, efficiency is compared across all weathers.",
     "Ignored these columns: Remark.",
   ]
@@ -118,7 +120,7 @@ test "rows that are broken or that disagree become gaps, with a note" {
     """)
 
   expect powers_in(loaded) == [100, 110, none, none, none, 150]
-  expect loaded.notes == [
+  expect notes_in(loaded) == [
     "Skipped 2 rows with an unreadable time or too few cells, first at line 6.",
     "Left a gap at 1 time with rows that disagree.",
   ]
@@ -137,7 +139,7 @@ test "a torn row that runs into the next is a gap, and not a stop" {
     """)
 
   expect powers_in(loaded) == [100, 110, 120, none, none, 150]
-  expect loaded.notes == ["Skipped 1 row with too many cells, first at line 5."]
+  expect notes_in(loaded) == ["Skipped 1 row with too many cells, first at line 5."]
 }
 
 test "two torn rows aren't read as one, even if their cells add up" {
@@ -159,7 +161,7 @@ test "two torn rows aren't read as one, even if their cells add up" {
     """)
 
   expect powers_in(loaded) == [100, 110, 120, none, none, 150]
-  expect loaded.notes
+  expect notes_in(loaded)
     == ["Skipped 1 row with an unreadable time or too few cells, first at line 5."]
 }
 
@@ -187,7 +189,7 @@ test "rows may have more cells than the headings, if most of them do" {
     """)
 
   expect powers_in(loaded) == [110, 120, 130]
-  expect loaded.notes == ["Skipped 1 row with too many cells, first at line 2."]
+  expect notes_in(loaded) == ["Skipped 1 row with too many cells, first at line 2."]
 }
 
 // What a logger or a person may leave past the last heading.
@@ -246,7 +248,7 @@ test "a number or a time past the last heading loses its row, whatever is beside
   )
   loaded = read_log(lines.map(cells => cells.join(";")).join("\n"))
   expect powers_in(loaded) == [100, none, 102, 103, 104]
-  expect loaded.notes[0] == "Skipped 1 row with too many cells, first at line 3."
+  expect notes_in(loaded)[0] == "Skipped 1 row with too many cells, first at line 3."
 }
 
 test "two rows that run together are lost, even if just blanks and words stick out" (
@@ -363,7 +365,7 @@ test "times are on the first row's clock, which is named if any row has another"
   loaded = read_log(text)
   expect (loaded.log.first_minute, loaded.log.size()) == (1440 + first.minutes, zones.size)
   expect loaded.notes.size == 1 + Int(zones.any(zone => zone.minutes != first.minutes))
-  expect loaded.notes[1..].all(note => note.contains("ll times are at {first.named},"))
+  expect notes_in(loaded)[1..].all(note => note.contains("ll times are at {first.named},"))
 }
 
 test "any kind of line ending is read" {

@@ -77,7 +77,7 @@ pub view Summary(opened: Opened) {
   }
   if not opened.notes.is_empty() {
     <ul class="notes note" aria-label="Notes on this file">
-      for note in opened.notes { <li>{note}</li> }
+      for index, note in opened.notes key index { <li>{note.text()}</li> }
     </ul>
   }
 }
