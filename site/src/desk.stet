@@ -17,12 +17,7 @@ const file_key = "log"
 pub type Source = sample | file(name: Text)
 
 // Each log that's opened has a new number, so that views with vars of their own can start over.
-pub data Opened {
-  number: Int,
-  source: Source,
-  notes: List<Note>,
-  study: Frozen<Study>,
-}
+pub data Opened { number: Int, source: Source, notes: List<Note>, study: Frozen<Study> }
 
 // A change names the log that it was meant for, since another may open before its turn comes.
 pub type Request = restore | sample | file(File) | change(number: Int, Change) | catch_up
