@@ -181,6 +181,17 @@ test "closing a log forgets it and brings back the sample" {
   expect tab.has_text(css("#source"), "Sample") and tab.stored_file("log") is none
 }
 
+const readme: Str = embed "../../README.md"
+
+test "README.md's example gives the figures that are written under it" {
+  (_, some(from_example)) = readme.cut_text("```csv\n") else panic("it has an example")
+  tab = open_text(from_example.cut_text("```").0)
+  expect totals(tab) == ["5,657 kWh", "with no gaps", "1,230 kWh", "2"]
+  expect avoidable(tab) == ["150 kWh less"] and tab.count(css(".notes li")) == 0
+  expect tab.texts(css("#habits tbody td"))
+    == ["One too many", "CH-1 + CH-2", "CH-1", "629 kW", "3 h", "150 kWh", "1 Jun 2026"]
+}
+
 test "the guide's example is a file that the page reads" {
   expect read_log(example_file).notes.is_empty()
 }

@@ -1,4 +1,5 @@
-// A small plant for tests, whose histories are written as pictures with a mark for each reading.
+// Histories for the tests that need no log, written as pictures with a mark for each reading. Tests
+// that begin with a log use the plant in fixture.tests, which has its own marks.
 //
 // The marks a, b and c are those chillers alone, 2 is a and b together, a dot is nobody, and ? is
 // a gap. The load is always 600 kW, for which a draws 120 kW, b draws 100 kW, both draw 150 kW, and

@@ -268,7 +268,7 @@ test "a short run that begins with the plant, and ends without it, is among the 
     == ["CH-2 made 1 other short run, typically at 0 kW."]
 }
 
-test "the sample has one other short run, and its headline is as it was" {
+test "the sample has one other short run, beside its headline figures" {
   set_time_limit(120s)
   tab = open_tab("/")
   settle()
