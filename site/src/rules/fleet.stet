@@ -38,6 +38,8 @@ pub fn Fleet.shares(self, lineup: Lineup, load: Watts) -> List<Watts> {
     invariant load_left <= capacity_left
     invariant capacity_left
       == @capacity(lineup) - range_list(0, chiller).sum(done => @capacity_of(lineup, done))
+
+    // No share so far is above its chiller's rating.
     invariant every done, share in shares { share <= @capacity_of(lineup, done) }
 
     capacity = @capacity_of(lineup, chiller)
